@@ -1,0 +1,34 @@
+# Notes
+
+## Open questions
+The brief is silent on these. Each says what the app does today.
+
+- **Can two gyms be closed at once?** No. Closures can't overlap, since the same spare place could then be given out twice, or a closed gym could host a class.
+- **Can a member have several classes?** No. Each gets at most one for the closure, as the brief speaks of "their temporary class".
+- **Who goes first if two members joined on the same day?** Whoever was put on the closure's list first.
+- **May managers read a member's ranking?** No. They get totals for each class, and the regional manager also sees how many classes each member ranked and which choice they got.
+- **What if something has to change after publishing?** The regional manager withdraws the matching and publishes a new one. A latecomer who has been a member for longer can then take a newer member's place.
+
+## Rules that must always hold
+### The matching
+1. Nobody is left preferring a class that has room.
+2. Nobody is left preferring a class that admitted a newer member.
+3. No class is given more members than its spare places.
+4. Nobody is put in a class that they didn't rank, and nobody on the list is overlooked.
+5. A preview can't be published if any ranking has changed since it was shown, even if it was changed back. The same goes for the classes, the list of members and their join dates.
+6. While a matching is published, nothing that it was made from can change.
+
+### Who may see and do what
+7. Members never see each other's rankings, and can't work them out from anything that they're shown before the matching is published. Afterwards they learn only their own result.
+8. Only a member can change their own ranking. It's deleted if they're taken off the list.
+9. Only the regional manager records when a member joined.
+10. Only the regional manager adds branches, their managers and closures, and previews, publishes or withdraws a matching.
+11. Only a branch's own managers, and the regional manager, list or change its classes.
+12. A class that members may have ranked never changes its branch, name, day or time.
+
+| Who | Sees | Does |
+|-|-|-|
+| A visitor | Nothing | Signs in, or creates an account |
+| A member | Current and coming closures. Once on a closure's list: its classes, and their own ranking, join date and result | Puts themselves on the list or takes themselves off, and ranks classes |
+| A branch manager | Every closure, its classes and which were most wanted. Once it's published: every roster, and who is unplaced | Lists, edits and removes their own branches' classes |
+| The regional manager | All that a branch manager does, with members' addresses and join dates, and the preview | All of rules 9 to 11. Invites people, disables them, and appoints other regional managers |
