@@ -2,5 +2,11 @@
 // themselves. An export that takes `Staff` is only for the regional manager.
 import server/backend { User }
 import ./roles
+import ./state { State }
 
 pub fn is_regional(user: User) -> Bool { roles.with_rank(user.role) is :regional_manager }
+
+// Whether the user is the regional manager, or manages any branch.
+pub fn is_manager(db: State, user: User) -> Bool {
+  is_regional(user) or db.managers.count_under(user.id) > 0
+}

@@ -11,10 +11,14 @@ pub type UserName = rows.UserName
 
 pub fn name_of(db: State, user_id: Str) -> Text { db.names.get(user_id) else "" }
 
-pub data Me { name: Text, is_regional: Bool }
+pub data Me { name: Text, is_manager: Bool, is_regional: Bool }
 
 export query me(user: User, db: State) -> Me {
-  Me { name: name_of(db, user.id), is_regional: access.is_regional(user) }
+  Me {
+    name: name_of(db, user.id),
+    is_manager: access.is_manager(db, user),
+    is_regional: access.is_regional(user),
+  }
 }
 
 // The page calls this twice: the first call mails a code, and the second brings it. Without that, a

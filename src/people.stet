@@ -3,6 +3,7 @@
 //
 // Nothing here sets a password or an address, since whoever can do that can sign in as anyone, and
 // read what's private to them. People choose their own passwords, by a link that's mailed to them.
+import calls
 import fields
 import server/backend { After, Staff, Tx }
 import server/members
@@ -10,6 +11,7 @@ import server/password_reset
 import ./account
 import ./account { UserName }
 import ./account_mail
+import ./branches
 import ./roles
 import ./roles { Role }
 import ./state { database, State }
@@ -31,6 +33,7 @@ pub data Person {
   name: Text,
   email: Text,
   role: Role,
+  manages: List<Text>,  // the names of their branches
   is_invited: Bool,
   is_disabled: Bool,
   may_change: Bool,
@@ -44,10 +47,36 @@ export query list(staff: Staff) -> List<Person> {
     name: account.name_of(database.state(), member.id),
     email: member.name,
     role: roles.with_rank(member.role),
+    manages: branch_names(database.state(), member.id),
     is_invited: member.invited,
     is_disabled: member.disabled,
     may_change: member.id != staff.id,
   })
+}
+
+fn branch_names(db: State, user_id: Str) -> List<Text> {
+  db.managers.all().under(user_id).keys().map(key => Text(branches.find(db, key.1).name))
+}
+
+// Returns the id of whoever has this address. If nobody does, they're invited under this name.
+pub fn find_or_invite(
+  staff: Staff,
+  edit db: State,
+  edit tx: Tx,
+  name: UserName,
+  email: Str,
+) -> Text {
+  if tx.members.by_name(email.trim()) is some(known) {
+    if known.disabled {
+      fail calls.invalid("That account is disabled. Enable it under People first.", field: "email")
+    }
+
+    return copy known.id
+  }
+
+  member = password_reset.invite(edit tx, email.trim(), members.as_staff(staff), database)
+  db.names.put(member.id, name)
+  member.id
 }
 
 // Adds a member, and mails them a link. Until they've used it, inviting them again sends a new one.
@@ -72,6 +101,7 @@ Invitation is backend.Change {
 export mutation withdraw(staff: Staff, edit db: State, edit tx: Tx, id: Text) {
   members.withdraw_invitation(edit tx, id, members.as_staff(staff), database)
   db.names.remove(id)
+  for key in db.managers.all().under(id).keys() { db.managers.remove(key) }
 }
 
 export mutation set_role(staff: Staff, edit _db: State, edit tx: Tx, id: Text, role: Role) {

@@ -9,3 +9,6 @@ pub type Title = Text
 pub type Line = Text where it.char_count() <= 120, "Keep this to 120 characters."
 
 pub data Branch { name: Title, address: Line }
+
+// Makes someone a manager of a branch.
+pub data Appointment { made_at: Moment }

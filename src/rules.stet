@@ -11,6 +11,7 @@ pub fn check_who_changes(before: State, after: State, edit tx: Tx) {
   tx.guard_rule("only the regional manager names someone else", only_own_name or is_regional)
 
   same_region = after.branches.all_changes(before.branches, (_, _, _) => false)
+    and after.managers.all_changes(before.managers, (_, _, _) => false)
   kept_region =
     tx.keeps_rule("only the regional manager organizes the region", same_region or is_regional)
   proved require kept_region

@@ -1,11 +1,15 @@
 // These tests break each rule on purpose. The mutations never do, so nothing else would notice if a
 // rule were weakened or removed.
 import server/saved_state
-import ./rows { Branch }
+import ./rows { Appointment, Branch }
 
+const appointment = Appointment { made_at: Moment.epoch() }
+
+// Max manages Quay.
 fn sample_state() -> State {
   var sample = State {}
   sample.branches.insert("quay", Branch { name: "Quay", address: "" })
+  sample.managers.insert(("max", "quay"), appointment)
   sample
 }
 
@@ -25,9 +29,10 @@ test "only the regional manager names someone else" {
 }
 
 test "only the regional manager organizes the region" {
-  user = each("rita", "ann")
+  user = each("rita", "max", "ann")
   is_rita = user == "rita"
   expect is_allowed(user, db => db.branches.put("new", Branch { name: "New", address: "" }))
     == is_rita
   expect is_allowed(user, db => db.branches.remove("quay")) == is_rita
+  expect is_allowed(user, db => db.managers.put(("ann", "quay"), appointment)) == is_rita
 }

@@ -4,12 +4,13 @@ import server/members
 import server/saved_state
 import server/store
 import ./roles { Role }
-import ./rows { Branch, UserName }
+import ./rows { Appointment, Branch, UserName }
 import ./rules
 
 pub type State {
   pub names: store.Table<Text, UserName> = store.Table(),  // by user
   pub branches: store.Table<Text, Branch> = store.Table(),
+  pub managers: store.Table<(Text, Text), Appointment> = store.Table(),  // by user and branch
 }
 
 pub State is store.Tables
@@ -34,7 +35,7 @@ pub State is saved_state.Stored {
   // This runs after every change. If a rule is broken, nothing is saved.
   fn rules(before: State, after: State, edit tx: saved_state.Tx) {
     // A new table won't compile until it's listed here, as a reminder to give it a rule.
-    State { names: _, branches: _ } = after
+    State { names: _, branches: _, managers: _ } = after
     rules.check_who_changes(before, after, edit tx)
   }
 }

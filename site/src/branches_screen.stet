@@ -1,8 +1,10 @@
 // The regional manager's list of gyms.
+import avatar { Avatar }
 import editing { Draft }
 import icons { Icon }
-import ../../src/branches { ListedBranch }
-import ./layout { Empty, Field, FormButtons, FormDialog, Shell }
+import widgets/dialog
+import ../../src/branches { ListedBranch, Manager }
+import ./layout { Empty, Field, FormButtons, FormDialog, PersonFields, Shell }
 
 view BranchesScreen() at "/branches" in Shell {
   live all = await Server.branches.list()
@@ -30,6 +32,7 @@ view BranchesScreen() at "/branches" in Shell {
 view BranchCard(listed: ListedBranch) {
   live name = listed.details.name
   var is_editing = false
+  var is_appointing = false
 
   <article class="card stack">
     <header>
@@ -38,10 +41,57 @@ view BranchCard(listed: ListedBranch) {
         <Icon name={icons.pencil}/>
       </button>
     </header>
+    <ul class="list" aria-label="Managers of {@name}">
+      for manager in listed.managers { <ManagerRow listed={listed} manager={manager}/> }
+    </ul>
+    <footer>
+      <button class="small" aria-label="Add a manager to {@name}" on.click={@is_appointing = true}>
+        <Icon name={icons.user_plus}/>"Add a manager"
+      </button>
+    </footer>
+    if @is_appointing {
+      <NewManager listed={listed} on.close={@is_appointing = false}/>
+    }
     if @is_editing {
       <BranchEditor listed={listed} on.close={@is_editing = false}/>
     }
   </article>
+}
+
+view ManagerRow(listed: ListedBranch, manager: Manager) {
+  live title = "Remove {manager.name} from {listed.details.name}"
+
+  <li>
+    <Avatar name={manager.name}/>
+    <div>{manager.name}</div>
+    <button
+      class="ghost icon small"
+      aria-label={@title}
+      on.click={
+        detail = "They'll keep their account, and the branch will keep its classes."
+        if await dialog.confirm("{@title}?", detail, accept: "Remove", is_destructive: true) {
+          await Server.branches.dismiss(listed.id, manager.id)
+        }
+      }
+    >
+      <Icon name={icons.x}/>
+    </button>
+  </li>
+}
+
+view NewManager(listed: ListedBranch, on.close) {
+  <FormDialog title="New manager for {listed.details.name}" on.close={on.close()}>
+    <form
+      on.submit={
+        await Server.branches.appoint(listed.id, form)
+        form.reset()
+        on.close()
+      }
+    >
+      <PersonFields/>
+      <FormButtons submit="Add manager" on.cancel={on.close()}/>
+    </form>
+  </FormDialog>
 }
 
 view NewBranch(on.close) {

@@ -70,6 +70,19 @@ pub view Field(label: Str, hint: Str = "", ...input) {
   </div>
 }
 
+// For a form that adds someone, whether or not they have an account.
+pub view PersonFields() {
+  <Field label="Their name" name="name" required autocomplete="off" autofocus/>
+  <Field
+    label="Their email"
+    hint="If they have no account yet, we'll email them an invitation."
+    name="email"
+    type="email"
+    required
+    autocomplete="off"
+  />
+}
+
 pub view FormDialog(title: Str, on.close, children: view()) {
   <dialog.Dialog class="form-dialog" aria-label={title} on.close={on.close()}>
     <div class="stack">

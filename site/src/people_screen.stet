@@ -1,5 +1,6 @@
 // The regional manager's list of accounts.
 import icons { Icon }
+import locale
 import extra/data_table { DataTable }
 import widgets/menus { Menu, MenuItem }
 import ../../src/people { Person }
@@ -38,7 +39,13 @@ view PeopleScreen() at "/people" in Shell {
 
 view Standing(person: Person) {
   <span class="row">
-    if person.role is :regional_manager { "Regional manager" } else { "Member" }
+    if person.role is :regional_manager {
+      "Regional manager"
+    } else if person.manages.is_empty() {
+      "Member"
+    } else {
+      "Manages {locale.list(person.manages)}"
+    }
     if person.is_invited { <span class="badge">"Invited"</span> }
     if person.is_disabled { <span class="badge danger">"Disabled"</span> }
   </span>
@@ -83,7 +90,9 @@ view Invitation(on.close) {
           <option value={Role.regional_manager}>"Regional manager"</option>
         </select>
       </label>
-      <p class="muted">"A regional manager can demote or disable any other, including you."</p>
+      <p class="muted">
+        "A regional manager can demote or disable any other, including you. Add branch managers under Branches."
+      </p>
       <FormButtons submit="Invite" on.cancel={on.close()}/>
     </form>
   </FormDialog>
