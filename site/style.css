@@ -9,6 +9,10 @@ h1 { letter-spacing: -0.02em }
 .short-form { max-width: 28rem }
 .cards { display: grid; grid-template-columns: repeat(auto-fill, minmax(min(100%, 19rem), 1fr)); gap: 1rem }
 .card > header { display: flex; align-items: start; justify-content: space-between; gap: 0.75rem }
+.closure-card { color: inherit; text-decoration: none }
+.closure-card:hover { border-color: var(--primary) }
+.message { white-space: pre-line; overflow-wrap: anywhere }
+.field-pair { display: grid; grid-template-columns: repeat(auto-fit, minmax(9rem, 1fr)); gap: 1rem }
 dialog.form-dialog { width: 32rem }
 
 .sign-in { width: 100%; max-width: 24rem; margin-inline: auto }

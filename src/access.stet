@@ -1,5 +1,6 @@
 // Who may see and do what. Queries and mutations ask these functions, and don't test the user
 // themselves. An export that takes `Staff` is only for the regional manager.
+import calls
 import server/backend { User }
 import ./roles
 import ./state { State }
@@ -9,4 +10,8 @@ pub fn is_regional(user: User) -> Bool { roles.with_rank(user.role) is :regional
 // Whether the user is the regional manager, or manages any branch.
 pub fn is_manager(db: State, user: User) -> Bool {
   is_regional(user) or db.managers.count_under(user.id) > 0
+}
+
+pub fn check_is_manager(db: State, user: User) {
+  if not is_manager(db, user) { fail calls.forbidden("That's only for managers.") }
 }

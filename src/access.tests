@@ -12,6 +12,7 @@ test "each route keeps users apart" with scenarios {
   access_test.run(play, set_up_users, [
     :shared("/_calls/account/join"),
     :shared("/_calls/reset/*"),
+    :shared("/_calls/closures/list"),
   ])
 }
 
@@ -39,7 +40,10 @@ fn set_up_users(name: Str) -> Customer {
   Customer {
     people: [user],
     staff: [copy admin],
-    staff_only: ["/_calls/people/*", "/_calls/branches/*"],
+    staff_only: [
+      "/_calls/people/*", "/_calls/branches/*", "/_calls/closures/managed", "/_calls/closures/add",
+      "/_calls/closures/reschedule", "/_calls/closures/cancel",
+    ],
     refused: [(signed_out, "/_calls/account/me")],
     leavers: [(leaver, admin.new_call(Server.people.set_disabled(leaver_id, true)))],
   }

@@ -1,4 +1,5 @@
 // The rows that the server saves. A form shows the message that follows each `where`.
+import time
 
 pub type UserName = Text
   where not it.is_blank() and it.char_count() <= 100, "Enter a name of up to 100 characters."
@@ -8,7 +9,25 @@ pub type Title = Text
 
 pub type Line = Text where it.char_count() <= 120, "Keep this to 120 characters."
 
+pub type Message = Text where it.char_count() <= 600, "Keep this to 600 characters."
+
 pub data Branch { name: Title, address: Line }
 
 // Makes someone a manager of a branch.
 pub data Appointment { made_at: Moment }
+
+// The gym is shut from `closes_on` until the day before `reopens_on`. `rank_by` is only advice.
+pub data Schedule {
+  closes_on: time.Date,
+  reopens_on: time.Date,
+  rank_by: time.Date,
+  message: Message,
+}
+
+pub fn Schedule.is_over(self, now: Moment) -> Bool { @reopens_on <= time.date(now) }
+
+pub fn Schedule.overlaps(self, other: Schedule) -> Bool {
+  @closes_on < other.reopens_on and other.closes_on < @reopens_on
+}
+
+pub data Closure { branch_id: Text, schedule: Schedule }

@@ -12,7 +12,19 @@ pub fn check_who_changes(before: State, after: State, edit tx: Tx) {
 
   same_region = after.branches.all_changes(before.branches, (_, _, _) => false)
     and after.managers.all_changes(before.managers, (_, _, _) => false)
+    and after.closures.all_changes(before.closures, (_, _, _) => false)
   kept_region =
     tx.keeps_rule("only the regional manager organizes the region", same_region or is_regional)
   proved require kept_region
+}
+
+pub fn check_closures(before: State, after: State, edit tx: Tx) {
+  are_apart = after.closures.all_changes(before.closures, (id, _, changed) => {
+    closure = changed else return true
+    after.closures.all().to_list().all(((other_id, other)) => {
+      other_id == id or not other.schedule.overlaps(closure.schedule)
+    })
+  })
+
+  tx.guard_rule("only one gym is closed at a time", are_apart)
 }

@@ -1,7 +1,8 @@
 // These tests break each rule on purpose. The mutations never do, so nothing else would notice if a
 // rule were weakened or removed.
 import server/saved_state
-import ./rows { Appointment, Branch }
+import ./closures { closed }
+import ./rows { Appointment, Branch, Closure }
 
 const appointment = Appointment { made_at: Moment.epoch() }
 
@@ -10,7 +11,12 @@ fn sample_state() -> State {
   var sample = State {}
   sample.branches.insert("quay", Branch { name: "Quay", address: "" })
   sample.managers.insert(("max", "quay"), appointment)
+  sample.closures.insert("spring", northgate_closed("2027-03-15", "2027-04-26"))
   sample
+}
+
+fn northgate_closed(from: Str, until: Str) -> Closure {
+  Closure { branch_id: "northgate", schedule: closed(from, until) }
 }
 
 // Rita is the regional manager.
@@ -35,4 +41,17 @@ test "only the regional manager organizes the region" {
     == is_rita
   expect is_allowed(user, db => db.branches.remove("quay")) == is_rita
   expect is_allowed(user, db => db.managers.put(("ann", "quay"), appointment)) == is_rita
+  extended = northgate_closed("2027-03-15", "2027-05-03")
+  expect is_allowed(user, db => db.closures.put("spring", extended)) == is_rita
+}
+
+test "only one gym is closed at a time" {
+  expect is_allowed(
+    "rita",
+    db => db.closures.put("next", northgate_closed("2027-04-26", "2027-06-01")),
+  )
+  expect not is_allowed(
+    "rita",
+    db => db.closures.put("next", northgate_closed("2027-04-25", "2027-06-01")),
+  )
 }

@@ -4,13 +4,14 @@ import server/members
 import server/saved_state
 import server/store
 import ./roles { Role }
-import ./rows { Appointment, Branch, UserName }
+import ./rows { Appointment, Branch, Closure, UserName }
 import ./rules
 
 pub type State {
   pub names: store.Table<Text, UserName> = store.Table(),  // by user
   pub branches: store.Table<Text, Branch> = store.Table(),
   pub managers: store.Table<(Text, Text), Appointment> = store.Table(),  // by user and branch
+  pub closures: store.Table<Text, Closure> = store.Table(),
 }
 
 pub State is store.Tables
@@ -35,7 +36,8 @@ pub State is saved_state.Stored {
   // This runs after every change. If a rule is broken, nothing is saved.
   fn rules(before: State, after: State, edit tx: saved_state.Tx) {
     // A new table won't compile until it's listed here, as a reminder to give it a rule.
-    State { names: _, branches: _, managers: _ } = after
+    State { names: _, branches: _, managers: _, closures: _ } = after
     rules.check_who_changes(before, after, edit tx)
+    rules.check_closures(before, after, edit tx)
   }
 }

@@ -1,6 +1,59 @@
 // The first screen after signing in.
+import icons { Icon }
+import ../../src/account
+import ../../src/closures { Notice }
+import ./closure_forms { NewClosure }
+import ./closure_layout { StageBadge }
+import ./dates
 import ./layout { Empty, Shell }
 
 view Home() at "/" in Shell {
-  <Empty title="Every gym is open">"When one is due to close, it will be listed here."</Empty>
+  live me = await Server.account.me()
+  live notices = await Server.closures.list()
+
+  if @me.is_manager {
+    <ManagerHome notices={@notices} is_regional={@me.is_regional}/>
+  } else {
+    <Empty title="Every gym is open">"When one is due to close, it will be listed here."</Empty>
+  }
+}
+
+view ManagerHome(notices: List<Notice>, is_regional: Bool) {
+  var is_adding = false
+
+  <header>
+    <hgroup>
+      <h1>"Closures"</h1>
+      <p>"Find each closed gym's regulars a weekly class nearby."</p>
+    </hgroup>
+    if is_regional {
+      <button class="primary" on.click={@is_adding = true}>
+        <Icon name={icons.plus}/>"Plan a closure"
+      </button>
+    }
+  </header>
+  if notices.is_empty() {
+    <Empty title="No closures are planned">
+      if is_regional {
+        "Add your "
+        <a href="/branches">"branches and their managers"</a>
+        ", and then plan a closure."
+      } else {
+        "When a gym is due to close, you'll list your spare places here."
+      }
+    </Empty>
+  }
+  <div class="cards">
+    for notice in notices {
+      <a
+        class="card stack closure-card"
+        href="/closures/{notice.id}"
+        aria-label="{notice.gym} closure"
+      >
+        <header><h2>{notice.gym}</h2><StageBadge notice={notice}/></header>
+        <p class="muted">{dates.closed_days(notice.schedule)}</p>
+      </a>
+    }
+  </div>
+  if @is_adding { <NewClosure on.close={@is_adding = false}/> }
 }

@@ -1,0 +1,66 @@
+// The frame around a manager's screens for one closure.
+import calls
+import icons { Icon }
+import router
+import widgets/dialog
+import widgets/menus { Menu, MenuItem }
+import ../../src/account
+import ../../src/closures { Notice }
+import ./closure_forms { ClosureEditor }
+import ./dates
+import ./layout { Shell }
+
+pub view ClosureLayout(id: Text, children: view()) at "/closures/{id}" in Shell {
+  live me = await Server.account.me()
+  live notice = await Server.closures.managed(id)
+
+  <title>"{@notice.gym} closure"</title>
+  <header>
+    <hgroup>
+      <h1>"{@notice.gym} closure"</h1>
+      <p>{dates.closed_days(@notice.schedule)}</p>
+    </hgroup>
+    <div class="row">
+      <StageBadge notice={@notice}/>
+      if @me.is_regional { <ClosureMenu notice={@notice}/> }
+    </div>
+  </header>
+  children()
+}
+
+pub view StageBadge(notice: Notice) {
+  if notice.is_over {
+    <span class="badge">"Reopened"</span>
+  } else {
+    <span class="badge primary">"Taking rankings"</span>
+  }
+}
+
+view ClosureMenu(notice: Notice) {
+  live decision = calls.deciding_on(notice)
+  var is_editing = false
+
+  fn cancel() {
+    detail = "Its classes, its list of members and their rankings will be deleted for good."
+    is_sure = await dialog.confirm(
+      "Cancel {notice.gym}'s closure?",
+      detail,
+      accept: "Delete it",
+      decline: "Keep it",
+      is_destructive: true,
+    )
+
+    if not is_sure { return }
+    await Server.closures.cancel(@decision.seen)
+    router.replace("/")
+  }
+
+  <Menu class="icon" aria-label="Change this closure">
+    view label() { <Icon name={icons.ellipsis}/> }
+    <MenuItem on.click={@is_editing = true}>"Edit dates and message"</MenuItem>
+    <MenuItem on.click={await cancel()}>"Cancel this closure"</MenuItem>
+  </Menu>
+  if @is_editing {
+    <ClosureEditor notice={notice} on.close={@is_editing = false}/>
+  }
+}

@@ -1,0 +1,96 @@
+// Planning a closure. Everything else that's saved about one is keyed by its id.
+import calls { Edit, Seen }
+import time
+import server/backend { Now, Staff, Tx, User }
+import ./access
+import ./branches
+import ./rows { Closure, Schedule }
+import ./state { State }
+
+// What anyone who is signed in may know about a closure.
+pub data Notice { key id: Text, gym: Text, schedule: Schedule, is_over: Bool }
+
+pub fn notice(db: State, id: Str, now: Moment) -> Notice {
+  closure = find(db, id)
+  Notice {
+    id,
+    gym: branches.find(db, closure.branch_id).name,
+    schedule: closure.schedule,
+    is_over: closure.schedule.is_over(now),
+  }
+}
+
+// Those that aren't over come first, with the soonest at the top, and then the most recent.
+pub fn notices(db: State, now: Moment) -> List<Notice> {
+  all = db.closures.all()
+    .keys()
+    .map(id => notice(db, id, now))
+    .sorted_by(it => it.schedule.closes_on)
+  all.filter(it => not it.is_over) + all.filter(it => it.is_over).reversed()
+}
+
+pub fn find(db: State, id: Str) -> Closure {
+  db.closures.get(id)
+    else fail calls.not_found("That closure isn't listed. It may have been canceled.")
+}
+
+export query list(_: User, db: State, now: Now) -> List<Notice> { notices(db, now) }
+
+export query managed(user: User, db: State, now: Now, id: Text) -> Notice {
+  access.check_is_manager(db, user)
+  notice(db, id, now)
+}
+
+export mutation add(
+  _: Staff,
+  edit db: State,
+  edit tx: Tx,
+  branch_id: Text,
+  schedule: Schedule,
+) -> Text {
+  if not db.branches.has(branch_id) { fail calls.invalid("Choose a gym.", field: "branch_id") }
+  if schedule.is_over(tx.now) {
+    fail calls.invalid("Choose a day after today.", field: "reopens_on")
+  }
+
+  id = tx.new_id()
+  check_dates(db, id, schedule)
+  db.closures.insert(id, Closure { branch_id, schedule })
+  id
+}
+
+// Refits overrun, so this is allowed at any stage. It makes no difference to the matching.
+export mutation reschedule(_: Staff, edit db: State, id: Text, change: Edit<Schedule>) -> Schedule {
+  closure = find(db, id)
+  schedule = change.over(closure.schedule)
+  check_dates(db, id, schedule)
+  db.closures.put(id, Closure { ..closure, schedule })
+  schedule
+}
+
+export mutation cancel(_: Staff, edit db: State, now: Now, seen: Seen<Notice>) {
+  id = seen.value.id
+  if not db.closures.has(id) { return }
+  seen.check_unchanged(notice(db, id, now))
+  db.closures.remove(id)
+}
+
+fn check_dates(db: State, id: Str, schedule: Schedule) {
+  if schedule.reopens_on <= schedule.closes_on {
+    fail calls.invalid("The gym has to reopen after it closes.", field: "reopens_on")
+  }
+
+  if schedule.rank_by >= schedule.reopens_on {
+    fail calls.invalid("Members have to rank before the gym reopens.", field: "rank_by")
+  }
+
+  for row in db.closures.all() {
+    other = row.value()
+    if row.key() != id and other.schedule.overlaps(schedule) {
+      gym = branches.find(db, other.branch_id).name
+      fail calls.invalid(
+        "{gym} is closed on some of those days. Only one gym can be closed at a time."
+      )
+    }
+  }
+}

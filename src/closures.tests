@@ -1,0 +1,114 @@
+import test_tabs { css }
+import server/scenarios { TestClient, wait }
+import ./account { joined, signed_in }
+import ./branches { add_branch, manager_of }
+import ./main { play }
+
+pub fn day(text: Str) -> time.Date { time.Date.parse(text) else panic("that isn't a date") }
+
+pub fn closed(from: Str, until: Str) -> Schedule {
+  Schedule { closes_on: day(from), reopens_on: day(until), rank_by: day("2027-03-10"), message: "" }
+}
+
+// A scene starts on March 1, which is two weeks before this.
+pub fn add_closure(regional: TestClient, branch_id: Str) -> Text {
+  regional.send(Server.closures.add(branch_id, closed("2027-03-15", "2027-04-26")))
+}
+
+test "the regional manager plans a closure, extends it and cancels it" with scenarios, test_tabs {
+  play(() => {
+    regional = signed_in("admin")
+    northgate = add_branch(regional, "Northgate")
+    tab = regional.open_tab("/")
+    tab.click("Plan a closure")
+    tab.type("Gym", northgate)
+    tab.type("First day closed", "2027-03-15")
+    tab.type("Reopens on", "2027-03-15")
+    tab.type("Rank by", "2027-03-10")
+    tab.click("Add closure")
+    expect tab.is_visible("The gym has to reopen after it closes.")
+    tab.type("Reopens on", "2027-04-26")
+    tab.click("Add closure")
+    expect tab.texts(css("h1")) == ["Northgate closure"]
+
+    tab.click("Change this closure")
+    tab.click("Edit dates and message")
+    tab.type("Reopens on", "2027-05-03")
+    tab.click("Save")
+    expect tab.is_visible("Closes Mar 15, 2027 · reopens May 3, 2027")
+
+    tab.click("Change this closure")
+    tab.click("Cancel this closure")
+    tab.click("Delete it")
+    expect tab.is_visible("No closures are planned")
+  })
+}
+
+test "closures can follow each other, but can't overlap" with scenarios {
+  play(() => {
+    regional = signed_in("admin")
+    _ = add_closure(regional, add_branch(regional, "Northgate"))
+    quay = add_branch(regional, "Quay")
+    (early, next) = (closed("2027-04-25", "2027-05-10"), closed("2027-04-26", "2027-05-10"))
+    expect regional.send(Server.closures.add(quay, early)) fails e
+      and e.message.starts_with("Northgate is closed on some of those days.")
+
+    id = regional.send(Server.closures.add(quay, next))
+    expect regional.send(Server.closures.reschedule(id, Edit.of(next, early))) fails e
+      and e.kind is :invalid
+  })
+}
+
+test "a closure can't be planned in the past, or be ranked for after it's over" with scenarios {
+  play(() => {
+    regional = signed_in("admin")
+    quay = add_branch(regional, "Quay")
+    expect regional.send(Server.closures.add(quay, closed("2027-02-01", "2027-03-01"))) fails e
+      and e.message == "Choose a day after today."
+    expect regional.send(Server.closures.add(quay, closed("2027-02-01", "2027-03-10"))) fails e
+      and e.message == "Members have to rank before the gym reopens."
+  })
+}
+
+test "a closure is over on the day that the gym reopens, and is then listed last" with scenarios {
+  play(() => {
+    regional = signed_in("admin")
+    _ = regional.send(
+      Server.closures.add(add_branch(regional, "Quay"), closed("2027-06-01", "2027-07-01"))
+    )
+    _ = regional.send(
+      Server.closures.add(add_branch(regional, "Hilltop"), closed("2027-03-01", "2027-03-11"))
+    )
+    wait(24h * 9)
+    expect listed(signed_in("admin")) == ["Hilltop", "Quay"]
+    wait(24h)
+    expect listed(signed_in("admin")) == ["Quay", "Hilltop, over"]
+  })
+}
+
+fn listed(user: TestClient) -> List<Text> {
+  user.send(Server.closures.list())
+    .map(it => if it.is_over { "{it.gym}, over" } else { copy it.gym })
+}
+
+test "a branch manager can open a closure but not change it, and a member can't open it"
+    with scenarios, test_tabs {
+  play(() => {
+    regional = signed_in("admin")
+    (quay, id) =
+      (add_branch(regional, "Quay"), add_closure(regional, add_branch(regional, "Northgate")))
+    manager = manager_of(regional, quay, "max")
+    tab = manager.open_tab("/")
+    expect not tab.is_visible("Plan a closure")
+    tab.click("Northgate closure")
+    expect tab.is_visible("Taking rankings") and not tab.is_visible("Change this closure")
+
+    seen = manager.send(Server.closures.managed(id))
+    extending =
+      Server.closures.reschedule(id, Edit.of(seen.schedule, closed("2027-03-15", "2027-09-01")))
+    expect manager.send(extending) fails e and e.kind is :forbidden
+    expect manager.send(Server.closures.cancel(Seen.of(seen))) fails e and e.kind is :forbidden
+    expect add_closure(manager, quay) fails e and e.kind is :forbidden
+    expect joined("ann").open_tab("/closures/{id}").is_visible("That's only for managers.")
+  })
+}
