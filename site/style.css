@@ -11,6 +11,8 @@ h1 { letter-spacing: -0.02em }
 .card > header { display: flex; align-items: start; justify-content: space-between; gap: 0.75rem }
 .closure-card { color: inherit; text-decoration: none }
 .closure-card:hover { border-color: var(--primary) }
+.section { --gap: 1.5rem }
+.section > * { --gap: initial }
 .message { white-space: pre-line; overflow-wrap: anywhere }
 .field-pair { display: grid; grid-template-columns: repeat(auto-fit, minmax(9rem, 1fr)); gap: 1rem }
 dialog.form-dialog { width: 32rem }

@@ -15,3 +15,14 @@ pub fn is_manager(db: State, user: User) -> Bool {
 pub fn check_is_manager(db: State, user: User) {
   if not is_manager(db, user) { fail calls.forbidden("That's only for managers.") }
 }
+
+// Whether the user may list and change this branch's classes.
+pub fn runs(db: State, user: User, branch_id: Str) -> Bool {
+  is_regional(user) or db.managers.has((user.id, branch_id))
+}
+
+pub fn check_runs(db: State, user: User, branch_id: Str) {
+  if not runs(db, user, branch_id) {
+    fail calls.forbidden("Only that branch's managers can change its classes.")
+  }
+}

@@ -34,6 +34,19 @@ pub fn find(db: State, id: Str) -> Closure {
     else fail calls.not_found("That closure isn't listed. It may have been canceled.")
 }
 
+// Returns why the closure's classes, members and rankings can't be changed now, if they can't.
+pub fn change_refusal(db: State, id: Str, now: Moment) -> Text? {
+  if find(db, id).schedule.is_over(now) {
+    return "The gym has reopened, so this closure can't be changed."
+  }
+
+  none
+}
+
+pub fn check_is_open(db: State, id: Str, now: Moment) {
+  if change_refusal(db, id, now) is some(reason) { fail calls.invalid(reason) }
+}
+
 export query list(_: User, db: State, now: Now) -> List<Notice> { notices(db, now) }
 
 export query managed(user: User, db: State, now: Now, id: Text) -> Notice {
@@ -72,7 +85,9 @@ export mutation cancel(_: Staff, edit db: State, now: Now, seen: Seen<Notice>) {
   id = seen.value.id
   if not db.closures.has(id) { return }
   seen.check_unchanged(notice(db, id, now))
+  for key in db.classes.all().under(id).keys() { db.classes.remove(key) }
   db.closures.remove(id)
+  db.note_change(id)
 }
 
 fn check_dates(db: State, id: Str, schedule: Schedule) {

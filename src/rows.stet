@@ -1,5 +1,6 @@
 // The rows that the server saves. A form shows the message that follows each `where`.
 import time
+import ../share/week { Weekday }
 
 pub type UserName = Text
   where not it.is_blank() and it.char_count() <= 100, "Enter a name of up to 100 characters."
@@ -31,3 +32,14 @@ pub fn Schedule.overlaps(self, other: Schedule) -> Bool {
 }
 
 pub data Closure { branch_id: Text, schedule: Schedule }
+
+pub type Minutes = Int where 5 <= it <= 480, "Enter from 5 to 480 minutes."
+pub type SparePlaces = Int where 1 <= it <= 500, "Enter a number from 1 to 500."
+
+// What a class is and when it meets. Members rank it by this, so it never changes.
+pub data Slot { name: Title, weekday: Weekday, starts: time.TimeOfDay, minutes: Minutes }
+
+// The part of a class that its manager can edit.
+pub data Offer { places: SparePlaces, instructor: Line, note: Line }
+
+pub data Class { branch_id: Text, slot: Slot, offer: Offer }

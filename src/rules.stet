@@ -2,19 +2,18 @@
 // mutation, including any that's added later. rules.tests breaks each one on purpose.
 import server/saved_state { Tx }
 import ./roles { Role }
+import ./rows { Class }
 import ./state { State }
 
 pub fn check_who_changes(before: State, after: State, edit tx: Tx) {
-  is_regional = tx.role >= Role.regional_manager.rank()
-
   only_own_name = after.names.all_changes(before.names, (id, _, _) => id == tx.user_id)
-  tx.guard_rule("only the regional manager names someone else", only_own_name or is_regional)
+  tx.guard_rule("only the regional manager names someone else", only_own_name or is_regional(tx))
 
   same_region = after.branches.all_changes(before.branches, (_, _, _) => false)
     and after.managers.all_changes(before.managers, (_, _, _) => false)
     and after.closures.all_changes(before.closures, (_, _, _) => false)
   kept_region =
-    tx.keeps_rule("only the regional manager organizes the region", same_region or is_regional)
+    tx.keeps_rule("only the regional manager organizes the region", same_region or is_regional(tx))
   proved require kept_region
 }
 
@@ -28,3 +27,45 @@ pub fn check_closures(before: State, after: State, edit tx: Tx) {
 
   tx.guard_rule("only one gym is closed at a time", are_apart)
 }
+
+pub fn check_classes(before: State, after: State, edit tx: Tx) {
+  only_own_classes = after.classes.all_changes(before.classes, (_, old_class, new_class) => {
+    may_change(before, tx, old_class) and may_change(before, tx, new_class)
+  })
+
+  kept_own_classes = tx.keeps_rule("only a branch's managers change its classes", only_own_classes)
+  proved require kept_own_classes
+
+  stays_put = after.classes.all_changes(before.classes, (_, old_class, new_class) => {
+    (some(was), some(now)) = (old_class, new_class) else return true
+    was.branch_id == now.branch_id and was.slot == now.slot
+  })
+
+  kept_in_place = tx.keeps_rule("a class is never renamed or moved", stays_put)
+  proved require kept_in_place
+}
+
+fn may_change(db: State, tx: Tx, changed: Class?) -> Bool {
+  class = changed else return true
+  is_regional(tx) or db.managers.has((tx.user_id, class.branch_id))
+}
+
+// A preview is only published at the revision that it was made from. These rules are what make that
+// mean that nothing has changed.
+pub fn check_revisions(before: State, after: State, edit tx: Tx) {
+  never_goes_back =
+    after.revisions.all_changes(before.revisions, (id, _, _) => is_revised(before, after, id))
+  kept_rising = tx.keeps_rule("a closure's revision never goes back", never_goes_back)
+  proved require kept_rising
+
+  is_noted =
+    after.classes.all_changes(before.classes, (key, _, _) => is_revised(before, after, key.0))
+  kept_noted = tx.keeps_rule("every change puts earlier previews out of date", is_noted)
+  proved require kept_noted
+}
+
+fn is_revised(before: State, after: State, closure_id: Str) -> Bool {
+  after.revision(closure_id) > before.revision(closure_id)
+}
+
+fn is_regional(tx: Tx) -> Bool { tx.role >= Role.regional_manager.rank() }

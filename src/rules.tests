@@ -2,6 +2,7 @@
 // rule were weakened or removed.
 import server/saved_state
 import ./closures { closed }
+import ./region { offer, slot }
 import ./rows { Appointment, Branch, Closure }
 
 const appointment = Appointment { made_at: Moment.epoch() }
@@ -12,7 +13,13 @@ fn sample_state() -> State {
   sample.branches.insert("quay", Branch { name: "Quay", address: "" })
   sample.managers.insert(("max", "quay"), appointment)
   sample.closures.insert("spring", northgate_closed("2027-03-15", "2027-04-26"))
+  sample.classes.insert(("spring", "yoga"), yoga_at("quay"))
+  sample.revisions.insert("spring", 5)
   sample
+}
+
+fn yoga_at(branch_id: Str, hour: Int = 18, places: Int = 1) -> Class {
+  Class { branch_id, slot: slot("Yoga", :tuesday, hour), offer: offer(places) }
 }
 
 fn northgate_closed(from: Str, until: Str) -> Closure {
@@ -27,6 +34,14 @@ fn is_allowed(user_id: Str, make_edit: fn(edit State)) -> Bool {
   make_edit(edit after)
   saved_state.run_rules(before, after, edit tx)
   tx.broken_rule is none
+}
+
+// The same, for an edit that also raises the revision, as it should.
+fn may_revise(user_id: Str, make_edit: fn(edit State)) -> Bool {
+  is_allowed(user_id, db => {
+    make_edit(edit db)
+    db.note_change("spring")
+  })
 }
 
 test "only the regional manager names someone else" {
@@ -54,4 +69,28 @@ test "only one gym is closed at a time" {
     "rita",
     db => db.closures.put("next", northgate_closed("2027-04-25", "2027-06-01")),
   )
+}
+
+test "only a branch's managers change its classes" {
+  user = each("rita", "max", "ann")
+  expect may_revise(user, db => db.classes.put(("spring", "new"), yoga_at("quay")))
+    == (user != "ann")
+  expect may_revise(user, db => db.classes.remove(("spring", "yoga"))) == (user != "ann")
+  expect may_revise(user, db => db.classes.put(("spring", "new"), yoga_at("hilltop")))
+    == (user == "rita")
+}
+
+test "a class is never renamed or moved" {
+  expect may_revise("rita", db => db.classes.put(("spring", "yoga"), yoga_at("quay", places: 9)))
+  expect not may_revise("rita", db => db.classes.put(("spring", "yoga"), yoga_at("quay", hour: 6)))
+  expect not may_revise("rita", db => db.classes.put(("spring", "yoga"), yoga_at("hilltop")))
+}
+
+test "a closure's revision never goes back" {
+  expect not is_allowed("rita", db => db.revisions.put("spring", 4))
+  expect not is_allowed("rita", db => db.revisions.remove("spring"))
+}
+
+test "every change puts earlier previews out of date" {
+  expect not is_allowed("rita", db => db.classes.remove(("spring", "yoga")))
 }

@@ -4,15 +4,22 @@ import icons { Icon }
 import router
 import widgets/dialog
 import widgets/menus { Menu, MenuItem }
+import widgets/tabs
 import ../../src/account
 import ../../src/closures { Notice }
 import ./closure_forms { ClosureEditor }
 import ./dates
 import ./layout { Shell }
 
+table Section | title: Str | is_regional_only: Bool {
+  overview    | "Overview" | false
+  classes     | "Classes"  | false
+}
+
 pub view ClosureLayout(id: Text, children: view()) at "/closures/{id}" in Shell {
   live me = await Server.account.me()
   live notice = await Server.closures.managed(id)
+  live section = Section.from_name(router.segments().get(2) else "") else Section.overview
 
   <title>"{@notice.gym} closure"</title>
   <header>
@@ -25,7 +32,22 @@ pub view ClosureLayout(id: Text, children: view()) at "/closures/{id}" in Shell 
       if @me.is_regional { <ClosureMenu notice={@notice}/> }
     </div>
   </header>
-  children()
+  <tabs.Tabs
+    id="sections"
+    aria-label="Sections"
+    items={Section.all.filter(it => @me.is_regional or not it.is_regional_only)}
+    selected={@section}
+    on.select={
+      if value is :overview {
+        router.push("/closures/{id}")
+      } else {
+        router.push("/closures/{id}/{value.name}")
+      }
+    }
+  >
+    view label(tab) { {tab.title} }
+  </tabs.Tabs>
+  <tabs.Panel id="sections" class="stack section">children()</tabs.Panel>
 }
 
 pub view StageBadge(notice: Notice) {

@@ -1,0 +1,131 @@
+// The weekly classes in which other branches have spare places during a closure.
+import calls { Edit, Seen }
+import unicode
+import server/backend { Now, Tx, User }
+import ./access
+import ./branches
+import ./closures
+import ./rows { Class, Offer, Slot }
+import ./state { State }
+
+pub data ListedClass { key id: Text, branch: Text, address: Text, slot: Slot, offer: Offer }
+
+pub fn listed(db: State, id: Str, class: Class) -> ListedClass {
+  branch = branches.find(db, class.branch_id)
+  ListedClass {
+    id,
+    branch: branch.name,
+    address: branch.address,
+    slot: class.slot,
+    offer: class.offer,
+  }
+}
+
+// A closure's classes, from Monday morning to Sunday night.
+pub fn timetable(db: State, closure_id: Str) -> List<ListedClass> {
+  all = db.classes.all().under(closure_id).to_list().map(((key, class)) => listed(db, key.1, class))
+  all.sorted_by(it => (Int(it.slot.weekday), it.slot.starts))
+}
+
+pub data Host { key id: Text, name: Text }
+pub data ManagedClass { class: ListedClass, may_change: Bool }
+
+// `hosts` has the branches that this manager may list a class for.
+pub data Listing { classes: List<ManagedClass>, hosts: List<Host> }
+
+export query list(user: User, db: State, now: Now, closure_id: Text) -> Listing {
+  access.check_is_manager(db, user)
+  closed_id = closures.find(db, closure_id).branch_id
+  is_open = closures.change_refusal(db, closure_id, now) is none
+  own_ids =
+    db.branches.all().keys().filter(id => is_open and id != closed_id and access.runs(db, user, id))
+  Listing {
+    classes: timetable(db, closure_id).map(class => ManagedClass {
+      class,
+      may_change: own_ids.has(find(db, closure_id, class.id).branch_id),
+    }),
+    hosts: own_ids
+      .map(id => Host { id, name: branches.find(db, id).name })
+      .sorted_by(it => unicode.name_key(it.name)),
+  }
+}
+
+export mutation add(
+  user: User,
+  edit db: State,
+  edit tx: Tx,
+  closure_id: Text,
+  branch_id: Text,
+  slot: Slot,
+  offer: Offer,
+) -> Text {
+  access.check_runs(db, user, branch_id)
+  closures.check_is_open(db, closure_id, tx.now)
+  _ = branches.find(db, branch_id)
+  if closures.find(db, closure_id).branch_id == branch_id {
+    fail calls.invalid("That's the gym that's closing.", field: "branch_id")
+  }
+
+  check_is_new(db, closure_id, branch_id, slot)
+  id = tx.new_id()
+  db.classes.insert((closure_id, id), Class { branch_id, slot, offer })
+  db.note_change(closure_id)
+  id
+}
+
+export mutation update(
+  user: User,
+  edit db: State,
+  now: Now,
+  closure_id: Text,
+  id: Text,
+  change: Edit<Offer>,
+) -> Offer {
+  class = to_change(db, user, now, closure_id, id)
+  offer = change.over(class.offer)
+  if offer != class.offer {
+    db.classes.put((closure_id, id), Class { ..class, offer })
+    db.note_change(closure_id)
+  }
+
+  offer
+}
+
+// Rankings are their owners' to change, so they keep the class's id, and it's passed over.
+export mutation remove(
+  user: User,
+  edit db: State,
+  now: Now,
+  closure_id: Text,
+  seen: Seen<ListedClass>,
+) {
+  id = seen.value.id
+  seen.check_unchanged(listed(db, id, to_change(db, user, now, closure_id, id)))
+  db.classes.remove((closure_id, id))
+  db.note_change(closure_id)
+}
+
+pub fn find(db: State, closure_id: Str, id: Str) -> Class {
+  db.classes.get((closure_id, id)) else fail calls.not_found("That class is no longer on offer.")
+}
+
+fn to_change(db: State, user: User, now: Moment, closure_id: Str, id: Str) -> Class {
+  access.check_is_manager(db, user)
+  class = find(db, closure_id, id)
+  access.check_runs(db, user, class.branch_id)
+  closures.check_is_open(db, closure_id, now)
+  class
+}
+
+// If two managers both listed a class, its places would be given out twice.
+fn check_is_new(db: State, closure_id: Str, branch_id: Str, slot: Slot) {
+  is_listed = db.classes.all().under(closure_id).values().any(other => {
+    other.branch_id == branch_id
+      and (other.slot.weekday, other.slot.starts) == (slot.weekday, slot.starts)
+      and unicode.name_key(other.slot.name) == unicode.name_key(slot.name)
+  })
+
+  if is_listed {
+    fail calls.invalid("That class is already listed. Edit it to change its places.")
+  }
+}
