@@ -13,6 +13,10 @@ h1 { letter-spacing: -0.02em }
 .closure-card:hover { border-color: var(--primary) }
 .section { --gap: 1.5rem }
 .section > * { --gap: initial }
+.join-date { margin-inline-start: -0.6rem; font: inherit }
+.join-date svg { color: var(--muted-foreground) }
+.join-date-form { --gap: 0.5rem; white-space: normal }
+.join-date-form input { flex: none; width: 10rem }
 .message { white-space: pre-line; overflow-wrap: anywhere }
 .field-pair { display: grid; grid-template-columns: repeat(auto-fit, minmax(9rem, 1fr)); gap: 1rem }
 dialog.form-dialog { width: 32rem }

@@ -26,3 +26,10 @@ pub fn check_runs(db: State, user: User, branch_id: Str) {
     fail calls.forbidden("Only that branch's managers can change its classes.")
   }
 }
+
+// Managers see which classes are most wanted, which would tell a member about others' rankings.
+pub fn check_may_be_listed(db: State, user_id: Str, rank: Int) {
+  if roles.with_rank(rank) is :regional_manager or db.managers.count_under(user_id) > 0 {
+    fail calls.forbidden("A manager's account can't be on the list of members.")
+  }
+}

@@ -41,8 +41,9 @@ fn set_up_users(name: Str) -> Customer {
     people: [user],
     staff: [copy admin],
     staff_only: [
-      "/_calls/people/*", "/_calls/branches/*", "/_calls/classes/*", "/_calls/closures/managed",
-      "/_calls/closures/add", "/_calls/closures/reschedule", "/_calls/closures/cancel",
+      "/_calls/people/*", "/_calls/branches/*", "/_calls/classes/*", "/_calls/regulars/*",
+      "/_calls/closures/managed", "/_calls/closures/add", "/_calls/closures/reschedule",
+      "/_calls/closures/cancel",
     ],
     refused: [(signed_out, "/_calls/account/me")],
     leavers: [(leaver, admin.new_call(Server.people.set_disabled(leaver_id, true)))],

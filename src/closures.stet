@@ -86,6 +86,7 @@ export mutation cancel(_: Staff, edit db: State, now: Now, seen: Seen<Notice>) {
   if not db.closures.has(id) { return }
   seen.check_unchanged(notice(db, id, now))
   for key in db.classes.all().under(id).keys() { db.classes.remove(key) }
+  for key in db.regulars.all().under(id).keys() { db.regulars.remove(key) }
   db.closures.remove(id)
   db.note_change(id)
 }

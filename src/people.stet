@@ -12,6 +12,7 @@ import ./account
 import ./account { UserName }
 import ./account_mail
 import ./branches
+import ./closures
 import ./roles
 import ./roles { Role }
 import ./state { database, State }
@@ -99,6 +100,12 @@ Invitation is backend.Change {
 
 // Removes someone who hasn't accepted, which ends their link and frees their address.
 export mutation withdraw(staff: Staff, edit db: State, edit tx: Tx, id: Text) {
+  for notice in closures.notices(db, tx.now) {
+    if db.regulars.has((notice.id, id)) {
+      fail calls.invalid("Take them off {notice.gym}'s list first.")
+    }
+  }
+
   members.withdraw_invitation(edit tx, id, members.as_staff(staff), database)
   db.names.remove(id)
   for key in db.managers.all().under(id).keys() { db.managers.remove(key) }

@@ -7,6 +7,7 @@ import ./branches
 import ./classes
 import ./closures
 import ./people
+import ./regulars
 import ./reset
 import ./state { database }
 
@@ -24,6 +25,7 @@ pub fn add(edit router: backend.Router) {
   classes.add_routes(edit router)
   closures.add_routes(edit router)
   people.add_routes(edit router)
+  regulars.add_routes(edit router)
   reset.add_routes(edit router)
   backend.add_sign_out(edit router, database)
   router.background(() => account_mail.send_codes(database))

@@ -43,3 +43,7 @@ pub data Slot { name: Title, weekday: Weekday, starts: time.TimeOfDay, minutes: 
 pub data Offer { places: SparePlaces, instructor: Line, note: Line }
 
 pub data Class { branch_id: Text, slot: Slot, offer: Offer }
+
+// Someone on a closure's list. `joined` is when their membership began, once the regional manager
+// has recorded it. Of two members who joined on the same day, whoever was listed first goes first.
+pub data Regular { joined: time.Date?, listed_at: Moment }

@@ -50,6 +50,19 @@ fn may_change(db: State, tx: Tx, changed: Class?) -> Bool {
   is_regional(tx) or db.managers.has((tx.user_id, class.branch_id))
 }
 
+pub fn check_members(before: State, after: State, edit tx: Tx) {
+  // All that a member can do is to join the list with no date, or to leave it.
+  only_own_listing = after.regulars.all_changes(before.regulars, (key, _, regular) => {
+    key.1 == tx.user_id and regular?.joined is none
+  })
+
+  kept_dates = tx.keeps_rule(
+    "only the regional manager records when a member joined",
+    only_own_listing or is_regional(tx),
+  )
+  proved require kept_dates
+}
+
 // A preview is only published at the revision that it was made from. These rules are what make that
 // mean that nothing has changed.
 pub fn check_revisions(before: State, after: State, edit tx: Tx) {
@@ -58,8 +71,10 @@ pub fn check_revisions(before: State, after: State, edit tx: Tx) {
   kept_rising = tx.keeps_rule("a closure's revision never goes back", never_goes_back)
   proved require kept_rising
 
-  is_noted =
-    after.classes.all_changes(before.classes, (key, _, _) => is_revised(before, after, key.0))
+  is_noted = after.classes.all_changes(
+    before.classes,
+    (key, _, _) => is_revised(before, after, key.0),
+  ) and after.regulars.all_changes(before.regulars, (key, _, _) => is_revised(before, after, key.0))
   kept_noted = tx.keeps_rule("every change puts earlier previews out of date", is_noted)
   proved require kept_noted
 }

@@ -1,21 +1,27 @@
 // These tests break each rule on purpose. The mutations never do, so nothing else would notice if a
 // rule were weakened or removed.
 import server/saved_state
-import ./closures { closed }
+import ./closures { closed, day }
 import ./region { offer, slot }
-import ./rows { Appointment, Branch, Closure }
+import ./rows { Appointment, Branch, Closure, Regular }
 
 const appointment = Appointment { made_at: Moment.epoch() }
 
-// Max manages Quay.
+// Max manages Quay, which has one place for yoga. Ann has been a member for longer than Bo.
 fn sample_state() -> State {
   var sample = State {}
   sample.branches.insert("quay", Branch { name: "Quay", address: "" })
   sample.managers.insert(("max", "quay"), appointment)
   sample.closures.insert("spring", northgate_closed("2027-03-15", "2027-04-26"))
   sample.classes.insert(("spring", "yoga"), yoga_at("quay"))
+  sample.regulars.insert(("spring", "ann"), member_since("2010-01-01"))
+  sample.regulars.insert(("spring", "bo"), member_since("2020-01-01"))
   sample.revisions.insert("spring", 5)
   sample
+}
+
+fn member_since(joined: Str?) -> Regular {
+  Regular { joined: joined.map(day), listed_at: Moment.epoch() }
 }
 
 fn yoga_at(branch_id: Str, hour: Int = 18, places: Int = 1) -> Class {
@@ -86,6 +92,16 @@ test "a class is never renamed or moved" {
   expect not may_revise("rita", db => db.classes.put(("spring", "yoga"), yoga_at("hilltop")))
 }
 
+test "only the regional manager records when a member joined" {
+  user = each("rita", "max", "bo")
+  expect may_revise(user, db => db.regulars.put(("spring", "bo"), member_since("2001-01-01")))
+    == (user == "rita")
+  expect may_revise(user, db => db.regulars.remove(("spring", "bo"))) == (user != "max")
+  expect may_revise(user, db => db.regulars.put(("spring", "cy"), member_since(none)))
+    == (user == "rita")
+  expect may_revise("cy", db => db.regulars.put(("spring", "cy"), member_since(none)))
+}
+
 test "a closure's revision never goes back" {
   expect not is_allowed("rita", db => db.revisions.put("spring", 4))
   expect not is_allowed("rita", db => db.revisions.remove("spring"))
@@ -93,4 +109,5 @@ test "a closure's revision never goes back" {
 
 test "every change puts earlier previews out of date" {
   expect not is_allowed("rita", db => db.classes.remove(("spring", "yoga")))
+  expect not is_allowed("rita", db => db.regulars.put(("spring", "bo"), member_since("2001-01-01")))
 }

@@ -4,7 +4,7 @@ import server/members
 import server/saved_state
 import server/store
 import ./roles { Role }
-import ./rows { Appointment, Branch, Class, Closure, UserName }
+import ./rows { Appointment, Branch, Class, Closure, Regular, UserName }
 import ./rules
 
 pub type State {
@@ -12,7 +12,8 @@ pub type State {
   pub branches: store.Table<Text, Branch> = store.Table(),
   pub managers: store.Table<(Text, Text), Appointment> = store.Table(),  // by user and branch
   pub closures: store.Table<Text, Closure> = store.Table(),
-  pub classes: store.Table<(Text, Text), Class> = store.Table(),  // by closure and id
+  pub classes: store.Table<(Text, Text), Class> = store.Table(),     // by closure and id
+  pub regulars: store.Table<(Text, Text), Regular> = store.Table(),  // by closure and user
 
   // By closure. It goes up whenever anything that the closure's matching is made from changes.
   pub revisions: store.Table<Text, Int> = store.Table(),
@@ -47,10 +48,20 @@ pub State is saved_state.Stored {
   // This runs after every change. If a rule is broken, nothing is saved.
   fn rules(before: State, after: State, edit tx: saved_state.Tx) {
     // A new table won't compile until it's listed here, as a reminder to give it a rule.
-    State { names: _, branches: _, managers: _, closures: _, classes: _, revisions: _ } = after
+    State {
+      names: _,
+      branches: _,
+      managers: _,
+      closures: _,
+      classes: _,
+      regulars: _,
+      revisions: _,
+    } = after
+
     rules.check_who_changes(before, after, edit tx)
     rules.check_closures(before, after, edit tx)
     rules.check_classes(before, after, edit tx)
+    rules.check_members(before, after, edit tx)
     rules.check_revisions(before, after, edit tx)
   }
 }

@@ -14,6 +14,7 @@ import ./layout { Shell }
 table Section | title: Str | is_regional_only: Bool {
   overview    | "Overview" | false
   classes     | "Classes"  | false
+  members     | "Members"  | true
 }
 
 pub view ClosureLayout(id: Text, children: view()) at "/closures/{id}" in Shell {

@@ -1,0 +1,110 @@
+// The regional manager's list of the members whom a closure displaces.
+import calls { Edit, Seen }
+import fields
+import time
+import server/backend { After, Now, Staff, Tx }
+import ./access
+import ./account
+import ./account_mail
+import ./closures
+import ./people
+import ./rows { Regular, UserName }
+import ./state { State, database }
+
+pub data ListedRegular { key id: Text, name: Text, email: Text, joined: time.Date? }
+
+pub ListedRegular is fields.Fields
+
+pub data Roll { regulars: List<ListedRegular>, is_open: Bool }
+
+export query list(_: Staff, now: Now, closure_id: Text) -> Roll {
+  db = database.state()
+  Roll {
+    is_open: closures.change_refusal(db, closure_id, now) is none,
+    regulars: db.regulars.all().under(closure_id).to_list().map(((key, regular)) => ListedRegular {
+      id: key.1,
+      name: account.name_of(db, key.1),
+      email: database.members().get(key.1)?.name else "",
+      joined: regular.joined,
+    }),
+  }
+}
+
+// Someone who has no account yet is invited by mail.
+export mutation add(
+  _: Staff,
+  closure_id: Text,
+  name: UserName,
+  email: Text,
+  joined: time.Date,
+) -> After<Adding, ()> {
+  account_mail.check_can_send()
+  After(Adding { closure_id, name, email, joined })
+}
+
+data Adding { closure_id: Text, name: UserName, email: Text, joined: time.Date }
+
+Adding is backend.Change {
+  fn save(self, staff: Staff, edit db: State, edit tx: Tx) {
+    closures.check_is_open(db, @closure_id, tx.now)
+    check_join_date(@joined, tx.now)
+    id = people.find_or_invite(staff, edit db, edit tx, @name, @email)
+    if db.regulars.has((@closure_id, id)) {
+      fail calls.invalid("They're already on the list.", field: "email")
+    }
+
+    access.check_may_be_listed(db, id, tx.members.get(id)?.role else 0)
+    db.regulars.insert((@closure_id, id), Regular { joined: @joined, listed_at: tx.now })
+    db.note_change(@closure_id)
+  }
+}
+
+export mutation set_joined(
+  _: Staff,
+  edit db: State,
+  now: Now,
+  closure_id: Text,
+  id: Text,
+  change: Edit<time.Date?>,
+) -> time.Date? {
+  closures.check_is_open(db, closure_id, now)
+  regular =
+    db.regulars.get((closure_id, id)) else fail calls.not_found("They're no longer on the list.")
+  joined = change.over(regular.joined)
+  if joined is some(day) { check_join_date(day, now) }
+  if joined != regular.joined {
+    db.regulars.put((closure_id, id), Regular { ..regular, joined })
+    db.note_change(closure_id)
+  }
+
+  joined
+}
+
+// `joined` is the date that was shown, in case another manager has just recognized them.
+export mutation remove(
+  _: Staff,
+  edit db: State,
+  now: Now,
+  closure_id: Text,
+  id: Text,
+  joined: Seen<time.Date?>,
+) {
+  closures.check_is_open(db, closure_id, now)
+  regular = db.regulars.get((closure_id, id)) else return
+  joined.check_unchanged(regular.joined)
+  take_off(edit db, closure_id, id)
+}
+
+pub fn take_off(edit db: State, closure_id: Str, id: Str) {
+  db.regulars.remove((closure_id, id))
+  db.note_change(closure_id)
+}
+
+// A year that's typed as 21 for 2021 would otherwise put someone first in line.
+fn check_join_date(joined: time.Date, now: Moment) {
+  if joined.year < 1900 or joined > time.date(now) {
+    fail calls.invalid(
+      "Check that date. It can't be in the future, and its year needs all four digits."
+    )
+  }
+}
