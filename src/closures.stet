@@ -47,7 +47,9 @@ pub fn check_is_open(db: State, id: Str, now: Moment) {
   if change_refusal(db, id, now) is some(reason) { fail calls.invalid(reason) }
 }
 
-export query list(_: User, db: State, now: Now) -> List<Notice> { notices(db, now) }
+export query list(user: User, db: State, now: Now) -> List<Notice> {
+  if access.is_manager(db, user) { notices(db, now) } else { [] }
+}
 
 export query managed(user: User, db: State, now: Now, id: Text) -> Notice {
   access.check_is_manager(db, user)

@@ -6,6 +6,7 @@ import ./account_mail
 import ./branches
 import ./classes
 import ./closures
+import ./mine
 import ./people
 import ./regulars
 import ./reset
@@ -24,6 +25,7 @@ pub fn add(edit router: backend.Router) {
   branches.add_routes(edit router)
   classes.add_routes(edit router)
   closures.add_routes(edit router)
+  mine.add_routes(edit router)
   people.add_routes(edit router)
   regulars.add_routes(edit router)
   reset.add_routes(edit router)

@@ -2,20 +2,24 @@
 import icons { Icon }
 import ../../src/account
 import ../../src/closures { Notice }
+import ../../src/mine
 import ./closure_forms { NewClosure }
 import ./closure_layout { StageBadge }
 import ./dates
 import ./layout { Empty, Shell }
+import ./my_closure { MyClosureView }
 
 view Home() at "/" in Shell {
   live me = await Server.account.me()
   live notices = await Server.closures.list()
+  live my_closures = await Server.mine.list()
 
   if @me.is_manager {
     <ManagerHome notices={@notices} is_regional={@me.is_regional}/>
-  } else {
+  } else if @my_closures.is_empty() {
     <Empty title="Every gym is open">"When one is due to close, it will be listed here."</Empty>
   }
+  for closure in @my_closures key closure.notice.id { <MyClosureView closure={closure}/> }
 }
 
 view ManagerHome(notices: List<Notice>, is_regional: Bool) {

@@ -1,0 +1,57 @@
+// Where a member looks through the classes on offer.
+import locale
+import widgets/dialog
+import ../../src/closures { Notice }
+import ../../src/mine { Ballot }
+import ./layout { Empty }
+import ./timetable { Timetable }
+
+pub view BallotView(notice: Notice, ballot: Ballot) {
+  <div class="ballot">
+    <div class="stack">
+      <h2>"Classes with spare places"</h2>
+      if ballot.classes.is_empty() {
+        <Empty title="No classes yet">
+          "Nearby branches are still listing theirs. Please look again soon."
+        </Empty>
+      }
+      <Timetable classes={ballot.classes}>
+        view buttons(_class) {}
+      </Timetable>
+    </div>
+    <aside class="stack">
+      <Membership notice={notice} ballot={ballot}/>
+    </aside>
+  </div>
+}
+
+view Membership(notice: Notice, ballot: Ballot) {
+  <div class="stack small-print">
+    <p>
+      if ballot.joined is some(joined) {
+        <strong>"You've been a member since {locale.date(joined)}."</strong>
+      } else {
+        <strong>"We're looking up when you joined."</strong>
+      }
+      " Members take turns, starting with whoever joined first, and each gets their highest choice that still has room. So put them in the order that you really want."
+    </p>
+    <p>
+      <button
+        class="link"
+        on.click={
+          detail = "Your ranking will be deleted, and you won't be given a class."
+          if await dialog.confirm(
+            "Leave the list?",
+            detail,
+            accept: "Leave",
+            is_destructive: true,
+          ) {
+            await Server.mine.leave(notice.id)
+          }
+        }
+      >
+        "I don't need a class"
+      </button>
+    </p>
+  </div>
+}

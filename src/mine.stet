@@ -1,0 +1,48 @@
+// What a member sees of each closure, and how they get on its list. Nothing here depends on anyone
+// else's ranking until the matching is published.
+import time
+import server/backend { Now, User }
+import ./access
+import ./classes { ListedClass }
+import ./closures { Notice }
+import ./regulars
+import ./rows { Regular }
+import ./state { State }
+
+pub data Ballot { joined: time.Date?, classes: List<ListedClass> }
+
+pub type Standing = not_listed | choosing(Ballot)
+
+pub data MyClosure { notice: Notice, standing: Standing }
+
+// Leaves out those that are over, and for a manager, any whose list they aren't on.
+export query list(user: User, db: State, now: Now) -> List<MyClosure> {
+  var shown = List<MyClosure>()
+  for notice in closures.notices(db, now) {
+    if notice.is_over { continue }
+    if db.regulars.get((notice.id, user.id)) is some(regular) {
+      shown.push(MyClosure { notice, standing: standing_of(db, notice.id, regular) })
+    } else if not access.is_manager(db, user) {
+      shown.push(MyClosure { notice, standing: :not_listed })
+    }
+  }
+
+  shown
+}
+
+fn standing_of(db: State, closure_id: Str, regular: Regular) -> Standing {
+  :choosing(Ballot { joined: regular.joined, classes: classes.timetable(db, closure_id) })
+}
+
+export mutation sign_up(user: User, edit db: State, now: Now, closure_id: Text) {
+  access.check_may_be_listed(db, user.id, user.role)
+  if db.regulars.has((closure_id, user.id)) { return }
+  closures.check_is_open(db, closure_id, now)
+  db.regulars.insert((closure_id, user.id), Regular { joined: none, listed_at: now })
+  db.note_change(closure_id)
+}
+
+export mutation leave(user: User, edit db: State, now: Now, closure_id: Text) {
+  closures.check_is_open(db, closure_id, now)
+  if db.regulars.has((closure_id, user.id)) { regulars.take_off(edit db, closure_id, user.id) }
+}
