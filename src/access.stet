@@ -2,6 +2,7 @@
 // themselves. An export that takes `Staff` is only for the regional manager.
 import calls
 import server/backend { User }
+import server/private_rows
 import ./roles
 import ./state { State }
 
@@ -32,4 +33,14 @@ pub fn check_may_be_listed(db: State, user_id: Str, rank: Int) {
   if roles.with_rank(rank) is :regional_manager or db.managers.count_under(user_id) > 0 {
     fail calls.forbidden("A manager's account can't be on the list of members.")
   }
+}
+
+// ## Rankings
+// main.stet claims that nothing but these and the rules can look inside one.
+
+pub fn own_choices(db: State, user: User, closure_id: Str) -> List<Text> {
+  claim before private_rows.read_as(owner) { owner == user.id }
+
+  stored = db.rankings.get((closure_id, user.id)) else return []
+  stored.read(private_rows.read_as(user.id))?.choices else []
 }

@@ -27,6 +27,10 @@ pub fn timetable(db: State, closure_id: Str) -> List<ListedClass> {
   all.sorted_by(it => (Int(it.slot.weekday), it.slot.starts))
 }
 
+pub fn still_offered(db: State, closure_id: Str, ids: [Text]) -> List<Text> {
+  ids.filter(id => db.classes.has((closure_id, id)))
+}
+
 pub data Host { key id: Text, name: Text }
 pub data ManagedClass { class: ListedClass, may_change: Bool }
 

@@ -89,6 +89,7 @@ export mutation cancel(_: Staff, edit db: State, now: Now, seen: Seen<Notice>) {
   seen.check_unchanged(notice(db, id, now))
   for key in db.classes.all().under(id).keys() { db.classes.remove(key) }
   for key in db.regulars.all().under(id).keys() { db.regulars.remove(key) }
+  for key in db.rankings.all().under(id).keys() { db.rankings.remove(key) }
   db.closures.remove(id)
   db.note_change(id)
 }

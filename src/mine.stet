@@ -9,7 +9,12 @@ import ./regulars
 import ./rows { Regular }
 import ./state { State }
 
-pub data Ballot { joined: time.Date?, classes: List<ListedClass> }
+pub data Ballot {
+  joined: time.Date?,
+  classes: List<ListedClass>,
+  choices: List<Text>,
+  withdrawn_count: Int,  // how many of their choices have been removed since they last saved
+}
 
 pub type Standing = not_listed | choosing(Ballot)
 
@@ -21,7 +26,7 @@ export query list(user: User, db: State, now: Now) -> List<MyClosure> {
   for notice in closures.notices(db, now) {
     if notice.is_over { continue }
     if db.regulars.get((notice.id, user.id)) is some(regular) {
-      shown.push(MyClosure { notice, standing: standing_of(db, notice.id, regular) })
+      shown.push(MyClosure { notice, standing: standing_of(db, user, notice.id, regular) })
     } else if not access.is_manager(db, user) {
       shown.push(MyClosure { notice, standing: :not_listed })
     }
@@ -30,8 +35,15 @@ export query list(user: User, db: State, now: Now) -> List<MyClosure> {
   shown
 }
 
-fn standing_of(db: State, closure_id: Str, regular: Regular) -> Standing {
-  :choosing(Ballot { joined: regular.joined, classes: classes.timetable(db, closure_id) })
+fn standing_of(db: State, user: User, closure_id: Str, regular: Regular) -> Standing {
+  saved = access.own_choices(db, user, closure_id)
+  choices = classes.still_offered(db, closure_id, saved)
+  :choosing(Ballot {
+    joined: regular.joined,
+    classes: classes.timetable(db, closure_id),
+    choices,
+    withdrawn_count: saved.size - choices.size,
+  })
 }
 
 export mutation sign_up(user: User, edit db: State, now: Now, closure_id: Text) {

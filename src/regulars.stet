@@ -97,6 +97,7 @@ export mutation remove(
 
 pub fn take_off(edit db: State, closure_id: Str, id: Str) {
   db.regulars.remove((closure_id, id))
+  db.rankings.remove((closure_id, id))
   db.note_change(closure_id)
 }
 

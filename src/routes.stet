@@ -8,6 +8,7 @@ import ./classes
 import ./closures
 import ./mine
 import ./people
+import ./rankings
 import ./regulars
 import ./reset
 import ./state { database }
@@ -27,6 +28,7 @@ pub fn add(edit router: backend.Router) {
   closures.add_routes(edit router)
   mine.add_routes(edit router)
   people.add_routes(edit router)
+  rankings.add_routes(edit router)
   regulars.add_routes(edit router)
   reset.add_routes(edit router)
   backend.add_sign_out(edit router, database)

@@ -47,3 +47,6 @@ pub data Class { branch_id: Text, slot: Slot, offer: Offer }
 // Someone on a closure's list. `joined` is when their membership began, once the regional manager
 // has recorded it. Of two members who joined on the same day, whoever was listed first goes first.
 pub data Regular { joined: time.Date?, listed_at: Moment }
+
+// The ids of the classes that a member would attend, with their favorite first.
+pub data Ranking { choices: List<Text> }

@@ -61,6 +61,17 @@ pub fn check_members(before: State, after: State, edit tx: Tx) {
     only_own_listing or is_regional(tx),
   )
   proved require kept_dates
+
+  only_own_ranking = after.rankings.all_changes(
+    before.rankings,
+    (key, _, ranking) => match ranking {
+      some(saved) => key.1 == tx.user_id and saved.owner == tx.user_id
+      none => key.1 == tx.user_id or not after.regulars.has(key)
+    },
+  )
+
+  kept_rankings = tx.keeps_rule("only a member changes their own ranking", only_own_ranking)
+  proved require kept_rankings
 }
 
 // A preview is only published at the revision that it was made from. These rules are what make that
@@ -74,7 +85,9 @@ pub fn check_revisions(before: State, after: State, edit tx: Tx) {
   is_noted = after.classes.all_changes(
     before.classes,
     (key, _, _) => is_revised(before, after, key.0),
-  ) and after.regulars.all_changes(before.regulars, (key, _, _) => is_revised(before, after, key.0))
+  )
+    and after.regulars.all_changes(before.regulars, (key, _, _) => is_revised(before, after, key.0))
+    and after.rankings.all_changes(before.rankings, (key, _, _) => is_revised(before, after, key.0))
   kept_noted = tx.keeps_rule("every change puts earlier previews out of date", is_noted)
   proved require kept_noted
 }

@@ -1,13 +1,15 @@
 // These tests break each rule on purpose. The mutations never do, so nothing else would notice if a
 // rule were weakened or removed.
+import server/private_rows { Private }
 import server/saved_state
 import ./closures { closed, day }
 import ./region { offer, slot }
-import ./rows { Appointment, Branch, Closure, Regular }
+import ./rows { Appointment, Branch, Closure, Ranking, Regular }
 
 const appointment = Appointment { made_at: Moment.epoch() }
 
-// Max manages Quay, which has one place for yoga. Ann has been a member for longer than Bo.
+// Max manages Quay, which has one place for yoga. Ann has been a member for longer than Bo, and
+// both have ranked it.
 fn sample_state() -> State {
   var sample = State {}
   sample.branches.insert("quay", Branch { name: "Quay", address: "" })
@@ -16,6 +18,10 @@ fn sample_state() -> State {
   sample.classes.insert(("spring", "yoga"), yoga_at("quay"))
   sample.regulars.insert(("spring", "ann"), member_since("2010-01-01"))
   sample.regulars.insert(("spring", "bo"), member_since("2020-01-01"))
+  for id in ["ann", "bo"] {
+    sample.rankings.insert(("spring", id), Private(id, Ranking { choices: ["yoga"] }))
+  }
+
   sample.revisions.insert("spring", 5)
   sample
 }
@@ -23,6 +29,8 @@ fn sample_state() -> State {
 fn member_since(joined: Str?) -> Regular {
   Regular { joined: joined.map(day), listed_at: Moment.epoch() }
 }
+
+fn nothing_for(owner: Str) -> Private<Ranking> { Private(owner, Ranking { choices: [] }) }
 
 fn yoga_at(branch_id: Str, hour: Int = 18, places: Int = 1) -> Class {
   Class { branch_id, slot: slot("Yoga", :tuesday, hour), offer: offer(places) }
@@ -102,12 +110,23 @@ test "only the regional manager records when a member joined" {
   expect may_revise("cy", db => db.regulars.put(("spring", "cy"), member_since(none)))
 }
 
+test "only a member changes their own ranking" {
+  user = each("rita", "max", "ann", "bo")
+  expect may_revise(user, db => db.rankings.put(("spring", "bo"), nothing_for("bo")))
+    == (user == "bo")
+  expect may_revise(user, db => db.rankings.put(("spring", "bo"), nothing_for(user)))
+    == (user == "bo")
+  expect may_revise(user, db => db.rankings.remove(("spring", "bo"))) == (user == "bo")
+  expect not may_revise("bo", db => db.rankings.put(("spring", "bo"), nothing_for("ann")))
+}
+
 test "a closure's revision never goes back" {
   expect not is_allowed("rita", db => db.revisions.put("spring", 4))
   expect not is_allowed("rita", db => db.revisions.remove("spring"))
 }
 
 test "every change puts earlier previews out of date" {
+  expect not is_allowed("bo", db => db.rankings.put(("spring", "bo"), nothing_for("bo")))
   expect not is_allowed("rita", db => db.classes.remove(("spring", "yoga")))
   expect not is_allowed("rita", db => db.regulars.put(("spring", "bo"), member_since("2001-01-01")))
 }

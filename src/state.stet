@@ -1,10 +1,11 @@
 // What the server saves, and the rules that it follows. Rows are held in memory, and each change is
 // synced to a log on disk before the reply is sent.
 import server/members
+import server/private_rows { Private }
 import server/saved_state
 import server/store
 import ./roles { Role }
-import ./rows { Appointment, Branch, Class, Closure, Regular, UserName }
+import ./rows { Appointment, Branch, Class, Closure, Ranking, Regular, UserName }
 import ./rules
 
 pub type State {
@@ -12,8 +13,9 @@ pub type State {
   pub branches: store.Table<Text, Branch> = store.Table(),
   pub managers: store.Table<(Text, Text), Appointment> = store.Table(),  // by user and branch
   pub closures: store.Table<Text, Closure> = store.Table(),
-  pub classes: store.Table<(Text, Text), Class> = store.Table(),     // by closure and id
-  pub regulars: store.Table<(Text, Text), Regular> = store.Table(),  // by closure and user
+  pub classes: store.Table<(Text, Text), Class> = store.Table(),              // by closure and id
+  pub regulars: store.Table<(Text, Text), Regular> = store.Table(),           // by closure and user
+  pub rankings: store.Table<(Text, Text), Private<Ranking>> = store.Table(),  // the same
 
   // By closure. It goes up whenever anything that the closure's matching is made from changes.
   pub revisions: store.Table<Text, Int> = store.Table(),
@@ -55,6 +57,7 @@ pub State is saved_state.Stored {
       closures: _,
       classes: _,
       regulars: _,
+      rankings: _,
       revisions: _,
     } = after
 

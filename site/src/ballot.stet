@@ -1,12 +1,23 @@
-// Where a member looks through the classes on offer.
+// Where a member looks through the classes on offer, and ranks them.
+import icons { Icon }
 import locale
 import widgets/dialog
+import ../../share/wording { nth_choice }
 import ../../src/closures { Notice }
 import ../../src/mine { Ballot }
+import ../../src/rankings
+import ./dates
 import ./layout { Empty }
-import ./timetable { Timetable }
+import ./ranking { RankingCard }
+import ./timetable { Timetable, full_name }
 
 pub view BallotView(notice: Notice, ballot: Ballot) {
+  <p class="alert">
+    <span>
+      <strong>"Please rank by {dates.with_weekday(notice.schedule.rank_by)}."</strong>
+      " You can make changes until places are published."
+    </span>
+  </p>
   <div class="ballot">
     <div class="stack">
       <h2>"Classes with spare places"</h2>
@@ -16,10 +27,23 @@ pub view BallotView(notice: Notice, ballot: Ballot) {
         </Empty>
       }
       <Timetable classes={ballot.classes}>
-        view buttons(_class) {}
+        view buttons(class) {
+          if ballot.choices.find(class.id) is some(position) {
+            <span class="badge primary">{nth_choice(position + 1)}</span>
+          } else {
+            <button
+              class="small"
+              aria-label="Add {full_name(class)}"
+              on.click={await Server.rankings.add(notice.id, class.id)}
+            >
+              <Icon name={icons.plus}/>"Add"
+            </button>
+          }
+        }
       </Timetable>
     </div>
     <aside class="stack">
+      <RankingCard closure_id={notice.id} ballot={ballot}/>
       <Membership notice={notice} ballot={ballot}/>
     </aside>
   </div>

@@ -1,0 +1,52 @@
+// A member's changes to their own ranking. Each is one small step and not a whole new list, so a
+// screen that's out of date can't undo what was done on another.
+import calls
+import server/backend { Now, User }
+import server/private_rows { Private }
+import ../share/ordering
+import ./access
+import ./classes
+import ./closures
+import ./rows { Ranking }
+import ./state { State }
+
+// Adds a class as the member's last choice.
+export mutation add(user: User, edit db: State, now: Now, closure_id: Text, class_id: Text) {
+  var choices = choices_to_edit(db, user, now, closure_id)
+  _ = classes.find(db, closure_id, class_id)
+  if not choices.has(class_id) { choices.push(class_id) }
+  save(edit db, user, closure_id, choices)
+}
+
+export mutation remove(user: User, edit db: State, now: Now, closure_id: Text, class_id: Text) {
+  choices = choices_to_edit(db, user, now, closure_id)
+  save(edit db, user, closure_id, choices.filter(id => id != class_id))
+}
+
+export mutation move(
+  user: User,
+  edit db: State,
+  now: Now,
+  closure_id: Text,
+  class_id: Text,
+  before: Text?,
+) {
+  choices = choices_to_edit(db, user, now, closure_id)
+  save(edit db, user, closure_id, ordering.moved(choices, class_id, before))
+}
+
+fn choices_to_edit(db: State, user: User, now: Moment, closure_id: Str) -> List<Text> {
+  closures.check_is_open(db, closure_id, now)
+  if not db.regulars.has((closure_id, user.id)) {
+    fail calls.forbidden("You aren't on the list for this closure, so sign up first.")
+  }
+
+  classes.still_offered(db, closure_id, access.own_choices(db, user, closure_id))
+}
+
+// A step that changes nothing mustn't put the regional manager's preview out of date.
+fn save(edit db: State, user: User, closure_id: Str, choices: List<Text>) {
+  if choices == access.own_choices(db, user, closure_id) { return }
+  db.rankings.put((closure_id, user.id), Private(user.id, Ranking { choices }))
+  db.note_change(closure_id)
+}

@@ -1,0 +1,126 @@
+import tasks
+import test_tabs { BrowserTab, css }
+import server/scenarios { TestClient, anonymous, becomes_true, kill, start, wait }
+import ./account { joined, signed_in }
+import ./classes { seen_class }
+import ./main { play }
+import ./region { Region, set_up }
+import ./regulars { regular, removal }
+import ./mine
+
+// Puts someone on the list, and has them rank these classes.
+pub fn ranker(region: Region, name: Str, since: Str, choices: [Text]) -> TestClient {
+  member = regular(region, name, since)
+  for id in choices { member.send(Server.rankings.add(region.closure, id)) }
+  member
+}
+
+fn saved_choices(member: TestClient) -> List<Text> {
+  :choosing(ballot) =
+    copy member.send(Server.mine.list())[0].standing else panic("they aren't choosing")
+  ballot.choices
+}
+
+fn shown_choices(tab: BrowserTab) -> List<Text> { tab.texts(css(".choice strong")) }
+
+const yoga_label = "Yoga, Tue 6:00 PM at Quay"
+const spin_label = "Spin, Tue 7:00 AM at Quay"
+const boxing_label = "Boxing, Sat 10:00 AM at Hilltop"
+
+test "a member ranks classes, reorders them and drops one" with scenarios, test_tabs {
+  play(() => {
+    region = set_up()
+    ann = regular(region, "ann", "2020-01-01")
+    tab = ann.open_tab("/")
+    for label in [boxing_label, spin_label, yoga_label] { tab.click("Add {label}") }
+    expect shown_choices(tab) == ["Boxing", "Spin", "Yoga"]
+    expect tab.texts(css(".rank")) == ["1", "2", "3"]
+    expect tab.texts(css(".timetable .buttons")) == ["2nd choice", "3rd choice", "1st choice"]
+
+    tab.click("Move up {yoga_label}")
+    expect shown_choices(tab) == ["Boxing", "Yoga", "Spin"]
+    tab.click("Drop {boxing_label}")
+    expect shown_choices(tab) == ["Yoga", "Spin"]
+    expect saved_choices(ann) == [region.yoga, region.spin]
+  })
+}
+
+test "a ranking can be reordered by its handles" with scenarios, test_tabs {
+  play(() => {
+    region = set_up()
+    ann = ranker(region, "ann", "2020-01-01", [region.yoga, region.spin, region.boxing])
+    tab = ann.open_tab("/")
+    tab.focus(css(".ranking li:first-child button[aria-pressed]"))
+    for key in ["space", "down", "down", "space"] { tab.press(key) }
+    expect saved_choices(ann) == [region.spin, region.boxing, region.yoga]
+  })
+}
+
+test "a move shows at once, and goes back if it can't be saved" with scenarios, test_tabs {
+  play(() => {
+    region = set_up()
+    tab = ranker(region, "ann", "2020-01-01", [region.yoga, region.spin]).open_tab("/")
+    tab.set_network(:offline)
+    tab.click("Move up {spin_label}")
+    expect shown_choices(tab) == ["Spin", "Yoga"] and tab.is_visible("Saving…")
+    wait(1m)
+    expect shown_choices(tab) == ["Yoga", "Spin"] and tab.has_text(css("body"), "can't be reached")
+  })
+}
+
+test "a class is ranked once whatever the network does, and outlasts a restart"
+    with scenarios, test_tabs {
+  play(() => {
+    region = set_up()
+    ann = regular(region, "ann", "2020-01-01")
+    tab = ann.open_tab("/")
+    tab.set_network(each(:lost_request(1), :lost_reply(1), :repeat(5s)))
+    tab.click("Add {yoga_label}")
+    wait(45s)
+    kill()
+    start([])
+    expect saved_choices(ann) == [region.yoga]
+  })
+}
+
+test "changes from several devices at once are all kept" with scenarios {
+  play(() => {
+    region = set_up()
+    ann = regular(region, "ann", "2020-01-01")
+    wanted = [region.yoga, region.spin, region.boxing, region.yoga]
+    _ = tasks.map_index(
+      wanted.size,
+      i => ann.post_call(Server.rankings.add(region.closure, wanted[i])),
+    )
+    expect saved_choices(ann).sorted() == wanted[..3].sorted()
+  })
+}
+
+test "a member is told when a class that they ranked is removed" with scenarios, test_tabs {
+  play(() => {
+    region = set_up()
+    ann = ranker(region, "ann", "2020-01-01", [region.yoga, region.spin])
+    tab = ann.open_tab("/")
+    region.max.send(Server.classes.remove(region.closure, seen_class(region, region.yoga)))
+    expect becomes_true(15s, () => tab.is_visible("1 class that you ranked is no longer on offer."))
+    expect shown_choices(tab) == ["Spin"]
+      and tab.texts(css(".timetable .buttons"))[0] == "1st choice"
+    expect ann.send(Server.rankings.add(region.closure, region.yoga)) fails e
+      and e.message == "That class is no longer on offer."
+  })
+}
+
+test "only someone on the list can rank, and leaving it deletes their ranking" with scenarios {
+  play(() => {
+    region = set_up()
+    adding = Server.rankings.add(region.closure, region.yoga)
+    expect anonymous().send(adding) fails e and e.kind is :signed_out
+    expect joined("mal").send(adding) fails e and e.kind is :forbidden
+
+    ann = ranker(region, "ann", "2020-01-01", [region.yoga])
+    region.regional.send(removal(region, "ann"))
+    expect ann.send(adding) fails e and e.kind is :forbidden
+    ann.send(Server.mine.sign_up(region.closure))
+    expect saved_choices(ann).is_empty()
+  })
+}
