@@ -1,8 +1,9 @@
 // Who may see and do what. Queries and mutations ask these functions, and don't test the user
 // themselves. An export that takes `Staff` is only for the regional manager.
 import calls
-import server/backend { User }
+import server/backend { Staff, User }
 import server/private_rows
+import ./fairness { Applicant }
 import ./roles
 import ./state { State }
 
@@ -43,4 +44,19 @@ pub fn own_choices(db: State, user: User, closure_id: Str) -> List<Text> {
 
   stored = db.rankings.get((closure_id, user.id)) else return []
   stored.read(private_rows.read_as(user.id))?.choices else []
+}
+
+// Everyone whose join date is recorded, with their ranking, in the order that they were listed.
+pub fn applicants(db: State, _: Staff, closure_id: Str) -> List<Applicant> {
+  listed = db.regulars.all().under(closure_id).to_list().sorted_by(it => it.1.listed_at)
+  listed.filter_map(((key, regular)) => Applicant {
+    id: key.1,
+    joined: try regular.joined,
+    choices: choices_at(db, key),
+  })
+}
+
+fn choices_at(db: State, key: (Text, Text)) -> List<Text> {
+  stored = db.rankings.get(key) else return []
+  stored.read(private_rows.read_as(stored.owner))?.choices else []
 }

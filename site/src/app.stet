@@ -7,6 +7,7 @@ import ./account_screen
 import ./branches_screen
 import ./classes_screen
 import ./home_screen
+import ./matching_screen
 import ./members_screen
 import ./overview_screen
 import ./people_screen

@@ -15,6 +15,7 @@ table Section | title: Str | is_regional_only: Bool {
   overview    | "Overview" | false
   classes     | "Classes"  | false
   members     | "Members"  | true
+  matching | "Matching" | true
 }
 
 pub view ClosureLayout(id: Text, children: view()) at "/closures/{id}" in Shell {

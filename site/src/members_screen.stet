@@ -45,6 +45,7 @@ view MembersScreen(id: Text) at "/closures/{id}/members" in ClosureLayout {
     view cell(regular, field) {
       match field {
         "joined" if @roll.is_open => <JoinDate closure_id={id} regular={regular}/>
+        "joined" => "{regular.joined.map(it => locale.date(it)) else "Not recorded"}"
         "actions" => if @roll.is_open { <RemoveButton closure_id={id} regular={regular}/> }
         else => "{@table.cell_text(regular, field)}"
       }

@@ -1,0 +1,74 @@
+// The regional manager's preview of a closure's matching.
+import time
+import server/backend { Now, Staff }
+import ./access
+import ./account
+import ./classes { ListedClass }
+import ./closures
+import ./fairness { Placement, Places }
+import ./seniority
+import ./state { State }
+
+// What one member gets. `choice` counts from 1, among the classes that are still on offer.
+pub data Turn {
+  key member_id: Text,
+  name: Text,
+  joined: time.Date,
+  ranked_count: Int,
+  class: ListedClass?,
+  choice: Int?,
+}
+
+pub data Preview {
+  revision: Int,
+  turns: List<Turn>,  // from the longest membership to the newest
+  spare_places: Int,
+  obstacle: Text?,  // why it can't be published, if it can't
+}
+
+export query preview(staff: Staff, db: State, now: Now, closure_id: Text) -> Preview {
+  Preview {
+    obstacle: obstacle(db, closure_id, now),
+    revision: db.revision(closure_id),
+    turns: work_out(staff, db, closure_id).map(it => describe(db, closure_id, it)),
+    spare_places: places(db, closure_id).values().sum(),
+  }
+}
+
+fn work_out(staff: Staff, db: State, closure_id: Str) -> List<Placement> {
+  seniority.place_all(access.applicants(db, staff, closure_id), places(db, closure_id))
+}
+
+fn places(db: State, closure_id: Str) -> Places {
+  Map.of(
+    db.classes.all().under(closure_id).to_list(),
+    ((key, class)) => (copy key.1, Size(class.offer.places)),
+  )
+}
+
+fn describe(db: State, closure_id: Str, placement: Placement) -> Turn {
+  applicant = placement.applicant
+  choices = classes.still_offered(db, closure_id, applicant.choices)
+  Turn {
+    member_id: applicant.id,
+    name: account.name_of(db, applicant.id),
+    joined: applicant.joined,
+    ranked_count: choices.size,
+    class: if placement.class_id is some(id) { classes.get(db, closure_id, id) } else { none },
+    choice: choices.find_where(id => placement.class_id == id).map(at => at + 1),
+  }
+}
+
+fn obstacle(db: State, closure_id: Str, now: Moment) -> Text? {
+  if closures.change_refusal(db, closure_id, now) is some(reason) { return reason }
+
+  regulars = db.regulars.all().under(closure_id).values()
+  undated = regulars.count(it => it.joined is none)
+  if undated > 0 {
+    return "{undated.with_noun("member has", "members have")} no join date. Record it, or take them off the list, before you publish."
+  }
+
+  if regulars.is_empty() { return "There's nobody on the list of members yet." }
+  if db.classes.count_under(closure_id) == 0 { return "No classes have been listed yet." }
+  none
+}

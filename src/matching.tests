@@ -1,0 +1,117 @@
+import test_tabs { BrowserTab, css }
+import server/scenarios { TestClient, becomes_true, wait }
+import ./account { joined, signed_in }
+import ./classes { seen_class }
+import ./closures { day }
+import ./main { play }
+import ./mine
+import ./rankings { ranker }
+import ./region { Region, set_up }
+import ./regulars { redate }
+
+pub data Cast { ann: TestClient, bo: TestClient, cy: TestClient, di: TestClient, ed: TestClient }
+
+// Worked out by hand: Ann takes the one place in yoga, and Bo and Cy fill spin. So Di gets neither,
+// and Ed has ranked nothing. They're listed newest first, so that the order can't pass for
+// seniority.
+pub fn five_members(region: Region) -> Cast {
+  Region { yoga, spin, boxing, .. } = region
+  ed = ranker(region, "ed", "2026-05-01", [])
+  di = ranker(region, "di", "2024-02-29", [spin, yoga])
+  cy = ranker(region, "cy", "2021-11-15", [spin])
+  bo = ranker(region, "bo", "2016-07-04", [yoga, spin, boxing])
+  ann = ranker(region, "ann", "2009-01-20", [yoga, boxing])
+  Cast { ann, bo, cy, di, ed }
+}
+
+pub fn preview_of(region: Region) -> Preview {
+  region.regional.send(Server.matching.preview(region.closure))
+}
+
+fn outcome(region: Region) -> List<Text> {
+  preview_of(region).turns.map(it => "{it.name}: {it.class?.slot.name else "-"}")
+}
+
+fn column(tab: BrowserTab, number: Int) -> List<Text> {
+  tab.texts(css("tbody td:nth-child({number})"))
+}
+
+test "the preview shows each member's turn and result, and adds them up" with scenarios, test_tabs {
+  play(() => {
+    region = set_up()
+    _ = five_members(region)
+    tab = region.regional.open_tab("/closures/{region.closure}")
+    tab.click("Matching")
+    expect column(tab, 1) == ["1", "2", "3", "4", "5"]
+    expect column(tab, 2) == ["ann", "bo", "cy", "di", "ed"]
+    expect column(tab, 3)[..2] == ["Jan 20, 2009", "Jul 4, 2016"]
+    expect column(tab, 4) == ["Yoga at Quay", "Spin at Quay", "Spin at Quay", "", ""]
+    expect column(tab, 5)[..2] == ["Tue 6:00 PM", "Tue 7:00 AM"]
+    expect column(tab, 6)
+      == ["1st choice", "2nd choice", "1st choice", "Every choice full", "Ranked nothing"]
+    expect tab.texts(css(".stats dd")) == ["3 of 5", "2", "1", "1", "4"]
+  })
+}
+
+test "a preview holds still when a ranking changes, and says that it's behind"
+    with scenarios, test_tabs {
+  play(() => {
+    region = set_up()
+    cast = five_members(region)
+    tab = region.regional.open_tab("/closures/{region.closure}/matching")
+    cast.di.send(Server.rankings.add(region.closure, region.boxing))
+    expect becomes_true(15s, () => tab.is_visible("Preview again"))
+    expect column(tab, 6)[3] == "Every choice full"
+    tab.click("Preview again")
+    expect column(tab, 6)[3] == "3rd choice" and not tab.is_visible("Preview again")
+    expect tab.texts(css(".stats dd")) == ["4 of 5", "2", "0", "1", "3"]
+  })
+}
+
+test "a corrected join date changes the turns, and a tie goes to whoever was listed first"
+    with scenarios {
+  play(() => {
+    region = set_up()
+    _ = joined("amy")  // Her account is the older one, which mustn't count.
+    _ = ranker(region, "zed", "2020-01-01", [region.yoga])
+    wait(1m)
+    region.regional.send(
+      Server.regulars.add(region.closure, "amy", "amy@example.com", day("2020-01-01"))
+    )
+    signed_in("amy").send(Server.rankings.add(region.closure, region.yoga))
+    expect outcome(region) == ["zed: Yoga", "amy: -"]
+    _ = region.regional.send(redate(region, "amy", "2019-12-31"))
+    expect outcome(region) == ["amy: Yoga", "zed: -"]
+  })
+}
+
+test "a class that's removed counts as nobody's choice" with scenarios {
+  play(() => {
+    region = set_up()
+    _ = five_members(region)
+    region.max.send(Server.classes.remove(region.closure, seen_class(region, region.yoga)))
+    expect outcome(region) == ["ann: Boxing", "bo: Spin", "cy: Spin", "di: -", "ed: -"]
+    expect preview_of(region).turns[0].choice == 1
+  })
+}
+
+test "someone with no join date is left out of the preview, which says so"
+    with scenarios, test_tabs {
+  play(() => {
+    region = set_up()
+    expect preview_of(region).obstacle == "There's nobody on the list of members yet."
+    _ = ranker(region, "ann", "2020-01-01", [region.yoga])
+    joined("new").send(Server.mine.sign_up(region.closure))
+    tab = region.regional.open_tab("/closures/{region.closure}/matching")
+    expect column(tab, 2) == ["ann"] and tab.has_text(css(".alert"), "1 member has no join date.")
+  })
+}
+
+test "neither a member nor a branch manager can see the preview" with scenarios {
+  play(() => {
+    region = set_up()
+    for user in [ranker(region, "ann", "2020-01-01", []), copy region.max] {
+      expect user.send(Server.matching.preview(region.closure)) fails e and e.kind is :forbidden
+    }
+  })
+}
