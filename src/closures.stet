@@ -8,7 +8,7 @@ import ./rows { Closure, Schedule }
 import ./state { State }
 
 // What anyone who is signed in may know about a closure.
-pub data Notice { key id: Text, gym: Text, schedule: Schedule, is_over: Bool }
+pub data Notice { key id: Text, gym: Text, schedule: Schedule, is_published: Bool, is_over: Bool }
 
 pub fn notice(db: State, id: Str, now: Moment) -> Notice {
   closure = find(db, id)
@@ -16,6 +16,7 @@ pub fn notice(db: State, id: Str, now: Moment) -> Notice {
     id,
     gym: branches.find(db, closure.branch_id).name,
     schedule: closure.schedule,
+    is_published: db.is_published(id),
     is_over: closure.schedule.is_over(now),
   }
 }
@@ -36,11 +37,18 @@ pub fn find(db: State, id: Str) -> Closure {
 
 // Returns why the closure's classes, members and rankings can't be changed now, if they can't.
 pub fn change_refusal(db: State, id: Str, now: Moment) -> Text? {
-  if find(db, id).schedule.is_over(now) {
-    return "The gym has reopened, so this closure can't be changed."
+  if find(db, id).schedule.is_over(now) { return has_reopened }
+  if db.is_published(id) {
+    return "Places have been published. Nothing can change unless the regional manager withdraws them."
   }
 
   none
+}
+
+const has_reopened = "The gym has reopened, so this closure can't be changed."
+
+pub fn check_is_not_over(db: State, id: Str, now: Moment) {
+  if find(db, id).schedule.is_over(now) { fail calls.invalid(has_reopened) }
 }
 
 pub fn check_is_open(db: State, id: Str, now: Moment) {
@@ -86,10 +94,16 @@ export mutation reschedule(_: Staff, edit db: State, id: Text, change: Edit<Sche
 export mutation cancel(_: Staff, edit db: State, now: Now, seen: Seen<Notice>) {
   id = seen.value.id
   if not db.closures.has(id) { return }
-  seen.check_unchanged(notice(db, id, now))
+  current = notice(db, id, now)
+  seen.check_unchanged(current)
+  if current.is_published and not current.is_over {
+    fail calls.invalid("Withdraw the matching first, since members are counting on their places.")
+  }
+
   for key in db.classes.all().under(id).keys() { db.classes.remove(key) }
   for key in db.regulars.all().under(id).keys() { db.regulars.remove(key) }
   for key in db.rankings.all().under(id).keys() { db.rankings.remove(key) }
+  db.publications.remove(id)
   db.closures.remove(id)
   db.note_change(id)
 }

@@ -21,21 +21,30 @@ pub data Turn {
 
 pub data Preview {
   revision: Int,
+  published_at: Moment?,
   turns: List<Turn>,  // from the longest membership to the newest
   spare_places: Int,
   obstacle: Text?,  // why it can't be published, if it can't
 }
 
+// Once the matching is published, this shows the places as they were saved.
 export query preview(staff: Staff, db: State, now: Now, closure_id: Text) -> Preview {
+  published = db.published(closure_id)
+  var placements = work_out(staff, db, closure_id)
+  if published is some(saved) {
+    for edit placement in placements { placement.class_id = saved.class_of(placement.applicant.id) }
+  }
+
   Preview {
     obstacle: obstacle(db, closure_id, now),
     revision: db.revision(closure_id),
-    turns: work_out(staff, db, closure_id).map(it => describe(db, closure_id, it)),
+    published_at: published?.at,
+    turns: placements.map(it => describe(db, closure_id, it)),
     spare_places: places(db, closure_id).values().sum(),
   }
 }
 
-fn work_out(staff: Staff, db: State, closure_id: Str) -> List<Placement> {
+pub fn work_out(staff: Staff, db: State, closure_id: Str) -> List<Placement> {
   seniority.place_all(access.applicants(db, staff, closure_id), places(db, closure_id))
 }
 
@@ -59,7 +68,7 @@ fn describe(db: State, closure_id: Str, placement: Placement) -> Turn {
   }
 }
 
-fn obstacle(db: State, closure_id: Str, now: Moment) -> Text? {
+pub fn obstacle(db: State, closure_id: Str, now: Moment) -> Text? {
   if closures.change_refusal(db, closure_id, now) is some(reason) { return reason }
 
   regulars = db.regulars.all().under(closure_id).values()

@@ -9,6 +9,7 @@ import ./closures
 import ./matching
 import ./mine
 import ./people
+import ./publishing
 import ./rankings
 import ./regulars
 import ./reset
@@ -30,6 +31,7 @@ pub fn add(edit router: backend.Router) {
   matching.add_routes(edit router)
   mine.add_routes(edit router)
   people.add_routes(edit router)
+  publishing.add_routes(edit router)
   rankings.add_routes(edit router)
   regulars.add_routes(edit router)
   reset.add_routes(edit router)

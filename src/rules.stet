@@ -1,6 +1,7 @@
 // The rules that every change to the saved data has to pass. A `keeps_rule` is also proved of every
 // mutation, including any that's added later. rules.tests breaks each one on purpose.
 import server/saved_state { Tx }
+import ./audit
 import ./roles { Role }
 import ./rows { Class }
 import ./state { State }
@@ -12,6 +13,7 @@ pub fn check_who_changes(before: State, after: State, edit tx: Tx) {
   same_region = after.branches.all_changes(before.branches, (_, _, _) => false)
     and after.managers.all_changes(before.managers, (_, _, _) => false)
     and after.closures.all_changes(before.closures, (_, _, _) => false)
+    and after.publications.all_changes(before.publications, (_, _, _) => false)
   kept_region =
     tx.keeps_rule("only the regional manager organizes the region", same_region or is_regional(tx))
   proved require kept_region
@@ -88,8 +90,29 @@ pub fn check_revisions(before: State, after: State, edit tx: Tx) {
   )
     and after.regulars.all_changes(before.regulars, (key, _, _) => is_revised(before, after, key.0))
     and after.rankings.all_changes(before.rankings, (key, _, _) => is_revised(before, after, key.0))
+    and after.publications.all_changes(
+      before.publications,
+      (id, _, _) => is_revised(before, after, id),
+    )
   kept_noted = tx.keeps_rule("every change puts earlier previews out of date", is_noted)
   proved require kept_noted
+}
+
+// A matching is fair when it's published, and it stays so because nothing under it can change.
+pub fn check_publications(before: State, after: State, edit tx: Tx) {
+  is_fair = after.publications.all_changes(before.publications, (id, _, changed) => {
+    publication = changed else return true
+    publication.is_withdrawn or audit.is_fair(after, id, publication)
+  })
+
+  tx.guard_rule("only a fair matching is published", is_fair)
+
+  is_frozen = after.revisions.all_changes(before.revisions, (id, _, _) => {
+    not (before.is_published(id) and after.is_published(id))
+  })
+
+  kept_frozen = tx.keeps_rule("nothing changes under a published matching", is_frozen)
+  proved require kept_frozen
 }
 
 fn is_revised(before: State, after: State, closure_id: Str) -> Bool {

@@ -4,7 +4,7 @@ import server/private_rows { Private }
 import server/saved_state
 import ./closures { closed, day }
 import ./region { offer, slot }
-import ./rows { Appointment, Branch, Closure, Ranking, Regular }
+import ./rows { Appointment, Branch, Closure, Publication, Ranking, Regular }
 
 const appointment = Appointment { made_at: Moment.epoch() }
 
@@ -40,9 +40,12 @@ fn northgate_closed(from: Str, until: Str) -> Closure {
   Closure { branch_id: "northgate", schedule: closed(from, until) }
 }
 
-// Rita is the regional manager.
 fn is_allowed(user_id: Str, make_edit: fn(edit State)) -> Bool {
-  before = sample_state()
+  is_allowed_in(sample_state(), user_id, make_edit)
+}
+
+// Rita is the regional manager.
+fn is_allowed_in(before: State, user_id: Str, make_edit: fn(edit State)) -> Bool {
   role = if user_id == "rita" { Role.regional_manager } else { Role.member }
   var after = copy before, tx = saved_state.fake_tx(user_id, Moment.epoch(), role.rank())
   make_edit(edit after)
@@ -127,6 +130,40 @@ test "a closure's revision never goes back" {
 
 test "every change puts earlier previews out of date" {
   expect not is_allowed("bo", db => db.rankings.put(("spring", "bo"), nothing_for("bo")))
+  expect not is_allowed("rita", db => publish(edit db, [("ann", true), ("bo", false)]))
   expect not is_allowed("rita", db => db.classes.remove(("spring", "yoga")))
   expect not is_allowed("rita", db => db.regulars.put(("spring", "bo"), member_since("2001-01-01")))
+}
+
+// The listed members get yoga if they're marked true.
+fn publish(edit db: State, members: [(Text, Bool)]) {
+  class_ids =
+    Map.of(members, ((id, is_in)) => (copy id, if is_in { some(Text("yoga")) } else { none }))
+  db.publications.put("spring", Publication { at: Moment.epoch(), class_ids })
+}
+
+test "only a fair matching is published, and only by the regional manager" {
+  (user, ann, bo) = (each("rita", "max"), each(true, false), each(true, false))
+  expect may_revise(user, db => publish(edit db, [("ann", ann), ("bo", bo)]))
+    == (user == "rita" and ann and not bo)
+}
+
+test "a matching has exactly the members on the list, and all have dates" {
+  expect not may_revise("rita", db => publish(edit db, [("ann", true)]))
+  expect not may_revise("rita", db => publish(edit db, [
+    ("ann", true), ("bo", false), ("cy", true),
+  ]))
+  expect not may_revise("rita", db => {
+    db.regulars.put(("spring", "bo"), member_since(none))
+    publish(edit db, [("ann", true), ("bo", false)])
+  })
+}
+
+test "nothing changes under a published matching" {
+  var published = sample_state()
+  publish(edit published, [("ann", true), ("bo", false)])
+  expect not is_allowed_in(published, "max", db => {
+    db.classes.put(("spring", "yoga"), yoga_at("quay", places: 2))
+    db.note_change("spring")
+  })
 }

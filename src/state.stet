@@ -5,7 +5,7 @@ import server/private_rows { Private }
 import server/saved_state
 import server/store
 import ./roles { Role }
-import ./rows { Appointment, Branch, Class, Closure, Ranking, Regular, UserName }
+import ./rows { Appointment, Branch, Class, Closure, Publication, Ranking, Regular, UserName }
 import ./rules
 
 pub type State {
@@ -16,6 +16,7 @@ pub type State {
   pub classes: store.Table<(Text, Text), Class> = store.Table(),              // by closure and id
   pub regulars: store.Table<(Text, Text), Regular> = store.Table(),           // by closure and user
   pub rankings: store.Table<(Text, Text), Private<Ranking>> = store.Table(),  // the same
+  pub publications: store.Table<Text, Publication> = store.Table(),  // by closure
 
   // By closure. It goes up whenever anything that the closure's matching is made from changes.
   pub revisions: store.Table<Text, Int> = store.Table(),
@@ -24,6 +25,14 @@ pub type State {
 pub State is store.Tables
 
 pub fn State.revision(self, closure_id: Str) -> Int { @revisions.get(closure_id) else 0 }
+
+// The closure's matching, unless it has none or that has been withdrawn.
+pub fn State.published(self, closure_id: Str) -> Publication? {
+  publication = try @publications.get(closure_id)
+  if publication.is_withdrawn { none } else { publication }
+}
+
+pub fn State.is_published(self, closure_id: Str) -> Bool { @published(closure_id) is not none }
 
 // Puts every preview of this closure's matching out of date.
 pub fn State.note_change(edit self, closure_id: Str) {
@@ -58,7 +67,7 @@ pub State is saved_state.Stored {
       classes: _,
       regulars: _,
       rankings: _,
-      revisions: _,
+      publications: _, revisions: _,
     } = after
 
     rules.check_who_changes(before, after, edit tx)
@@ -66,5 +75,6 @@ pub State is saved_state.Stored {
     rules.check_classes(before, after, edit tx)
     rules.check_members(before, after, edit tx)
     rules.check_revisions(before, after, edit tx)
+    rules.check_publications(before, after, edit tx)
   }
 }

@@ -55,6 +55,8 @@ pub view ClosureLayout(id: Text, children: view()) at "/closures/{id}" in Shell 
 pub view StageBadge(notice: Notice) {
   if notice.is_over {
     <span class="badge">"Reopened"</span>
+  } else if notice.is_published {
+    <span class="badge success">"Published"</span>
   } else {
     <span class="badge primary">"Taking rankings"</span>
   }

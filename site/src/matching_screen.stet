@@ -1,25 +1,49 @@
-// Where the regional manager previews the matching.
+// Where the regional manager previews the matching, and publishes it.
 import icons { Icon }
+import locale
+import widgets/dialog
+import widgets/toasts
+import ../../src/closures
 import ../../src/matching { Preview }
+import ../../src/publishing
 import ./closure_layout { ClosureLayout }
 import ./turns { Outcome }
 
 view MatchingScreen(id: Text) at "/closures/{id}/matching" in ClosureLayout {
+  live notice = await Server.closures.managed(id)
   live latest = await Server.matching.preview(id)
 
-  <PreviewPanel latest={@latest}/>
+  if @latest.published_at is some(at) {
+    <PublishedPanel closure_id={id} matching={@latest} at={at} is_over={@notice.is_over}/>
+  } else {
+    <PreviewPanel closure_id={id} latest={@latest}/>
+  }
 }
 
-// The rest of the app follows changes as they come. This holds still, so that it can be read.
-view PreviewPanel(latest: Preview) {
+// The rest of the app follows changes as they come. This holds still, so that what's published is
+// what was read.
+view PreviewPanel(closure_id: Text, latest: Preview) {
   var shown = latest
   live is_stale = @shown.revision != latest.revision
+
+  fn publish() {
+    revision = @shown.revision
+    placed = @shown.turns.count(it => it.class is not none)
+    detail = "It places {placed} of {@shown.turns.size.with_noun("member", "members")}. Everyone will see their result, and rankings will close."
+    if await dialog.confirm("Publish this matching?", detail, accept: "Publish") {
+      await Server.publishing.publish(closure_id, revision)
+      toasts.show("The matching is published.", kind: :success)
+    }
+  }
 
   <div class="row">
     <hgroup>
       <h2>"Preview"</h2>
       <p>"Members take turns, longest membership first. Only regional managers can see this."</p>
     </hgroup>
+    <button class="primary end" disabled={@is_stale or latest.obstacle is not none} on.click={await publish()}>
+      <Icon name={icons.megaphone}/>"Publish this matching"
+    </button>
   </div>
   if @is_stale {
     <div class="alert warning row" role="status">
@@ -30,4 +54,25 @@ view PreviewPanel(latest: Preview) {
     <p class="alert warning">{obstacle}</p>
   }
   <Outcome preview={@shown}/>
+}
+
+view PublishedPanel(closure_id: Text, matching: Preview, at: Moment, is_over: Bool) {
+  fn withdraw() {
+    revision = matching.revision
+    detail = "Members will lose their places until you publish again, and some may then get different ones. Rankings and classes can be changed meanwhile."
+    if await dialog.confirm("Withdraw this matching?", detail, accept: "Withdraw", is_destructive: true) {
+      await Server.publishing.withdraw(closure_id, revision)
+    }
+  }
+
+  <div class="row">
+    <hgroup>
+      <h2>"Published matching"</h2>
+      <p>"Published {locale.date_time(at)}. Nothing that it was made from can change."</p>
+    </hgroup>
+    if not is_over {
+      <button class="end" on.click={await withdraw()}><Icon name={icons.undo_2}/>"Withdraw to make changes"</button>
+    }
+  </div>
+  <Outcome preview={matching}/>
 }

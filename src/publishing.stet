@@ -1,0 +1,45 @@
+// Making a matching final, and taking it back.
+import calls
+import server/backend { Staff, Tx }
+import ./closures
+import ./matching
+import ./rows { Publication }
+import ./state { State }
+
+// `revision` is that of the preview that was shown. The matching is worked out again from the same
+// rows, so it's the one in that preview, and a caller can't supply another.
+export mutation publish(
+  staff: Staff,
+  edit db: State,
+  edit tx: Tx,
+  closure_id: Text,
+  revision: Int,
+) {
+  claim if succeeds { revision == (old db).revision(closure_id) }
+
+  closures.check_is_open(db, closure_id, tx.now)
+  if revision != db.revision(closure_id) {
+    fail calls.invalid(
+      "A ranking, a class or the list of members has changed since this preview, so it wasn't published. Preview it again."
+    )
+  }
+
+  if matching.obstacle(db, closure_id, tx.now) is some(reason) { fail calls.invalid(reason) }
+
+  placements = matching.work_out(staff, db, closure_id)
+  class_ids = Map.of(placements, it => (copy it.applicant.id, copy it.class_id))
+  db.publications.put(closure_id, Publication { at: tx.now, class_ids })
+  db.note_change(closure_id)
+}
+
+// `revision` keeps a late click from withdrawing a newer matching than the one that was shown.
+export mutation withdraw(_: Staff, edit db: State, edit tx: Tx, closure_id: Text, revision: Int) {
+  closures.check_is_not_over(db, closure_id, tx.now)
+  if not db.is_published(closure_id) { return }
+  if revision != db.revision(closure_id) {
+    fail calls.invalid("Another matching has been published since you saw this one.")
+  }
+
+  _ = db.publications.update(closure_id, publication => { publication.is_withdrawn = true })
+  db.note_change(closure_id)
+}

@@ -1,0 +1,216 @@
+import calls { Edit, ExportCall, Seen }
+import tasks
+import test_tabs { css }
+import server/scenarios { TestClient, becomes_true, wait }
+import ./account { joined, signed_in }
+import ./classes { seen_class }
+import ./closures { day }
+import ./main { play }
+import ./matching { five_members, preview_of }
+import ./mine
+import ./rankings { ranker }
+import ./region { Region, offer, set_up, slot }
+import ./regulars { redate, removal }
+
+// The call that would publish the matching as it is now.
+pub fn publishing(region: Region) -> ExportCall<()> {
+  Server.publishing.publish(region.closure, preview_of(region).revision)
+}
+
+pub fn withdrawing(region: Region) -> ExportCall<()> {
+  Server.publishing.withdraw(region.closure, preview_of(region).revision)
+}
+
+fn is_published(region: Region) -> Bool { preview_of(region).published_at is not none }
+
+// Every way to change what a matching is made from.
+type Change =
+  | rank
+  | drop
+  | reorder
+  | sign_up
+  | leave
+  | add_member
+  | redate
+  | remove_member
+  | add_class
+  | resize_class
+  | remove_class
+
+// `member` is Ann, who has ranked yoga and boxing.
+fn make(change: Change, region: Region, member: TestClient) {
+  Region { regional, max: manager, closure, yoga, spin, boxing, .. } = region
+  match change {
+    :rank => member.send(Server.rankings.add(closure, spin))
+    :drop => member.send(Server.rankings.remove(closure, boxing))
+    :reorder => member.send(Server.rankings.move(closure, yoga, none))
+    :sign_up => joined("new").send(Server.mine.sign_up(closure))
+    :leave => member.send(Server.mine.leave(closure))
+    :add_member =>
+      regional.send(Server.regulars.add(closure, "New", "new@example.com", day("2001-01-01")))
+    :redate => _ = regional.send(redate(region, "ann", "2026-01-01"))
+    :remove_member => regional.send(removal(region, "ann"))
+    :add_class => _ =
+      manager.send(Server.classes.add(closure, region.quay, slot("Barre", :monday, 9), offer(1)))
+    :resize_class =>
+      _ = manager.send(Server.classes.update(closure, spin, Edit.of(offer(2), offer(1))))
+    :remove_class => manager.send(Server.classes.remove(closure, seen_class(region, spin)))
+  }
+}
+
+fn ann_in(region: Region) -> TestClient {
+  ranker(region, "ann", "2009-01-20", [region.yoga, region.boxing])
+}
+
+test "the regional manager publishes a matching, and withdraws it" with scenarios, test_tabs {
+  play(() => {
+    region = set_up()
+    _ = five_members(region)
+    tab = region.regional.open_tab("/closures/{region.closure}/matching")
+    tab.click("Publish this matching")
+    expect tab.has_text(css("dialog"), "It places 3 of 5 members.")
+    tab.click("Publish")
+    expect tab.is_visible("Published matching") and tab.is_visible("Published")
+    expect tab.texts(css(".stats dd")) == ["3 of 5", "2", "1", "1", "4"]
+
+    tab.click("Withdraw to make changes")
+    tab.click("Withdraw")
+    expect tab.is_enabled("Publish this matching") and not is_published(region)
+  })
+}
+
+test "no change of any kind lets an earlier preview be published" with scenarios {
+  play(() => {
+    region = set_up()
+    ann = ann_in(region)
+    from_preview = publishing(region)
+    make(each(Change.all), region, ann)
+    expect region.regional.send(from_preview) fails e
+      and e.message.contains("has changed since this preview")
+    expect not is_published(region)
+  })
+}
+
+test "a ranking that's changed and changed back still stops a preview" with scenarios {
+  play(() => {
+    region = set_up()
+    ann = ann_in(region)
+    from_preview = publishing(region)
+    ann.send(Server.rankings.add(region.closure, region.spin))
+    ann.send(Server.rankings.remove(region.closure, region.spin))
+    expect region.regional.send(from_preview) fails e and e.kind is :invalid
+  })
+}
+
+test "a step that changes nothing doesn't stop a preview" with scenarios {
+  play(() => {
+    region = set_up()
+    ann = ann_in(region)
+    from_preview = publishing(region)
+    ann.send(Server.rankings.add(region.closure, region.yoga))
+    ann.send(Server.mine.sign_up(region.closure))
+    _ = region.regional.send(redate(region, "ann", "2009-01-20"))
+    region.regional.send(from_preview)
+  })
+}
+
+test "a ranking that changes while the manager is confirming stops the preview"
+    with scenarios, test_tabs {
+  play(() => {
+    region = set_up()
+    ann = ann_in(region)
+    tab = region.regional.open_tab("/closures/{region.closure}/matching")
+    tab.click("Publish this matching")
+    make(:reorder, region, ann)
+    wait(15s)
+    tab.click("Publish")
+    expect tab.has_text(css("body"), "so it wasn't published.") and not is_published(region)
+    expect tab.is_disabled("Publish this matching")
+
+    tab.click("Preview again")
+    tab.click("Publish this matching")
+    tab.click("Publish")
+    expect is_published(region)
+  })
+}
+
+test "of a ranking and a publication that race, exactly one is saved" with scenarios {
+  play(() => {
+    region = set_up()
+    ann = ann_in(region)
+    racers = [
+      (copy region.regional, publishing(region)),
+      (ann, Server.rankings.move(region.closure, region.yoga, none)),
+    ]
+    replies = simulate(only: [], () => tasks.map_index(2, i => racers[i].0.post_call(racers[i].1)))
+    expect replies.count(it => it.status() < 300) == 1
+    got = preview_of(region).turns[0].class?.slot.name
+    expect got == if is_published(region) { "Yoga" } else { "Boxing" }
+  })
+}
+
+test "nothing can change while a matching is published, and anything can once it's withdrawn"
+    with scenarios {
+  play(() => {
+    (region, change) = (set_up(), each(Change.all.filter(it => it is not :sign_up)))
+    ann = ann_in(region)
+    region.regional.send(publishing(region))
+    expect make(change, region, ann) fails e and e.message.starts_with("Places have been published")
+    expect make(:sign_up, region, ann) fails e
+      and e.message.starts_with("Places have been published")
+    region.regional.send(withdrawing(region))
+    make(change, region, ann)
+  })
+}
+
+test "a late click can't publish a matching that was withdrawn, or withdraw a newer one"
+    with scenarios {
+  play(() => {
+    region = set_up()
+    (_, late_publish) = (ann_in(region), publishing(region))
+    region.regional.send(late_publish)
+    late_withdraw = withdrawing(region)
+    region.regional.send(late_withdraw)
+    expect region.regional.send(late_publish) fails e and e.kind is :invalid
+    region.regional.send(publishing(region))
+    expect region.regional.send(late_withdraw) fails e and e.kind is :invalid
+    expect is_published(region)
+  })
+}
+
+test "a matching isn't published with a date missing, by a branch manager, or after reopening"
+    with scenarios {
+  play(() => {
+    region = set_up()
+    ann = ann_in(region)
+    for user in [copy region.max, copy ann] {
+      expect user.send(publishing(region)) fails e and e.kind is :forbidden
+      expect user.send(withdrawing(region)) fails e and e.kind is :forbidden
+    }
+
+    make(:sign_up, region, ann)
+    expect region.regional.send(publishing(region)) fails e
+      and e.message.starts_with("1 member has no join date.")
+    region.regional.send(removal(region, "new"))
+    too_late = publishing(region)
+    wait(24h * 56)
+    expect signed_in("admin").send(too_late) fails e
+      and e.message.starts_with("The gym has reopened")
+  })
+}
+
+test "a closure can't be canceled while members hold places" with scenarios {
+  play(() => {
+    region = set_up()
+    _ = ann_in(region)
+    region.regional.send(publishing(region))
+    expect cancel(region) fails e and e.message.starts_with("Withdraw the matching first")
+    region.regional.send(withdrawing(region))
+    cancel(region)
+  })
+}
+
+fn cancel(region: Region) {
+  seen = Seen.of(region.regional.send(Server.closures.managed(region.closure)))
+  region.regional.send(Server.closures.cancel(seen))
+}
