@@ -6,6 +6,15 @@
 :root { --radius: 0.75rem }
 h1 { letter-spacing: -0.02em }
 
+/* The rings are the lanes of a running track. */
+.track {
+  color: #fff;
+  background:
+    repeating-radial-gradient(circle at 110% 115%, transparent 0 4.4rem, #ffffff1f 4.4rem 4.55rem),
+    linear-gradient(160deg, #7c2d12, #b93d0b);
+  print-color-adjust: exact;
+}
+
 .short-form { max-width: 28rem }
 .cards { display: grid; grid-template-columns: repeat(auto-fill, minmax(min(100%, 19rem), 1fr)); gap: 1rem }
 .card > header { display: flex; align-items: start; justify-content: space-between; gap: 0.75rem }

@@ -6,6 +6,7 @@ import ./access
 import ./classes { ListedClass }
 import ./closures { Notice }
 import ./regulars
+import ./results { Result }
 import ./rows { Regular }
 import ./state { State }
 
@@ -14,9 +15,10 @@ pub data Ballot {
   classes: List<ListedClass>,
   choices: List<Text>,
   withdrawn_count: Int,  // how many of their choices have been removed since they last saved
+  is_second_round: Bool,  // whether a matching was published and then withdrawn
 }
 
-pub type Standing = not_listed | choosing(Ballot)
+pub type Standing = not_listed | choosing(Ballot) | decided(Result)
 
 pub data MyClosure { notice: Notice, standing: Standing }
 
@@ -26,7 +28,7 @@ export query list(user: User, db: State, now: Now) -> List<MyClosure> {
   for notice in closures.notices(db, now) {
     if notice.is_over { continue }
     if db.regulars.get((notice.id, user.id)) is some(regular) {
-      shown.push(MyClosure { notice, standing: standing_of(db, user, notice.id, regular) })
+      shown.push(MyClosure { notice, standing: standing_of(db, user, notice.id, regular, now) })
     } else if not access.is_manager(db, user) {
       shown.push(MyClosure { notice, standing: :not_listed })
     }
@@ -35,14 +37,19 @@ export query list(user: User, db: State, now: Now) -> List<MyClosure> {
   shown
 }
 
-fn standing_of(db: State, user: User, closure_id: Str, regular: Regular) -> Standing {
+fn standing_of(db: State, user: User, closure_id: Str, regular: Regular, now: Moment) -> Standing {
   saved = access.own_choices(db, user, closure_id)
   choices = classes.still_offered(db, closure_id, saved)
+  if db.published(closure_id) is some(publication) {
+    return :decided(results.result(db, closure_id, choices, publication.class_of(user.id), now))
+  }
+
   :choosing(Ballot {
     joined: regular.joined,
     classes: classes.timetable(db, closure_id),
     choices,
     withdrawn_count: saved.size - choices.size,
+    is_second_round: db.publications.has(closure_id),
   })
 }
 

@@ -12,9 +12,13 @@ import ./ranking { RankingCard }
 import ./timetable { Timetable, full_name }
 
 pub view BallotView(notice: Notice, ballot: Ballot) {
-  <p class="alert">
+  <p class="alert" class.warning={ballot.is_second_round}>
     <span>
-      <strong>"Please rank by {dates.with_weekday(notice.schedule.rank_by)}."</strong>
+      if ballot.is_second_round {
+        <strong>"The published places were withdrawn, and are being worked out again."</strong>
+      } else {
+        <strong>"Please rank by {dates.with_weekday(notice.schedule.rank_by)}."</strong>
+      }
       " You can make changes until places are published."
     </span>
   </p>

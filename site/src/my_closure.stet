@@ -3,6 +3,7 @@ import ../../src/closures { Notice }
 import ../../src/mine { MyClosure }
 import ./ballot { BallotView }
 import ./dates
+import ./my_result { MyResult }
 
 pub view MyClosureView(closure: MyClosure) {
   live notice = closure.notice
@@ -14,8 +15,10 @@ pub view MyClosureView(closure: MyClosure) {
     </hgroup>
     if not @notice.schedule.message.is_blank() { <p class="message">{@notice.schedule.message}</p> }
     match closure.standing {
+      :not_listed if @notice.is_published => <TooLate/>
       :not_listed => <SignUp notice={@notice}/>
       :choosing(ballot) => <BallotView notice={@notice} ballot={ballot}/>
+      :decided(result) => <MyResult result={result}/>
     }
   </section>
 }
@@ -29,5 +32,12 @@ view SignUp(notice: Notice) {
     <button class="primary" on.click={await Server.mine.sign_up(notice.id)}>
       "I'm a regular at {notice.gym}"
     </button>
+  </div>
+}
+
+view TooLate() {
+  <div class="card stack short-form">
+    <h2>"Places have already been given out"</h2>
+    <p>"If you're a regular and were missed, ask at any branch. The regional manager can add you."</p>
   </div>
 }

@@ -1,14 +1,6 @@
 .welcome { display: grid; grid-template-columns: 1.1fr 1fr; align-items: center; min-height: 100dvh }
 
-/* The rings are the lanes of a running track. */
-.pitch {
-  display: grid; align-content: center; gap: 2rem; align-self: stretch;
-  padding: clamp(1.5rem, 6vw, 5rem); color: #fff;
-  background:
-    repeating-radial-gradient(circle at 110% 115%, transparent 0 4.4rem, #ffffff1f 4.4rem 4.6rem),
-    linear-gradient(160deg, #7c2d12, #b93d0b);
-}
-
+.pitch { display: grid; align-content: center; gap: 2rem; align-self: stretch; padding: clamp(1.5rem, 6vw, 5rem) }
 .name { display: flex; align-items: center; gap: 0.5rem; font-size: 1.125rem; font-weight: 700 }
 h1 { font-size: clamp(1.6rem, 3.6vw, 3rem); line-height: 1.1 }
 ol { display: grid; gap: 0.75rem; font-size: 1.1rem }

@@ -4,7 +4,7 @@ import ./sign_in { SignInForm }
 
 pub view Welcome() {
   <main class="welcome">
-    <div class="pitch">
+    <div class="pitch track">
       <p class="name"><Icon name={icons.dumbbell}/>"Spare Places"</p>
       <h1>"Your gym is closed. Your weekly class doesn't have to stop."</h1>
       <ol>

@@ -1,0 +1,35 @@
+// One member's part of a published matching.
+import time
+import ../share/week { Weekday }
+import ./classes { ListedClass }
+import ./closures
+import ./rows { Schedule }
+import ./state { State }
+
+// The meetings of a class that are still to come while the gym is closed.
+pub data Sessions { next: time.Date, last: time.Date, count: Int }
+
+pub data Place { class: ListedClass, sessions: Sessions? }
+
+// `missed` has the classes that they ranked above their place, or all of them if they have none.
+pub data Result { place: Place?, missed: List<ListedClass> }
+
+pub fn result(db: State, closure_id: Str, choices: [Text], class_id: Text?, now: Moment) -> Result {
+  above = choices[..choices.find_where(id => class_id == id) else choices.size]
+  missed = above.map(id => classes.get(db, closure_id, id))
+  own_id = class_id else return Result { place: none, missed }
+
+  class = classes.get(db, closure_id, own_id)
+  sessions =
+    sessions_from(time.date(now), closures.find(db, closure_id).schedule, class.slot.weekday)
+  Result { place: Place { class, sessions }, missed }
+}
+
+fn sessions_from(today: time.Date, schedule: Schedule, weekday: Weekday) -> Sessions? {
+  start = if today < schedule.closes_on { schedule.closes_on } else { today }
+  next = try start.plus_days((Int(weekday) + 1 - start.weekday()).floor_mod(7))
+  if next >= schedule.reopens_on { return none }
+
+  count = (schedule.reopens_on.day_number() - next.day_number()).ceil_div(7)
+  Sessions { next, last: try next.plus_days((count - 1) * 7), count }
+}
