@@ -6,7 +6,7 @@ The brief is silent on these. Each says what the app does today.
 - **Can two gyms be closed at once?** No. Closures can't overlap, since the same spare place could then be given out twice, or a closed gym could host a class.
 - **Can a member have several classes?** No. Each gets at most one for the closure, as the brief speaks of "their temporary class".
 - **Who goes first if two members joined on the same day?** Whoever was put on the closure's list first.
-- **May managers read a member's ranking?** No. They get totals for each class, and the regional manager also sees how many classes each member ranked and which choice they got.
+- **May managers read a member's ranking?** No. They get totals for each class, and whether an unplaced member had ranked anything. The regional manager also sees how many classes each member ranked and which choice they got.
 - **What if something has to change after publishing?** The regional manager withdraws the matching and publishes a new one. A latecomer who has been a member for longer can then take a newer member's place.
 
 ## Rules that must always hold

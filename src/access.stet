@@ -3,6 +3,7 @@
 import calls
 import server/backend { Staff, User }
 import server/private_rows
+import ./classes
 import ./fairness { Applicant }
 import ./roles
 import ./state { State }
@@ -56,7 +57,17 @@ pub fn applicants(db: State, _: Staff, closure_id: Str) -> List<Applicant> {
   })
 }
 
+// The members who have ranked a class that's still on offer.
+pub fn who_has_ranked(db: State, user: User, closure_id: Str) -> Set<Text> {
+  claim if succeeds { is_manager(db, user) }
+
+  check_is_manager(db, user)
+  keys = db.rankings.all().under(closure_id).keys()
+  Set.of(keys.filter(key => not choices_at(db, key).is_empty()).map(key => copy key.1))
+}
+
+// This leaves out any class that has been removed.
 fn choices_at(db: State, key: (Text, Text)) -> List<Text> {
   stored = db.rankings.get(key) else return []
-  stored.read(private_rows.read_as(stored.owner))?.choices else []
+  classes.still_offered(db, key.0, stored.read(private_rows.read_as(stored.owner))?.choices else [])
 }

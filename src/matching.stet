@@ -57,7 +57,7 @@ fn places(db: State, closure_id: Str) -> Places {
 
 fn describe(db: State, closure_id: Str, placement: Placement) -> Turn {
   applicant = placement.applicant
-  choices = classes.still_offered(db, closure_id, applicant.choices)
+  choices = applicant.choices
   Turn {
     member_id: applicant.id,
     name: account.name_of(db, applicant.id),

@@ -12,6 +12,7 @@ import ./members_screen
 import ./overview_screen
 import ./people_screen
 import ./reset_screens
+import ./rosters_screen
 import ./welcome { Welcome }
 
 // The page's settings, which an ordinary app leaves as they are.

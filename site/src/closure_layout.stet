@@ -16,6 +16,7 @@ table Section | title: Str | is_regional_only: Bool {
   classes     | "Classes"  | false
   members     | "Members"  | true
   matching | "Matching" | true
+  rosters | "Rosters" | false
 }
 
 pub view ClosureLayout(id: Text, children: view()) at "/closures/{id}" in Shell {

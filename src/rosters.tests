@@ -1,0 +1,43 @@
+import test_tabs { css }
+import server/scenarios
+import ./main { play }
+import ./matching { five_members }
+import ./publishing { publishing, withdrawing }
+import ./rankings { ranker }
+import ./region { set_up }
+
+test "a branch manager sees their own rosters first, and who is unplaced"
+    with scenarios, test_tabs {
+  play(() => {
+    region = set_up()
+    _ = five_members(region)
+    tab = region.max.open_tab("/closures/{region.closure}")
+    tab.click("Rosters")
+    expect tab.is_visible("No rosters yet")
+
+    region.regional.send(publishing(region))
+    tab.reload()
+    expect tab.texts(css("[aria-label='Your classes'] h3")) == ["Spin", "Yoga"]
+    expect tab.texts(css("[aria-label='At other branches'] h3")) == ["Boxing"]
+    expect tab.texts(css(".roster .badge")) == ["2 of 2", "1 of 1", "0 of 4"]
+    expect tab.texts(css(".roster[aria-label^=Spin] li")) == ["bo", "cy"]
+    expect tab.texts(css(".roster[aria-label^=Yoga] li")) == ["ann"]
+    expect tab.is_visible("2 members are still unplaced")
+    expect tab.texts(css("[aria-label='Every choice was full'] li")) == ["di"]
+    expect tab.texts(css("[aria-label='Ranked nothing'] li")) == ["ed"]
+  })
+}
+
+test "rosters are only for managers, and go when the matching is withdrawn"
+    with scenarios, test_tabs {
+  play(() => {
+    region = set_up()
+    ann = ranker(region, "ann", "2020-01-01", [region.yoga])
+    region.regional.send(publishing(region))
+    expect region.regional.open_tab("/closures/{region.closure}/rosters")
+      .is_visible("Everyone has a place.")
+    expect ann.send(Server.rosters.all(region.closure)) fails e and e.kind is :forbidden
+    region.regional.send(withdrawing(region))
+    expect region.max.send(Server.rosters.all(region.closure)) is none
+  })
+}
