@@ -66,6 +66,14 @@ pub fn who_has_ranked(db: State, user: User, closure_id: Str) -> Set<Text> {
   Set.of(keys.filter(key => not choices_at(db, key).is_empty()).map(key => copy key.1))
 }
 
+// Every ranking, sorted so that their order doesn't say whose each is.
+pub fn unnamed_rankings(db: State, user: User, closure_id: Str) -> List<List<Text>> {
+  claim if succeeds { is_manager(db, user) }
+
+  check_is_manager(db, user)
+  db.rankings.all().under(closure_id).keys().map(key => choices_at(db, key)).sorted()
+}
+
 // This leaves out any class that has been removed.
 fn choices_at(db: State, key: (Text, Text)) -> List<Text> {
   stored = db.rankings.get(key) else return []

@@ -6,6 +6,7 @@ import ./account_mail
 import ./branches
 import ./classes
 import ./closures
+import ./demand
 import ./matching
 import ./mine
 import ./people
@@ -29,6 +30,7 @@ pub fn add(edit router: backend.Router) {
   branches.add_routes(edit router)
   classes.add_routes(edit router)
   closures.add_routes(edit router)
+  demand.add_routes(edit router)
   matching.add_routes(edit router)
   mine.add_routes(edit router)
   people.add_routes(edit router)

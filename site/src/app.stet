@@ -6,6 +6,7 @@ import ./layout { Layout }
 import ./account_screen
 import ./branches_screen
 import ./classes_screen
+import ./demand_screen
 import ./home_screen
 import ./matching_screen
 import ./members_screen

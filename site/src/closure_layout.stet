@@ -15,6 +15,7 @@ table Section | title: Str | is_regional_only: Bool {
   overview    | "Overview" | false
   classes     | "Classes"  | false
   members     | "Members"  | true
+  demand | "Most wanted" | false
   matching | "Matching" | true
   rosters | "Rosters" | false
 }

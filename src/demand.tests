@@ -1,0 +1,48 @@
+import test_tabs { css }
+import server/scenarios
+import ./classes { seen_class }
+import ./main { play }
+import ./matching { five_members }
+import ./rankings { ranker }
+import ./region { set_up }
+
+test "classes are ordered by first choices, and each bar fits its figures"
+    with scenarios, test_tabs {
+  play(() => {
+    region = set_up()
+    _ = five_members(region)
+    _ = ranker(region, "flo", "2025-01-01", [region.boxing, region.spin])
+    _ = ranker(region, "gus", "2025-01-01", [region.yoga, region.spin])
+    tab = region.max.open_tab("/closures/{region.closure}")
+    tab.click("Most wanted")
+    expect tab.texts(css("tbody strong")) == ["Yoga", "Spin", "Boxing"]
+    expect tab.texts(css("tbody td:nth-child(3)")) == ["3", "2", "1"]
+    expect tab.texts(css("tbody td:nth-child(4)")) == ["4", "5", "3"]
+    expect tab.texts(css("tbody td:nth-child(5)")) == ["1", "2", "4"]
+
+    // A full bar is spin's five, so yoga's 3, 4 and 1 are each that many fifths.
+    for (part, style) in [
+      ("first", "width: 60%"), ("ranked", "width: 80%"), ("limit", "left: 20%"),
+    ] {
+      expect (tab.attribute(css("tbody tr:first-child .{part}"), "style") else "").contains(style)
+    }
+  })
+}
+
+test "a second choice counts as a first once the first is removed" with scenarios {
+  play(() => {
+    region = set_up()
+    _ = ranker(region, "ann", "2020-01-01", [region.yoga, region.boxing])
+    region.max.send(Server.classes.remove(region.closure, seen_class(region, region.yoga)))
+    top = copy region.max.send(Server.demand.most_wanted(region.closure))[0]
+    expect top.class.id == region.boxing and top.first_choice_of == 1
+  })
+}
+
+test "a member can't see what's most wanted" with scenarios {
+  play(() => {
+    region = set_up()
+    ann = ranker(region, "ann", "2020-01-01", [region.yoga])
+    expect ann.send(Server.demand.most_wanted(region.closure)) fails e and e.kind is :forbidden
+  })
+}
