@@ -41,7 +41,7 @@ fn set_up_users(name: Str) -> Customer {
     people: [user],
     staff: [copy admin],
     staff_only: [
-      "/_calls/people/*", "/_calls/branches/*", "/_calls/classes/*", "/_calls/regulars/*", "/_calls/demand/*", "/_calls/matching/*", "/_calls/rosters/*", "/_calls/publishing/*",
+      "/_calls/people/*", "/_calls/branches/*", "/_calls/classes/*", "/_calls/regulars/*", "/_calls/demand/*", "/_calls/progress/*", "/_calls/matching/*", "/_calls/rosters/*", "/_calls/publishing/*",
       "/_calls/closures/managed", "/_calls/closures/add", "/_calls/closures/reschedule",
       "/_calls/closures/cancel",
     ],

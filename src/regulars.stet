@@ -2,7 +2,7 @@
 import calls { Edit, Seen }
 import fields
 import time
-import server/backend { After, Now, Staff, Tx }
+import server/backend { After, Now, Staff, Tx, User }
 import ./access
 import ./account
 import ./account_mail
@@ -11,14 +11,15 @@ import ./people
 import ./rows { Regular, UserName }
 import ./state { State, database }
 
-pub data ListedRegular { key id: Text, name: Text, email: Text, joined: time.Date? }
+pub data ListedRegular { key id: Text, name: Text, email: Text, joined: time.Date?, has_ranked: Bool }
 
 pub ListedRegular is fields.Fields
 
 pub data Roll { regulars: List<ListedRegular>, is_open: Bool }
 
-export query list(_: Staff, now: Now, closure_id: Text) -> Roll {
+export query list(staff: Staff, now: Now, closure_id: Text) -> Roll {
   db = database.state()
+  have_ranked = access.who_has_ranked(db, User.of_staff(staff), closure_id)
   Roll {
     is_open: closures.change_refusal(db, closure_id, now) is none,
     regulars: db.regulars.all().under(closure_id).to_list().map(((key, regular)) => ListedRegular {
@@ -26,6 +27,7 @@ export query list(_: Staff, now: Now, closure_id: Text) -> Roll {
       name: account.name_of(db, key.1),
       email: database.members().get(key.1)?.name else "",
       joined: regular.joined,
+      has_ranked: have_ranked.has(key.1),
     }),
   }
 }

@@ -10,6 +10,7 @@ import ./demand
 import ./matching
 import ./mine
 import ./people
+import ./progress
 import ./publishing
 import ./rankings
 import ./regulars
@@ -34,6 +35,7 @@ pub fn add(edit router: backend.Router) {
   matching.add_routes(edit router)
   mine.add_routes(edit router)
   people.add_routes(edit router)
+  progress.add_routes(edit router)
   publishing.add_routes(edit router)
   rankings.add_routes(edit router)
   regulars.add_routes(edit router)

@@ -9,6 +9,11 @@ import ../../src/regulars { ListedRegular }
 import ./closure_layout { ClosureLayout }
 import ./layout { Field, FormButtons, FormDialog, PersonFields }
 
+const ranking_states = [
+  data_table.FilterOption { value: "true", label: "Ranked" },
+  data_table.FilterOption { value: "false", label: "Not yet" },
+]
+
 view MembersScreen(id: Text) at "/closures/{id}/members" in ClosureLayout {
   live roll = await Server.regulars.list(id)
   live undated = @roll.regulars.count(it => it.joined is none)
@@ -16,6 +21,7 @@ view MembersScreen(id: Text) at "/closures/{id}/members" in ClosureLayout {
     data_table.column("name", "Name"),
     data_table.column("email", "Email"),
     data_table.column("joined", "Member since"),
+    data_table.column("has_ranked", "Ranking", options: ranking_states),
     data_table.actions_column("Remove"),
   ]
 
@@ -46,6 +52,8 @@ view MembersScreen(id: Text) at "/closures/{id}/members" in ClosureLayout {
       match field {
         "joined" if @roll.is_open => <JoinDate closure_id={id} regular={regular}/>
         "joined" => "{regular.joined.map(it => locale.date(it)) else "Not recorded"}"
+        "has_ranked" if regular.has_ranked => <span class="badge success">"Ranked"</span>
+        "has_ranked" => <span class="badge">"Not yet"</span>
         "actions" => if @roll.is_open { <RemoveButton closure_id={id} regular={regular}/> }
         else => "{@table.cell_text(regular, field)}"
       }

@@ -1,0 +1,32 @@
+// How far a closure has got, for its managers.
+import server/backend { User }
+import ./access
+import ./closures
+import ./state { State }
+
+pub data Progress {
+  classes: Int,
+  branches: Int,  // that have listed a class
+  places: Int,
+  members: Int,
+  dated: Int,
+  ranked: Int,
+  placed: Int?,  // once the matching is published
+}
+
+export query of(user: User, db: State, closure_id: Text) -> Progress {
+  have_ranked = access.who_has_ranked(db, user, closure_id)
+  _ = closures.find(db, closure_id)
+  classes = db.classes.all().under(closure_id).values()
+  regulars = db.regulars.all().under(closure_id).values()
+  Progress {
+    classes: classes.size,
+    branches: Set.of(classes.map(it => copy it.branch_id)).size,
+    places: classes.sum(it => Int(it.offer.places)),
+    members: regulars.size,
+    dated: regulars.count(it => it.joined is not none),
+    ranked: have_ranked.size,
+    placed: db.published(closure_id)
+      .map(it => it.class_ids.count((_, class_id) => class_id is not none)),
+  }
+}
