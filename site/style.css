@@ -6,28 +6,29 @@
 :root { --radius: 0.75rem }
 h1 { letter-spacing: -0.02em }
 
-/* The rings are the lanes of a running track. */
+/* The rings are the lanes of a running track, which fade out behind the text. */
 .track {
   color: #fff;
   background:
-    repeating-radial-gradient(circle at 110% 115%, transparent 0 4.4rem, #ffffff1f 4.4rem 4.55rem),
+    linear-gradient(90deg, #7c2d12 15%, transparent 85%),
+    repeating-radial-gradient(circle at 110% 115%, transparent 0 4.4rem, #ffffff2b 4.4rem 4.55rem),
     linear-gradient(160deg, #7c2d12, #b93d0b);
   print-color-adjust: exact;
 }
 
 .short-form { max-width: 28rem }
 .cards { display: grid; grid-template-columns: repeat(auto-fill, minmax(min(100%, 19rem), 1fr)); gap: 1rem }
-.card > header { display: flex; align-items: start; justify-content: space-between; gap: 0.75rem }
-.closure-card { color: inherit; text-decoration: none }
-.closure-card:hover { border-color: var(--primary) }
-.section { --gap: 1.5rem }
-.section > * { --gap: initial }
+.card > header { display: flex; align-items: start; justify-content: space-between; gap: 0.75rem; margin: 0 }
+.card :is(hgroup, footer, .list) { margin: 0 }
+.spaced { display: grid; grid-template-columns: minmax(0, 1fr); gap: 1.5rem }
+[role=tablist] { flex-wrap: wrap; row-gap: 0 }
+.alert { max-width: none }
 .join-date { margin-inline-start: -0.6rem; font: inherit }
 .join-date svg { color: var(--muted-foreground) }
 .join-date-form { --gap: 0.5rem; white-space: normal }
 .join-date-form input { flex: none; width: 10rem }
 .message { white-space: pre-line; overflow-wrap: anywhere }
-.field-pair { display: grid; grid-template-columns: repeat(auto-fit, minmax(9rem, 1fr)); gap: 1rem }
+.field-pair { display: grid; grid-template-columns: repeat(auto-fit, minmax(8rem, 1fr)); gap: 1rem }
 dialog.form-dialog { width: 32rem }
 
 .sign-in { width: 100%; max-width: 24rem; margin-inline: auto }

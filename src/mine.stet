@@ -14,7 +14,7 @@ pub data Ballot {
   joined: time.Date?,
   classes: List<ListedClass>,
   choices: List<Text>,
-  withdrawn_count: Int,  // how many of their choices have been removed since they last saved
+  withdrawn_count: Int,   // how many of their choices have been removed since they last saved
   is_second_round: Bool,  // whether a matching was published and then withdrawn
 }
 

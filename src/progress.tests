@@ -20,11 +20,16 @@ test "the overview counts places, dates, rankings and those who are placed"
     expect tab.is_visible("In 3 classes at 2 branches") and tab.count(css(".done")) == 1
     expect not tab.is_visible("Preview the matching")
 
+    home = region.max.open_tab("/")
+    expect home.texts(css("dd")) == ["6", "7", "4"]
+
     region.regional.send(removal(region, "new"))
     region.regional.send(publishing(region))
     tab.reload()
     expect tab.texts(css(".figure")) == ["7 places", "5 of 5", "4 of 5", "3 of 5"]
     expect tab.count(css(".done")) == 4
+    home.reload()
+    expect home.texts(css("dd")) == ["5", "7", "3"]
   })
 }
 

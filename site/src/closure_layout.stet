@@ -51,7 +51,7 @@ pub view ClosureLayout(id: Text, children: view()) at "/closures/{id}" in Shell 
   >
     view label(tab) { {tab.title} }
   </tabs.Tabs>
-  <tabs.Panel id="sections" class="stack section">children()</tabs.Panel>
+  <tabs.Panel id="sections" class="spaced">children()</tabs.Panel>
 }
 
 pub view StageBadge(notice: Notice) {

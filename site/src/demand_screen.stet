@@ -54,7 +54,7 @@ view DemandScreen(id: Text) at "/closures/{id}/demand" in ClosureLayout {
       }
     }
   </data_table.Table>
-  <data_table.Footer table={@table}/>
+  if @table.page_count > 1 { <data_table.Footer table={@table}/> }
 }
 
 // `scale` is the count that would fill the bar. The figures are in the next cells.

@@ -3,6 +3,7 @@ import icons { Icon }
 import ../../src/account
 import ../../src/closures { Notice }
 import ../../src/mine
+import ../../src/progress
 import ./closure_forms { NewClosure }
 import ./closure_layout { StageBadge }
 import ./dates
@@ -47,17 +48,31 @@ view ManagerHome(notices: List<Notice>, is_regional: Bool) {
       }
     </Empty>
   }
-  <div class="cards">
-    for notice in notices {
-      <a
-        class="card stack closure-card"
-        href="/closures/{notice.id}"
-        aria-label="{notice.gym} closure"
-      >
-        <header><h2>{notice.gym}</h2><StageBadge notice={notice}/></header>
-        <p class="muted">{dates.closed_days(notice.schedule)}</p>
-      </a>
-    }
-  </div>
+  for notice in notices { <ClosureCard notice={notice}/> }
   if @is_adding { <NewClosure on.close={@is_adding = false}/> }
+}
+
+view ClosureCard(notice: Notice) {
+  live so_far = Server.progress.of(notice.id)
+
+  <a class="closure-card" href="/closures/{notice.id}" aria-label="{notice.gym} closure">
+    <div class="gym" class.track={not notice.is_over}>
+      <h2>{notice.gym}</h2>
+      <p>{dates.closed_days(notice.schedule)}</p>
+    </div>
+    <div class="state">
+      <StageBadge notice={notice}/>
+      if @so_far is some(counts) {
+        <dl>
+          <div><dt>"Members"</dt><dd>"{counts.members}"</dd></div>
+          <div><dt>"Spare places"</dt><dd>"{counts.places}"</dd></div>
+          if counts.placed is some(placed) {
+            <div><dt>"Placed"</dt><dd>"{placed}"</dd></div>
+          } else {
+            <div><dt>"Have ranked"</dt><dd>"{counts.ranked}"</dd></div>
+          }
+        </dl>
+      }
+    </div>
+  </a>
 }

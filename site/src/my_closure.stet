@@ -8,19 +8,19 @@ import ./my_result { MyResult }
 pub view MyClosureView(closure: MyClosure) {
   live notice = closure.notice
 
-  <section class="stack section" aria-label="{@notice.gym} closure">
-    <hgroup>
+  <div class="spaced">
+    <div class="intro" class.track={closure.standing is not :decided(_)}>
       <h1>"While {@notice.gym} is closed"</h1>
       <p>{dates.closed_days(@notice.schedule)}</p>
-    </hgroup>
-    if not @notice.schedule.message.is_blank() { <p class="message">{@notice.schedule.message}</p> }
+      if not @notice.schedule.message.is_blank() { <p class="message">{@notice.schedule.message}</p> }
+    </div>
     match closure.standing {
       :not_listed if @notice.is_published => <TooLate/>
       :not_listed => <SignUp notice={@notice}/>
       :choosing(ballot) => <BallotView notice={@notice} ballot={ballot}/>
       :decided(result) => <MyResult result={result}/>
     }
-  </section>
+  </div>
 }
 
 view SignUp(notice: Notice) {

@@ -6,7 +6,7 @@ import ./dates
 import ./timetable { full_name }
 
 pub view MyResult(result: Result) {
-  <div class="stack result">
+  <div class="result">
     if result.place is some(place) {
       <Pass place={place} choice={result.missed.size + 1}/>
     } else {
@@ -20,7 +20,7 @@ pub view MyResult(result: Result) {
     }
     if not result.missed.is_empty() {
       <div class="stack">
-        <p class="muted">"These were filled by members who joined no later than you:"</p>
+        <hgroup><h2>if result.place is none { "Your choices" } else { "Your higher choices" }</h2><p>"These were filled by members who joined no later than you."</p></hgroup>
         <ul class="list missed">
           for i, class in result.missed {
             <li><div>{full_name(class)}</div><span class="badge">{nth_choice(i + 1)}</span></li>

@@ -23,7 +23,7 @@ view Unplaced(rosters: Rosters) {
   if @count == 0 {
     <p class="alert success">"Everyone has a place."</p>
   } else {
-    <div class="card stack unplaced">
+    <div class="card stack">
       <h2>"{@count.with_noun("member is", "members are")} still unplaced"</h2>
       <Names title="Every choice was full" attendees={rosters.turned_away}/>
       <Names title="Ranked nothing" attendees={rosters.silent}/>

@@ -1,10 +1,10 @@
 .timetable { display: grid; gap: 1.25rem; container-type: inline-size }
 section { display: grid; gap: 0.5rem; margin: 0; padding: 0; border: 0 }
-h3 { font-size: 0.8rem; letter-spacing: 0.08em; text-transform: uppercase; color: var(--primary-text) }
+h3 { margin: 0; font-size: 0.8rem; letter-spacing: 0.08em; text-transform: uppercase; color: var(--primary-text) }
 ul { margin: 0; padding: 0; list-style: none; border: 1px solid var(--border); border-radius: var(--radius); background: var(--card) }
 li { display: grid; grid-template-columns: 5rem minmax(0, 1fr) auto auto; align-items: center; gap: 0.25rem 1rem; margin: 0; padding: 0.7rem 1rem }
 li + li { border-top: 1px solid var(--border) }
-p { display: grid; overflow-wrap: anywhere }
+p { display: grid; margin: 0; overflow-wrap: anywhere }
 small { color: var(--muted-foreground) }
 .time { align-self: start; white-space: nowrap; font-variant-numeric: tabular-nums }
 .buttons { display: flex; justify-content: end; min-width: 5.5rem }

@@ -9,8 +9,8 @@ pub view Welcome() {
       <h1>"Your gym is closed. Your weekly class doesn't have to stop."</h1>
       <ol>
         <li>"Nearby branches list their classes with spare places."</li>
-        <li>"You rank the ones you'd go to. No other member sees your list."</li>
-        <li>"Places go by length of membership, so there's no rush to be first."</li>
+        <li>"You rank the ones you'd go to, in private."</li>
+        <li>"Places go by length of membership, so there's no rush."</li>
       </ol>
     </div>
     <SignInForm/>
