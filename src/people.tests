@@ -1,5 +1,5 @@
 import test_tabs { open_tab }
-import server/scenarios { TestClient, anonymous, checkpoint }
+import server/scenarios { TestClient, anonymous, checkpoint, wait }
 import ./account { mailed_code, signed_in }
 import ./main { play }
 import ./people
@@ -59,5 +59,17 @@ test "a regional manager can disable another, even the first, but not themselves
     ann.send(Server.people.set_disabled(id_of(ann, "admin"), true))
     expect first.send(Server.people.list()) fails e and e.kind is :signed_out
     expect ann.send(Server.people.set_disabled(ann_id, true)) fails e and e.kind is :forbidden
+  })
+}
+
+test "an invitation that has expired can be sent again" with scenarios, test_tabs {
+  play(() => {
+    signed_in("admin").send(Server.people.invite("ann", "ann@example.com", :member))
+    wait(24h * 8)
+    (office, since) = (signed_in("admin").open_tab("/people"), checkpoint())
+    office.click("Change ann@example.com")
+    office.click("Invite again")
+    anonymous().send(Server.reset.set_password(mailed_code("ann", since), "a-password"))
+    expect signed_in("ann").send(Server.account.me()).name == "ann"
   })
 }

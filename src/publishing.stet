@@ -3,6 +3,7 @@ import calls
 import server/backend { Staff, Tx }
 import ./closures
 import ./matching
+import ./member_mail
 import ./rows { Publication }
 import ./state { State }
 
@@ -30,6 +31,7 @@ export mutation publish(
   class_ids = Map.of(placements, it => (copy it.applicant.id, copy it.class_id))
   db.publications.put(closure_id, Publication { at: tx.now, class_ids })
   db.note_change(closure_id)
+  tell_everyone(db, edit tx, closure_id)
 }
 
 // `revision` keeps a late click from withdrawing a newer matching than the one that was shown.
@@ -42,4 +44,9 @@ export mutation withdraw(_: Staff, edit db: State, edit tx: Tx, closure_id: Text
 
   _ = db.publications.update(closure_id, publication => { publication.is_withdrawn = true })
   db.note_change(closure_id)
+  tell_everyone(db, edit tx, closure_id)
+}
+
+fn tell_everyone(db: State, edit tx: Tx, closure_id: Str) {
+  for key in db.regulars.all().under(closure_id).keys() { member_mail.queue(edit tx, closure_id, key.1) }
 }

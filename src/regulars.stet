@@ -7,6 +7,7 @@ import ./access
 import ./account
 import ./account_mail
 import ./closures
+import ./member_mail
 import ./people
 import ./rows { Regular, UserName }
 import ./state { State, database }
@@ -58,6 +59,9 @@ Adding is backend.Change {
     access.check_may_be_listed(db, id, tx.members.get(id)?.role else 0)
     db.regulars.insert((@closure_id, id), Regular { joined: @joined, listed_at: tx.now })
     db.note_change(@closure_id)
+
+    // An invitation is mail enough.
+    if tx.members.get(id)?.invited == false { member_mail.queue(edit tx, @closure_id, id) }
   }
 }
 

@@ -8,6 +8,7 @@ import ./classes
 import ./closures
 import ./demand
 import ./matching
+import ./member_mail
 import ./mine
 import ./people
 import ./progress
@@ -44,6 +45,7 @@ pub fn add(edit router: backend.Router) {
   backend.add_sign_out(edit router, database)
   router.background(() => account_mail.send_codes(database))
   router.background(() => account_mail.send_links(database))
+  router.background(() => member_mail.send_queued())
 }
 
 // Says who sent each request.

@@ -29,7 +29,7 @@ view PreviewPanel(closure_id: Text, latest: Preview) {
   fn publish() {
     revision = @shown.revision
     placed = @shown.turns.count(it => it.class is not none)
-    detail = "It places {placed} of {@shown.turns.size.with_noun("member", "members")}. Everyone will see their result, and rankings will close."
+    detail = "It places {placed} of {@shown.turns.size.with_noun("member", "members")}. Everyone will be emailed their result, and rankings will close."
     if await dialog.confirm("Publish this matching?", detail, accept: "Publish") {
       await Server.publishing.publish(closure_id, revision)
       toasts.show("The matching is published.", kind: :success)
@@ -59,7 +59,7 @@ view PreviewPanel(closure_id: Text, latest: Preview) {
 view PublishedPanel(closure_id: Text, matching: Preview, at: Moment, is_over: Bool) {
   fn withdraw() {
     revision = matching.revision
-    detail = "Members will lose their places until you publish again, and some may then get different ones. Rankings and classes can be changed meanwhile."
+    detail = "Members will lose their places until you publish again, and some may then get different ones. They'll be told by email. Rankings and classes can be changed meanwhile."
     if await dialog.confirm("Withdraw this matching?", detail, accept: "Withdraw", is_destructive: true) {
       await Server.publishing.withdraw(closure_id, revision)
     }

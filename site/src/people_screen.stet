@@ -3,6 +3,7 @@ import icons { Icon }
 import locale
 import extra/data_table { DataTable }
 import widgets/menus { Menu, MenuItem }
+import widgets/toasts
 import ../../src/people { Person }
 import ../../src/roles { Role }
 import ./layout { Field, FormButtons, FormDialog, Shell }
@@ -67,6 +68,14 @@ view PersonMenu(person: Person) {
       if person.is_disabled { "Enable account" } else { "Disable account" }
     </MenuItem>
     if person.is_invited {
+      <MenuItem
+        on.click={
+          await Server.people.invite(person.name, person.email, person.role)
+          toasts.show("A new link is on its way to {person.email}.")
+        }
+      >
+        "Invite again"
+      </MenuItem>
       <MenuItem on.click={await Server.people.withdraw(person.id)}>"Withdraw invitation"</MenuItem>
     }
   </Menu>

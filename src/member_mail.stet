@@ -1,0 +1,91 @@
+// Tells members where they stand: when they're put on a list, and when places are published or
+// withdrawn. A mail is written as it's sent, so one that's delayed never has a class that's out of
+// date.
+import error
+import json { Json }
+import smtp
+import server/jobs
+import server/mail
+import server/saved_state { Tx }
+import ./branches
+import ./classes { ListedClass }
+import ./closures
+import ./mail_settings
+import ./rows { Slot }
+import ./state { State, database }
+
+data Update { closure_id: Text, member_id: Text }
+
+Update is Json { is_saved = true }
+
+data Updates {}
+
+Updates is jobs.Queue {
+  name = "member_updates"
+  Value = Update
+}
+
+pub fn queue(edit tx: Tx, closure_id: Str, member_id: Str) {
+  Updates {}.add(edit tx, closure_id, Update { closure_id, member_id })
+}
+
+// Runs until the server stops. `account_mail.send_links` logs what's wrong with the settings.
+pub fn send_queued() {
+  (mailer, site_url) = (mail_settings.mailer(), mail_settings.site_url()) catch _ { return }
+  Updates {}.run_calls(database, :one_peer, job => send(mailer, site_url, job.value))
+}
+
+fn send(mailer: mail_settings.Mailer, site_url: Href, update: Update) {
+  member = database.members().get(update.member_id) else return
+  if member.disabled { return }
+
+  address =
+    smtp.Address.parse_international(member.name) else fail jobs.give_up(error.other("bad address"))
+  (subject, news) = compose(database.state(), update) catch e { fail error.other("{e}") }
+  message = smtp.Mail {
+    sender: smtp.Mailbox { name: "Spare Places", address: mailer.sender },
+    to: [smtp.Mailbox { name: "", address }],
+    subject,
+    text: "{news}\n\nThe latest is always at {site_url}\n",
+  }
+
+  with mail.Transport = mailer.relay { jobs.require_sent(mail.try_send("", message)) }
+}
+
+// Returns the mail's subject and its text.
+fn compose(db: State, update: Update) -> (Text, Text) {
+  Update { closure_id, member_id } = update
+  if not db.regulars.has((closure_id, member_id)) {
+    return (
+      "Your temporary class",
+      "You're no longer on the list for a temporary class, and any place that you had is withdrawn.",
+    )
+  }
+
+  closure = closures.find(db, closure_id)
+  gym = branches.find(db, closure.branch_id).name
+  subject: Text = "Your class while {gym} is closed"
+  if db.published(closure_id) is some(publication) {
+    class_id = publication.class_of(member_id)
+      else return (subject, "We're sorry that we couldn't find you a place.")
+    return (subject, describe(classes.get(db, closure_id, class_id)))
+  }
+
+  if db.publications.has(closure_id) {
+    return (
+      subject,
+      "The published places were withdrawn, and are being worked out again. You can change your ranking meanwhile.",
+    )
+  }
+
+  (
+    subject,
+    "{gym} closes on {closure.schedule.closes_on}. Please rank the nearby classes that you'd attend by {closure.schedule.rank_by}.",
+  )
+}
+
+fn describe(class: ListedClass) -> Text {
+  Slot { name, weekday, starts, .. } = class.slot
+  at: Text = "{starts.hour.zero_pad(2)}:{starts.minute.zero_pad(2)}"
+  "You have a place in {name} at {class.branch}, on {weekday.title}s at {at}.\n{class.address}"
+}

@@ -1,0 +1,53 @@
+import server/scenarios { Checkpoint, checkpoint, last_as_reply, wait }
+import ./main { play }
+import ./matching { five_members }
+import ./publishing { publishing, withdrawing }
+import ./rankings { ranker }
+import ./region { set_up }
+import ./regulars { regular }
+
+fn newest_mail(name: Str, since: Checkpoint) -> Text {
+  wait(1m)
+  copy last_as_reply(since.outgoing_calls("MAIL {name}@example.com")).body
+}
+
+test "a member who has an account is asked to rank when they're added" with scenarios {
+  play(() => {
+    (region, since) = (set_up(), checkpoint())
+    _ = regular(region, "ann", "2020-01-01")
+    expect newest_mail("ann", since).starts_with("Northgate closes on 2027-03-15. Please rank")
+  })
+}
+
+test "each member is mailed their own result, and told if it's withdrawn" with scenarios {
+  play(() => {
+    region = set_up()
+    _ = five_members(region)
+    wait(1m)
+    since = checkpoint()
+    region.regional.send(publishing(region))
+    expect newest_mail("ann", since)
+      .starts_with("You have a place in Yoga at Quay, on Tuesdays at 18:00.")
+    expect newest_mail("bo", since)
+      .starts_with("You have a place in Spin at Quay, on Tuesdays at 07:00.")
+    expect newest_mail("di", since).starts_with("We're sorry")
+    expect since.outgoing_calls("MAIL ann@example.com").size == 1
+
+    region.regional.send(withdrawing(region))
+    expect newest_mail(each("ann", "di"), since).starts_with("The published places were withdrawn")
+  })
+}
+
+test "a matching is published and mailed even if the server crashes meanwhile" with scenarios {
+  play(() => {
+    region = set_up()
+    _ = ranker(region, "ann", "2020-01-01", [region.yoga])
+    wait(1m)
+    (since, call) = (checkpoint(), publishing(region))
+    same_click = region.regional.with_header("idempotency-key", "publish")
+    _ = simulate(() => same_click.post_call(call))
+    same_click.send(call)
+    wait(20m)
+    expect newest_mail("ann", since).starts_with("You have a place in Yoga")
+  })
+}
