@@ -38,3 +38,5 @@ dialog.form-dialog { width: 32rem }
 .sign-in-again > .row { order: -1 }
 .sign-in-again::backdrop { background: var(--background) }
 fieldset[name=code] { display: contents }
+
+@media print { .screen-only, [role=tablist] { display: none } }

@@ -1,10 +1,12 @@
 import test_tabs { css }
 import server/scenarios
+import ./closures { day }
 import ./main { play }
 import ./matching { five_members }
 import ./publishing { publishing, withdrawing }
 import ./rankings { ranker }
 import ./region { set_up }
+import ./regulars
 
 test "a branch manager sees their own rosters first, and who is unplaced"
     with scenarios, test_tabs {
@@ -39,5 +41,38 @@ test "rosters are only for managers, and go when the matching is withdrawn"
     expect ann.send(Server.rosters.all(region.closure)) fails e and e.kind is :forbidden
     region.regional.send(withdrawing(region))
     expect region.max.send(Server.rosters.all(region.closure)) is none
+  })
+}
+
+test "the rosters download as a spreadsheet, in which a name can't run as a formula"
+    with scenarios, test_tabs {
+  play(() => {
+    region = set_up()
+    _ = five_members(region)
+    region.regional.send(
+      Server.regulars.add(region.closure, "=1+1", "x@example.com", day("2020-01-01"))
+    )
+    region.regional.send(publishing(region))
+    tab = region.max.open_tab("/closures/{region.closure}/rosters")
+    tab.click("Download")
+
+    expect tab.downloads()[0].body.starts_with("\u{feff}")  // `text` leaves this mark out.
+
+    // Some browsers put a narrow space before AM.
+    lines = tab.downloads()[0]
+      .text()
+      .replace("\u{202f}", " ")
+      .replace(`"`, "")
+      .lines()
+      .map(it => Text(it))
+    expect lines == [
+      "Member,Class,Branch,Day,Time",
+      "bo,Spin,Quay,Tuesday,7:00 AM",
+      "cy,Spin,Quay,Tuesday,7:00 AM",
+      "ann,Yoga,Quay,Tuesday,6:00 PM",
+      "di,Unplaced,,,",
+      "'=1+1,Unplaced,,,",
+      "ed,Unplaced,,,",
+    ]
   })
 }

@@ -1,14 +1,21 @@
 // Who is coming to each class, and who is still unplaced.
+import icons { Icon }
 import ../../src/rosters { Attendee, Roster, Rosters }
 import ./closure_layout { ClosureLayout }
 import ./dates
 import ./layout { Empty }
+import ./roster_sheet
 import ./timetable { full_name }
 
 view RostersScreen(id: Text) at "/closures/{id}/rosters" in ClosureLayout {
   live published = await Server.rosters.all(id)
 
   if @published is some(rosters) {
+    <div class="row screen-only">
+      <p class="muted">"Who to expect each week while the gym is closed."</p>
+      <button class="end" on.click={Window.print()}><Icon name={icons.printer}/>"Print"</button>
+      <button on.click={roster_sheet.download(rosters)}><Icon name={icons.download}/>"Download"</button>
+    </div>
     <Unplaced rosters={rosters}/>
     <RosterGroup title="Your classes" rosters={rosters.classes.filter(it => it.is_own)}/>
     <RosterGroup title="At other branches" rosters={rosters.classes.filter(it => not it.is_own)}/>
