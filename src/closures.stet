@@ -8,7 +8,7 @@ import ./rows { Closure, Schedule }
 import ./state { State }
 
 // What anyone who is signed in may know about a closure.
-pub data Notice { key id: Text, gym: Text, schedule: Schedule, is_published: Bool, is_over: Bool }
+pub data Notice { key id: Text, gym: Text, schedule: Schedule, is_before_deadline: Bool, is_published: Bool, is_over: Bool }
 
 pub fn notice(db: State, id: Str, now: Moment) -> Notice {
   closure = find(db, id)
@@ -16,6 +16,7 @@ pub fn notice(db: State, id: Str, now: Moment) -> Notice {
     id,
     gym: branches.find(db, closure.branch_id).name,
     schedule: closure.schedule,
+    is_before_deadline: time.date(now) <= closure.schedule.rank_by,
     is_published: db.is_published(id),
     is_over: closure.schedule.is_over(now),
   }

@@ -17,6 +17,7 @@ pub data Turn {
   ranked_count: Int,
   class: ListedClass?,
   choice: Int?,
+  former_class: Text?,  // what they had in a matching that was withdrawn, if this differs
 }
 
 pub data Preview {
@@ -65,7 +66,16 @@ fn describe(db: State, closure_id: Str, placement: Placement) -> Turn {
     ranked_count: choices.size,
     class: if placement.class_id is some(id) { classes.get(db, closure_id, id) } else { none },
     choice: choices.find_where(id => placement.class_id == id).map(at => at + 1),
+    former_class: former_class(db, closure_id, placement),
   }
+}
+
+fn former_class(db: State, closure_id: Str, placement: Placement) -> Text? {
+  earlier = try db.publications.get(closure_id)
+  id = try earlier.class_of(placement.applicant.id)
+  if placement.class_id == id { return none }
+  class = db.classes.get((closure_id, id)) else return "a class that was removed"
+  Text(class.slot.name)
 }
 
 pub fn obstacle(db: State, closure_id: Str, now: Moment) -> Text? {

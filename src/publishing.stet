@@ -48,5 +48,7 @@ export mutation withdraw(_: Staff, edit db: State, edit tx: Tx, closure_id: Text
 }
 
 fn tell_everyone(db: State, edit tx: Tx, closure_id: Str) {
-  for key in db.regulars.all().under(closure_id).keys() { member_mail.queue(edit tx, closure_id, key.1) }
+  for key in db.regulars.all().under(closure_id).keys() {
+    member_mail.queue(edit tx, closure_id, key.1)
+  }
 }

@@ -214,3 +214,38 @@ fn cancel(region: Region) {
   seen = Seen.of(region.regional.send(Server.closures.managed(region.closure)))
   region.regional.send(Server.closures.cancel(seen))
 }
+
+test "a second preview names whoever a latecomer would displace" with scenarios, test_tabs {
+  play(() => {
+    region = set_up()
+    _ = five_members(region)
+    region.regional.send(publishing(region))
+    region.regional.send(withdrawing(region))
+    expect region.regional.open_tab("/closures/{region.closure}/matching").count(css(".moves")) == 0
+
+    _ = ranker(region, "old", "1999-01-01", [region.spin])
+    tab = region.regional.open_tab("/closures/{region.closure}/matching")
+    expect tab.texts(css(".moves li")) == ["cy: Spin → unplaced"]
+  })
+}
+
+test "the day to rank by is advice, to the manager before it and to members after it"
+    with scenarios, test_tabs {
+  play(() => {
+    region = set_up()
+    _ = ann_in(region)
+    address: Text = "/closures/{region.closure}/matching"
+    wait(24h * 9)
+    expect signed_in("ann").open_tab("/").is_visible("Please rank by Wednesday, Mar 10.")
+    expect signed_in("admin").open_tab(address).has_text(css("main"), "closes rankings early")
+
+    wait(24h)
+    ann = signed_in("ann")
+    expect ann.open_tab("/", browser: "phone")
+      .has_text(css("main"), "Rankings were due on Wednesday, Mar 10")
+    expect not signed_in("admin")
+      .open_tab(address, browser: "office")
+      .has_text(css("main"), "closes rankings early")
+    make(:rank, region, ann)
+  })
+}

@@ -16,8 +16,10 @@ pub view BallotView(notice: Notice, ballot: Ballot) {
     <span>
       if ballot.is_second_round {
         <strong>"The published places were withdrawn, and are being worked out again."</strong>
-      } else {
+      } else if notice.is_before_deadline {
         <strong>"Please rank by {dates.with_weekday(notice.schedule.rank_by)}."</strong>
+      } else {
+        <strong>"Rankings were due on {dates.with_weekday(notice.schedule.rank_by)}, so don't wait."</strong>
       }
       " You can make changes until places are published."
     </span>

@@ -3,10 +3,11 @@ import icons { Icon }
 import locale
 import widgets/dialog
 import widgets/toasts
-import ../../src/closures
-import ../../src/matching { Preview }
+import ../../src/closures { Notice }
+import ../../src/matching { Preview, Turn }
 import ../../src/publishing
 import ./closure_layout { ClosureLayout }
+import ./dates
 import ./turns { Outcome }
 
 view MatchingScreen(id: Text) at "/closures/{id}/matching" in ClosureLayout {
@@ -16,13 +17,13 @@ view MatchingScreen(id: Text) at "/closures/{id}/matching" in ClosureLayout {
   if @latest.published_at is some(at) {
     <PublishedPanel closure_id={id} matching={@latest} at={at} is_over={@notice.is_over}/>
   } else {
-    <PreviewPanel closure_id={id} latest={@latest}/>
+    <PreviewPanel notice={@notice} latest={@latest}/>
   }
 }
 
 // The rest of the app follows changes as they come. This holds still, so that what's published is
 // what was read.
-view PreviewPanel(closure_id: Text, latest: Preview) {
+view PreviewPanel(notice: Notice, latest: Preview) {
   var shown = latest
   live is_stale = @shown.revision != latest.revision
 
@@ -31,7 +32,7 @@ view PreviewPanel(closure_id: Text, latest: Preview) {
     placed = @shown.turns.count(it => it.class is not none)
     detail = "It places {placed} of {@shown.turns.size.with_noun("member", "members")}. Everyone will be emailed their result, and rankings will close."
     if await dialog.confirm("Publish this matching?", detail, accept: "Publish") {
-      await Server.publishing.publish(closure_id, revision)
+      await Server.publishing.publish(notice.id, revision)
       toasts.show("The matching is published.", kind: :success)
     }
   }
@@ -52,8 +53,25 @@ view PreviewPanel(closure_id: Text, latest: Preview) {
     </div>
   } else if latest.obstacle is some(obstacle) {
     <p class="alert warning">{obstacle}</p>
+  } else if notice.is_before_deadline {
+    <p class="alert">"Members were told that they have until {dates.with_weekday(notice.schedule.rank_by)} to rank. Publishing now closes rankings early."</p>
   }
+  <Moves turns={@shown.turns.filter(it => it.former_class is not none)}/>
   <Outcome preview={@shown}/>
+}
+
+// The members whom this preview takes out of the class that they were last told of.
+view Moves(turns: List<Turn>) {
+  if not turns.is_empty() {
+    <div class="card stack moves">
+      <h3>"{turns.size.with_noun("member", "members")} won't keep the class that was published before"</h3>
+      <ul>
+        for turn in turns {
+          <li>"{turn.name}: {turn.former_class else ""} → {turn.class?.slot.name else "unplaced"}"</li>
+        }
+      </ul>
+    </div>
+  }
 }
 
 view PublishedPanel(closure_id: Text, matching: Preview, at: Moment, is_over: Bool) {
