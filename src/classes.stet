@@ -10,7 +10,9 @@ import ./state { State }
 
 pub data ListedClass { key id: Text, branch: Text, address: Text, slot: Slot, offer: Offer }
 
-pub fn get(db: State, closure_id: Str, id: Str) -> ListedClass { listed(db, id, find(db, closure_id, id)) }
+pub fn get(db: State, closure_id: Str, id: Str) -> ListedClass {
+  listed(db, id, find(db, closure_id, id))
+}
 
 fn listed(db: State, id: Str, class: Class) -> ListedClass {
   branch = branches.find(db, class.branch_id)

@@ -8,7 +8,14 @@ import ./rows { Closure, Schedule }
 import ./state { State }
 
 // What anyone who is signed in may know about a closure.
-pub data Notice { key id: Text, gym: Text, schedule: Schedule, is_before_deadline: Bool, is_published: Bool, is_over: Bool }
+pub data Notice {
+  key id: Text,
+  gym: Text,
+  schedule: Schedule,
+  is_before_deadline: Bool,
+  is_published: Bool,
+  is_over: Bool,
+}
 
 pub fn notice(db: State, id: Str, now: Moment) -> Notice {
   closure = find(db, id)
@@ -101,9 +108,9 @@ export mutation cancel(_: Staff, edit db: State, now: Now, seen: Seen<Notice>) {
     fail calls.invalid("Withdraw the matching first, since members are counting on their places.")
   }
 
-  for key in db.classes.all().under(id).keys() { db.classes.remove(key) }
-  for key in db.regulars.all().under(id).keys() { db.regulars.remove(key) }
-  for key in db.rankings.all().under(id).keys() { db.rankings.remove(key) }
+  _ = db.classes.remove_range(:under(id))
+  _ = db.regulars.remove_range(:under(id))
+  _ = db.rankings.remove_range(:under(id))
   db.publications.remove(id)
   db.closures.remove(id)
   db.note_change(id)

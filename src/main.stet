@@ -18,7 +18,13 @@ import ./routes
 import ./state { database }
 
 // Only these can look inside a saved ranking.
-claim never uses private_rows.read_as except [access.own_choices, access.applicants, access.unnamed_rankings, access.who_has_ranked, state.State.rules]
+claim never uses private_rows.read_as except [
+  access.own_choices,
+  access.applicants,
+  access.unnamed_rankings,
+  access.who_has_ranked,
+  state.State.rules,
+]
 
 fn main() {
   system.private_file_modes()  // so that this machine's other users can't read what it saves

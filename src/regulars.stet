@@ -12,7 +12,13 @@ import ./people
 import ./rows { Regular, UserName }
 import ./state { State, database }
 
-pub data ListedRegular { key id: Text, name: Text, email: Text, joined: time.Date?, has_ranked: Bool }
+pub data ListedRegular {
+  key id: Text,
+  name: Text,
+  email: Text,
+  joined: time.Date?,
+  has_ranked: Bool,
+}
 
 pub ListedRegular is fields.Fields
 

@@ -16,7 +16,7 @@ pub type State {
   pub classes: store.Table<(Text, Text), Class> = store.Table(),              // by closure and id
   pub regulars: store.Table<(Text, Text), Regular> = store.Table(),           // by closure and user
   pub rankings: store.Table<(Text, Text), Private<Ranking>> = store.Table(),  // the same
-  pub publications: store.Table<Text, Publication> = store.Table(),  // by closure
+  pub publications: store.Table<Text, Publication> = store.Table(),           // by closure
 
   // By closure. It goes up whenever anything that the closure's matching is made from changes.
   pub revisions: store.Table<Text, Int> = store.Table(),
@@ -24,7 +24,12 @@ pub type State {
 
 pub State is store.Tables
 
-pub fn State.revision(self, closure_id: Str) -> Int { @revisions.get(closure_id) else 0 }
+pub fn State.revision(self, closure_id: Str) -> Int {
+  // The rules and the code both call this, so only this claim would notice a mistake in it.
+  claim result == (@revisions.row(closure_id) else 0)
+
+  @revisions.get(closure_id) else 0
+}
 
 // The closure's matching, unless it has none or that has been withdrawn.
 pub fn State.published(self, closure_id: Str) -> Publication? {
@@ -32,7 +37,11 @@ pub fn State.published(self, closure_id: Str) -> Publication? {
   if publication.is_withdrawn { none } else { publication }
 }
 
-pub fn State.is_published(self, closure_id: Str) -> Bool { @published(closure_id) is not none }
+pub fn State.is_published(self, closure_id: Str) -> Bool {
+  claim result == (@publications.row(closure_id) is some(latest) and not latest.is_withdrawn)
+
+  @published(closure_id) is not none
+}
 
 // Puts every preview of this closure's matching out of date.
 pub fn State.note_change(edit self, closure_id: Str) {
@@ -67,14 +76,60 @@ pub State is saved_state.Stored {
       classes: _,
       regulars: _,
       rankings: _,
-      publications: _, revisions: _,
+      publications: _,
+      revisions: _,
     } = after
 
-    rules.check_who_changes(before, after, edit tx)
-    rules.check_closures(before, after, edit tx)
-    rules.check_classes(before, after, edit tx)
-    rules.check_members(before, after, edit tx)
-    rules.check_revisions(before, after, edit tx)
-    rules.check_publications(before, after, edit tx)
+    tx.guard_rule(
+      "only the regional manager names someone else",
+      rules.may_set_names(before, after, tx),
+    )
+    tx.guard_rule("only one gym is closed at a time", rules.closures_are_apart(before, after))
+    tx.guard_rule("only a fair matching is published", rules.publications_are_fair(before, after))
+
+    // The rest are also proved of every mutation, including any that's added later.
+    kept_region = tx.keeps_rule(
+      "only the regional manager organizes the region",
+      rules.may_organize(before, after, tx),
+    )
+    proved require kept_region
+
+    kept_classes = tx.keeps_rule(
+      "only a branch's managers change its classes",
+      rules.may_change_classes(before, after, tx),
+    )
+    proved require kept_classes
+
+    kept_dates = tx.keeps_rule(
+      "only the regional manager records when a member joined",
+      rules.may_change_list(before, after, tx),
+    )
+    proved require kept_dates
+
+    kept_rankings = tx.keeps_rule(
+      "only a member changes their own ranking",
+      rules.may_change_rankings(before, after, tx),
+    )
+    proved require kept_rankings
+
+    kept_slots =
+      tx.keeps_rule("a class is never renamed or moved", rules.classes_stay_put(before, after))
+    proved require kept_slots
+
+    kept_rising =
+      tx.keeps_rule("a closure's revision never goes back", rules.revisions_rise(before, after))
+    proved require kept_rising
+
+    kept_noted = tx.keeps_rule(
+      "every change puts earlier previews out of date",
+      rules.changes_are_noted(before, after),
+    )
+    proved require kept_noted
+
+    kept_frozen = tx.keeps_rule(
+      "nothing changes under a published matching",
+      rules.published_is_frozen(before, after),
+    )
+    proved require kept_frozen
   }
 }

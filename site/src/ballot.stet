@@ -19,7 +19,9 @@ pub view BallotView(notice: Notice, ballot: Ballot) {
       } else if notice.is_before_deadline {
         <strong>"Please rank by {dates.with_weekday(notice.schedule.rank_by)}."</strong>
       } else {
-        <strong>"Rankings were due on {dates.with_weekday(notice.schedule.rank_by)}, so don't wait."</strong>
+        <strong>
+          "Rankings were due on {dates.with_weekday(notice.schedule.rank_by)}, so don't wait."
+        </strong>
       }
       " You can make changes until places are published."
     </span>

@@ -44,7 +44,9 @@ view BranchCard(listed: ListedBranch) {
     <ul class="list" aria-label="Managers of {@name}">
       for manager in listed.managers { <ManagerRow listed={listed} manager={manager}/> }
     </ul>
-    if listed.managers.is_empty() { <p class="muted">"No manager yet. You can list its classes yourself."</p> }
+    if listed.managers.is_empty() {
+      <p class="muted">"No manager yet. You can list its classes yourself."</p>
+    }
     <footer>
       <button class="small" aria-label="Add a manager to {@name}" on.click={@is_appointing = true}>
         <Icon name={icons.user_plus}/>"Add a manager"

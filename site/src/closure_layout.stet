@@ -11,13 +11,13 @@ import ./closure_forms { ClosureEditor }
 import ./dates
 import ./layout { Shell }
 
-table Section | title: Str | is_regional_only: Bool {
-  overview    | "Overview" | false
-  classes     | "Classes"  | false
-  members     | "Members"  | true
-  demand | "Most wanted" | false
-  matching | "Matching" | true
-  rosters | "Rosters" | false
+table Section | title: Str    | is_regional_only: Bool {
+  overview    | "Overview"    | false
+  classes     | "Classes"     | false
+  members     | "Members"     | true
+  demand      | "Most wanted" | false
+  matching    | "Matching"    | true
+  rosters     | "Rosters"     | false
 }
 
 pub view ClosureLayout(id: Text, children: view()) at "/closures/{id}" in Shell {

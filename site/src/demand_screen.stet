@@ -37,7 +37,9 @@ view DemandScreen(id: Text) at "/closures/{id}/demand" in ClosureLayout {
   <div class="row">
     <hgroup>
       <h2>"Most wanted"</h2>
-      <p>"Totals of everyone's rankings. A bar that passes its line has more takers than places."</p>
+      <p>
+        "Totals of everyone's rankings. A bar that passes its line has more takers than places."
+      </p>
     </hgroup>
     <ul class="legend end" aria-hidden="true">
       <li><span class="first"></span>"First choice"</li>
@@ -48,7 +50,9 @@ view DemandScreen(id: Text) at "/closures/{id}/demand" in ClosureLayout {
   <data_table.Table table={@table} label="Most wanted" empty="No classes have been listed yet.">
     view cell(row, field) {
       match field {
-        "name" => <span class="class"><strong>{row.name}</strong><small>{row.where_and_when}</small></span>
+        "name" => <span class="class">
+          <strong>{row.name}</strong><small>{row.where_and_when}</small>
+        </span>
         "bar" => <Bar row={row} scale={@scale}/>
         else => "{@table.cell_text(row, field)}"
       }

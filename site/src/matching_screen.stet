@@ -42,19 +42,27 @@ view PreviewPanel(notice: Notice, latest: Preview) {
       <h2>"Preview"</h2>
       <p>"Members take turns, longest membership first. Only regional managers can see this."</p>
     </hgroup>
-    <button class="primary end" disabled={@is_stale or latest.obstacle is not none} on.click={await publish()}>
+    <button
+      class="primary end"
+      disabled={@is_stale or latest.obstacle is not none}
+      on.click={await publish()}
+    >
       <Icon name={icons.megaphone}/>"Publish this matching"
     </button>
   </div>
   if @is_stale {
     <div class="alert warning row" role="status">
       <span>"A ranking, a class or the list of members has changed since this preview."</span>
-      <button class="end" on.click={@shown = latest}><Icon name={icons.refresh_cw}/>"Preview again"</button>
+      <button class="end" on.click={@shown = latest}>
+        <Icon name={icons.refresh_cw}/>"Preview again"
+      </button>
     </div>
   } else if latest.obstacle is some(obstacle) {
     <p class="alert warning">{obstacle}</p>
   } else if notice.is_before_deadline {
-    <p class="alert">"Members were told that they have until {dates.with_weekday(notice.schedule.rank_by)} to rank. Publishing now closes rankings early."</p>
+    <p class="alert">
+      "Members were told that they have until {dates.with_weekday(notice.schedule.rank_by)} to rank. Publishing now closes rankings early."
+    </p>
   }
   <Moves turns={@shown.turns.filter(it => it.former_class is not none)}/>
   <Outcome preview={@shown}/>
@@ -64,10 +72,14 @@ view PreviewPanel(notice: Notice, latest: Preview) {
 view Moves(turns: List<Turn>) {
   if not turns.is_empty() {
     <div class="card stack moves">
-      <h3>"{turns.size.with_noun("member", "members")} won't keep the class that was published before"</h3>
+      <h3>
+        "{turns.size.with_noun("member", "members")} won't keep the class that was published before"
+      </h3>
       <ul>
         for turn in turns {
-          <li>"{turn.name}: {turn.former_class else ""} → {turn.class?.slot.name else "unplaced"}"</li>
+          <li>
+            "{turn.name}: {turn.former_class else ""} → {turn.class?.slot.name else "unplaced"}"
+          </li>
         }
       </ul>
     </div>
@@ -78,7 +90,12 @@ view PublishedPanel(closure_id: Text, matching: Preview, at: Moment, is_over: Bo
   fn withdraw() {
     revision = matching.revision
     detail = "Members will lose their places until you publish again, and some may then get different ones. They'll be told by email. Rankings and classes can be changed meanwhile."
-    if await dialog.confirm("Withdraw this matching?", detail, accept: "Withdraw", is_destructive: true) {
+    if await dialog.confirm(
+      "Withdraw this matching?",
+      detail,
+      accept: "Withdraw",
+      is_destructive: true,
+    ) {
       await Server.publishing.withdraw(closure_id, revision)
     }
   }
@@ -89,7 +106,9 @@ view PublishedPanel(closure_id: Text, matching: Preview, at: Moment, is_over: Bo
       <p>"Published {locale.date_time(at)}. Nothing that it was made from can change."</p>
     </hgroup>
     if not is_over {
-      <button class="end" on.click={await withdraw()}><Icon name={icons.undo_2}/>"Withdraw to make changes"</button>
+      <button class="end" on.click={await withdraw()}>
+        <Icon name={icons.undo_2}/>"Withdraw to make changes"
+      </button>
     }
   </div>
   <Outcome preview={matching}/>

@@ -12,7 +12,9 @@ pub view MyClosureView(closure: MyClosure) {
     <div class="intro" class.track={closure.standing is not :decided(_)}>
       <h1>"While {@notice.gym} is closed"</h1>
       <p>{dates.closed_days(@notice.schedule)}</p>
-      if not @notice.schedule.message.is_blank() { <p class="message">{@notice.schedule.message}</p> }
+      if not @notice.schedule.message.is_blank() {
+        <p class="message">{@notice.schedule.message}</p>
+      }
     </div>
     match closure.standing {
       :not_listed if @notice.is_published => <TooLate/>
@@ -38,6 +40,8 @@ view SignUp(notice: Notice) {
 view TooLate() {
   <div class="card stack short-form">
     <h2>"Places have already been given out"</h2>
-    <p>"If you're a regular and were missed, ask at any branch. The regional manager can add you."</p>
+    <p>
+      "If you're a regular and were missed, ask at any branch. The regional manager can add you."
+    </p>
   </div>
 }

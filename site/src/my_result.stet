@@ -13,14 +13,23 @@ pub view MyResult(result: Result) {
       <div class="card stack">
         <h2>"We couldn't find you a place"</h2>
         <p>
-          if result.missed.is_empty() { "You hadn't ranked any of the classes on offer." } else { "Every class that you ranked is full." }
+          if result.missed.is_empty() {
+            "You hadn't ranked any of the classes on offer."
+          } else {
+            "Every class that you ranked is full."
+          }
           " The managers can see that you're unplaced, so ask at any branch about what's left."
         </p>
       </div>
     }
     if not result.missed.is_empty() {
       <div class="stack">
-        <hgroup><h2>if result.place is none { "Your choices" } else { "Your higher choices" }</h2><p>"These were filled by members who joined no later than you."</p></hgroup>
+        <hgroup>
+          <h2>
+            if result.place is none { "Your choices" } else { "Your higher choices" }
+          </h2>
+          <p>"These were filled by members who joined no later than you."</p>
+        </hgroup>
         <ul class="list missed">
           for i, class in result.missed {
             <li><div>{full_name(class)}</div><span class="badge">{nth_choice(i + 1)}</span></li>
@@ -49,7 +58,9 @@ view Pass(place: Place, choice: Int) {
       if not @class.offer.instructor.is_blank() {
         <li><Icon name={icons.user}/><p>"With {@class.offer.instructor}"</p></li>
       }
-      if not @class.offer.note.is_blank() { <li><Icon name={icons.info}/><p>{@class.offer.note}</p></li> }
+      if not @class.offer.note.is_blank() {
+        <li><Icon name={icons.info}/><p>{@class.offer.note}</p></li>
+      }
     </ul>
   </article>
 }
@@ -58,7 +69,9 @@ view SessionDates(sessions: Sessions?) {
   <p>
     if sessions is some(left) {
       <strong>"Next on {dates.with_weekday(left.next)}"</strong>
-      <small>"{left.count.with_noun("session", "sessions")} to go, ending {dates.with_weekday(left.last)}"</small>
+      <small>
+        "{left.count.with_noun("session", "sessions")} to go, ending {dates.with_weekday(left.last)}"
+      </small>
     } else {
       "It doesn't meet again before your gym reopens."
     }

@@ -19,11 +19,17 @@ view OverviewScreen(id: Text) at "/closures/{id}" in ClosureLayout {
       </p>
       <a href="/closures/{id}/classes">"See the classes"</a>
     </Step>
-    <Step title="Join dates are recorded" is_done={@so_far.members > 0 and @so_far.dated == @so_far.members}>
+    <Step
+      title="Join dates are recorded"
+      is_done={@so_far.members > 0 and @so_far.dated == @so_far.members}
+    >
       <Share part={@so_far.dated} whole={@so_far.members} label="Members with a join date"/>
       if @me.is_regional { <a href="/closures/{id}/members">"See the members"</a> }
     </Step>
-    <Step title="Members rank classes" is_done={@notice.is_published or (@so_far.members > 0 and @so_far.ranked == @so_far.members)}>
+    <Step
+      title="Members rank classes"
+      is_done={@notice.is_published or (@so_far.members > 0 and @so_far.ranked == @so_far.members)}
+    >
       <Share part={@so_far.ranked} whole={@so_far.members} label="Members who have ranked"/>
       <a href="/closures/{id}/demand">"See what's most wanted"</a>
     </Step>
@@ -33,7 +39,9 @@ view OverviewScreen(id: Text) at "/closures/{id}" in ClosureLayout {
         <a href="/closures/{id}/rosters">"See the rosters"</a>
       } else {
         <p class="figure">"Not yet"</p>
-        <p class="muted">"Members are asked to rank by {dates.with_weekday(@notice.schedule.rank_by)}"</p>
+        <p class="muted">
+          "Members are asked to rank by {dates.with_weekday(@notice.schedule.rank_by)}"
+        </p>
         if @me.is_regional { <a href="/closures/{id}/matching">"Preview the matching"</a> }
       }
     </Step>
@@ -50,7 +58,9 @@ view Step(title: Str, is_done: Bool, children: view()) {
   <li class="card stack" class.done={is_done}>
     <h2>
       <span class="marker">
-        if is_done { <Icon name={icons.check}/><span class="sr-only">"Done: "</span> }
+        if is_done {
+          <Icon name={icons.check}/><span class="sr-only">"Done: "</span>
+        }
       </span>
       {title}
     </h2>

@@ -14,13 +14,17 @@ view RostersScreen(id: Text) at "/closures/{id}/rosters" in ClosureLayout {
     <div class="row screen-only">
       <p class="muted">"Who to expect each week while the gym is closed."</p>
       <button class="end" on.click={Window.print()}><Icon name={icons.printer}/>"Print"</button>
-      <button on.click={roster_sheet.download(rosters)}><Icon name={icons.download}/>"Download"</button>
+      <button on.click={roster_sheet.download(rosters)}>
+        <Icon name={icons.download}/>"Download"
+      </button>
     </div>
     <Unplaced rosters={rosters}/>
     <RosterGroup title="Your classes" rosters={rosters.classes.filter(it => it.is_own)}/>
     <RosterGroup title="At other branches" rosters={rosters.classes.filter(it => not it.is_own)}/>
   } else {
-    <Empty title="No rosters yet">"They'll be here once the regional manager has published the matching."</Empty>
+    <Empty title="No rosters yet">
+      "They'll be here once the regional manager has published the matching."
+    </Empty>
   }
 }
 
@@ -70,7 +74,9 @@ view RosterCard(roster: Roster) {
         <h3>{@class.slot.name}</h3>
         <p>"{dates.briefly(@class.slot)} · {@class.branch}"</p>
       </hgroup>
-      <span class="badge" class.success={@taken == @class.offer.places}>"{@taken} of {@class.offer.places}"</span>
+      <span class="badge" class.success={@taken == @class.offer.places}>
+        "{@taken} of {@class.offer.places}"
+      </span>
     </header>
     if @taken == 0 {
       <p class="muted">"Nobody was placed here."</p>

@@ -22,7 +22,16 @@ pub view Outcome(preview: Preview) {
   <TurnTable turns={@turns}/>
 }
 
-data Row { id: Text, turn: Int, name: Text, joined: time.Date, class: Text, slot: Text, result: Text, tone: Tone }
+data Row {
+  id: Text,
+  turn: Int,
+  name: Text,
+  joined: time.Date,
+  class: Text,
+  slot: Text,
+  result: Text,
+  tone: Tone,
+}
 
 type Tone = success | plain | warning | danger
 
@@ -60,7 +69,11 @@ view TurnTable(turns: List<Turn>) {
   ]
   live table = data_table.table(@rows, row => row.id, @columns, default_sort: "turn")
 
-  <DataTable table={@table} label="Matching" empty="Members appear here once their join dates are recorded.">
+  <DataTable
+    table={@table}
+    label="Matching"
+    empty="Members appear here once their join dates are recorded."
+  >
     view cell(row, field) {
       match field {
         "joined" => "{locale.date(row.joined)}"
