@@ -45,3 +45,18 @@ test "a newcomer never costs an earlier member their class" (
   applicants.insert(0, applicant("new", 2024, newcomer_wants.map(it => Text(it.name))))
   expect outcome(applicants, places)[..without.size] == without
 }
+
+// This is several times a large gym's regulars, and they all rank every class in the same order,
+// which is the most work for the check that runs when a matching is published.
+test "a thousand members are matched and checked" {
+  set_time_limit(120s)
+  ids = List.filled_by(20, i => "0668a13e0953f04a74e6e8adca875f{i}")
+  places = places_of(ids.map(id => (copy id, Size(25))))
+  placements = place_all(List.filled_by(1000, i => applicant("{i}", 3000 - i, ids)), places)
+  expect fairness.is_fair(placements, places)
+  expect placements
+      .filter(it => it.class_id is not none)
+      .map(it => it.applicant.id.to_int() else 0)
+      .min()
+    == 500
+}
