@@ -38,16 +38,19 @@ pub fn still_offered(db: State, closure_id: Str, ids: [Text]) -> List<Text> {
 pub data Host { key id: Text, name: Text }
 pub data ManagedClass { class: ListedClass, may_change: Bool }
 
-// `hosts` has the branches that this manager may list a class for.
-pub data Listing { classes: List<ManagedClass>, hosts: List<Host> }
+// `hosts` has the branches that this manager may list a class for, and `lock` says why nothing can
+// be changed, if that's so.
+pub data Listing { classes: List<ManagedClass>, hosts: List<Host>, lock: Text? }
 
 export query list(user: User, db: State, now: Now, closure_id: Text) -> Listing {
   access.check_is_manager(db, user)
   closed_id = closures.find(db, closure_id).branch_id
-  is_open = closures.change_refusal(db, closure_id, now) is none
-  own_ids =
-    db.branches.all().keys().filter(id => is_open and id != closed_id and access.runs(db, user, id))
+  lock = closures.change_refusal(db, closure_id, now)
+  own_ids = db.branches.all()
+    .keys()
+    .filter(id => lock is none and id != closed_id and access.runs(db, user, id))
   Listing {
+    lock,
     classes: timetable(db, closure_id).map(class => ManagedClass {
       class,
       may_change: own_ids.has(find(db, closure_id, class.id).branch_id),

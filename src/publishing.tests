@@ -249,3 +249,19 @@ test "the day to rank by is advice, to the manager before it and to members afte
     make(:rank, region, ann)
   })
 }
+
+test "the screens for classes and members say why they're locked, and offer no changes"
+    with scenarios, test_tabs {
+  play(() => {
+    region = set_up()
+    _ = ann_in(region)
+    region.regional.send(publishing(region))
+    tab = region.regional.open_tab("/closures/{region.closure}/classes")
+    expect tab.has_text(css(".alert"), "Places have been published.")
+    expect tab.count(css(".timetable button")) == 0 and not tab.is_visible("List a class")
+    tab.click("Members")
+    expect tab.has_text(css(".alert"), "Places have been published.")
+      and tab.is_visible("Jan 20, 2009")
+    expect tab.count(css("tbody button")) == 0 and not tab.is_visible("Add a member")
+  })
+}

@@ -22,13 +22,14 @@ pub data ListedRegular {
 
 pub ListedRegular is fields.Fields
 
-pub data Roll { regulars: List<ListedRegular>, is_open: Bool }
+// `lock` says why nothing can be changed, if that's so.
+pub data Roll { regulars: List<ListedRegular>, lock: Text? }
 
 export query list(staff: Staff, now: Now, closure_id: Text) -> Roll {
   db = database.state()
   have_ranked = access.who_has_ranked(db, User.of_staff(staff), closure_id)
   Roll {
-    is_open: closures.change_refusal(db, closure_id, now) is none,
+    lock: closures.change_refusal(db, closure_id, now),
     regulars: db.regulars.all().under(closure_id).to_list().map(((key, regular)) => ListedRegular {
       id: key.1,
       name: account.name_of(db, key.1),

@@ -90,7 +90,8 @@ test "neither a member nor a branch manager can see or record join dates"
       expect user.send(removal(region, "ann")) fails e and e.kind is :forbidden
     }
 
-    expect not region.max.open_tab("/closures/{region.closure}").is_visible("Members")
+    tab = region.max.open_tab("/closures/{region.closure}")
+    expect tab.texts(css("[role=tab]")) == ["Overview", "Classes", "Most wanted", "Rosters"]
   })
 }
 

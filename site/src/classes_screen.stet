@@ -14,6 +14,7 @@ view ClassesScreen(id: Text) at "/closures/{id}/classes" in ClosureLayout {
   live places = @all.sum(it => Int(it.offer.places))
   var is_adding = false
 
+  if @listing.lock is some(reason) { <p class="alert">{reason}</p> }
   <div class="row">
     <p class="muted">
       "{@places.with_noun("spare place", "spare places")} in {@all.size.with_noun("class", "classes")}"

@@ -16,6 +16,7 @@ const ranking_states = [
 
 view MembersScreen(id: Text) at "/closures/{id}/members" in ClosureLayout {
   live roll = await Server.regulars.list(id)
+  live is_open = @roll.lock is none
   live undated = @roll.regulars.count(it => it.joined is none)
   live columns = [
     data_table.column("name", "Name"),
@@ -31,7 +32,9 @@ view MembersScreen(id: Text) at "/closures/{id}/members" in ClosureLayout {
   live table = data_table.table(@rows, regular => regular.id, @columns)
   var is_adding = false
 
-  if @undated > 0 {
+  if @roll.lock is some(reason) {
+    <p class="alert">{reason}</p>
+  } else if @undated > 0 {
     <p class="alert warning">
       "{@undated.with_noun("person has", "people have")} signed up and can't be matched yet. Record when they joined, or remove anyone who isn't a regular."
     </p>
@@ -42,7 +45,7 @@ view MembersScreen(id: Text) at "/closures/{id}/members" in ClosureLayout {
     empty="Nobody yet. Add members here, or send them this site's address to sign up."
   >
     view buttons() {
-      if @roll.is_open {
+      if @is_open {
         <button class="primary" on.click={@is_adding = true}>
           <Icon name={icons.user_plus}/>"Add a member"
         </button>
@@ -50,11 +53,11 @@ view MembersScreen(id: Text) at "/closures/{id}/members" in ClosureLayout {
     }
     view cell(regular, field) {
       match field {
-        "joined" if @roll.is_open => <JoinDate closure_id={id} regular={regular}/>
+        "joined" if @is_open => <JoinDate closure_id={id} regular={regular}/>
         "joined" => "{regular.joined.map(it => locale.date(it)) else "Not recorded"}"
         "has_ranked" if regular.has_ranked => <span class="badge success">"Ranked"</span>
         "has_ranked" => <span class="badge">"Not yet"</span>
-        "actions" => if @roll.is_open { <RemoveButton closure_id={id} regular={regular}/> }
+        "actions" => if @is_open { <RemoveButton closure_id={id} regular={regular}/> }
         else => "{@table.cell_text(regular, field)}"
       }
     }
