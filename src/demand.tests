@@ -46,3 +46,12 @@ test "a member can't see what's most wanted" with scenarios {
     expect ann.send(Server.demand.most_wanted(region.closure)) fails e and e.kind is :forbidden
   })
 }
+
+test "classes that tie for first choices are ordered by how many ranked them" with scenarios {
+  play(() => {
+    region = set_up()
+    _ = ranker(region, "ann", "2020-01-01", [region.yoga, region.boxing])
+    demands = region.max.send(Server.demand.most_wanted(region.closure))
+    expect demands.map(it => Text(it.class.slot.name)) == ["Yoga", "Boxing", "Spin"]
+  })
+}

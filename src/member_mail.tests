@@ -4,7 +4,8 @@ import ./matching { five_members }
 import ./publishing { publishing, withdrawing }
 import ./rankings { ranker }
 import ./region { set_up }
-import ./regulars { regular }
+import ./regulars { listing_of, regular }
+import ./people
 
 fn newest_mail(name: Str, since: Checkpoint) -> Text {
   wait(1m)
@@ -49,5 +50,18 @@ test "a matching is published and mailed even if the server crashes meanwhile" w
     same_click.send(call)
     wait(20m)
     expect newest_mail("ann", since).starts_with("You have a place in Yoga")
+  })
+}
+
+test "someone whose account is disabled gets no mail" with scenarios {
+  play(() => {
+    region = set_up()
+    _ = regular(region, "ann", "2020-01-01")
+    region.regional.send(Server.people.set_disabled(listing_of(region, "ann").id, true))
+    wait(1m)
+    since = checkpoint()
+    region.regional.send(publishing(region))
+    wait(1m)
+    expect since.outgoing_calls("MAIL ann@example.com").is_empty()
   })
 }

@@ -5,6 +5,7 @@ import ./closures { day }
 import ./main { play }
 import ./region { Region, set_up }
 import ./reset
+import ./mine
 
 // Has someone create an account, and puts them on the list.
 pub fn regular(region: Region, name: Str, since: Str) -> TestClient {
@@ -106,5 +107,17 @@ test "an invitation can't be withdrawn while its member is on a list" with scena
       and e.message == "Take them off Northgate's list first."
     region.regional.send(removal(region, "Ann"))
     region.regional.send(withdrawing)
+  })
+}
+
+test "a manager whose screen is behind can't undo another's date, or remove that member"
+    with scenarios {
+  play(() => {
+    region = set_up()
+    joined("ann").send(Server.mine.sign_up(region.closure))
+    (late_date, late_removal) = (redate(region, "ann", "2001-01-01"), removal(region, "ann"))
+    _ = region.regional.send(redate(region, "ann", "2020-01-01"))
+    expect region.regional.send(late_date) fails e and e.code == "changed_elsewhere"
+    expect region.regional.send(late_removal) fails e and e.code == "changed_elsewhere"
   })
 }

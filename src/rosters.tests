@@ -76,3 +76,16 @@ test "the rosters download as a spreadsheet, in which a name can't run as a form
     ]
   })
 }
+
+test "a roster is in order of name, which says nothing of who joined first" with scenarios {
+  play(() => {
+    region = set_up()
+    for (name, since) in [("Zed", "2001-01-01"), ("amy", "2020-01-01")] {
+      _ = ranker(region, name, since, [region.spin])
+    }
+
+    region.regional.send(publishing(region))
+    spin = copy (region.max.send(Server.rosters.all(region.closure)) else never).classes[0]
+    expect spin.attendees.map(it => copy it.name) == ["amy", "Zed"]
+  })
+}

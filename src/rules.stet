@@ -62,6 +62,15 @@ pub fn closures_are_apart(before: State, after: State) -> Bool {
   })
 }
 
+pub fn nothing_is_left_behind(before: State, after: State) -> Bool {
+  after.closures.all_changes(before.closures, (id, _, closure) => {
+    rows = after.classes.count_under(id)
+      + after.regulars.count_under(id)
+      + after.rankings.count_under(id)
+    closure is not none or (rows == 0 and not after.publications.has(id))
+  })
+}
+
 pub fn classes_stay_put(before: State, after: State) -> Bool {
   after.classes.all_changes(before.classes, (_, old_class, new_class) => {
     (some(was), some(now)) = (old_class, new_class) else return true

@@ -88,6 +88,18 @@ test "only one gym is closed at a time" {
   )
 }
 
+test "a canceled closure leaves nothing behind" {
+  forgotten = each("nothing", "classes", "rankings")
+  is_saved = may_revise("rita", db => {
+    db.closures.remove("spring")
+    _ = db.regulars.remove_range(:under("spring"))
+    if forgotten != "classes" { _ = db.classes.remove_range(:under("spring")) }
+    if forgotten != "rankings" { _ = db.rankings.remove_range(:under("spring")) }
+  })
+
+  expect is_saved == (forgotten == "nothing")
+}
+
 test "only a branch's managers change its classes" {
   user = each("rita", "max", "ann")
   expect may_revise(user, db => db.classes.put(("spring", "new"), yoga_at("quay")))
