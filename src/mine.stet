@@ -22,7 +22,8 @@ pub type Standing = not_listed | choosing(Ballot) | decided(Result)
 
 pub data MyClosure { notice: Notice, standing: Standing }
 
-// Leaves out those that are over, and for a manager, any whose list they aren't on.
+// Leaves out those that are over, and for a manager, any whose list they aren't on. A member's own
+// come first.
 export query list(user: User, db: State, now: Now) -> List<MyClosure> {
   var shown = List<MyClosure>()
   for notice in closures.notices(db, now) {
@@ -34,7 +35,7 @@ export query list(user: User, db: State, now: Now) -> List<MyClosure> {
     }
   }
 
-  shown
+  shown.sorted_by(it => it.standing is :not_listed)
 }
 
 fn standing_of(db: State, user: User, closure_id: Str, regular: Regular, now: Moment) -> Standing {

@@ -1,9 +1,11 @@
 import test_tabs { css }
 import server/scenarios { becomes_true, wait }
 import ./account { joined, signed_in }
+import ./closures { closed }
 import ./main { play }
 import ./region { set_up }
 import ./regulars { regular }
+import ./rankings
 
 test "a member signs up, and sees their date once it's recorded" with scenarios, test_tabs {
   play(() => {
@@ -51,5 +53,21 @@ test "a manager can't sign up, and nobody can once the gym has reopened" with sc
     expect ann.open_tab("/").is_visible("Every gym is open")
     expect ann.send(Server.mine.sign_up(region.closure)) fails e
       and e.message.starts_with("The gym has reopened")
+  })
+}
+
+test "a member's own closure comes first, and its ranking is kept apart from another's"
+    with scenarios, test_tabs {
+  play(() => {
+    region = set_up()
+    later =
+      region.regional.send(Server.closures.add(region.hilltop, closed("2027-06-01", "2027-07-01")))
+    ann = joined("ann")
+    ann.send(Server.mine.sign_up(later))
+    tab = ann.open_tab("/")
+    expect tab.texts(css("h1")) == ["While Hilltop is closed", "While Northgate is closed"]
+    expect tab.is_visible("No classes yet")
+    expect ann.send(Server.rankings.add(later, region.yoga)) fails e and e.kind is :not_found
+    expect region.regional.send(Server.regulars.list(region.closure)).regulars.is_empty()
   })
 }

@@ -6,6 +6,7 @@ view AccountScreen() at "/account" in Shell {
   var is_changed = false
 
   <title>"Your account"</title>
+  <p><a href="/">"Back to the home page"</a></p>
   <h1>"Your account"</h1>
   <form
     class="card short-form"

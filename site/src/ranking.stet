@@ -15,7 +15,7 @@ pub view RankingCard(closure_id: Text, ballot: Ballot) {
 
   fn move(class_id: Text, before: Text?) { Server.rankings.move(closure_id, class_id, before) }
 
-  <div class="card stack" id="your-ranking">
+  <div class="card stack">
     <header>
       <h2>"Your ranking"</h2>
       if not @ranked.is_empty() {
