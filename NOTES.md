@@ -7,6 +7,7 @@ The brief is silent on these. Each says what the app does today.
 - **Can a member have several classes?** No. Each gets at most one for the closure, as the brief speaks of "their temporary class".
 - **Who goes first if two members joined on the same day?** Whoever was put on the closure's list first.
 - **May managers read a member's ranking?** No. They get totals for each class, and whether an unplaced member had ranked anything. The regional manager also sees how many classes each member ranked and which choice they got.
+- **Is the day to rank by a hard deadline?** No. Rankings stay open until the matching is published, so each late change means a new preview. If someone keeps that up, the regional manager can disable their account.
 - **What if something has to change after publishing?** The regional manager withdraws the matching and publishes a new one. A latecomer who has been a member for longer can then take a newer member's place.
 
 ## Rules that must always hold
@@ -19,7 +20,7 @@ The brief is silent on these. Each says what the app does today.
 6. While a matching is published, nothing that it was made from can change.
 
 ### Who may see and do what
-7. Members never see each other's rankings, and can't work them out from anything that they're shown before the matching is published. Afterwards they learn only their own result.
+7. Members never see each other's rankings, and can't work them out from anything that they're shown before the matching is published. Afterwards they learn only their own result, which shows that their higher choices were full.
 8. Only a member can change their own ranking. It's deleted if they're taken off the list.
 9. Only the regional manager records when a member joined.
 10. Only the regional manager adds branches, their managers and closures, and previews, publishes or withdraws a matching.
@@ -32,3 +33,17 @@ The brief is silent on these. Each says what the app does today.
 | A member | Current and coming closures. Once on a closure's list: its classes, and their own ranking, join date and result | Puts themselves on the list or takes themselves off, and ranks classes |
 | A branch manager | Every closure, its classes and which were most wanted. Once it's published: every roster, and who is unplaced | Lists, edits and removes their own branches' classes |
 | The regional manager | All that a branch manager does, with members' addresses and join dates, and the preview | All of rules 9 to 11. Invites people, disables them, and appoints other regional managers |
+
+## Other rules that a user would notice
+- Anyone can create an account and sign up for a closure. They can rank at once, but nothing can be published until everyone on the list has a join date or has been taken off it.
+- A matching also needs at least one member and one class. Members who ranked nothing don't hold it up, and are listed as unplaced.
+- A manager can't be put on a list. A member who is made a manager later stays on theirs, and sees what managers see.
+- A disabled member stays on the list and is matched, but gets no mail.
+- A join date can't be in the future, or before 1900.
+- The closing gym can't host a class, and a branch can't list the same class at the same time twice. Two branches can't share a name, and a branch is never deleted.
+- A class that's removed drops out of every ranking, and those members' pages say so.
+- "Most wanted" goes by first choices, and then by how many ranked a class at all. It counts everyone on the list, with or without a join date.
+- From the day that the gym reopens, members no longer see the closure, and only its dates and message can be changed. Days are counted in UTC, and a class's time is shown as it was typed.
+- A closure's dates can be changed at any stage, and members aren't emailed about that. It can't be canceled while its matching is published, until the gym has reopened.
+- Everyone on the list is emailed when a matching is published or withdrawn, and so is someone with an account when the regional manager adds them.
+- An invitation lasts a week, and can be sent again from People. It can't be withdrawn while that person is on a list.
