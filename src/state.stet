@@ -85,7 +85,10 @@ pub State is saved_state.Stored {
       rules.may_set_names(before, after, tx),
     )
     tx.guard_rule("only one gym is closed at a time", rules.closures_are_apart(before, after))
-    tx.guard_rule("a canceled closure leaves nothing behind", rules.nothing_is_left_behind(before, after))
+    tx.guard_rule(
+      "a canceled closure leaves nothing behind",
+      rules.nothing_is_left_behind(before, after),
+    )
     tx.guard_rule("only a fair matching is published", rules.publications_are_fair(before, after))
 
     // The rest are also proved of every mutation, including any that's added later.
