@@ -75,6 +75,9 @@ fn set_up_users(name: Str) -> Customer {
   id = copy admin.send(Server.regulars.list(closure)).regulars[0].id
   _ = admin.send(Server.regulars.set_joined(closure, id, Edit.of(none, some(day("2020-01-01")))))
   admin.send(
+    Server.regulars.add(closure, "New {name}", "new-{name}@example.com", day("2021-01-01"))
+  )
+  admin.send(
     Server.publishing.publish(closure, admin.send(Server.matching.preview(closure)).revision)
   )
   admin.send(
