@@ -7,6 +7,8 @@ The brief is silent on these. Each says what the app does today.
 - **Can a member have several classes?** No. Each gets at most one for the closure, as the brief speaks of "their temporary class".
 - **Who goes first if two members joined on the same day?** Whoever was put on the closure's list first.
 - **May managers read a member's ranking?** No. They get totals for each class, and whether an unplaced member had ranked anything. The regional manager also sees how many classes each member ranked and which choice they got.
+- **What does a member see once they're made a manager?** For a closure whose list they're on, they stay a member: they can list classes, but get no totals, rosters or preview, even as a regional manager. The brief says both that managers see those and that members never see each other's rankings, and privacy wins. If they leave the list they see what any manager does, and can't get back on it while they're a manager.
+- **Should totals be hidden while a list is very short?** They aren't. With one or two rankings, a manager who isn't on the list can tell much of them from "Most wanted".
 - **Is the day to rank by a hard deadline?** No. Rankings stay open until the matching is published, so each late change means a new preview. If someone keeps that up, the regional manager can disable their account.
 - **What if something has to change after publishing?** The regional manager withdraws the matching and publishes a new one. A latecomer who has been a member for longer can then take a newer member's place.
 
@@ -20,7 +22,7 @@ The brief is silent on these. Each says what the app does today.
 6. While a matching is published, nothing that it was made from can change.
 
 ### Who may see and do what
-7. Members never see each other's rankings, and can't work them out from anything that they're shown before the matching is published. Afterwards they learn only their own result, which shows that their higher choices were full.
+7. Members never see each other's rankings, and can't work them out from anything that they're shown before the matching is published. Afterwards they learn only their own result, which shows that their higher choices were full. That goes for everyone on a closure's list, even one who has since been made a manager.
 8. Only a member can change their own ranking. It's deleted if they're taken off the list.
 9. Only the regional manager records when a member joined.
 10. Only the regional manager adds branches, their managers and closures, and previews, publishes or withdraws a matching.
@@ -37,7 +39,7 @@ The brief is silent on these. Each says what the app does today.
 ## Other rules that a user would notice
 - Anyone can create an account and sign up for a closure. They can rank at once, but nothing can be published until everyone on the list has a join date or has been taken off it.
 - A matching also needs at least one member and one class. Members who ranked nothing don't hold it up, and are listed as unplaced.
-- A manager can't be put on a list. A member who is made a manager later stays on theirs, and sees what managers see.
+- A manager can't be put on a list. A member who is made a manager later stays on theirs, and another regional manager has to preview, publish or withdraw that closure's matching.
 - A disabled member stays on the list and is matched, but gets no mail.
 - A join date can't be in the future, or before 1900.
 - The closing gym can't host a class, and a branch can't list the same class at the same time twice. Two branches can't share a name, and a branch is never deleted.

@@ -19,6 +19,20 @@ pub fn check_is_manager(db: State, user: User) {
   if not is_manager(db, user) { fail calls.forbidden("That's only for managers.") }
 }
 
+// Whether the user may see what's made from a closure's rankings, such as its totals and rosters. A
+// member who has been made a manager could take their own ranking from a total, and be left with
+// someone else's.
+pub fn oversees(db: State, user: User, closure_id: Str) -> Bool {
+  is_manager(db, user) and not db.regulars.has((closure_id, user.id))
+}
+
+pub fn check_oversees(db: State, user: User, closure_id: Str) {
+  check_is_manager(db, user)
+  if not oversees(db, user, closure_id) {
+    fail calls.forbidden("You're on this closure's list, so that's only for its other managers.")
+  }
+}
+
 // Whether the user may list and change this branch's classes.
 pub fn runs(db: State, user: User, branch_id: Str) -> Bool {
   is_regional(user) or db.managers.has((user.id, branch_id))
@@ -48,7 +62,8 @@ pub fn own_choices(db: State, user: User, closure_id: Str) -> List<Text> {
 }
 
 // Everyone whose join date is recorded, with their ranking, in the order that they were listed.
-pub fn applicants(db: State, _: Staff, closure_id: Str) -> List<Applicant> {
+pub fn applicants(db: State, staff: Staff, closure_id: Str) -> List<Applicant> {
+  check_oversees(db, User.of_staff(staff), closure_id)
   listed = db.regulars.all().under(closure_id).to_list().sorted_by(it => it.1.listed_at)
   listed.filter_map(((key, regular)) => Applicant {
     id: key.1,
@@ -59,18 +74,18 @@ pub fn applicants(db: State, _: Staff, closure_id: Str) -> List<Applicant> {
 
 // The members who have ranked a class that's still on offer.
 pub fn who_has_ranked(db: State, user: User, closure_id: Str) -> Set<Text> {
-  claim if succeeds { is_manager(db, user) }
+  claim if succeeds { oversees(db, user, closure_id) }
 
-  check_is_manager(db, user)
+  check_oversees(db, user, closure_id)
   keys = db.rankings.all().under(closure_id).keys()
   Set.of(keys.filter(key => not choices_at(db, key).is_empty()).map(key => copy key.1))
 }
 
 // Every ranking, sorted so that their order doesn't say whose each is.
 pub fn unnamed_rankings(db: State, user: User, closure_id: Str) -> List<List<Text>> {
-  claim if succeeds { is_manager(db, user) }
+  claim if succeeds { oversees(db, user, closure_id) }
 
-  check_is_manager(db, user)
+  check_oversees(db, user, closure_id)
   db.rankings.all().under(closure_id).keys().map(key => choices_at(db, key)).sorted()
 }
 

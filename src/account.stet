@@ -11,13 +11,15 @@ pub type UserName = rows.UserName
 
 pub fn name_of(db: State, user_id: Str) -> Text { db.names.get(user_id) else "" }
 
-pub data Me { name: Text, is_manager: Bool, is_regional: Bool }
+// `overseen` has the ids of the closures whose totals, rosters and matching they may see.
+pub data Me { name: Text, is_manager: Bool, is_regional: Bool, overseen: List<Text> }
 
 export query me(user: User, db: State) -> Me {
   Me {
     name: name_of(db, user.id),
     is_manager: access.is_manager(db, user),
     is_regional: access.is_regional(user),
+    overseen: db.closures.all().keys().filter(id => access.oversees(db, user, id)),
   }
 }
 

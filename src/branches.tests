@@ -80,7 +80,7 @@ test "appointing someone who has an account keeps their name, however the addres
     (regional, known) = (signed_in("admin"), joined("max"))
     regional.send(Server.branches.appoint(add_branch(regional, "Quay"), "M", " Max@Example.com"))
     expect known.send(Server.account.me())
-      == account.Me { name: "max", is_manager: true, is_regional: false }
+      == account.Me { name: "max", is_manager: true, is_regional: false, overseen: [] }
   })
 }
 

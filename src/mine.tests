@@ -3,9 +3,16 @@ import server/scenarios { becomes_true, wait }
 import ./account { joined, signed_in }
 import ./closures { closed }
 import ./main { play }
-import ./region { set_up }
+import ./people { id_of }
+import ./publishing { publishing, withdrawing }
+import ./region { Region, set_up }
 import ./regulars { regular }
-import ./rankings
+import ./rankings { ranker }
+import ./branches
+import ./demand
+import ./rosters
+import ./matching
+import ./progress
 
 test "a member signs up, and sees their date once it's recorded" with scenarios, test_tabs {
   play(() => {
@@ -69,5 +76,66 @@ test "a member's own closure comes first, and its ranking is kept apart from ano
     expect tab.is_visible("No classes yet")
     expect ann.send(Server.rankings.add(later, region.yoga)) fails e and e.kind is :not_found
     expect region.regional.send(Server.regulars.list(region.closure)).regulars.is_empty()
+  })
+}
+
+// ## A member who is made a manager
+
+pub type Promotion = to_branch_manager | to_regional_manager
+
+pub fn promote(region: Region, name: Str, promotion: Promotion) {
+  region.regional.send(match promotion {
+    :to_branch_manager => Server.branches.appoint(region.hilltop, name, "{name}@example.com")
+    :to_regional_manager => Server.people.set_role(id_of(region.regional, name), :regional_manager)
+  })
+}
+
+test "a member who is made a manager can't read what's made from their own list's rankings"
+    with scenarios {
+  play(() => {
+    region = set_up()
+    closure = region.closure
+    ann = ranker(region, "ann", "2020-01-01", [region.yoga])
+    _ = ranker(region, "bo", "2010-01-01", [region.spin, region.boxing])
+    promote(region, "ann", each(Promotion.all))
+    stage = each("ranking", "published", "over")
+    if stage != "ranking" { region.regional.send(publishing(region)) }
+    (publish, withdraw) = (publishing(region), withdrawing(region))
+    if stage == "over" { wait(24h * 56) }
+
+    promoted = if stage == "over" { signed_in("ann") } else { ann }
+    expect promoted.send(Server.demand.most_wanted(closure)) fails e and e.kind is :forbidden
+    expect promoted.send(Server.rosters.all(closure)) fails e and e.kind is :forbidden
+    expect promoted.send(Server.matching.preview(closure)) fails e and e.kind is :forbidden
+    expect promoted.send(Server.regulars.list(closure)) fails e and e.kind is :forbidden
+    expect promoted.send(publish) fails e and e.kind is :forbidden
+    expect promoted.send(withdraw) fails e and e.kind is :forbidden
+    expect promoted.send(Server.progress.of(closure)) is none
+  })
+}
+
+test "a member who is made a manager still ranks, lists classes and oversees other closures"
+    with scenarios, test_tabs {
+  play(() => {
+    region = set_up()
+    ann = regular(region, "ann", "2020-01-01")
+    promote(region, "ann", each(Promotion.all))
+    later =
+      region.regional.send(Server.closures.add(region.quay, closed("2027-06-01", "2027-07-01")))
+    expect ann.send(Server.demand.most_wanted(later)).is_empty()
+    ann.send(Server.rankings.add(region.closure, region.yoga))
+
+    tab = ann.open_tab("/")
+    expect tab.texts(css(".choice strong")) == ["Yoga"]
+    expect tab.count(css(".closure-card")) == 2 and tab.count(css(".closure-card dl")) == 1
+    tab.click("Northgate closure")
+    expect tab.has_text(css(".alert"), "You're on this closure's list")
+    expect tab.texts(css("[role=tab]")) == ["Overview", "Classes"]
+    tab.click("Classes")
+    expect tab.is_enabled("List a class")
+
+    ann.send(Server.mine.leave(region.closure))
+    expect becomes_true(15s, () => tab.is_visible("Most wanted"))
+    expect ann.send(Server.mine.sign_up(region.closure)) fails e and e.kind is :forbidden
   })
 }

@@ -14,7 +14,11 @@ pub data Progress {
   placed: Int?,  // once the matching is published
 }
 
-export query of(user: User, db: State, closure_id: Text) -> Progress {
+// Returns none to a manager who is on the closure's list.
+export query of(user: User, db: State, closure_id: Text) -> Progress? {
+  access.check_is_manager(db, user)
+  if not access.oversees(db, user, closure_id) { return none }
+
   have_ranked = access.who_has_ranked(db, user, closure_id)
   _ = closures.find(db, closure_id)
   classes = db.classes.all().under(closure_id).values()

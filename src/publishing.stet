@@ -1,6 +1,7 @@
 // Making a matching final, and taking it back.
 import calls
-import server/backend { Staff, Tx }
+import server/backend { Staff, Tx, User }
+import ./access
 import ./closures
 import ./matching
 import ./member_mail
@@ -18,6 +19,7 @@ export mutation publish(
 ) {
   claim if succeeds { revision == (old db).revision(closure_id) }
 
+  access.check_oversees(db, User.of_staff(staff), closure_id)
   closures.check_is_open(db, closure_id, tx.now)
   if revision != db.revision(closure_id) {
     fail calls.invalid(
@@ -35,7 +37,14 @@ export mutation publish(
 }
 
 // `revision` keeps a late click from withdrawing a newer matching than the one that was shown.
-export mutation withdraw(_: Staff, edit db: State, edit tx: Tx, closure_id: Text, revision: Int) {
+export mutation withdraw(
+  staff: Staff,
+  edit db: State,
+  edit tx: Tx,
+  closure_id: Text,
+  revision: Int,
+) {
+  access.check_oversees(db, User.of_staff(staff), closure_id)
   closures.check_is_not_over(db, closure_id, tx.now)
   if not db.is_published(closure_id) { return }
   if revision != db.revision(closure_id) {

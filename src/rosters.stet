@@ -18,7 +18,7 @@ pub data Rosters { classes: List<Roster>, turned_away: List<Attendee>, silent: L
 
 // Returns none until a matching is published.
 export query all(user: User, db: State, closure_id: Text) -> Rosters? {
-  access.check_is_manager(db, user)
+  access.check_oversees(db, user, closure_id)
   _ = closures.find(db, closure_id)
   publication = try db.published(closure_id)
   unplaced = given(db, publication, none)

@@ -5,19 +5,24 @@ import router
 import widgets/dialog
 import widgets/menus { Menu, MenuItem }
 import widgets/tabs
-import ../../src/account
+import ../../src/account { Me }
 import ../../src/closures { Notice }
 import ./closure_forms { ClosureEditor }
 import ./dates
 import ./layout { Shell }
 
-table Section | title: Str    | is_regional_only: Bool {
-  overview    | "Overview"    | false
-  classes     | "Classes"     | false
-  members     | "Members"     | true
-  demand      | "Most wanted" | false
-  matching    | "Matching"    | true
-  rosters     | "Rosters"     | false
+table Section | title: Str    | is_regional_only: Bool | draws_on_rankings: Bool {
+  overview    | "Overview"    | false                  | false
+  classes     | "Classes"     | false                  | false
+  members     | "Members"     | true                   | true
+  demand      | "Most wanted" | false                  | true
+  matching    | "Matching"    | true                   | true
+  rosters     | "Rosters"     | false                  | true
+}
+
+fn Section.is_open_to(self, me: Me, closure_id: Text) -> Bool {
+  (me.is_regional or not @is_regional_only)
+    and (me.overseen.has(closure_id) or not @draws_on_rankings)
 }
 
 pub view ClosureLayout(id: Text, children: view()) at "/closures/{id}" in Shell {
@@ -39,7 +44,7 @@ pub view ClosureLayout(id: Text, children: view()) at "/closures/{id}" in Shell 
   <tabs.Tabs
     id="sections"
     aria-label="Sections"
-    items={Section.all.filter(it => @me.is_regional or not it.is_regional_only)}
+    items={Section.all.filter(it => it.is_open_to(@me, id))}
     selected={@section}
     on.select={
       if value is :overview {

@@ -62,7 +62,7 @@ view ClosureCard(notice: Notice) {
     </div>
     <div class="state">
       <StageBadge notice={notice}/>
-      if @so_far is some(counts) {
+      if @so_far is some(some(counts)) {
         <dl>
           <div><dt>"Members"</dt><dd>"{counts.members}"</dd></div>
           <div><dt>"Spare places"</dt><dd>"{counts.places}"</dd></div>
