@@ -5,17 +5,36 @@ import server/backend { Staff, User }
 import server/private_rows
 import ./classes
 import ./fairness { Applicant }
-import ./roles
+import ./roles { Role }
 import ./state { State }
 
-pub fn is_regional(user: User) -> Bool { roles.with_rank(user.role) is :regional_manager }
+// Who counts as a manager, in terms of the saved rows. The claims use this and not `is_manager`, so
+// that a slip there can't change them too.
+pub spec fn holds_office(db: State, user_id: Text, rank: Int) -> Bool {
+  rank >= Role.regional_manager.rank()
+    or any branch_id: Text { db.managers.row((user_id, branch_id)) is not none }
+}
+
+pub spec fn is_unlisted_manager(db: State, user: User, closure_id: Text) -> Bool {
+  holds_office(db, user.id, user.role) and db.regulars.row((closure_id, user.id)) is none
+}
+
+pub fn is_regional(user: User) -> Bool {
+  claim result == (user.role >= Role.regional_manager.rank())
+
+  roles.with_rank(user.role) is :regional_manager
+}
 
 // Whether the user is the regional manager, or manages any branch.
 pub fn is_manager(db: State, user: User) -> Bool {
+  claim result == holds_office(db, user.id, user.role)
+
   is_regional(user) or db.managers.count_under(user.id) > 0
 }
 
 pub fn check_is_manager(db: State, user: User) {
+  claim succeeds == holds_office(db, user.id, user.role)
+
   if not is_manager(db, user) { fail calls.forbidden("That's only for managers.") }
 }
 
@@ -23,10 +42,14 @@ pub fn check_is_manager(db: State, user: User) {
 // member who has been made a manager could take their own ranking from a total, and be left with
 // someone else's.
 pub fn oversees(db: State, user: User, closure_id: Str) -> Bool {
+  claim result == is_unlisted_manager(db, user, closure_id)
+
   is_manager(db, user) and not db.regulars.has((closure_id, user.id))
 }
 
 pub fn check_oversees(db: State, user: User, closure_id: Str) {
+  claim succeeds == is_unlisted_manager(db, user, closure_id)
+
   check_is_manager(db, user)
   if not oversees(db, user, closure_id) {
     fail calls.forbidden("You're on this closure's list, so that's only for its other managers.")
@@ -46,6 +69,8 @@ pub fn check_runs(db: State, user: User, branch_id: Str) {
 
 // Managers see which classes are most wanted, which would tell a member about others' rankings.
 pub fn check_may_be_listed(db: State, user_id: Str, rank: Int) {
+  claim fails == holds_office(db, user_id, rank)
+
   if roles.with_rank(rank) is :regional_manager or db.managers.count_under(user_id) > 0 {
     fail calls.forbidden("A manager's account can't be on the list of members.")
   }
@@ -63,6 +88,8 @@ pub fn own_choices(db: State, user: User, closure_id: Str) -> List<Text> {
 
 // Everyone whose join date is recorded, with their ranking, in the order that they were listed.
 pub fn applicants(db: State, staff: Staff, closure_id: Str) -> List<Applicant> {
+  claim succeeds == is_unlisted_manager(db, User.of_staff(staff), closure_id)
+
   check_oversees(db, User.of_staff(staff), closure_id)
   listed = db.regulars.all().under(closure_id).to_list().sorted_by(it => it.1.listed_at)
   listed.filter_map(((key, regular)) => Applicant {
@@ -74,7 +101,7 @@ pub fn applicants(db: State, staff: Staff, closure_id: Str) -> List<Applicant> {
 
 // The members who have ranked a class that's still on offer.
 pub fn who_has_ranked(db: State, user: User, closure_id: Str) -> Set<Text> {
-  claim if succeeds { oversees(db, user, closure_id) }
+  claim succeeds == is_unlisted_manager(db, user, closure_id)
 
   check_oversees(db, user, closure_id)
   keys = db.rankings.all().under(closure_id).keys()
@@ -83,7 +110,7 @@ pub fn who_has_ranked(db: State, user: User, closure_id: Str) -> Set<Text> {
 
 // Every ranking, sorted so that their order doesn't say whose each is.
 pub fn unnamed_rankings(db: State, user: User, closure_id: Str) -> List<List<Text>> {
-  claim if succeeds { oversees(db, user, closure_id) }
+  claim succeeds == is_unlisted_manager(db, user, closure_id)
 
   check_oversees(db, user, closure_id)
   db.rankings.all().under(closure_id).keys().map(key => choices_at(db, key)).sorted()
