@@ -4,7 +4,9 @@ import ./classes { seen_class }
 import ./main { play }
 import ./matching { five_members }
 import ./rankings { ranker }
+import ./mine
 import ./region { set_up }
+import ./regulars { removal }
 
 test "classes are ordered by first choices, and each bar fits its figures"
     with scenarios, test_tabs {
@@ -36,6 +38,22 @@ test "a second choice counts as a first once the first is removed" with scenario
     region.max.send(Server.classes.remove(region.closure, seen_class(region, region.yoga)))
     top = copy region.max.send(Server.demand.most_wanted(region.closure))[0]
     expect top.class.id == region.boxing and top.first_choice_of == 1
+  })
+}
+
+test "a member who leaves the list, or is taken off it, no longer counts" with scenarios {
+  play(() => {
+    region = set_up()
+    ann = ranker(region, "ann", "2020-01-01", [region.yoga, region.spin])
+    _ = ranker(region, "bo", "2021-01-01", [region.spin])
+    if each(true, false) {
+      ann.send(Server.mine.leave(region.closure))
+    } else {
+      region.regional.send(removal(region, "ann"))
+    }
+
+    demands = region.max.send(Server.demand.most_wanted(region.closure))
+    expect demands.map(it => (it.first_choice_of, it.ranked_by)) == [(1, 1), (0, 0), (0, 0)]
   })
 }
 

@@ -51,6 +51,22 @@ pub fn may_change_rankings(before: State, after: State, tx: Tx) -> Bool {
 
 fn is_regional(tx: Tx) -> Bool { tx.role >= Role.regional_manager.rank() }
 
+// ## Rankings
+
+// One that was left behind would count in "Most wanted", and come back if its member signed up
+// again.
+pub fn rankings_are_of_the_listed(before: State, after: State) -> Bool {
+  after.rankings.all_changes(before.rankings, (key, _, _) => is_listed_or_unranked(after, key))
+    and after.regulars.all_changes(
+      before.regulars,
+      (key, _, _) => is_listed_or_unranked(after, key),
+    )
+}
+
+fn is_listed_or_unranked(db: State, key: (Text, Text)) -> Bool {
+  db.regulars.has(key) or not db.rankings.has(key)
+}
+
 // ## Closures and classes
 
 pub fn closures_are_apart(before: State, after: State) -> Bool {

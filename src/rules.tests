@@ -4,6 +4,7 @@ import server/private_rows { Private }
 import server/saved_state
 import ./closures { closed, day }
 import ./region { offer, slot }
+import ./regulars { take_off }
 import ./rows { Appointment, Branch, Closure, Publication, Ranking, Regular }
 
 const appointment = Appointment { made_at: Moment.epoch() }
@@ -119,7 +120,7 @@ test "only the regional manager records when a member joined" {
   user = each("rita", "max", "bo")
   expect may_revise(user, db => db.regulars.put(("spring", "bo"), member_since("2001-01-01")))
     == (user == "rita")
-  expect may_revise(user, db => db.regulars.remove(("spring", "bo"))) == (user != "max")
+  expect may_revise(user, db => take_off(edit db, "spring", "bo")) == (user != "max")
   expect may_revise(user, db => db.regulars.put(("spring", "cy"), member_since(none)))
     == (user == "rita")
   expect may_revise("cy", db => db.regulars.put(("spring", "cy"), member_since(none)))
@@ -133,6 +134,15 @@ test "only a member changes their own ranking" {
     == (user == "bo")
   expect may_revise(user, db => db.rankings.remove(("spring", "bo"))) == (user == "bo")
   expect not may_revise("bo", db => db.rankings.put(("spring", "bo"), nothing_for("ann")))
+}
+
+test "a ranking is only kept while its member is on the list" {
+  expect not may_revise(each("rita", "bo"), db => db.regulars.remove(("spring", "bo")))
+  expect not may_revise("cy", db => db.rankings.put(("spring", "cy"), nothing_for("cy")))
+  expect may_revise("cy", db => {
+    db.regulars.put(("spring", "cy"), member_since(none))
+    db.rankings.put(("spring", "cy"), nothing_for("cy"))
+  })
 }
 
 test "a closure's revision never goes back" {

@@ -136,4 +136,13 @@ pub State is saved_state.Stored {
     )
     proved require kept_frozen
   }
+
+  // These are proved of every change too, and a release tests them on the rows that it starts with.
+  fn invariants(before: State, after: State, edit checks: saved_state.Checks) {
+    kept_listed = checks.keeps_rule(
+      "a ranking is only kept while its member is on the list",
+      rules.rankings_are_of_the_listed(before, after),
+    )
+    proved require kept_listed
+  }
 }
