@@ -1,0 +1,74 @@
+// Rules 1 to 4 of NOTES.md, in terms of the saved rows. Only proofs use this. It calls none of the
+// code that it judges, so that one slip can't change both.
+import server/private_rows
+import ./state { State }
+
+// Each member's class, or none if they're unplaced.
+pub type Matching = Map<Text, Text?>
+
+pub spec fn is_fair(db: State, closure_id: Text, matching: Matching) -> Bool {
+  has_just_the_listed(db, closure_id, matching)
+    and every class_id: Text {
+      admitted(matching, class_id) <= spare(db, closure_id, class_id)
+    }
+    and every member_id, given in matching {
+      is_content(db, closure_id, matching, member_id, given)
+    }
+}
+
+// Nobody is overlooked, nobody is slipped in, and everyone has a join date.
+pub spec fn has_just_the_listed(db: State, closure_id: Text, matching: Matching) -> Bool {
+  every id: Text {
+    if db.regulars.row((closure_id, id)) is some(regular) {
+      matching.has(id) and regular.joined is not none
+    } else {
+      not matching.has(id)
+    }
+  }
+}
+
+// The member ranked their class, and any that they prefer is full of members who joined no later.
+pub spec fn is_content(
+  db: State,
+  closure_id: Text,
+  matching: Matching,
+  member_id: Text,
+  given: Text?,
+) -> Bool {
+  ranking = ranking_of(db, closure_id, member_id)
+  (if given is some(class_id) { ranking.has(class_id) }) and every wanted: Text {
+    if prefers(ranking, wanted, given) {
+      admitted(matching, wanted) >= spare(db, closure_id, wanted)
+        and every other_id, theirs in matching {
+          theirs != wanted or joined_no_later(db, closure_id, other_id, member_id)
+        }
+    }
+  }
+}
+
+// Whether `wanted` comes before `given`. Any ranked class is better than none.
+pub spec fn prefers(ranking: [Text], wanted: Text, given: Text?) -> Bool {
+  given != wanted and ranking.first_where(it => it == wanted or given == it) == wanted
+}
+
+pub spec fn joined_no_later(db: State, closure_id: Text, first_id: Text, second_id: Text) -> Bool {
+  db.regulars.row((closure_id, first_id))?.joined is some(first)
+    and db.regulars.row((closure_id, second_id))?.joined is some(second)
+    and first <= second
+}
+
+pub spec fn admitted(matching: Matching, class_id: Text) -> Int {
+  matching.values().count(given => given == class_id)
+}
+
+// A class that has been removed has no places.
+pub spec fn spare(db: State, closure_id: Text, class_id: Text) -> Int {
+  if db.classes.row((closure_id, class_id)) is some(class) { class.offer.places } else { 0 }
+}
+
+// A class that has been removed drops out of it.
+pub spec fn ranking_of(db: State, closure_id: Text, member_id: Text) -> [Text] {
+  stored = db.rankings.row((closure_id, member_id)) else return []
+  ranking = stored.read(private_rows.read_as(member_id)) else return []
+  ranking.choices.filter(id => db.classes.row((closure_id, id)) is not none)
+}
