@@ -5,6 +5,8 @@ import server/backend { Staff, User }
 import server/private_rows
 import ./classes
 import ./fairness { Applicant }
+import ./gathering
+import ./promises
 import ./roles { Role }
 import ./state { State }
 
@@ -89,9 +91,36 @@ pub fn own_choices(db: State, user: User, closure_id: Str) -> List<Text> {
 // Everyone whose join date is recorded, with their ranking, in the order that they were listed.
 pub fn applicants(db: State, staff: Staff, closure_id: Str) -> List<Applicant> {
   claim succeeds == is_unlisted_manager(db, User.of_staff(staff), closure_id)
+  claim if succeeds {
+    every applicant in result { gathering.is_as_saved(db, closure_id, applicant) }
+  }
+
+  claim if succeeds { result.all_distinct(it => it.id) }
+  claim if succeeds {
+    every id: Text {
+      if db.regulars.row((closure_id, id))?.joined is not none {
+        any applicant in result { applicant.id == id }
+      }
+    }
+  }
 
   check_oversees(db, User.of_staff(staff), closure_id)
-  listed = db.regulars.all().under(closure_id).to_list().sorted_by(it => it.1.listed_at)
+  rows = db.regulars.all().under(closure_id).to_list()
+  prove rows.all_distinct(it => it.0)
+  prove every row in rows { row.0.0 == closure_id }
+  prove rows.all_distinct(it => it.0.1)
+  prove every id: Text {
+    if db.regulars.row((closure_id, id)) is some(regular) { rows.has(((closure_id, id), regular)) }
+  }
+
+  listed = rows.sorted_by(it => it.1.listed_at)
+  prove listed.all_distinct(it => it.0.1)
+  prove every id: Text {
+    if db.regulars.row((closure_id, id)) is some(regular) {
+      listed.has(((closure_id, id), regular))
+    }
+  }
+
   listed.filter_map(((key, regular)) => Applicant {
     id: key.1,
     joined: try regular.joined,
@@ -118,6 +147,8 @@ pub fn unnamed_rankings(db: State, user: User, closure_id: Str) -> List<List<Tex
 
 // This leaves out any class that has been removed.
 fn choices_at(db: State, key: (Text, Text)) -> List<Text> {
+  claim result == promises.ranking_of(db, key.0, key.1)
+
   stored = db.rankings.get(key) else return []
-  classes.still_offered(db, key.0, stored.read(private_rows.read_as(stored.owner))?.choices else [])
+  classes.still_offered(db, key.0, stored.read(private_rows.read_as(key.1))?.choices else [])
 }

@@ -6,6 +6,8 @@ import ./account
 import ./classes { ListedClass }
 import ./closures
 import ./fairness { Placement, Places }
+import ./gathering
+import ./promises { Matching }
 import ./seniority
 import ./state { State }
 
@@ -45,11 +47,39 @@ export query preview(staff: Staff, db: State, now: Now, closure_id: Text) -> Pre
   }
 }
 
-pub fn work_out(staff: Staff, db: State, closure_id: Str) -> List<Placement> {
+// What publishing saves.
+pub fn to_save(staff: Staff, db: State, closure_id: Str) -> Matching {
+  proved require promises.are_all_dated(db, closure_id)
+  claim if succeeds { promises.is_fair(db, closure_id, result) }
+
+  placements = work_out(staff, db, closure_id)
+  matching = Map.of(placements, it => (copy it.applicant.id, copy it.class_id))
+  proof gathering.judges_agree(db, closure_id, matching, placements, places(db, closure_id))
+  matching
+}
+
+fn work_out(staff: Staff, db: State, closure_id: Str) -> List<Placement> {
+  claim if succeeds {
+    every placed in result { gathering.is_as_saved(db, closure_id, placed.applicant) }
+  }
+
+  claim if succeeds { result.all_distinct(it => it.applicant.id) }
+  claim if succeeds {
+    every id: Text {
+      if db.regulars.row((closure_id, id))?.joined is not none {
+        any placed in result { placed.applicant.id == id }
+      }
+    }
+  }
+
+  claim if succeeds { fairness.is_fair(result, places(db, closure_id)) }
+
   seniority.place_all(access.applicants(db, staff, closure_id), places(db, closure_id))
 }
 
 fn places(db: State, closure_id: Str) -> Places {
+  claim gathering.are_as_saved(db, closure_id, result)
+
   Map.of(
     db.classes.all().under(closure_id).to_list(),
     ((key, class)) => (copy key.1, Size(class.offer.places)),
@@ -79,6 +109,8 @@ fn former_class(db: State, closure_id: Str, placement: Placement) -> Text? {
 }
 
 pub fn obstacle(db: State, closure_id: Str, now: Moment) -> Text? {
+  claim if succeeds and result is none { promises.are_all_dated(db, closure_id) }
+
   if closures.change_refusal(db, closure_id, now) is some(reason) { return reason }
 
   regulars = db.regulars.all().under(closure_id).values()

@@ -27,6 +27,12 @@ pub spec fn has_just_the_listed(db: State, closure_id: Text, matching: Matching)
   }
 }
 
+pub spec fn are_all_dated(db: State, closure_id: Text) -> Bool {
+  every id: Text {
+    if db.regulars.row((closure_id, id)) is some(regular) { regular.joined is not none }
+  }
+}
+
 // The member ranked their class, and any that they prefer is full of members who joined no later.
 pub spec fn is_content(
   db: State,

@@ -5,6 +5,7 @@ import ./access
 import ./closures
 import ./matching
 import ./member_mail
+import ./promises
 import ./rows { Publication }
 import ./state { State }
 
@@ -18,6 +19,11 @@ export mutation publish(
   revision: Int,
 ) {
   claim if succeeds { revision == (old db).revision(closure_id) }
+  claim if succeeds {
+    db.publications.row(closure_id) is some(saved)
+      and not saved.is_withdrawn
+      and promises.is_fair(db, closure_id, saved.class_ids)
+  }
 
   access.check_oversees(db, User.of_staff(staff), closure_id)
   closures.check_is_open(db, closure_id, tx.now)
@@ -29,8 +35,7 @@ export mutation publish(
 
   if matching.obstacle(db, closure_id, tx.now) is some(reason) { fail calls.invalid(reason) }
 
-  placements = matching.work_out(staff, db, closure_id)
-  class_ids = Map.of(placements, it => (copy it.applicant.id, copy it.class_id))
+  class_ids = matching.to_save(staff, db, closure_id)
   db.publications.put(closure_id, Publication { at: tx.now, class_ids })
   db.note_change(closure_id)
   tell_everyone(db, edit tx, closure_id)

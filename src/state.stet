@@ -89,7 +89,6 @@ pub State is saved_state.Stored {
       "a canceled closure leaves nothing behind",
       rules.nothing_is_left_behind(before, after),
     )
-    tx.guard_rule("only a fair matching is published", rules.publications_are_fair(before, after))
 
     // The rest are also proved of every mutation, including any that's added later.
     kept_region = tx.keeps_rule(
@@ -129,6 +128,10 @@ pub State is saved_state.Stored {
       rules.changes_are_noted(before, after),
     )
     proved require kept_noted
+
+    kept_fair =
+      tx.keeps_rule("only a fair matching is published", rules.publications_are_fair(before, after))
+    proved require kept_fair
 
     kept_frozen = tx.keeps_rule(
       "nothing changes under a published matching",
