@@ -1,6 +1,6 @@
 // The regional manager's preview of a closure's matching.
 import time
-import server/backend { Now, Staff }
+import server/backend { Now, Staff, User }
 import ./access
 import ./account
 import ./classes { ListedClass }
@@ -30,8 +30,32 @@ pub data Preview {
   obstacle: Text?,  // why it can't be published, if it can't
 }
 
+// It has one turn for each member of the matching and no others, with the class that they're given.
+pub spec fn Preview.shows(self, matching: Matching) -> Bool {
+  @turns.all_distinct(it => it.member_id)
+    and (every turn in @turns { matching.get(turn.member_id) == some(turn.class?.id) })
+    and (every id, _ in matching {
+      any turn in @turns { turn.member_id == id }
+    })
+}
+
 // Once the matching is published, this shows the places as they were saved.
 export query preview(staff: Staff, db: State, now: Now, closure_id: Text) -> Preview {
+  claim if succeeds { result.revision == db.revision(closure_id) }
+  claim if succeeds and not db.is_published(closure_id) {
+    work_out(staff, db, closure_id) returns placements
+      and result.turns.size == placements.size
+      and every i, turn in result.turns {
+        turn.member_id == placements[i].applicant.id and turn.class?.id == placements[i].class_id
+      }
+  }
+
+  claim if succeeds
+      and db.published(closure_id) is some(saved)
+      and promises.has_just_the_listed(db, closure_id, saved.class_ids) {
+    result.shows(saved.class_ids)
+  }
+
   published = db.published(closure_id)
   var placements = work_out(staff, db, closure_id)
   if published is some(saved) {
@@ -50,7 +74,13 @@ export query preview(staff: Staff, db: State, now: Now, closure_id: Text) -> Pre
 // What publishing saves.
 pub fn to_save(staff: Staff, db: State, closure_id: Str) -> Matching {
   proved require promises.are_all_dated(db, closure_id)
+  claim succeeds == access.is_unlisted_manager(db, User.of_staff(staff), closure_id)
   claim if succeeds { promises.is_fair(db, closure_id, result) }
+  claim every now: Now {
+    if succeeds and not db.is_published(closure_id) {
+      if preview(staff, db, now, closure_id) returns shown { shown.shows(result) }
+    }
+  }
 
   placements = work_out(staff, db, closure_id)
   matching = Map.of(placements, it => (copy it.applicant.id, copy it.class_id))
@@ -87,6 +117,10 @@ fn places(db: State, closure_id: Str) -> Places {
 }
 
 fn describe(db: State, closure_id: Str, placement: Placement) -> Turn {
+  claim if succeeds {
+    result.member_id == placement.applicant.id and result.class?.id == placement.class_id
+  }
+
   applicant = placement.applicant
   choices = applicant.choices
   Turn {
@@ -109,12 +143,21 @@ fn former_class(db: State, closure_id: Str, placement: Placement) -> Text? {
 }
 
 pub fn obstacle(db: State, closure_id: Str, now: Moment) -> Text? {
-  claim if succeeds and result is none { promises.are_all_dated(db, closure_id) }
+  claim (succeeds and result is none) == promises.is_ready(db, closure_id, now)
 
   if closures.change_refusal(db, closure_id, now) is some(reason) { return reason }
 
-  regulars = db.regulars.all().under(closure_id).values()
-  undated = regulars.count(it => it.joined is none)
+  regulars = db.regulars.all().under(closure_id).to_list()
+  prove regulars.size == db.regulars.count_in(:under(closure_id))
+  prove every (key, regular) in regulars { db.regulars.row((closure_id, key.1)) == regular }
+  prove every id: Text {
+    if db.regulars.row((closure_id, id)) is some(regular) {
+      regulars.has(((closure_id, id), regular))
+    }
+  }
+
+  undated = regulars.count(it => it.1.joined is none)
+  prove (undated == 0) == promises.are_all_dated(db, closure_id)
   if undated > 0 {
     return "{undated.with_noun("member has", "members have")} no join date. Record it, or take them off the list, before you publish."
   }

@@ -1,5 +1,6 @@
 // Rules 1 to 4 of NOTES.md, in terms of the saved rows. Only proofs use this. It calls none of the
 // code that it judges, so that one slip can't change both.
+import time
 import server/private_rows
 import ./state { State }
 
@@ -25,6 +26,16 @@ pub spec fn has_just_the_listed(db: State, closure_id: Text, matching: Matching)
       not matching.has(id)
     }
   }
+}
+
+// Whether a matching can be published, given a current preview.
+pub spec fn is_ready(db: State, closure_id: Text, now: Moment) -> Bool {
+  db.closures.row(closure_id) is some(closure)
+    and time.date(now) < closure.schedule.reopens_on
+    and not db.is_published(closure_id)
+    and db.regulars.count_in(:under(closure_id)) > 0
+    and db.classes.count_in(:under(closure_id)) > 0
+    and are_all_dated(db, closure_id)
 }
 
 pub spec fn are_all_dated(db: State, closure_id: Text) -> Bool {

@@ -1,6 +1,6 @@
 // Making a matching final, and taking it back.
 import calls
-import server/backend { Staff, Tx, User }
+import server/backend { Now, Staff, Tx, User }
 import ./access
 import ./closures
 import ./matching
@@ -18,11 +18,26 @@ export mutation publish(
   closure_id: Text,
   revision: Int,
 ) {
-  claim if succeeds { revision == (old db).revision(closure_id) }
+  // It's accepted just when the preview is current and nothing stands in the way.
+  claim succeeds
+    == (revision == (old db).revision(closure_id)
+      and promises.is_ready(old db, closure_id, old tx.now)
+      and access.is_unlisted_manager(old db, User.of_staff(staff), closure_id))
   claim if succeeds {
     db.publications.row(closure_id) is some(saved)
       and not saved.is_withdrawn
       and promises.is_fair(db, closure_id, saved.class_ids)
+  }
+
+  // What's saved is what the preview shows.
+  claim every now: Now {
+    if succeeds {
+      if matching.preview(staff, old db, now, closure_id) returns shown {
+        shown.revision == revision
+          and db.published(closure_id) is some(saved)
+          and shown.shows(saved.class_ids)
+      }
+    }
   }
 
   access.check_oversees(db, User.of_staff(staff), closure_id)
@@ -49,6 +64,11 @@ export mutation withdraw(
   closure_id: Text,
   revision: Int,
 ) {
+  claim if succeeds { not db.is_published(closure_id) }
+  claim if succeeds and (old db).is_published(closure_id) {
+    revision == (old db).revision(closure_id)
+  }
+
   access.check_oversees(db, User.of_staff(staff), closure_id)
   closures.check_is_not_over(db, closure_id, tx.now)
   if not db.is_published(closure_id) { return }

@@ -33,6 +33,12 @@ pub fn State.revision(self, closure_id: Str) -> Int {
 
 // The closure's matching, unless it has none or that has been withdrawn.
 pub fn State.published(self, closure_id: Str) -> Publication? {
+  claim if @publications.row(closure_id) is some(latest) and not latest.is_withdrawn {
+    identical(result, some(latest))
+  } else {
+    result is none
+  }
+
   publication = try @publications.get(closure_id)
   if publication.is_withdrawn { none } else { publication }
 }
