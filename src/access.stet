@@ -8,6 +8,7 @@ import ./fairness { Applicant }
 import ./gathering
 import ./promises
 import ./roles { Role }
+import ./seniority
 import ./state { State }
 
 // Who counts as a manager, in terms of the saved rows. The claims use this and not `is_manager`, so
@@ -95,7 +96,6 @@ pub fn applicants(db: State, staff: Staff, closure_id: Str) -> List<Applicant> {
     every applicant in result { gathering.is_as_saved(db, closure_id, applicant) }
   }
 
-  claim if succeeds { result.all_distinct(it => it.id) }
   claim if succeeds {
     every id: Text {
       if db.regulars.row((closure_id, id))?.joined is not none {
@@ -104,27 +104,17 @@ pub fn applicants(db: State, staff: Staff, closure_id: Str) -> List<Applicant> {
     }
   }
 
+  claim if succeeds {
+    result.map(it => (it.id, it.joined))
+      == seniority.in_listed_order(state.rows_of(db.regulars, closure_id))
+  }
+
   check_oversees(db, User.of_staff(staff), closure_id)
-  rows = db.regulars.all().under(closure_id).to_list()
-  prove rows.all_distinct(it => it.0)
-  prove every row in rows { row.0.0 == closure_id }
-  prove rows.all_distinct(it => it.0.1)
-  prove every id: Text {
-    if db.regulars.row((closure_id, id)) is some(regular) { rows.has(((closure_id, id), regular)) }
-  }
-
-  listed = rows.sorted_by(it => it.1.listed_at)
-  prove listed.all_distinct(it => it.0.1)
-  prove every id: Text {
-    if db.regulars.row((closure_id, id)) is some(regular) {
-      listed.has(((closure_id, id), regular))
-    }
-  }
-
-  listed.filter_map(((key, regular)) => Applicant {
-    id: key.1,
-    joined: try regular.joined,
-    choices: choices_at(db, key),
+  dated = seniority.in_listed_order(state.rows_of(db.regulars, closure_id))
+  dated.map(((id, joined)) => Applicant {
+    id,
+    joined,
+    choices: choices_at(db, (Text(closure_id), copy id)),
   })
 }
 

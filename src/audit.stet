@@ -42,7 +42,7 @@ fn placements_in(db: State, closure_id: Str, matching: Matching) -> List<Placeme
 fn places_of(db: State, closure_id: Str) -> Places {
   claim gathering.are_as_saved(db, closure_id, result)
 
-  classes = db.classes.all().under(closure_id).to_list()
+  classes = state.rows_of(db.classes, closure_id)
   Map.of(classes, ((key, class)) => (copy key.1, Size(class.offer.places)))
 }
 

@@ -88,7 +88,7 @@ pub fn to_save(staff: Staff, db: State, closure_id: Str) -> Matching {
   matching
 }
 
-fn work_out(staff: Staff, db: State, closure_id: Str) -> List<Placement> {
+pub fn work_out(staff: Staff, db: State, closure_id: Str) -> List<Placement> {
   claim if succeeds {
     every placed in result { gathering.is_as_saved(db, closure_id, placed.applicant) }
   }
@@ -111,7 +111,7 @@ fn places(db: State, closure_id: Str) -> Places {
   claim gathering.are_as_saved(db, closure_id, result)
 
   Map.of(
-    db.classes.all().under(closure_id).to_list(),
+    state.rows_of(db.classes, closure_id),
     ((key, class)) => (copy key.1, Size(class.offer.places)),
   )
 }
@@ -147,15 +147,7 @@ pub fn obstacle(db: State, closure_id: Str, now: Moment) -> Text? {
 
   if closures.change_refusal(db, closure_id, now) is some(reason) { return reason }
 
-  regulars = db.regulars.all().under(closure_id).to_list()
-  prove regulars.size == db.regulars.count_in(:under(closure_id))
-  prove every (key, regular) in regulars { db.regulars.row((closure_id, key.1)) == regular }
-  prove every id: Text {
-    if db.regulars.row((closure_id, id)) is some(regular) {
-      regulars.has(((closure_id, id), regular))
-    }
-  }
-
+  regulars = state.rows_of(db.regulars, closure_id)
   undated = regulars.count(it => it.1.joined is none)
   prove (undated == 0) == promises.are_all_dated(db, closure_id)
   if undated > 0 {

@@ -1,4 +1,4 @@
-// Rules 1 to 4 of NOTES.md, in terms of the saved rows. Only proofs use this. It calls none of the
+// Rules 1 to 6 of NOTES.md, in terms of the saved rows. Only proofs use this. It calls none of the
 // code that it judges, so that one slip can't change both.
 import time
 import server/private_rows
@@ -88,4 +88,13 @@ pub spec fn ranking_of(db: State, closure_id: Text, member_id: Text) -> [Text] {
   stored = db.rankings.row((closure_id, member_id)) else return []
   ranking = stored.read(private_rows.read_as(member_id)) else return []
   ranking.choices.filter(id => db.classes.row((closure_id, id)) is not none)
+}
+
+// Whether the closure's matching, and all that it's made from, are the same in both.
+pub spec fn is_unchanged(a: State, b: State, closure_id: Text) -> Bool {
+  identical(a.publications.row(closure_id), b.publications.row(closure_id)) and every id: Text {
+    identical(a.regulars.row((closure_id, id)), b.regulars.row((closure_id, id)))
+      and identical(a.classes.row((closure_id, id)), b.classes.row((closure_id, id)))
+      and identical(a.rankings.row((closure_id, id)), b.rankings.row((closure_id, id)))
+  }
 }

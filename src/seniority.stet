@@ -1,6 +1,25 @@
 // The matching. Members choose in turn, from the longest membership to the newest, and each takes
 // their favorite class that still has room. So nobody gains by ranking dishonestly, or early.
+import time
 import ./fairness { Applicant, Placement, Places, admitted_to }
+import ./rows { Regular }
+
+// The id and join date of everyone who has one, in the order that they were listed.
+pub fn in_listed_order(regulars: [((Text, Text), Regular)]) -> List<(Text, time.Date)> {
+  claim if regulars.all_distinct(it => it.0.1) { result.all_distinct(it => it.0) }
+  claim every (id, joined) in result {
+    any (key, regular) in regulars { key.1 == id and regular.joined == joined }
+  }
+
+  claim every (key, regular) in regulars {
+    if regular.joined is not none {
+      any (id, _) in result { key.1 == id }
+    }
+  }
+
+  listed = regulars.sorted_by(it => it.1.listed_at)
+  listed.filter_map(((key, regular)) => (copy key.1, try regular.joined))
+}
 
 // Returns everyone's placement, in the order of their turns. Members who joined on the same day
 // keep the order that they're given in.

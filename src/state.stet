@@ -4,6 +4,7 @@ import server/members
 import server/private_rows { Private }
 import server/saved_state
 import server/store
+import ./promises
 import ./roles { Role }
 import ./rows { Appointment, Branch, Class, Closure, Publication, Ranking, Regular, UserName }
 import ./rules
@@ -52,6 +53,26 @@ pub fn State.is_published(self, closure_id: Str) -> Bool {
 // Puts every preview of this closure's matching out of date.
 pub fn State.note_change(edit self, closure_id: Str) {
   @revisions.put(closure_id, @revision(closure_id) + 1)
+}
+
+// A closure's classes or members, in the order of their ids.
+pub fn rows_of<V: Copy + Owned>(
+  table: store.Table<(Text, Text), V>,
+  closure_id: Str,
+) -> List<((Text, Text), V)> {
+  claim result.size == table.count_in(:under(closure_id))
+  claim result.strictly_sorted((a, b) => a.0 < b.0)
+  claim every (key, row) in result {
+    key.0 == closure_id and identical(table.row((closure_id, key.1)), some(row))
+  }
+
+  claim every id: Text {
+    if table.row((closure_id, id)) is not none {
+      any (key, _) in result { key.1 == id }
+    }
+  }
+
+  table.all().under(closure_id).to_list()
 }
 
 pub const database = saved_state.Database<State>.new()
@@ -144,6 +165,22 @@ pub State is saved_state.Stored {
       rules.published_is_frozen(before, after),
     )
     proved require kept_frozen
+
+    // What those rules are for. revisions.stet goes on from here. The `if` only leaves out the
+    // tests that break a rule on purpose.
+    if not tx.skips_proof {
+      proved require every id: Text {
+        after.revision(id) > before.revision(id)
+          or (after.revision(id) == before.revision(id)
+            and promises.is_unchanged(before, after, id))
+      }
+
+      proved require every id: Text {
+        if after.published(id) is some(saved) {
+          promises.is_fair(after, id, saved.class_ids) or promises.is_unchanged(before, after, id)
+        }
+      }
+    }
   }
 
   // These are proved of every change too, and a release tests them on the rows that it starts with.

@@ -1,0 +1,86 @@
+// `State.rules` proves that a closure is unchanged until its revision goes up. These prove what
+// follows from that. Nothing calls this code.
+import server/backend { Now, Staff }
+import server/store
+import ./access
+import ./matching
+import ./promises { Matching }
+import ./state { State }
+
+// A published matching stays fair, whatever happens to other closures.
+pub proof fn stays_fair(a: State, b: State, closure_id: Text, saved: Matching) {
+  require promises.is_unchanged(a, b, closure_id)
+  claim promises.is_fair(a, closure_id, saved) == promises.is_fair(b, closure_id, saved)
+
+  prove every id: Text {
+    promises.ranking_of(a, closure_id, id) == promises.ranking_of(b, closure_id, id)
+  }
+
+  prove every id: Text {
+    promises.spare(a, closure_id, id) == promises.spare(b, closure_id, id)
+  }
+
+  prove every id, given in saved {
+    promises.is_content(a, closure_id, saved, id, given)
+      == promises.is_content(b, closure_id, saved, id, given)
+  }
+}
+
+// Whatever matching a preview would show now, one with the same revision showed too. `publish`
+// claims that it saves the former.
+pub proof fn earlier_preview_holds(
+  earlier: State,
+  db: State,
+  staff: Staff,
+  then: Now,
+  now: Now,
+  closure_id: Text,
+  saved: Matching,
+) {
+  require promises.is_unchanged(earlier, db, closure_id)
+  require not db.is_published(closure_id)
+  claim if matching.preview(staff, earlier, then, closure_id) returns shown
+      and matching.preview(staff, db, now, closure_id) returns current
+      and matching.work_out(staff, earlier, closure_id) returns _
+      and matching.work_out(staff, db, closure_id) returns _
+      and current.shows(saved) {
+    shown.shows(saved)
+  }
+
+  same_turns(earlier, db, staff, closure_id)
+}
+
+proof fn same_turns(a: State, b: State, staff: Staff, closure_id: Text) {
+  require promises.is_unchanged(a, b, closure_id)
+  claim if matching.work_out(staff, a, closure_id) returns first
+      and matching.work_out(staff, b, closure_id) returns second {
+    first == second
+  }
+
+  same_rows(a.regulars, b.regulars, closure_id)
+  same_rows(a.classes, b.classes, closure_id)
+  prove every id: Text {
+    promises.ranking_of(a, closure_id, id) == promises.ranking_of(b, closure_id, id)
+  }
+
+  prove if access.applicants(a, staff, closure_id) returns first
+      and access.applicants(b, staff, closure_id) returns second {
+    first == second
+  }
+}
+
+proof fn same_rows<V: Copy + Owned>(
+  a: store.Table<(Text, Text), V>,
+  b: store.Table<(Text, Text), V>,
+  closure_id: Text,
+) {
+  require every id: Text { identical(a.row((closure_id, id)), b.row((closure_id, id))) }
+  claim if state.rows_of(a, closure_id) returns first
+      and state.rows_of(b, closure_id) returns second {
+    identical(first, second)
+  }
+
+  if state.rows_of(a, closure_id) returns first and state.rows_of(b, closure_id) returns second {
+    same_members_sorted(first, second, (x, y) => x.0 < y.0)
+  }
+}
