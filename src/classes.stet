@@ -10,7 +10,17 @@ import ./state { State }
 
 pub data ListedClass { key id: Text, branch: Text, address: Text, slot: Slot, offer: Offer }
 
+// Whether it says what's saved under its id: where and when the class meets, and its places.
+pub spec fn is_as_listed(db: State, closure_id: Text, shown: ListedClass) -> Bool {
+  db.classes.row((closure_id, shown.id)) is some(class)
+    and db.branches.row(class.branch_id) is some(branch)
+    and (shown.branch, shown.address) == (branch.name, branch.address)
+    and (shown.slot, shown.offer) == (class.slot, class.offer)
+}
+
 pub fn get(db: State, closure_id: Str, id: Str) -> ListedClass {
+  claim if succeeds { result.id == id and is_as_listed(db, closure_id, result) }
+
   listed(db, id, find(db, closure_id, id))
 }
 
@@ -27,7 +37,21 @@ fn listed(db: State, id: Str, class: Class) -> ListedClass {
 
 // A closure's classes, from Monday morning to Sunday night.
 pub fn timetable(db: State, closure_id: Str) -> List<ListedClass> {
-  all = db.classes.all().under(closure_id).to_list().map(((key, class)) => listed(db, key.1, class))
+  claim if succeeds {
+    every class in result { is_as_listed(db, closure_id, class) }
+  }
+
+  claim if succeeds {
+    every id: Text {
+      if db.classes.row((closure_id, id)) is not none {
+        any class in result { class.id == id }
+      }
+    }
+  }
+
+  claim if succeeds { result.all_distinct(it => it.id) }
+
+  all = state.rows_of(db.classes, closure_id).map(((key, class)) => listed(db, key.1, class))
   all.sorted_by(it => (Int(it.slot.weekday), it.slot.starts))
 }
 

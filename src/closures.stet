@@ -18,6 +18,12 @@ pub data Notice {
 }
 
 pub fn notice(db: State, id: Str, now: Moment) -> Notice {
+  claim if succeeds {
+    result.id == id
+      and db.closures.row(id) is some(closure)
+      and result.is_over == (closure.schedule.reopens_on <= time.date(now))
+  }
+
   closure = find(db, id)
   Notice {
     id,
@@ -31,10 +37,29 @@ pub fn notice(db: State, id: Str, now: Moment) -> Notice {
 
 // Those that aren't over come first, with the soonest at the top, and then the most recent.
 pub fn notices(db: State, now: Moment) -> List<Notice> {
-  all = db.closures.all()
-    .keys()
-    .map(id => notice(db, id, now))
-    .sorted_by(it => it.schedule.closes_on)
+  claim every id: Text {
+    if succeeds and db.closures.row(id) is some(closure) {
+      any it in result {
+        it.id == id and it.is_over == (closure.schedule.reopens_on <= time.date(now))
+      }
+    }
+  }
+
+  ids = db.closures.all().keys()
+  prove every id: Text {
+    if db.closures.row(id) is not none { ids.has(id) }
+  }
+
+  unsorted = ids.map(id => notice(db, id, now))
+  prove every id: Text {
+    if db.closures.row(id) is some(closure) {
+      any it in unsorted {
+        it.id == id and it.is_over == (closure.schedule.reopens_on <= time.date(now))
+      }
+    }
+  }
+
+  all = unsorted.sorted_by(it => it.schedule.closes_on)
   all.filter(it => not it.is_over) + all.filter(it => it.is_over).reversed()
 }
 

@@ -52,8 +52,20 @@ fn send(mailer: mail_settings.Mailer, site_url: Href, update: Update) {
   with mail.Transport = mailer.relay { jobs.require_sent(mail.try_send("", message)) }
 }
 
+const no_place = "We're sorry that we couldn't find you a place."
+
 // Returns the mail's subject and its text.
 fn compose(db: State, update: Update) -> (Text, Text) {
+  claim if succeeds
+      and db.regulars.row((update.closure_id, update.member_id)) is not none
+      and db.published(update.closure_id) is some(saved) {
+    if saved.class_ids.get(update.member_id) is some(some(class_id)) {
+      classes.get(db, update.closure_id, class_id) returns class and result.1 == describe(class)
+    } else {
+      result.1 == no_place
+    }
+  }
+
   Update { closure_id, member_id } = update
   if not db.regulars.has((closure_id, member_id)) {
     return (
@@ -66,8 +78,7 @@ fn compose(db: State, update: Update) -> (Text, Text) {
   gym = branches.find(db, closure.branch_id).name
   subject: Text = "Your class while {gym} is closed"
   if db.published(closure_id) is some(publication) {
-    class_id = publication.class_of(member_id)
-      else return (subject, "We're sorry that we couldn't find you a place.")
+    class_id = publication.class_of(member_id) else return (subject, no_place)
     return (subject, describe(classes.get(db, closure_id, class_id)))
   }
 

@@ -5,6 +5,7 @@ import server/backend { Now, User }
 import ./access
 import ./classes { ListedClass }
 import ./closures { Notice }
+import ./promises
 import ./regulars
 import ./results { Result }
 import ./rows { Regular }
@@ -22,23 +23,48 @@ pub type Standing = not_listed | choosing(Ballot) | decided(Result)
 
 pub data MyClosure { notice: Notice, standing: Standing }
 
+// A member is shown their own saved ranking, and once it's published, the class that was saved for
+// them.
+spec fn is_true_of(db: State, closure_id: Text, member_id: Text, standing: Standing) -> Bool {
+  is_listed = db.regulars.row((closure_id, member_id)) is not none
+  match standing {
+    :not_listed => not is_listed
+    :choosing(ballot) => is_listed
+      and not db.is_published(closure_id)
+      and ballot.choices == promises.ranking_of(db, closure_id, member_id)
+    :decided(told) => is_listed
+      and db.published(closure_id) is some(saved)
+      and told.place?.class.id == (saved.class_ids.get(member_id) else none)
+      and (if told.place is some(place) { classes.is_as_listed(db, closure_id, place.class) })
+  }
+}
+
 // Leaves out those that are over, and for a manager, any whose list they aren't on. A member's own
 // come first.
 export query list(user: User, db: State, now: Now) -> List<MyClosure> {
-  var shown = List<MyClosure>()
-  for notice in closures.notices(db, now) {
-    if notice.is_over { continue }
-    if db.regulars.get((notice.id, user.id)) is some(regular) {
-      shown.push(MyClosure { notice, standing: standing_of(db, user, notice.id, regular, now) })
-    } else if not access.is_manager(db, user) {
-      shown.push(MyClosure { notice, standing: :not_listed })
+  claim if succeeds {
+    every closure in result { is_true_of(db, closure.notice.id, user.id, closure.standing) }
+  }
+
+  claim every id: Text {
+    if succeeds
+        and db.regulars.row((id, user.id)) is not none
+        and db.closures.row(id) is some(closure)
+        and time.date(now) < closure.schedule.reopens_on {
+      any mine in result { mine.notice.id == id }
     }
   }
 
-  shown.sorted_by(it => it.standing is :not_listed)
+  current = closures.notices(db, now).filter(it => not it.is_over)
+  all = current.map(notice => MyClosure { notice, standing: standing_of(db, user, notice.id, now) })
+  own = all.filter(it => it.standing is not :not_listed)
+  if access.is_manager(db, user) { own } else { own + all.filter(it => it.standing is :not_listed) }
 }
 
-fn standing_of(db: State, user: User, closure_id: Str, regular: Regular, now: Moment) -> Standing {
+fn standing_of(db: State, user: User, closure_id: Str, now: Moment) -> Standing {
+  claim if succeeds { is_true_of(db, closure_id, user.id, result) }
+
+  regular = db.regulars.get((closure_id, user.id)) else return :not_listed
   saved = access.own_choices(db, user, closure_id)
   choices = classes.still_offered(db, closure_id, saved)
   if db.published(closure_id) is some(publication) {

@@ -3,6 +3,7 @@ import time
 import ../share/week { Weekday }
 import ./classes { ListedClass }
 import ./closures
+import ./promises
 import ./rows { Schedule }
 import ./state { State }
 
@@ -15,6 +16,17 @@ pub data Place { class: ListedClass, sessions: Sessions? }
 pub data Result { place: Place?, missed: List<ListedClass> }
 
 pub fn result(db: State, closure_id: Str, choices: [Text], class_id: Text?, now: Moment) -> Result {
+  claim if succeeds { result.place?.class.id == class_id }
+  claim if succeeds and result.place is some(place) {
+    classes.is_as_listed(db, closure_id, place.class)
+  }
+
+  claim if succeeds {
+    every id: Text {
+      result.missed.any(it => it.id == id) == promises.prefers(choices, id, class_id)
+    }
+  }
+
   above = choices[..choices.find_where(id => class_id == id) else choices.size]
   missed = above.map(id => classes.get(db, closure_id, id))
   own_id = class_id else return Result { place: none, missed }
