@@ -68,8 +68,11 @@ pub data Listing { classes: List<ManagedClass>, hosts: List<Host>, lock: Text? }
 
 export query list(user: User, db: State, now: Now, closure_id: Text) -> Listing {
   access.check_is_manager(db, user)
+  listing(db, user, closure_id, closures.change_refusal(db, closure_id, now))
+}
+
+fn listing(db: State, user: User, closure_id: Str, lock: Text?) -> Listing {
   closed_id = closures.find(db, closure_id).branch_id
-  lock = closures.change_refusal(db, closure_id, now)
   own_ids = db.branches.all()
     .keys()
     .filter(id => lock is none and id != closed_id and access.runs(db, user, id))

@@ -35,29 +35,13 @@ pub fn notice(db: State, id: Str, now: Moment) -> Notice {
   }
 }
 
-// Those that aren't over come first, with the soonest at the top, and then the most recent.
 pub fn notices(db: State, now: Moment) -> List<Notice> {
-  claim every id: Text {
-    if succeeds and db.closures.row(id) is some(closure) {
-      any it in result {
-        it.id == id and it.is_over == (closure.schedule.reopens_on <= time.date(now))
-      }
-    }
-  }
+  in_order(db.closures.all().keys().map(id => notice(db, id, now)))
+}
 
-  ids = db.closures.all().keys()
-  prove every id: Text {
-    if db.closures.row(id) is not none { ids.has(id) }
-  }
-
-  unsorted = ids.map(id => notice(db, id, now))
-  prove every id: Text {
-    if db.closures.row(id) is some(closure) {
-      any it in unsorted {
-        it.id == id and it.is_over == (closure.schedule.reopens_on <= time.date(now))
-      }
-    }
-  }
+// Those that aren't over come first, with the soonest at the top, and then the most recent.
+fn in_order(unsorted: [Notice]) -> List<Notice> {
+  claim is_permutation(result, unsorted)
 
   all = unsorted.sorted_by(it => it.schedule.closes_on)
   all.filter(it => not it.is_over) + all.filter(it => it.is_over).reversed()

@@ -41,6 +41,10 @@ pub spec fn Preview.shows(self, matching: Matching) -> Bool {
 
 // Once the matching is published, this shows the places as they were saved.
 export query preview(staff: Staff, db: State, now: Now, closure_id: Text) -> Preview {
+  claim if succeeds {
+    access.is_unlisted_manager(db, User.of_staff(staff), closure_id)
+  }
+
   claim if succeeds { result.revision == db.revision(closure_id) }
   claim if succeeds and not db.is_published(closure_id) {
     work_out(staff, db, closure_id) returns placements

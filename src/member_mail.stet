@@ -41,7 +41,10 @@ fn send(mailer: mail_settings.Mailer, site_url: Href, update: Update) {
 
   address =
     smtp.Address.parse_international(member.name) else fail jobs.give_up(error.other("bad address"))
-  (subject, news) = compose(database.state(), update) catch e { fail error.other("{e}") }
+  (subject, news) = compose(database.state(), update.closure_id, update.member_id) catch e {
+    fail error.other("{e}")
+  }
+
   message = smtp.Mail {
     sender: smtp.Mailbox { name: "Spare Places", address: mailer.sender },
     to: [smtp.Mailbox { name: "", address }],
@@ -55,18 +58,17 @@ fn send(mailer: mail_settings.Mailer, site_url: Href, update: Update) {
 const no_place = "We're sorry that we couldn't find you a place."
 
 // Returns the mail's subject and its text.
-fn compose(db: State, update: Update) -> (Text, Text) {
+pub fn compose(db: State, closure_id: Str, member_id: Str) -> (Text, Text) {
   claim if succeeds
-      and db.regulars.row((update.closure_id, update.member_id)) is not none
-      and db.published(update.closure_id) is some(saved) {
-    if saved.class_ids.get(update.member_id) is some(some(class_id)) {
-      classes.get(db, update.closure_id, class_id) returns class and result.1 == describe(class)
+      and db.regulars.row((closure_id, member_id)) is not none
+      and db.published(closure_id) is some(saved) {
+    if saved.class_ids.get(member_id) is some(some(class_id)) {
+      classes.get(db, closure_id, class_id) returns class and result.1 == describe(class)
     } else {
       result.1 == no_place
     }
   }
 
-  Update { closure_id, member_id } = update
   if not db.regulars.has((closure_id, member_id)) {
     return (
       "Your temporary class",

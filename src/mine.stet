@@ -42,41 +42,123 @@ spec fn is_true_of(db: State, closure_id: Text, member_id: Text, standing: Stand
 // Leaves out those that are over, and for a manager, any whose list they aren't on. A member's own
 // come first.
 export query list(user: User, db: State, now: Now) -> List<MyClosure> {
-  claim if succeeds {
-    every closure in result { is_true_of(db, closure.notice.id, user.id, closure.standing) }
+  current = closures.notices(db, now).filter(it => not it.is_over)
+  present(db, user, current.map(notice => share_of(db, user, notice)), now)
+}
+
+// This isn't a claim on `list`, since privacy.stet's proof could then not see its code.
+pub proof fn list_is_true(user: User, db: State, now: Now) {
+  claim if list(user, db, now) returns shown {
+    every closure in shown { is_true_of(db, closure.notice.id, user.id, closure.standing) }
   }
 
   claim every id: Text {
-    if succeeds
+    if list(user, db, now) returns shown
         and db.regulars.row((id, user.id)) is not none
         and db.closures.row(id) is some(closure)
         and time.date(now) < closure.schedule.reopens_on {
-      any mine in result { mine.notice.id == id }
+      any mine in shown { mine.notice.id == id }
     }
   }
 
-  current = closures.notices(db, now).filter(it => not it.is_over)
-  all = current.map(notice => MyClosure { notice, standing: standing_of(db, user, notice.id, now) })
-  own = all.filter(it => it.standing is not :not_listed)
-  if access.is_manager(db, user) { own } else { own + all.filter(it => it.standing is :not_listed) }
+  prove every id: Text {
+    if closures.notices(db, now) returns all and db.closures.row(id) is some(closure) {
+      any it in all {
+        it.id == id and it.is_over == (closure.schedule.reopens_on <= time.date(now))
+      }
+    }
+  }
 }
 
-fn standing_of(db: State, user: User, closure_id: Str, now: Moment) -> Standing {
-  claim if succeeds { is_true_of(db, closure_id, user.id, result) }
+// All that a member's reply takes from a closure's rankings and its matching.
+pub data Share { notice: Notice, saved_choices: List<Text>, stage: Stage }
 
+pub type Stage = first_round | second_round | published(class_id: Text?)
+
+pub fn share_of(db: State, user: User, notice: Notice) -> Share {
+  stage: Stage = if db.published(notice.id) is some(publication) {
+    :published(publication.class_of(user.id))
+  } else if db.publications.has(notice.id) {
+    :second_round
+  } else {
+    :first_round
+  }
+
+  Share { notice, saved_choices: access.own_choices(db, user, notice.id), stage }
+}
+
+// This reads neither the rankings nor the matchings.
+pub fn present(db: State, user: User, shares: [Share], now: Moment) -> List<MyClosure> {
+  claim if succeeds {
+    every closure in result {
+      any share in shares {
+        closure.notice == share.notice and follows(db, user.id, share, closure.standing)
+      }
+    }
+  }
+
+  claim if succeeds {
+    every share in shares {
+      if db.regulars.row((share.notice.id, user.id)) is not none {
+        any closure in result { closure.notice == share.notice }
+      }
+    }
+  }
+
+  var shown = List<MyClosure>()
+  for at, share in shares {
+    invariant every closure in shown {
+      any done in shares {
+        closure.notice == done.notice and follows(db, user.id, done, closure.standing)
+      }
+    }
+
+    invariant every done in shares[..at] {
+      if db.regulars.row((done.notice.id, user.id)) is not none {
+        any closure in shown { closure.notice == done.notice }
+      }
+    }
+
+    standing = standing_of(db, user, share, now)
+    if standing is :not_listed and access.is_manager(db, user) { continue }
+    shown.push(MyClosure { notice: share.notice, standing })
+  }
+
+  shown.sorted_by(it => it.standing is :not_listed)
+}
+
+spec fn follows(db: State, member_id: Text, share: Share, standing: Standing) -> Bool {
+  closure_id = share.notice.id
+  is_listed = db.regulars.row((closure_id, member_id)) is not none
+  match standing {
+    :not_listed => not is_listed
+    :choosing(ballot) => is_listed
+      and share.stage is not :published(_)
+      and ballot.choices
+        == share.saved_choices.filter(id => db.classes.row((closure_id, id)) is not none)
+    :decided(told) => is_listed
+      and share.stage is :published(class_id)
+      and told.place?.class.id == class_id
+      and (if told.place is some(place) { classes.is_as_listed(db, closure_id, place.class) })
+  }
+}
+
+fn standing_of(db: State, user: User, share: Share, now: Moment) -> Standing {
+  claim if succeeds { follows(db, user.id, share, result) }
+
+  closure_id = share.notice.id
   regular = db.regulars.get((closure_id, user.id)) else return :not_listed
-  saved = access.own_choices(db, user, closure_id)
-  choices = classes.still_offered(db, closure_id, saved)
-  if db.published(closure_id) is some(publication) {
-    return :decided(results.result(db, closure_id, choices, publication.class_of(user.id), now))
+  choices = classes.still_offered(db, closure_id, share.saved_choices)
+  if share.stage is :published(class_id) {
+    return :decided(results.result(db, closure_id, choices, class_id, now))
   }
 
   :choosing(Ballot {
     joined: regular.joined,
     classes: classes.timetable(db, closure_id),
     choices,
-    withdrawn_count: saved.size - choices.size,
-    is_second_round: db.publications.has(closure_id),
+    withdrawn_count: share.saved_choices.size - choices.size,
+    is_second_round: share.stage is :second_round,
   })
 }
 

@@ -64,6 +64,10 @@ export mutation withdraw(
   closure_id: Text,
   revision: Int,
 ) {
+  claim if succeeds {
+    access.is_unlisted_manager(old db, User.of_staff(staff), closure_id)
+  }
+
   claim if succeeds { not db.is_published(closure_id) }
   claim if succeeds and (old db).is_published(closure_id) {
     revision == (old db).revision(closure_id)
