@@ -1,17 +1,18 @@
 // These find each export by themselves, so they also cover any that's added later.
-import calls { Edit }
+import calls { Edit, ExportCall }
 import server/access_test { Customer }
 import server/request_search
-import server/scenarios { TestClient, anonymous }
+import server/scenarios { TestClient, anonymous, checkpoint }
 import server/two_worlds
-import ./account { joined, signed_in }
+import ./account { joined, mailed_code, signed_in }
 import ./branches { add_branch, manager_of }
-import ./classes
+import ./classes { seen_class }
 import ./closures { closed, day }
 import ./main { play }
-import ./mine
-import ./people { invited }
-import ./publishing { publishing }
+import ./mine { Promotion, promote }
+import ./reset
+import ./people { id_of, invited }
+import ./publishing { publishing, withdrawing }
 import ./rankings { ranker }
 import ./region { Region, offer, set_up, slot }
 import ./regulars { regular }
@@ -107,11 +108,21 @@ test "a member can't tell what another has ranked, or whether they've ranked at 
     _ = worlds.secretly(owner: ann, outsiders: [bo, joined("mal"), anonymous()], () => {
       ann.post_call(Server.rankings.add(region.closure, region.yoga))
     })
+
+    use_a_link(bo, region)
   })
+}
+
+type Stage = ranking | published | withdrawn
+
+fn go_on_to(stage: Stage, region: Region) {
+  if stage is not :ranking { region.regional.send(publishing(region)) }
+  if stage is :withdrawn { region.regional.send(withdrawing(region)) }
 }
 
 test "once it's published, a member can't tell what another got" with scenarios {
   set_time_limit(10m)
+  stage = each(Stage.published, Stage.withdrawn)
   two_worlds.run(play, worlds => {
     region = set_up()
     ann = regular(region, "ann", "2010-01-01")
@@ -123,8 +134,98 @@ test "once it's published, a member can't tell what another got" with scenarios 
       () => ann.post_call(Server.rankings.add(region.closure, region.boxing)),
     )
 
-    region.regional.send(publishing(region))
+    go_on_to(stage, region)
+    use_a_link(bo, region)
   })
+}
+
+type Step = reorder | drop_first | drop_last
+
+// Ann has ranked spin, boxing and yoga. No step changes what Bo gets, which is yoga.
+fn take_step(step: Step, region: Region) -> ExportCall<()> {
+  match step {
+    :reorder => Server.rankings.move(region.closure, region.boxing, region.spin)
+    :drop_first => Server.rankings.remove(region.closure, region.spin)
+    :drop_last => Server.rankings.remove(region.closure, region.yoga)
+  }
+}
+
+test "a member can't tell that another has reordered or dropped a choice" with scenarios {
+  set_time_limit(10m)
+  (step, stage) = each(
+    (Step.reorder, Stage.ranking),
+    (Step.drop_first, Stage.ranking),
+    (Step.drop_last, Stage.ranking),
+    (Step.reorder, Stage.published),
+    (Step.drop_first, Stage.withdrawn),
+  )
+  two_worlds.run(play, worlds => {
+    region = set_up()
+    ann = ranker(region, "ann", "2010-01-01", [region.spin, region.boxing, region.yoga])
+    bo = ranker(region, "bo", "2020-01-01", [region.yoga, region.spin])
+    _ = worlds.secretly(owner: ann, outsiders: [bo], () => ann.post_call(take_step(step, region)))
+    go_on_to(stage, region)
+    use_a_link(bo, region)
+  })
+}
+
+// Ann takes the one place in yoga in only one world, so here Bo's own result did differ.
+test "once it's withdrawn, nothing that a member is sent depends on the old matching"
+    with scenarios {
+  set_time_limit(10m)
+  two_worlds.run(play, worlds => {
+    region = set_up()
+    ann = regular(region, "ann", "2010-01-01")
+    bo = ranker(region, "bo", "2020-01-01", [region.yoga])
+    _ = worlds.secretly(owner: ann, outsiders: [bo], () => {
+      ann.post_call(Server.rankings.add(region.closure, region.yoga))
+    })
+
+    go_on_to(:withdrawn, region)
+    use_a_link(bo, region)
+  })
+}
+
+test "a member who is made a manager can't tell what another on their list has ranked"
+    with scenarios {
+  set_time_limit(10m)
+  (promotion, stage) = (each(Promotion.all), each(Stage.ranking, Stage.published))
+
+  // To get this to work, two_worlds first has Bo leave the list, and he's then like any manager.
+  // mine.tests checks that it refuses him until then.
+  after_leaving: [Str] = ["POST /_calls/publishing/publish"]
+  two_worlds.run(play, except: after_leaving, worlds => {
+    region = set_up()
+    ann = regular(region, "ann", "2010-01-01")
+    bo = ranker(region, "bo", "2020-01-01", [region.yoga])
+    promote(region, "bo", promotion)
+    _ = worlds.secretly(owner: ann, outsiders: [bo], () => {
+      ann.post_call(Server.rankings.add(region.closure, region.spin))
+    })
+
+    use_new_powers(bo, region, promotion)
+    go_on_to(stage, region)
+    use_a_link(bo, region)
+  })
+}
+
+// two_worlds finds no arguments for these by itself.
+fn use_new_powers(manager: TestClient, region: Region, promotion: Promotion) {
+  _ = manager.send(
+    Server.classes.update(region.closure, region.boxing, Edit.of(offer(4), offer(5)))
+  )
+  manager.send(Server.classes.remove(region.closure, seen_class(region, region.boxing)))
+  if promotion is :to_regional_manager {
+    manager.send(Server.people.invite("new", "new@example.com", :member))
+    manager.send(Server.people.withdraw(id_of(manager, "new")))
+  }
+}
+
+// two_worlds can't read a code from a mail, so each scene has an outsider use a link.
+fn use_a_link(outsider: TestClient, region: Region) {
+  since = checkpoint()
+  region.regional.send(Server.people.invite("spare", "spare@example.com", :member))
+  outsider.send(Server.reset.set_password(mailed_code("spare", since), "a-password"))
 }
 
 test "a branch manager can't tell whose ranking is whose" with scenarios {
@@ -138,6 +239,8 @@ test "a branch manager can't tell whose ranking is whose" with scenarios {
       () => rank_one_each(region, yoga_fan: ann, spin_fan: bo),
       () => rank_one_each(region, yoga_fan: bo, spin_fan: ann),
     )
+
+    use_a_link(region.max, region)
   })
 }
 

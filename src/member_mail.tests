@@ -39,6 +39,18 @@ test "each member is mailed their own result, and told if it's withdrawn" with s
   })
 }
 
+test "the mail about a withdrawal is the same whatever a member ranked or got" with scenarios {
+  play(() => {
+    region = set_up()
+    _ = five_members(region)
+    region.regional.send(publishing(region))
+    wait(1m)
+    since = checkpoint()
+    region.regional.send(withdrawing(region))
+    for name in ["bo", "di", "ed"] { expect newest_mail(name, since) == newest_mail("ann", since) }
+  })
+}
+
 test "a matching is published and mailed even if the server crashes meanwhile" with scenarios {
   play(() => {
     region = set_up()
