@@ -21,7 +21,7 @@ import ./matching
 // This fails if a user can see or change what's another's, or use what's only for managers.
 test "each route keeps users apart" with scenarios {
   set_time_limit(10m)
-  access_test.run(play, set_up_users, [
+  access_test.run(play_with_closures, set_up_users, [
     :shared("/_calls/account/join"),
     :shared("/_calls/reset/*"),
     // Members share a closure and its classes, and each one's changes raise its revision.
@@ -31,13 +31,20 @@ test "each route keeps users apart" with scenarios {
     :shared_table("revisions"),
     // This has the shared timetable. The tests of secrets below cover the rest of it.
     :shared_reply("/_calls/mine/list"),
+    // Every manager gets the whole region's closures, and it's proved that a member gets none.
+    :shared_reply("/_calls/closures/list"),
   ])
 }
 
 // Sends thousands of generated requests, and fails if one breaks a rule, panics or gets a 500.
 test "no request breaks a rule" (seed: request_search.Seed) with scenarios {
   set_time_limit(15m)
-  request_search.run(play, seed, set_up_users)
+
+  // The search can't read a code from a mail, so it only ever sends this route wrong ones.
+  // reset.tests generates requests for it with a real code.
+  request_search.run(play_with_closures, seed, set_up_users, except: [
+    "POST /_calls/reset/set_password",
+  ])
 }
 
 const only_for_managers: List<Text> = [
@@ -60,7 +67,7 @@ fn set_up_users(name: Str) -> Customer {
   expect signed_out.post("/_calls/sign_out", "").status() == 204
   (leaver, leaver_id) = invited("left-{name}", :regional_manager)
 
-  (branch, closure) = (add_branch(admin, "Gym of {name}"), add_own_closure(admin, name))
+  branch = add_branch(admin, "Gym of {name}")
   manager = manager_of(admin, branch, "manager-{name}")
   customer = Customer {
     people: [copy user],
@@ -70,27 +77,50 @@ fn set_up_users(name: Str) -> Customer {
     leavers: [(leaver, admin.new_call(Server.people.set_disabled(leaver_id, true)))],
   }
 
+  admin.send(Server.people.invite("Guest {name}", "guest-{name}@example.com", :member))
+  closure = closure_of(admin, name)
   class = manager.send(Server.classes.add(closure, branch, slot("Barre", :monday, 9), offer(1)))
   user.send(Server.mine.sign_up(closure))
+  user.send(Server.mine.leave(closure))
+  admin.send(Server.regulars.add(closure, name, "{name}@example.com", day("2020-01-01")))
   user.send(Server.rankings.add(closure, class))
   id = copy admin.send(Server.regulars.list(closure)).regulars[0].id
-  _ = admin.send(Server.regulars.set_joined(closure, id, Edit.of(none, some(day("2020-01-01")))))
   admin.send(
     Server.regulars.add(closure, "New {name}", "new-{name}@example.com", day("2021-01-01"))
   )
+
+  // The user and the manager first try each request that only works once, so those come last.
   admin.send(
     Server.publishing.publish(closure, admin.send(Server.matching.preview(closure)).revision)
   )
   admin.send(
     Server.publishing.withdraw(closure, admin.send(Server.matching.preview(closure)).revision)
   )
+  redating = Edit.of(some(day("2020-01-01")), some(day("2019-01-01")))
+  _ = admin.send(Server.regulars.set_joined(closure, id, redating))
+  year = if name == access_test.names[0] { 2030 } else { 2031 }
+  _ = admin.send(Server.closures.add(branch, closed("{year}-01-01", "{year}-02-01")))
   customer
 }
 
-// Each customer's is in a different year, since closures can't overlap.
-fn add_own_closure(admin: TestClient, name: Str) -> Text {
+// Each customer's closure is planned before the set-up, which can then end by planning another.
+fn play_with_closures(scene: fn()) {
+  play(() => {
+    for name in access_test.names { _ = closure_of(signed_in("admin"), name) }
+    scene()
+  })
+}
+
+// Plans it unless it's there, since the first customer's staff may have canceled the second's. Each
+// is in a different year, since closures can't overlap.
+fn closure_of(admin: TestClient, name: Str) -> Text {
   year = if name == access_test.names[0] { 2028 } else { 2029 }
-  gym = add_branch(admin, "Closing gym of {name}")
+  notices = admin.send(Server.closures.list())
+  if notices.first_where(it => it.schedule.closes_on.year == year) is some(planned) {
+    return copy planned.id
+  }
+
+  gym = add_branch(admin, "Closing gym {notices.size} of {name}")
   admin.send(Server.closures.add(gym, closed("{year}-01-01", "{year}-02-01")))
 }
 

@@ -73,6 +73,8 @@ pub fn check_is_open(db: State, id: Str, now: Moment) {
 }
 
 export query list(user: User, db: State, now: Now) -> List<Notice> {
+  claim if succeeds and not access.holds_office(db, user.id, user.role) { result.is_empty() }
+
   if access.is_manager(db, user) { notices(db, now) } else { [] }
 }
 
