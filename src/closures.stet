@@ -98,6 +98,10 @@ export mutation add(
   id = tx.new_id()
   check_dates(db, id, schedule)
   db.closures.insert(id, Closure { branch_id, schedule })
+  prove every (other_id, other) in db.closures.entries() {
+    other_id == id or not other.schedule.overlaps(schedule)
+  }
+
   id
 }
 
@@ -128,6 +132,12 @@ export mutation cancel(_: Staff, edit db: State, now: Now, seen: Seen<Notice>) {
 }
 
 fn check_dates(db: State, id: Str, schedule: Schedule) {
+  claim every other_id: Text {
+    if succeeds and other_id != id and db.closures.row(other_id) is some(other) {
+      not other.schedule.overlaps(schedule)
+    }
+  }
+
   if schedule.reopens_on <= schedule.closes_on {
     fail calls.invalid("The gym has to reopen after it closes.", field: "reopens_on")
   }
@@ -136,9 +146,8 @@ fn check_dates(db: State, id: Str, schedule: Schedule) {
     fail calls.invalid("Members have to rank before the gym reopens.", field: "rank_by")
   }
 
-  for row in db.closures.all() {
-    other = row.value()
-    if row.key() != id and other.schedule.overlaps(schedule) {
+  for (other_id, other) in db.closures.all().to_list() {
+    if other_id != id and other.schedule.overlaps(schedule) {
       gym = branches.find(db, other.branch_id).name
       fail calls.invalid(
         "{gym} is closed on some of those days. Only one gym can be closed at a time."

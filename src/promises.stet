@@ -28,11 +28,16 @@ pub spec fn has_just_the_listed(db: State, closure_id: Text, matching: Matching)
   }
 }
 
-// Whether a matching can be published, given a current preview.
-pub spec fn is_ready(db: State, closure_id: Text, now: Moment) -> Bool {
+// Whether its classes, members and rankings can still be changed.
+pub spec fn is_open(db: State, closure_id: Text, now: Moment) -> Bool {
   db.closures.row(closure_id) is some(closure)
     and time.date(now) < closure.schedule.reopens_on
     and not db.is_published(closure_id)
+}
+
+// Whether a matching can be published, given a current preview.
+pub spec fn is_ready(db: State, closure_id: Text, now: Moment) -> Bool {
+  is_open(db, closure_id, now)
     and db.regulars.count_in(:under(closure_id)) > 0
     and db.classes.count_in(:under(closure_id)) > 0
     and are_all_dated(db, closure_id)

@@ -7,11 +7,21 @@ import ../share/ordering
 import ./access
 import ./classes
 import ./closures
+import ./promises
 import ./rows { Ranking }
 import ./state { State }
 
 // Adds a class as the member's last choice.
 export mutation add(user: User, edit db: State, now: Now, closure_id: Text, class_id: Text) {
+  spec was = promises.ranking_of(old db, closure_id, user.id)
+  claim succeeds
+    == (may_rank(old db, user, now, closure_id)
+      and (old db).classes.row((closure_id, class_id)) is not none)
+  claim if succeeds {
+    promises.ranking_of(db, closure_id, user.id)
+      == if was.has(class_id) { was } else { was + [class_id] }
+  }
+
   var choices = choices_to_edit(db, user, now, closure_id)
   _ = classes.find(db, closure_id, class_id)
   if not choices.has(class_id) { choices.push(class_id) }
@@ -19,6 +29,12 @@ export mutation add(user: User, edit db: State, now: Now, closure_id: Text, clas
 }
 
 export mutation remove(user: User, edit db: State, now: Now, closure_id: Text, class_id: Text) {
+  spec was = promises.ranking_of(old db, closure_id, user.id)
+  claim succeeds == may_rank(old db, user, now, closure_id)
+  claim if succeeds {
+    promises.ranking_of(db, closure_id, user.id) == was.filter(id => id != class_id)
+  }
+
   choices = choices_to_edit(db, user, now, closure_id)
   save(edit db, user, closure_id, choices.filter(id => id != class_id))
 }
@@ -31,11 +47,24 @@ export mutation move(
   class_id: Text,
   before: Text?,
 ) {
+  spec was = promises.ranking_of(old db, closure_id, user.id)
+  claim succeeds == may_rank(old db, user, now, closure_id)
+  claim if succeeds {
+    promises.ranking_of(db, closure_id, user.id) == ordering.moved(was, class_id, before)
+  }
+
   choices = choices_to_edit(db, user, now, closure_id)
   save(edit db, user, closure_id, ordering.moved(choices, class_id, before))
 }
 
+spec fn may_rank(db: State, user: User, now: Moment, closure_id: Text) -> Bool {
+  promises.is_open(db, closure_id, now) and db.regulars.row((closure_id, user.id)) is not none
+}
+
 fn choices_to_edit(db: State, user: User, now: Moment, closure_id: Str) -> List<Text> {
+  claim succeeds == may_rank(db, user, now, closure_id)
+  claim if succeeds { result == promises.ranking_of(db, closure_id, user.id) }
+
   closures.check_is_open(db, closure_id, now)
   if not db.regulars.has((closure_id, user.id)) {
     fail calls.forbidden("You aren't on the list for this closure, so sign up first.")
@@ -46,6 +75,10 @@ fn choices_to_edit(db: State, user: User, now: Moment, closure_id: Str) -> List<
 
 // A step that changes nothing mustn't put the regional manager's preview out of date.
 fn save(edit db: State, user: User, closure_id: Str, choices: List<Text>) {
+  claim if every id in choices { (old db).classes.row((closure_id, id)) is not none } {
+    promises.ranking_of(db, closure_id, user.id) == choices
+  }
+
   if choices == access.own_choices(db, user, closure_id) { return }
   db.rankings.put((closure_id, user.id), Private(user.id, Ranking { choices }))
   db.note_change(closure_id)

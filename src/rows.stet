@@ -28,6 +28,10 @@ pub data Schedule {
 pub fn Schedule.is_over(self, now: Moment) -> Bool { @reopens_on <= time.date(now) }
 
 pub fn Schedule.overlaps(self, other: Schedule) -> Bool {
+  claim every day: time.Date {
+    if @closes_on <= day < @reopens_on and other.closes_on <= day < other.reopens_on { result }
+  }
+
   @closes_on < other.reopens_on and other.closes_on < @reopens_on
 }
 

@@ -111,13 +111,18 @@ pub State is saved_state.Stored {
       "only the regional manager names someone else",
       rules.may_set_names(before, after, tx),
     )
-    tx.guard_rule("only one gym is closed at a time", rules.closures_are_apart(before, after))
-    tx.guard_rule(
+
+    // The rest are also proved of every mutation, including any that's added later.
+    kept_apart =
+      tx.keeps_rule("only one gym is closed at a time", rules.closures_are_apart(before, after))
+    proved require kept_apart
+
+    kept_tidy = tx.keeps_rule(
       "a canceled closure leaves nothing behind",
       rules.nothing_is_left_behind(before, after),
     )
+    proved require kept_tidy
 
-    // The rest are also proved of every mutation, including any that's added later.
     kept_region = tx.keeps_rule(
       "only the regional manager organizes the region",
       rules.may_organize(before, after, tx),
