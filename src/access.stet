@@ -104,17 +104,18 @@ pub fn applicants(db: State, staff: Staff, closure_id: Str) -> List<Applicant> {
     }
   }
 
+  claim if succeeds { gathering.is_in_line(db, closure_id, result) }
   claim if succeeds {
     result.map(it => (it.id, it.joined))
       == seniority.in_listed_order(state.rows_of(db.regulars, closure_id))
+        .map(it => (it.id, it.joined))
   }
 
   check_oversees(db, User.of_staff(staff), closure_id)
-  dated = seniority.in_listed_order(state.rows_of(db.regulars, closure_id))
-  dated.map(((id, joined)) => Applicant {
-    id,
-    joined,
-    choices: choices_at(db, (Text(closure_id), copy id)),
+  seniority.in_listed_order(state.rows_of(db.regulars, closure_id)).map(dated => Applicant {
+    id: dated.id,
+    joined: dated.joined,
+    choices: choices_at(db, (Text(closure_id), copy dated.id)),
   })
 }
 

@@ -44,3 +44,12 @@ pub fn preferred(placement: Placement) -> [Text] {
   choices = placement.applicant.choices
   choices[..choices.find_where(it => placement.class_id == it) else choices.size]
 }
+
+// Nobody prefers a class that was given to someone further down the list.
+pub spec fn keeps_turns(placements: [Placement]) -> Bool {
+  every later in 0..placements.size {
+    every earlier in 0..later {
+      if placements[later].class_id is some(id) { not preferred(placements[earlier]).has(id) }
+    }
+  }
+}

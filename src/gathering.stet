@@ -16,6 +16,21 @@ pub spec fn are_as_saved(db: State, closure_id: Text, places: Places) -> Bool {
   }
 }
 
+// Those who joined on the same day are in the order that they were listed.
+pub spec fn is_in_line(db: State, closure_id: Text, applicants: [Applicant]) -> Bool {
+  every later in 0..applicants.size {
+    every earlier in 0..later {
+      applicants[earlier].joined != applicants[later].joined
+        or listed_at(db, closure_id, applicants[earlier].id)
+          <= listed_at(db, closure_id, applicants[later].id)
+    }
+  }
+}
+
+spec fn listed_at(db: State, closure_id: Text, id: Text) -> Moment {
+  db.regulars.row((closure_id, id))?.listed_at else Moment.epoch()
+}
+
 // The two have the same members, in the same order, with the same classes.
 pub spec fn lists(placements: [Placement], matching: Matching) -> Bool {
   entries = matching.entry_list()
@@ -57,6 +72,27 @@ pub proof fn judges_agree(
             or promises.joined_no_later(db, closure_id, other_id, placed.applicant.id)
         }
     }
+  }
+}
+
+pub proof fn ties_are_settled(
+  db: State,
+  closure_id: Text,
+  matching: Matching,
+  placements: [Placement],
+) {
+  require lists(placements, matching) and fairness.keeps_turns(placements)
+  require is_in_line(db, closure_id, placements.map(it => it.applicant))
+  require every placed in placements { is_as_saved(db, closure_id, placed.applicant) }
+  claim promises.settles_ties(db, closure_id, matching)
+
+  prove every placed in placements {
+    every wanted: Text {
+      fairness.preferred(placed).has(wanted)
+        == promises.prefers(placed.applicant.choices, wanted, placed.class_id)
+    }
+  } by {
+    preferences_agree(placed)
   }
 }
 

@@ -80,6 +80,7 @@ pub fn to_save(staff: Staff, db: State, closure_id: Str) -> Matching {
   proved require promises.are_all_dated(db, closure_id)
   claim succeeds == access.is_unlisted_manager(db, User.of_staff(staff), closure_id)
   claim if succeeds { promises.is_fair(db, closure_id, result) }
+  claim if succeeds { promises.settles_ties(db, closure_id, result) }
   claim every now: Now {
     if succeeds and not db.is_published(closure_id) {
       if preview(staff, db, now, closure_id) returns shown { shown.shows(result) }
@@ -89,6 +90,7 @@ pub fn to_save(staff: Staff, db: State, closure_id: Str) -> Matching {
   placements = work_out(staff, db, closure_id)
   matching = Map.of(placements, it => (copy it.applicant.id, copy it.class_id))
   proof gathering.judges_agree(db, closure_id, matching, placements, places(db, closure_id))
+  proof gathering.ties_are_settled(db, closure_id, matching, placements)
   matching
 }
 
@@ -107,6 +109,10 @@ pub fn work_out(staff: Staff, db: State, closure_id: Str) -> List<Placement> {
   }
 
   claim if succeeds { fairness.is_fair(result, places(db, closure_id)) }
+  claim if succeeds { fairness.keeps_turns(result) }
+  claim if succeeds {
+    gathering.is_in_line(db, closure_id, result.map(it => it.applicant))
+  }
 
   seniority.place_all(access.applicants(db, staff, closure_id), places(db, closure_id))
 }

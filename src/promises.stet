@@ -68,6 +68,22 @@ pub spec fn is_content(
   }
 }
 
+// Of two members who joined on the same day, whoever was listed first doesn't prefer the other's
+// class.
+pub spec fn settles_ties(db: State, closure_id: Text, matching: Matching) -> Bool {
+  every first_id, given in matching {
+    every second_id, theirs in matching {
+      if db.regulars.row((closure_id, first_id)) is some(first)
+          and db.regulars.row((closure_id, second_id)) is some(second)
+          and first.joined == second.joined
+          and first.listed_at < second.listed_at
+          and theirs is some(wanted) {
+        not prefers(ranking_of(db, closure_id, first_id), wanted, given)
+      }
+    }
+  }
+}
+
 // Whether `wanted` comes before `given`. Any ranked class is better than none.
 pub spec fn prefers(ranking: [Text], wanted: Text, given: Text?) -> Bool {
   given != wanted and ranking.first_where(it => it == wanted or given == it) == wanted

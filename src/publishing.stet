@@ -27,6 +27,7 @@ export mutation publish(
     db.publications.row(closure_id) is some(saved)
       and not saved.is_withdrawn
       and promises.is_fair(db, closure_id, saved.class_ids)
+      and promises.settles_ties(db, closure_id, saved.class_ids)
   }
 
   // What's saved is what the preview shows.

@@ -4,21 +4,34 @@ import time
 import ./fairness { Applicant, Placement, Places, admitted_to }
 import ./rows { Regular }
 
-// The id and join date of everyone who has one, in the order that they were listed.
-pub fn in_listed_order(regulars: [((Text, Text), Regular)]) -> List<(Text, time.Date)> {
-  claim if regulars.all_distinct(it => it.0.1) { result.all_distinct(it => it.0) }
-  claim every (id, joined) in result {
-    any (key, regular) in regulars { key.1 == id and regular.joined == joined }
+pub data Dated { id: Text, joined: time.Date, listed_at: Moment }
+
+// Everyone who has a join date, in the order that they were listed.
+pub fn in_listed_order(regulars: [((Text, Text), Regular)]) -> List<Dated> {
+  claim if regulars.all_distinct(it => it.0.1) { result.all_distinct(it => it.id) }
+  claim every dated in result {
+    any (key, regular) in regulars {
+      key.1 == dated.id and regular.joined == dated.joined and regular.listed_at == dated.listed_at
+    }
   }
 
   claim every (key, regular) in regulars {
     if regular.joined is not none {
-      any (id, _) in result { key.1 == id }
+      any dated in result { key.1 == dated.id }
     }
   }
 
-  listed = regulars.sorted_by(it => it.1.listed_at)
-  listed.filter_map(((key, regular)) => (copy key.1, try regular.joined))
+  claim every later in 0..result.size {
+    every earlier in 0..later { result[earlier].listed_at <= result[later].listed_at }
+  }
+
+  dated = regulars.filter_map(((key, regular)) => Dated {
+    id: key.1,
+    joined: try regular.joined,
+    listed_at: regular.listed_at,
+  })
+
+  dated.sorted_by(it => it.listed_at)
 }
 
 // Returns everyone's placement, in the order of their turns. Members who joined on the same day
@@ -26,6 +39,19 @@ pub fn in_listed_order(regulars: [((Text, Text), Regular)]) -> List<(Text, time.
 pub fn place_all(applicants: [Applicant], places: Places) -> List<Placement> {
   claim is_permutation(result.map(it => it.applicant), applicants)
   claim fairness.is_fair(result, places)
+  claim every later in 0..result.size {
+    every earlier in 0..later {
+      if result[earlier].applicant.joined == result[later].applicant.joined {
+        any j in 0..applicants.size {
+          any i in 0..j {
+            applicants[i] == result[earlier].applicant and applicants[j] == result[later].applicant
+          }
+        }
+      }
+    }
+  }
+
+  claim fairness.keeps_turns(result)
 
   // These are the harms, worded without the helpers that `is_fair` uses. Nobody arrives to find no
   // space for them, and nobody stays at home while a class that they'd attend has some.
@@ -49,6 +75,7 @@ fn take_turns(queue: [Applicant], places: Places) -> List<Placement> {
 
   claim result.map(it => it.applicant) == queue
   claim fairness.is_fair(result, places)
+  claim fairness.keeps_turns(result)
 
   var placements = List<Placement>(), room = copy places
   for turn, applicant in queue {
@@ -59,6 +86,7 @@ fn take_turns(queue: [Applicant], places: Places) -> List<Placement> {
 
     invariant every placed in placements { fairness.is_chosen(placed, places) }
     invariant every placed in placements { fairness.has_no_complaint(placed, placements, places) }
+    invariant fairness.keeps_turns(placements)
 
     class_id = first_with_room(applicant.choices, room)
     if class_id is some(id) { room[id] = (room.get(id) else 0) - 1 }
