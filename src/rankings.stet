@@ -79,7 +79,8 @@ fn save(edit db: State, user: User, closure_id: Str, choices: List<Text>) {
     promises.ranking_of(db, closure_id, user.id) == choices
   }
 
-  if choices == access.own_choices(db, user, closure_id) { return }
+  saved = access.own_choices(db, user, closure_id)
+  if choices == classes.still_offered(db, closure_id, saved) { return }
   db.rankings.put((closure_id, user.id), Private(user.id, Ranking { choices }))
   db.note_change(closure_id)
 }

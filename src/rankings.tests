@@ -7,6 +7,7 @@ import ./main { play }
 import ./region { Region, set_up }
 import ./regulars { regular, removal }
 import ./mine
+import ./demand
 
 // Puts someone on the list, and has them rank these classes.
 pub fn ranker(region: Region, name: Str, since: Str, choices: [Text]) -> TestClient {
@@ -93,6 +94,20 @@ test "changes from several devices at once are all kept" with scenarios {
       i => ann.post_call(Server.rankings.add(region.closure, wanted[i])),
     )
     expect saved_choices(ann).sorted() == wanted[..3].sorted()
+  })
+}
+
+test "a ranking that races its member's removal isn't left behind" with scenarios {
+  play(() => {
+    region = set_up()
+    ann = regular(region, "ann", "2020-01-01")
+    racers = [
+      (copy region.regional, removal(region, "ann")),
+      (copy ann, Server.rankings.add(region.closure, region.yoga)),
+    ]
+    replies = simulate(only: [], () => tasks.map_index(2, i => racers[i].0.post_call(racers[i].1)))
+    expect replies[0].status() == 200 and replies[1].status() is 200 | 403
+    expect region.max.send(Server.demand.most_wanted(region.closure)).all(it => it.ranked_by == 0)
   })
 }
 

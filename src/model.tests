@@ -1,0 +1,230 @@
+// Runs generated steps on the server and on a plain model, and compares what everyone is shown. The
+// model is written from SPEC.md and NOTES.md, and calls none of the server's code.
+import calls { Edit }
+import server/scenarios { TestClient, kill, start, wait }
+import ./account { joined }
+import ./classes { seen_class }
+import ./closures { day }
+import ./demand
+import ./main { play }
+import ./matching { preview_of }
+import ./mine
+import ./progress
+import ./publishing { withdrawing }
+import ./rankings
+import ./region { Region, offer, set_up }
+import ./rosters
+import ./regulars
+
+type Who = ann | bo | cy
+type Sport = yoga | spin | boxing
+type Year = Int where 2020 <= it <= 2021
+
+type Step =
+  | rank(Who, Sport)
+  | drop(Who, Sport)
+  | put_last(Who, Sport)
+  | leave(Who)
+  | add(Who, Year)
+  | toggle_places(Sport)
+  | remove_class(Sport)
+  | preview
+  | publish
+  | withdraw
+  | crash
+
+type Steps = List<Step> where it.size <= 12
+
+data Member { who: Who, year: Int, choices: List<Sport> = [] }
+
+data Model {
+  members: List<Member> = [],  // in the order that they were listed
+  places: Map<Sport, Int>,
+  is_published: Bool = false,
+  is_preview_current: Bool = false,
+}
+
+// Returns whether the step is accepted.
+fn Model.take_step(edit self, step: Step) -> Bool {
+  match step {
+    :crash => {}
+    :preview => @is_preview_current = true
+    :withdraw => if @is_published { (@is_published, @is_preview_current) = (false, false) }
+    :publish => {
+      if @is_published or not @is_preview_current { return false }
+      if @members.is_empty() or @places.is_empty() { return false }
+      (@is_published, @is_preview_current) = (true, false)
+    }
+    else => {
+      before = copy self
+      if @is_published or not @change(step) { return false }
+      if self != before { @is_preview_current = false }
+    }
+  }
+
+  true
+}
+
+fn Model.change(edit self, step: Step) -> Bool {
+  match step {
+    :rank(who, sport) | :drop(who, sport) | :put_last(who, sport) => {
+      at = @members.find_where(it => it.who == who) else return false
+      if step is :rank(_, _) and not @places.has(sport) { return false }
+      edit choices = @members[at].choices
+      had = choices.has(sport)
+      if step is not :rank(_, _) { choices.retain(it => it != sport) }
+      if (step is :rank(_, _) and not had) or (step is :put_last(_, _) and had) {
+        choices.push(sport)
+      }
+    }
+    :leave(who) => @members.retain(it => it.who != who)
+    :add(who, year) => {
+      if @members.any(it => it.who == who) { return false }
+      @members.push(Member { who, year })
+    }
+    :toggle_places(sport) => {
+      places = @places.get(sport) else return false
+      @places[sport] = if places == 1 { 2 } else { 1 }
+    }
+    :remove_class(sport) => {
+      _ = @places.swap_remove(sport) else return false
+      for edit member in @members { member.choices.retain(it => it != sport) }
+    }
+    else => never
+  }
+
+  true
+}
+
+fn Model.given(self) -> Map<Who, Sport> {
+  var given = Map<Who, Sport>()
+  for member in @members.sorted_by(it => it.year) {
+    free = member.choices.filter(sport => given.count((_, it) => it == sport) < @places[sport])
+    if free.first() is some(sport) { given[member.who] = sport }
+  }
+
+  given
+}
+
+fn id_of(region: Region, sport: Sport) -> Text {
+  match sport {
+    :yoga => region.yoga
+    :spin => region.spin
+    :boxing => region.boxing
+  }
+}
+
+data Stage { region: Region, clients: List<TestClient>, previewed: Int = -1 }
+
+fn Stage.take_step(edit self, step: Step, model: Model) {
+  Region { regional, closure, .. } = @region
+  match step {
+    :rank(who, sport) =>
+      @clients[Int(who)].send(Server.rankings.add(closure, id_of(@region, sport)))
+    :drop(who, sport) =>
+      @clients[Int(who)].send(Server.rankings.remove(closure, id_of(@region, sport)))
+    :put_last(who, sport) =>
+      @clients[Int(who)].send(Server.rankings.move(closure, id_of(@region, sport), none))
+    :leave(who) => @clients[Int(who)].send(Server.mine.leave(closure))
+    :add(who, year) => {
+      wait(1s)
+      regional.send(
+        Server.regulars.add(closure, who.name, "{who.name}@example.com", day("{year}-01-01"))
+      )
+    }
+    :toggle_places(sport) => {
+      places = model.places.get(sport) else 1
+      change = Edit.of(offer(places), offer(if places == 1 { 2 } else { 1 }))
+      _ = regional.send(Server.classes.update(closure, id_of(@region, sport), change))
+    }
+    :remove_class(sport) =>
+      regional.send(Server.classes.remove(closure, seen_class(@region, id_of(@region, sport))))
+    :preview => @previewed = preview_of(@region).revision
+    :publish => regional.send(Server.publishing.publish(closure, @previewed))
+    :withdraw => regional.send(withdrawing(@region))
+    :crash => {
+      kill()
+      start([])
+    }
+  }
+}
+
+fn Stage.compare(self, model: Model) {
+  Region { max: manager, closure, .. } = @region
+  given = model.given()
+  id_given = Map.of(Who.all, who => (who, given.get(who).map(it => id_of(@region, it))))
+  expect preview_of(@region).turns.map(it => (copy it.name, it.class?.id))
+    == model.members.sorted_by(it => it.year).map(it => (Text(it.who.name), copy id_given[it.who]))
+
+  for who in Who.all {
+    member = model.members.first_where(it => it.who == who)
+    match @clients[Int(who)].send(Server.mine.list())[0].standing {
+      :not_listed => expect member is none
+      :choosing(ballot) => expect not model.is_published
+        and member?.choices.map(it => id_of(@region, it)) == ballot.choices
+      :decided(told) =>
+        expect model.is_published and member is not none and told.place?.class.id == id_given[who]
+    }
+  }
+
+  demands = manager.send(Server.demand.most_wanted(closure))
+  expect demands.size == model.places.size
+  for sport, _ in model.places {
+    shown = demands.first_where(it => it.class.id == id_of(@region, sport))
+    expect shown?.first_choice_of == model.members.count(it => it.choices.first() == sport)
+    expect shown?.ranked_by == model.members.count(it => it.choices.has(sport))
+  }
+
+  so_far = manager.send(Server.progress.of(closure))
+  expect so_far?.ranked == model.members.count(it => not it.choices.is_empty())
+  expect so_far?.placed == if model.is_published { some(Int(given.size)) } else { none }
+
+  published = manager.send(Server.rosters.all(closure))
+  expect (published is not none) == model.is_published
+  if published is some(all) {
+    for member in model.members {
+      name = member.who.name
+      is_unplaced = not given.has(member.who)
+      expect all.classes.first_where(it => it.attendees.any(one => one.name == name))?.class.id
+        == id_given[member.who]
+      expect all.turned_away.any(it => it.name == name)
+        == (is_unplaced and not member.choices.is_empty())
+      expect all.silent.any(it => it.name == name) == member.choices.is_empty()
+    }
+  }
+}
+
+// Everyone starts out wanting the one place in yoga, so that a few steps can change who gets it.
+const opening: List<Step> = [
+  :add(:cy, 2021), :add(:bo, 2021), :add(:ann, 2020), :toggle_places(:spin), :rank(:ann, :yoga),
+  :rank(:bo, :yoga), :rank(:bo, :spin), :rank(:cy, :yoga), :rank(:cy, :spin), :preview,
+]
+
+fn check_against_model(steps: [Step]) {
+  play(() => {
+    var stage = Stage { region: set_up(), clients: Who.all.map(it => joined(it.name)) }
+    var model = Model { places: Map.of([(Sport.yoga, 1), (:spin, 2), (:boxing, 4)], it => it) }
+    for step in opening + steps + [:publish, :preview, :publish] {
+      if step is :remove_class(sport) and not model.places.has(sport) { continue }
+      is_accepted = {
+        stage.take_step(step, model)
+        true
+      } catch _ {
+        false
+      }
+
+      expect is_accepted == model.take_step(step)
+      stage.compare(model)
+    }
+  })
+}
+
+test "the server agrees with a plain model" (steps: Steps) with scenarios {
+  set_time_limit(5m)
+  check_against_model(steps)
+}
+
+test "a step that changes nothing doesn't stop a preview, even after a ranked class was removed"
+    with scenarios {
+  check_against_model([:remove_class(:yoga), :preview, :put_last(:bo, :boxing)])
+}
