@@ -33,7 +33,7 @@ The brief is silent on these. Each says what the app does today.
 |-|-|-|
 | A visitor | Nothing | Signs in, or creates an account |
 | A member | Current and coming closures. Once on a closure's list: its classes, and their own ranking, join date and result | Puts themselves on the list or takes themselves off, and ranks classes |
-| A branch manager | Every closure, its classes and which were most wanted. Once it's published: every roster, and who is unplaced | Lists, edits and removes their own branches' classes |
+| A branch manager | Every closure, its classes and which were most wanted. Once it's published: every roster, and who is unplaced. For a closure whose list they're on, only its classes and what a member sees | Lists, edits and removes their own branches' classes |
 | The regional manager | All that a branch manager does, with members' addresses and join dates, and the preview | All of rules 9 to 11. Invites people, disables them, and appoints other regional managers |
 
 ## Other rules that a user would notice
@@ -43,6 +43,7 @@ The brief is silent on these. Each says what the app does today.
 - A disabled member stays on the list and is matched, but gets no mail.
 - A join date can't be in the future, or before 1900.
 - The closing gym can't host a class, and a branch can't list the same class at the same time twice. Two branches can't share a name, and a branch is never deleted.
+- A step that leaves a ranking as it was doesn't put a preview out of date.
 - A class that's removed drops out of every ranking, and those members' pages say so.
 - "Most wanted" goes by first choices, and then by how many ranked a class at all. It counts everyone on the list, with or without a join date.
 - From the day that the gym reopens, members no longer see the closure, and only its dates and message can be changed. Days are counted in UTC, and a class's time is shown as it was typed.

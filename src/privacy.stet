@@ -1,15 +1,14 @@
 // Proves that what a member is sent doesn't depend on anyone else's ranking or result. Each proof
 // makes the same call in two states that differ in those, and compares the replies, including any
 // refusal. Nothing calls this code. When you add an export that a member can call, add it here.
-import server/backend { Now, Staff, User }
+import server/backend { Now, User }
 import ./access
 import ./account
 import ./classes
-import ./closures { Notice }
+import ./closures
 import ./demand
-import ./matching
 import ./member_mail
-import ./mine { MyClosure }
+import ./mine
 import ./progress
 import ./rankings
 import ./rosters

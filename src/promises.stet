@@ -1,5 +1,5 @@
-// Rules 1 to 6 of NOTES.md, in terms of the saved rows. Only proofs use this. It calls none of the
-// code that it judges, so that one slip can't change both.
+// Rules 1 to 6 of NOTES.md, in terms of the saved rows. Only proofs use this. Keep it apart from
+// the code that it judges, so that one slip can't change both.
 import time
 import server/private_rows
 import ./state { State }

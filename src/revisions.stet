@@ -31,6 +31,7 @@ pub proof fn stays_fair(a: State, b: State, closure_id: Text, saved: Matching) {
 pub proof fn earlier_preview_holds(
   earlier: State,
   db: State,
+  viewer: Staff,
   staff: Staff,
   then: Now,
   now: Now,
@@ -39,20 +40,20 @@ pub proof fn earlier_preview_holds(
 ) {
   require promises.is_unchanged(earlier, db, closure_id)
   require not db.is_published(closure_id)
-  claim if matching.preview(staff, earlier, then, closure_id) returns shown
+  claim if matching.preview(viewer, earlier, then, closure_id) returns shown
       and matching.preview(staff, db, now, closure_id) returns current
-      and matching.work_out(staff, earlier, closure_id) returns _
+      and matching.work_out(viewer, earlier, closure_id) returns _
       and matching.work_out(staff, db, closure_id) returns _
       and current.shows(saved) {
     shown.shows(saved)
   }
 
-  same_turns(earlier, db, staff, closure_id)
+  same_turns(earlier, db, viewer, staff, closure_id)
 }
 
-proof fn same_turns(a: State, b: State, staff: Staff, closure_id: Text) {
+proof fn same_turns(a: State, b: State, viewer: Staff, staff: Staff, closure_id: Text) {
   require promises.is_unchanged(a, b, closure_id)
-  claim if matching.work_out(staff, a, closure_id) returns first
+  claim if matching.work_out(viewer, a, closure_id) returns first
       and matching.work_out(staff, b, closure_id) returns second {
     first == second
   }
@@ -63,7 +64,7 @@ proof fn same_turns(a: State, b: State, staff: Staff, closure_id: Text) {
     promises.ranking_of(a, closure_id, id) == promises.ranking_of(b, closure_id, id)
   }
 
-  prove if access.applicants(a, staff, closure_id) returns first
+  prove if access.applicants(a, viewer, closure_id) returns first
       and access.applicants(b, staff, closure_id) returns second {
     first == second
   }
