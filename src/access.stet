@@ -104,6 +104,7 @@ pub fn applicants(db: State, staff: Staff, closure_id: Str) -> List<Applicant> {
     }
   }
 
+  claim if succeeds { result.all_distinct(it => it.id) }
   claim if succeeds { gathering.is_in_line(db, closure_id, result) }
   claim if succeeds {
     result.map(it => (it.id, it.joined))

@@ -98,6 +98,8 @@ export mutation add(
   id = tx.new_id()
   check_dates(db, id, schedule)
   db.closures.insert(id, Closure { branch_id, schedule })
+
+  // For the store's rule that closures don't overlap.
   prove every (other_id, other) in db.closures.entries() {
     other_id == id or not other.schedule.overlaps(schedule)
   }

@@ -114,7 +114,10 @@ pub fn work_out(staff: Staff, db: State, closure_id: Str) -> List<Placement> {
     gathering.is_in_line(db, closure_id, result.map(it => it.applicant))
   }
 
-  seniority.place_all(access.applicants(db, staff, closure_id), places(db, closure_id))
+  applicants = access.applicants(db, staff, closure_id)
+  placements = seniority.place_all(applicants, places(db, closure_id))
+  prove placements.map(it => it.applicant).all_distinct(it => it.id)
+  placements
 }
 
 fn places(db: State, closure_id: Str) -> Places {
