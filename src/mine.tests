@@ -1,17 +1,18 @@
+import calls { Edit, Seen }
 import test_tabs { css }
 import server/scenarios { becomes_true, wait }
 import ./account { joined, signed_in }
-import ./closures { closed }
+import ./closures { closed, day }
 import ./main { play }
 import ./people { id_of }
 import ./publishing { publishing, withdrawing }
 import ./region { Region, set_up }
-import ./regulars { regular }
+import ./regulars { redate, regular, removal }
 import ./rankings { ranker }
 import ./branches
 import ./demand
 import ./rosters
-import ./matching
+import ./matching { preview_of }
 import ./progress
 
 test "a member signs up, and sees their date once it's recorded" with scenarios, test_tabs {
@@ -114,6 +115,33 @@ test "a member who is made a manager can't read what's made from their own list'
   })
 }
 
+type Meddling = backdate_self | redate_rival | remove_rival | add_friend | reschedule | cancel
+
+test "a member who is made a regional manager can't change their own list or its closure"
+    with scenarios {
+  play(() => {
+    region = set_up()
+    closure = region.closure
+    ann = ranker(region, "ann", "2020-01-01", [region.yoga])
+    _ = ranker(region, "bo", "2010-01-01", [region.yoga])
+    promote(region, "ann", :to_regional_manager)
+    (notice, before) = (ann.send(Server.closures.managed(closure)), preview_of(region))
+    shortening = Edit.of(notice.schedule, closed("2027-03-15", "2027-03-16"))
+    reply = match each(Meddling.all) {
+      :backdate_self => ann.post_call(redate(region, "ann", "1999-01-01"))
+      :redate_rival => ann.post_call(redate(region, "bo", "2026-01-01"))
+      :remove_rival => ann.post_call(removal(region, "bo"))
+      :add_friend =>
+        ann.post_call(Server.regulars.add(closure, "Cy", "cy@example.com", day("1999-01-01")))
+      :reschedule => ann.post_call(Server.closures.reschedule(closure, shortening))
+      :cancel => ann.post_call(Server.closures.cancel(Seen.of(notice)))
+    }
+
+    expect reply.status() == 403 and reply.contains("You're on this closure's list")
+    expect preview_of(region) == before and ann.send(Server.closures.managed(closure)) == notice
+  })
+}
+
 test "a member who is made a manager still ranks, lists classes and oversees other closures"
     with scenarios, test_tabs {
   play(() => {
@@ -131,6 +159,7 @@ test "a member who is made a manager still ranks, lists classes and oversees oth
     tab.click("Northgate closure")
     expect tab.has_text(css(".alert"), "You're on this closure's list")
     expect tab.texts(css("[role=tab]")) == ["Overview", "Classes"]
+    expect not tab.is_visible("Change this closure")
     tab.click("Classes")
     expect tab.is_enabled("List a class")
 
