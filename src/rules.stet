@@ -49,6 +49,22 @@ pub fn may_change_rankings(before: State, after: State, tx: Tx) -> Bool {
   })
 }
 
+// Whatever their rank, all that someone on a closure's list can do to that list or to the closure
+// is to leave. publishing.stet claims the same of its matching.
+pub fn is_run_from_outside(before: State, after: State, tx: Tx) -> Bool {
+  is_list_safe = after.regulars.all_changes(before.regulars, (key, _, regular) => {
+    is_outsider(before, tx, key.0) or (key.1 == tx.user_id and regular is none)
+  })
+
+  is_list_safe and after.closures.all_changes(before.closures, (id, old_closure, _) => {
+    old_closure is none or is_outsider(before, tx, id)
+  })
+}
+
+fn is_outsider(db: State, tx: Tx, closure_id: Str) -> Bool {
+  not db.regulars.has((closure_id, tx.user_id))
+}
+
 fn is_regional(tx: Tx) -> Bool { tx.role >= Role.regional_manager.rank() }
 
 // ## Rankings

@@ -126,6 +126,28 @@ test "only the regional manager records when a member joined" {
   expect may_revise("cy", db => db.regulars.put(("spring", "cy"), member_since(none)))
 }
 
+test "nobody runs a closure whose list they're on" {
+  var sample = sample_state()
+  is_listed = each(false, true)
+  if is_listed {
+    sample.regulars.insert(("spring", "rita"), member_since("2025-01-01"))
+  }
+
+  step = each("redate", "remove", "reschedule", "leave")
+  is_saved = is_allowed_in(sample, "rita", db => {
+    match step {
+      "redate" => db.regulars.put(("spring", "rita"), member_since("2001-01-01"))
+      "remove" => take_off(edit db, "spring", "bo")
+      "reschedule" => db.closures.put("spring", northgate_closed("2027-03-15", "2027-03-16"))
+      else => take_off(edit db, "spring", "rita")
+    }
+
+    db.note_change("spring")
+  })
+
+  expect is_saved == (not is_listed or step == "leave")
+}
+
 test "only a member changes their own ranking" {
   user = each("rita", "max", "ann", "bo")
   expect may_revise(user, db => db.rankings.put(("spring", "bo"), nothing_for("bo")))

@@ -141,6 +141,12 @@ pub State is saved_state.Stored {
     )
     proved require kept_dates
 
+    kept_impartial = tx.keeps_rule(
+      "nobody runs a closure whose list they're on",
+      rules.is_run_from_outside(before, after, tx),
+    )
+    proved require kept_impartial
+
     kept_rankings = tx.keeps_rule(
       "only a member changes their own ranking",
       rules.may_change_rankings(before, after, tx),
