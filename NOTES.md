@@ -25,7 +25,7 @@ The brief is silent on these. Each says what the app does today.
 7. Members never see each other's rankings, and can't work them out from anything that they're shown before the matching is published. Afterwards they learn only their own result, which shows that their higher choices were full. That goes for everyone on a closure's list, even one who has since been made a manager.
 8. Only a member can change their own ranking. It's deleted if they're taken off the list.
 9. Only the regional manager records when a member joined.
-10. Only the regional manager adds branches, their managers and closures, and previews, publishes or withdraws a matching.
+10. Only the regional manager adds branches, their managers and closures, and previews, publishes or withdraws a matching. One who is on a closure's list can't change that list, its join dates, the closure or its matching, except by leaving.
 11. Only a branch's own managers, and the regional manager, list or change its classes.
 12. A class that members may have ranked never changes its branch, name, day or time.
 
@@ -39,7 +39,7 @@ The brief is silent on these. Each says what the app does today.
 ## Other rules that a user would notice
 - Anyone can create an account and sign up for a closure. They can rank at once, but nothing can be published until everyone on the list has a join date or has been taken off it.
 - A matching also needs at least one member and one class. Members who ranked nothing don't hold it up, and are listed as unplaced.
-- A manager can't be put on a list. A member who is made a manager later stays on theirs, and another regional manager has to preview, publish or withdraw that closure's matching.
+- A manager can't be put on a list. A member who is made a manager later stays on theirs, and another regional manager has to run that closure, and to delete it once it's over.
 - A disabled member stays on the list and is matched, but gets no mail.
 - A join date can't be in the future, or before 1900.
 - The closing gym can't host a class, and a branch can't list the same class at the same time twice. Two branches can't share a name, and a branch is never deleted.

@@ -1,7 +1,7 @@
 // Who may see and do what. Queries and mutations ask these functions, and don't test the user
 // themselves. An export that takes `Staff` is only for the regional manager.
 import calls
-import server/backend { Staff, User }
+import server/backend { Staff, Tx, User }
 import server/private_rows
 import ./classes
 import ./fairness { Applicant }
@@ -54,10 +54,16 @@ pub fn check_oversees(db: State, user: User, closure_id: Str) {
   claim succeeds == is_unlisted_manager(db, user, closure_id)
 
   check_is_manager(db, user)
-  if not oversees(db, user, closure_id) {
-    fail calls.forbidden("You're on this closure's list, so that's only for its other managers.")
-  }
+  if not oversees(db, user, closure_id) { fail calls.forbidden(only_for_others) }
 }
+
+// For a change to a closure or its list. A regional manager who is on that list could otherwise
+// backdate their own membership. The store's rules know the caller by `tx`, so this does too.
+pub fn check_is_unlisted(db: State, tx: Tx, closure_id: Str) {
+  if db.regulars.has((closure_id, tx.user_id)) { fail calls.forbidden(only_for_others) }
+}
+
+const only_for_others = "You're on this closure's list, so that's only for its other managers."
 
 // Whether the user may list and change this branch's classes.
 pub fn runs(db: State, user: User, branch_id: Str) -> Bool {

@@ -1,5 +1,5 @@
 // These find each export by themselves, so they also cover any that's added later.
-import calls { Edit, ExportCall }
+import calls { Edit, ExportCall, Seen }
 import server/access_test { Customer }
 import server/request_search
 import server/scenarios { TestClient, anonymous, checkpoint }
@@ -248,7 +248,23 @@ fn use_new_powers(manager: TestClient, region: Region, promotion: Promotion) {
   if promotion is :to_regional_manager {
     manager.send(Server.people.invite("new", "new@example.com", :member))
     manager.send(Server.people.withdraw(id_of(manager, "new")))
+    plan_another_closure(manager, region)
   }
+}
+
+// Bo can't run his own closure, as mine.tests checks. With no other to try those routes on,
+// two_worlds would have him leave its list, and he's then like any manager.
+fn plan_another_closure(manager: TestClient, region: Region) {
+  (planned, extended) = (closed("2027-06-01", "2027-07-01"), closed("2027-06-01", "2027-08-01"))
+  id = manager.send(Server.closures.add(region.hilltop, planned))
+  _ = manager.send(Server.closures.reschedule(id, Edit.of(planned, extended)))
+  _ = manager.send(Server.classes.add(id, region.quay, slot("Barre", :monday, 9), offer(1)))
+  since = day("2010-01-01")
+  for name in ["cy", "di"] {
+    manager.send(Server.regulars.add(id, name, "{name}@example.com", since))
+  }
+
+  manager.send(Server.regulars.remove(id, id_of(manager, "di"), Seen.of(some(since))))
 }
 
 // two_worlds can't read a code from a mail, so each scene has an outsider use a link.

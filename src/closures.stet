@@ -108,7 +108,14 @@ export mutation add(
 }
 
 // Refits overrun, so this is allowed at any stage. It makes no difference to the matching.
-export mutation reschedule(_: Staff, edit db: State, id: Text, change: Edit<Schedule>) -> Schedule {
+export mutation reschedule(
+  _: Staff,
+  edit db: State,
+  edit tx: Tx,
+  id: Text,
+  change: Edit<Schedule>,
+) -> Schedule {
+  access.check_is_unlisted(db, tx, id)
   closure = find(db, id)
   schedule = change.over(closure.schedule)
   check_dates(db, id, schedule)
@@ -116,10 +123,11 @@ export mutation reschedule(_: Staff, edit db: State, id: Text, change: Edit<Sche
   schedule
 }
 
-export mutation cancel(_: Staff, edit db: State, now: Now, seen: Seen<Notice>) {
+export mutation cancel(_: Staff, edit db: State, edit tx: Tx, seen: Seen<Notice>) {
   id = seen.value.id
+  access.check_is_unlisted(db, tx, id)
   if not db.closures.has(id) { return }
-  current = notice(db, id, now)
+  current = notice(db, id, tx.now)
   seen.check_unchanged(current)
   if current.is_published and not current.is_over {
     fail calls.invalid("Withdraw the matching first, since members are counting on their places.")

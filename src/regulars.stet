@@ -56,7 +56,7 @@ data Adding { closure_id: Text, name: UserName, email: Text, joined: time.Date }
 
 Adding is backend.Change {
   fn save(self, staff: Staff, edit db: State, edit tx: Tx) {
-    closures.check_is_open(db, @closure_id, tx.now)
+    check_may_edit(db, tx, @closure_id)
     check_join_date(@joined, tx.now)
     id = people.find_or_invite(staff, edit db, edit tx, @name, @email)
     if db.regulars.has((@closure_id, id)) {
@@ -75,16 +75,16 @@ Adding is backend.Change {
 export mutation set_joined(
   _: Staff,
   edit db: State,
-  now: Now,
+  edit tx: Tx,
   closure_id: Text,
   id: Text,
   change: Edit<time.Date?>,
 ) -> time.Date? {
-  closures.check_is_open(db, closure_id, now)
+  check_may_edit(db, tx, closure_id)
   regular =
     db.regulars.get((closure_id, id)) else fail calls.not_found("They're no longer on the list.")
   joined = change.over(regular.joined)
-  if joined is some(day) { check_join_date(day, now) }
+  if joined is some(day) { check_join_date(day, tx.now) }
   if joined != regular.joined {
     db.regulars.put((closure_id, id), Regular { ..regular, joined })
     db.note_change(closure_id)
@@ -97,12 +97,12 @@ export mutation set_joined(
 export mutation remove(
   _: Staff,
   edit db: State,
-  now: Now,
+  edit tx: Tx,
   closure_id: Text,
   id: Text,
   joined: Seen<time.Date?>,
 ) {
-  closures.check_is_open(db, closure_id, now)
+  check_may_edit(db, tx, closure_id)
   regular = db.regulars.get((closure_id, id)) else return
   joined.check_unchanged(regular.joined)
   take_off(edit db, closure_id, id)
@@ -112,6 +112,11 @@ pub fn take_off(edit db: State, closure_id: Str, id: Str) {
   db.regulars.remove((closure_id, id))
   db.rankings.remove((closure_id, id))
   db.note_change(closure_id)
+}
+
+fn check_may_edit(db: State, tx: Tx, closure_id: Str) {
+  access.check_is_unlisted(db, tx, closure_id)
+  closures.check_is_open(db, closure_id, tx.now)
 }
 
 // A year that's typed as 21 for 2021 would otherwise put someone first in line.

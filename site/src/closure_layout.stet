@@ -38,7 +38,7 @@ pub view ClosureLayout(id: Text, children: view()) at "/closures/{id}" in Shell 
     </hgroup>
     <div class="row">
       <StageBadge notice={@notice}/>
-      if @me.is_regional { <ClosureMenu notice={@notice}/> }
+      if @me.is_regional and @me.overseen.has(id) { <ClosureMenu notice={@notice}/> }
     </div>
   </header>
   <tabs.Tabs
