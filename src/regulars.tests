@@ -1,11 +1,13 @@
 import test_tabs { css }
-import server/scenarios { TestClient, anonymous, checkpoint }
+import server/scenarios { TestClient, anonymous, checkpoint, wait }
 import ./account { joined, mailed_code, signed_in }
 import ./closures { day }
 import ./main { play }
 import ./region { Region, set_up }
 import ./reset
 import ./mine
+import ./people
+import ./rankings
 
 // Has someone create an account, and puts them on the list.
 pub fn regular(region: Region, name: Str, since: Str) -> TestClient {
@@ -93,6 +95,19 @@ test "neither a member nor a branch manager can see or record join dates"
 
     tab = region.max.open_tab("/closures/{region.closure}")
     expect tab.texts(css("[role=tab]")) == ["Overview", "Classes", "Most wanted", "Rosters"]
+  })
+}
+
+test "someone whose invitation has expired gets a new one when they're added" with scenarios {
+  play(() => {
+    region = set_up()
+    region.regional.send(Server.people.invite("Ann", "ann@example.com", :member))
+    wait(24h * 8)
+    since = checkpoint()
+    signed_in("admin")
+      .send(Server.regulars.add(region.closure, "Ann", "ann@example.com", day("2020-01-01")))
+    anonymous().send(Server.reset.set_password(mailed_code("ann", since), "a-password"))
+    signed_in("ann").send(Server.rankings.add(region.closure, region.yoga))
   })
 }
 
