@@ -1,8 +1,13 @@
 import test_tabs { open_tab }
 import server/scenarios { TestClient, anonymous, checkpoint, wait }
-import ./account { mailed_code, signed_in }
+import ./account { joined, mailed_code, signed_in }
+import ./branches
+import ./closures { day }
 import ./main { play }
 import ./people
+import ./rankings
+import ./region { set_up }
+import ./regulars
 import ./reset
 import ./roles { Role }
 
@@ -71,5 +76,42 @@ test "an invitation that has expired can be sent again" with scenarios, test_tab
     office.click("Invite again")
     anonymous().send(Server.reset.set_password(mailed_code("ann", since), "a-password"))
     expect signed_in("ann").send(Server.account.me()).name == "ann"
+  })
+}
+
+type Account = missing | invited | invitation_expired | invitation_withdrawn | working
+type Duty = member | branch_manager
+
+test "whoever is added by their address can get in, whatever state their account was in"
+    with scenarios {
+  play(() => {
+    (region, was) = (set_up(), each(Account.all))
+    if was is :working { _ = joined("ann") }
+    if was is :invited | :invitation_expired | :invitation_withdrawn {
+      region.regional.send(Server.people.invite("ann", "ann@example.com", :member))
+    }
+
+    if was is :invitation_withdrawn {
+      region.regional.send(Server.people.withdraw(id_of(region.regional, "ann")))
+    }
+
+    wait(if was is :invitation_expired { 24h * 8 } else { 1h })
+    (regional, since, duty) = (signed_in("admin"), checkpoint(), each(Duty.all))
+    regional.send(match duty {
+      :member => Server.regulars.add(region.closure, "ann", "ann@example.com", day("2020-01-01"))
+      :branch_manager => Server.branches.appoint(region.quay, "ann", "ann@example.com")
+    })
+
+    // They have a week from being added, however old an earlier invitation was.
+    wait(24h * 7 - 30m)
+    if was is not :working {
+      anonymous().send(Server.reset.set_password(mailed_code("ann", since), "a-password"))
+    }
+
+    ann = signed_in("ann")
+    match duty {
+      :member => ann.send(Server.rankings.add(region.closure, region.yoga))
+      :branch_manager => expect ann.send(Server.account.me()).is_manager
+    }
   })
 }
