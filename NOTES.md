@@ -49,4 +49,4 @@ The brief is silent on these. Each says what the app does today.
 - From the day that the gym reopens, members no longer see the closure, and only its dates and message can be changed. Days are counted in UTC, and a class's time is shown as it was typed.
 - A closure's dates can be changed at any stage, and members aren't emailed about that. It can't be canceled while its matching is published, until the gym has reopened.
 - Everyone on the list is emailed when a matching is published or withdrawn, and so is someone with an account when the regional manager adds them.
-- An invitation lasts a week, and can be sent again from People. It can't be withdrawn while that person is on a list.
+- An invitation lasts a week, and can be sent again from People. Putting someone who hasn't accepted on a list or a branch sends a new one too, under the name that was typed, and ends their old link. It can't be withdrawn while that person is on a list, even a finished closure's.

@@ -59,7 +59,8 @@ fn branch_names(db: State, user_id: Str) -> List<Text> {
   db.managers.all().under(user_id).keys().map(key => Text(branches.find(db, key.1).name))
 }
 
-// Returns the id of whoever has this address. If nobody does, they're invited under this name.
+// Returns the id of whoever has this address. Unless they can already sign in, they're invited
+// under this name, since an earlier invitation may have expired.
 pub fn find_or_invite(
   staff: Staff,
   edit db: State,
@@ -72,7 +73,7 @@ pub fn find_or_invite(
       fail calls.invalid("That account is disabled. Enable it under People first.", field: "email")
     }
 
-    return copy known.id
+    if not known.invited { return copy known.id }
   }
 
   member = password_reset.invite(edit tx, email.trim(), members.as_staff(staff), database)
