@@ -20,6 +20,18 @@ test "a member who has an account is asked to rank when they're added" with scen
   })
 }
 
+test "a latecomer who is added after a withdrawal is asked to rank" with scenarios {
+  play(() => {
+    region = set_up()
+    _ = five_members(region)
+    region.regional.send(publishing(region))
+    region.regional.send(withdrawing(region))
+    since = checkpoint()
+    _ = regular(region, "late", "2001-01-01")
+    expect newest_mail("late", since).contains("Please rank the nearby classes")
+  })
+}
+
 test "each member is mailed their own result, and told if it's withdrawn" with scenarios {
   play(() => {
     region = set_up()
