@@ -32,6 +32,25 @@ test "a latecomer who is added after a withdrawal is asked to rank" with scenari
   })
 }
 
+test "whenever a member is added, they're asked to rank and told that they still can"
+    with scenarios {
+  play(() => {
+    region = set_up()
+    (is_past_deadline, withdrawals) = (each(false, true), each(0, 1, 2))
+    _ = regular(region, "ann", "2020-01-01")
+    for _ in 0..withdrawals {
+      region.regional.send(publishing(region))
+      region.regional.send(withdrawing(region))
+    }
+
+    if is_past_deadline { wait(24h * 10) }
+    since = checkpoint()
+    _ = regular(region, "bo", "2001-01-01")
+    mailed = newest_mail("bo", since)
+    expect mailed.contains("Please rank") and mailed.contains("until places are published")
+  })
+}
+
 test "each member is mailed their own result, and told if it's withdrawn" with scenarios {
   play(() => {
     region = set_up()
