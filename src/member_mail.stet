@@ -56,6 +56,7 @@ fn send(mailer: mail_settings.Mailer, site_url: Href, update: Update) {
 }
 
 const no_place = "We're sorry that we couldn't find you a place."
+const still_open = "You can rank and make changes until places are published."
 
 // Returns the mail's subject and its text.
 pub fn compose(db: State, closure_id: Str, member_id: Str) -> (Text, Text) {
@@ -84,16 +85,17 @@ pub fn compose(db: State, closure_id: Str, member_id: Str) -> (Text, Text) {
     return (subject, describe(classes.get(db, closure_id, class_id)))
   }
 
+  // This also goes to a latecomer, who has had no place and has no ranking yet.
   if db.publications.has(closure_id) {
     return (
       subject,
-      "The published places were withdrawn, and are being worked out again. You can change your ranking meanwhile.",
+      "The published places were withdrawn, and are being worked out again. Please rank the nearby classes that you'd attend, if you haven't yet. {still_open}",
     )
   }
 
   (
     subject,
-    "{gym} closes on {closure.schedule.closes_on}. Please rank the nearby classes that you'd attend by {closure.schedule.rank_by}.",
+    "{gym} closes on {closure.schedule.closes_on}. Please rank the nearby classes that you'd attend by {closure.schedule.rank_by}. {still_open}",
   )
 }
 
