@@ -67,6 +67,16 @@ fn is_outsider(db: State, tx: Tx, closure_id: Str) -> Bool {
 
 fn is_regional(tx: Tx) -> Bool { tx.role >= Role.regional_manager.rank() }
 
+// ## The list
+
+// `listed_at` settles a tie in join date, so it's when they were listed, and then stays as it is.
+pub fn places_in_line_are_kept(before: State, after: State, tx: Tx) -> Bool {
+  after.regulars.all_changes(before.regulars, (_, old_regular, new_regular) => {
+    regular = new_regular else return true
+    regular.listed_at == (old_regular?.listed_at else tx.now)
+  })
+}
+
 // ## Rankings
 
 // One that was left behind would count in "Most wanted", and come back if its member signed up

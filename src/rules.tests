@@ -124,6 +124,18 @@ test "only the regional manager records when a member joined" {
   expect may_revise(user, db => db.regulars.put(("spring", "cy"), member_since(none)))
     == (user == "rita")
   expect may_revise("cy", db => db.regulars.put(("spring", "cy"), member_since(none)))
+  expect not may_revise("bo", db => db.regulars.put(("spring", "bo"), member_since(none)))
+}
+
+test "nobody's time of listing is backdated or reset" {
+  off = each(Moment.epoch() - 1h, Moment.epoch() + 1h)
+  expect not may_revise(each("rita", "cy"), db => {
+    db.regulars.put(("spring", "cy"), Regular { joined: none, listed_at: off })
+  })
+
+  expect not may_revise("rita", db => {
+    db.regulars.put(("spring", "bo"), Regular { ..member_since("2001-01-01"), listed_at: off })
+  })
 }
 
 test "nobody runs a closure whose list they're on" {

@@ -147,6 +147,12 @@ pub State is saved_state.Stored {
     )
     proved require kept_impartial
 
+    kept_line = tx.keeps_rule(
+      "nobody's time of listing is backdated or reset",
+      rules.places_in_line_are_kept(before, after, tx),
+    )
+    proved require kept_line
+
     kept_rankings = tx.keeps_rule(
       "only a member changes their own ranking",
       rules.may_change_rankings(before, after, tx),
