@@ -6,11 +6,14 @@ The brief is silent on these. Each says what the app does today.
 - **Can two gyms be closed at once?** No. Closures can't overlap, since the same spare place could then be given out twice, or a closed gym could host a class.
 - **Can a member have several classes?** No. Each gets at most one for the closure, as the brief speaks of "their temporary class".
 - **Who goes first if two members joined on the same day?** Whoever was put on the closure's list first.
-- **May managers read a member's ranking?** No. They get totals for each class, and whether an unplaced member had ranked anything. The regional manager also sees how many classes each member ranked and which choice they got.
-- **What does a member see once they're made a manager?** For a closure whose list they're on, they stay a member: they can list classes, but get no totals, rosters or preview, even as a regional manager. The brief says both that managers see those and that members never see each other's rankings, and privacy wins. If they leave the list they see what any manager does, and can't get back on it while they're a manager.
+- **May managers read a member's ranking?** No screen shows one. They get totals for each class, and whether an unplaced member had ranked anything. The regional manager also sees how many classes each member ranked and which choice they got. But those figures are live, so on a list of any length a manager who watches them change can follow a ranking as it's made, and the regional manager can tell whose it is. The alternative is to hold the totals back until publication, when it's too late for branches to add room.
+- **What does a member see once they're made a manager?** For a closure whose list they're on, they stay a member: they can list classes, but get no totals, rosters or preview, even as a regional manager. The brief says both that managers see those and that members never see each other's rankings, and privacy wins. If they leave the list they see what any manager does, and can't get back on it while they're a manager. The alternative is to keep anyone who was ever on a list from its totals and rosters. Nothing stops a manager from using a second account, so it's safest not to promote anyone while they're on a list.
 - **Should totals be hidden while a list is very short?** They aren't. With one or two rankings, a manager who isn't on the list can tell much of them from "Most wanted".
-- **Is the day to rank by a hard deadline?** No. Rankings stay open until the matching is published, so each late change means a new preview. If someone keeps that up, the regional manager can disable their account.
+- **Is the day to rank by a hard deadline?** No. Rankings stay open until the matching is published, so each late change means a new preview. If someone keeps that up, the regional manager can disable their account. A stranger can do the same by signing up and leaving, and can then create another account. The alternative is to close sign-ups and rankings on that day.
 - **What if something has to change after publishing?** The regional manager withdraws the matching and publishes a new one. A latecomer who has been a member for longer can then take a newer member's place.
+- **Should a class count if it never meets during the closure?** It does. If a gym is shut for less than a week, a member can be given such a class, and be mailed that they have a place. Only their page says that it doesn't meet. The alternative is to refuse to list it, and to drop it if the dates shrink.
+- **Should members be emailed about other changes?** They aren't when the dates move, when a class that they ranked is removed, when they're taken off the list or when the closure is canceled. So after a withdrawal, someone may wait for a result that never comes.
+- **Should a disabled member take a place?** They do, though they get no mail and can't see it, unless the regional manager also takes them off the list.
 
 ## Rules that must always hold
 ### The matching
@@ -40,13 +43,12 @@ The brief is silent on these. Each says what the app does today.
 - Anyone can create an account and sign up for a closure. They can rank at once, but nothing can be published until everyone on the list has a join date or has been taken off it.
 - A matching also needs at least one member and one class. Members who ranked nothing don't hold it up, and are listed as unplaced.
 - A manager can't be put on a list. A member who is made a manager later stays on theirs, and another regional manager has to run that closure, and to delete it once it's over.
-- A disabled member stays on the list and is matched, but gets no mail.
-- A join date can't be in the future, or before 1900.
+- A join date can't be in the future, or before 1900. It's recorded for one closure's list, and is lost if the member leaves that.
 - The closing gym can't host a class, and a branch can't list the same class at the same time twice. Two branches can't share a name, and a branch is never deleted.
 - A step that leaves a ranking as it was doesn't put a preview out of date.
 - A class that's removed drops out of every ranking, and those members' pages say so.
 - "Most wanted" goes by first choices, and then by how many ranked a class at all. It counts everyone on the list, with or without a join date.
 - From the day that the gym reopens, members no longer see the closure, and only its dates and message can be changed. Days are counted in UTC, and a class's time is shown as it was typed.
-- A closure's dates can be changed at any stage, and members aren't emailed about that. It can't be canceled while its matching is published, until the gym has reopened.
+- A closure's dates can be changed at any stage, even so that it's already over. It can't be canceled while its matching is published, until the gym has reopened.
 - Everyone on the list is emailed when a matching is published or withdrawn, and so is someone with an account when the regional manager adds them.
 - An invitation lasts a week, and can be sent again from People. Putting someone who hasn't accepted on a list or a branch sends a new one too, under the name that was typed, and ends their old link. It can't be withdrawn while that person is on a list, even a finished closure's.
