@@ -3,6 +3,7 @@ import server/scenarios { TestClient, wait }
 import ./account { joined, signed_in }
 import ./branches { add_branch, manager_of }
 import ./main { play }
+import ./region { Region }
 
 pub fn day(text: Str) -> time.Date { time.Date.parse(text) else panic("that isn't a date") }
 
@@ -13,6 +14,11 @@ pub fn closed(from: Str, until: Str) -> Schedule {
 // A scene starts on March 1, which is two weeks before this.
 pub fn add_closure(regional: TestClient, branch_id: Str) -> Text {
   regional.send(Server.closures.add(branch_id, closed("2027-03-15", "2027-04-26")))
+}
+
+pub fn reschedule_to(region: Region, schedule: Schedule) {
+  saved = region.regional.send(Server.closures.managed(region.closure)).schedule
+  _ = region.regional.send(Server.closures.reschedule(region.closure, Edit.of(saved, schedule)))
 }
 
 test "the regional manager plans a closure, extends it and cancels it" with scenarios, test_tabs {

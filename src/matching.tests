@@ -28,7 +28,7 @@ pub fn preview_of(region: Region) -> Preview {
   region.regional.send(Server.matching.preview(region.closure))
 }
 
-fn outcome(region: Region) -> List<Text> {
+pub fn outcome(region: Region) -> List<Text> {
   preview_of(region).turns.map(it => "{it.name}: {it.class?.slot.name else "-"}")
 }
 

@@ -7,7 +7,7 @@ import ./region { set_up }
 import ./regulars { listing_of, regular }
 import ./people
 
-fn newest_mail(name: Str, since: Checkpoint) -> Text {
+pub fn newest_mail(name: Str, since: Checkpoint) -> Text {
   wait(1m)
   copy last_as_reply(since.outgoing_calls("MAIL {name}@example.com")).body
 }

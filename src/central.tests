@@ -1,0 +1,89 @@
+// Cases that the owner worked out by hand. Each starts on Saturday 2027-01-09, when Central is due
+// to close.
+import calls { CallError }
+import server/scenarios { checkpoint, move_clock }
+import ./account { signed_in }
+import ./branches { add_branch, manager_of }
+import ./classes { seen_class }
+import ./closures { day, reschedule_to }
+import ./main { play }
+import ./matching { outcome, preview_of }
+import ./member_mail { newest_mail }
+import ./publishing { publishing }
+import ./rankings { ranker }
+import ./region { Region, offer, slot }
+import ./rows { Schedule }
+import ../share/week { Weekday }
+
+fn dates(closes_on: Str, reopens_on: Str, rank_by: Str = "2027-01-25") -> Schedule {
+  Schedule {
+    closes_on: day(closes_on),
+    reopens_on: day(reopens_on),
+    rank_by: day(rank_by),
+    message: "",
+  }
+}
+
+// Central takes Northgate's part in the Region, and North takes Quay's. It has no classes yet.
+fn plan(schedule: Schedule) -> Region {
+  move_clock(day("2027-01-09").start_of_day() - day("2027-03-01").start_of_day())
+  regional = signed_in("admin")
+  (central, north) = (add_branch(regional, "Central"), add_branch(regional, "North"))
+  Region {
+    regional,
+    max: manager_of(regional, north, "max"),
+    closure: regional.send(Server.closures.add(central, schedule)),
+    northgate: central,
+    quay: north,
+    hilltop: "",
+    yoga: "",
+    spin: "",
+    boxing: "",
+  }
+}
+
+fn list_class(region: Region, name: Str, weekday: Weekday) -> Text fails CallError {
+  region.max.send(
+    Server.classes.add(region.closure, region.quay, slot(name, weekday, 10), offer(1))
+  )
+}
+
+// North has listed Saturday Yoga and Monday Spin, with one place each.
+fn set_up(schedule: Schedule = dates("2027-03-01", "2027-03-29")) -> Region {
+  region = plan(schedule)
+  (yoga, spin) = (list_class(region, "Yoga", :saturday), list_class(region, "Spin", :monday))
+  Region { ..region, yoga, spin }
+}
+
+test "in a closure of three days, only a class that meets on one of them can be listed"
+    with scenarios {
+  play(() => {
+    region = plan(dates("2027-02-01", "2027-02-04"))
+    expect list_class(region, "Yoga", :saturday) fails e
+      and e.message == "It wouldn't meet, as there's no Saturday left while the gym is closed."
+    expect list_class(region, "Barre", :thursday) fails e and e.message.contains("no Thursday")
+    _ = ranker(region, "ann", "2020-01-01", [list_class(region, "Spin", :monday)])
+    since = checkpoint()
+    region.regional.send(publishing(region))
+    expect newest_mail("ann", since).starts_with("You have a place in Spin")
+  })
+}
+
+test "a class that stops meeting holds up publishing until it's removed" with scenarios {
+  play(() => {
+    region = set_up(dates("2027-02-01", "2027-03-01"))
+    _ = ranker(region, "ann", "2020-01-01", [region.yoga, region.spin])
+    expect outcome(region) == ["ann: Yoga"]
+    from_preview = publishing(region)
+
+    reschedule_to(region, dates("2027-02-01", "2027-02-04"))
+    expect region.regional.send(from_preview) fails e and e.message.contains("Yoga")
+    expect preview_of(region).obstacle is some(why)
+      and why.contains("Yoga")
+      and not why.contains("Spin")
+
+    region.max.send(Server.classes.remove(region.closure, seen_class(region, region.yoga)))
+    expect outcome(region) == ["ann: Spin"]
+    region.regional.send(publishing(region))
+  })
+}
