@@ -5,7 +5,7 @@ import server/scenarios { checkpoint, move_clock }
 import ./account { signed_in }
 import ./branches { add_branch, manager_of }
 import ./classes { seen_class }
-import ./closures { day, reschedule_to }
+import ./closures { closed, day, reschedule_to }
 import ./main { play }
 import ./matching { outcome, preview_of }
 import ./member_mail { newest_mail }
@@ -15,14 +15,7 @@ import ./region { Region, offer, slot }
 import ./rows { Schedule }
 import ../share/week { Weekday }
 
-fn dates(closes_on: Str, reopens_on: Str, rank_by: Str = "2027-01-25") -> Schedule {
-  Schedule {
-    closes_on: day(closes_on),
-    reopens_on: day(reopens_on),
-    rank_by: day(rank_by),
-    message: "",
-  }
-}
+fn dates(closes_on: Str, reopens_on: Str) -> Schedule { closed(closes_on, reopens_on, "2027-01-25") }
 
 // Central takes Northgate's part in the Region, and North takes Quay's. It has no classes yet.
 fn plan(schedule: Schedule) -> Region {

@@ -7,8 +7,8 @@ import ./region { Region }
 
 pub fn day(text: Str) -> time.Date { time.Date.parse(text) else panic("that isn't a date") }
 
-pub fn closed(from: Str, until: Str) -> Schedule {
-  Schedule { closes_on: day(from), reopens_on: day(until), rank_by: day("2027-03-10"), message: "" }
+pub fn closed(from: Str, until: Str, rank_by: Str = "2027-03-10") -> Schedule {
+  Schedule { closes_on: day(from), reopens_on: day(until), rank_by: day(rank_by), message: "" }
 }
 
 // A scene starts on March 1, which is two weeks before this.

@@ -4,7 +4,7 @@ import calls { Edit }
 import server/scenarios { TestClient, kill, start, wait }
 import ./account { joined }
 import ./classes { seen_class }
-import ./closures { day }
+import ./closures { closed, day, reschedule_to }
 import ./demand
 import ./main { play }
 import ./matching { preview_of }
@@ -20,6 +20,18 @@ type Who = ann | bo | cy
 type Sport = yoga | spin | boxing
 type Year = Int where 2020 <= it <= 2021
 
+// Today is Monday, March 1. Yoga and spin are on Tuesdays, and boxing is on Saturdays.
+table Plan | closes_on: Str | reopens_on: Str | rank_by: Str | has_tuesday: Bool
+    | has_saturday: Bool {
+  six_weeks  | "2027-03-15" | "2027-04-26" | "2027-03-10" | true  | true
+  three_days | "2027-03-15" | "2027-03-18" | "2027-03-10" | true  | false
+  ending     | "2027-02-01" | "2027-03-02" | "2027-01-25" | false | false
+}
+
+fn Plan.meets(self, sport: Sport) -> Bool {
+  if sport is :boxing { @has_saturday } else { @has_tuesday }
+}
+
 type Step =
   | rank(Who, Sport)
   | drop(Who, Sport)
@@ -28,6 +40,7 @@ type Step =
   | add(Who, Year)
   | toggle_places(Sport)
   | remove_class(Sport)
+  | reschedule(Plan)
   | preview
   | publish
   | withdraw
@@ -40,6 +53,7 @@ data Member { who: Who, year: Int, choices: List<Sport> = [] }
 data Model {
   members: List<Member> = [],  // in the order that they were listed
   places: Map<Sport, Int>,
+  plan: Plan = :six_weeks,
   is_published: Bool = false,
   is_preview_current: Bool = false,
 }
@@ -48,11 +62,13 @@ data Model {
 fn Model.take_step(edit self, step: Step) -> Bool {
   match step {
     :crash => {}
+    :reschedule(plan) => @plan = plan
     :preview => @is_preview_current = true
     :withdraw => if @is_published { (@is_published, @is_preview_current) = (false, false) }
     :publish => {
       if @is_published or not @is_preview_current { return false }
       if @members.is_empty() or @places.is_empty() { return false }
+      if @places.any((sport, _) => not @plan.meets(sport)) { return false }
       (@is_published, @is_preview_current) = (true, false)
     }
     else => {
@@ -139,6 +155,8 @@ fn Stage.take_step(edit self, step: Step, model: Model) {
     }
     :remove_class(sport) =>
       regional.send(Server.classes.remove(closure, seen_class(@region, id_of(@region, sport))))
+    :reschedule(plan) =>
+      reschedule_to(@region, closed(plan.closes_on, plan.reopens_on, rank_by: plan.rank_by))
     :preview => @previewed = preview_of(@region).revision
     :publish => regional.send(Server.publishing.publish(closure, @previewed))
     :withdraw => regional.send(withdrawing(@region))
@@ -227,4 +245,8 @@ test "the server agrees with a plain model" (steps: Steps) with scenarios {
 test "a step that changes nothing doesn't stop a preview, even after a ranked class was removed"
     with scenarios {
   check_against_model([:remove_class(:yoga), :preview, :put_last(:bo, :boxing)])
+}
+
+test "dates stop a preview for just as long as a class doesn't meet" with scenarios {
+  check_against_model([:reschedule(each(Plan.all)), :publish, :reschedule(:six_weeks)])
 }

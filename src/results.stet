@@ -38,10 +38,7 @@ pub fn result(db: State, closure_id: Str, choices: [Text], class_id: Text?, now:
 }
 
 fn sessions_from(today: time.Date, schedule: Schedule, weekday: Weekday) -> Sessions? {
-  start = if today < schedule.closes_on { schedule.closes_on } else { today }
-  next = try start.plus_days((Int(weekday) + 1 - start.weekday()).floor_mod(7))
-  if next >= schedule.reopens_on { return none }
-
+  next = try schedule.next_session(weekday, today)
   count = (schedule.reopens_on.day_number() - next.day_number()).ceil_div(7)
   Sessions { next, last: try next.plus_days((count - 1) * 7), count }
 }

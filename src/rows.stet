@@ -35,6 +35,28 @@ pub fn Schedule.overlaps(self, other: Schedule) -> Bool {
   @closes_on < other.reopens_on and other.closes_on < @reopens_on
 }
 
+// Whether a weekly class is held on this day, which is still to come while the gym is closed.
+pub spec fn Schedule.is_session(self, weekday: Weekday, today: time.Date, day: time.Date) -> Bool {
+  day.weekday() == Int(weekday) + 1 and @closes_on <= day < @reopens_on and today <= day
+}
+
+pub fn Schedule.next_session(self, weekday: Weekday, today: time.Date) -> time.Date? {
+  claim if result is some(next) { @is_session(weekday, today, next) }
+  claim every day: time.Date {
+    if @is_session(weekday, today, day) { result is some(next) and next <= day }
+  }
+
+  start = if today < @closes_on { @closes_on } else { today }
+  next = try start.plus_days((Int(weekday) + 1 - start.weekday()).floor_mod(7))
+  if next < @reopens_on { next } else { none }
+}
+
+pub fn Schedule.meets(self, weekday: Weekday, now: Moment) -> Bool {
+  claim result == any day: time.Date { @is_session(weekday, time.date(now), day) }
+
+  @next_session(weekday, time.date(now)) is not none
+}
+
 pub data Closure { branch_id: Text, schedule: Schedule }
 
 pub type Minutes = Int where 5 <= it <= 480, "Enter from 5 to 480 minutes."

@@ -152,6 +152,19 @@ pub fn publications_are_fair(before: State, after: State) -> Bool {
   })
 }
 
+// The dates may change afterwards, so this is only asked of a matching as it's published.
+pub fn given_classes_meet(before: State, after: State, tx: Tx) -> Bool {
+  after.publications.all_changes(before.publications, (id, _, changed) => {
+    publication = changed else return true
+    publication.is_withdrawn or publication.class_ids.all((_, given) => {
+      class_id = given else return true
+      after.closures.get(id) is some(closure)
+        and after.classes.get((id, class_id)) is some(class)
+        and closure.schedule.meets(class.slot.weekday, tx.now)
+    })
+  })
+}
+
 pub fn published_is_frozen(before: State, after: State) -> Bool {
   after.revisions.all_changes(before.revisions, (id, _, _) => {
     not (before.is_published(id) and after.is_published(id))

@@ -215,6 +215,17 @@ test "a matching has exactly the members on the list, and all have dates" {
   })
 }
 
+test "nobody is given a class that doesn't meet" {
+  // Yoga is on Tuesdays, such as March 16.
+  reopens_on = each("2027-03-16", "2027-03-17")
+  is_saved = may_revise("rita", db => {
+    db.closures.put("spring", northgate_closed("2027-03-15", reopens_on))
+    publish(edit db, [("ann", true), ("bo", false)])
+  })
+
+  expect is_saved == (reopens_on == "2027-03-17")
+}
+
 test "nothing changes under a published matching" {
   var published = sample_state()
   publish(edit published, [("ann", true), ("bo", false)])

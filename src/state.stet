@@ -177,6 +177,12 @@ pub State is saved_state.Stored {
       tx.keeps_rule("only a fair matching is published", rules.publications_are_fair(before, after))
     proved require kept_fair
 
+    kept_meeting = tx.keeps_rule(
+      "nobody is given a class that doesn't meet",
+      rules.given_classes_meet(before, after, tx),
+    )
+    proved require kept_meeting
+
     kept_frozen = tx.keeps_rule(
       "nothing changes under a published matching",
       rules.published_is_frozen(before, after),
