@@ -15,7 +15,9 @@ import ./region { Region, offer, slot }
 import ./rows { Schedule }
 import ../share/week { Weekday }
 
-fn dates(closes_on: Str, reopens_on: Str) -> Schedule { closed(closes_on, reopens_on, "2027-01-25") }
+fn dates(closes_on: Str, reopens_on: Str) -> Schedule {
+  closed(closes_on, reopens_on, "2027-01-25")
+}
 
 // Central takes Northgate's part in the Region, and North takes Quay's. It has no classes yet.
 fn plan(schedule: Schedule) -> Region {

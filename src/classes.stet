@@ -10,6 +10,13 @@ import ./state { State }
 
 pub data ListedClass { key id: Text, branch: Text, address: Text, slot: Slot, offer: Offer }
 
+// Such as "Yoga at Quay, on Tuesdays at 18:00".
+pub fn ListedClass.describe(self) -> Text {
+  Slot { name, weekday, starts, .. } = @slot
+  at: Text = "{starts.hour.zero_pad(2)}:{starts.minute.zero_pad(2)}"
+  "{name} at {@branch}, on {weekday.title}s at {at}"
+}
+
 // Whether it says what's saved under its id: where and when the class meets, and its places.
 pub spec fn is_as_listed(db: State, closure_id: Text, shown: ListedClass) -> Bool {
   db.classes.row((closure_id, shown.id)) is some(class)
@@ -60,7 +67,7 @@ pub fn still_offered(db: State, closure_id: Str, ids: [Text]) -> List<Text> {
 }
 
 pub data Host { key id: Text, name: Text }
-pub data ManagedClass { class: ListedClass, may_change: Bool }
+pub data ManagedClass { class: ListedClass, may_change: Bool, meets: Bool }
 
 // `hosts` has the branches that this manager may list a class for, and `lock` says why nothing can
 // be changed, if that's so.
@@ -68,19 +75,20 @@ pub data Listing { classes: List<ManagedClass>, hosts: List<Host>, lock: Text? }
 
 export query list(user: User, db: State, now: Now, closure_id: Text) -> Listing {
   access.check_is_manager(db, user)
-  listing(db, user, closure_id, closures.change_refusal(db, closure_id, now))
+  listing(db, user, closure_id, now, closures.change_refusal(db, closure_id, now))
 }
 
-fn listing(db: State, user: User, closure_id: Str, lock: Text?) -> Listing {
-  closed_id = closures.find(db, closure_id).branch_id
+fn listing(db: State, user: User, closure_id: Str, now: Moment, lock: Text?) -> Listing {
+  closure = closures.find(db, closure_id)
   own_ids = db.branches.all()
     .keys()
-    .filter(id => lock is none and id != closed_id and access.runs(db, user, id))
+    .filter(id => lock is none and id != closure.branch_id and access.runs(db, user, id))
   Listing {
     lock,
     classes: timetable(db, closure_id).map(class => ManagedClass {
       class,
       may_change: own_ids.has(find(db, closure_id, class.id).branch_id),
+      meets: closure.schedule.meets(class.slot.weekday, now),
     }),
     hosts: own_ids
       .map(id => Host { id, name: branches.find(db, id).name })
@@ -100,8 +108,16 @@ export mutation add(
   access.check_runs(db, user, branch_id)
   closures.check_is_open(db, closure_id, tx.now)
   _ = branches.find(db, branch_id)
-  if closures.find(db, closure_id).branch_id == branch_id {
+  closure = closures.find(db, closure_id)
+  if closure.branch_id == branch_id {
     fail calls.invalid("That's the gym that's closing.", field: "branch_id")
+  }
+
+  if not closure.schedule.meets(slot.weekday, tx.now) {
+    fail calls.invalid(
+      "It wouldn't meet, as there's no {slot.weekday.title} left while the gym is closed.",
+      field: "weekday",
+    )
   }
 
   check_is_new(db, closure_id, branch_id, slot)

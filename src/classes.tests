@@ -1,6 +1,7 @@
 import test_tabs { css }
 import server/scenarios { TestClient, wait }
 import ./account { joined, signed_in }
+import ./closures { closed, reschedule_to }
 import ./main { play }
 import ./region { Region, offer, set_up, slot }
 
@@ -92,5 +93,27 @@ test "no class can be listed once the gym has reopened" with scenarios {
     expect manager.send(
       Server.classes.add(closure, quay, slot("Barre", :monday, 9), offer(1))
     ) fails e and e.message == "The gym has reopened, so this closure can't be changed."
+  })
+}
+
+test "the form says why a class wouldn't meet, and the timetable marks one that has stopped"
+    with scenarios, test_tabs {
+  play(() => {
+    region = set_up()
+    tab = region.max.open_tab("/closures/{region.closure}/classes")
+    expect tab.count(css(".ended")) == 0
+
+    reschedule_to(region, closed("2027-03-15", "2027-03-18"))
+    tab.reload()
+    expect tab.texts(css(".ended")) == ["No longer meets"]
+    expect tab.count(css("[aria-label=Saturday] .ended")) == 1
+
+    tab.click("List a class")
+    tab.type("Class", "Pilates")
+    tab.type("Every", "thursday")
+    tab.type("Starts at", "12:30")
+    tab.type("Spare places", "5")
+    tab.click("List class")
+    expect tab.is_visible("It wouldn't meet, as there's no Thursday left while the gym is closed.")
   })
 }

@@ -27,7 +27,7 @@ pub data Preview {
   published_at: Moment?,
   turns: List<Turn>,  // from the longest membership to the newest
   spare_places: Int,
-  obstacle: Text?,  // why it can't be published, if it can't
+  obstacle: Text?,  // why it can't be published, with a line for each reason
 }
 
 // It has one turn for each member of the matching and no others, with the class that they're given.
@@ -160,14 +160,35 @@ pub fn obstacle(db: State, closure_id: Str, now: Moment) -> Text? {
 
   if closures.change_refusal(db, closure_id, now) is some(reason) { return reason }
 
+  reasons = missing_inputs(db, closure_id) + classes_in_the_way(db, closure_id, now)
+  if reasons.is_empty() { none } else { reasons.join("\n") }
+}
+
+fn missing_inputs(db: State, closure_id: Str) -> List<Text> {
   regulars = state.rows_of(db.regulars, closure_id)
   undated = regulars.count(it => it.1.joined is none)
   prove (undated == 0) == promises.are_all_dated(db, closure_id)
   if undated > 0 {
-    return "{undated.with_noun("member has", "members have")} no join date. Record it, or take them off the list, before you publish."
+    return [
+      "{undated.with_noun("member has", "members have")} no join date. Record it, or take them off the list, before you publish.",
+    ]
   }
 
-  if regulars.is_empty() { return "There's nobody on the list of members yet." }
-  if db.classes.count_under(closure_id) == 0 { return "No classes have been listed yet." }
-  none
+  if regulars.is_empty() { return ["There's nobody on the list of members yet."] }
+  if db.classes.count_under(closure_id) == 0 { return ["No classes have been listed yet."] }
+  []
+}
+
+fn classes_in_the_way(db: State, closure_id: Str, now: Moment) -> List<Text> {
+  claim (succeeds and result.is_empty()) == promises.do_all_meet(db, closure_id, now)
+
+  schedule = closures.find(db, closure_id).schedule
+  state.rows_of(db.classes, closure_id)
+    .filter(((_, class)) => not schedule.meets(class.slot.weekday, now))
+    .map(
+      ((
+        key,
+        _,
+      )) => "{classes.get(db, closure_id, key.1).describe()}, no longer meets while the gym is closed. Remove it, or change the dates, before you publish."
+    )
 }

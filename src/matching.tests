@@ -2,7 +2,7 @@ import test_tabs { BrowserTab, css }
 import server/scenarios { TestClient, becomes_true, wait }
 import ./account { joined, signed_in }
 import ./classes { seen_class }
-import ./closures { day }
+import ./closures { closed, day, reschedule_to }
 import ./main { play }
 import ./mine
 import ./rankings { ranker }
@@ -104,6 +104,25 @@ test "someone with no join date is left out of the preview, which says so"
     joined("new").send(Server.mine.sign_up(region.closure))
     tab = region.regional.open_tab("/closures/{region.closure}/matching")
     expect column(tab, 2) == ["ann"] and tab.has_text(css(".alert"), "1 member has no join date.")
+  })
+}
+
+test "the preview names each class that no longer meets, whatever else is in the way"
+    with scenarios, test_tabs {
+  play(() => {
+    region = set_up()
+    joined("new").send(Server.mine.sign_up(region.closure))
+    reschedule_to(region, closed("2027-03-20", "2027-03-22"))
+    tab = region.regional.open_tab("/closures/{region.closure}/matching")
+    for named in [
+      "1 member has no join date.",
+      "Yoga at Quay, on Tuesdays at 18:00, no longer meets",
+      "Spin at Quay, on Tuesdays at 07:00, no longer meets",
+    ] {
+      expect tab.has_text(css(".alert"), named)
+    }
+
+    expect not tab.has_text(css(".alert"), "Boxing") and tab.is_disabled("Publish this matching")
   })
 }
 

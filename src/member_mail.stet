@@ -11,7 +11,6 @@ import ./branches
 import ./classes { ListedClass }
 import ./closures
 import ./mail_settings
-import ./rows { Slot }
 import ./state { State, database }
 
 data Update { closure_id: Text, member_id: Text }
@@ -100,7 +99,5 @@ pub fn compose(db: State, closure_id: Str, member_id: Str) -> (Text, Text) {
 }
 
 fn describe(class: ListedClass) -> Text {
-  Slot { name, weekday, starts, .. } = class.slot
-  at: Text = "{starts.hour.zero_pad(2)}:{starts.minute.zero_pad(2)}"
-  "You have a place in {name} at {class.branch}, on {weekday.title}s at {at}.\n{class.address}"
+  "You have a place in {class.describe()}.\n{class.address}"
 }

@@ -41,6 +41,15 @@ pub spec fn is_ready(db: State, closure_id: Text, now: Moment) -> Bool {
     and db.regulars.count_in(:under(closure_id)) > 0
     and db.classes.count_in(:under(closure_id)) > 0
     and are_all_dated(db, closure_id)
+    and do_all_meet(db, closure_id, now)
+}
+
+pub spec fn do_all_meet(db: State, closure_id: Text, now: Moment) -> Bool {
+  db.closures.row(closure_id) is some(closure) and every id: Text {
+    if db.classes.row((closure_id, id)) is some(class) {
+      closure.schedule.meets(class.slot.weekday, now)
+    }
+  }
 }
 
 pub spec fn are_all_dated(db: State, closure_id: Text) -> Bool {

@@ -4,7 +4,7 @@ import test_tabs { css }
 import server/scenarios { TestClient, becomes_true, wait }
 import ./account { joined, signed_in }
 import ./classes { seen_class }
-import ./closures { day }
+import ./closures { closed, day, reschedule_to }
 import ./main { play }
 import ./matching { five_members, preview_of }
 import ./mine
@@ -196,6 +196,23 @@ test "a matching isn't published with a date missing, by a branch manager, or af
     wait(24h * 56)
     expect signed_in("admin").send(too_late) fails e
       and e.message.starts_with("The gym has reopened")
+  })
+}
+
+test "a preview can be published on the day that a class last meets, but not the day after"
+    with scenarios {
+  play(() => {
+    (region, days) = (set_up(), each(15, 16))
+    _ = ann_in(region)
+    reschedule_to(region, closed("2027-03-15", "2027-03-22"))
+    from_preview = publishing(region)
+    wait(24h * days)  // Yoga meets only on March 16.
+    reply = signed_in("admin").post_call(from_preview)
+    if days == 15 {
+      expect reply.status() == 200
+    } else {
+      expect reply.status() == 400 and reply.contains("Yoga at Quay")
+    }
   })
 }
 

@@ -58,7 +58,7 @@ view PreviewPanel(notice: Notice, latest: Preview) {
       </button>
     </div>
   } else if latest.obstacle is some(obstacle) {
-    <p class="alert warning">{obstacle}</p>
+    <p class="alert warning message">{obstacle}</p>
   } else if notice.is_before_deadline {
     <p class="alert">
       "Members were told that they have until {dates.with_weekday(notice.schedule.rank_by)} to rank. Publishing now closes rankings early."

@@ -7,6 +7,7 @@ li + li { border-top: 1px solid var(--border) }
 p { display: grid; margin: 0; overflow-wrap: anywhere }
 small { color: var(--muted-foreground) }
 .time { align-self: start; white-space: nowrap; font-variant-numeric: tabular-nums }
+.ended { justify-self: start; margin-top: 0.25rem }
 .buttons { display: flex; justify-content: end; min-width: 5.5rem }
 
 @container (max-width: 30rem) {

@@ -9,7 +9,8 @@ pub fn full_name(class: ListedClass) -> Text {
   "{class.slot.name}, {dates.briefly(class.slot)} at {class.branch}"
 }
 
-pub view Timetable(classes: List<ListedClass>, buttons: view(ListedClass)) {
+// `ended` has the ids of the classes to mark as no longer meeting.
+pub view Timetable(classes: List<ListedClass>, buttons: view(ListedClass), ended: List<Text> = []) {
   <div class="timetable">
     for day in Weekday.all if classes.any(it => it.slot.weekday == day) {
       <section aria-label={day.title}>
@@ -17,7 +18,7 @@ pub view Timetable(classes: List<ListedClass>, buttons: view(ListedClass)) {
         <ul>
           for class in classes if class.slot.weekday == day {
             <li>
-              <ClassLine class={class}/>
+              <ClassLine class={class} has_ended={ended.has(class.id)}/>
               <div class="buttons">buttons(class)</div>
             </li>
           }
@@ -27,7 +28,7 @@ pub view Timetable(classes: List<ListedClass>, buttons: view(ListedClass)) {
   </div>
 }
 
-view ClassLine(class: ListedClass) {
+view ClassLine(class: ListedClass, has_ended: Bool) {
   live instructor = class.offer.instructor.trim()
 
   <p class="time">
@@ -41,6 +42,7 @@ view ClassLine(class: ListedClass) {
       if not @instructor.is_empty() { " · with {@instructor}" }
     </small>
     if not class.offer.note.is_blank() { <small>{class.offer.note}</small> }
+    if has_ended { <span class="badge warning ended">"No longer meets"</span> }
   </p>
   <span class="badge places">{class.offer.places.with_noun("place", "places")}</span>
 }
