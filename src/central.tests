@@ -9,9 +9,11 @@ import ./closures { closed, day, reschedule_to }
 import ./main { play }
 import ./matching { outcome, preview_of }
 import ./member_mail { newest_mail }
+import ./people { set_disabled_for }
 import ./publishing { publishing }
 import ./rankings { ranker }
 import ./region { Region, offer, slot }
+import ./regulars { removal }
 import ./rows { Schedule }
 import ../share/week { Weekday }
 
@@ -80,5 +82,30 @@ test "a class that stops meeting holds up publishing until it's removed" with sc
     region.max.send(Server.classes.remove(region.closure, seen_class(region, region.yoga)))
     expect outcome(region) == ["ann: Spin"]
     region.regional.send(publishing(region))
+  })
+}
+
+test "a disabled member holds up publishing until they're enabled or taken off the list"
+    with scenarios {
+  play(() => {
+    region = set_up()
+    _ = ranker(region, "bo", "2010-01-01", [region.yoga])
+    _ = ranker(region, "cy", "2020-01-01", [region.yoga])
+    from_preview = publishing(region)
+    set_disabled_for(region, "bo", true)
+    expect region.regional.send(from_preview) fails e and e.message.contains("disabled")
+
+    if each(true, false) {
+      set_disabled_for(region, "bo", false)
+      region.regional.send(from_preview)
+      expect outcome(region) == ["bo: Yoga", "cy: -"]
+    } else {
+      since = checkpoint()
+      region.regional.send(removal(region, "bo"))
+      expect outcome(region) == ["cy: Yoga"]
+      region.regional.send(publishing(region))
+      expect newest_mail("cy", since).starts_with("You have a place in Yoga")
+      expect since.outgoing_calls("MAIL bo@example.com").is_empty()
+    }
   })
 }

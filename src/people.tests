@@ -6,7 +6,7 @@ import ./closures { day }
 import ./main { play }
 import ./people
 import ./rankings
-import ./region { set_up }
+import ./region { Region, set_up }
 import ./regulars
 import ./reset
 import ./roles { Role }
@@ -22,6 +22,10 @@ pub fn invited(name: Str, role: Role = :member) -> (TestClient, Text) {
 pub fn id_of(staff: TestClient, name: Str) -> Text {
   everyone = staff.send(Server.people.list())
   copy (everyone.first_where(it => it.email == "{name}@example.com") else panic("not listed")).id
+}
+
+pub fn set_disabled_for(region: Region, name: Str, is_disabled: Bool) {
+  region.regional.send(Server.people.set_disabled(id_of(region.regional, name), is_disabled))
 }
 
 test "a regional manager invites another, demotes them, and disables them"
