@@ -2,13 +2,14 @@
 // model is written from SPEC.md and NOTES.md, and calls none of the server's code.
 import calls { Edit }
 import server/scenarios { TestClient, kill, start, wait }
-import ./account { joined }
+import ./account { joined, signed_in }
 import ./classes { seen_class }
 import ./closures { closed, day, reschedule_to }
 import ./demand
 import ./main { play }
 import ./matching { preview_of }
 import ./mine
+import ./people { set_disabled_for }
 import ./progress
 import ./publishing { withdrawing }
 import ./rankings
@@ -41,6 +42,8 @@ type Step =
   | toggle_places(Sport)
   | remove_class(Sport)
   | reschedule(Plan)
+  | disable(Who)
+  | enable(Who)
   | preview
   | publish
   | withdraw
@@ -54,6 +57,7 @@ data Model {
   members: List<Member> = [],  // in the order that they were listed
   places: Map<Sport, Int>,
   plan: Plan = :six_weeks,
+  disabled: List<Who> = [],
   is_published: Bool = false,
   is_preview_current: Bool = false,
 }
@@ -63,12 +67,15 @@ fn Model.take_step(edit self, step: Step) -> Bool {
   match step {
     :crash => {}
     :reschedule(plan) => @plan = plan
+    :disable(who) => @disabled.push(who)
+    :enable(who) => @disabled.retain(it => it != who)
     :preview => @is_preview_current = true
     :withdraw => if @is_published { (@is_published, @is_preview_current) = (false, false) }
     :publish => {
       if @is_published or not @is_preview_current { return false }
       if @members.is_empty() or @places.is_empty() { return false }
       if @places.any((sport, _) => not @plan.meets(sport)) { return false }
+      if @members.any(it => @disabled.has(it.who)) { return false }
       (@is_published, @is_preview_current) = (true, false)
     }
     else => {
@@ -82,6 +89,11 @@ fn Model.take_step(edit self, step: Step) -> Bool {
 }
 
 fn Model.change(edit self, step: Step) -> Bool {
+  if step is :rank(who, _) | :drop(who, _) | :put_last(who, _) | :leave(who) | :add(who, _)
+      and @disabled.has(who) {
+    return false
+  }
+
   match step {
     :rank(who, sport) | :drop(who, sport) | :put_last(who, sport) => {
       at = @members.find_where(it => it.who == who) else return false
@@ -157,6 +169,11 @@ fn Stage.take_step(edit self, step: Step, model: Model) {
       regional.send(Server.classes.remove(closure, seen_class(@region, id_of(@region, sport))))
     :reschedule(plan) =>
       reschedule_to(@region, closed(plan.closes_on, plan.reopens_on, rank_by: plan.rank_by))
+    :disable(who) => set_disabled_for(@region, who.name, true)
+    :enable(who) => {
+      set_disabled_for(@region, who.name, false)
+      @clients[Int(who)] = signed_in(who.name)
+    }
     :preview => @previewed = preview_of(@region).revision
     :publish => regional.send(Server.publishing.publish(closure, @previewed))
     :withdraw => regional.send(withdrawing(@region))
@@ -174,7 +191,7 @@ fn Stage.compare(self, model: Model) {
   expect preview_of(@region).turns.map(it => (copy it.name, it.class?.id))
     == model.members.sorted_by(it => it.year).map(it => (Text(it.who.name), copy id_given[it.who]))
 
-  for who in Who.all {
+  for who in Who.all.filter(it => not model.disabled.has(it)) {
     member = model.members.first_where(it => it.who == who)
     match @clients[Int(who)].send(Server.mine.list())[0].standing {
       :not_listed => expect member is none
@@ -249,4 +266,10 @@ test "a step that changes nothing doesn't stop a preview, even after a ranked cl
 
 test "dates stop a preview for just as long as a class doesn't meet" with scenarios {
   check_against_model([:reschedule(each(Plan.all)), :publish, :reschedule(:six_weeks)])
+}
+
+test "anyone on the list stops a preview while they're disabled, and changes no published result"
+    with scenarios {
+  who = each(Who.all)
+  check_against_model([:disable(who), :publish, :enable(who), :publish, :disable(who)])
 }

@@ -165,6 +165,16 @@ pub fn given_classes_meet(before: State, after: State, tx: Tx) -> Bool {
   })
 }
 
+// This too, since disabling someone afterwards changes no result.
+pub fn placed_members_are_enabled(before: State, after: State, tx: Tx) -> Bool {
+  after.publications.all_changes(before.publications, (_, _, changed) => {
+    publication = changed else return true
+    publication.is_withdrawn or publication.class_ids.all((id, given) => {
+      given is none or tx.members.get(id)?.disabled != true
+    })
+  })
+}
+
 pub fn published_is_frozen(before: State, after: State) -> Bool {
   after.revisions.all_changes(before.revisions, (id, _, _) => {
     not (before.is_published(id) and after.is_published(id))

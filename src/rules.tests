@@ -1,5 +1,6 @@
 // These tests break each rule on purpose. The mutations never do, so nothing else would notice if a
 // rule were weakened or removed.
+import server/members
 import server/private_rows { Private }
 import server/saved_state
 import ./closures { closed, day }
@@ -224,6 +225,24 @@ test "nobody is given a class that doesn't meet" {
   })
 
   expect is_saved == (reopens_on == "2027-03-17")
+}
+
+test "no place is given to a disabled member" {
+  var tx = saved_state.fake_tx("rita", Moment.epoch(), Role.regional_manager.rank())
+  cy = members.add_account(edit tx, "cy@example.com", members.no_password(), state.database).id
+  is_disabled = each(false, true)
+  if is_disabled {
+    members.disable(edit tx, cy, members.allowed_by_app(), state.database)
+  }
+
+  var before = sample_state()
+  before.regulars.insert(("spring", cy), member_since("2001-01-01"))
+  before.rankings.insert(("spring", cy), Private(cy, Ranking { choices: ["yoga"] }))
+  var after = copy before
+  publish(edit after, [(cy, true), ("ann", false), ("bo", false)])
+  after.note_change("spring")
+  saved_state.run_rules(before, after, edit tx)
+  expect (tx.broken_rule is not none) == is_disabled
 }
 
 test "nothing changes under a published matching" {

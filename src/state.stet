@@ -183,6 +183,12 @@ pub State is saved_state.Stored {
     )
     proved require kept_meeting
 
+    kept_enabled = tx.keeps_rule(
+      "no place is given to a disabled member",
+      rules.placed_members_are_enabled(before, after, tx),
+    )
+    proved require kept_enabled
+
     kept_frozen = tx.keeps_rule(
       "nothing changes under a published matching",
       rules.published_is_frozen(before, after),
