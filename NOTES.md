@@ -12,7 +12,6 @@ The brief is silent on these. Each says what the app does today.
 - **Is the day to rank by a hard deadline?** No. Rankings stay open until the matching is published, so each late change means a new preview. If someone keeps that up, the regional manager can disable their account. A stranger can do the same by signing up and leaving, and can then create another account. The alternative is to close sign-ups and rankings on that day.
 - **What if something has to change after publishing?** The regional manager withdraws the matching and publishes a new one. A latecomer who has been a member for longer can then take a newer member's place.
 - **Should members be emailed about other changes?** They aren't when the dates move, when a class that they ranked is removed, when they're taken off the list or when the closure is canceled. So after a withdrawal, someone may wait for a result that never comes.
-- **Should a disabled member take a place?** They do, though they get no mail and can't see it, unless the regional manager also takes them off the list.
 
 ## Rules that must always hold
 ### The matching
@@ -33,6 +32,7 @@ The brief is silent on these. Each says what the app does today.
 
 ### Wasted places
 13. No matching is published that gives a place in a class that doesn't meet. A class meets if its weekday falls on a day from the closing day, or today if that's later, to the day before reopening.
+14. No matching is published that gives a place to a disabled member.
 
 | Who | Sees | Does |
 |-|-|-|
@@ -48,6 +48,7 @@ The brief is silent on these. Each says what the app does today.
 - A join date can't be in the future, or before 1900. It's recorded for one closure's list, and is lost if the member leaves that.
 - The closing gym can't host a class, and a branch can't list the same class at the same time twice. Two branches can't share a name, and a branch is never deleted.
 - A class that wouldn't meet can't be listed. If one stops meeting, the managers' timetable marks it and the preview names it, and nothing can be published until it's removed or the dates change, even if nobody ranked it. That's checked when Publish is pressed, and doesn't put a preview out of date. A matching that's already published stays as it is.
+- Nothing can be published while anyone on the list is disabled, even if they ranked nothing. The preview says so, and the list of members marks them. That too is checked when Publish is pressed, and doesn't put a preview out of date. Disabling someone afterwards changes no result.
 - A step that leaves a ranking as it was doesn't put a preview out of date.
 - A class that's removed drops out of every ranking, and those members' pages say so.
 - "Most wanted" goes by first choices, and then by how many ranked a class at all. It counts everyone on the list, with or without a join date.

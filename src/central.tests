@@ -13,7 +13,7 @@ import ./people { set_disabled_for }
 import ./publishing { publishing }
 import ./rankings { ranker }
 import ./region { Region, offer, slot }
-import ./regulars { removal }
+import ./regulars { listing_of, removal }
 import ./rows { Schedule }
 import ../share/week { Weekday }
 
@@ -94,6 +94,7 @@ test "a disabled member holds up publishing until they're enabled or taken off t
     from_preview = publishing(region)
     set_disabled_for(region, "bo", true)
     expect region.regional.send(from_preview) fails e and e.message.contains("disabled")
+    expect listing_of(region, "bo").is_disabled and not listing_of(region, "cy").is_disabled
 
     if each(true, false) {
       set_disabled_for(region, "bo", false)

@@ -1,6 +1,7 @@
 // The regional manager's preview of a closure's matching.
 import time
 import server/backend { Now, Staff, User }
+import server/members { Members }
 import ./access
 import ./account
 import ./classes { ListedClass }
@@ -9,7 +10,7 @@ import ./fairness { Placement, Places }
 import ./gathering
 import ./promises { Matching }
 import ./seniority
-import ./state { State }
+import ./state { State, database }
 
 // What one member gets. `choice` counts from 1, among the classes that are still on offer.
 pub data Turn {
@@ -39,8 +40,19 @@ pub spec fn Preview.shows(self, matching: Matching) -> Bool {
     })
 }
 
+// A query that took `db` couldn't see whose account is disabled.
+export query preview(staff: Staff, now: Now, closure_id: Text) -> Preview {
+  preview_from(staff, database.state(), database.members(), now, closure_id)
+}
+
 // Once the matching is published, this shows the places as they were saved.
-export query preview(staff: Staff, db: State, now: Now, closure_id: Text) -> Preview {
+pub fn preview_from(
+  staff: Staff,
+  db: State,
+  accounts: Members,
+  now: Now,
+  closure_id: Text,
+) -> Preview {
   claim if succeeds {
     access.is_unlisted_manager(db, User.of_staff(staff), closure_id)
   }
@@ -67,7 +79,7 @@ export query preview(staff: Staff, db: State, now: Now, closure_id: Text) -> Pre
   }
 
   Preview {
-    obstacle: obstacle(db, closure_id, now),
+    obstacle: obstacle(db, accounts, closure_id, now),
     revision: db.revision(closure_id),
     published_at: published?.at,
     turns: placements.map(it => describe(db, closure_id, it)),
@@ -82,8 +94,10 @@ pub fn to_save(staff: Staff, db: State, closure_id: Str) -> Matching {
   claim if succeeds { promises.is_fair(db, closure_id, result) }
   claim if succeeds { promises.settles_ties(db, closure_id, result) }
   claim every now: Now {
-    if succeeds and not db.is_published(closure_id) {
-      if preview(staff, db, now, closure_id) returns shown { shown.shows(result) }
+    every accounts: Members {
+      if succeeds and not db.is_published(closure_id) {
+        if preview_from(staff, db, accounts, now, closure_id) returns shown { shown.shows(result) }
+      }
     }
   }
 
@@ -155,12 +169,14 @@ fn former_class(db: State, closure_id: Str, placement: Placement) -> Text? {
   Text(class.slot.name)
 }
 
-pub fn obstacle(db: State, closure_id: Str, now: Moment) -> Text? {
-  claim (succeeds and result is none) == promises.is_ready(db, closure_id, now)
+pub fn obstacle(db: State, accounts: Members, closure_id: Str, now: Moment) -> Text? {
+  claim (succeeds and result is none) == promises.is_ready(db, accounts, closure_id, now)
 
   if closures.change_refusal(db, closure_id, now) is some(reason) { return reason }
 
-  reasons = missing_inputs(db, closure_id) + classes_in_the_way(db, closure_id, now)
+  reasons = missing_inputs(db, closure_id)
+    + members_in_the_way(db, accounts, closure_id)
+    + classes_in_the_way(db, closure_id, now)
   if reasons.is_empty() { none } else { reasons.join("\n") }
 }
 
@@ -177,6 +193,17 @@ fn missing_inputs(db: State, closure_id: Str) -> List<Text> {
   if regulars.is_empty() { return ["There's nobody on the list of members yet."] }
   if db.classes.count_under(closure_id) == 0 { return ["No classes have been listed yet."] }
   []
+}
+
+fn members_in_the_way(db: State, accounts: Members, closure_id: Str) -> List<Text> {
+  claim result.is_empty() == promises.are_all_enabled(db, accounts, closure_id)
+
+  disabled = state.rows_of(db.regulars, closure_id)
+    .count(((key, _)) => accounts.get(key.1)?.disabled == true)
+  if disabled == 0 { return [] }
+  [
+    "{disabled.with_noun("member's account is", "members' accounts are")} disabled. Enable them under People, or take them off the list, before you publish.",
+  ]
 }
 
 fn classes_in_the_way(db: State, closure_id: Str, now: Moment) -> List<Text> {

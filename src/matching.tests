@@ -5,6 +5,7 @@ import ./classes { seen_class }
 import ./closures { closed, day, reschedule_to }
 import ./main { play }
 import ./mine
+import ./people { set_disabled_for }
 import ./rankings { ranker }
 import ./region { Region, set_up }
 import ./regulars { redate }
@@ -123,6 +124,25 @@ test "the preview names each class that no longer meets, whatever else is in the
     }
 
     expect not tab.has_text(css(".alert"), "Boxing") and tab.is_disabled("Publish this matching")
+  })
+}
+
+test "an open preview waits while a member is disabled, and the list of members marks them"
+    with scenarios, test_tabs {
+  play(() => {
+    region = set_up()
+    _ = five_members(region)
+    tab = region.regional.open_tab("/closures/{region.closure}/matching")
+    set_disabled_for(region, "ed", true)  // He has ranked nothing.
+    expect becomes_true(15s, () => tab.is_disabled("Publish this matching"))
+    expect tab.has_text(css(".alert"), "1 member's account is disabled.")
+
+    list = region.regional.open_tab("/closures/{region.closure}/members")
+    expect list.texts(css("tbody .danger")) == ["Disabled"]
+    expect list.has_text(css("tbody tr:last-child"), "Disabled")
+
+    set_disabled_for(region, "ed", false)
+    expect becomes_true(15s, () => tab.is_enabled("Publish this matching"))
   })
 }
 

@@ -100,10 +100,11 @@ test "someone whose account is disabled gets no mail" with scenarios {
   play(() => {
     region = set_up()
     _ = regular(region, "ann", "2020-01-01")
-    region.regional.send(Server.people.set_disabled(listing_of(region, "ann").id, true))
-    wait(1m)
-    since = checkpoint()
     region.regional.send(publishing(region))
+    wait(1m)
+    region.regional.send(Server.people.set_disabled(listing_of(region, "ann").id, true))
+    since = checkpoint()
+    region.regional.send(withdrawing(region))
     wait(1m)
     expect since.outgoing_calls("MAIL ann@example.com").is_empty()
   })

@@ -1,6 +1,7 @@
 // Rules 1 to 6 of NOTES.md, in terms of the saved rows. Only proofs use this. Keep it apart from
 // the code that it judges, so that one slip can't change both.
 import time
+import server/members { Members }
 import server/private_rows
 import ./state { State }
 
@@ -36,12 +37,19 @@ pub spec fn is_open(db: State, closure_id: Text, now: Moment) -> Bool {
 }
 
 // Whether a matching can be published, given a current preview.
-pub spec fn is_ready(db: State, closure_id: Text, now: Moment) -> Bool {
+pub spec fn is_ready(db: State, accounts: Members, closure_id: Text, now: Moment) -> Bool {
   is_open(db, closure_id, now)
     and db.regulars.count_in(:under(closure_id)) > 0
     and db.classes.count_in(:under(closure_id)) > 0
     and are_all_dated(db, closure_id)
     and do_all_meet(db, closure_id, now)
+    and are_all_enabled(db, accounts, closure_id)
+}
+
+pub spec fn are_all_enabled(db: State, accounts: Members, closure_id: Text) -> Bool {
+  every id: Text {
+    if db.regulars.row((closure_id, id)) is not none { accounts.get(id)?.disabled != true }
+  }
 }
 
 pub spec fn do_all_meet(db: State, closure_id: Text, now: Moment) -> Bool {

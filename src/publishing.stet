@@ -1,6 +1,7 @@
 // Making a matching final, and taking it back.
 import calls
 import server/backend { Now, Staff, Tx, User }
+import server/members { Members }
 import ./access
 import ./closures
 import ./matching
@@ -21,7 +22,7 @@ export mutation publish(
   // It's accepted just when the preview is current and nothing stands in the way.
   claim succeeds
     == (revision == (old db).revision(closure_id)
-      and promises.is_ready(old db, closure_id, old tx.now)
+      and promises.is_ready(old db, (old tx).members, closure_id, old tx.now)
       and access.is_unlisted_manager(old db, User.of_staff(staff), closure_id))
   claim if succeeds {
     db.publications.row(closure_id) is some(saved)
@@ -32,11 +33,13 @@ export mutation publish(
 
   // What's saved is what the preview shows.
   claim every now: Now {
-    if succeeds {
-      if matching.preview(staff, old db, now, closure_id) returns shown {
-        shown.revision == revision
-          and db.published(closure_id) is some(saved)
-          and shown.shows(saved.class_ids)
+    every accounts: Members {
+      if succeeds {
+        if matching.preview_from(staff, old db, accounts, now, closure_id) returns shown {
+          shown.revision == revision
+            and db.published(closure_id) is some(saved)
+            and shown.shows(saved.class_ids)
+        }
       }
     }
   }
@@ -49,7 +52,9 @@ export mutation publish(
     )
   }
 
-  if matching.obstacle(db, closure_id, tx.now) is some(reason) { fail calls.invalid(reason) }
+  if matching.obstacle(db, tx.members, closure_id, tx.now) is some(reason) {
+    fail calls.invalid(reason)
+  }
 
   class_ids = matching.to_save(staff, db, closure_id)
   db.publications.put(closure_id, Publication { at: tx.now, class_ids })

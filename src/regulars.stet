@@ -18,6 +18,7 @@ pub data ListedRegular {
   email: Text,
   joined: time.Date?,
   has_ranked: Bool,
+  is_disabled: Bool,
 }
 
 pub ListedRegular is fields.Fields
@@ -26,16 +27,17 @@ pub ListedRegular is fields.Fields
 pub data Roll { regulars: List<ListedRegular>, lock: Text? }
 
 export query list(staff: Staff, now: Now, closure_id: Text) -> Roll {
-  db = database.state()
+  (db, accounts) = (database.state(), database.members())
   have_ranked = access.who_has_ranked(db, User.of_staff(staff), closure_id)
   Roll {
     lock: closures.change_refusal(db, closure_id, now),
     regulars: db.regulars.all().under(closure_id).to_list().map(((key, regular)) => ListedRegular {
       id: key.1,
       name: account.name_of(db, key.1),
-      email: database.members().get(key.1)?.name else "",
+      email: accounts.get(key.1)?.name else "",
       joined: regular.joined,
       has_ranked: have_ranked.has(key.1),
+      is_disabled: accounts.get(key.1)?.disabled == true,
     }),
   }
 }

@@ -1,6 +1,7 @@
 // `State.rules` proves that a closure is unchanged until its revision goes up. These prove what
 // follows from that. Nothing calls this code.
 import server/backend { Now, Staff }
+import server/members { Members }
 import server/store
 import ./access
 import ./matching
@@ -31,6 +32,8 @@ pub proof fn stays_fair(a: State, b: State, closure_id: Text, saved: Matching) {
 pub proof fn earlier_preview_holds(
   earlier: State,
   db: State,
+  earlier_accounts: Members,
+  accounts: Members,
   viewer: Staff,
   staff: Staff,
   then: Now,
@@ -40,8 +43,8 @@ pub proof fn earlier_preview_holds(
 ) {
   require promises.is_unchanged(earlier, db, closure_id)
   require not db.is_published(closure_id)
-  claim if matching.preview(viewer, earlier, then, closure_id) returns shown
-      and matching.preview(staff, db, now, closure_id) returns current
+  claim if matching.preview_from(viewer, earlier, earlier_accounts, then, closure_id) returns shown
+      and matching.preview_from(staff, db, accounts, now, closure_id) returns current
       and matching.work_out(viewer, earlier, closure_id) returns _
       and matching.work_out(staff, db, closure_id) returns _
       and current.shows(saved) {

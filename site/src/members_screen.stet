@@ -53,6 +53,9 @@ view MembersScreen(id: Text) at "/closures/{id}/members" in ClosureLayout {
     }
     view cell(regular, field) {
       match field {
+        "name" if regular.is_disabled => <span class="row">
+          {regular.name}<span class="badge danger">"Disabled"</span>
+        </span>
         "joined" if @is_open => <JoinDate closure_id={id} regular={regular}/>
         "joined" => "{regular.joined.map(it => locale.date(it)) else "Not recorded"}"
         "has_ranked" if regular.has_ranked => <span class="badge success">"Ranked"</span>
