@@ -1,14 +1,15 @@
 // Cases that the owner worked out by hand. Each starts on Saturday 2027-01-09, when Central is due
 // to close.
 import calls { CallError }
-import server/scenarios { checkpoint, move_clock }
-import ./account { signed_in }
+import server/scenarios { checkpoint, move_clock, wait }
+import ./account { joined, signed_in }
 import ./branches { add_branch, manager_of }
 import ./classes { seen_class }
 import ./closures { closed, day, reschedule_to }
 import ./main { play }
 import ./matching { outcome, preview_of }
 import ./member_mail { newest_mail }
+import ./mine
 import ./people { set_disabled_for }
 import ./publishing { publishing }
 import ./rankings { ranker }
@@ -108,5 +109,31 @@ test "a disabled member holds up publishing until they're enabled or taken off t
       expect newest_mail("cy", since).starts_with("You have a place in Yoga")
       expect since.outgoing_calls("MAIL bo@example.com").is_empty()
     }
+  })
+}
+
+test "sign-ups close after the day to rank by, and reopen if that's moved" with scenarios {
+  play(() => {
+    region = set_up(closed("2027-03-01", "2027-03-29", rank_by: "2027-01-09"))
+    (di, ed, signing_up) = (joined("di"), joined("ed"), Server.mine.sign_up(region.closure))
+    di.send(signing_up)
+
+    wait(24h)
+    (previewed, since) = (preview_of(region), checkpoint())
+    expect ed.send(signing_up) fails e and e.message.starts_with("Sign-ups have closed")
+    expect preview_of(region) == previewed
+    di.send(Server.rankings.add(region.closure, region.yoga))
+    region.regional.send(
+      Server.regulars.add(region.closure, "ed", "ed@example.com", day("2020-01-01"))
+    )
+
+    di.send(Server.mine.leave(region.closure))
+    expect di.send(signing_up) fails e and e.message.starts_with("Sign-ups have closed")
+    wait(1m)
+    expect since.outgoing_calls("MAIL di@example.com").is_empty()
+
+    reschedule_to(region, closed("2027-03-01", "2027-03-29", rank_by: "2027-01-12"))
+    di.send(signing_up)
+    expect listing_of(region, "di").joined is none
   })
 }
