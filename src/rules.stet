@@ -1,5 +1,6 @@
 // The tests behind `State.rules`, which every change to the saved data has to pass. Each compares
 // the State before a change with the State after it. rules.tests breaks each one on purpose.
+import time
 import server/saved_state { Tx }
 import ./audit
 import ./roles { Role }
@@ -74,6 +75,15 @@ pub fn places_in_line_are_kept(before: State, after: State, tx: Tx) -> Bool {
   after.regulars.all_changes(before.regulars, (_, old_regular, new_regular) => {
     regular = new_regular else return true
     regular.listed_at == (old_regular?.listed_at else tx.now)
+  })
+}
+
+// Each new name puts the preview out of date, so a stranger could otherwise hold it up for ever.
+pub fn sign_ups_are_in_time(before: State, after: State, tx: Tx) -> Bool {
+  is_regional(tx) or after.regulars.all_changes(before.regulars, (key, old_regular, _) => {
+    old_regular is not none
+      or (before.closures.get(key.0) is some(closure)
+        and time.date(tx.now) <= closure.schedule.rank_by)
   })
 }
 

@@ -139,6 +139,21 @@ test "nobody's time of listing is backdated or reset" {
   })
 }
 
+test "after the day to rank by, only the regional manager puts anyone on the list" {
+  // The rules are run on the first day of 1970.
+  (user, rank_by) = (each("rita", "cy"), each("1969-12-31", "1970-01-01"))
+  var sample = sample_state()
+  schedule = closed("2027-03-15", "2027-04-26", rank_by)
+  sample.closures.put("spring", Closure { branch_id: "northgate", schedule })
+  is_saved = is_allowed_in(sample, user, db => {
+    db.regulars.put(("spring", "cy"), member_since(none))
+    db.note_change("spring")
+  })
+
+  expect is_saved == (user == "rita" or rank_by == "1970-01-01")
+  expect is_allowed_in(sample, "bo", db => take_off(edit db, "spring", "bo"))
+}
+
 test "nobody runs a closure whose list they're on" {
   var sample = sample_state()
   is_listed = each(false, true)

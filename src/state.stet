@@ -153,6 +153,12 @@ pub State is saved_state.Stored {
     )
     proved require kept_line
 
+    kept_in_time = tx.keeps_rule(
+      "after the day to rank by, only the regional manager puts anyone on the list",
+      rules.sign_ups_are_in_time(before, after, tx),
+    )
+    proved require kept_in_time
+
     kept_rankings = tx.keeps_rule(
       "only a member changes their own ranking",
       rules.may_change_rankings(before, after, tx),
