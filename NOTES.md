@@ -9,7 +9,6 @@ The brief is silent on these. Each says what the app does today.
 - **May managers read a member's ranking?** No screen shows one. They get totals for each class, and whether an unplaced member had ranked anything. The regional manager also sees how many classes each member ranked and which choice they got. But those figures are live, so on a list of any length a manager who watches them change can follow a ranking as it's made, and the regional manager can tell whose it is. The alternative is to hold the totals back until publication, when it's too late for branches to add room.
 - **What does a member see once they're made a manager?** For a closure whose list they're on, they stay a member: they can list classes, but get no totals, rosters or preview, even as a regional manager. The brief says both that managers see those and that members never see each other's rankings, and privacy wins. If they leave the list they see what any manager does, and can't get back on it while they're a manager. The alternative is to keep anyone who was ever on a list from its totals and rosters. Nothing stops a manager from using a second account, so it's safest not to promote anyone while they're on a list.
 - **Should totals be hidden while a list is very short?** They aren't. With one or two rankings, a manager who isn't on the list can tell much of them from "Most wanted".
-- **Is the day to rank by a hard deadline?** No. Rankings stay open until the matching is published, so each late change means a new preview. If someone keeps that up, the regional manager can disable their account. A stranger can do the same by signing up and leaving, and can then create another account. The alternative is to close sign-ups and rankings on that day.
 - **What if something has to change after publishing?** The regional manager withdraws the matching and publishes a new one. A latecomer who has been a member for longer can then take a newer member's place.
 - **Should members be emailed about other changes?** They aren't when the dates move, when a class that they ranked is removed, when they're taken off the list or when the closure is canceled. So after a withdrawal, someone may wait for a result that never comes.
 
@@ -34,15 +33,19 @@ The brief is silent on these. Each says what the app does today.
 13. No matching is published that gives a place in a class that doesn't meet. A class meets if its weekday falls on a day from the closing day, or today if that's later, to the day before reopening.
 14. No matching is published that gives a place to a disabled member.
 
+### Sign-ups
+15. After the day to rank by, only the regional manager puts anyone on the list.
+
 | Who | Sees | Does |
 |-|-|-|
 | A visitor | Nothing | Signs in, or creates an account |
-| A member | Current and coming closures. Once on a closure's list: its classes, and their own ranking, join date and result | Puts themselves on the list or takes themselves off, and ranks classes |
+| A member | Current and coming closures. Once on a closure's list: its classes, and their own ranking, join date and result | Puts themselves on the list until the day to rank by, takes themselves off, and ranks classes |
 | A branch manager | Every closure, its classes and which were most wanted. Once it's published: every roster, and who is unplaced. For a closure whose list they're on, only its classes and what a member sees | Lists, edits and removes their own branches' classes |
 | The regional manager | All that a branch manager does, with members' addresses and join dates, and the preview | All of rules 9 to 11. Invites people, disables them, and appoints other regional managers |
 
 ## Other rules that a user would notice
 - Anyone can create an account and sign up for a closure. They can rank at once, but nothing can be published until everyone on the list has a join date or has been taken off it.
+- Sign-ups close when the day to rank by has passed, and reopen if it's moved later. A latecomer's page says that the regional manager can still add them. Those on the list can rank and leave until publication, and are warned before leaving that they can't sign up again.
 - A matching also needs at least one member and one class. Members who ranked nothing don't hold it up, and are listed as unplaced.
 - A manager can't be put on a list. A member who is made a manager later stays on theirs, and another regional manager has to run that closure, and to delete it once it's over.
 - A join date can't be in the future, or before 1900. It's recorded for one closure's list, and is lost if the member leaves that.

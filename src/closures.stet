@@ -29,7 +29,7 @@ pub fn notice(db: State, id: Str, now: Moment) -> Notice {
     id,
     gym: branches.find(db, closure.branch_id).name,
     schedule: closure.schedule,
-    is_before_deadline: time.date(now) <= closure.schedule.rank_by,
+    is_before_deadline: closure.schedule.is_before_deadline(now),
     is_published: db.is_published(id),
     is_over: closure.schedule.is_over(now),
   }

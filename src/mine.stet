@@ -1,5 +1,6 @@
 // What a member sees of each closure, and how they get on its list. Nothing here depends on anyone
 // else's ranking until the matching is published.
+import calls
 import time
 import server/backend { Now, User }
 import ./access
@@ -163,9 +164,21 @@ fn standing_of(db: State, user: User, share: Share, now: Moment) -> Standing {
 }
 
 export mutation sign_up(user: User, edit db: State, now: Now, closure_id: Text) {
+  // Nobody who is in time is turned away.
+  claim if not access.holds_office(old db, user.id, user.role)
+      and promises.is_open(old db, closure_id, now)
+      and (old db).closures.row(closure_id) is some(closure)
+      and time.date(now) <= closure.schedule.rank_by {
+    succeeds and db.regulars.row((closure_id, user.id)) is not none
+  }
+
   access.check_may_be_listed(db, user.id, user.role)
   if db.regulars.has((closure_id, user.id)) { return }
   closures.check_is_open(db, closure_id, now)
+  if not closures.find(db, closure_id).schedule.is_before_deadline(now) {
+    fail calls.invalid("Sign-ups have closed, but the regional manager can still add you.")
+  }
+
   db.regulars.insert((closure_id, user.id), Regular { joined: none, listed_at: now })
   db.note_change(closure_id)
 }

@@ -2,7 +2,7 @@ import calls { Edit, Seen }
 import test_tabs { css }
 import server/scenarios { becomes_true, wait }
 import ./account { joined, signed_in }
-import ./closures { closed, day }
+import ./closures { closed, day, reschedule_to }
 import ./main { play }
 import ./people { id_of }
 import ./publishing { publishing, withdrawing }
@@ -34,9 +34,27 @@ test "a member signs up, and sees their date once it's recorded" with scenarios,
     expect becomes_true(15s, () => tab.is_visible("You've been a member since Sep 2, 2019."))
 
     tab.click("I don't need a class")
+    expect tab.has_text(css("dialog"), "After Wednesday, Mar 10, you can't sign up again.")
     tab.click("Leave")
     expect tab.is_visible("I'm a regular at Northgate")
     expect region.regional.send(Server.regulars.list(region.closure)).regulars.size == 1
+  })
+}
+
+test "after the day to rank by, a member is warned before leaving, and told who can add them"
+    with scenarios, test_tabs {
+  play(() => {
+    region = set_up()
+    ann = regular(region, "ann", "2018-01-01")
+    reschedule_to(region, closed("2027-03-15", "2027-04-26", rank_by: "2027-02-28"))
+    ann.send(Server.mine.sign_up(region.closure))  // A repeat changes nothing, so it's accepted.
+    tab = ann.open_tab("/")
+    tab.click("I don't need a class")
+    expect tab.has_text(css("dialog"), "Sign-ups have closed, so you can't sign up again.")
+    tab.click("Leave")
+    expect tab.is_visible("Sign-ups have closed")
+      and not tab.is_visible("I'm a regular at Northgate")
+    expect tab.has_text(css("main"), "The regional manager can still add you.")
   })
 }
 

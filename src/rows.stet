@@ -17,7 +17,8 @@ pub data Branch { name: Title, address: Line }
 // Makes someone a manager of a branch.
 pub data Appointment { made_at: Moment }
 
-// The gym is shut from `closes_on` until the day before `reopens_on`. `rank_by` is only advice.
+// The gym is shut from `closes_on` until the day before `reopens_on`. `rank_by` is the last day
+// to sign up, and for rankings it's only advice.
 pub data Schedule {
   closes_on: time.Date,
   reopens_on: time.Date,
@@ -26,6 +27,8 @@ pub data Schedule {
 }
 
 pub fn Schedule.is_over(self, now: Moment) -> Bool { @reopens_on <= time.date(now) }
+
+pub fn Schedule.is_before_deadline(self, now: Moment) -> Bool { time.date(now) <= @rank_by }
 
 pub fn Schedule.overlaps(self, other: Schedule) -> Bool {
   claim every day: time.Date {

@@ -71,7 +71,7 @@ view Membership(notice: Notice, ballot: Ballot) {
       <button
         class="link"
         on.click={
-          detail = "Your ranking will be deleted, and you won't be given a class."
+          detail = "Your ranking will be deleted, and you won't be given a class. {no_way_back(notice)}"
           if await dialog.confirm(
             "Leave the list?",
             detail,
@@ -86,4 +86,13 @@ view Membership(notice: Notice, ballot: Ballot) {
       </button>
     </p>
   </div>
+}
+
+// The day may have passed since the page was loaded, so there's a warning before it too.
+fn no_way_back(notice: Notice) -> Text {
+  if notice.is_before_deadline {
+    "After {dates.with_weekday(notice.schedule.rank_by)}, you can't sign up again."
+  } else {
+    "Sign-ups have closed, so you can't sign up again."
+  }
 }

@@ -5,7 +5,7 @@ import ../../src/branches
 import ../../src/closures { Notice }
 import ./layout { Field, FormButtons, FormDialog }
 
-const rank_by_hint = "Members are shown this day. They can go on ranking until you publish."
+const rank_by_hint = "Sign-ups close after this day. Those on the list can go on ranking until you publish."
 
 pub view NewClosure(on.close) {
   live gyms = Server.branches.list()

@@ -42,7 +42,7 @@ view MembersScreen(id: Text) at "/closures/{id}/members" in ClosureLayout {
   <DataTable
     table={@table}
     label="Members"
-    empty="Nobody yet. Add members here, or send them this site's address to sign up."
+    empty="Nobody yet. Add members here, or send them this site's address to sign up by the day to rank by."
   >
     view buttons() {
       if @is_open {

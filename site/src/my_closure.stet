@@ -17,7 +17,8 @@ pub view MyClosureView(closure: MyClosure) {
       }
     </div>
     match closure.standing {
-      :not_listed if @notice.is_published => <TooLate/>
+      :not_listed if @notice.is_published => <TooLate title="Places have already been given out"/>
+      :not_listed if not @notice.is_before_deadline => <TooLate title="Sign-ups have closed"/>
       :not_listed => <SignUp notice={@notice}/>
       :choosing(ballot) => <BallotView notice={@notice} ballot={ballot}/>
       :decided(result) => <MyResult result={result}/>
@@ -37,11 +38,11 @@ view SignUp(notice: Notice) {
   </div>
 }
 
-view TooLate() {
+view TooLate(title: Str) {
   <div class="card stack short-form">
-    <h2>"Places have already been given out"</h2>
+    <h2>{title}</h2>
     <p>
-      "If you're a regular and were missed, ask at any branch. The regional manager can add you."
+      "If you're a regular and were missed, ask at any branch. The regional manager can still add you."
     </p>
   </div>
 }
