@@ -1,20 +1,21 @@
 // Cases that the owner worked out by hand. Each starts on Saturday 2027-01-09, when Central is due
 // to close.
 import calls { CallError }
-import server/scenarios { checkpoint, move_clock, wait }
+import server/scenarios { checkpoint, kill, move_clock, set_peer, start, wait }
 import ./account { joined, signed_in }
 import ./branches { add_branch, manager_of }
 import ./classes { seen_class }
 import ./closures { closed, day, reschedule_to }
 import ./main { play }
 import ./matching { outcome, preview_of }
-import ./member_mail { newest_mail }
+import ./member_mail { from_now_on, mail_to, newest_mail, only_mail }
 import ./mine
 import ./people { set_disabled_for }
-import ./publishing { publishing }
+import ./publishing { cancel, publishing, withdrawing }
 import ./rankings { ranker }
 import ./region { Region, offer, slot }
 import ./regulars { listing_of, removal }
+import ./rosters
 import ./rows { Schedule }
 import ../share/week { Weekday }
 
@@ -63,7 +64,9 @@ test "in a closure of three days, only a class that meets on one of them can be 
     _ = ranker(region, "ann", "2020-01-01", [list_class(region, "Spin", :monday)])
     since = checkpoint()
     region.regional.send(publishing(region))
-    expect newest_mail("ann", since).starts_with("You have a place in Spin")
+    mailed = newest_mail("ann", since)
+    expect mailed.starts_with("You have a place in Spin")
+      and mailed.contains("Its only date is 2027-02-01.")
   })
 }
 
@@ -72,15 +75,18 @@ test "a class that stops meeting holds up publishing until it's removed" with sc
     region = set_up(dates("2027-02-01", "2027-03-01"))
     _ = ranker(region, "ann", "2020-01-01", [region.yoga, region.spin])
     expect outcome(region) == ["ann: Yoga"]
-    from_preview = publishing(region)
+    (from_preview, since) = (publishing(region), from_now_on())
 
     reschedule_to(region, dates("2027-02-01", "2027-02-04"))
+    expect only_mail("ann", since).contains("closes on 2027-02-01 and reopens on 2027-02-04")
     expect region.regional.send(from_preview) fails e and e.message.contains("Yoga")
     expect preview_of(region).obstacle is some(why)
       and why.contains("Yoga")
       and not why.contains("Spin")
 
     region.max.send(Server.classes.remove(region.closure, seen_class(region, region.yoga)))
+    expect newest_mail("ann", since)
+      .starts_with("Yoga at North, on Saturdays at 10:00, is no longer on offer")
     expect outcome(region) == ["ann: Spin"]
     region.regional.send(publishing(region))
   })
@@ -135,5 +141,104 @@ test "sign-ups close after the day to rank by, and reopen if that's moved" with 
     reschedule_to(region, closed("2027-03-01", "2027-03-29", rank_by: "2027-01-12"))
     di.send(signing_up)
     expect listing_of(region, "di").joined is none
+  })
+}
+
+test "everyone is told of new dates, with what's left of their class" with scenarios {
+  play(() => {
+    region = set_up()
+    _ = ranker(region, "ann", "2010-01-01", [region.yoga])
+    _ = ranker(region, "bo", "2020-01-01", [region.yoga])
+    var since = from_now_on()
+    region.regional.send(publishing(region))
+    expect only_mail("ann", since)
+      .contains("Its next date is 2027-03-06, and its last is 2027-03-27.")
+
+    since = from_now_on()
+    moved = dates("2027-03-15", "2027-04-12")
+    reschedule_to(region, moved)
+    (to_ann, to_bo) = (only_mail("ann", since), only_mail("bo", since))
+    for mailed in [to_ann, to_bo] {
+      expect mailed.contains("Central closes on 2027-03-15 and reopens on 2027-04-12")
+    }
+
+    expect to_ann.contains("You have a place in Yoga") and not to_bo.contains("Yoga")
+    expect to_ann.contains("Its next date is 2027-03-20, and its last is 2027-04-10.")
+
+    since = from_now_on()
+    reschedule_to(region, Schedule { ..moved, message: "Sorry for the dust." })
+    expect mail_to("ann", since).is_empty() and mail_to("bo", since).is_empty()
+
+    reschedule_to(region, dates("2027-03-15", "2027-03-18"))
+    all = region.max.send(Server.rosters.all(region.closure)) else panic("it's still published")
+    expect all.classes
+        .first_where(it => it.class.id == region.yoga)?.attendees
+        .map(it => copy it.name)
+      == ["ann"]
+    shortened = only_mail("ann", since)
+    expect shortened.contains("Yoga at North, on Saturdays at 10:00, no longer meets")
+    expect not shortened.contains("a place")
+  })
+}
+
+test "a removed class is told to those who ranked it, and a removed member is told too"
+    with scenarios {
+  play(() => {
+    region = set_up()
+    _ = ranker(region, "ann", "2010-01-01", [region.yoga, region.spin])
+    _ = ranker(region, "bo", "2015-01-01", [region.spin])
+    ranker(region, "cy", "2020-01-01", [region.yoga])
+      .send(Server.rankings.remove(region.closure, region.yoga))
+    var since = from_now_on()
+    region.max.send(Server.classes.remove(region.closure, seen_class(region, region.yoga)))
+    mailed = only_mail("ann", since)
+    expect mailed.contains("Yoga") and mailed.contains("Central")
+    expect mailed.contains("Please look at your choices again.")
+    expect since.outgoing_calls("MAIL").size == 1
+
+    since = from_now_on()
+    region.regional.send(removal(region, "bo"))
+    expect only_mail("bo", since)
+      .contains("taken you off the list for a class while Central is closed")
+    expect since.outgoing_calls("MAIL").size == 1
+  })
+}
+
+test "the last mail about a canceled closure says so, even after a restart" with scenarios {
+  play(() => {
+    region = set_up()
+    _ = ranker(region, "ann", "2010-01-01", [region.yoga])
+    _ = ranker(region, "bo", "2020-01-01", [region.yoga])
+    region.regional.send(publishing(region))
+    since = from_now_on()
+    expect cancel(region) fails e and e.message.starts_with("Withdraw the matching first")
+    expect mail_to("ann", since).is_empty() and mail_to("bo", since).is_empty()
+
+    is_interrupted = each(false, true)
+    if is_interrupted { set_peer("smtp", :down) }
+    region.regional.send(withdrawing(region))
+    cancel(region)
+    if is_interrupted {
+      kill()
+      set_peer("smtp", :ok)
+      start([])
+    }
+
+    wait(20m)
+    for name in ["ann", "bo"] {
+      expect newest_mail(name, since).starts_with("Central's closure is canceled")
+    }
+  })
+}
+
+test "deleting a closure that's over mails nobody" with scenarios {
+  play(() => {
+    region = set_up(closed("2027-01-04", "2027-01-12", rank_by: "2027-01-09"))
+    _ = ranker(region, "ann", "2010-01-01", [region.spin])
+    if each(false, true) { region.regional.send(publishing(region)) }
+    wait(24h * 3)
+    since = checkpoint()
+    cancel(region)
+    expect mail_to("ann", since).is_empty()
   })
 }

@@ -12,6 +12,24 @@ pub fn newest_mail(name: Str, since: Checkpoint) -> Text {
   copy last_as_reply(since.outgoing_calls("MAIL {name}@example.com")).body
 }
 
+pub fn mail_to(name: Str, since: Checkpoint) -> List<Text> {
+  wait(1m)
+  since.outgoing_calls("MAIL {name}@example.com").map(it => copy it.body)
+}
+
+// Fails the test unless they've had just one.
+pub fn only_mail(name: Str, since: Checkpoint) -> Text {
+  all = mail_to(name, since)
+  expect all.size == 1
+  copy all[0]
+}
+
+// Lets any earlier mail go first.
+pub fn from_now_on() -> Checkpoint {
+  wait(1m)
+  checkpoint()
+}
+
 test "a member who has an account is asked to rank when they're added" with scenarios {
   play(() => {
     (region, since) = (set_up(), checkpoint())

@@ -227,7 +227,7 @@ test "a closure can't be canceled while members hold places" with scenarios {
   })
 }
 
-fn cancel(region: Region) {
+pub fn cancel(region: Region) {
   seen = Seen.of(region.regional.send(Server.closures.managed(region.closure)))
   region.regional.send(Server.closures.cancel(seen))
 }
