@@ -1,36 +1,54 @@
-// Runs generated steps on the server and on a plain model, and compares what everyone is shown. The
-// model is written from SPEC.md and NOTES.md, and calls none of the server's code.
+// Runs generated steps on the server and on a plain model, and compares what everyone is shown and
+// mailed. The model is written from SPEC.md and NOTES.md, and calls none of the server's code.
 import calls { Edit }
-import server/scenarios { TestClient, kill, start, wait }
+import time
+import server/scenarios { Checkpoint, TestClient, checkpoint, kill, start, wait }
 import ./account { joined, signed_in }
 import ./classes { seen_class }
 import ./closures { closed, day, reschedule_to }
 import ./demand
 import ./main { play }
 import ./matching { preview_of }
+import ./member_mail { from_now_on }
 import ./mine
 import ./people { set_disabled_for }
 import ./progress
-import ./publishing { withdrawing }
+import ./publishing { cancel, withdrawing }
 import ./rankings
 import ./region { Region, offer, set_up }
 import ./rosters
-import ./regulars
+import ./regulars { removal }
+import ./rows { Schedule }
 
 type Who = ann | bo | cy
-type Sport = yoga | spin | boxing
-type Year = Int where 2020 <= it <= 2021
 
-// Today is Monday, March 1. Yoga and spin are on Tuesdays, and boxing is on Saturdays.
-table Plan | closes_on: Str | reopens_on: Str | rank_by: Str | has_tuesday: Bool
-    | has_saturday: Bool {
-  six_weeks  | "2027-03-15" | "2027-04-26" | "2027-03-10" | true  | true
-  three_days | "2027-03-15" | "2027-03-18" | "2027-03-10" | true  | false
-  ending     | "2027-02-01" | "2027-03-02" | "2027-01-25" | false | false
+table Sport | title: Str {
+  yoga      | "Yoga"
+  spin      | "Spin"
+  boxing    | "Boxing"
 }
 
-fn Plan.meets(self, sport: Sport) -> Bool {
-  if sport is :boxing { @has_saturday } else { @has_tuesday }
+type Year = Int where 2020 <= it <= 2021
+
+// Today is Monday, March 1. Each plan from the second to the fourth moves just one of the dates.
+table Plan   | closes_on: Str | reopens_on: Str | rank_by: Str {
+  six_weeks  | "2027-03-15"   | "2027-04-26"    | "2027-03-10"
+  five_weeks | "2027-03-22"   | "2027-04-26"    | "2027-03-10"
+  three_days | "2027-03-15"   | "2027-03-18"    | "2027-03-10"
+  more_time  | "2027-03-15"   | "2027-04-26"    | "2027-03-12"
+  ending     | "2027-02-01"   | "2027-03-02"    | "2027-01-25"
+  over       | "2027-02-01"   | "2027-03-01"    | "2027-01-25"
+  long_over  | "2027-02-01"   | "2027-02-15"    | "2027-01-25"
+}
+
+fn Plan.is_over(self) -> Bool { self is :over | :long_over }
+
+// Yoga and spin are on Tuesdays, and boxing is on Saturdays.
+fn Plan.meetings(self, sport: Sport) -> List<time.Date> {
+  day(@closes_on).through(day(@reopens_on)).filter(it => {
+    day("2027-03-01") <= it < day(@reopens_on)
+      and it.weekday() == if sport is :boxing { 6 } else { 2 }
+  })
 }
 
 type Step =
@@ -38,10 +56,12 @@ type Step =
   | drop(Who, Sport)
   | put_last(Who, Sport)
   | leave(Who)
+  | take_off(Who)
   | add(Who, Year)
   | toggle_places(Sport)
   | remove_class(Sport)
   | reschedule(Plan)
+  | reword
   | disable(Who)
   | enable(Who)
   | preview
@@ -65,22 +85,25 @@ data Model {
 // Returns whether the step is accepted.
 fn Model.take_step(edit self, step: Step) -> Bool {
   match step {
-    :crash => {}
+    :crash | :reword => {}
     :reschedule(plan) => @plan = plan
     :disable(who) => @disabled.push(who)
     :enable(who) => @disabled.retain(it => it != who)
     :preview => @is_preview_current = true
-    :withdraw => if @is_published { (@is_published, @is_preview_current) = (false, false) }
+    :withdraw => {
+      if @plan.is_over() { return false }
+      if @is_published { (@is_published, @is_preview_current) = (false, false) }
+    }
     :publish => {
       if @is_published or not @is_preview_current { return false }
       if @members.is_empty() or @places.is_empty() { return false }
-      if @places.any((sport, _) => not @plan.meets(sport)) { return false }
+      if @places.any((sport, _) => @plan.meetings(sport).is_empty()) { return false }
       if @members.any(it => @disabled.has(it.who)) { return false }
       (@is_published, @is_preview_current) = (true, false)
     }
     else => {
       before = copy self
-      if @is_published or not @change(step) { return false }
+      if @is_published or @plan.is_over() or not @change(step) { return false }
       if self != before { @is_preview_current = false }
     }
   }
@@ -105,7 +128,7 @@ fn Model.change(edit self, step: Step) -> Bool {
         choices.push(sport)
       }
     }
-    :leave(who) => @members.retain(it => it.who != who)
+    :leave(who) | :take_off(who) => @members.retain(it => it.who != who)
     :add(who, year) => {
       if @members.any(it => it.who == who) { return false }
       @members.push(Member { who, year })
@@ -134,6 +157,44 @@ fn Model.given(self) -> Map<Who, Sport> {
   given
 }
 
+// What the one mail has to say that a step sends to this member, or none if they get none. `self`
+// is the model after the step.
+fn Model.mail(self, before: Model, step: Step, who: Who) -> List<Text>? {
+  was_listed = before.members.first_where(it => it.who == who)
+  if @disabled.has(who) or (was_listed is none and not @members.any(it => it.who == who)) {
+    return none
+  }
+
+  match step {
+    :add(added, _) if added == who => ["Please rank"]
+    :take_off(removed) if removed == who => ["taken you off the list"]
+    :remove_class(sport) if was_listed?.choices.has(sport) == true => [
+      sport.title,
+      "look at your choices again",
+    ]
+    :publish => @about_class(who) else ["We're sorry"]
+    :withdraw if before.is_published => ["withdrawn"]
+    :reschedule(plan) if plan != before.plan and not (plan.is_over() and before.plan.is_over()) => {
+      dates: List<Text> = [
+        "closes on {plan.closes_on}",
+        "reopens on {plan.reopens_on}",
+        plan.rank_by,
+      ]
+      dates + (@about_class(who) else [])
+    }
+    else => none
+  }
+}
+
+fn Model.about_class(self, who: Who) -> List<Text>? {
+  if not @is_published { return none }
+  sport = try @given().get(who)
+  meetings = @plan.meetings(sport)
+  (some(next), some(last)) =
+    (meetings.first(), meetings.last()) else return [sport.title, "no longer meets"]
+  ["You have a place in {sport.title}", "is {next}", "is {last}."]
+}
+
 fn id_of(region: Region, sport: Sport) -> Text {
   match sport {
     :yoga => region.yoga
@@ -154,8 +215,8 @@ fn Stage.take_step(edit self, step: Step, model: Model) {
     :put_last(who, sport) =>
       @clients[Int(who)].send(Server.rankings.move(closure, id_of(@region, sport), none))
     :leave(who) => @clients[Int(who)].send(Server.mine.leave(closure))
+    :take_off(who) => regional.send(removal(@region, who.name))
     :add(who, year) => {
-      wait(1s)
       regional.send(
         Server.regulars.add(closure, who.name, "{who.name}@example.com", day("{year}-01-01"))
       )
@@ -169,6 +230,10 @@ fn Stage.take_step(edit self, step: Step, model: Model) {
       regional.send(Server.classes.remove(closure, seen_class(@region, id_of(@region, sport))))
     :reschedule(plan) =>
       reschedule_to(@region, closed(plan.closes_on, plan.reopens_on, rank_by: plan.rank_by))
+    :reword => {
+      schedule = regional.send(Server.closures.managed(closure)).schedule
+      reschedule_to(@region, Schedule { ..schedule, message: "{schedule.message}!" })
+    }
     :disable(who) => set_disabled_for(@region, who.name, true)
     :enable(who) => {
       set_disabled_for(@region, who.name, false)
@@ -193,7 +258,9 @@ fn Stage.compare(self, model: Model) {
 
   for who in Who.all.filter(it => not model.disabled.has(it)) {
     member = model.members.first_where(it => it.who == who)
-    match @clients[Int(who)].send(Server.mine.list())[0].standing {
+    shown = @clients[Int(who)].send(Server.mine.list())
+    expect shown.is_empty() == model.plan.is_over()
+    match shown.first()?.standing else continue {
       :not_listed => expect member is none
       :choosing(ballot) => expect not model.is_published
         and member?.choices.map(it => id_of(@region, it)) == ballot.choices
@@ -229,6 +296,21 @@ fn Stage.compare(self, model: Model) {
   }
 }
 
+// A mail also has to name the gym, and no class but one that it's about. No other mail may be sent.
+fn compare_mail(since: Checkpoint, expected: fn(Who) -> List<Text>?) {
+  wait(10s)
+  expect since.outgoing_calls("MAIL").size == Who.all.count(who => expected(who) is not none)
+  for who in Who.all {
+    phrases = expected(who) else continue
+    [mailed] = since.outgoing_calls("MAIL {who.name}@example.com")
+      else panic("{who.name} should have one mail")
+    expect mailed.contains("Northgate") and phrases.all(it => mailed.body.contains(it))
+    for word in ["Yoga", "Spin", "Boxing", "You have a place"] {
+      expect mailed.contains(word) == phrases.any(it => it.contains(word))
+    }
+  }
+}
+
 // Everyone starts out wanting the one place in yoga, so that a few steps can change who gets it.
 const opening: List<Step> = [
   :add(:cy, 2021), :add(:bo, 2021), :add(:ann, 2020), :toggle_places(:spin), :rank(:ann, :yoga),
@@ -241,6 +323,8 @@ fn check_against_model(steps: [Step]) {
     var model = Model { places: Map.of([(Sport.yoga, 1), (:spin, 2), (:boxing, 4)], it => it) }
     for step in opening + steps + [:publish, :preview, :publish] {
       if step is :remove_class(sport) and not model.places.has(sport) { continue }
+      if step is :take_off(who) and not model.members.any(it => it.who == who) { continue }
+      (before, since) = (copy model, checkpoint())
       is_accepted = {
         stage.take_step(step, model)
         true
@@ -250,7 +334,18 @@ fn check_against_model(steps: [Step]) {
 
       expect is_accepted == model.take_step(step)
       stage.compare(model)
+      compare_mail(since, who => if is_accepted { model.mail(before, step, who) } else { none })
     }
+
+    if not model.plan.is_over() { stage.region.regional.send(withdrawing(stage.region)) }
+    since = from_now_on()
+    cancel(stage.region)
+    compare_mail(since, who => {
+      is_told = model.members.any(it => it.who == who)
+        and not model.disabled.has(who)
+        and not model.plan.is_over()
+      if is_told { ["canceled"] } else { none }
+    })
   })
 }
 
@@ -272,4 +367,18 @@ test "anyone on the list stops a preview while they're disabled, and changes no 
     with scenarios {
   who = each(Who.all)
   check_against_model([:disable(who), :publish, :enable(who), :publish, :disable(who)])
+}
+
+test "every change of dates mails whom it should, before and after publishing" with scenarios {
+  opener: List<Step> = if each(false, true) { [:publish] } else { [] }
+  check_against_model(
+    opener
+      + [:reschedule(each(Plan.all)), :reword, :reschedule(:long_over), :reschedule(:six_weeks)]
+  )
+}
+
+test "no news of any kind reaches a disabled member" with scenarios {
+  check_against_model([
+    :disable(:bo), :reschedule(:five_weeks), :remove_class(:yoga), :take_off(:bo), :disable(:cy),
+  ])
 }
