@@ -10,7 +10,6 @@ The brief is silent on these. Each says what the app does today.
 - **What does a member see once they're made a manager?** For a closure whose list they're on, they stay a member: they can list classes, but get no totals, rosters or preview, even as a regional manager. The brief says both that managers see those and that members never see each other's rankings, and privacy wins. If they leave the list they see what any manager does, and can't get back on it while they're a manager. The alternative is to keep anyone who was ever on a list from its totals and rosters. Nothing stops a manager from using a second account, so it's safest not to promote anyone while they're on a list.
 - **Should totals be hidden while a list is very short?** They aren't. With one or two rankings, a manager who isn't on the list can tell much of them from "Most wanted".
 - **What if something has to change after publishing?** The regional manager withdraws the matching and publishes a new one. A latecomer who has been a member for longer can then take a newer member's place.
-- **Should members be emailed about other changes?** They aren't when the dates move, when a class that they ranked is removed, when they're taken off the list or when the closure is canceled. So after a withdrawal, someone may wait for a result that never comes.
 
 ## Rules that must always hold
 ### The matching
@@ -36,6 +35,9 @@ The brief is silent on these. Each says what the app does today.
 ### Sign-ups
 15. After the day to rank by, only the regional manager puts anyone on the list.
 
+### Mail
+16. No mail shows anyone another member's ranking, and no manager is shown who was told of a class's removal.
+
 | Who | Sees | Does |
 |-|-|-|
 | A visitor | Nothing | Signs in, or creates an account |
@@ -58,4 +60,8 @@ The brief is silent on these. Each says what the app does today.
 - From the day that the gym reopens, members no longer see the closure, and only its dates and message can be changed. Days are counted in UTC, and a class's time is shown as it was typed.
 - A closure's dates can be changed at any stage, even so that it's already over. It can't be canceled while its matching is published, until the gym has reopened.
 - Everyone on the list is emailed when a matching is published or withdrawn, and so is someone with an account when the regional manager adds them.
+- When the closing day, the reopening day or the day to rank by changes, everyone on the list is emailed all three, unless the closure is over both before and after. Someone with a published place is also told their class, or that it no longer meets. Changing only the message mails nobody.
+- Canceling a closure mails everyone on its list, and deleting one that's over mails nobody. Removing a class mails those who had it in their ranking. A member whom the regional manager takes off the list is mailed, and one who leaves isn't.
+- Each of those mails names the gym, and any that gives a member their class gives its next and last dates. A refused change sends nothing, and an account that's disabled when a mail is due doesn't get it.
+- A mail that's delayed says what's true when it's sent. It's dropped if its member has left the list by then, or its closure has been deleted, unless that's its news. One about being taken off is dropped if they're back on.
 - An invitation lasts a week, and can be sent again from People. Putting someone who hasn't accepted on a list or a branch sends a new one too, under the name that was typed, and ends their old link. It can't be withdrawn while that person is on a list, even a finished closure's.

@@ -3,9 +3,10 @@
 import calls
 import server/backend { Staff, Tx, User }
 import server/private_rows
-import ./classes
+import ./classes { ListedClass }
 import ./fairness { Applicant }
 import ./gathering
+import ./member_mail
 import ./promises
 import ./roles { Role }
 import ./seniority
@@ -141,6 +142,19 @@ pub fn unnamed_rankings(db: State, user: User, closure_id: Str) -> List<List<Tex
 
   check_oversees(db, user, closure_id)
   db.rankings.all().under(closure_id).keys().map(key => choices_at(db, key)).sorted()
+}
+
+// Mails whoever has ranked a class that's about to be removed. It returns nothing, so the manager
+// can't be shown who they are.
+pub fn tell_of_removal(db: State, edit tx: Tx, closure_id: Str, class: ListedClass) {
+  claim before member_mail.queue(_, _, member_id, _) {
+    promises.ranking_of(db, closure_id, member_id).has(class.id)
+  }
+
+  news = member_mail.News.class_removed(class.describe())
+  for key in db.rankings.all().under(closure_id).keys() {
+    if choices_at(db, key).has(class.id) { member_mail.queue(edit tx, closure_id, key.1, news) }
+  }
 }
 
 // This leaves out any class that has been removed.

@@ -149,12 +149,14 @@ export mutation update(
 export mutation remove(
   user: User,
   edit db: State,
-  now: Now,
+  edit tx: Tx,
   closure_id: Text,
   seen: Seen<ListedClass>,
 ) {
   id = seen.value.id
-  seen.check_unchanged(listed(db, id, to_change(db, user, now, closure_id, id)))
+  class = listed(db, id, to_change(db, user, tx.now, closure_id, id))
+  seen.check_unchanged(class)
+  access.tell_of_removal(db, edit tx, closure_id, class)
   db.classes.remove((closure_id, id))
   db.note_change(closure_id)
 }

@@ -4,6 +4,7 @@ import time
 import server/backend { Now, Staff, Tx, User }
 import ./access
 import ./branches
+import ./member_mail
 import ./rows { Closure, Schedule }
 import ./state { State }
 
@@ -107,7 +108,8 @@ export mutation add(
   id
 }
 
-// Refits overrun, so this is allowed at any stage. It makes no difference to the matching.
+// Refits overrun, so this is allowed at any stage. It puts no preview out of date, and leaves a
+// published matching as it is.
 export mutation reschedule(
   _: Staff,
   edit db: State,
@@ -120,6 +122,17 @@ export mutation reschedule(
   schedule = change.over(closure.schedule)
   check_dates(db, id, schedule)
   db.closures.put(id, Closure { ..closure, schedule })
+
+  // For the store's rule that closures don't overlap.
+  prove every (other_id, other) in db.closures.entries() {
+    other_id == id or not other.schedule.overlaps(schedule)
+  }
+
+  was = closure.schedule
+  if schedule.dates() != was.dates() and not (was.is_over(tx.now) and schedule.is_over(tx.now)) {
+    member_mail.queue_for_list(db, edit tx, id, :new_dates)
+  }
+
   schedule
 }
 
@@ -131,6 +144,10 @@ export mutation cancel(_: Staff, edit db: State, edit tx: Tx, seen: Seen<Notice>
   seen.check_unchanged(current)
   if current.is_published and not current.is_over {
     fail calls.invalid("Withdraw the matching first, since members are counting on their places.")
+  }
+
+  if not current.is_over {
+    member_mail.queue_for_list(db, edit tx, id, :canceled(current.gym))
   }
 
   _ = db.classes.remove_range(:under(id))

@@ -23,6 +23,7 @@ import ./state { database }
 claim never uses private_rows.read_as except [
   access.own_choices,
   access.applicants,
+  access.tell_of_removal,
   access.unnamed_rankings,
   access.who_has_ranked,
   state.State.rules,

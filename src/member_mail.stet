@@ -1,21 +1,31 @@
-// Tells members where they stand: when they're put on a list, and when places are published or
-// withdrawn. A mail is written as it's sent, so one that's delayed never has a class that's out of
-// date.
+// Tells members where they stand, and when plans change. A mail is written as it's sent, so one
+// that's delayed never has a class or a date that's out of date.
 import error
 import json { Json }
 import smtp
 import server/jobs
 import server/mail
 import server/saved_state { Tx }
-import ./branches
-import ./classes { ListedClass }
-import ./closures
+import ./closures { Notice }
 import ./mail_settings
+import ./results { Place }
+import ./rows { Schedule }
 import ./state { State, database }
 
-data Update { closure_id: Text, member_id: Text }
+// `standing` is for being put on a list, and for places that are published or withdrawn. The other
+// cases hold a name if its row may be gone by the time that the mail is sent.
+pub type News =
+  | standing
+  | new_dates
+  | class_removed(class: Text)
+  | taken_off(gym: Text)
+  | canceled(gym: Text)
 
-Update is Json { is_saved = true }
+pub News is Json
+
+pub data Update { closure_id: Text, member_id: Text, news: News = :standing }
+
+pub Update is Json { is_saved = true }
 
 data Updates {}
 
@@ -24,8 +34,12 @@ Updates is jobs.Queue {
   Value = Update
 }
 
-pub fn queue(edit tx: Tx, closure_id: Str, member_id: Str) {
-  Updates {}.add(edit tx, closure_id, Update { closure_id, member_id })
+pub fn queue(edit tx: Tx, closure_id: Str, member_id: Str, news: News) {
+  Updates {}.add(edit tx, closure_id, Update { closure_id, member_id, news })
+}
+
+pub fn queue_for_list(db: State, edit tx: Tx, closure_id: Str, news: News) {
+  for key in db.regulars.all().under(closure_id).keys() { queue(edit tx, closure_id, key.1, news) }
 }
 
 // Runs until the server stops. `account_mail.send_links` logs what's wrong with the settings.
@@ -40,64 +54,114 @@ fn send(mailer: mail_settings.Mailer, site_url: Href, update: Update) {
 
   address =
     smtp.Address.parse_international(member.name) else fail jobs.give_up(error.other("bad address"))
-  (subject, news) = compose(database.state(), update.closure_id, update.member_id) catch e {
-    fail error.other("{e}")
-  }
-
+  composed = compose(database.state(), update, Clock.now()) catch e { fail error.other("{e}") }
+  letter = composed else return
   message = smtp.Mail {
     sender: smtp.Mailbox { name: "Spare Places", address: mailer.sender },
     to: [smtp.Mailbox { name: "", address }],
-    subject,
-    text: "{news}\n\nThe latest is always at {site_url}\n",
+    subject: letter.subject,
+    text: "{letter.paragraphs.join("\n\n")}\n\nThe latest is always at {site_url}\n",
   }
 
   with mail.Transport = mailer.relay { jobs.require_sent(mail.try_send("", message)) }
 }
 
+pub data Letter { subject: Text, paragraphs: List<Text> }
+
 const no_place = "We're sorry that we couldn't find you a place."
 const still_open = "You can rank and make changes until places are published."
 
-// Returns the mail's subject and its text.
-pub fn compose(db: State, closure_id: Str, member_id: Str) -> (Text, Text) {
+// Returns none if the news is no longer for this member, as when they've since left the list.
+pub fn compose(db: State, update: Update, now: Moment) -> Letter? {
   claim if succeeds
-      and db.regulars.row((closure_id, member_id)) is not none
-      and db.published(closure_id) is some(saved) {
-    if saved.class_ids.get(member_id) is some(some(class_id)) {
-      classes.get(db, closure_id, class_id) returns class and result.1 == describe(class)
-    } else {
-      result.1 == no_place
+      and update.news is :standing | :new_dates
+      and db.regulars.row((update.closure_id, update.member_id)) is not none
+      and db.published(update.closure_id) is some(saved) {
+    result is some(letter)
+      and if saved.class_ids.get(update.member_id) is some(some(class_id)) {
+        results.place_in(db, update.closure_id, class_id, now) returns place
+          and letter.paragraphs.last() == describe(place)
+      } else {
+        letter.paragraphs.size == 1
+          and (update.news is :new_dates or letter.paragraphs[0] == no_place)
+      }
+  }
+
+  is_listed = db.regulars.has((update.closure_id, update.member_id))
+  match (update.news, is_listed) {
+    (:canceled(gym), _) => Letter {
+      subject: "{gym}'s closure is canceled",
+      paragraphs: ["{gym}'s closure is canceled, so there will be no temporary classes."],
     }
+    (:taken_off(gym), false) => Letter {
+      subject: "You're off the list for {gym}'s closure",
+      paragraphs: [
+        "The regional manager has taken you off the list for a class while {gym} is closed. If that's a mistake, ask at any branch.",
+      ],
+    }
+    (:standing, true) => about_standing(db, update, now)
+    (:new_dates, true) => about_dates(db, update, now)
+    (:class_removed(class), true) =>
+      about_removal(closures.notice(db, update.closure_id, now), class)
+    else => none
   }
-
-  if not db.regulars.has((closure_id, member_id)) {
-    return (
-      "Your temporary class",
-      "You're no longer on the list for a temporary class, and any place that you had is withdrawn.",
-    )
-  }
-
-  closure = closures.find(db, closure_id)
-  gym = branches.find(db, closure.branch_id).name
-  subject: Text = "Your class while {gym} is closed"
-  if db.published(closure_id) is some(publication) {
-    class_id = publication.class_of(member_id) else return (subject, no_place)
-    return (subject, describe(classes.get(db, closure_id, class_id)))
-  }
-
-  // This also goes to a latecomer, who has had no place and has no ranking yet.
-  if db.publications.has(closure_id) {
-    return (
-      subject,
-      "The published places were withdrawn, and are being worked out again. Please rank the nearby classes that you'd attend, if you haven't yet. {still_open}",
-    )
-  }
-
-  (
-    subject,
-    "{gym} closes on {closure.schedule.closes_on}. Please rank the nearby classes that you'd attend by {closure.schedule.rank_by}. {still_open}",
-  )
 }
 
-fn describe(class: ListedClass) -> Text {
-  "You have a place in {class.describe()}.\n{class.address}"
+fn about_standing(db: State, update: Update, now: Moment) -> Letter {
+  Notice { gym, schedule, is_published, .. } = closures.notice(db, update.closure_id, now)
+  text: Text = if is_published {
+    about_place(db, update, now) else no_place
+  } else if db.publications.has(update.closure_id) {
+    // This also goes to a latecomer, who has had no place and has no ranking yet.
+    "The published places were withdrawn, and are being worked out again. Please rank the nearby classes that you'd attend, if you haven't yet. {still_open}"
+  } else {
+    "{gym} closes on {schedule.closes_on}. Please rank the nearby classes that you'd attend by {schedule.rank_by}. {still_open}"
+  }
+
+  Letter { subject: "Your class while {gym} is closed", paragraphs: [text] }
+}
+
+fn about_dates(db: State, update: Update, now: Moment) -> Letter {
+  notice = closures.notice(db, update.closure_id, now)
+  Schedule { closes_on, reopens_on, rank_by, .. } = notice.schedule
+  var paragraphs: List<Text> = [
+    "The dates have changed. {notice.gym} closes on {closes_on} and reopens on {reopens_on}, and the day to rank by is {rank_by}.",
+  ]
+
+  if about_place(db, update, now) is some(place) { paragraphs.push(place) }
+  if is_open(notice) { paragraphs.push(still_open) }
+  Letter { subject: "New dates for {notice.gym}'s closure", paragraphs }
+}
+
+fn about_removal(notice: Notice, class: Str) -> Letter {
+  var paragraphs: List<Text> = [
+    "{class}, is no longer on offer while {notice.gym} is closed, so it has dropped out of your ranking.",
+  ]
+
+  if is_open(notice) {
+    paragraphs.push("Please look at your choices again. {still_open}")
+  }
+
+  Letter { subject: "A change to the classes while {notice.gym} is closed", paragraphs }
+}
+
+fn is_open(notice: Notice) -> Bool { not notice.is_published and not notice.is_over }
+
+// Returns none unless the member has a published place.
+fn about_place(db: State, update: Update, now: Moment) -> Text? {
+  class_id = try (try db.published(update.closure_id)).class_of(update.member_id)
+  describe(results.place_in(db, update.closure_id, class_id, now))
+}
+
+fn describe(place: Place) -> Text {
+  class = place.class
+  left = place.sessions
+    else return "Your class, {class.describe()}, no longer meets before your gym reopens."
+  dates: Text = if left.count == 1 {
+    "Its only date is {left.next}."
+  } else {
+    "Its next date is {left.next}, and its last is {left.last}."
+  }
+
+  "You have a place in {class.describe()}. {dates}\n{class.address}"
 }

@@ -104,12 +104,12 @@ pub fn reports(a: State, b: State, user: User, closure_id: Text, report: Report)
   }
 }
 
-pub fn mail(a: State, b: State, closure_id: Text, member_id: Text) -> ProofOnly<Bool>
+pub fn mail(a: State, b: State, update: member_mail.Update, now: Moment) -> ProofOnly<Bool>
     fails nothing {
-  proved require are_alike(a, b, member_id)
+  proved require are_alike(a, b, update.member_id)
   claim result
 
-  is_same(a, b, db => member_mail.compose(db, closure_id, member_id))
+  is_same(a, b, db => member_mail.compose(db, update, now))
 }
 
 pub type Change = sign_up | leave | rank(Text) | drop(Text) | move(Text, Text?)

@@ -59,7 +59,7 @@ export mutation publish(
   class_ids = matching.to_save(staff, db, closure_id)
   db.publications.put(closure_id, Publication { at: tx.now, class_ids })
   db.note_change(closure_id)
-  tell_everyone(db, edit tx, closure_id)
+  member_mail.queue_for_list(db, edit tx, closure_id, :standing)
 }
 
 // `revision` keeps a late click from withdrawing a newer matching than the one that was shown.
@@ -88,11 +88,5 @@ export mutation withdraw(
 
   _ = db.publications.update(closure_id, publication => { publication.is_withdrawn = true })
   db.note_change(closure_id)
-  tell_everyone(db, edit tx, closure_id)
-}
-
-fn tell_everyone(db: State, edit tx: Tx, closure_id: Str) {
-  for key in db.regulars.all().under(closure_id).keys() {
-    member_mail.queue(edit tx, closure_id, key.1)
-  }
+  member_mail.queue_for_list(db, edit tx, closure_id, :standing)
 }

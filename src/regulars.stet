@@ -70,7 +70,9 @@ Adding is backend.Change {
     db.note_change(@closure_id)
 
     // An invitation is mail enough.
-    if tx.members.get(id)?.invited == false { member_mail.queue(edit tx, @closure_id, id) }
+    if tx.members.get(id)?.invited == false {
+      member_mail.queue(edit tx, @closure_id, id, :standing)
+    }
   }
 }
 
@@ -108,6 +110,12 @@ export mutation remove(
   regular = db.regulars.get((closure_id, id)) else return
   joined.check_unchanged(regular.joined)
   take_off(edit db, closure_id, id)
+  member_mail.queue(
+    edit tx,
+    closure_id,
+    id,
+    :taken_off(closures.notice(db, closure_id, tx.now).gym),
+  )
 }
 
 pub fn take_off(edit db: State, closure_id: Str, id: Str) {

@@ -30,14 +30,47 @@ pub fn result(db: State, closure_id: Str, choices: [Text], class_id: Text?, now:
   above = choices[..choices.find_where(id => class_id == id) else choices.size]
   missed = above.map(id => classes.get(db, closure_id, id))
   own_id = class_id else return Result { place: none, missed }
+  Result { place: place_in(db, closure_id, own_id, now), missed }
+}
 
-  class = classes.get(db, closure_id, own_id)
+pub fn place_in(db: State, closure_id: Str, class_id: Str, now: Moment) -> Place {
+  claim if succeeds {
+    result.class.id == class_id and classes.is_as_listed(db, closure_id, result.class)
+  }
+
+  claim if succeeds {
+    db.closures.row(closure_id) is some(closure)
+      and are_left(result.sessions, closure.schedule, result.class.slot.weekday, time.date(now))
+  }
+
+  class = classes.get(db, closure_id, class_id)
   sessions =
     sessions_from(time.date(now), closures.find(db, closure_id).schedule, class.slot.weekday)
-  Result { place: Place { class, sessions }, missed }
+  Place { class, sessions }
+}
+
+// The class meets on the next and last dates, and on no day outside them. With none, it doesn't
+// meet.
+spec fn are_left(
+  sessions: Sessions?,
+  schedule: Schedule,
+  weekday: Weekday,
+  today: time.Date,
+) -> Bool {
+  (if sessions is some(left) {
+    schedule.is_session(weekday, today, left.next)
+      and schedule.is_session(weekday, today, left.last)
+  })
+    and every day: time.Date {
+      if schedule.is_session(weekday, today, day) {
+        sessions is some(left) and left.next <= day <= left.last
+      }
+    }
 }
 
 fn sessions_from(today: time.Date, schedule: Schedule, weekday: Weekday) -> Sessions? {
+  claim are_left(result, schedule, weekday, today)
+
   next = try schedule.next_session(weekday, today)
   count = (schedule.reopens_on.day_number() - next.day_number()).ceil_div(7)
   Sessions { next, last: try next.plus_days((count - 1) * 7), count }

@@ -26,6 +26,8 @@ pub data Schedule {
   message: Message,
 }
 
+pub fn Schedule.dates(self) -> List<time.Date> { [@closes_on, @reopens_on, @rank_by] }
+
 pub fn Schedule.is_over(self, now: Moment) -> Bool { @reopens_on <= time.date(now) }
 
 pub fn Schedule.is_before_deadline(self, now: Moment) -> Bool { time.date(now) <= @rank_by }

@@ -54,7 +54,7 @@ view ClassButtons(closure_id: Str, class: ListedClass) {
     class="ghost icon"
     aria-label="Remove {@name}"
     on.click={
-      detail = "It will drop out of every member's ranking."
+      detail = "It will drop out of every member's ranking, and whoever ranked it will be emailed."
       if await dialog.confirm("Remove {@name}?", detail, accept: "Remove", is_destructive: true) {
         await Server.classes.remove(closure_id, @decision.seen)
       }

@@ -62,6 +62,7 @@ pub view ClosureEditor(notice: Notice, on.close) {
       </div>
       <Field label="Rank by" hint={rank_by_hint} value={edit @draft.rank_by} type="date" required/>
       <label>"Message to members" <textarea value={edit @draft.message}></textarea></label>
+      if not notice.is_over { <p class="muted">"If you change a date, everyone on the list is emailed."</p> }
       <FormButtons submit="Save" on.cancel={on.close()}/>
     </form>
   </FormDialog>

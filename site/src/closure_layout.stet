@@ -74,7 +74,8 @@ view ClosureMenu(notice: Notice) {
   var is_editing = false
 
   fn cancel() {
-    detail = "Its classes, its list of members and their rankings will be deleted for good."
+    mail = if notice.is_over { "" } else { " Everyone on the list will be emailed." }
+    detail = "Its classes, its list of members and their rankings will be deleted for good.{mail}"
     is_sure = await dialog.confirm(
       "Cancel {notice.gym}'s closure?",
       detail,

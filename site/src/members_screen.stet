@@ -114,7 +114,7 @@ view RemoveButton(closure_id: Str, regular: ListedRegular) {
     class="ghost icon small"
     aria-label="Remove {regular.name}"
     on.click={
-      (title, detail) = ("Take {regular.name} off the list?", "Their ranking will be deleted.")
+      (title, detail) = ("Take {regular.name} off the list?", "Their ranking will be deleted, and they'll be emailed unless their account is disabled.")
       if await dialog.confirm(title, detail, accept: "Take off", is_destructive: true) {
         await Server.regulars.remove(closure_id, regular.id, @decision.seen)
       }
