@@ -1,10 +1,12 @@
-import server/scenarios { Checkpoint, checkpoint, last_as_reply, wait }
+import server/scenarios { Checkpoint, TestClient, checkpoint, last_as_reply, set_peer, wait }
+import ./classes { seen_class }
+import ./closures { closed, day, reschedule_to }
 import ./main { play }
 import ./matching { five_members }
-import ./publishing { publishing, withdrawing }
+import ./publishing { cancel, publishing, withdrawing }
 import ./rankings { ranker }
-import ./region { set_up }
-import ./regulars { listing_of, regular }
+import ./region { Region, set_up }
+import ./regulars { listing_of, regular, removal }
 import ./people
 
 pub fn newest_mail(name: Str, since: Checkpoint) -> Text {
@@ -125,5 +127,67 @@ test "someone whose account is disabled gets no mail" with scenarios {
     region.regional.send(withdrawing(region))
     wait(1m)
     expect since.outgoing_calls("MAIL ann@example.com").is_empty()
+  })
+}
+
+test "a slow mail about a withdrawal isn't overtaken by the cancellation" with scenarios {
+  play(() => {
+    region = set_up()
+    _ = regular(region, "ann", "2020-01-01")
+    region.regional.send(publishing(region))
+    since = from_now_on()
+    set_peer("smtp", :slow(5s))
+    region.regional.send(withdrawing(region))
+    wait(1s)
+    set_peer("smtp", :ok)
+    cancel(region)
+    wait(1m)
+
+    // This relay lists a mail at once, but a real one may not have it until it answers.
+    [first, last] = since.outgoing_calls("MAIL") else panic("there should be two")
+    expect last.contains("canceled") and last.at - first.at >= 5000
+  })
+}
+
+type Change = publish | new_dates | remove_class | take_off_and_add_back
+
+fn make(change: Change, region: Region) {
+  match change {
+    :publish => {
+      region.regional.send(publishing(region))
+      region.regional.send(withdrawing(region))
+    }
+    :new_dates => reschedule_to(region, closed("2027-03-22", "2027-04-26"))
+    :remove_class =>
+      region.max.send(Server.classes.remove(region.closure, seen_class(region, region.yoga)))
+    :take_off_and_add_back => {
+      region.regional.send(removal(region, "ann"))
+      region.regional.send(
+        Server.regulars.add(region.closure, "ann", "ann@example.com", day("2020-01-01"))
+      )
+    }
+  }
+}
+
+// Makes changes while the relay is down, and returns the mail that Ann has had once it's back.
+fn delayed_mail(changes: fn(Region, TestClient)) -> List<Text> {
+  region = set_up()
+  ann = ranker(region, "ann", "2020-01-01", [region.yoga])
+  since = from_now_on()
+  set_peer("smtp", :down)
+  changes(region, ann)
+  set_peer("smtp", :ok)
+  wait(20m)
+  mail_to("ann", since)
+}
+
+test "a cancellation takes the place of any news that's still waiting" with scenarios {
+  play(() => {
+    mailed = delayed_mail((region, _) => {
+      make(each(Change.all), region)
+      cancel(region)
+    })
+
+    expect mailed.size == 1 and mailed[0].contains("canceled")
   })
 }
