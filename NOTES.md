@@ -63,5 +63,5 @@ The brief is silent on these. Each says what the app does today.
 - When the closing day, the reopening day or the day to rank by changes, everyone on the list is emailed all three, unless the closure is over both before and after. Someone with a published place is also told their class, or that it no longer meets. Changing only the message mails nobody.
 - Canceling a closure mails everyone on its list, and deleting one that's over mails nobody. Removing a class mails those who had it in their ranking. A member whom the regional manager takes off the list is mailed, and one who leaves isn't.
 - Each of those mails names the gym, and any that gives a member their class gives its next and last dates. A refused change sends nothing, and an account that's disabled when a mail is due doesn't get it.
-- A mail that's delayed says what's true when it's sent. It's dropped if its member has left the list by then, or its closure has been deleted, unless that's its news. One about being taken off is dropped if they're back on.
+- A mail that's delayed says what's true when it's sent. It's dropped if its member has left the list by then, or its closure has been deleted, unless that's its news. One about being taken off is dropped if they're back on, and a cancellation takes the place of any that's still waiting.
 - An invitation lasts a week, and can be sent again from People. Putting someone who hasn't accepted on a list or a branch sends a new one too, under the name that was typed, and ends their old link. It can't be withdrawn while that person is on a list, even a finished closure's.

@@ -34,8 +34,12 @@ Updates is jobs.Queue {
   Value = Update
 }
 
+// Each member has their own line, and is sent one mail at a time. So nothing that was written
+// earlier can arrive after a cancellation.
 pub fn queue(edit tx: Tx, closure_id: Str, member_id: Str, news: News) {
-  Updates {}.add(edit tx, closure_id, Update { closure_id, member_id, news })
+  line: Text = "{closure_id}/{member_id}"
+  if news is :canceled(_) { Updates {}.remove_for(edit tx, line) }
+  Updates {}.add(edit tx, line, Update { closure_id, member_id, news })
 }
 
 pub fn queue_for_list(db: State, edit tx: Tx, closure_id: Str, news: News) {
@@ -45,7 +49,8 @@ pub fn queue_for_list(db: State, edit tx: Tx, closure_id: Str, news: News) {
 // Runs until the server stops. `account_mail.send_links` logs what's wrong with the settings.
 pub fn send_queued() {
   (mailer, site_url) = (mail_settings.mailer(), mail_settings.site_url()) catch _ { return }
-  Updates {}.run_calls(database, :one_peer, job => send(mailer, site_url, job.value))
+  options = jobs.Options { max_concurrent_per_owner: 1 }
+  Updates {}.run_calls(database, :one_peer, job => send(mailer, site_url, job.value), options)
 }
 
 fn send(mailer: mail_settings.Mailer, site_url: Href, update: Update) {
