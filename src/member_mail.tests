@@ -1,8 +1,11 @@
+import calls { Seen }
+import tasks
 import server/scenarios { Checkpoint, TestClient, checkpoint, last_as_reply, set_peer, wait }
 import ./classes { seen_class }
 import ./closures { closed, day, reschedule_to }
 import ./main { play }
 import ./matching { five_members }
+import ./mine
 import ./publishing { cancel, publishing, withdrawing }
 import ./rankings { ranker }
 import ./region { Region, set_up }
@@ -190,4 +193,77 @@ test "a cancellation takes the place of any news that's still waiting" with scen
 
     expect mailed.size == 1 and mailed[0].contains("canceled")
   })
+}
+
+test "someone who leaves gets none of the news that was waiting for them" with scenarios {
+  play(() => {
+    mailed = delayed_mail((region, ann) => {
+      make(each(Change.publish, Change.new_dates, Change.remove_class), region)
+      ann.send(Server.mine.leave(region.closure))
+    })
+
+    expect mailed.is_empty()
+  })
+}
+
+test "someone who is taken off is told so even if the closure has gone, but not if they're back on"
+    with scenarios {
+  play(() => {
+    is_back = each(false, true)
+    mailed = delayed_mail((region, ann) => {
+      region.regional.send(removal(region, "ann"))
+      if is_back { ann.send(Server.mine.sign_up(region.closure)) } else { cancel(region) }
+    })
+
+    expect mailed.size == if is_back { 0 } else { 1 }
+    expect mailed.all(it => it.contains("off the list for a class while Northgate is closed"))
+  })
+}
+
+test "a delayed mail has the latest dates, and doesn't ask for a ranking once that's closed"
+    with scenarios {
+  play(() => {
+    mailed = delayed_mail((region, _) => {
+      make(:new_dates, region)
+      make(:remove_class, region)
+      reschedule_to(region, closed("2027-03-29", "2027-04-26"))
+      region.regional.send(publishing(region))
+    })
+
+    expect mailed.size == 4 and mailed.count(it => it.contains("closes on 2027-03-29")) == 2
+    expect mailed.count(it => it.starts_with("Yoga at Quay")) == 1
+    expect not mailed.any(it => it.contains("You can rank") or it.contains("Please look"))
+  })
+}
+
+test "a cancellation is mailed even if the server crashes meanwhile" with scenarios {
+  play(() => {
+    region = set_up()
+    _ = regular(region, "ann", "2020-01-01")
+    seen = Seen.of(region.regional.send(Server.closures.managed(region.closure)))
+    (since, call) = (from_now_on(), Server.closures.cancel(seen))
+    _ = simulate(() => region.regional.post_call(call))
+    region.regional.send(call)
+    wait(20m)
+    expect newest_mail("ann", since).starts_with("Northgate's closure is canceled")
+  })
+}
+
+test "a member who ranks a class as it's being removed is either refused or mailed" with scenarios {
+  play(() => {
+    region = set_up()
+    racers = [
+      (regular(region, "ann", "2020-01-01"), Server.rankings.add(region.closure, region.yoga)),
+      (copy region.max, Server.classes.remove(region.closure, seen_class(region, region.yoga))),
+    ]
+    since = from_now_on()
+    replies = simulate(only: [], () => tasks.map_index(2, i => racers[i].0.post_call(racers[i].1)))
+    expect replies[0].status() is 200 | 404 and replies[1].status() == 200
+    expect mail_to("ann", since).size == if replies[0].status() == 200 { 1 } else { 0 }
+  })
+}
+
+test "a job that was saved before there were kinds of news still reads" {
+  expect json.decode<Update>(`{"closure_id":"spring","member_id":"ann"}`)
+    == Update { closure_id: "spring", member_id: "ann", news: :standing }
 }
