@@ -139,7 +139,8 @@ test "an open preview waits while a member is disabled, and the list of members 
 
     list = region.regional.open_tab("/closures/{region.closure}/members")
     expect list.texts(css("tbody .danger")) == ["Disabled"]
-    expect list.has_text(css("tbody tr:last-child"), "Disabled")
+    expect list.has_text(css("tbody tr:first-child"), "Disabled")
+    expect list.has_text(css("tbody tr:first-child"), "ed@example.com")
 
     set_disabled_for(region, "ed", false)
     expect becomes_true(15s, () => tab.is_enabled("Publish this matching"))

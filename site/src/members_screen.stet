@@ -26,9 +26,9 @@ view MembersScreen(id: Text) at "/closures/{id}/members" in ClosureLayout {
     data_table.actions_column("Remove"),
   ]
 
-  // With no sort chosen, those who need a date come first.
+  // With no sort chosen, those who hold up publishing come first.
   live rows =
-    @roll.regulars.sorted_by(it => (it.joined is not none, it.joined?.day_number() else 0))
+    @roll.regulars.sorted_by(it => (it.joined is not none and not it.is_disabled, it.joined?.day_number() else 0))
   live table = data_table.table(@rows, regular => regular.id, @columns)
   var is_adding = false
 
