@@ -3,13 +3,8 @@
 ## Open questions
 The brief is silent on these. Each says what the app does today.
 
-- **Can two gyms be closed at once?** No. Closures can't overlap, since the same spare place could then be given out twice, or a closed gym could host a class.
-- **Can a member have several classes?** No. Each gets at most one for the closure, as the brief speaks of "their temporary class".
-- **Who goes first if two members joined on the same day?** Whoever was put on the closure's list first.
-- **May managers read a member's ranking?** No screen shows one. They get totals for each class, and whether an unplaced member had ranked anything. The regional manager also sees how many classes each member ranked and which choice they got. But those figures are live, so on a list of any length a manager who watches them change can follow a ranking as it's made, and the regional manager can tell whose it is. The alternative is to hold the totals back until publication, when it's too late for branches to add room.
-- **What does a member see once they're made a manager?** For a closure whose list they're on, they stay a member: they can list classes, but get no totals, rosters or preview, even as a regional manager. The brief says both that managers see those and that members never see each other's rankings, and privacy wins. If they leave the list they see what any manager does, and can't get back on it while they're a manager. The alternative is to keep anyone who was ever on a list from its totals and rosters. Nothing stops a manager from using a second account, so it's safest not to promote anyone while they're on a list.
-- **Should totals be hidden while a list is very short?** They aren't. With one or two rankings, a manager who isn't on the list can tell much of them from "Most wanted".
-- **What if something has to change after publishing?** The regional manager withdraws the matching and publishes a new one. A latecomer who has been a member for longer can then take a newer member's place.
+- **Should members be shown that a class has stopped meeting?** Only managers are. Members can go on ranking it, and are mailed if it's then removed.
+- **Should mail that's still waiting go out when a finished closure is deleted?** It's dropped. So if a closure is redated to be over and deleted at once, some members may not get the new dates.
 
 ## Rules that must always hold
 ### The matching
@@ -28,16 +23,6 @@ The brief is silent on these. Each says what the app does today.
 11. Only a branch's own managers, and the regional manager, list or change its classes.
 12. A class that members may have ranked never changes its branch, name, day or time.
 
-### Wasted places
-13. No matching is published that gives a place in a class that doesn't meet. A class meets if its weekday falls on a day from the closing day, or today if that's later, to the day before reopening.
-14. No matching is published that gives a place to a disabled member.
-
-### Sign-ups
-15. After the day to rank by, only the regional manager puts anyone on the list.
-
-### Mail
-16. No mail shows anyone another member's ranking, and no manager is shown who was told of a class's removal.
-
 | Who | Sees | Does |
 |-|-|-|
 | A visitor | Nothing | Signs in, or creates an account |
@@ -45,8 +30,28 @@ The brief is silent on these. Each says what the app does today.
 | A branch manager | Every closure, its classes and which were most wanted. Once it's published: every roster, and who is unplaced. For a closure whose list they're on, only its classes and what a member sees | Lists, edits and removes their own branches' classes |
 | The regional manager | All that a branch manager does, with members' addresses and join dates, and the preview | All of rules 9 to 11. Invites people, disables them, and appoints other regional managers |
 
+### Wasted places
+13. No matching is published that gives a place in a class that doesn't meet. A class meets if its weekday falls on a day from the closing day, or today if that's later, to the day before reopening.
+14. No matching is published that gives a place to a disabled member.
+
+### Sign-ups
+15. After the day to rank by, only the regional manager puts anyone on the list.
+
+### What's mailed
+16. No mail shows anyone another member's ranking.
+
 ## Other rules that a user would notice
-- Anyone can create an account and sign up for a closure. They can rank at once, but nothing can be published until everyone on the list has a join date or has been taken off it.
+### Decided by the owner
+- Only one gym is closed at a time, so closures can't overlap.
+- A member gets at most one class for a closure.
+- Of two members who joined on the same day, whoever was put on the list first goes first.
+- No screen shows a manager a member's ranking. They get totals for each class, and whether an unplaced member had ranked anything. The regional manager also sees how many classes each member ranked and which choice they got.
+- Those figures stay live, and aren't hidden on a short list. So a manager who watches them can follow a ranking as it changes, the regional manager can tell whose it is, and with one or two rankings "Most wanted" gives much of them away.
+- A manager who is on a closure's list can list classes, but sees none of its totals, rosters or preview until they leave it, even as a regional manager. They can't get back on it while they're a manager. Nothing stops a manager from using a second account, so it's safest not to promote anyone while they're on a list.
+- To change anything but the dates and message after publishing, the regional manager withdraws the matching and publishes a new one. A latecomer who has been a member for longer can then take a newer member's place.
+
+### Lists, classes and closures
+- Anyone can create an account and sign up for a closure that's taking sign-ups. They can rank at once, but nothing can be published until everyone on the list has a join date or has been taken off it.
 - Sign-ups close when the day to rank by has passed, and reopen if it's moved later. A latecomer's page says that the regional manager can still add them. Those on the list can rank and leave until publication, and are warned before leaving that they can't sign up again.
 - A matching also needs at least one member and one class. Members who ranked nothing don't hold it up, and are listed as unplaced.
 - A manager can't be put on a list. A member who is made a manager later stays on theirs, and another regional manager has to run that closure, and to delete it once it's over.
@@ -59,9 +64,11 @@ The brief is silent on these. Each says what the app does today.
 - "Most wanted" goes by first choices, and then by how many ranked a class at all. It counts everyone on the list, with or without a join date.
 - From the day that the gym reopens, members no longer see the closure, and only its dates and message can be changed. Days are counted in UTC, and a class's time is shown as it was typed.
 - A closure's dates can be changed at any stage, even so that it's already over. It can't be canceled while its matching is published, until the gym has reopened.
+
+### Mail
 - Everyone on the list is emailed when a matching is published or withdrawn, and so is someone with an account when the regional manager adds them.
 - When the closing day, the reopening day or the day to rank by changes, everyone on the list is emailed all three, unless the closure is over both before and after. Someone with a published place is also told their class, or that it no longer meets. Changing only the message mails nobody.
-- Canceling a closure mails everyone on its list, and deleting one that's over mails nobody. Removing a class mails those who had it in their ranking. A member whom the regional manager takes off the list is mailed, and one who leaves isn't.
+- Canceling a closure mails everyone on its list, and deleting one that's over mails nobody. Removing a class mails those who had it in their ranking, and no manager is shown who was mailed. A member whom the regional manager takes off the list is mailed, and one who leaves isn't.
 - Each of those mails names the gym, and any that gives a member their class gives its next and last dates. A refused change sends nothing, and an account that's disabled when a mail is due doesn't get it.
-- A mail that's delayed says what's true when it's sent. It's dropped if its member has left the list by then, or its closure has been deleted, unless that's its news. One about being taken off is dropped if they're back on, and a cancellation takes the place of any that's still waiting.
+- A mail that's delayed says what's true when it's sent. One about being taken off the list is dropped if they're back on it, and any other but a cancellation is dropped if they're no longer on it. A cancellation takes the place of any mail that's still waiting for those on the list.
 - An invitation lasts a week, and can be sent again from People. Putting someone who hasn't accepted on a list or a branch sends a new one too, under the name that was typed, and ends their old link. It can't be withdrawn while that person is on a list, even a finished closure's.

@@ -1,5 +1,5 @@
-// Rules 1 to 6 of NOTES.md, in terms of the saved rows. Only proofs use this. Keep it apart from
-// the code that it judges, so that one slip can't change both.
+// Rules 1 to 6, 13 and 14 of NOTES.md, in terms of the saved rows. Only proofs use this. Keep it
+// apart from the code that it judges, so that one slip can't change both.
 import time
 import server/members { Members }
 import server/private_rows

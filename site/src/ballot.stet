@@ -71,7 +71,8 @@ view Membership(notice: Notice, ballot: Ballot) {
       <button
         class="link"
         on.click={
-          detail = "Your ranking will be deleted, and you won't be given a class. {no_way_back(notice)}"
+          detail =
+            "Your ranking will be deleted, and you won't be given a class. {no_way_back(notice)}"
           if await dialog.confirm(
             "Leave the list?",
             detail,

@@ -30,7 +30,10 @@ view ClassesScreen(id: Text) at "/closures/{id}/classes" in ClosureLayout {
       "Each nearby branch lists its weekly classes that have room for more."
     </Empty>
   }
-  <Timetable classes={@all} ended={@listing.classes.filter(it => not it.meets).map(it => copy it.class.id)}>
+  <Timetable
+    classes={@all}
+    ended={@listing.classes.filter(it => not it.meets).map(it => copy it.class.id)}
+  >
     view buttons(class) {
       if @listing.classes.any(it => it.class.id == class.id and it.may_change) {
         <ClassButtons closure_id={id} class={class}/>

@@ -5,7 +5,8 @@ import ../../src/branches
 import ../../src/closures { Notice }
 import ./layout { Field, FormButtons, FormDialog }
 
-const rank_by_hint = "Sign-ups close after this day. Those on the list can go on ranking until you publish."
+const rank_by_hint =
+  "Sign-ups close after this day. Those on the list can go on ranking until you publish."
 
 pub view NewClosure(on.close) {
   live gyms = Server.branches.list()
@@ -62,7 +63,9 @@ pub view ClosureEditor(notice: Notice, on.close) {
       </div>
       <Field label="Rank by" hint={rank_by_hint} value={edit @draft.rank_by} type="date" required/>
       <label>"Message to members" <textarea value={edit @draft.message}></textarea></label>
-      if not notice.is_over { <p class="muted">"If you change a date, everyone on the list is emailed."</p> }
+      if not notice.is_over {
+        <p class="muted">"If you change a date, everyone on the list is emailed."</p>
+      }
       <FormButtons submit="Save" on.cancel={on.close()}/>
     </form>
   </FormDialog>

@@ -27,8 +27,9 @@ view MembersScreen(id: Text) at "/closures/{id}/members" in ClosureLayout {
   ]
 
   // With no sort chosen, those who hold up publishing come first.
-  live rows =
-    @roll.regulars.sorted_by(it => (it.joined is not none and not it.is_disabled, it.joined?.day_number() else 0))
+  live rows = @roll.regulars.sorted_by(
+    it => (it.joined is not none and not it.is_disabled, it.joined?.day_number() else 0)
+  )
   live table = data_table.table(@rows, regular => regular.id, @columns)
   var is_adding = false
 
@@ -114,7 +115,10 @@ view RemoveButton(closure_id: Str, regular: ListedRegular) {
     class="ghost icon small"
     aria-label="Remove {regular.name}"
     on.click={
-      (title, detail) = ("Take {regular.name} off the list?", "Their ranking will be deleted, and they'll be emailed unless their account is disabled.")
+      (title, detail) = (
+        "Take {regular.name} off the list?",
+        "Their ranking will be deleted, and they'll be emailed unless their account is disabled.",
+      )
       if await dialog.confirm(title, detail, accept: "Take off", is_destructive: true) {
         await Server.regulars.remove(closure_id, regular.id, @decision.seen)
       }
