@@ -129,6 +129,8 @@ pub fn changes(
   prove access.holds_office(a, user.id, user.role) == access.holds_office(b, user.id, user.role)
   first = outcome(() => make(change, user, edit a, now, closure_id))
   second = outcome(() => make(change, user, edit b, now, closure_id))
+  prove identical(first, second)
+  prove identical(a.regulars, b.regulars)
   proof_only(identical(first, second) and are_alike(a, b, user.id))
 }
 
