@@ -1,38 +1,40 @@
 # Notes
 
 ## Open questions
-The brief is silent on these. Each says what the app does today.
+The brief and the tickets are silent on these. Each says what the app does today.
 
-- **Should members be shown that a class has stopped meeting?** Only managers are. Members can go on ranking it, and are mailed if it's then removed.
-- **Should mail that's still waiting go out when a finished closure is deleted?** It's dropped. So if a closure is redated to be over and deleted at once, some members may not get the new dates.
+- **Should a member be able to stop a move that they no longer want?** A move happens at once, and the place that they leave goes to whoever is waiting. So someone who is content has to stop waiting beforehand.
+- **Should a latecomer be able to wait for a full class?** They can't, however long they've been a member, until the matching is withdrawn.
 
 ## Rules that must always hold
 ### The matching
-1. Nobody is left preferring a class that has room.
+Rules 1 to 4 hold when a matching is published, and after every change to it.
+
+1. Nobody is left preferring a class that has room and meets.
 2. Nobody is left preferring a class that admitted a newer member.
 3. No class is given more members than its spare places.
 4. Nobody is put in a class that they didn't rank, and nobody on the list is overlooked.
 5. A preview can't be published if any ranking has changed since it was shown, even if it was changed back. The same goes for the classes, the list of members and their join dates.
-6. While a matching is published, nothing that it was made from can change.
+6. While a matching is published, nobody loses their class or moves to a lower choice, unless they ask to or are taken off the list. Nobody signs themselves up, reorders a ranking or changes a join date.
 
 ### Who may see and do what
-7. Members never see each other's rankings, and can't work them out from anything that they're shown before the matching is published. Afterwards they learn only their own result, which shows that their higher choices were full. That goes for everyone on a closure's list, even one who has since been made a manager.
+7. Members never see each other's rankings, and can't work them out from anything that they're shown before the matching is published. Afterwards, of other members, they learn only what their own class, and which classes have room, reveal. That goes for everyone on a closure's list, even one who has since been made a manager.
 8. Only a member can change their own ranking. It's deleted if they're taken off the list.
 9. Only the regional manager records when a member joined.
-10. Only the regional manager adds branches, their managers and closures, and previews, publishes or withdraws a matching. One who is on a closure's list can't change that list, its join dates, the closure or its matching, except by leaving.
-11. Only a branch's own managers, and the regional manager, list or change its classes.
+10. Only the regional manager adds branches, their managers and closures, and previews, publishes or withdraws a matching. One who is on a closure's list can't change that list, its join dates, the closure or its matching, except as any member can.
+11. Only a branch's own managers, and the regional manager, list or change its classes. While a matching is published, one who is on its list can't.
 12. A class that members may have ranked never changes its branch, name, day or time.
 
 | Who | Sees | Does |
 |-|-|-|
 | A visitor | Nothing | Signs in, or creates an account |
-| A member | Current and coming closures. Once on a closure's list: its classes, and their own ranking, join date and result | Puts themselves on the list until the day to rank by, takes themselves off, and ranks classes |
-| A branch manager | Every closure, its classes and which were most wanted. Once it's published: every roster, and who is unplaced. For a closure whose list they're on, only its classes and what a member sees | Lists, edits and removes their own branches' classes |
-| The regional manager | All that a branch manager does, with members' addresses and join dates, and the preview | All of rules 9 to 11. Invites people, disables them, and appoints other regional managers |
+| A member | Current and coming closures. Once on a closure's list: its classes, and their own ranking, join date and result, and which classes have room | Puts themselves on the list until the day to rank by, takes themselves off, and ranks classes. Once it's published: takes a class that has room, stops waiting for one, or gives up their place |
+| A branch manager | Every closure, its classes and which were most wanted. Once it's published: every roster, with its free places and how many are waiting, and who is unplaced. For a closure whose list they're on, only its classes and what a member sees | Lists, edits and removes their own branches' classes |
+| The regional manager | All that a branch manager does, with members' addresses and join dates, the preview, and how many disabled members hold places | All of rules 9 to 11. Invites people, disables them, and appoints other regional managers |
 
 ### Wasted places
-13. No matching is published that gives a place in a class that doesn't meet. A class meets if its weekday falls on a day from the closing day, or today if that's later, to the day before reopening.
-14. No matching is published that gives a place to a disabled member.
+13. Nobody is given a place in a class that doesn't meet, when a matching is published or afterwards. A class meets if its weekday falls on a day from the closing day, or today if that's later, to the day before reopening.
+14. At the moment that it's published, no matching gives a place to a disabled member.
 
 ### Sign-ups
 15. After the day to rank by, only the regional manager puts anyone on the list.
@@ -47,18 +49,34 @@ The brief is silent on these. Each says what the app does today.
 - Of two members who joined on the same day, whoever was put on the list first goes first.
 - No screen shows a manager a member's ranking. They get totals for each class, and whether an unplaced member had ranked anything. The regional manager also sees how many classes each member ranked and which choice they got.
 - Those figures stay live, and aren't hidden on a short list. So a manager who watches them can follow a ranking as it changes, the regional manager can tell whose it is, and with one or two rankings "Most wanted" gives much of them away.
-- A manager who is on a closure's list can list classes, but sees none of its totals, rosters or preview until they leave it, even as a regional manager. They can't get back on it while they're a manager. Nothing stops a manager from using a second account, so it's safest not to promote anyone while they're on a list.
-- To change anything but the dates and message after publishing, the regional manager withdraws the matching and publishes a new one. A latecomer who has been a member for longer can then take a newer member's place.
+- A manager who is on a closure's list can list classes until its matching is published, but sees none of its totals, rosters or preview until they leave it, even as a regional manager. They can't get back on it while they're a manager. Nothing stops a manager from using a second account, so it's safest not to promote anyone while they're on a list.
+- To reopen rankings or change a join date after publishing, the regional manager withdraws the matching and publishes a new one. A latecomer who has been a member for longer can then take a newer member's place.
+- Mail that's still waiting when a finished closure is deleted is dropped.
+
+### While a matching is published
+These changes need no preview, and are allowed until the gym reopens.
+- A member waits for each class that they ranked above their own, or for all their choices if they're unplaced. Whenever a class has room and meets, the longest-standing member who's waiting for it moves in at once, and the place that they leave passes on in the same way.
+- A member can take a class that has room and meets. It goes into their ranking just above the class that they held, even if they had ranked it lower, or last if they held none. A full class can't be taken, or added to a ranking.
+- A member can stop waiting for a class, which drops it from their ranking. That's refused if they aren't waiting for it, as when they've just been moved into it.
+- A member can give up their place. That class and every lower choice drop out of their ranking, and they go on waiting for the higher ones. They can also leave the list.
+- Stopping, giving up and leaving ask for confirmation. Taking a class or giving one up is refused if the member's own class isn't the one that their page showed.
+- A member's page shows what they're waiting for and which other classes they can take, with no names, no numbers of people or places, and no position in line.
+- Managers can list a class, change its instructor or note, raise its places, or lower them as far as the number taken. They can remove only an empty class.
+- The regional manager can take someone off the list, or add a latecomer, who starts with no place and no ranking.
+- Withdrawing isn't held up by any of these changes, and keeps the rankings as they then stand.
+- A class that no longer meets admits nobody, and those in it stay until they move up or choose otherwise. Those who are waiting for it go on waiting, and if new dates make it meet again, its room is filled at once.
+- A disabled member keeps their place and their turn, and moves up like anyone else.
+- The managers' screens go by rankings as they now stand. So an unplaced latecomer, or someone who has dropped every choice, counts as having ranked nothing.
 
 ### Lists, classes and closures
 - Anyone can create an account and sign up for a closure that's taking sign-ups. They can rank at once, but nothing can be published until everyone on the list has a join date or has been taken off it.
-- Sign-ups close when the day to rank by has passed, and reopen if it's moved later. A latecomer's page says that the regional manager can still add them. Those on the list can rank and leave until publication, and are warned before leaving that they can't sign up again.
+- Sign-ups close when the day to rank by has passed, and reopen if it's moved later. A latecomer's page says that the regional manager can still add them. Those on the list can rank until publication and leave until the gym reopens, and are warned before leaving that they can't sign up again.
 - A matching also needs at least one member and one class. Members who ranked nothing don't hold it up, and are listed as unplaced.
 - A manager can't be put on a list. A member who is made a manager later stays on theirs, and another regional manager has to run that closure, and to delete it once it's over.
 - A join date can't be in the future, or before 1900. It's recorded for one closure's list, and is lost if the member leaves that.
 - The closing gym can't host a class, and a branch can't list the same class at the same time twice. Two branches can't share a name, and a branch is never deleted.
-- A class that wouldn't meet can't be listed. If one stops meeting, the managers' timetable marks it and the preview names it, and nothing can be published until it's removed or the dates change, even if nobody ranked it. That's checked when Publish is pressed, and doesn't put a preview out of date. A matching that's already published stays as it is.
-- Nothing can be published while anyone on the list is disabled, even if they ranked nothing. The preview says so, and the list of members marks them. That too is checked when Publish is pressed, and doesn't put a preview out of date. Disabling someone afterwards changes no result.
+- A class that wouldn't meet can't be listed. If one stops meeting, it's marked for managers and members and the preview names it, and nothing can be published until it's removed or the dates change, even if nobody ranked it. That's checked when Publish is pressed, and doesn't put a preview out of date.
+- Nothing can be published while anyone on the list is disabled, even if they ranked nothing. The preview says so, and the list of members marks them. That too is checked when Publish is pressed, and doesn't put a preview out of date.
 - A step that leaves a ranking as it was doesn't put a preview out of date.
 - A class that's removed drops out of every ranking, and those members' pages say so.
 - "Most wanted" goes by first choices, and then by how many ranked a class at all. It counts everyone on the list, with or without a join date.
@@ -66,9 +84,11 @@ The brief is silent on these. Each says what the app does today.
 - A closure's dates can be changed at any stage, even so that it's already over. It can't be canceled while its matching is published, until the gym has reopened.
 
 ### Mail
-- Everyone on the list is emailed when a matching is published or withdrawn, and so is someone with an account when the regional manager adds them.
+- Everyone on the list is emailed when a matching is published or withdrawn, and so is someone with an account when the regional manager adds them. The mail for no place says why, and what they can do.
+- Whoever gets a new class after publishing is sent one mail for that change, with its dates, saying that any earlier place is gone. If new dates moved them, that mail has those too. Giving up, leaving and ceasing to wait send that member nothing.
+- While a matching is published, a newly listed class is mailed to the unplaced. A latecomer is mailed that they can take a class that has room, as well as any invitation to create an account.
 - When the closing day, the reopening day or the day to rank by changes, everyone on the list is emailed all three, unless the closure is over both before and after. Someone with a published place is also told their class, or that it no longer meets. Changing only the message mails nobody.
 - Canceling a closure mails everyone on its list, and deleting one that's over mails nobody. Removing a class mails those who had it in their ranking, and no manager is shown who was mailed. A member whom the regional manager takes off the list is mailed, and one who leaves isn't.
 - Each of those mails names the gym, and any that gives a member their class gives its next and last dates. A refused change sends nothing, and an account that's disabled when a mail is due doesn't get it.
-- A mail that's delayed says what's true when it's sent. One about being taken off the list is dropped if they're back on it, and any other but a cancellation is dropped if they're no longer on it. A cancellation takes the place of any mail that's still waiting for those on the list.
+- A mail that's delayed says what's true when it's sent. One about being taken off the list is dropped if they're back on it, and any other but a cancellation is dropped if they're no longer on it. One about a new class is dropped if they no longer have a place, and one about a newly listed class if they now have one or it can't be taken. A cancellation takes the place of any mail that's still waiting for those on the list.
 - An invitation lasts a week, and can be sent again from People. Putting someone who hasn't accepted on a list or a branch sends a new one too, under the name that was typed, and ends their old link. It can't be withdrawn while that person is on a list, even a finished closure's.
