@@ -7,7 +7,7 @@ import ./branches { add_branch, manager_of }
 import ./classes { seen_class }
 import ./closures { closed, day, reschedule_to }
 import ./main { play }
-import ./matching { outcome, preview_of }
+import ./matching { obstacle_in, outcome, preview_of }
 import ./member_mail { from_now_on, mail_to, newest_mail, only_mail }
 import ./mine
 import ./people { set_disabled_for }
@@ -80,9 +80,7 @@ test "a class that stops meeting holds up publishing until it's removed" with sc
     reschedule_to(region, dates("2027-02-01", "2027-02-04"))
     expect only_mail("ann", since).contains("closes on 2027-02-01 and reopens on 2027-02-04")
     expect region.regional.send(from_preview) fails e and e.message.contains("Yoga")
-    expect preview_of(region).obstacle is some(why)
-      and why.contains("Yoga")
-      and not why.contains("Spin")
+    expect obstacle_in(region) is some(why) and why.contains("Yoga") and not why.contains("Spin")
 
     region.max.send(Server.classes.remove(region.closure, seen_class(region, region.yoga)))
     expect newest_mail("ann", since)

@@ -28,7 +28,6 @@ pub data Preview {
   published_at: Moment?,
   turns: List<Turn>,  // from the longest membership to the newest
   spare_places: Int,
-  obstacle: Text?,  // why it can't be published, with a line for each reason
 }
 
 // It has one turn for each member of the matching and no others, with the class that they're given.
@@ -40,19 +39,8 @@ pub spec fn Preview.shows(self, matching: Matching) -> Bool {
     })
 }
 
-// A query that took `db` couldn't see whose account is disabled.
-export query preview(staff: Staff, now: Now, closure_id: Text) -> Preview {
-  preview_from(staff, database.state(), database.members(), now, closure_id)
-}
-
-// Once the matching is published, this shows the places as they were saved.
-pub fn preview_from(
-  staff: Staff,
-  db: State,
-  accounts: Members,
-  now: Now,
-  closure_id: Text,
-) -> Preview {
+// Once the matching is published, this shows the places as they're saved.
+export query preview(staff: Staff, db: State, closure_id: Text) -> Preview {
   claim if succeeds {
     access.is_unlisted_manager(db, User.of_staff(staff), closure_id)
   }
@@ -74,12 +62,12 @@ pub fn preview_from(
 
   published = db.published(closure_id)
   var placements = work_out(staff, db, closure_id)
+  _ = closures.find(db, closure_id)
   if published is some(saved) {
     for edit placement in placements { placement.class_id = saved.class_of(placement.applicant.id) }
   }
 
   Preview {
-    obstacle: obstacle(db, accounts, closure_id, now),
     revision: db.revision(closure_id),
     published_at: published?.at,
     turns: placements.map(it => describe(db, closure_id, it)),
@@ -93,12 +81,8 @@ pub fn to_save(staff: Staff, db: State, closure_id: Str) -> Matching {
   claim succeeds == access.is_unlisted_manager(db, User.of_staff(staff), closure_id)
   claim if succeeds { promises.is_fair(db, closure_id, result) }
   claim if succeeds { promises.settles_ties(db, closure_id, result) }
-  claim every now: Now {
-    every accounts: Members {
-      if succeeds and not db.is_published(closure_id) {
-        if preview_from(staff, db, accounts, now, closure_id) returns shown { shown.shows(result) }
-      }
-    }
+  claim if succeeds and not db.is_published(closure_id) {
+    if preview(staff, db, closure_id) returns shown { shown.shows(result) }
   }
 
   placements = work_out(staff, db, closure_id)
@@ -167,6 +151,14 @@ fn former_class(db: State, closure_id: Str, placement: Placement) -> Text? {
   if placement.class_id == id { return none }
   class = db.classes.get((closure_id, id)) else return "a class that was removed"
   Text(class.slot.name)
+}
+
+// Why the matching can't be published, with a line for each reason. Only a query that doesn't take
+// `db` can see whose account is disabled, and a claim can't call one. So this isn't in `preview`.
+export query current_obstacle(staff: Staff, now: Now, closure_id: Text) -> Text? {
+  db = database.state()
+  access.check_oversees(db, User.of_staff(staff), closure_id)
+  obstacle(db, database.members(), closure_id, now)
 }
 
 pub fn obstacle(db: State, accounts: Members, closure_id: Str, now: Moment) -> Text? {

@@ -29,6 +29,10 @@ pub fn preview_of(region: Region) -> Preview {
   region.regional.send(Server.matching.preview(region.closure))
 }
 
+pub fn obstacle_in(region: Region) -> Text? {
+  region.regional.send(Server.matching.current_obstacle(region.closure))
+}
+
 pub fn outcome(region: Region) -> List<Text> {
   preview_of(region).turns.map(it => "{it.name}: {it.class?.slot.name else "-"}")
 }
@@ -100,7 +104,7 @@ test "someone with no join date is left out of the preview, which says so"
     with scenarios, test_tabs {
   play(() => {
     region = set_up()
-    expect preview_of(region).obstacle == "There's nobody on the list of members yet."
+    expect obstacle_in(region) == "There's nobody on the list of members yet."
     _ = ranker(region, "ann", "2020-01-01", [region.yoga])
     joined("new").send(Server.mine.sign_up(region.closure))
     tab = region.regional.open_tab("/closures/{region.closure}/matching")
@@ -152,6 +156,8 @@ test "neither a member nor a branch manager can see the preview" with scenarios 
     region = set_up()
     for user in [ranker(region, "ann", "2020-01-01", []), copy region.max] {
       expect user.send(Server.matching.preview(region.closure)) fails e and e.kind is :forbidden
+      expect user.send(Server.matching.current_obstacle(region.closure)) fails e
+        and e.kind is :forbidden
     }
   })
 }

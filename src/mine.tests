@@ -126,6 +126,7 @@ test "a member who is made a manager can't read what's made from their own list'
     expect promoted.send(Server.demand.most_wanted(closure)) fails e and e.kind is :forbidden
     expect promoted.send(Server.rosters.all(closure)) fails e and e.kind is :forbidden
     expect promoted.send(Server.matching.preview(closure)) fails e and e.kind is :forbidden
+    expect promoted.send(Server.matching.current_obstacle(closure)) fails e and e.kind is :forbidden
     expect promoted.send(Server.regulars.list(closure)) fails e and e.kind is :forbidden
     expect promoted.send(publish) fails e and e.kind is :forbidden
     expect promoted.send(withdraw) fails e and e.kind is :forbidden

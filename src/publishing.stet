@@ -1,7 +1,6 @@
 // Making a matching final, and taking it back.
 import calls
-import server/backend { Now, Staff, Tx, User }
-import server/members { Members }
+import server/backend { Staff, Tx, User }
 import ./access
 import ./closures
 import ./matching
@@ -32,15 +31,11 @@ export mutation publish(
   }
 
   // What's saved is what the preview shows.
-  claim every now: Now {
-    every accounts: Members {
-      if succeeds {
-        if matching.preview_from(staff, old db, accounts, now, closure_id) returns shown {
-          shown.revision == revision
-            and db.published(closure_id) is some(saved)
-            and shown.shows(saved.class_ids)
-        }
-      }
+  claim if succeeds {
+    if matching.preview(staff, old db, closure_id) returns shown {
+      shown.revision == revision
+        and db.published(closure_id) is some(saved)
+        and shown.shows(saved.class_ids)
     }
   }
 

@@ -1,7 +1,6 @@
 // `State.rules` proves that a closure is unchanged until its revision goes up. These prove what
 // follows from that. Nothing calls this code.
-import server/backend { Now, Staff }
-import server/members { Members }
+import server/backend { Staff }
 import server/store
 import ./access
 import ./matching
@@ -32,19 +31,15 @@ pub proof fn stays_fair(a: State, b: State, closure_id: Text, saved: Matching) {
 pub proof fn earlier_preview_holds(
   earlier: State,
   db: State,
-  earlier_accounts: Members,
-  accounts: Members,
   viewer: Staff,
   staff: Staff,
-  then: Now,
-  now: Now,
   closure_id: Text,
   saved: Matching,
 ) {
   require promises.is_unchanged(earlier, db, closure_id)
   require not db.is_published(closure_id)
-  claim if matching.preview_from(viewer, earlier, earlier_accounts, then, closure_id) returns shown
-      and matching.preview_from(staff, db, accounts, now, closure_id) returns current
+  claim if matching.preview(viewer, earlier, closure_id) returns shown
+      and matching.preview(staff, db, closure_id) returns current
       and matching.work_out(viewer, earlier, closure_id) returns _
       and matching.work_out(staff, db, closure_id) returns _
       and current.shows(saved) {

@@ -13,17 +13,18 @@ import ./turns { Outcome }
 view MatchingScreen(id: Text) at "/closures/{id}/matching" in ClosureLayout {
   live notice = await Server.closures.managed(id)
   live latest = await Server.matching.preview(id)
+  live obstacle = await Server.matching.current_obstacle(id)
 
   if @latest.published_at is some(at) {
     <PublishedPanel closure_id={id} matching={@latest} at={at} is_over={@notice.is_over}/>
   } else {
-    <PreviewPanel notice={@notice} latest={@latest}/>
+    <PreviewPanel notice={@notice} latest={@latest} obstacle={@obstacle}/>
   }
 }
 
 // The rest of the app follows changes as they come. This holds still, so that what's published is
 // what was read.
-view PreviewPanel(notice: Notice, latest: Preview) {
+view PreviewPanel(notice: Notice, latest: Preview, obstacle: Text?) {
   var shown = latest
   live is_stale = @shown.revision != latest.revision
 
@@ -44,7 +45,7 @@ view PreviewPanel(notice: Notice, latest: Preview) {
     </hgroup>
     <button
       class="primary end"
-      disabled={@is_stale or latest.obstacle is not none}
+      disabled={@is_stale or obstacle is not none}
       on.click={await publish()}
     >
       <Icon name={icons.megaphone}/>"Publish this matching"
@@ -57,8 +58,8 @@ view PreviewPanel(notice: Notice, latest: Preview) {
         <Icon name={icons.refresh_cw}/>"Preview again"
       </button>
     </div>
-  } else if latest.obstacle is some(obstacle) {
-    <p class="alert warning message">{obstacle}</p>
+  } else if obstacle is some(reasons) {
+    <p class="alert warning message">{reasons}</p>
   } else if notice.is_before_deadline {
     <p class="alert">
       "Members were told that they have until {dates.with_weekday(notice.schedule.rank_by)} to rank. Publishing now closes rankings early."
