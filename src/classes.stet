@@ -66,6 +66,14 @@ pub fn still_offered(db: State, closure_id: Str, ids: [Text]) -> List<Text> {
   ids.filter(id => db.classes.has((closure_id, id)))
 }
 
+// The ids of the classes that have no session left while the gym is closed.
+pub fn ended(db: State, closure_id: Str, now: Moment) -> List<Text> {
+  schedule = closures.find(db, closure_id).schedule
+  state.rows_of(db.classes, closure_id)
+    .filter(((_, class)) => not schedule.meets(class.slot.weekday, now))
+    .map(((key, _)) => copy key.1)
+}
+
 pub data Host { key id: Text, name: Text }
 pub data ManagedClass { class: ListedClass, may_change: Bool, meets: Bool }
 

@@ -15,6 +15,7 @@ import ./state { State }
 pub data Ballot {
   joined: time.Date?,
   classes: List<ListedClass>,
+  ended: List<Text>,  // the ids of those that no longer meet
   choices: List<Text>,
   withdrawn_count: Int,   // how many of their choices have been removed since they last saved
   is_second_round: Bool,  // whether a matching was published and then withdrawn
@@ -157,6 +158,7 @@ fn standing_of(db: State, user: User, share: Share, now: Moment) -> Standing {
   :choosing(Ballot {
     joined: regular.joined,
     classes: classes.timetable(db, closure_id),
+    ended: classes.ended(db, closure_id, now),
     choices,
     withdrawn_count: share.saved_choices.size - choices.size,
     is_second_round: share.stage is :second_round,

@@ -3,6 +3,7 @@ import test_tabs { BrowserTab, css }
 import server/scenarios { TestClient, anonymous, becomes_true, kill, start, wait }
 import ./account { joined, signed_in }
 import ./classes { seen_class }
+import ./closures { closed, reschedule_to }
 import ./main { play }
 import ./region { Region, set_up }
 import ./regulars { regular, removal }
@@ -137,5 +138,20 @@ test "only someone on the list can rank, and leaving it deletes their ranking" w
     expect ann.send(adding) fails e and e.kind is :forbidden
     ann.send(Server.mine.sign_up(region.closure))
     expect saved_choices(ann).is_empty()
+  })
+}
+
+test "a class that has stopped meeting is marked in a member's timetable and ranking"
+    with scenarios, test_tabs {
+  play(() => {
+    region = set_up()
+    tab = ranker(region, "ann", "2020-01-01", [region.yoga, region.boxing]).open_tab("/")
+    expect tab.count(css(".ended")) == 0
+
+    reschedule_to(region, closed("2027-03-15", "2027-03-18"))
+    tab.reload()
+    expect tab.texts(css(".ended")) == ["No longer meets", "No longer meets"]
+    expect tab.count(css("[aria-label=Saturday] .ended")) == 1
+    expect tab.texts(css(".choice:has(.ended) strong")) == ["Boxing"]
   })
 }

@@ -34,7 +34,7 @@ pub view BallotView(notice: Notice, ballot: Ballot) {
           "Nearby branches are still listing theirs. Please look again soon."
         </Empty>
       }
-      <Timetable classes={ballot.classes}>
+      <Timetable classes={ballot.classes} ended={ballot.ended}>
         view buttons(class) {
           if ballot.choices.find(class.id) is some(position) {
             <span class="badge primary">{nth_choice(position + 1)}</span>

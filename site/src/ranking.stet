@@ -6,7 +6,7 @@ import ../../src/classes { ListedClass }
 import ../../src/mine { Ballot }
 import ../../src/rankings
 import ./dates
-import ./timetable { full_name }
+import ./timetable { EndedBadge, full_name }
 
 pub view RankingCard(closure_id: Text, ballot: Ballot) {
   live moves = Server.rankings.move.pending.filter(it => it.args.closure_id == closure_id)
@@ -46,6 +46,7 @@ pub view RankingCard(closure_id: Text, ballot: Ballot) {
           <span class="choice">
             <strong>{class.slot.name}</strong>
             <small>"{dates.briefly(class.slot)} · {class.branch}"</small>
+            if ballot.ended.has(class.id) { <EndedBadge/> }
           </span>
           if position > 0 and @ranked.get(position - 1) is some(above) {
             <button

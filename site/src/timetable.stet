@@ -42,7 +42,9 @@ view ClassLine(class: ListedClass, has_ended: Bool) {
       if not @instructor.is_empty() { " · with {@instructor}" }
     </small>
     if not class.offer.note.is_blank() { <small>{class.offer.note}</small> }
-    if has_ended { <span class="badge warning ended">"No longer meets"</span> }
+    if has_ended { <EndedBadge/> }
   </p>
   <span class="badge places">{class.offer.places.with_noun("place", "places")}</span>
 }
+
+pub view EndedBadge() { <span class="badge warning ended">"No longer meets"</span> }
