@@ -7,10 +7,11 @@ import ./classes { ListedClass }
 import ./fairness { Applicant }
 import ./gathering
 import ./member_mail
-import ./promises
+import ./promises { Matching }
 import ./roles { Role }
 import ./seniority
 import ./state { State }
+import ./waiting
 
 // Who counts as a manager, in terms of the saved rows. The claims use this and not `is_manager`, so
 // that a slip there can't change them too.
@@ -120,6 +121,16 @@ pub fn applicants(db: State, staff: Staff, closure_id: Str) -> List<Applicant> {
   }
 
   check_oversees(db, User.of_staff(staff), closure_id)
+  all_applicants(db, closure_id)
+}
+
+// The matching once everyone who can has moved up. It returns no ranking.
+pub fn after_moves(db: State, closure_id: Str, saved: Matching, now: Moment) -> Matching {
+  line = all_applicants(db, closure_id).sorted_by(it => it.joined)
+  waiting.move_up(db, closure_id, line, saved, now)
+}
+
+fn all_applicants(db: State, closure_id: Str) -> List<Applicant> {
   seniority.in_listed_order(state.rows_of(db.regulars, closure_id)).map(dated => Applicant {
     id: dated.id,
     joined: dated.joined,

@@ -19,12 +19,12 @@ import ./rosters
 import ./rows { Schedule }
 import ../share/week { Weekday }
 
-fn dates(closes_on: Str, reopens_on: Str) -> Schedule {
+pub fn dates(closes_on: Str, reopens_on: Str) -> Schedule {
   closed(closes_on, reopens_on, "2027-01-25")
 }
 
 // Central takes Northgate's part in the Region, and North takes Quay's. It has no classes yet.
-fn plan(schedule: Schedule) -> Region {
+pub fn plan(schedule: Schedule) -> Region {
   move_clock(day("2027-01-09").start_of_day() - day("2027-03-01").start_of_day())
   regional = signed_in("admin")
   (central, north) = (add_branch(regional, "Central"), add_branch(regional, "North"))
@@ -41,7 +41,7 @@ fn plan(schedule: Schedule) -> Region {
   }
 }
 
-fn list_class(region: Region, name: Str, weekday: Weekday) -> Text fails CallError {
+pub fn list_class(region: Region, name: Str, weekday: Weekday) -> Text fails CallError {
   region.max.send(
     Server.classes.add(region.closure, region.quay, slot(name, weekday, 10), offer(1))
   )

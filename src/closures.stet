@@ -7,6 +7,7 @@ import ./branches
 import ./member_mail
 import ./rows { Closure, Schedule }
 import ./state { State }
+import ./waiting
 
 // What anyone who is signed in may know about a closure.
 pub data Notice {
@@ -57,7 +58,7 @@ pub fn find(db: State, id: Str) -> Closure {
 pub fn change_refusal(db: State, id: Str, now: Moment) -> Text? {
   if find(db, id).schedule.is_over(now) { return has_reopened }
   if db.is_published(id) {
-    return "Places have been published. Nothing can change unless the regional manager withdraws them."
+    return "Places have been published. Sign-ups, rankings and join dates are closed unless the regional manager withdraws them."
   }
 
   none
@@ -108,8 +109,8 @@ export mutation add(
   id
 }
 
-// Refits overrun, so this is allowed at any stage. It puts no preview out of date, and leaves a
-// published matching as it is.
+// Refits overrun, so this is allowed at any stage. It puts no preview out of date. If it makes a
+// class meet again, those who are waiting for it move in.
 export mutation reschedule(
   _: Staff,
   edit db: State,
@@ -130,7 +131,11 @@ export mutation reschedule(
 
   was = closure.schedule
   if schedule.dates() != was.dates() and not (was.is_over(tx.now) and schedule.is_over(tx.now)) {
-    member_mail.queue_for_list(db, edit tx, id, :new_dates)
+    moved = Set.of(waiting.fill_room(edit db, id, tx.now))
+    for key in db.regulars.all().under(id).keys() {
+      news: member_mail.News = if moved.has(key.1) { :new_dates_and_class } else { :new_dates }
+      member_mail.queue(edit tx, id, key.1, news)
+    }
   }
 
   schedule

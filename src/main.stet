@@ -22,6 +22,7 @@ import ./state { database }
 // Only these can look inside a saved ranking.
 claim never uses private_rows.read_as except [
   access.own_choices,
+  access.after_moves,
   access.applicants,
   access.tell_of_removal,
   access.unnamed_rankings,

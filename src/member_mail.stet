@@ -17,6 +17,8 @@ import ./state { State, database }
 pub type News =
   | standing
   | new_dates
+  | new_class
+  | new_dates_and_class
   | class_removed(class: Text)
   | taken_off(gym: Text)
   | canceled(gym: Text)
@@ -74,6 +76,7 @@ fn send(mailer: mail_settings.Mailer, site_url: Href, update: Update) {
 pub data Letter { subject: Text, paragraphs: List<Text> }
 
 const no_place = "We're sorry that we couldn't find you a place."
+const has_moved = "You have a new class, and any earlier place is gone."
 const still_open = "You can rank and make changes until places are published."
 
 // Returns none if the news is no longer for this member, as when they've since left the list.
@@ -105,7 +108,8 @@ pub fn compose(db: State, update: Update, now: Moment) -> Letter? {
       ],
     }
     (:standing, true) => about_standing(db, update, now)
-    (:new_dates, true) => about_dates(db, update, now)
+    (:new_dates | :new_dates_and_class, true) => about_dates(db, update, now)
+    (:new_class, true) => about_move(db, update, now)
     (:class_removed(class), true) =>
       about_removal(closures.notice(db, update.closure_id, now), class)
     else => none
@@ -133,9 +137,22 @@ fn about_dates(db: State, update: Update, now: Moment) -> Letter {
     "The dates have changed. {notice.gym} closes on {closes_on} and reopens on {reopens_on}, and the day to rank by is {rank_by}.",
   ]
 
-  if about_place(db, update, now) is some(place) { paragraphs.push(place) }
+  if about_place(db, update, now) is some(place) {
+    if update.news is :new_dates_and_class { paragraphs.push(has_moved) }
+    paragraphs.push(place)
+  }
+
   if is_open(notice) { paragraphs.push(still_open) }
   Letter { subject: "New dates for {notice.gym}'s closure", paragraphs }
+}
+
+// Returns none if they've since given up the place, or it has been withdrawn.
+fn about_move(db: State, update: Update, now: Moment) -> Letter? {
+  place = try about_place(db, update, now)
+  Letter {
+    subject: "Your new class while {closures.notice(db, update.closure_id, now).gym} is closed",
+    paragraphs: [has_moved, place],
+  }
 }
 
 fn about_removal(notice: Notice, class: Str) -> Letter {

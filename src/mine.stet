@@ -2,7 +2,7 @@
 // else's ranking until the matching is published.
 import calls
 import time
-import server/backend { Now, User }
+import server/backend { Now, Tx, User }
 import ./access
 import ./classes { ListedClass }
 import ./closures { Notice }
@@ -11,6 +11,7 @@ import ./regulars
 import ./results { Result }
 import ./rows { Regular }
 import ./state { State }
+import ./waiting
 
 pub data Ballot {
   joined: time.Date?,
@@ -185,7 +186,9 @@ export mutation sign_up(user: User, edit db: State, now: Now, closure_id: Text) 
   db.note_change(closure_id)
 }
 
-export mutation leave(user: User, edit db: State, now: Now, closure_id: Text) {
-  closures.check_is_open(db, closure_id, now)
-  if db.regulars.has((closure_id, user.id)) { regulars.take_off(edit db, closure_id, user.id) }
+export mutation leave(user: User, edit db: State, edit tx: Tx, closure_id: Text) {
+  closures.check_is_not_over(db, closure_id, tx.now)
+  if not db.regulars.has((closure_id, user.id)) { return }
+  regulars.take_off(edit db, closure_id, user.id)
+  waiting.pass_on(edit db, edit tx, closure_id)
 }

@@ -71,7 +71,12 @@ type Step =
 
 type Steps = List<Step> where it.size <= 12
 
-data Member { who: Who, year: Int, choices: List<Sport> = [] }
+data Member { who: Who, year: Int, choices: List<Sport> = [], held: Sport? = none }
+
+fn Member.waits_for(self, sport: Sport) -> Bool {
+  at = @choices.find(sport) else return false
+  not @choices[..at + 1].any(it => @held == it)
+}
 
 data Model {
   members: List<Member> = [],  // in the order that they were listed
@@ -99,16 +104,41 @@ fn Model.take_step(edit self, step: Step) -> Bool {
       if @members.is_empty() or @places.is_empty() { return false }
       if @places.any((sport, _) => @plan.meetings(sport).is_empty()) { return false }
       if @members.any(it => @disabled.has(it.who)) { return false }
+      given = @given()
+      for edit member in @members { member.held = given.get(member.who) }
       (@is_published, @is_preview_current) = (true, false)
     }
     else => {
       before = copy self
-      if @is_published or @plan.is_over() or not @change(step) { return false }
+      if @plan.is_over() or not @is_in_season(step) or not @change(step) { return false }
       if self != before { @is_preview_current = false }
     }
   }
 
+  while @is_published and @move_someone_in() {}
   true
+}
+
+fn Model.is_in_season(self, step: Step) -> Bool {
+  not @is_published or step is :leave(_) | :take_off(_)
+}
+
+fn Model.taken(self, sport: Sport) -> Int { @members.count(it => it.held == sport) }
+
+fn Model.has_room(self, sport: Sport) -> Bool {
+  @taken(sport) < (@places.get(sport) else 0) and not @plan.meetings(sport).is_empty()
+}
+
+// This goes class by class, as the rule is worded, where the server goes member by member.
+fn Model.move_someone_in(edit self) -> Bool {
+  for sport in Sport.all.filter(it => @has_room(it)) {
+    first = @members.filter(it => it.waits_for(sport)).sorted_by(it => it.year).first()?.who
+    at = @members.find_where(it => it.who == first) else continue
+    @members[at].held = sport
+    return true
+  }
+
+  false
 }
 
 fn Model.change(edit self, step: Step) -> Bool {
@@ -148,6 +178,10 @@ fn Model.change(edit self, step: Step) -> Bool {
 }
 
 fn Model.given(self) -> Map<Who, Sport> {
+  if @is_published {
+    return Map.of_pairs(@members.filter_map(it => (it.who, try it.held)))
+  }
+
   var given = Map<Who, Sport>()
   for member in @members.sorted_by(it => it.year) {
     free = member.choices.filter(sport => given.count((_, it) => it == sport) < @places[sport])
@@ -165,6 +199,11 @@ fn Model.mail(self, before: Model, step: Step, who: Who) -> List<Text>? {
     return none
   }
 
+  has_moved = before.is_published
+    and @is_published
+    and @given().has(who)
+    and @given().get(who) != was_listed?.held
+  move: List<Text> = if has_moved { ["any earlier place is gone"] } else { [] }
   match step {
     :add(added, _) if added == who => ["Please rank"]
     :take_off(removed) if removed == who => ["taken you off the list"]
@@ -180,8 +219,9 @@ fn Model.mail(self, before: Model, step: Step, who: Who) -> List<Text>? {
         "reopens on {plan.reopens_on}",
         plan.rank_by,
       ]
-      dates + (@about_class(who) else [])
+      dates + move + (@about_class(who) else [])
     }
+    _ if has_moved => move + (try @about_class(who))
     else => none
   }
 }
@@ -305,7 +345,7 @@ fn compare_mail(since: Checkpoint, expected: fn(Who) -> List<Text>?) {
     [mailed] = since.outgoing_calls("MAIL {who.name}@example.com")
       else panic("{who.name} should have one mail")
     expect mailed.contains("Northgate") and phrases.all(it => mailed.body.contains(it))
-    for word in ["Yoga", "Spin", "Boxing", "You have a place"] {
+    for word in ["Yoga", "Spin", "Boxing", "You have a place", "earlier place"] {
       expect mailed.contains(word) == phrases.any(it => it.contains(word))
     }
   }

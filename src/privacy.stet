@@ -1,7 +1,7 @@
 // Proves that what a member is sent doesn't depend on anyone else's ranking or result. Each proof
 // makes the same call in two states that differ in those, and compares the replies, including any
 // refusal. Nothing calls this code. When you add an export that a member can call, add it here.
-import server/backend { Now, User }
+import server/backend { Now, Tx, User }
 import ./access
 import ./account
 import ./classes
@@ -118,26 +118,28 @@ pub type Change = sign_up | leave | rank(Text) | drop(Text) | move(Text, Text?)
 pub fn changes(
   edit a: State,
   edit b: State,
+  edit tx_a: Tx,
+  edit tx_b: Tx,
   user: User,
-  now: Now,
   closure_id: Text,
   change: Change,
 ) -> ProofOnly<Bool> fails nothing {
-  proved require are_alike(a, b, user.id)
+  proved require are_alike(a, b, user.id) and tx_a.now == tx_b.now
   claim result
 
   prove access.holds_office(a, user.id, user.role) == access.holds_office(b, user.id, user.role)
-  first = outcome(() => make(change, user, edit a, now, closure_id))
-  second = outcome(() => make(change, user, edit b, now, closure_id))
+  first = outcome(() => make(change, user, edit a, edit tx_a, closure_id))
+  second = outcome(() => make(change, user, edit b, edit tx_b, closure_id))
   prove identical(first, second)
   prove identical(a.regulars, b.regulars)
   proof_only(identical(first, second) and are_alike(a, b, user.id))
 }
 
-fn make(change: Change, user: User, edit db: State, now: Now, closure_id: Text) {
+fn make(change: Change, user: User, edit db: State, edit tx: Tx, closure_id: Text) {
+  now = tx.now
   match change {
     :sign_up => mine.sign_up(user, edit db, now, closure_id)
-    :leave => mine.leave(user, edit db, now, closure_id)
+    :leave => mine.leave(user, edit db, edit tx, closure_id)
     :rank(id) => rankings.add(user, edit db, now, closure_id, id)
     :drop(id) => rankings.remove(user, edit db, now, closure_id, id)
     :move(id, before) => rankings.move(user, edit db, now, closure_id, id, before)

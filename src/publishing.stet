@@ -52,8 +52,8 @@ export mutation publish(
   }
 
   class_ids = matching.to_save(staff, db, closure_id)
-  db.publications.put(closure_id, Publication { at: tx.now, class_ids })
   db.note_change(closure_id)
+  db.publications.put(closure_id, Publication { at: tx.now, class_ids })
   member_mail.queue_for_list(db, edit tx, closure_id, :standing)
 }
 

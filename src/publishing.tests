@@ -149,10 +149,27 @@ test "of a ranking and a publication that race, exactly one is saved" with scena
   })
 }
 
-test "nothing can change while a matching is published, and anything can once it's withdrawn"
+fn Change.is_allowed_when_published(self) -> Bool { self is :leave | :remove_member }
+
+test "a change that's allowed under a published matching doesn't hold up withdrawing it"
     with scenarios {
   play(() => {
-    (region, change) = (set_up(), each(Change.all.filter(it => it is not :sign_up)))
+    region = set_up()
+    ann = ann_in(region)
+    region.regional.send(publishing(region))
+    from_earlier_page = withdrawing(region)
+    make(each(Change.all.filter(it => it.is_allowed_when_published())), region, ann)
+    region.regional.send(from_earlier_page)
+    expect not is_published(region)
+  })
+}
+
+test "any other change is refused while a matching is published, and accepted once it's withdrawn"
+    with scenarios {
+  play(() => {
+    region = set_up()
+    change =
+      each(Change.all.filter(it => it is not :sign_up and not it.is_allowed_when_published()))
     ann = ann_in(region)
     region.regional.send(publishing(region))
     expect make(change, region, ann) fails e and e.message.starts_with("Places have been published")

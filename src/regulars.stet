@@ -11,6 +11,7 @@ import ./member_mail
 import ./people
 import ./rows { Regular, UserName }
 import ./state { State, database }
+import ./waiting
 
 pub data ListedRegular {
   key id: Text,
@@ -106,10 +107,12 @@ export mutation remove(
   id: Text,
   joined: Seen<time.Date?>,
 ) {
-  check_may_edit(db, tx, closure_id)
+  access.check_is_unlisted(db, tx, closure_id)
+  closures.check_is_not_over(db, closure_id, tx.now)
   regular = db.regulars.get((closure_id, id)) else return
   joined.check_unchanged(regular.joined)
   take_off(edit db, closure_id, id)
+  waiting.pass_on(edit db, edit tx, closure_id)
   member_mail.queue(
     edit tx,
     closure_id,
@@ -121,6 +124,10 @@ export mutation remove(
 pub fn take_off(edit db: State, closure_id: Str, id: Str) {
   db.regulars.remove((closure_id, id))
   db.rankings.remove((closure_id, id))
+  if db.is_published(closure_id) {
+    _ = db.publications.update(closure_id, saved => { saved.class_ids.swap_remove(id) })
+  }
+
   db.note_change(closure_id)
 }
 

@@ -6,6 +6,7 @@ import ./closures
 import ./promises
 import ./rows { Schedule }
 import ./state { State }
+import ./waiting
 
 // The meetings of a class that are still to come while the gym is closed.
 pub data Sessions { next: time.Date, last: time.Date, count: Int }
@@ -27,8 +28,7 @@ pub fn result(db: State, closure_id: Str, choices: [Text], class_id: Text?, now:
     }
   }
 
-  above = choices[..choices.find_where(id => class_id == id) else choices.size]
-  missed = above.map(id => classes.get(db, closure_id, id))
+  missed = waiting.awaited(choices, class_id).map(id => classes.get(db, closure_id, id))
   own_id = class_id else return Result { place: none, missed }
   Result { place: place_in(db, closure_id, own_id, now), missed }
 }

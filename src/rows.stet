@@ -82,8 +82,8 @@ pub data Regular { joined: time.Date?, listed_at: Moment }
 // The ids of the classes that a member would attend, with their favorite first.
 pub data Ranking { choices: List<Text> }
 
-// A closure's latest matching. `class_ids` has every member on the list, with none for one who is
-// unplaced.
+// A closure's latest matching. Until it's withdrawn, `class_ids` has every member on the list with
+// their class as it now stands, or none if they're unplaced.
 pub data Publication { at: Moment, class_ids: Map<Text, Text?>, is_withdrawn: Bool = false }
 
 pub fn Publication.class_of(self, member_id: Str) -> Text? { try @class_ids.get(member_id) }

@@ -4,7 +4,7 @@ import time
 import server/saved_state { Tx }
 import ./audit
 import ./roles { Role }
-import ./rows { Class }
+import ./rows { Class, Publication }
 import ./state { State }
 
 // ## Who may change what
@@ -13,13 +13,22 @@ pub fn may_set_names(before: State, after: State, tx: Tx) -> Bool {
   is_regional(tx) or after.names.all_changes(before.names, (id, _, _) => id == tx.user_id)
 }
 
+// Anyone's change may pass places on, but only the regional manager publishes or withdraws.
 pub fn may_organize(before: State, after: State, tx: Tx) -> Bool {
-  is_untouched = after.branches.all_changes(before.branches, (_, _, _) => false)
+  is_as_before = after.branches.all_changes(before.branches, (_, _, _) => false)
     and after.managers.all_changes(before.managers, (_, _, _) => false)
     and after.closures.all_changes(before.closures, (_, _, _) => false)
-    and after.publications.all_changes(before.publications, (_, _, _) => false)
+    and after.publications.all_changes(
+      before.publications,
+      (_, was, now) => is_same_round(was, now),
+    )
 
-  is_untouched or is_regional(tx)
+  is_as_before or is_regional(tx)
+}
+
+fn is_same_round(old_row: Publication?, new_row: Publication?) -> Bool {
+  (some(was), some(now)) = (old_row, new_row) else return false
+  was.at == now.at and not was.is_withdrawn and not now.is_withdrawn
 }
 
 pub fn may_change_classes(before: State, after: State, tx: Tx) -> Bool {
@@ -139,13 +148,17 @@ pub fn revisions_rise(before: State, after: State) -> Bool {
 }
 
 pub fn changes_are_noted(before: State, after: State) -> Bool {
-  after.classes.all_changes(before.classes, (key, _, _) => is_revised(before, after, key.0))
-    and after.regulars.all_changes(before.regulars, (key, _, _) => is_revised(before, after, key.0))
-    and after.rankings.all_changes(before.rankings, (key, _, _) => is_revised(before, after, key.0))
+  after.classes.all_changes(before.classes, (key, _, _) => is_noted(before, after, key.0))
+    and after.regulars.all_changes(before.regulars, (key, _, _) => is_noted(before, after, key.0))
+    and after.rankings.all_changes(before.rankings, (key, _, _) => is_noted(before, after, key.0))
     and after.publications.all_changes(
       before.publications,
-      (id, _, _) => is_revised(before, after, id),
+      (id, _, _) => is_noted(before, after, id),
     )
+}
+
+fn is_noted(before: State, after: State, closure_id: Str) -> Bool {
+  is_revised(before, after, closure_id) or stays_published(before, after, closure_id)
 }
 
 fn is_revised(before: State, after: State, closure_id: Str) -> Bool {
@@ -153,21 +166,39 @@ fn is_revised(before: State, after: State, closure_id: Str) -> Bool {
 }
 
 // ## Published matchings
-// A matching is fair when it's published, and it stays so because nothing under it can change.
 
 pub fn publications_are_fair(before: State, after: State) -> Bool {
   after.publications.all_changes(before.publications, (id, _, changed) => {
     publication = changed else return true
-    publication.is_withdrawn or audit.is_fair(after, id, publication)
+    publication.is_withdrawn or before.is_published(id) or audit.is_fair(after, id, publication)
   })
 }
 
-// The dates may change afterwards, so this is only asked of a matching as it's published.
+// This goes by closure and not by row, so that one change is audited just once.
+pub fn published_stays_fair(before: State, after: State, tx: Tx) -> Bool {
+  after.publications.all().keys().all(id => {
+    if is_untouched(before, after, id) { return true }
+    publication = after.published(id) else return true
+    audit.is_settled(after, id, publication, tx.now)
+  })
+}
+
+fn is_untouched(before: State, after: State, closure_id: Str) -> Bool {
+  after.closures.all_changes(before.closures, (id, _, _) => id != closure_id)
+    and after.publications.all_changes(before.publications, (id, _, _) => id != closure_id)
+    and after.classes.all_changes(before.classes, (key, _, _) => key.0 != closure_id)
+    and after.regulars.all_changes(before.regulars, (key, _, _) => key.0 != closure_id)
+    and after.rankings.all_changes(before.rankings, (key, _, _) => key.0 != closure_id)
+}
+
+// The dates may change afterwards, so this is only asked of a place as it's given.
 pub fn given_classes_meet(before: State, after: State, tx: Tx) -> Bool {
   after.publications.all_changes(before.publications, (id, _, changed) => {
     publication = changed else return true
-    publication.is_withdrawn or publication.class_ids.all((_, given) => {
+    earlier = before.published(id)
+    publication.is_withdrawn or publication.class_ids.all((member_id, given) => {
       class_id = given else return true
+      if earlier is some(saved) and saved.class_of(member_id) == class_id { return true }
       after.closures.get(id) is some(closure)
         and after.classes.get((id, class_id)) is some(class)
         and closure.schedule.meets(class.slot.weekday, tx.now)
@@ -175,18 +206,48 @@ pub fn given_classes_meet(before: State, after: State, tx: Tx) -> Bool {
   })
 }
 
-// This too, since disabling someone afterwards changes no result.
+// This is only asked as a matching is published, since a member who is disabled afterwards keeps
+// their place and their turn.
 pub fn placed_members_are_enabled(before: State, after: State, tx: Tx) -> Bool {
-  after.publications.all_changes(before.publications, (_, _, changed) => {
+  after.publications.all_changes(before.publications, (closure_id, _, changed) => {
     publication = changed else return true
-    publication.is_withdrawn or publication.class_ids.all((id, given) => {
-      given is none or tx.members.get(id)?.disabled != true
+    publication.is_withdrawn
+      or before.is_published(closure_id)
+      or publication.class_ids.all((id, given) => {
+        given is none or tx.members.get(id)?.disabled != true
+      })
+  })
+}
+
+pub fn places_are_kept(before: State, after: State, tx: Tx) -> Bool {
+  after.publications.all_changes(before.publications, (closure_id, old_row, new_row) => {
+    (some(was), some(now)) = (old_row, new_row) else return true
+    was.is_withdrawn or now.is_withdrawn or was.class_ids.all((id, held) => {
+      held is none
+        or now.class_of(id) == held
+        or id == tx.user_id
+        or not after.regulars.has((closure_id, id))
+        or audit.prefers(after, closure_id, id, now.class_of(id), held)
     })
   })
 }
 
-pub fn published_is_frozen(before: State, after: State) -> Bool {
-  after.revisions.all_changes(before.revisions, (id, _, _) => {
-    not (before.is_published(id) and after.is_published(id))
+pub fn published_list_is_closed(before: State, after: State, tx: Tx) -> Bool {
+  after.regulars.all_changes(before.regulars, (key, old_regular, new_regular) => {
+    new_regular is none
+      or (old_regular is none and is_regional(tx))
+      or not before.is_published(key.0)
   })
+}
+
+// Withdraw goes by the revision, so a busy closure could otherwise never be withdrawn.
+pub fn published_keeps_revision(before: State, after: State) -> Bool {
+  after.revisions.all_changes(
+    before.revisions,
+    (id, _, _) => not stays_published(before, after, id),
+  )
+}
+
+fn stays_published(before: State, after: State, closure_id: Str) -> Bool {
+  before.is_published(closure_id) and after.is_published(closure_id)
 }

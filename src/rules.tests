@@ -58,8 +58,8 @@ fn is_allowed_in(before: State, user_id: Str, make_edit: fn(edit State)) -> Bool
 // The same, for an edit that also raises the revision, as it should.
 fn may_revise(user_id: Str, make_edit: fn(edit State)) -> Bool {
   is_allowed(user_id, db => {
-    make_edit(edit db)
     db.note_change("spring")
+    make_edit(edit db)
   })
 }
 
@@ -254,17 +254,102 @@ test "no place is given to a disabled member" {
   before.regulars.insert(("spring", cy), member_since("2001-01-01"))
   before.rankings.insert(("spring", cy), Private(cy, Ranking { choices: ["yoga"] }))
   var after = copy before
-  publish(edit after, [(cy, true), ("ann", false), ("bo", false)])
   after.note_change("spring")
+  publish(edit after, [(cy, true), ("ann", false), ("bo", false)])
   saved_state.run_rules(before, after, edit tx)
   expect (tx.broken_rule is not none) == is_disabled
 }
 
-test "nothing changes under a published matching" {
-  var published = sample_state()
-  publish(edit published, [("ann", true), ("bo", false)])
-  expect not is_allowed_in(published, "max", db => {
+// ## Under a published matching
+
+// Ann has yoga, and Bo is waiting for it.
+fn published_state() -> State {
+  var sample = sample_state()
+  publish(edit sample, [("ann", true), ("bo", false)])
+  sample
+}
+
+test "a place that comes free goes to whoever is waiting, unless the class doesn't meet" {
+  (is_passed_on, reopens_on) = (each(false, true), each("2027-03-16", "2027-03-17"))
+  var sample = published_state()
+  sample.closures.put("spring", northgate_closed("2027-03-15", reopens_on))
+  meets = reopens_on == "2027-03-17"
+  expect (is_passed_on == meets) == is_allowed_in(sample, "max", db => {
     db.classes.put(("spring", "yoga"), yoga_at("quay", places: 2))
+    publish(edit db, [("ann", true), ("bo", is_passed_on)])
+  })
+
+  expect (is_passed_on == meets) == is_allowed_in(sample, "ann", db => {
+    take_off(edit db, "spring", "ann")
+    publish(edit db, [("bo", is_passed_on)])
+  })
+}
+
+test "new dates can't leave room in a class that someone is waiting for" {
+  var sample = published_state()
+  sample.closures.put("spring", northgate_closed("2027-03-15", "2027-03-16"))
+  sample.classes.put(("spring", "yoga"), yoga_at("quay", places: 2))
+  is_filled = each(false, true)
+  expect is_filled == is_allowed_in(sample, "rita", db => {
+    db.closures.put("spring", northgate_closed("2027-03-15", "2027-03-17"))
+    publish(edit db, [("ann", true), ("bo", is_filled)])
+  })
+}
+
+test "no change overfills a class, removes one that's held or overlooks a member" {
+  sample = published_state()
+  expect not is_allowed_in(sample, "bo", db => publish(edit db, [("ann", true), ("bo", true)]))
+  expect not is_allowed_in(sample, "max", db => db.classes.remove(("spring", "yoga")))
+  expect not is_allowed_in(sample, "bo", db => publish(edit db, [("ann", true)]))
+}
+
+test "nobody jumps the queue for a place that comes free" {
+  var sample = published_state()
+  sample.regulars.insert(("spring", "cy"), member_since(each("2020-01-01", "2025-01-01")))
+  sample.rankings.insert(("spring", "cy"), Private("cy", Ranking { choices: ["yoga"] }))
+  publish(edit sample, [("ann", true), ("bo", false), ("cy", false)])
+  goes_to_bo = each(false, true)
+  expect goes_to_bo == is_allowed_in(sample, "ann", db => {
+    take_off(edit db, "spring", "ann")
+    publish(edit db, [("bo", goes_to_bo), ("cy", not goes_to_bo)])
+  })
+}
+
+test "nobody loses their class or moves down, even to leave a matching that would be fair" {
+  // Bo holds yoga, which Ann ranks now, though she couldn't by any call.
+  var sample = sample_state()
+  sample.classes.insert(("spring", "late"), yoga_at("quay", hour: 20))
+  sample.rankings.put(("spring", "ann"), nothing_for("ann"))
+  lower: Text? = each(none, some(Text("late")))
+  choices: List<Text> = if lower is none { ["yoga"] } else { ["yoga", "late"] }
+  sample.rankings.put(("spring", "bo"), Private("bo", Ranking { choices }))
+  publish(edit sample, [("ann", false), ("bo", true)])
+  expect not is_allowed_in(sample, "ann", db => {
+    db.rankings.put(("spring", "ann"), Private("ann", Ranking { choices: ["yoga"] }))
+    _ = db.publications.update("spring", saved => {
+      saved.class_ids["ann"] = "yoga"
+      saved.class_ids["bo"] = lower
+    })
+  })
+}
+
+test "under a published matching, nobody signs themselves up or changes a join date" {
+  expect not is_allowed_in(published_state(), "rita", db => {
+    db.regulars.put(("spring", "bo"), member_since("2019-01-01"))
+  })
+
+  user = each("rita", "cy")
+  expect (user == "rita") == is_allowed_in(published_state(), user, db => {
+    db.regulars.put(("spring", "cy"), member_since("2001-01-01"))
+    publish(edit db, [("ann", true), ("bo", false), ("cy", false)])
+  })
+}
+
+test "a published matching keeps its revision, and only the regional manager withdraws it" {
+  expect not is_allowed_in(published_state(), "rita", db => db.revisions.put("spring", 6))
+  user = each("rita", "max", "ann")
+  expect (user == "rita") == is_allowed_in(published_state(), user, db => {
+    _ = db.publications.update("spring", saved => { saved.is_withdrawn = true })
     db.note_change("spring")
   })
 }

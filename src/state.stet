@@ -19,7 +19,8 @@ pub type State {
   pub rankings: store.Table<(Text, Text), Private<Ranking>> = store.Table(),  // the same
   pub publications: store.Table<Text, Publication> = store.Table(),           // by closure
 
-  // By closure. It goes up whenever anything that the closure's matching is made from changes.
+  // By closure. It goes up when a matching is published or withdrawn, and while none is published,
+  // whenever anything that one is made from changes.
   pub revisions: store.Table<Text, Int> = store.Table(),
 }
 
@@ -50,8 +51,10 @@ pub fn State.is_published(self, closure_id: Str) -> Bool {
   @published(closure_id) is not none
 }
 
-// Puts every preview of this closure's matching out of date.
+// Puts every preview of this closure's matching out of date. A published matching has none that's
+// current, and keeps its revision, so that nothing that members do can hold up withdrawing it.
 pub fn State.note_change(edit self, closure_id: Str) {
+  if @is_published(closure_id) { return }
   @revisions.put(closure_id, @revision(closure_id) + 1)
 }
 
@@ -111,6 +114,9 @@ pub State is saved_state.Stored {
       "only the regional manager names someone else",
       rules.may_set_names(before, after, tx),
     )
+
+    // The end of this function proves that no change makes a fair matching unfair.
+    tx.guard_rule("a published matching stays fair", rules.published_stays_fair(before, after, tx))
 
     // The rest are also proved of every mutation, including any that's added later.
     kept_apart =
@@ -195,11 +201,23 @@ pub State is saved_state.Stored {
     )
     proved require kept_enabled
 
-    kept_frozen = tx.keeps_rule(
-      "nothing changes under a published matching",
-      rules.published_is_frozen(before, after),
+    kept_places = tx.keeps_rule(
+      "nobody loses their class or moves to a lower choice, unless they ask to or are taken off",
+      rules.places_are_kept(before, after, tx),
     )
-    proved require kept_frozen
+    proved require kept_places
+
+    kept_closed = tx.keeps_rule(
+      "under a published matching, nobody signs themselves up or changes a join date",
+      rules.published_list_is_closed(before, after, tx),
+    )
+    proved require kept_closed
+
+    kept_revision = tx.keeps_rule(
+      "a published matching keeps its revision",
+      rules.published_keeps_revision(before, after),
+    )
+    proved require kept_revision
 
     // What those rules are for. revisions.stet goes on from here. The `if` only leaves out the
     // tests that break a rule on purpose.

@@ -1,0 +1,135 @@
+// Cases that the owner worked out by hand, for places that change hands.
+import server/scenarios { Checkpoint, TestClient, wait }
+import ./account { joined, signed_in }
+import ./closures { day, reschedule_to }
+import ./central { dates, list_class, plan }
+import ./main { play }
+import ./matching { outcome }
+import ./member_mail { from_now_on, only_mail }
+import ./mine
+import ./people { set_disabled_for }
+import ./publishing { publishing, withdrawing }
+import ./rankings { ranker }
+import ./region { Region }
+import ./regulars { removal }
+
+// The texts are the ids of North's classes.
+pub data Published {
+  region: Region,
+  ann: TestClient,
+  bo: TestClient,
+  cy: TestClient,
+  di: TestClient,
+  yoga: Text,
+  spin: Text,
+  box: Text,
+  aqua: Text,
+}
+
+// Each class has one place. Ann gets Yoga, Bo gets Spin, Cy gets Box and Di gets none. They're
+// listed newest first, so that the order can't pass for seniority.
+pub fn published() -> Published {
+  region = plan(dates("2027-03-01", "2027-03-29"))
+  (yoga, spin) = (list_class(region, "Yoga", :saturday), list_class(region, "Spin", :monday))
+  (box, aqua) = (list_class(region, "Box", :thursday), list_class(region, "Aqua", :friday))
+  di = ranker(region, "di", "2020-01-01", [yoga, box])
+  cy = ranker(region, "cy", "2015-01-01", [spin, box])
+  bo = ranker(region, "bo", "2012-01-01", [yoga, spin])
+  ann = ranker(region, "ann", "2010-01-01", [yoga, box])
+  region.regional.send(publishing(region))
+  Published { region, ann, bo, cy, di, yoga, spin, box, aqua }
+}
+
+// A name for each mail that has been sent, in the alphabet's order.
+pub fn mailed(since: Checkpoint) -> List<Text> {
+  wait(1m)
+  names: List<Text> = ["ann", "bo", "cy", "di", "ed"]
+  sent = names.flat_map(name => since.outgoing_calls("MAIL {name}@example.com").map(_ => copy name))
+  expect since.outgoing_calls("MAIL").size == sent.size
+  sent
+}
+
+test "a member who leaves passes their place on, and so does each who moves up" with scenarios {
+  play(() => {
+    Published { region, ann, .. } = published()
+    (late_withdraw, since) = (withdrawing(region), from_now_on())
+    ann.send(Server.mine.leave(region.closure))
+    expect outcome(region) == ["bo: Yoga", "cy: Spin", "di: Box"]
+    expect mailed(since) == ["bo", "cy", "di"]
+    to_bo = only_mail("bo", since)
+    expect to_bo.contains("any earlier place is gone") and to_bo.contains("a place in Yoga")
+    expect to_bo.contains("Its next date is 2027-03-06, and its last is 2027-03-27.")
+
+    region.regional.send(late_withdraw)
+    expect outcome(region) == ["bo: Yoga", "cy: Spin", "di: Box"]
+  })
+}
+
+test "a disabled member keeps their place and their turn, until they're taken off the list"
+    with scenarios {
+  play(() => {
+    Published { region, ann, .. } = published()
+    var since = from_now_on()
+    set_disabled_for(region, "bo", true)
+    expect outcome(region) == ["ann: Yoga", "bo: Spin", "cy: Box", "di: -"]
+
+    ann.send(Server.mine.leave(region.closure))
+    expect outcome(region) == ["bo: Yoga", "cy: Spin", "di: Box"]
+    expect mailed(since) == ["cy", "di"]
+
+    since = from_now_on()
+    region.regional.send(removal(region, "bo"))
+    expect outcome(region) == ["cy: Spin", "di: Yoga"] and mailed(since) == ["di"]
+  })
+}
+
+test "of two who joined on the same day, whoever was listed first moves in" with scenarios {
+  play(() => {
+    region = plan(dates("2027-03-01", "2027-03-29"))
+    yoga = list_class(region, "Yoga", :saturday)
+    ann = ranker(region, "ann", "2010-01-01", [yoga])
+    amy = joined("amy")  // Her account is the older one, which mustn't count.
+    _ = ranker(region, "zed", "2020-01-01", [yoga])
+    wait(1m)
+    region.regional.send(
+      Server.regulars.add(region.closure, "amy", "amy@example.com", day("2020-01-01"))
+    )
+    amy.send(Server.rankings.add(region.closure, yoga))
+    region.regional.send(publishing(region))
+    ann.send(Server.mine.leave(region.closure))
+    expect outcome(region) == ["zed: Yoga", "amy: -"]
+  })
+}
+
+// It's Tuesday, March 23, so Spin has had its last session. Everyone has had to sign in again.
+pub fn in_the_last_week() -> Published {
+  early = published()
+  wait(24h * 73)
+  region = Region { ..early.region, regional: signed_in("admin"), max: signed_in("max") }
+  (ann, bo, cy, di) = (signed_in("ann"), signed_in("bo"), signed_in("cy"), signed_in("di"))
+  Published { ..early, region, ann, bo, cy, di }
+}
+
+test "a class that no longer meets admits nobody, until new dates make it meet again"
+    with scenarios {
+  play(() => {
+    Published { region, bo, .. } = in_the_last_week()
+    since = from_now_on()
+    bo.send(Server.mine.leave(region.closure))
+    expect outcome(region) == ["ann: Yoga", "cy: Box", "di: -"] and mailed(since).is_empty()
+
+    reschedule_to(region, dates("2027-03-01", "2027-04-05"))
+    expect outcome(region) == ["ann: Yoga", "cy: Spin", "di: Box"]
+    expect mailed(since) == ["ann", "cy", "di"]
+    for (name, class, sessions) in [
+      ("ann", "Yoga", "Its next date is 2027-03-27, and its last is 2027-04-03."),
+      ("cy", "Spin", "Its only date is 2027-03-29."),
+      ("di", "Box", "Its next date is 2027-03-25, and its last is 2027-04-01."),
+    ] {
+      text = only_mail(name, since)
+      expect text.contains("reopens on 2027-04-05") and text.contains(sessions)
+      expect text.contains("a place in {class}")
+      expect text.contains("any earlier place is gone") == (name != "ann")
+    }
+  })
+}
