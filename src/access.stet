@@ -4,6 +4,7 @@ import calls
 import server/backend { Staff, Tx, User }
 import server/private_rows
 import ./classes { ListedClass }
+import ./closures
 import ./fairness { Applicant }
 import ./gathering
 import ./member_mail
@@ -76,6 +77,17 @@ pub fn check_runs(db: State, user: User, branch_id: Str) {
   if not runs(db, user, branch_id) {
     fail calls.forbidden("Only that branch's managers can change its classes.")
   }
+}
+
+// Returns why this manager can't change the closure's classes now, if they can't. Under a published
+// matching, one who is on its list could make room for themselves, or find out how full a class is.
+pub fn class_refusal(db: State, user: User, closure_id: Str, now: Moment) -> Text? {
+  if closures.over_refusal(db, closure_id, now) is some(reason) { return reason }
+  if db.is_published(closure_id) and db.regulars.has((closure_id, user.id)) {
+    return "Places have been published and you're on this closure's list, so only its other managers can change its classes."
+  }
+
+  none
 }
 
 // Managers see which classes are most wanted, which would tell a member about others' rankings.

@@ -224,7 +224,14 @@ test "a member who is made a manager can't tell what another on their list has r
   // To get these to work, two_worlds first has Bo leave the list, and he's then like any manager.
   // mine.tests checks that they refuse him until then.
   var after_leaving: List<Str> = ["POST /_calls/publishing/publish"]
-  if stage is :published { after_leaving.push("POST /_calls/classes/remove") }
+  if stage is :published {
+    after_leaving += [
+      "POST /_calls/classes/add",
+      "POST /_calls/classes/update",
+      "POST /_calls/classes/remove",
+    ]
+  }
+
   two_worlds.run(play, except: after_leaving, worlds => {
     region = set_up()
     ann = regular(region, "ann", "2010-01-01")
@@ -236,14 +243,17 @@ test "a member who is made a manager can't tell what another on their list has r
 
     use_new_powers(bo, region, promotion)
     go_on_to(stage, region)
-    if stage is :published { try_to_empty(bo, region) }
+    if stage is :published { try_to_change_classes(bo, region) }
     use_a_link(bo, region)
   })
 }
 
 // Only one world has someone in spin, so the replies would differ if they went by who is in it.
-fn try_to_empty(manager: TestClient, region: Region) {
-  _ = manager.post_call(Server.classes.remove(region.closure, seen_class(region, region.spin)))
+fn try_to_change_classes(manager: TestClient, region: Region) {
+  Region { closure, hilltop, spin, .. } = region
+  _ = manager.post_call(Server.classes.add(closure, hilltop, slot("Zumba", :monday, 9), offer(1)))
+  _ = manager.post_call(Server.classes.update(closure, spin, Edit.of(offer(2), offer(1))))
+  _ = manager.post_call(Server.classes.remove(closure, seen_class(region, spin)))
 }
 
 // two_worlds finds no arguments for these by itself.

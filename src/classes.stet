@@ -5,8 +5,10 @@ import server/backend { Now, Tx, User }
 import ./access
 import ./branches
 import ./closures
+import ./member_mail
 import ./rows { Class, Offer, Slot }
 import ./state { State }
+import ./waiting
 
 pub data ListedClass { key id: Text, branch: Text, address: Text, slot: Slot, offer: Offer }
 
@@ -83,7 +85,7 @@ pub data Listing { classes: List<ManagedClass>, hosts: List<Host>, lock: Text? }
 
 export query list(user: User, db: State, now: Now, closure_id: Text) -> Listing {
   access.check_is_manager(db, user)
-  listing(db, user, closure_id, now, closures.change_refusal(db, closure_id, now))
+  listing(db, user, closure_id, now, access.class_refusal(db, user, closure_id, now))
 }
 
 fn listing(db: State, user: User, closure_id: Str, now: Moment, lock: Text?) -> Listing {
@@ -114,7 +116,7 @@ export mutation add(
   offer: Offer,
 ) -> Text {
   access.check_runs(db, user, branch_id)
-  closures.check_is_open(db, closure_id, tx.now)
+  check_may_change(db, user, tx.now, closure_id)
   _ = branches.find(db, branch_id)
   closure = closures.find(db, closure_id)
   if closure.branch_id == branch_id {
@@ -132,22 +134,29 @@ export mutation add(
   id = tx.new_id()
   db.classes.insert((closure_id, id), Class { branch_id, slot, offer })
   db.note_change(closure_id)
+  member_mail.queue_for_unplaced(db, edit tx, closure_id, :class_listed(id))
   id
 }
 
 export mutation update(
   user: User,
   edit db: State,
-  now: Now,
+  edit tx: Tx,
   closure_id: Text,
   id: Text,
   change: Edit<Offer>,
 ) -> Offer {
-  class = to_change(db, user, now, closure_id, id)
+  class = to_change(db, user, tx.now, closure_id, id)
   offer = change.over(class.offer)
+  held = taken(db, closure_id, id)
+  if offer.places < held {
+    fail calls.invalid("{held} of its places are taken, so it can't have fewer.")
+  }
+
   if offer != class.offer {
     db.classes.put((closure_id, id), Class { ..class, offer })
     db.note_change(closure_id)
+    waiting.pass_on(edit db, edit tx, closure_id)
   }
 
   offer
@@ -164,6 +173,10 @@ export mutation remove(
   id = seen.value.id
   class = listed(db, id, to_change(db, user, tx.now, closure_id, id))
   seen.check_unchanged(class)
+  if taken(db, closure_id, id) > 0 {
+    fail calls.invalid("Members hold places in that class, so it can't be removed.")
+  }
+
   access.tell_of_removal(db, edit tx, closure_id, class)
   db.classes.remove((closure_id, id))
   db.note_change(closure_id)
@@ -177,9 +190,15 @@ fn to_change(db: State, user: User, now: Moment, closure_id: Str, id: Str) -> Cl
   access.check_is_manager(db, user)
   class = find(db, closure_id, id)
   access.check_runs(db, user, class.branch_id)
-  closures.check_is_open(db, closure_id, now)
+  check_may_change(db, user, now, closure_id)
   class
 }
+
+fn check_may_change(db: State, user: User, now: Moment, closure_id: Str) {
+  if access.class_refusal(db, user, closure_id, now) is some(reason) { fail calls.invalid(reason) }
+}
+
+fn taken(db: State, closure_id: Str, id: Text) -> Int { db.published(closure_id)?.taken(id) else 0 }
 
 // If two managers both listed a class, its places would be given out twice.
 fn check_is_new(db: State, closure_id: Str, branch_id: Str, slot: Slot) {

@@ -54,9 +54,9 @@ pub fn find(db: State, id: Str) -> Closure {
     else fail calls.not_found("That closure isn't listed. It may have been canceled.")
 }
 
-// Returns why the closure's classes, members and rankings can't be changed now, if they can't.
+// Returns why the closure's sign-ups, rankings and join dates are closed, if they are.
 pub fn change_refusal(db: State, id: Str, now: Moment) -> Text? {
-  if find(db, id).schedule.is_over(now) { return has_reopened }
+  if over_refusal(db, id, now) is some(reason) { return reason }
   if db.is_published(id) {
     return "Places have been published. Sign-ups, rankings and join dates are closed unless the regional manager withdraws them."
   }
@@ -64,10 +64,13 @@ pub fn change_refusal(db: State, id: Str, now: Moment) -> Text? {
   none
 }
 
-const has_reopened = "The gym has reopened, so this closure can't be changed."
+pub fn over_refusal(db: State, id: Str, now: Moment) -> Text? {
+  if not find(db, id).schedule.is_over(now) { return none }
+  "The gym has reopened, so this closure can't be changed."
+}
 
 pub fn check_is_not_over(db: State, id: Str, now: Moment) {
-  if find(db, id).schedule.is_over(now) { fail calls.invalid(has_reopened) }
+  if over_refusal(db, id, now) is some(reason) { fail calls.invalid(reason) }
 }
 
 pub fn check_is_open(db: State, id: Str, now: Moment) {

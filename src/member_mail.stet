@@ -6,11 +6,13 @@ import smtp
 import server/jobs
 import server/mail
 import server/saved_state { Tx }
+import ./classes
 import ./closures { Notice }
 import ./mail_settings
 import ./results { Place }
 import ./rows { Schedule }
 import ./state { State, database }
+import ./waiting
 
 // `standing` is for being put on a list, and for places that are published or withdrawn. The other
 // cases hold a name if its row may be gone by the time that the mail is sent.
@@ -19,6 +21,7 @@ pub type News =
   | new_dates
   | new_class
   | new_dates_and_class
+  | class_listed(class_id: Text)
   | class_removed(class: Text)
   | taken_off(gym: Text)
   | canceled(gym: Text)
@@ -46,6 +49,14 @@ pub fn queue(edit tx: Tx, closure_id: Str, member_id: Str, news: News) {
 
 pub fn queue_for_list(db: State, edit tx: Tx, closure_id: Str, news: News) {
   for key in db.regulars.all().under(closure_id).keys() { queue(edit tx, closure_id, key.1, news) }
+}
+
+// There are none until a matching is published.
+pub fn queue_for_unplaced(db: State, edit tx: Tx, closure_id: Str, news: News) {
+  saved = db.published(closure_id) else return
+  for id, given in saved.class_ids {
+    if given is none { queue(edit tx, closure_id, id, news) }
+  }
 }
 
 // Runs until the server stops. `account_mail.send_links` logs what's wrong with the settings.
@@ -110,6 +121,7 @@ pub fn compose(db: State, update: Update, now: Moment) -> Letter? {
     (:standing, true) => about_standing(db, update, now)
     (:new_dates | :new_dates_and_class, true) => about_dates(db, update, now)
     (:new_class, true) => about_move(db, update, now)
+    (:class_listed(class_id), true) => about_listing(db, update, class_id, now)
     (:class_removed(class), true) =>
       about_removal(closures.notice(db, update.closure_id, now), class)
     else => none
@@ -152,6 +164,17 @@ fn about_move(db: State, update: Update, now: Moment) -> Letter? {
   Letter {
     subject: "Your new class while {closures.notice(db, update.closure_id, now).gym} is closed",
     paragraphs: [has_moved, place],
+  }
+}
+
+// Returns none if they've since been placed, or the class can no longer be taken.
+fn about_listing(db: State, update: Update, class_id: Text, now: Moment) -> Letter? {
+  if about_place(db, update, now) is not none { return none }
+  if not waiting.open_classes(db, update.closure_id, now).has(class_id) { return none }
+  class = classes.get(db, update.closure_id, class_id)
+  Letter {
+    subject: "Another class while {closures.notice(db, update.closure_id, now).gym} is closed",
+    paragraphs: ["{class.describe()}, has been listed. You can take it while it has room."],
   }
 }
 

@@ -120,10 +120,12 @@ fn Model.take_step(edit self, step: Step) -> Bool {
 }
 
 fn Model.is_in_season(self, step: Step) -> Bool {
-  not @is_published or step is :leave(_) | :take_off(_)
+  not @is_published or step is :leave(_) | :take_off(_) | :toggle_places(_) | :remove_class(_)
 }
 
-fn Model.taken(self, sport: Sport) -> Int { @members.count(it => it.held == sport) }
+fn Model.taken(self, sport: Sport) -> Int {
+  if @is_published { @members.count(it => it.held == sport) } else { 0 }
+}
 
 fn Model.has_room(self, sport: Sport) -> Bool {
   @taken(sport) < (@places.get(sport) else 0) and not @plan.meetings(sport).is_empty()
@@ -165,9 +167,11 @@ fn Model.change(edit self, step: Step) -> Bool {
     }
     :toggle_places(sport) => {
       places = @places.get(sport) else return false
+      if places != 1 and @taken(sport) > 1 { return false }
       @places[sport] = if places == 1 { 2 } else { 1 }
     }
     :remove_class(sport) => {
+      if @taken(sport) > 0 { return false }
       _ = @places.swap_remove(sport) else return false
       for edit member in @members { member.choices.retain(it => it != sport) }
     }
@@ -209,7 +213,7 @@ fn Model.mail(self, before: Model, step: Step, who: Who) -> List<Text>? {
     :take_off(removed) if removed == who => ["taken you off the list"]
     :remove_class(sport) if was_listed?.choices.has(sport) == true => [
       sport.title,
-      "look at your choices again",
+      if @is_published { "dropped out of your ranking" } else { "look at your choices again" },
     ]
     :publish => @about_class(who) else ["We're sorry"]
     :withdraw if before.is_published => ["withdrawn"]

@@ -149,7 +149,9 @@ test "of a ranking and a publication that race, exactly one is saved" with scena
   })
 }
 
-fn Change.is_allowed_when_published(self) -> Bool { self is :leave | :remove_member }
+fn Change.is_allowed_when_published(self) -> Bool {
+  self is :leave | :remove_member | :add_class | :resize_class | :remove_class
+}
 
 test "a change that's allowed under a published matching doesn't hold up withdrawing it"
     with scenarios {
@@ -284,18 +286,18 @@ test "the day to rank by is advice, to the manager before it and to members afte
   })
 }
 
-test "the screens for classes and members say why they're locked, and offer no changes"
+test "once the gym has reopened, the screens for classes and members offer no changes"
     with scenarios, test_tabs {
   play(() => {
     region = set_up()
     _ = ann_in(region)
     region.regional.send(publishing(region))
-    tab = region.regional.open_tab("/closures/{region.closure}/classes")
-    expect tab.has_text(css(".alert"), "Places have been published.")
+    wait(24h * 56)
+    tab = signed_in("admin").open_tab("/closures/{region.closure}/classes")
+    expect tab.has_text(css(".alert"), "The gym has reopened")
     expect tab.count(css(".timetable button")) == 0 and not tab.is_visible("List a class")
     tab.click("Members")
-    expect tab.has_text(css(".alert"), "Places have been published.")
-      and tab.is_visible("Jan 20, 2009")
+    expect tab.has_text(css(".alert"), "The gym has reopened") and tab.is_visible("Jan 20, 2009")
     expect tab.count(css("tbody button")) == 0 and not tab.is_visible("Add a member")
   })
 }

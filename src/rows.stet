@@ -86,4 +86,8 @@ pub data Ranking { choices: List<Text> }
 // their class as it now stands, or none if they're unplaced.
 pub data Publication { at: Moment, class_ids: Map<Text, Text?>, is_withdrawn: Bool = false }
 
+pub fn Publication.taken(self, class_id: Text) -> Int {
+  @class_ids.values().count(given => given == class_id)
+}
+
 pub fn Publication.class_of(self, member_id: Str) -> Text? { try @class_ids.get(member_id) }

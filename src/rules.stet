@@ -60,15 +60,22 @@ pub fn may_change_rankings(before: State, after: State, tx: Tx) -> Bool {
 }
 
 // Whatever their rank, all that someone on a closure's list can do to that list or to the closure
-// is to leave. publishing.stet claims the same of its matching.
+// is to leave, and they can't change its classes under a published matching. publishing.stet claims
+// that they don't publish or withdraw one.
 pub fn is_run_from_outside(before: State, after: State, tx: Tx) -> Bool {
   is_list_safe = after.regulars.all_changes(before.regulars, (key, _, regular) => {
     is_outsider(before, tx, key.0) or (key.1 == tx.user_id and regular is none)
   })
 
-  is_list_safe and after.closures.all_changes(before.closures, (id, old_closure, _) => {
-    old_closure is none or is_outsider(before, tx, id)
+  are_classes_safe = after.classes.all_changes(before.classes, (key, _, _) => {
+    is_outsider(before, tx, key.0) or not before.is_published(key.0)
   })
+
+  is_list_safe
+    and are_classes_safe
+    and after.closures.all_changes(before.closures, (id, old_closure, _) => {
+      old_closure is none or is_outsider(before, tx, id)
+    })
 }
 
 fn is_outsider(db: State, tx: Tx, closure_id: Str) -> Bool {

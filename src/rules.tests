@@ -353,3 +353,13 @@ test "a published matching keeps its revision, and only the regional manager wit
     db.note_change("spring")
   })
 }
+
+test "a manager who is on the list changes classes only until the matching is published" {
+  is_published = each(false, true)
+  var sample = if is_published { published_state() } else { sample_state() }
+  sample.managers.insert(("bo", "quay"), appointment)
+  expect is_published != is_allowed_in(sample, "bo", db => {
+    db.classes.put(("spring", "new"), yoga_at("quay", hour: 20))
+    db.note_change("spring")
+  })
+}

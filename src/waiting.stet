@@ -52,6 +52,12 @@ pub fn move_up(
   matching
 }
 
+// The ids of the classes that have room and still meet. There are none until it's published.
+pub fn open_classes(db: State, closure_id: Str, now: Moment) -> List<Text> {
+  saved = db.published(closure_id) else return []
+  vacancies(db, closure_id, saved.class_ids, now).filter((_, free) => free > 0).keys()
+}
+
 // The free places of each class that still meets, by its id.
 fn vacancies(db: State, closure_id: Str, matching: Matching, now: Moment) -> Map<Text, Int> {
   schedule = closures.find(db, closure_id).schedule

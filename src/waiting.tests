@@ -1,16 +1,20 @@
 // Cases that the owner worked out by hand, for places that change hands.
+import calls { CallError, Edit }
+import test_tabs { css }
 import server/scenarios { Checkpoint, TestClient, wait }
 import ./account { joined, signed_in }
+import ./branches
+import ./classes { seen_class }
 import ./closures { day, reschedule_to }
 import ./central { dates, list_class, plan }
 import ./main { play }
 import ./matching { outcome }
 import ./member_mail { from_now_on, only_mail }
-import ./mine
-import ./people { set_disabled_for }
+import ./mine { Promotion }
+import ./people { id_of, set_disabled_for }
 import ./publishing { publishing, withdrawing }
 import ./rankings { ranker }
-import ./region { Region }
+import ./region { Region, offer }
 import ./regulars { removal }
 
 // The texts are the ids of North's classes.
@@ -131,5 +135,76 @@ test "a class that no longer meets admits nobody, until new dates make it meet a
       expect text.contains("a place in {class}")
       expect text.contains("any earlier place is gone") == (name != "ann")
     }
+  })
+}
+
+// ## Managers
+
+pub fn resize(region: Region, manager: TestClient, class_id: Text, places: Int) fails CallError {
+  change = Edit.of(seen_class(region, class_id).value.offer, offer(places))
+  _ = manager.send(Server.classes.update(region.closure, class_id, change))
+}
+
+fn remove_class(region: Region, class_id: Text) fails CallError {
+  region.max.send(Server.classes.remove(region.closure, seen_class(region, class_id)))
+}
+
+test "more places are filled at once, and a class keeps those that are taken"
+    with scenarios, test_tabs {
+  play(() => {
+    Published { region, .. } = published()
+    since = from_now_on()
+    tab = region.max.open_tab("/closures/{region.closure}/classes")
+    for (places, is_accepted) in [(3, true), (2, false), (4, true), (3, true)] {
+      tab.click("Edit Yoga, Sat 10:00 AM at North")
+      tab.type("Spare places", "{places}")
+      tab.click("Save")
+      expect is_accepted != tab.is_visible("3 of its places are taken, so it can't have fewer.")
+      if not is_accepted { tab.click("Cancel") }
+    }
+
+    expect outcome(region) == ["ann: Yoga", "bo: Yoga", "cy: Spin", "di: Yoga"]
+    expect mailed(since) == ["bo", "cy", "di"]
+  })
+}
+
+test "a newly listed class is mailed to the unplaced" with scenarios {
+  play(() => {
+    Published { region, .. } = published()
+    since = from_now_on()
+    _ = list_class(region, "Barre", :sunday)
+    expect mailed(since) == ["di"]
+    expect only_mail("di", since)
+      .starts_with("Barre at North, on Sundays at 10:00, has been listed.")
+  })
+}
+
+test "a manager who is on the list can't change a class once places are published"
+    with scenarios, test_tabs {
+  play(() => {
+    Published { region, cy, spin, aqua, .. } = published()
+    region.regional.send(match each(Promotion.all) {
+      :to_branch_manager => Server.branches.appoint(region.quay, "cy", "cy@example.com")
+      :to_regional_manager =>
+        Server.people.set_role(id_of(region.regional, "cy"), :regional_manager)
+    })
+
+    as_cy = Region { ..region, max: cy }
+    expect resize(region, cy, spin, 2) fails e and e.message.contains("on this closure's list")
+    expect list_class(as_cy, "Barre", :sunday) fails e
+      and e.message.contains("on this closure's list")
+    expect remove_class(as_cy, aqua) fails e and e.message.contains("on this closure's list")
+
+    tab = cy.open_tab("/closures/{region.closure}/classes")
+    expect tab.has_text(css(".alert"), "only its other managers can change its classes")
+    expect tab.count(css(".timetable button")) == 0 and not tab.is_visible("List a class")
+  })
+}
+
+test "only an empty class can be removed" with scenarios {
+  play(() => {
+    Published { region, box, aqua, .. } = published()
+    expect remove_class(region, box) fails e and e.message.starts_with("Members hold places")
+    remove_class(region, aqua)
   })
 }

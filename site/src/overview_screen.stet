@@ -15,7 +15,8 @@ view OverviewScreen(id: Text) at "/closures/{id}" in ClosureLayout {
     <Steps notice={@notice} so_far={so_far} is_regional={@me.is_regional}/>
   } else {
     <p class="alert">
-      "You're on this closure's list, so its totals and rosters are only shown to the other managers. You can still list classes."
+      "You're on this closure's list, so its totals and rosters are only shown to the other managers."
+      if not @notice.is_published { " You can still list classes." }
     </p>
   }
   if not @notice.schedule.message.is_blank() {
