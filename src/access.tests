@@ -26,6 +26,8 @@ test "each route keeps users apart" with scenarios {
     :shared("/_calls/reset/*"),
     // Members share a closure and its classes, and each one's changes raise its revision.
     :shared_input("/_calls/mine/*", "closure_id"),
+    :shared_input("/_calls/places/*", "closure_id"),
+    :shared_input("/_calls/places/*", "class_id"),
     :shared_input("/_calls/rankings/*", "closure_id"),
     :shared_input("/_calls/rankings/*", "class_id"),
     :shared_table("revisions"),

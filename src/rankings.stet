@@ -74,7 +74,7 @@ fn choices_to_edit(db: State, user: User, now: Moment, closure_id: Str) -> List<
 }
 
 // A step that changes nothing mustn't put the regional manager's preview out of date.
-fn save(edit db: State, user: User, closure_id: Str, choices: List<Text>) {
+pub fn save(edit db: State, user: User, closure_id: Str, choices: List<Text>) {
   claim if every id in choices { (old db).classes.row((closure_id, id)) is not none } {
     promises.ranking_of(db, closure_id, user.id) == choices
   }

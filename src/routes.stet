@@ -11,6 +11,7 @@ import ./matching
 import ./member_mail
 import ./mine
 import ./people
+import ./places
 import ./progress
 import ./publishing
 import ./rankings
@@ -36,6 +37,7 @@ pub fn add(edit router: backend.Router) {
   matching.add_routes(edit router)
   mine.add_routes(edit router)
   people.add_routes(edit router)
+  places.add_routes(edit router)
   progress.add_routes(edit router)
   publishing.add_routes(edit router)
   rankings.add_routes(edit router)

@@ -145,7 +145,7 @@ pub fn resize(region: Region, manager: TestClient, class_id: Text, places: Int) 
   _ = manager.send(Server.classes.update(region.closure, class_id, change))
 }
 
-fn remove_class(region: Region, class_id: Text) fails CallError {
+pub fn remove_class(region: Region, class_id: Text) fails CallError {
   region.max.send(Server.classes.remove(region.closure, seen_class(region, class_id)))
 }
 
@@ -198,13 +198,5 @@ test "a manager who is on the list can't change a class once places are publishe
     tab = cy.open_tab("/closures/{region.closure}/classes")
     expect tab.has_text(css(".alert"), "only its other managers can change its classes")
     expect tab.count(css(".timetable button")) == 0 and not tab.is_visible("List a class")
-  })
-}
-
-test "only an empty class can be removed" with scenarios {
-  play(() => {
-    Published { region, box, aqua, .. } = published()
-    expect remove_class(region, box) fails e and e.message.starts_with("Members hold places")
-    remove_class(region, aqua)
   })
 }
