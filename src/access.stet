@@ -167,6 +167,16 @@ pub fn unnamed_rankings(db: State, user: User, closure_id: Str) -> List<List<Tex
   db.rankings.all().under(closure_id).keys().map(key => choices_at(db, key)).sorted()
 }
 
+// Why a member has no place, for the mail to them and nobody else.
+pub fn why_unplaced(db: State, closure_id: Str, member_id: Str, now: Moment) -> member_mail.Reason {
+  claim before private_rows.read_as(owner) { owner == member_id }
+
+  choices = choices_at(db, (Text(closure_id), Text(member_id)))
+  if choices.is_empty() { return :no_choices }
+  ended = classes.ended(db, closure_id, now)
+  if choices.any(id => ended.has(id)) { :full_or_ended } else { :all_full }
+}
+
 // Mails whoever has ranked a class that's about to be removed. It returns nothing, so the manager
 // can't be shown who they are.
 pub fn tell_of_removal(db: State, edit tx: Tx, closure_id: Str, class: ListedClass) {

@@ -27,6 +27,7 @@ claim never uses private_rows.read_as except [
   access.tell_of_removal,
   access.unnamed_rankings,
   access.who_has_ranked,
+  access.why_unplaced,
   state.State.rules,
 ]
 

@@ -6,6 +6,7 @@ import smtp
 import server/jobs
 import server/mail
 import server/saved_state { Tx }
+import ./access
 import ./classes
 import ./closures { Notice }
 import ./mail_settings
@@ -18,6 +19,7 @@ import ./waiting
 // cases hold a name if its row may be gone by the time that the mail is sent.
 pub type News =
   | standing
+  | added_late
   | new_dates
   | new_class
   | new_dates_and_class
@@ -86,7 +88,14 @@ fn send(mailer: mail_settings.Mailer, site_url: Href, update: Update) {
 
 pub data Letter { subject: Text, paragraphs: List<Text> }
 
+pub table Reason | text: Str {
+  no_choices     | "You have no classes in your ranking."
+  all_full       | "Your choices were all full. You're waiting for them, and will be moved in and emailed if a place comes to you."
+  full_or_ended  | "Your choices were full, or no longer meet. You're waiting for them, and will be moved in and emailed if a place comes to you."
+}
+
 const no_place = "We're sorry that we couldn't find you a place."
+const may_take = "You can take any class that has room."
 const has_moved = "You have a new class, and any earlier place is gone."
 const still_open = "You can rank and make changes until places are published."
 
@@ -101,8 +110,15 @@ pub fn compose(db: State, update: Update, now: Moment) -> Letter? {
         results.place_in(db, update.closure_id, class_id, now) returns place
           and letter.paragraphs.last() == describe(place)
       } else {
-        letter.paragraphs.size == 1
-          and (update.news is :new_dates or letter.paragraphs[0] == no_place)
+        if update.news is :standing {
+          access.why_unplaced(db, update.closure_id, update.member_id, now) returns reason
+            and letter.paragraphs.size >= 2
+            and letter.paragraphs[0] == no_place
+            and letter.paragraphs[1] == reason.text
+            and every text in letter.paragraphs[2..] { text == may_take }
+        } else {
+          letter.paragraphs.size == 1
+        }
       }
   }
 
@@ -118,7 +134,7 @@ pub fn compose(db: State, update: Update, now: Moment) -> Letter? {
         "The regional manager has taken you off the list for a class while {gym} is closed. If that's a mistake, ask at any branch.",
       ],
     }
-    (:standing, true) => about_standing(db, update, now)
+    (:standing | :added_late, true) => about_standing(db, update, now)
     (:new_dates | :new_dates_and_class, true) => about_dates(db, update, now)
     (:new_class, true) => about_move(db, update, now)
     (:class_listed(class_id), true) => about_listing(db, update, class_id, now)
@@ -129,17 +145,37 @@ pub fn compose(db: State, update: Update, now: Moment) -> Letter? {
 }
 
 fn about_standing(db: State, update: Update, now: Moment) -> Letter {
-  Notice { gym, schedule, is_published, .. } = closures.notice(db, update.closure_id, now)
-  text: Text = if is_published {
-    about_place(db, update, now) else no_place
+  notice = closures.notice(db, update.closure_id, now)
+  Notice { gym, schedule, .. } = notice
+  paragraphs: List<Text> = if about_place(db, update, now) is some(place) {
+    [place]
+  } else if notice.is_published {
+    about_no_place(db, update, notice, now)
   } else if db.publications.has(update.closure_id) {
     // This also goes to a latecomer, who has had no place and has no ranking yet.
-    "The published places were withdrawn, and are being worked out again. Please rank the nearby classes that you'd attend, if you haven't yet. {still_open}"
+    [
+      "The published places were withdrawn, and are being worked out again. Please rank the nearby classes that you'd attend, if you haven't yet. {still_open}",
+    ]
   } else {
-    "{gym} closes on {schedule.closes_on}. Please rank the nearby classes that you'd attend by {schedule.rank_by}. {still_open}"
+    [
+      "{gym} closes on {schedule.closes_on}. Please rank the nearby classes that you'd attend by {schedule.rank_by}. {still_open}",
+    ]
   }
 
-  Letter { subject: "Your class while {gym} is closed", paragraphs: [text] }
+  Letter { subject: "Your class while {gym} is closed", paragraphs }
+}
+
+fn about_no_place(db: State, update: Update, notice: Notice, now: Moment) -> List<Text> {
+  var paragraphs: List<Text> = if update.news is :added_late {
+    [
+      "You're on the list for a class while {notice.gym} is closed. Places have already been given out.",
+    ]
+  } else {
+    [no_place, access.why_unplaced(db, update.closure_id, update.member_id, now).text]
+  }
+
+  if not notice.is_over { paragraphs.push(may_take) }
+  paragraphs
 }
 
 fn about_dates(db: State, update: Update, now: Moment) -> Letter {

@@ -1,14 +1,16 @@
 import calls { Seen }
 import tasks
 import server/scenarios { Checkpoint, TestClient, checkpoint, last_as_reply, set_peer, wait }
+import ./account { joined }
 import ./classes { seen_class }
 import ./closures { closed, day, reschedule_to }
 import ./main { play }
 import ./matching { five_members }
 import ./mine
+import ./places { giving_up, taking }
 import ./publishing { cancel, publishing, withdrawing }
 import ./rankings { ranker }
-import ./region { Region, set_up }
+import ./region { Region, offer, set_up, slot }
 import ./regulars { listing_of, regular, removal }
 import ./people
 
@@ -85,7 +87,14 @@ test "each member is mailed their own result, and told if it's withdrawn" with s
       .starts_with("You have a place in Yoga at Quay, on Tuesdays at 18:00.")
     expect newest_mail("bo", since)
       .starts_with("You have a place in Spin at Quay, on Tuesdays at 07:00.")
-    expect newest_mail("di", since).starts_with("We're sorry")
+    (to_di, to_ed) = (newest_mail("di", since), newest_mail("ed", since))
+    expect to_di.contains("Your choices were all full. You're waiting for them")
+    expect to_ed.contains("You have no classes in your ranking.") and not to_ed.contains("waiting")
+    for mailed in [to_di, to_ed] {
+      expect mailed.starts_with("We're sorry")
+      expect mailed.contains("You can take any class that has room.")
+    }
+
     expect since.outgoing_calls("MAIL ann@example.com").size == 1
 
     region.regional.send(withdrawing(region))
@@ -233,6 +242,64 @@ test "a delayed mail has the latest dates, and doesn't ask for a ranking once th
     expect mailed.size == 4 and mailed.count(it => it.contains("closes on 2027-03-29")) == 2
     expect mailed.count(it => it.starts_with("Yoga at Quay")) == 1
     expect not mailed.any(it => it.contains("You can rank") or it.contains("Please look"))
+  })
+}
+
+test "a delayed mail about a new class is dropped if the member no longer has one" with scenarios {
+  play(() => {
+    ending = each("keep", "give up", "withdraw")
+    mailed = delayed_mail((region, ann) => {
+      region.regional.send(publishing(region))
+      ann.send(taking(region, region.spin, region.yoga))
+      if ending == "give up" { ann.send(giving_up(region, region.spin)) }
+      if ending == "withdraw" { region.regional.send(withdrawing(region)) }
+    })
+
+    expect mailed.count(it => it.contains("a new class")) == if ending == "keep" { 1 } else { 0 }
+    expect not mailed.any(it => it.contains("Yoga"))
+  })
+}
+
+// He has to have joined before the relay goes down.
+fn add_bo(region: Region) {
+  region.regional.send(
+    Server.regulars.add(region.closure, "bo", "bo@example.com", day("2001-01-01"))
+  )
+}
+
+test "a delayed mail about a newly listed class is only sent while it's of use" with scenarios {
+  play(() => {
+    ending = each("none", "placed", "filled", "removed")
+    bo = joined("bo")
+    mailed = delayed_mail((region, ann) => {
+      add_bo(region)
+      region.regional.send(publishing(region))
+      ann.send(giving_up(region, region.yoga))
+      barre = region.max.send(
+        Server.classes.add(region.closure, region.quay, slot("Barre", :monday, 9), offer(1))
+      )
+      if ending == "placed" { ann.send(taking(region, region.spin, none)) }
+      if ending == "filled" { bo.send(taking(region, barre, none)) }
+      if ending == "removed" {
+        region.max.send(Server.classes.remove(region.closure, seen_class(region, barre)))
+      }
+    })
+
+    expect mailed.count(it => it.contains("Barre")) == if ending == "none" { 1 } else { 0 }
+  })
+}
+
+test "a delayed mail for no place says so if a choice has stopped meeting" with scenarios {
+  play(() => {
+    bo = joined("bo")
+    mailed = delayed_mail((region, _) => {
+      add_bo(region)
+      bo.send(Server.rankings.add(region.closure, region.yoga))
+      region.regional.send(publishing(region))
+      reschedule_to(region, closed("2027-03-20", "2027-03-22"))
+    })
+
+    expect mailed.count(it => it.contains("Your choices were full, or no longer meet.")) == 1
   })
 }
 

@@ -120,7 +120,8 @@ fn Model.take_step(edit self, step: Step) -> Bool {
 }
 
 fn Model.is_in_season(self, step: Step) -> Bool {
-  not @is_published or step is :leave(_) | :take_off(_) | :toggle_places(_) | :remove_class(_)
+  not @is_published
+    or step is :leave(_) | :take_off(_) | :add(_, _) | :toggle_places(_) | :remove_class(_)
 }
 
 fn Model.taken(self, sport: Sport) -> Int {
@@ -209,13 +210,21 @@ fn Model.mail(self, before: Model, step: Step, who: Who) -> List<Text>? {
     and @given().get(who) != was_listed?.held
   move: List<Text> = if has_moved { ["any earlier place is gone"] } else { [] }
   match step {
-    :add(added, _) if added == who => ["Please rank"]
+    :add(added, _) if added == who => [if @is_published { "take any class" } else { "Please rank" }]
     :take_off(removed) if removed == who => ["taken you off the list"]
     :remove_class(sport) if was_listed?.choices.has(sport) == true => [
       sport.title,
       if @is_published { "dropped out of your ranking" } else { "look at your choices again" },
     ]
-    :publish => @about_class(who) else ["We're sorry"]
+    :publish => @about_class(who) else [
+      "We're sorry",
+      if was_listed?.choices.is_empty() == true {
+        "no classes in your ranking"
+      } else {
+        "all full"
+      },
+      "take any class",
+    ]
     :withdraw if before.is_published => ["withdrawn"]
     :reschedule(plan) if plan != before.plan and not (plan.is_over() and before.plan.is_over()) => {
       dates: List<Text> = [

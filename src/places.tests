@@ -3,12 +3,14 @@ import calls { ExportCall }
 import tasks
 import server/scenarios { TestClient, kill, set_peer, start, wait }
 import ./account { joined, signed_in }
+import ./closures { day }
 import ./main { play }
 import ./matching { outcome }
-import ./member_mail { from_now_on, only_mail }
+import ./member_mail { from_now_on, mail_to, only_mail }
 import ./mine
 import ./publishing { withdrawing }
 import ./region { Region }
+import ./regulars
 import ./waiting { Published, in_the_last_week, mailed, published, remove_class, resize }
 
 pub fn taking(region: Region, class_id: Text, holding: Text?) -> ExportCall<()> {
@@ -177,5 +179,47 @@ test "no place changes hands off the list, after a withdrawal or once the gym ha
     ] {
       expect caller.send(call) fails e and e.message.starts_with(why)
     }
+  })
+}
+
+test "a latecomer displaces nobody, and only one of two who ask for the last place gets it"
+    with scenarios {
+  play(() => {
+    Published { region, ann, di, yoga, aqua, .. } = published()
+    expect joined("flo").send(Server.mine.sign_up(region.closure)) fails e
+      and e.message.starts_with("Places have been published")
+    (ed, since) = (joined("ed"), from_now_on())
+    region.regional.send(
+      Server.regulars.add(region.closure, "ed", "ed@example.com", day("2001-01-01"))
+    )
+    expect outcome(region) == ["ed: -", "ann: Yoga", "bo: Spin", "cy: Box", "di: -"]
+    expect mailed(since) == ["ed"]
+    expect only_mail("ed", since).contains("You can take any class that has room.")
+    expect ed.send(taking(region, yoga, none)) fails e and e.message == "That class is full."
+    expect ed.send(Server.rankings.add(region.closure, yoga)) fails e and e.kind is :invalid
+
+    racers = [ed, di]
+    call = taking(region, aqua, none)
+    replies = simulate(only: [], () => tasks.map_index(2, i => racers[i].post_call(call)))
+    expect replies.count(it => it.status() == 200) == 1
+    expect replies.count(it => it.contains("That class is full.")) == 1
+    (eds, dis) = if replies[0].status() == 200 { ("Aqua", "-") } else { ("-", "Aqua") }
+    expect outcome(region) == ["ed: {eds}", "ann: Yoga", "bo: Spin", "cy: Box", "di: {dis}"]
+
+    // Di is still waiting, and Ed isn't.
+    ann.send(Server.mine.leave(region.closure))
+    expect outcome(region) == ["ed: {eds}", "bo: Yoga", "cy: Spin", "di: Box"]
+  })
+}
+
+test "a latecomer who has no account is told to take a class, as well as being invited"
+    with scenarios {
+  play(() => {
+    (region, since) = (published().region, from_now_on())
+    region.regional.send(
+      Server.regulars.add(region.closure, "ed", "ed@example.com", day("2001-01-01"))
+    )
+    to_ed = mail_to("ed", since)
+    expect to_ed.size == 2 and to_ed.count(it => it.contains("take any class that has room")) == 1
   })
 }

@@ -6,7 +6,7 @@ import ./account { joined, signed_in }
 import ./classes { seen_class }
 import ./closures { closed, day, reschedule_to }
 import ./main { play }
-import ./matching { five_members, preview_of }
+import ./matching { five_members, outcome, preview_of }
 import ./mine
 import ./rankings { ranker }
 import ./region { Region, offer, set_up, slot }
@@ -150,7 +150,7 @@ test "of a ranking and a publication that race, exactly one is saved" with scena
 }
 
 fn Change.is_allowed_when_published(self) -> Bool {
-  self is :leave | :remove_member | :add_class | :resize_class | :remove_class
+  self is :leave | :add_member | :remove_member | :add_class | :resize_class | :remove_class
 }
 
 test "a change that's allowed under a published matching doesn't hold up withdrawing it"
@@ -299,5 +299,26 @@ test "once the gym has reopened, the screens for classes and members offer no ch
     tab.click("Members")
     expect tab.has_text(css(".alert"), "The gym has reopened") and tab.is_visible("Jan 20, 2009")
     expect tab.count(css("tbody button")) == 0 and not tab.is_visible("Add a member")
+  })
+}
+
+test "under a published matching, the list of members can change but its join dates can't"
+    with scenarios, test_tabs {
+  play(() => {
+    region = set_up()
+    _ = ann_in(region)
+    region.regional.send(publishing(region))
+    tab = region.regional.open_tab("/closures/{region.closure}/members")
+    expect tab.has_text(css(".alert"), "Places have been published.")
+    expect tab.is_visible("Jan 20, 2009") and tab.count(css(".join-date")) == 0
+    tab.click("Add a member")
+    tab.type("Their name", "Late")
+    tab.type("Their email", "late@example.com")
+    tab.type("Joined on", "2001-06-01")
+    tab.click("Add member")
+    expect outcome(region) == ["Late: -", "ann: Yoga"]
+    tab.click("Remove ann")
+    tab.click("Take off")
+    expect outcome(region) == ["Late: -"]
   })
 }

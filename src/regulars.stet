@@ -24,14 +24,16 @@ pub data ListedRegular {
 
 pub ListedRegular is fields.Fields
 
-// `lock` says why nothing can be changed, if that's so.
-pub data Roll { regulars: List<ListedRegular>, lock: Text? }
+// `lock` says why join dates can't be changed, if that's so. Members can still be added and taken
+// off until it's over.
+pub data Roll { regulars: List<ListedRegular>, lock: Text?, is_over: Bool }
 
 export query list(staff: Staff, now: Now, closure_id: Text) -> Roll {
   (db, accounts) = (database.state(), database.members())
   have_ranked = access.who_has_ranked(db, User.of_staff(staff), closure_id)
   Roll {
     lock: closures.change_refusal(db, closure_id, now),
+    is_over: closures.find(db, closure_id).schedule.is_over(now),
     regulars: db.regulars.all().under(closure_id).to_list().map(((key, regular)) => ListedRegular {
       id: key.1,
       name: account.name_of(db, key.1),
@@ -43,7 +45,8 @@ export query list(staff: Staff, now: Now, closure_id: Text) -> Roll {
   }
 }
 
-// Someone who has no account yet is invited by mail.
+// Someone who has no account yet is invited by mail. Under a published matching they start with no
+// place and no ranking, so they displace nobody.
 export mutation add(
   _: Staff,
   closure_id: Text,
@@ -70,8 +73,11 @@ Adding is backend.Change {
     db.regulars.insert((@closure_id, id), Regular { joined: @joined, listed_at: tx.now })
     db.note_change(@closure_id)
 
-    // An invitation is mail enough.
-    if tx.members.get(id)?.invited == false {
+    // An invitation is mail enough, except that it doesn't tell a latecomer to take a class.
+    if db.is_published(@closure_id) {
+      _ = db.publications.update(@closure_id, saved => { saved.class_ids[id] = none })
+      member_mail.queue(edit tx, @closure_id, id, :added_late)
+    } else if tx.members.get(id)?.invited == false {
       member_mail.queue(edit tx, @closure_id, id, :standing)
     }
   }
@@ -86,6 +92,7 @@ export mutation set_joined(
   change: Edit<time.Date?>,
 ) -> time.Date? {
   check_may_edit(db, tx, closure_id)
+  closures.check_is_open(db, closure_id, tx.now)
   regular =
     db.regulars.get((closure_id, id)) else fail calls.not_found("They're no longer on the list.")
   joined = change.over(regular.joined)
@@ -107,8 +114,7 @@ export mutation remove(
   id: Text,
   joined: Seen<time.Date?>,
 ) {
-  access.check_is_unlisted(db, tx, closure_id)
-  closures.check_is_not_over(db, closure_id, tx.now)
+  check_may_edit(db, tx, closure_id)
   regular = db.regulars.get((closure_id, id)) else return
   joined.check_unchanged(regular.joined)
   take_off(edit db, closure_id, id)
@@ -133,7 +139,7 @@ pub fn take_off(edit db: State, closure_id: Str, id: Str) {
 
 fn check_may_edit(db: State, tx: Tx, closure_id: Str) {
   access.check_is_unlisted(db, tx, closure_id)
-  closures.check_is_open(db, closure_id, tx.now)
+  closures.check_is_not_over(db, closure_id, tx.now)
 }
 
 // A year that's typed as 21 for 2021 would otherwise put someone first in line.

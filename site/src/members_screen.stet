@@ -46,7 +46,7 @@ view MembersScreen(id: Text) at "/closures/{id}/members" in ClosureLayout {
     empty="Nobody yet. Add members here, or send them this site's address to sign up by the day to rank by."
   >
     view buttons() {
-      if @is_open {
+      if not @roll.is_over {
         <button class="primary" on.click={@is_adding = true}>
           <Icon name={icons.user_plus}/>"Add a member"
         </button>
@@ -61,7 +61,7 @@ view MembersScreen(id: Text) at "/closures/{id}/members" in ClosureLayout {
         "joined" => "{regular.joined.map(it => locale.date(it)) else "Not recorded"}"
         "has_ranked" if regular.has_ranked => <span class="badge success">"Ranked"</span>
         "has_ranked" => <span class="badge">"Not yet"</span>
-        "actions" => if @is_open { <RemoveButton closure_id={id} regular={regular}/> }
+        "actions" => if not @roll.is_over { <RemoveButton closure_id={id} regular={regular}/> }
         else => "{@table.cell_text(regular, field)}"
       }
     }
@@ -117,7 +117,7 @@ view RemoveButton(closure_id: Str, regular: ListedRegular) {
     on.click={
       (title, detail) = (
         "Take {regular.name} off the list?",
-        "Their ranking will be deleted, and they'll be emailed unless their account is disabled.",
+        "Their ranking will be deleted, and any place that they hold is passed on. They'll be emailed unless their account is disabled.",
       )
       if await dialog.confirm(title, detail, accept: "Take off", is_destructive: true) {
         await Server.regulars.remove(closure_id, regular.id, @decision.seen)
