@@ -1,5 +1,6 @@
 // What a member sees of each closure, and how they get on its list. Nothing here depends on anyone
-// else's ranking until the matching is published.
+// else's ranking until the matching is published, and then only through their own class and which
+// classes have room.
 import calls
 import time
 import server/backend { Now, Tx, User }
@@ -46,7 +47,7 @@ spec fn is_true_of(db: State, closure_id: Text, member_id: Text, standing: Stand
 // come first.
 export query list(user: User, db: State, now: Now) -> List<MyClosure> {
   current = closures.notices(db, now).filter(it => not it.is_over)
-  present(db, user, current.map(notice => share_of(db, user, notice)), now)
+  present(db, user, current.map(notice => share_of(db, user, notice, now)), now)
 }
 
 // This isn't a claim on `list`, since privacy.stet's proof could then not see its code.
@@ -76,11 +77,11 @@ pub proof fn list_is_true(user: User, db: State, now: Now) {
 // All that a member's reply takes from a closure's rankings and its matching.
 pub data Share { notice: Notice, saved_choices: List<Text>, stage: Stage }
 
-pub type Stage = first_round | second_round | published(class_id: Text?)
+pub type Stage = first_round | second_round | published(class_id: Text?, open_ids: List<Text>)
 
-pub fn share_of(db: State, user: User, notice: Notice) -> Share {
+pub fn share_of(db: State, user: User, notice: Notice, now: Moment) -> Share {
   stage: Stage = if db.published(notice.id) is some(publication) {
-    :published(publication.class_of(user.id))
+    :published(publication.class_of(user.id), waiting.open_classes(db, notice.id, now))
   } else if db.publications.has(notice.id) {
     :second_round
   } else {
@@ -136,11 +137,11 @@ spec fn follows(db: State, member_id: Text, share: Share, standing: Standing) ->
   match standing {
     :not_listed => not is_listed
     :choosing(ballot) => is_listed
-      and share.stage is not :published(_)
+      and share.stage is not :published(_, _)
       and ballot.choices
         == share.saved_choices.filter(id => db.classes.row((closure_id, id)) is not none)
     :decided(told) => is_listed
-      and share.stage is :published(class_id)
+      and share.stage is :published(class_id, _)
       and told.place?.class.id == class_id
       and (if told.place is some(place) { classes.is_as_listed(db, closure_id, place.class) })
   }
@@ -152,8 +153,8 @@ fn standing_of(db: State, user: User, share: Share, now: Moment) -> Standing {
   closure_id = share.notice.id
   regular = db.regulars.get((closure_id, user.id)) else return :not_listed
   choices = classes.still_offered(db, closure_id, share.saved_choices)
-  if share.stage is :published(class_id) {
-    return :decided(results.result(db, closure_id, choices, class_id, now))
+  if share.stage is :published(class_id, open_ids) {
+    return :decided(results.result(db, closure_id, choices, class_id, open_ids, now))
   }
 
   :choosing(Ballot {

@@ -44,8 +44,8 @@ pub fn own_closures(a: State, b: State, user: User, now: Now) -> ProofOnly<Bool>
   prove identical(notices, other_notices)
   if notices is :replied(all) {
     current = all.filter(it => not it.is_over)
-    shares = current.map(notice => mine.share_of(a, user, notice))
-    other_shares = current.map(notice => mine.share_of(b, user, notice))
+    shares = current.map(notice => mine.share_of(a, user, notice, now))
+    other_shares = current.map(notice => mine.share_of(b, user, notice, now))
     prove identical(shares, other_shares)
     same_reply = is_same(a, b, db => mine.present(db, user, shares, now))
     prove same_reply

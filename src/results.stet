@@ -13,10 +13,22 @@ pub data Sessions { next: time.Date, last: time.Date, count: Int }
 
 pub data Place { class: ListedClass, sessions: Sessions? }
 
-// `missed` has the classes that they ranked above their place, or all of them if they have none.
-pub data Result { place: Place?, missed: List<ListedClass> }
+pub data Result {
+  place: Place?,
+  missed: List<ListedClass>,     // those that they're waiting for
+  with_room: List<ListedClass>,  // those that they can take
+  ended: List<Text>,             // the ids of the classes that no longer meet
+}
 
-pub fn result(db: State, closure_id: Str, choices: [Text], class_id: Text?, now: Moment) -> Result {
+// `open_ids` has the classes that have room and still meet.
+pub fn result(
+  db: State,
+  closure_id: Str,
+  choices: [Text],
+  class_id: Text?,
+  open_ids: [Text],
+  now: Moment,
+) -> Result {
   claim if succeeds { result.place?.class.id == class_id }
   claim if succeeds and result.place is some(place) {
     classes.is_as_listed(db, closure_id, place.class)
@@ -28,9 +40,13 @@ pub fn result(db: State, closure_id: Str, choices: [Text], class_id: Text?, now:
     }
   }
 
-  missed = waiting.awaited(choices, class_id).map(id => classes.get(db, closure_id, id))
-  own_id = class_id else return Result { place: none, missed }
-  Result { place: place_in(db, closure_id, own_id, now), missed }
+  Result {
+    place: if class_id is some(id) { place_in(db, closure_id, id, now) } else { none },
+    missed: waiting.awaited(choices, class_id).map(id => classes.get(db, closure_id, id)),
+    with_room: classes.timetable(db, closure_id)
+      .filter(it => open_ids.has(it.id) and class_id != it.id),
+    ended: classes.ended(db, closure_id, now),
+  }
 }
 
 pub fn place_in(db: State, closure_id: Str, class_id: Str, now: Moment) -> Place {

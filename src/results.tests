@@ -1,11 +1,14 @@
-import test_tabs { css }
-import server/scenarios { becomes_true, kill, start }
+import test_tabs { BrowserTab, css }
+import server/scenarios { becomes_true, kill, start, wait }
 import ./account { joined }
 import ./closures { closed, day }
 import ./main { play }
-import ./matching { five_members }
+import ./matching { five_members, outcome }
+import ./mine
 import ./publishing { publishing, withdrawing }
 import ./region { set_up }
+import ./regulars { regular }
+import ./waiting { Published, in_the_last_week, published }
 
 test "sessions run from the first day closed until the day before reopening" {
   // Both of these are Mondays.
@@ -31,7 +34,7 @@ test "a member's open page shows their class as soon as it's published" with sce
     expect tab.texts(css(".pass strong")) == ["Quay", "Next on Tuesday, Mar 16"]
     expect tab.texts(css(".pass small"))
       == ["1 Quay Road", "6 sessions to go, ending Tuesday, Apr 20"]
-    expect tab.texts(css(".missed div")) == ["Yoga, Tue 6:00 PM at Quay"]
+    expect tab.texts(css(".missed .name")) == ["Yoga, Tue 6:00 PM at Quay"]
     expect not tab.is_visible("Your ranking")
 
     region.regional.send(withdrawing(region))
@@ -50,12 +53,86 @@ test "whoever has no place is told why, even after a restart" with scenarios, te
 
     tab = cast.di.open_tab("/")
     expect tab.has_text(css("main"), "Every class that you ranked is full.")
-    expect tab.texts(css(".missed div"))
+    expect tab.texts(css(".missed .name"))
       == ["Spin, Tue 7:00 AM at Quay", "Yoga, Tue 6:00 PM at Quay"]
-    expect cast.ed.open_tab("/").has_text(css("main"), "You hadn't ranked any")
+    expect cast.ed.open_tab("/").has_text(css("main"), "You have no classes in your ranking.")
 
     latecomer = joined("late").open_tab("/")
     expect latecomer.is_visible("Places have already been given out")
     expect not latecomer.is_visible("I'm a regular at Northgate")
+  })
+}
+
+// ## Places that change hands
+
+fn waiting_for(tab: BrowserTab) -> List<Text> {
+  tab.texts(css(".missed .name")).map(it => Text(it.cut(',').0))
+}
+
+fn on_offer(tab: BrowserTab) -> List<Text> { tab.texts(css(".with-room .about strong")) }
+
+test "a member takes a class, gives it up, stops waiting and leaves" with scenarios, test_tabs {
+  play(() => {
+    Published { region, bo, .. } = published()
+    tab = bo.open_tab("/")
+    expect waiting_for(tab) == ["Yoga"] and on_offer(tab) == ["Aqua"]
+    expect tab.count(css(".places")) == 0
+
+    tab.click("Take Aqua, Fri 10:00 AM at North")
+    expect tab.texts(css(".pass h2")) == ["Aqua"]
+    expect waiting_for(tab) == ["Yoga"] and tab.is_visible("There are no others just now.")
+
+    tab.click("Give up my place")
+    expect tab.has_text(css("dialog"), "You'll go on waiting for your higher choices.")
+    tab.click("Cancel")
+    expect outcome(region)[1] == "bo: Aqua"
+    tab.click("Give up my place")
+    tab.click("Give up")
+    expect tab.is_visible("You don't have a place") and not tab.is_visible("Give up my place")
+    expect waiting_for(tab) == ["Yoga"] and on_offer(tab) == ["Aqua"]
+
+    tab.click("Stop waiting for Yoga, Sat 10:00 AM at North")
+    tab.click(css("dialog button", text: "Stop waiting"))
+    expect waiting_for(tab).is_empty()
+
+    tab.click("Leave the list")
+    tab.click("Leave")
+    expect tab.is_visible("Places have already been given out")
+    expect outcome(region) == ["ann: Yoga", "cy: Spin", "di: Box"]
+  })
+}
+
+test "a latecomer's page offers just the classes that have room" with scenarios, test_tabs {
+  play(() => {
+    tab = regular(published().region, "ed", "2001-01-01").open_tab("/")
+    expect on_offer(tab) == ["Aqua"] and waiting_for(tab).is_empty()
+    tab.click("Take Aqua, Fri 10:00 AM at North")
+    expect tab.is_visible("Your temporary class · 1st choice")
+  })
+}
+
+test "a member who is moved up while they're confirming doesn't give up their new class"
+    with scenarios, test_tabs {
+  play(() => {
+    Published { region, ann, bo, .. } = published()
+    tab = bo.open_tab("/")
+    tab.click("Give up my place")
+    ann.send(Server.mine.leave(region.closure))
+    wait(each(0s, 15s))
+    tab.click("Give up")
+    expect becomes_true(15s, () => tab.texts(css(".pass h2")) == ["Yoga"])
+    expect outcome(region)[0] == "bo: Yoga"
+  })
+}
+
+test "a class that no longer meets is marked, and isn't offered" with scenarios, test_tabs {
+  play(() => {
+    Published { region, bo, cy, .. } = in_the_last_week()
+    expect bo.open_tab("/").texts(css(".pass .ended")) == ["No longer meets"]
+    bo.send(Server.mine.leave(region.closure))
+    tab = cy.open_tab("/")
+    expect tab.texts(css(".pass h2")) == ["Box"] and tab.count(css(".pass .ended")) == 0
+    expect waiting_for(tab) == ["Spin"] and tab.texts(css(".missed .ended")) == ["No longer meets"]
+    expect on_offer(tab) == ["Aqua"]
   })
 }

@@ -2,7 +2,6 @@
 // longest-standing member who is waiting for it moves in.
 import server/backend { Tx }
 import ./access
-import ./closures
 import ./fairness { Applicant }
 import ./member_mail
 import ./promises { Matching }
@@ -60,7 +59,7 @@ pub fn open_classes(db: State, closure_id: Str, now: Moment) -> List<Text> {
 
 // The free places of each class that still meets, by its id.
 fn vacancies(db: State, closure_id: Str, matching: Matching, now: Moment) -> Map<Text, Int> {
-  schedule = closures.find(db, closure_id).schedule
+  schedule = db.closures.get(closure_id)?.schedule else return Map()
   meeting = state.rows_of(db.classes, closure_id)
     .filter(((_, class)) => schedule.meets(class.slot.weekday, now))
   var free = Map.of(meeting, ((key, class)) => (copy key.1, Int(class.offer.places)))

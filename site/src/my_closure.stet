@@ -21,7 +21,7 @@ pub view MyClosureView(closure: MyClosure) {
       :not_listed if not @notice.is_before_deadline => <TooLate title="Sign-ups have closed"/>
       :not_listed => <SignUp notice={@notice}/>
       :choosing(ballot) => <BallotView notice={@notice} ballot={ballot}/>
-      :decided(result) => <MyResult result={result}/>
+      :decided(result) => <MyResult closure_id={@notice.id} result={result}/>
     }
   </div>
 }

@@ -1,42 +1,75 @@
-// What a member was given.
+// What a member has been given, and what they can do about it.
+import calls
 import icons { Icon }
+import widgets/dialog
 import ../../share/wording { nth_choice }
+import ../../src/mine
+import ../../src/places
 import ../../src/results { Place, Result, Sessions }
 import ./dates
-import ./timetable { full_name }
+import ./my_options { ClassesWithRoom, WaitingList }
+import ./timetable { EndedBadge }
 
-pub view MyResult(result: Result) {
-  <div class="result">
-    if result.place is some(place) {
-      <Pass place={place} choice={result.missed.size + 1}/>
+pub view MyResult(closure_id: Text, result: Result) {
+  live decision = calls.deciding_on(result.place?.class.id)
+
+  fn give_up(name: Text) {
+    waiting = if result.missed.is_empty() {
+      ""
     } else {
-      <div class="card stack">
-        <h2>"We couldn't find you a place"</h2>
-        <p>
-          if result.missed.is_empty() {
-            "You hadn't ranked any of the classes on offer."
-          } else {
-            "Every class that you ranked is full."
-          }
-          " The managers can see that you're unplaced, so ask at any branch about what's left."
-        </p>
-      </div>
+      " You'll go on waiting for your higher choices."
     }
-    if not result.missed.is_empty() {
-      <div class="stack">
-        <hgroup>
-          <h2>
-            if result.place is none { "Your choices" } else { "Your higher choices" }
-          </h2>
-          <p>"These were filled by members who joined no later than you."</p>
-        </hgroup>
-        <ul class="list missed">
-          for i, class in result.missed {
-            <li><div>{full_name(class)}</div><span class="badge">{nth_choice(i + 1)}</span></li>
-          }
-        </ul>
-      </div>
+
+    detail = "It will drop out of your ranking, with every lower choice, and you'll have no class.{waiting}"
+    if await dialog.confirm("Give up {name}?", detail, accept: "Give up", is_destructive: true) {
+      await Server.places.give_up(closure_id, @decision.seen)
     }
+  }
+
+  fn leave() {
+    detail = "Your ranking will be deleted, and any place that you hold is passed on. You can't sign up again."
+    if await dialog.confirm("Leave the list?", detail, accept: "Leave", is_destructive: true) {
+      await Server.mine.leave(closure_id)
+    }
+  }
+
+  <div class="result">
+    <div class="stack">
+      if result.place is some(place) {
+        <Pass place={place} choice={result.missed.size + 1}/>
+      } else {
+        <NoPlace result={result}/>
+      }
+      <div class="row">
+        if result.place is some(place) {
+          <button on.click={await give_up(place.class.slot.name)}>"Give up my place"</button>
+        }
+        <button class="link" on.click={await leave()}>"Leave the list"</button>
+      </div>
+    </div>
+    <div class="spaced">
+      if not result.missed.is_empty() { <WaitingList closure_id={closure_id} result={result}/> }
+      <ClassesWithRoom
+        result={result}
+        on.choose={await Server.places.take_class(closure_id, value, @decision.seen)}
+      />
+    </div>
+  </div>
+}
+
+view NoPlace(result: Result) {
+  <div class="card stack">
+    <h2>"You don't have a place"</h2>
+    <p>
+      if result.missed.is_empty() {
+        "You have no classes in your ranking."
+      } else if result.missed.any(it => result.ended.has(it.id)) {
+        "Every class that you ranked is full, or no longer meets."
+      } else {
+        "Every class that you ranked is full."
+      }
+      " You can take any class that has room, and we'll email you if another is listed."
+    </p>
   </div>
 }
 
@@ -74,6 +107,7 @@ view SessionDates(sessions: Sessions?) {
       </small>
     } else {
       "It doesn't meet again before your gym reopens."
+      <EndedBadge/>
     }
   </p>
 }

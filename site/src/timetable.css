@@ -8,7 +8,7 @@ p { display: grid; margin: 0; overflow-wrap: anywhere }
 small { color: var(--muted-foreground) }
 .time { align-self: start; white-space: nowrap; font-variant-numeric: tabular-nums }
 .ended { justify-self: start; margin-top: 0.25rem }
-.buttons { display: flex; justify-content: end; min-width: 5.5rem }
+.buttons { grid-column: -2; display: flex; justify-content: end; min-width: 5.5rem }
 
 @container (max-width: 30rem) {
   li { grid-template-columns: 4.25rem minmax(0, 1fr) auto; column-gap: 0.6rem; padding-inline: 0.75rem }

@@ -9,8 +9,14 @@ pub fn full_name(class: ListedClass) -> Text {
   "{class.slot.name}, {dates.briefly(class.slot)} at {class.branch}"
 }
 
-// `ended` has the ids of the classes to mark as no longer meeting.
-pub view Timetable(classes: List<ListedClass>, buttons: view(ListedClass), ended: List<Text> = []) {
+// `ended` has the ids of the classes to mark as no longer meeting. A class's places include those
+// that are taken, so leave them out where they'd be read as its room.
+pub view Timetable(
+  classes: List<ListedClass>,
+  buttons: view(ListedClass),
+  ended: List<Text> = [],
+  shows_places: Bool = true,
+) {
   <div class="timetable">
     for day in Weekday.all if classes.any(it => it.slot.weekday == day) {
       <section aria-label={day.title}>
@@ -19,6 +25,9 @@ pub view Timetable(classes: List<ListedClass>, buttons: view(ListedClass), ended
           for class in classes if class.slot.weekday == day {
             <li>
               <ClassLine class={class} has_ended={ended.has(class.id)}/>
+              if shows_places {
+                <span class="badge places">{class.offer.places.with_noun("place", "places")}</span>
+              }
               <div class="buttons">buttons(class)</div>
             </li>
           }
@@ -44,7 +53,6 @@ view ClassLine(class: ListedClass, has_ended: Bool) {
     if not class.offer.note.is_blank() { <small>{class.offer.note}</small> }
     if has_ended { <EndedBadge/> }
   </p>
-  <span class="badge places">{class.offer.places.with_noun("place", "places")}</span>
 }
 
 pub view EndedBadge() { <span class="badge warning ended">"No longer meets"</span> }
