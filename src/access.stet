@@ -167,6 +167,25 @@ pub fn unnamed_rankings(db: State, user: User, closure_id: Str) -> List<List<Tex
   db.rankings.all().under(closure_id).keys().map(key => choices_at(db, key)).sorted()
 }
 
+// How many members are waiting for each class that anyone is, by its id.
+pub fn waiting_counts(
+  db: State,
+  user: User,
+  closure_id: Str,
+  matching: Matching,
+) -> Map<Text, Int> {
+  claim succeeds == is_unlisted_manager(db, user, closure_id)
+
+  check_oversees(db, user, closure_id)
+  var counts = Map<Text, Int>()
+  for member_id, held in matching {
+    choices = choices_at(db, (Text(closure_id), copy member_id))
+    for id in waiting.awaited(choices, held) { counts.increment(id) }
+  }
+
+  counts
+}
+
 // Why a member has no place, for the mail to them and nobody else.
 pub fn why_unplaced(db: State, closure_id: Str, member_id: Str, now: Moment) -> member_mail.Reason {
   claim before private_rows.read_as(owner) { owner == member_id }

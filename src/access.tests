@@ -60,7 +60,7 @@ const only_for_managers: List<Text> = [
 const not_for_branch_managers = """
   /_calls/* except /_calls/account/* /_calls/reset/* /_calls/session /_calls/sign_out /_calls/live
   /_calls/classes/* /_calls/closures/list /_calls/closures/managed /_calls/demand/* /_calls/mine/list /_calls/mine/leave
-  /_calls/progress/* /_calls/rosters/*
+  /_calls/progress/of /_calls/rosters/*
   """
 
 // This is called for each of two users, on one server.

@@ -26,6 +26,7 @@ claim never uses private_rows.read_as except [
   access.applicants,
   access.tell_of_removal,
   access.unnamed_rankings,
+  access.waiting_counts,
   access.who_has_ranked,
   access.why_unplaced,
   state.State.rules,

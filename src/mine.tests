@@ -128,6 +128,7 @@ test "a member who is made a manager can't read what's made from their own list'
     expect promoted.send(Server.matching.preview(closure)) fails e and e.kind is :forbidden
     expect promoted.send(Server.matching.current_obstacle(closure)) fails e and e.kind is :forbidden
     expect promoted.send(Server.regulars.list(closure)) fails e and e.kind is :forbidden
+    expect promoted.send(Server.progress.disabled_holders(closure)) fails e and e.kind is :forbidden
     expect promoted.send(publish) fails e and e.kind is :forbidden
     expect promoted.send(withdraw) fails e and e.kind is :forbidden
     expect promoted.send(Server.progress.of(closure)) is none

@@ -91,8 +91,14 @@ pub fn timetable(a: State, b: State, user: User, now: Now, id: Text) -> ProofOnl
 pub type Report = most_wanted | progress | rosters
 
 // These are for anyone who is on the closure's list, even a manager, or who isn't a manager at all.
-pub fn reports(a: State, b: State, user: User, closure_id: Text, report: Report) -> ProofOnly<Bool>
-    fails nothing {
+pub fn reports(
+  a: State,
+  b: State,
+  user: User,
+  now: Now,
+  closure_id: Text,
+  report: Report,
+) -> ProofOnly<Bool> fails nothing {
   proved require are_alike(a, b, user.id) and not access.is_unlisted_manager(a, user, closure_id)
   claim result
 
@@ -100,7 +106,7 @@ pub fn reports(a: State, b: State, user: User, closure_id: Text, report: Report)
   match report {
     :most_wanted => is_same(a, b, db => demand.most_wanted(user, db, closure_id))
     :progress => is_same(a, b, db => progress.of(user, db, closure_id))
-    :rosters => is_same(a, b, db => rosters.all(user, db, closure_id))
+    :rosters => is_same(a, b, db => rosters.all(user, db, now, closure_id))
   }
 }
 

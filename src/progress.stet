@@ -1,8 +1,8 @@
 // How far a closure has got, for its managers.
-import server/backend { User }
+import server/backend { Staff, User }
 import ./access
 import ./closures
-import ./state { State }
+import ./state { State, database }
 
 pub data Progress {
   classes: Int,
@@ -33,4 +33,13 @@ export query of(user: User, db: State, closure_id: Text) -> Progress? {
     placed: db.published(closure_id)
       .map(it => it.class_ids.count((_, class_id) => class_id is not none)),
   }
+}
+
+// How many disabled members hold places. A query that took `db` couldn't see the accounts.
+export query disabled_holders(staff: Staff, closure_id: Text) -> Int {
+  (db, accounts) = (database.state(), database.members())
+  access.check_oversees(db, User.of_staff(staff), closure_id)
+  _ = closures.find(db, closure_id)
+  saved = db.published(closure_id) else return 0
+  saved.class_ids.count((id, given) => given is not none and accounts.get(id)?.disabled == true)
 }

@@ -1,13 +1,15 @@
 import test_tabs { css }
-import server/scenarios
+import server/scenarios { becomes_true }
 import ./account { joined }
 import ./main { play }
 import ./matching { five_members }
 import ./mine
+import ./people { set_disabled_for }
 import ./publishing { publishing }
 import ./region { set_up }
 import ./regulars { removal }
 import ./rankings
+import ./waiting { published }
 
 test "the overview counts places, dates, rankings and those who are placed"
     with scenarios, test_tabs {
@@ -41,5 +43,26 @@ test "the list of members shows who has yet to rank" with scenarios, test_tabs {
     tab = region.regional.open_tab("/closures/{region.closure}/members")
     expect tab.texts(css("tbody .badge")) == ["Ranked", "Ranked", "Not yet", "Ranked", "Not yet"]
     expect cast.ann.send(Server.progress.of(region.closure)) fails e and e.kind is :forbidden
+  })
+}
+
+test "the overview tells just the regional manager how many disabled members hold places"
+    with scenarios, test_tabs {
+  play(() => {
+    region = published().region
+    set_disabled_for(region, "di", true)  // She has no place.
+    tab = region.regional.open_tab("/closures/{region.closure}")
+    expect tab.count(css(".alert")) == 0
+
+    set_disabled_for(region, "bo", true)
+    expect becomes_true(15s, () => tab.has_text(css("main"), "1 disabled member holds a place."))
+    expect region.max.open_tab("/closures/{region.closure}").count(css(".alert")) == 0
+    expect region.max.send(Server.progress.disabled_holders(region.closure)) fails e
+      and e.kind is :forbidden
+
+    region.regional.send(removal(region, "bo"))  // Cy moves to Spin, and Di to Box.
+    expect region.regional.send(Server.progress.disabled_holders(region.closure)) == 1
+    region.regional.send(removal(region, "di"))
+    expect becomes_true(15s, () => tab.count(css(".alert")) == 0)
   })
 }

@@ -73,7 +73,7 @@ test "the regional manager publishes a matching, and withdraws it" with scenario
     expect tab.is_visible("Published matching") and tab.is_visible("Published")
     expect tab.texts(css(".stats dd")) == ["3 of 5", "2", "1", "1", "4"]
 
-    tab.click("Withdraw to make changes")
+    tab.click("Withdraw this matching")
     tab.click("Withdraw")
     expect tab.is_enabled("Publish this matching") and not is_published(region)
   })

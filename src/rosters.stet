@@ -1,6 +1,6 @@
 // What managers see of a published matching.
 import unicode
-import server/backend { User }
+import server/backend { Now, User }
 import ./access
 import ./account
 import ./classes { ListedClass }
@@ -12,7 +12,13 @@ import ./state { State }
 pub data Attendee { key id: Text, name: Text }
 
 // `is_own` says that the manager who is asking runs this class's branch.
-pub data Roster { class: ListedClass, attendees: List<Attendee>, is_own: Bool }
+pub data Roster {
+  class: ListedClass,
+  attendees: List<Attendee>,
+  waiting: Int,
+  meets: Bool,
+  is_own: Bool,
+}
 
 // The unplaced are split by whether they had ranked anything.
 pub data Rosters { classes: List<Roster>, turned_away: List<Attendee>, silent: List<Attendee> }
@@ -43,7 +49,7 @@ spec fn are_given(attendees: [Attendee], matching: Matching, class_id: Text?) ->
 }
 
 // Returns none until a matching is published.
-export query all(user: User, db: State, closure_id: Text) -> Rosters? {
+export query all(user: User, db: State, now: Now, closure_id: Text) -> Rosters? {
   claim if succeeds {
     match (result, db.published(closure_id)) {
       (some(rosters), some(saved)) => rosters.show(db, closure_id, saved.class_ids)
@@ -53,10 +59,11 @@ export query all(user: User, db: State, closure_id: Text) -> Rosters? {
   }
 
   access.check_oversees(db, user, closure_id)
-  _ = closures.find(db, closure_id)
+  schedule = closures.find(db, closure_id).schedule
   publication = try db.published(closure_id)
   unplaced = given(db, publication, none)
   have_ranked = access.who_has_ranked(db, user, closure_id)
+  waiting = access.waiting_counts(db, user, closure_id, publication.class_ids)
   var rosters = List<Roster>()
   timetable = classes.timetable(db, closure_id)
   for at, class in timetable {
@@ -66,7 +73,13 @@ export query all(user: User, db: State, closure_id: Text) -> Rosters? {
     }
 
     is_own = access.runs(db, user, classes.find(db, closure_id, class.id).branch_id)
-    rosters.push(Roster { class, attendees: given(db, publication, class.id), is_own })
+    rosters.push(Roster {
+      class,
+      attendees: given(db, publication, class.id),
+      waiting: waiting.get(class.id) else 0,
+      meets: schedule.meets(class.slot.weekday, now),
+      is_own,
+    })
   }
 
   turned_away = unplaced.filter(it => have_ranked.has(it.id))

@@ -1,12 +1,14 @@
 import test_tabs { css }
-import server/scenarios
+import server/scenarios { becomes_true }
 import ./closures { day }
 import ./main { play }
 import ./matching { five_members }
+import ./mine
 import ./publishing { publishing, withdrawing }
 import ./rankings { ranker }
 import ./region { set_up }
 import ./regulars
+import ./waiting { Published, in_the_last_week, published }
 
 test "a branch manager sees their own rosters first, and who is unplaced"
     with scenarios, test_tabs {
@@ -87,5 +89,39 @@ test "a roster is in order of name, which says nothing of who joined first" with
     region.regional.send(publishing(region))
     spin = copy (region.max.send(Server.rosters.all(region.closure)) else never).classes[0]
     expect spin.attendees.map(it => copy it.name) == ["amy", "Zed"]
+  })
+}
+
+test "an open roster follows the moves, with each class's free places and how many are waiting"
+    with scenarios, test_tabs {
+  play(() => {
+    Published { region, ann, .. } = published()
+    tab = region.max.open_tab("/closures/{region.closure}/rosters")
+    expect tab.texts(css(".roster h3")) == ["Spin", "Box", "Aqua", "Yoga"]
+    expect tab.texts(css(".room")) == [
+      "0 free places · 1 waiting",
+      "0 free places · 1 waiting",
+      "1 free place · 0 waiting",
+      "0 free places · 2 waiting",
+    ]
+
+    ann.send(Server.mine.leave(region.closure))
+    expect becomes_true(15s, () => tab.texts(css(".roster li")) == ["cy", "di", "bo"])
+    expect tab.texts(css(".room")) == [
+      "0 free places · 0 waiting",
+      "0 free places · 0 waiting",
+      "1 free place · 0 waiting",
+      "0 free places · 1 waiting",
+    ]
+  })
+}
+
+test "a roster says why someone is waiting for a free place" with scenarios, test_tabs {
+  play(() => {
+    Published { region, bo, .. } = in_the_last_week()
+    bo.send(Server.mine.leave(region.closure))
+    tab = region.max.open_tab("/closures/{region.closure}/rosters")
+    expect tab.texts(css(".roster:has(.ended) h3")) == ["Spin"]
+    expect tab.texts(css(".roster:has(.ended) .room")) == ["1 free place · 1 waiting"]
   })
 }

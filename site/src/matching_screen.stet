@@ -90,7 +90,7 @@ view Moves(turns: List<Turn>) {
 view PublishedPanel(closure_id: Text, matching: Preview, at: Moment, is_over: Bool) {
   fn withdraw() {
     revision = matching.revision
-    detail = "Members will lose their places until you publish again, and some may then get different ones. They'll be told by email. Rankings and classes can be changed meanwhile."
+    detail = "Members will lose their places until you publish again, and some may then get different ones. They'll be told by email. Rankings are kept as they now stand, and can be changed meanwhile."
     if await dialog.confirm(
       "Withdraw this matching?",
       detail,
@@ -104,11 +104,13 @@ view PublishedPanel(closure_id: Text, matching: Preview, at: Moment, is_over: Bo
   <div class="row">
     <hgroup>
       <h2>"Published matching"</h2>
-      <p>"Published {locale.date_time(at)}. Nothing that it was made from can change."</p>
+      <p>
+        "Published {locale.date_time(at)}. Places can still change hands, and this shows them as they stand."
+      </p>
     </hgroup>
     if not is_over {
       <button class="end" on.click={await withdraw()}>
-        <Icon name={icons.undo_2}/>"Withdraw to make changes"
+        <Icon name={icons.undo_2}/>"Withdraw this matching"
       </button>
     }
   </div>

@@ -12,6 +12,9 @@ view OverviewScreen(id: Text) at "/closures/{id}" in ClosureLayout {
   live progress_so_far = await Server.progress.of(id)
 
   if @progress_so_far is some(so_far) {
+    if @me.is_regional and @notice.is_published and not @notice.is_over {
+      <DisabledHolders closure_id={id}/>
+    }
     <Steps notice={@notice} so_far={so_far} is_regional={@me.is_regional}/>
   } else {
     <p class="alert">
@@ -24,6 +27,20 @@ view OverviewScreen(id: Text) at "/closures/{id}" in ClosureLayout {
       <h2>"Message to members"</h2>
       <p class="message">{@notice.schedule.message}</p>
     </div>
+  }
+}
+
+view DisabledHolders(closure_id: Text) {
+  live holders = Server.progress.disabled_holders(closure_id)
+
+  if @holders is some(count) and count > 0 {
+    <p class="alert warning">
+      <span>
+        "{count.with_noun("disabled member holds a place", "disabled members hold places")}. To pass a place on, take them off "
+        <a href="/closures/{closure_id}/members">"the list of members"</a>
+        "."
+      </span>
+    </p>
   }
 }
 

@@ -5,3 +5,5 @@
 .roster { align-content: start; break-inside: avoid; overflow-wrap: anywhere }
 .roster li::marker { color: var(--muted-foreground) }
 .roster ol { margin: 0; padding-inline-start: 1.5rem }
+.roster > p { margin: 0 }
+.room { font-size: 0.875rem; font-weight: 500 }

@@ -5,7 +5,7 @@ import ./closure_layout { ClosureLayout }
 import ./dates
 import ./layout { Empty }
 import ./roster_sheet
-import ./timetable { full_name }
+import ./timetable { EndedBadge, full_name }
 
 view RostersScreen(id: Text) at "/closures/{id}/rosters" in ClosureLayout {
   live published = await Server.rosters.all(id)
@@ -78,8 +78,14 @@ view RosterCard(roster: Roster) {
         "{@taken} of {@class.offer.places}"
       </span>
     </header>
+    <p class="row">
+      <span class="room">
+        "{(@class.offer.places - @taken).with_noun("free place", "free places")} · {roster.waiting} waiting"
+      </span>
+      if not roster.meets { <EndedBadge/> }
+    </p>
     if @taken == 0 {
-      <p class="muted">"Nobody was placed here."</p>
+      <p class="muted">"Nobody has a place here."</p>
     } else {
       <ol>
         for attendee in roster.attendees { <li>{attendee.name}</li> }
