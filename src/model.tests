@@ -12,6 +12,7 @@ import ./matching { preview_of }
 import ./member_mail { from_now_on }
 import ./mine
 import ./people { set_disabled_for }
+import ./places { giving_up, taking }
 import ./progress
 import ./publishing { cancel, withdrawing }
 import ./rankings
@@ -55,6 +56,9 @@ type Step =
   | rank(Who, Sport)
   | drop(Who, Sport)
   | put_last(Who, Sport)
+  | take_class(Who, Sport)
+  | stop_waiting(Who, Sport)
+  | give_up(Who)
   | leave(Who)
   | take_off(Who)
   | add(Who, Year)
@@ -120,8 +124,11 @@ fn Model.take_step(edit self, step: Step) -> Bool {
 }
 
 fn Model.is_in_season(self, step: Step) -> Bool {
-  not @is_published
-    or step is :leave(_) | :take_off(_) | :add(_, _) | :toggle_places(_) | :remove_class(_)
+  match step {
+    :rank(_, _) | :drop(_, _) | :put_last(_, _) => not @is_published
+    :take_class(_, _) | :stop_waiting(_, _) | :give_up(_) => @is_published
+    else => true
+  }
 }
 
 fn Model.taken(self, sport: Sport) -> Int {
@@ -160,6 +167,27 @@ fn Model.change(edit self, step: Step) -> Bool {
       if (step is :rank(_, _) and not had) or (step is :put_last(_, _) and had) {
         choices.push(sport)
       }
+    }
+    :take_class(who, sport) => {
+      at = @members.find_where(it => it.who == who) else return false
+      if @disabled.has(who) or not @has_room(sport) or @members[at].held == sport { return false }
+      edit member = @members[at]
+      member.choices.retain(it => it != sport)
+      held_at = member.choices.find_where(it => member.held == it) else member.choices.size
+      member.choices.insert(held_at, sport)
+      member.held = sport
+    }
+    :stop_waiting(who, sport) => {
+      at = @members.find_where(it => it.who == who) else return false
+      if @disabled.has(who) or not @members[at].waits_for(sport) { return false }
+      @members[at].choices.retain(it => it != sport)
+    }
+    :give_up(who) => {
+      at = @members.find_where(it => it.who == who) else return false
+      if @disabled.has(who) or @members[at].held is none { return false }
+      edit member = @members[at]
+      while member.choices.pop() != member.held {}
+      member.held = none
     }
     :leave(who) | :take_off(who) => @members.retain(it => it.who != who)
     :add(who, year) => {
@@ -260,7 +288,13 @@ data Stage { region: Region, clients: List<TestClient>, previewed: Int = -1 }
 
 fn Stage.take_step(edit self, step: Step, model: Model) {
   Region { regional, closure, .. } = @region
+  shown = Map.of(Who.all, who => (who, model.given().get(who).map(it => id_of(@region, it))))
   match step {
+    :take_class(who, sport) =>
+      @clients[Int(who)].send(taking(@region, id_of(@region, sport), shown[who]))
+    :stop_waiting(who, sport) =>
+      @clients[Int(who)].send(Server.places.stop_waiting(closure, id_of(@region, sport)))
+    :give_up(who) => @clients[Int(who)].send(giving_up(@region, shown[who]))
     :rank(who, sport) =>
       @clients[Int(who)].send(Server.rankings.add(closure, id_of(@region, sport)))
     :drop(who, sport) =>
@@ -317,8 +351,19 @@ fn Stage.compare(self, model: Model) {
       :not_listed => expect member is none
       :choosing(ballot) => expect not model.is_published
         and member?.choices.map(it => id_of(@region, it)) == ballot.choices
-      :decided(told) =>
-        expect model.is_published and member is not none and told.place?.class.id == id_given[who]
+      :decided(told) => {
+        expect model.is_published and told.place?.class.id == id_given[who]
+        listed = member else panic("{who.name} shouldn't be on the list")
+        expect told.missed.map(it => copy it.id)
+          == listed.choices.filter(it => listed.waits_for(it)).map(it => id_of(@region, it))
+        for sport in Sport.all {
+          id = id_of(@region, sport)
+          expect told.with_room.any(it => it.id == id)
+            == (model.has_room(sport) and listed.held != sport)
+          expect told.ended.has(id)
+            == (model.places.has(sport) and model.plan.meetings(sport).is_empty())
+        }
+      }
     }
   }
 
@@ -337,6 +382,11 @@ fn Stage.compare(self, model: Model) {
   published = manager.send(Server.rosters.all(closure))
   expect (published is not none) == model.is_published
   if published is some(all) {
+    for sport, _ in model.places {
+      expect all.classes.first_where(it => it.class.id == id_of(@region, sport))?.waiting
+        == model.members.count(it => it.waits_for(sport))
+    }
+
     for member in model.members {
       name = member.who.name
       is_unplaced = not given.has(member.who)
@@ -390,7 +440,12 @@ fn check_against_model(steps: [Step]) {
       compare_mail(since, who => if is_accepted { model.mail(before, step, who) } else { none })
     }
 
-    if not model.plan.is_over() { stage.region.regional.send(withdrawing(stage.region)) }
+    if not model.plan.is_over() {
+      stage.region.regional.send(withdrawing(stage.region))
+      _ = model.take_step(:withdraw)
+      stage.compare(model)
+    }
+
     since = from_now_on()
     cancel(stage.region)
     compare_mail(since, who => {
@@ -405,6 +460,20 @@ fn check_against_model(steps: [Step]) {
 test "the server agrees with a plain model" (steps: Steps) with scenarios {
   set_time_limit(5m)
   check_against_model(steps)
+}
+
+test "it agrees under a published matching too" (steps: Steps) with scenarios {
+  set_time_limit(5m)
+  opener: List<Step> = [:rank(:cy, :boxing), :rank(:ann, :boxing), :preview, :publish]
+  check_against_model(opener + steps)
+}
+
+test "whoever takes, gives up or stops waiting for any class, it agrees" with scenarios {
+  (who, sport) = (each(Who.all), each(Sport.all))
+  check_against_model([
+    :publish, :take_class(who, sport), :stop_waiting(who, sport), :give_up(who),
+    :toggle_places(sport), :take_class(who, sport), :leave(:ann),
+  ])
 }
 
 test "a step that changes nothing doesn't stop a preview, even after a ranked class was removed"
