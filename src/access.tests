@@ -12,11 +12,13 @@ import ./main { play }
 import ./mine { Promotion, promote }
 import ./reset
 import ./people { id_of, invited }
+import ./places { giving_up, taking }
 import ./publishing { publishing, withdrawing }
 import ./rankings { ranker }
 import ./region { Region, offer, set_up, slot }
 import ./regulars { regular }
 import ./matching
+import ./places
 
 // This fails if a user can see or change what's another's, or use what's only for managers.
 test "each route keeps users apart" with scenarios {
@@ -82,11 +84,17 @@ fn set_up_users(name: Str) -> Customer {
   admin.send(Server.people.invite("Guest {name}", "guest-{name}@example.com", :member))
   closure = closure_of(admin, name)
   class = manager.send(Server.classes.add(closure, branch, slot("Barre", :monday, 9), offer(1)))
+  spare = manager.send(Server.classes.add(closure, branch, slot("Spin", :monday, 7), offer(1)))
   user.send(Server.mine.sign_up(closure))
   user.send(Server.mine.leave(closure))
   admin.send(Server.regulars.add(closure, name, "{name}@example.com", day("2020-01-01")))
   user.send(Server.rankings.add(closure, class))
   id = copy admin.send(Server.regulars.list(closure)).regulars[0].id
+  rival = joined("rival-{name}")
+  admin.send(
+    Server.regulars.add(closure, "Rival {name}", "rival-{name}@example.com", day("2001-01-01"))
+  )
+  rival.send(Server.rankings.add(closure, class))
   admin.send(
     Server.regulars.add(closure, "New {name}", "new-{name}@example.com", day("2021-01-01"))
   )
@@ -95,6 +103,9 @@ fn set_up_users(name: Str) -> Customer {
   admin.send(
     Server.publishing.publish(closure, admin.send(Server.matching.preview(closure)).revision)
   )
+  user.send(Server.places.take_class(closure, spare, Seen<Text?>.of(none)))
+  user.send(Server.places.give_up(closure, Seen.of(some(spare))))
+  user.send(Server.places.stop_waiting(closure, class))
   admin.send(
     Server.publishing.withdraw(closure, admin.send(Server.matching.preview(closure)).revision)
   )
@@ -197,6 +208,31 @@ test "a member can't tell that another has reordered or dropped a choice" with s
     bo = ranker(region, "bo", "2020-01-01", [region.yoga, region.spin])
     _ = worlds.secretly(owner: ann, outsiders: [bo], () => ann.post_call(take_step(step, region)))
     go_on_to(stage, region)
+    use_a_link(bo, region)
+  })
+}
+
+type Move = stop_waiting | take_class | give_up
+
+// Ann is ahead of Bo in the line for yoga, and holds a place in boxing. No move fills a class.
+test "a member can't tell that another has stopped waiting, or has moved between classes with room"
+    with scenarios {
+  set_time_limit(10m)
+  move = each(Move.all)
+  two_worlds.run(play, worlds => {
+    region = set_up()
+    _ = ranker(region, "old", "2001-01-01", [region.yoga])
+    ann = ranker(region, "ann", "2010-01-01", [region.yoga, region.boxing])
+    bo = ranker(region, "bo", "2020-01-01", [region.yoga])
+    go_on_to(:published, region)
+    _ = worlds.secretly(owner: ann, outsiders: [bo], () => ann.post_call(match move {
+      :stop_waiting => Server.places.stop_waiting(region.closure, region.yoga)
+      :take_class => taking(region, region.spin, region.boxing)
+      :give_up => giving_up(region, region.boxing)
+    }))
+
+    _ = bo.post_call(taking(region, region.yoga, none))
+    bo.send(taking(region, region.boxing, none))
     use_a_link(bo, region)
   })
 }
