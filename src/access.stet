@@ -138,11 +138,22 @@ pub fn applicants(db: State, staff: Staff, closure_id: Str) -> List<Applicant> {
 
 // The matching once everyone who can has moved up. It returns no ranking.
 pub fn after_moves(db: State, closure_id: Str, saved: Matching, now: Moment) -> Matching {
+  claim promises.only_moves_up(db, closure_id, saved, result, now)
+  claim if promises.is_in_order(db, closure_id, saved) and db.closures.row(closure_id) is not none {
+    promises.is_settled(db, closure_id, result, now)
+  }
+
   line = all_applicants(db, closure_id).sorted_by(it => it.joined)
   waiting.move_up(db, closure_id, line, saved, now)
 }
 
 fn all_applicants(db: State, closure_id: Str) -> List<Applicant> {
+  claim gathering.has_all_dated(db, closure_id, result)
+  claim result.all_distinct(it => it.id) and gathering.is_in_line(db, closure_id, result)
+  claim result.map(it => (it.id, it.joined))
+    == seniority.in_listed_order(state.rows_of(db.regulars, closure_id))
+      .map(it => (it.id, it.joined))
+
   seniority.in_listed_order(state.rows_of(db.regulars, closure_id)).map(dated => Applicant {
     id: dated.id,
     joined: dated.joined,

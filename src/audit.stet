@@ -54,6 +54,10 @@ fn turn_of(db: State, closure_id: Str, applicant: Applicant) -> (time.Date, Mome
 
 // Whether the member's ranking has `given` above `held`.
 pub fn prefers(db: State, closure_id: Str, id: Str, given: Text?, held: Text?) -> Bool {
+  claim result
+    == (given is some(class_id)
+      and promises.prefers(promises.ranking_of(db, closure_id, id), class_id, held))
+
   wanted = given else return false
   held != wanted
     and choices_of(db, closure_id, id).first_where(it => it == wanted or held == it) == wanted

@@ -6,7 +6,9 @@ import ./access
 import ./branches
 import ./closures
 import ./member_mail
+import ./promises
 import ./rows { Class, Offer, Slot }
+import ./settling
 import ./state { State }
 import ./waiting
 
@@ -115,6 +117,8 @@ export mutation add(
   slot: Slot,
   offer: Offer,
 ) -> Text {
+  claim if succeeds { promises.stays_settled(old db, db, closure_id, tx.now) }
+
   access.check_runs(db, user, branch_id)
   check_may_change(db, user, tx.now, closure_id)
   _ = branches.find(db, branch_id)
@@ -134,6 +138,10 @@ export mutation add(
   id = tx.new_id()
   db.classes.insert((closure_id, id), Class { branch_id, slot, offer })
   db.note_change(closure_id)
+  proof settling.class_changes(old db, db, closure_id, id, tx.now)
+
+  // This moves nobody, but a proof can't tell that no ranking has the new id yet.
+  waiting.pass_on(edit db, edit tx, closure_id)
   member_mail.queue_for_unplaced(db, edit tx, closure_id, :class_listed(id))
   id
 }
@@ -146,6 +154,8 @@ export mutation update(
   id: Text,
   change: Edit<Offer>,
 ) -> Offer {
+  claim if succeeds { promises.stays_settled(old db, db, closure_id, tx.now) }
+
   class = to_change(db, user, tx.now, closure_id, id)
   offer = change.over(class.offer)
   held = taken(db, closure_id, id)
@@ -156,6 +166,7 @@ export mutation update(
   if offer != class.offer {
     db.classes.put((closure_id, id), Class { ..class, offer })
     db.note_change(closure_id)
+    proof settling.class_changes(old db, db, closure_id, id, tx.now)
     waiting.pass_on(edit db, edit tx, closure_id)
   }
 
@@ -170,6 +181,8 @@ export mutation remove(
   closure_id: Text,
   seen: Seen<ListedClass>,
 ) {
+  claim if succeeds { promises.stays_settled(old db, db, closure_id, tx.now) }
+
   id = seen.value.id
   class = listed(db, id, to_change(db, user, tx.now, closure_id, id))
   seen.check_unchanged(class)
@@ -180,6 +193,7 @@ export mutation remove(
   access.tell_of_removal(db, edit tx, closure_id, class)
   db.classes.remove((closure_id, id))
   db.note_change(closure_id)
+  proof settling.class_changes(old db, db, closure_id, id, tx.now)
 }
 
 pub fn find(db: State, closure_id: Str, id: Str) -> Class {

@@ -5,6 +5,7 @@ import server/backend { Now, Staff, Tx, User }
 import ./access
 import ./branches
 import ./member_mail
+import ./promises
 import ./rows { Closure, Schedule }
 import ./state { State }
 import ./waiting
@@ -121,6 +122,8 @@ export mutation reschedule(
   id: Text,
   change: Edit<Schedule>,
 ) -> Schedule {
+  claim if succeeds { promises.stays_settled(old db, db, id, tx.now) }
+
   access.check_is_unlisted(db, tx, id)
   closure = find(db, id)
   schedule = change.over(closure.schedule)

@@ -21,14 +21,18 @@ pub spec fn is_in_line(db: State, closure_id: Text, applicants: [Applicant]) -> 
   every later in 0..applicants.size {
     every earlier in 0..later {
       applicants[earlier].joined != applicants[later].joined
-        or listed_at(db, closure_id, applicants[earlier].id)
-          <= listed_at(db, closure_id, applicants[later].id)
+        or promises.was_listed_first(db, closure_id, applicants[earlier].id, applicants[later].id)
     }
   }
 }
 
-spec fn listed_at(db: State, closure_id: Text, id: Text) -> Moment {
-  db.regulars.row((closure_id, id))?.listed_at else Moment.epoch()
+// It has everyone on the list who has a join date, as they're saved.
+pub spec fn has_all_dated(db: State, closure_id: Text, applicants: [Applicant]) -> Bool {
+  (every applicant in applicants { is_as_saved(db, closure_id, applicant) }) and every id: Text {
+    if db.regulars.row((closure_id, id))?.joined is not none {
+      any applicant in applicants { applicant.id == id }
+    }
+  }
 }
 
 // The two have the same members, in the same order, with the same classes.
@@ -84,7 +88,14 @@ pub proof fn ties_are_settled(
   require lists(placements, matching) and fairness.keeps_turns(placements)
   require is_in_line(db, closure_id, placements.map(it => it.applicant))
   require every placed in placements { is_as_saved(db, closure_id, placed.applicant) }
+  require every later in 0..placements.size {
+    every earlier in 0..later {
+      placements[earlier].applicant.joined <= placements[later].applicant.joined
+    }
+  }
+
   claim promises.settles_ties(db, closure_id, matching)
+  claim promises.keeps_turns(db, closure_id, matching)
 
   prove every placed in placements {
     every wanted: Text {

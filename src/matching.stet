@@ -81,6 +81,7 @@ pub fn to_save(staff: Staff, db: State, closure_id: Str) -> Matching {
   claim succeeds == access.is_unlisted_manager(db, User.of_staff(staff), closure_id)
   claim if succeeds { promises.is_fair(db, closure_id, result) }
   claim if succeeds { promises.settles_ties(db, closure_id, result) }
+  claim if succeeds { promises.keeps_turns(db, closure_id, result) }
   claim if succeeds and not db.is_published(closure_id) {
     if preview(staff, db, closure_id) returns shown { shown.shows(result) }
   }
@@ -108,6 +109,14 @@ pub fn work_out(staff: Staff, db: State, closure_id: Str) -> List<Placement> {
 
   claim if succeeds { fairness.is_fair(result, places(db, closure_id)) }
   claim if succeeds { fairness.keeps_turns(result) }
+  claim if succeeds {
+    every later in 0..result.size {
+      every earlier in 0..later {
+        result[earlier].applicant.joined <= result[later].applicant.joined
+      }
+    }
+  }
+
   claim if succeeds {
     gathering.is_in_line(db, closure_id, result.map(it => it.applicant))
   }

@@ -122,6 +122,16 @@ pub fn compose(db: State, update: Update, now: Moment) -> Letter? {
       }
   }
 
+  claim if succeeds
+      and update.news is :new_class | :new_dates_and_class
+      and db.regulars.row((update.closure_id, update.member_id)) is not none
+      and db.published(update.closure_id) is some(saved)
+      and saved.class_ids.get(update.member_id) is some(some(class_id)) {
+    result is some(letter)
+      and results.place_in(db, update.closure_id, class_id, now) returns place
+      and letter.paragraphs.last() == describe(place)
+  }
+
   is_listed = db.regulars.has((update.closure_id, update.member_id))
   match (update.news, is_listed) {
     (:canceled(gym), _) => Letter {

@@ -27,9 +27,15 @@ pub type Standing = not_listed | choosing(Ballot) | decided(Result)
 
 pub data MyClosure { notice: Notice, standing: Standing }
 
-// A member is shown their own saved ranking, and once it's published, the class that was saved for
-// them.
-spec fn is_true_of(db: State, closure_id: Text, member_id: Text, standing: Standing) -> Bool {
+// A member is shown their own saved ranking. Once it's published, they're shown the class that's
+// saved for them, those that they're waiting for and the others that they can take.
+spec fn is_true_of(
+  db: State,
+  closure_id: Text,
+  member_id: Text,
+  standing: Standing,
+  now: Moment,
+) -> Bool {
   is_listed = db.regulars.row((closure_id, member_id)) is not none
   match standing {
     :not_listed => not is_listed
@@ -39,6 +45,18 @@ spec fn is_true_of(db: State, closure_id: Text, member_id: Text, standing: Stand
     :decided(told) => is_listed
       and db.published(closure_id) is some(saved)
       and told.place?.class.id == (saved.class_ids.get(member_id) else none)
+      and (every id: Text {
+        told.missed.any(it => it.id == id) == promises.prefers(
+          promises.ranking_of(db, closure_id, member_id),
+          id,
+          told.place?.class.id,
+        )
+      })
+      and (every id: Text {
+        told.with_room.any(it => it.id == id)
+          == (told.place?.class.id != id
+            and promises.can_admit(db, closure_id, saved.class_ids, id, now))
+      })
       and (if told.place is some(place) { classes.is_as_listed(db, closure_id, place.class) })
   }
 }
@@ -53,7 +71,9 @@ export query list(user: User, db: State, now: Now) -> List<MyClosure> {
 // This isn't a claim on `list`, since privacy.stet's proof could then not see its code.
 pub proof fn list_is_true(user: User, db: State, now: Now) {
   claim if list(user, db, now) returns shown {
-    every closure in shown { is_true_of(db, closure.notice.id, user.id, closure.standing) }
+    every closure in shown {
+      is_true_of(db, closure.notice.id, user.id, closure.standing, now)
+    }
   }
 
   claim every id: Text {
@@ -141,8 +161,15 @@ spec fn follows(db: State, member_id: Text, share: Share, standing: Standing) ->
       and ballot.choices
         == share.saved_choices.filter(id => db.classes.row((closure_id, id)) is not none)
     :decided(told) => is_listed
-      and share.stage is :published(class_id, _)
+      and share.stage is :published(class_id, open_ids)
       and told.place?.class.id == class_id
+      and results.has_options(
+        db,
+        closure_id,
+        told,
+        share.saved_choices.filter(id => db.classes.row((closure_id, id)) is not none),
+        open_ids,
+      )
       and (if told.place is some(place) { classes.is_as_listed(db, closure_id, place.class) })
   }
 }
@@ -188,6 +215,8 @@ export mutation sign_up(user: User, edit db: State, now: Now, closure_id: Text) 
 }
 
 export mutation leave(user: User, edit db: State, edit tx: Tx, closure_id: Text) {
+  claim if succeeds { promises.stays_settled(old db, db, closure_id, tx.now) }
+
   closures.check_is_not_over(db, closure_id, tx.now)
   if not db.regulars.has((closure_id, user.id)) { return }
   regulars.take_off(edit db, closure_id, user.id)

@@ -1,6 +1,8 @@
-// Proves that what a member is sent doesn't depend on anyone else's ranking or result. Each proof
+// Proves that what a member is sent doesn't depend on anyone else's ranking or result, except
+// through their own class and which classes have room. Each proof
 // makes the same call in two states that differ in those, and compares the replies, including any
 // refusal. Nothing calls this code. When you add an export that a member can call, add it here.
+import calls { Seen }
 import server/backend { Now, Tx, User }
 import ./access
 import ./account
@@ -9,14 +11,22 @@ import ./closures
 import ./demand
 import ./member_mail
 import ./mine
+import ./places
 import ./progress
+import ./promises
 import ./rankings
 import ./rosters
 import ./state { State }
+import ./waiting
 
 // The two may differ in every revision, in everyone else's rankings and results, and in all that a
 // withdrawn matching gave out.
 spec fn are_alike(a: State, b: State, member_id: Text) -> Bool {
+  are_alike_but_for_class(a, b, member_id)
+    and every id: Text { own_result(a, id, member_id) == own_result(b, id, member_id) }
+}
+
+spec fn are_alike_but_for_class(a: State, b: State, member_id: Text) -> Bool {
   identical(a.names, b.names)
     and identical(a.branches, b.branches)
     and identical(a.managers, b.managers)
@@ -26,8 +36,30 @@ spec fn are_alike(a: State, b: State, member_id: Text) -> Bool {
     and every id: Text {
       identical(a.rankings.row((id, member_id)), b.rankings.row((id, member_id)))
         and a.publications.row(id)?.is_withdrawn == b.publications.row(id)?.is_withdrawn
-        and own_result(a, id, member_id) == own_result(b, id, member_id)
     }
+}
+
+// The same classes can be taken in both, however many are in each or are waiting for it.
+spec fn have_same_room(a: State, b: State, now: Moment) -> Bool {
+  every closure_id: Text {
+    every class_id: Text {
+      has_room(a, closure_id, class_id, now) == has_room(b, closure_id, class_id, now)
+    }
+  }
+}
+
+spec fn has_room(db: State, closure_id: Text, class_id: Text, now: Moment) -> Bool {
+  db.published(closure_id) is some(saved)
+    and promises.can_admit(db, closure_id, saved.class_ids, class_id, now)
+}
+
+proof fn same_open_classes(a: State, b: State, closure_id: Text, now: Moment) {
+  require identical(a.classes, b.classes) and have_same_room(a, b, now)
+  claim waiting.open_classes(a, closure_id, now) == waiting.open_classes(b, closure_id, now)
+
+  prove every id: Text {
+    has_room(a, closure_id, id, now) == has_room(b, closure_id, id, now)
+  }
 }
 
 spec fn own_result(db: State, closure_id: Text, member_id: Text) -> Text? {
@@ -36,7 +68,7 @@ spec fn own_result(db: State, closure_id: Text, member_id: Text) -> Text? {
 }
 
 pub fn own_closures(a: State, b: State, user: User, now: Now) -> ProofOnly<Bool> fails nothing {
-  proved require are_alike(a, b, user.id)
+  proved require are_alike(a, b, user.id) and have_same_room(a, b, now)
   claim result
 
   notices = outcome(() => closures.notices(a, now))
@@ -46,6 +78,12 @@ pub fn own_closures(a: State, b: State, user: User, now: Now) -> ProofOnly<Bool>
     current = all.filter(it => not it.is_over)
     shares = current.map(notice => mine.share_of(a, user, notice, now))
     other_shares = current.map(notice => mine.share_of(b, user, notice, now))
+    prove every notice in current {
+      identical(mine.share_of(a, user, notice, now), mine.share_of(b, user, notice, now))
+    } by {
+      same_open_classes(a, b, notice.id, now)
+    }
+
     prove identical(shares, other_shares)
     same_reply = is_same(a, b, db => mine.present(db, user, shares, now))
     prove same_reply
@@ -112,15 +150,16 @@ pub fn reports(
 
 pub fn mail(a: State, b: State, update: member_mail.Update, now: Moment) -> ProofOnly<Bool>
     fails nothing {
-  proved require are_alike(a, b, update.member_id)
+  proved require are_alike(a, b, update.member_id) and have_same_room(a, b, now)
   claim result
 
   is_same(a, b, db => member_mail.compose(db, update, now))
 }
 
-pub type Change = sign_up | leave | rank(Text) | drop(Text) | move(Text, Text?)
+pub type Change = sign_up | leave | rank(Text) | drop(Text) | move(Text, Text?) | stop_waiting(Text)
 
-// The states are still alike afterward, so no series of calls tells them apart either.
+// The states are still alike afterward, so no series of calls tells them apart either, unless the
+// classes that have room come to differ.
 pub fn changes(
   edit a: State,
   edit b: State,
@@ -149,7 +188,63 @@ fn make(change: Change, user: User, edit db: State, edit tx: Tx, closure_id: Tex
     :rank(id) => rankings.add(user, edit db, now, closure_id, id)
     :drop(id) => rankings.remove(user, edit db, now, closure_id, id)
     :move(id, before) => rankings.move(user, edit db, now, closure_id, id, before)
+    :stop_waiting(id) => places.stop_waiting(user, edit db, now, closure_id, id)
   }
+}
+
+// The same for these two, except that the member's own class may then differ too.
+pub fn taking(
+  edit a: State,
+  edit b: State,
+  edit tx_a: Tx,
+  edit tx_b: Tx,
+  user: User,
+  closure_id: Text,
+  class_id: Text,
+  shown: Seen<Text?>,
+) -> ProofOnly<Bool> fails nothing {
+  proved require are_alike(a, b, user.id)
+    and tx_a.now == tx_b.now
+    and have_same_room(a, b, tx_a.now)
+  claim result
+
+  proof same_open_classes(a, b, closure_id, tx_a.now)
+  prove promises.ranking_of(a, closure_id, user.id) == promises.ranking_of(b, closure_id, user.id)
+  first = outcome(() => places.take_class(user, edit a, edit tx_a, closure_id, class_id, shown))
+  second = outcome(() => places.take_class(user, edit b, edit tx_b, closure_id, class_id, shown))
+  prove identical(first, second)
+  prove if first is :refused(_) {
+    identical(a.rankings, (old a).rankings) and identical(b.rankings, (old b).rankings)
+  }
+
+  prove if first is :replied(_) {
+    promises.ranking_of(a, closure_id, user.id) == promises.ranking_of(b, closure_id, user.id)
+  }
+
+  prove identical(a.rankings.row((closure_id, user.id)), b.rankings.row((closure_id, user.id)))
+  proof_only(identical(first, second) and are_alike_but_for_class(a, b, user.id))
+}
+
+pub fn giving_up(
+  edit a: State,
+  edit b: State,
+  edit tx_a: Tx,
+  edit tx_b: Tx,
+  user: User,
+  closure_id: Text,
+  shown: Seen<Text?>,
+) -> ProofOnly<Bool> fails nothing {
+  proved require are_alike(a, b, user.id)
+    and tx_a.now == tx_b.now
+    and have_same_room(a, b, tx_a.now)
+  claim result
+
+  proof same_open_classes(a, b, closure_id, tx_a.now)
+  prove promises.ranking_of(a, closure_id, user.id) == promises.ranking_of(b, closure_id, user.id)
+  first = outcome(() => places.give_up(user, edit a, edit tx_a, closure_id, shown))
+  second = outcome(() => places.give_up(user, edit b, edit tx_b, closure_id, shown))
+  prove identical(first, second)
+  proof_only(identical(first, second) and are_alike_but_for_class(a, b, user.id))
 }
 
 type Outcome<T, E> = replied(T) | refused(E)

@@ -136,3 +136,124 @@ pub spec fn is_unchanged(a: State, b: State, closure_id: Text) -> Bool {
       and identical(a.rankings.row((closure_id, id)), b.rankings.row((closure_id, id)))
   }
 }
+
+// ## Under a published matching
+
+// A change that leaves the matching published leaves it settled, if it was.
+pub spec fn stays_settled(before: State, after: State, closure_id: Text, now: Moment) -> Bool {
+  if is_published_and_settled(before, closure_id, now)
+      and after.published(closure_id) is some(saved) {
+    is_settled(after, closure_id, saved.class_ids, now)
+  }
+}
+
+// `State.invariants` proves that there's never a stray ranking.
+pub spec fn is_published_and_settled(db: State, closure_id: Text, now: Moment) -> Bool {
+  db.published(closure_id) is some(saved)
+    and is_settled(db, closure_id, saved.class_ids, now)
+    and has_no_stray_ranking(db, closure_id)
+}
+
+pub spec fn has_no_stray_ranking(db: State, closure_id: Text) -> Bool {
+  every id: Text {
+    if db.regulars.row((closure_id, id)) is none { db.rankings.row((closure_id, id)) is none }
+  }
+}
+
+// What's left of `is_fair` once a class may have stopped meeting, with ties settled too.
+pub spec fn is_settled(db: State, closure_id: Text, matching: Matching, now: Moment) -> Bool {
+  db.closures.row(closure_id) is not none
+    and is_in_order(db, closure_id, matching)
+    and every member_id: Text {
+      every class_id: Text {
+        if waits_for(db, closure_id, matching, member_id, class_id) {
+          not can_admit(db, closure_id, matching, class_id, now)
+        }
+      }
+    }
+}
+
+// No class exceeds its places, each member ranked their own, and nobody has jumped the queue.
+pub spec fn is_in_order(db: State, closure_id: Text, matching: Matching) -> Bool {
+  has_just_the_listed(db, closure_id, matching)
+    and (every class_id: Text {
+      admitted(matching, class_id) <= spare(db, closure_id, class_id)
+    })
+    and (every id: Text {
+      if matching.get(id) is some(some(class_id)) { ranking_of(db, closure_id, id).has(class_id) }
+    })
+    and keeps_turns(db, closure_id, matching)
+}
+
+// Everyone in a class is ahead of everyone who is waiting for it.
+pub spec fn keeps_turns(db: State, closure_id: Text, matching: Matching) -> Bool {
+  every holder_id: Text {
+    every waiter_id: Text {
+      if matching.get(holder_id) is some(some(class_id))
+          and waits_for(db, closure_id, matching, waiter_id, class_id) {
+        is_ahead(db, closure_id, holder_id, waiter_id)
+      }
+    }
+  }
+}
+
+pub spec fn waits_for(
+  db: State,
+  closure_id: Text,
+  matching: Matching,
+  member_id: Text,
+  class_id: Text,
+) -> Bool {
+  matching.get(member_id) is some(given)
+    and prefers(ranking_of(db, closure_id, member_id), class_id, given)
+}
+
+// The line goes by join date, and then by who was listed first. Ids only settle a tie in both.
+pub spec fn is_ahead(db: State, closure_id: Text, first_id: Text, second_id: Text) -> Bool {
+  db.regulars.row((closure_id, first_id)) is some(first)
+    and db.regulars.row((closure_id, second_id)) is some(second)
+    and first.joined is some(first_day)
+    and second.joined is some(second_day)
+    and (first_day < second_day
+      or (first_day == second_day and was_listed_first(db, closure_id, first_id, second_id)))
+}
+
+pub spec fn was_listed_first(db: State, closure_id: Text, first_id: Text, second_id: Text) -> Bool {
+  db.regulars.row((closure_id, first_id)) is some(first)
+    and db.regulars.row((closure_id, second_id)) is some(second)
+    and (first.listed_at < second.listed_at
+      or (first.listed_at == second.listed_at and first_id < second_id))
+}
+
+pub spec fn can_admit(
+  db: State,
+  closure_id: Text,
+  matching: Matching,
+  class_id: Text,
+  now: Moment,
+) -> Bool {
+  meets(db, closure_id, class_id, now)
+    and admitted(matching, class_id) < spare(db, closure_id, class_id)
+}
+
+pub spec fn meets(db: State, closure_id: Text, class_id: Text, now: Moment) -> Bool {
+  db.closures.row(closure_id) is some(closure)
+    and db.classes.row((closure_id, class_id)) is some(class)
+    and closure.schedule.meets(class.slot.weekday, now)
+}
+
+// Everyone has the class that they had, or else one that they were waiting for and that meets.
+pub spec fn only_moves_up(
+  db: State,
+  closure_id: Text,
+  was: Matching,
+  matching: Matching,
+  now: Moment,
+) -> Bool {
+  every id: Text {
+    matching.get(id) == was.get(id)
+      or (matching.get(id) is some(some(class_id))
+        and waits_for(db, closure_id, was, id, class_id)
+        and meets(db, closure_id, class_id, now))
+  }
+}

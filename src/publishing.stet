@@ -1,5 +1,6 @@
 // Making a matching final, and taking it back.
 import calls
+import time
 import server/backend { Staff, Tx, User }
 import ./access
 import ./closures
@@ -28,6 +29,7 @@ export mutation publish(
       and not saved.is_withdrawn
       and promises.is_fair(db, closure_id, saved.class_ids)
       and promises.settles_ties(db, closure_id, saved.class_ids)
+      and promises.is_settled(db, closure_id, saved.class_ids, tx.now)
   }
 
   // What's saved is what the preview shows.
@@ -69,6 +71,15 @@ export mutation withdraw(
     access.is_unlisted_manager(old db, User.of_staff(staff), closure_id)
   }
 
+  // Nothing that happens under a published matching changes its revision, as `State.rules` proves.
+  claim if access.is_unlisted_manager(old db, User.of_staff(staff), closure_id)
+      and (old db).closures.row(closure_id) is some(closure)
+      and time.date(old tx.now) < closure.schedule.reopens_on
+      and revision == (old db).revision(closure_id) {
+    succeeds
+  }
+
+  claim identical(db.rankings, (old db).rankings)
   claim if succeeds { not db.is_published(closure_id) }
   claim if succeeds and (old db).is_published(closure_id) {
     revision == (old db).revision(closure_id)

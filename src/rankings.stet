@@ -73,11 +73,29 @@ fn choices_to_edit(db: State, user: User, now: Moment, closure_id: Str) -> List<
   classes.still_offered(db, closure_id, access.own_choices(db, user, closure_id))
 }
 
+// The member's row holds these choices, unless it already came to that, and no other has changed.
+pub spec fn has_saved(
+  before: State,
+  after: State,
+  closure_id: Text,
+  id: Text,
+  choices: List<Text>,
+) -> Bool {
+  if choices == promises.ranking_of(before, closure_id, id) {
+    identical(after.rankings, before.rankings)
+  } else {
+    after.rankings.differs_only_at(before.rankings, (closure_id, id))
+      and identical(after.rankings.row((closure_id, id)), some(Private(id, Ranking { choices })))
+  }
+}
+
 // A step that changes nothing mustn't put the regional manager's preview out of date.
 pub fn save(edit db: State, user: User, closure_id: Str, choices: List<Text>) {
   claim if every id in choices { (old db).classes.row((closure_id, id)) is not none } {
     promises.ranking_of(db, closure_id, user.id) == choices
   }
+
+  claim has_saved(old db, db, closure_id, user.id, choices)
 
   saved = access.own_choices(db, user, closure_id)
   if choices == classes.still_offered(db, closure_id, saved) { return }

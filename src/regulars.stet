@@ -9,7 +9,9 @@ import ./account_mail
 import ./closures
 import ./member_mail
 import ./people
+import ./promises
 import ./rows { Regular, UserName }
+import ./settling
 import ./state { State, database }
 import ./waiting
 
@@ -62,6 +64,8 @@ data Adding { closure_id: Text, name: UserName, email: Text, joined: time.Date }
 
 Adding is backend.Change {
   fn save(self, staff: Staff, edit db: State, edit tx: Tx) {
+    claim if succeeds { promises.stays_settled(old db, db, @closure_id, tx.now) }
+
     check_may_edit(db, tx, @closure_id)
     check_join_date(@joined, tx.now)
     id = people.find_or_invite(staff, edit db, edit tx, @name, @email)
@@ -76,6 +80,7 @@ Adding is backend.Change {
     // An invitation is mail enough, except that it doesn't tell a latecomer to take a class.
     if db.is_published(@closure_id) {
       _ = db.publications.update(@closure_id, saved => { saved.class_ids[id] = none })
+      proof settling.member_changes(old db, db, @closure_id, id, tx.now)
       member_mail.queue(edit tx, @closure_id, id, :added_late)
     } else if tx.members.get(id)?.invited == false {
       member_mail.queue(edit tx, @closure_id, id, :standing)
@@ -114,6 +119,8 @@ export mutation remove(
   id: Text,
   joined: Seen<time.Date?>,
 ) {
+  claim if succeeds { promises.stays_settled(old db, db, closure_id, tx.now) }
+
   check_may_edit(db, tx, closure_id)
   regular = db.regulars.get((closure_id, id)) else return
   joined.check_unchanged(regular.joined)

@@ -20,6 +20,23 @@ pub data Result {
   ended: List<Text>,             // the ids of the classes that no longer meet
 }
 
+pub spec fn has_options(
+  db: State,
+  closure_id: Text,
+  told: Result,
+  choices: [Text],
+  open_ids: [Text],
+) -> Bool {
+  held = told.place?.class.id
+  (every id: Text {
+    told.missed.any(it => it.id == id) == promises.prefers(choices, id, held)
+  })
+    and every id: Text {
+      told.with_room.any(it => it.id == id)
+        == (held != id and open_ids.has(id) and db.classes.row((closure_id, id)) is not none)
+    }
+}
+
 // `open_ids` has the classes that have room and still meet.
 pub fn result(
   db: State,
@@ -34,11 +51,7 @@ pub fn result(
     classes.is_as_listed(db, closure_id, place.class)
   }
 
-  claim if succeeds {
-    every id: Text {
-      result.missed.any(it => it.id == id) == promises.prefers(choices, id, class_id)
-    }
-  }
+  claim if succeeds { has_options(db, closure_id, result, choices, open_ids) }
 
   Result {
     place: if class_id is some(id) { place_in(db, closure_id, id, now) } else { none },

@@ -1,5 +1,7 @@
-// `State.rules` proves that a closure is unchanged until its revision goes up. These prove what
+// `State.rules` proves that a closure is unchanged until its revision goes up, unless it's
+// published, and that each change leaves a published matching settled. These prove what
 // follows from that. Nothing calls this code.
+import time
 import server/backend { Staff }
 import server/store
 import ./access
@@ -7,10 +9,11 @@ import ./matching
 import ./promises { Matching }
 import ./state { State }
 
-// A published matching stays fair, whatever happens to other closures.
-pub proof fn stays_fair(a: State, b: State, closure_id: Text, saved: Matching) {
+// A published matching stays settled, whatever happens to other closures.
+pub proof fn stays_settled(a: State, b: State, closure_id: Text, now: Moment) {
   require promises.is_unchanged(a, b, closure_id)
-  claim promises.is_fair(a, closure_id, saved) == promises.is_fair(b, closure_id, saved)
+  require identical(a.closures.row(closure_id), b.closures.row(closure_id))
+  claim promises.stays_settled(a, b, closure_id, now)
 
   prove every id: Text {
     promises.ranking_of(a, closure_id, id) == promises.ranking_of(b, closure_id, id)
@@ -19,11 +22,34 @@ pub proof fn stays_fair(a: State, b: State, closure_id: Text, saved: Matching) {
   prove every id: Text {
     promises.spare(a, closure_id, id) == promises.spare(b, closure_id, id)
   }
+}
 
-  prove every id, given in saved {
-    promises.is_content(a, closure_id, saved, id, given)
-      == promises.is_content(b, closure_id, saved, id, given)
+// It stays so as the days go by, since a class can then only stop meeting.
+pub proof fn outlasts_time(
+  db: State,
+  closure_id: Text,
+  saved: Matching,
+  then: Moment,
+  now: Moment,
+) {
+  require time.date(then) <= time.date(now) and promises.is_settled(db, closure_id, saved, then)
+  claim promises.is_settled(db, closure_id, saved, now)
+}
+
+// These are the harms that being settled rules out, in the words of `is_fair`.
+pub proof fn settled_is_fair(db: State, closure_id: Text, saved: Matching, now: Moment) {
+  require promises.is_settled(db, closure_id, saved, now)
+  claim every member_id, given in saved {
+    every other_id, theirs in saved {
+      if theirs is some(wanted)
+          and promises.prefers(promises.ranking_of(db, closure_id, member_id), wanted, given) {
+        promises.joined_no_later(db, closure_id, other_id, member_id)
+      }
+    }
   }
+
+  claim promises.settles_ties(db, closure_id, saved)
+  claim if promises.do_all_meet(db, closure_id, now) { promises.is_fair(db, closure_id, saved) }
 }
 
 // Whatever matching a preview would show now, one with the same revision showed too. `publish`

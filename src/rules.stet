@@ -233,7 +233,7 @@ pub fn places_are_kept(before: State, after: State, tx: Tx) -> Bool {
       held is none
         or now.class_of(id) == held
         or id == tx.user_id
-        or not after.regulars.has((closure_id, id))
+        or not (before.regulars.has((closure_id, id)) and after.regulars.has((closure_id, id)))
         or audit.prefers(after, closure_id, id, now.class_of(id), held)
     })
   })

@@ -25,6 +25,14 @@ pub fn in_listed_order(regulars: [((Text, Text), Regular)]) -> List<Dated> {
     every earlier in 0..later { result[earlier].listed_at <= result[later].listed_at }
   }
 
+  claim if regulars.strictly_sorted((a, b) => a.0.1 < b.0.1) {
+    every later in 0..result.size {
+      every earlier in 0..later {
+        result[earlier].listed_at < result[later].listed_at or result[earlier].id < result[later].id
+      }
+    }
+  }
+
   dated = regulars.filter_map(((key, regular)) => Dated {
     id: key.1,
     joined: try regular.joined,
@@ -39,6 +47,12 @@ pub fn in_listed_order(regulars: [((Text, Text), Regular)]) -> List<Dated> {
 pub fn place_all(applicants: [Applicant], places: Places) -> List<Placement> {
   claim is_permutation(result.map(it => it.applicant), applicants)
   claim fairness.is_fair(result, places)
+  claim every later in 0..result.size {
+    every earlier in 0..later {
+      result[earlier].applicant.joined <= result[later].applicant.joined
+    }
+  }
+
   claim every later in 0..result.size {
     every earlier in 0..later {
       if result[earlier].applicant.joined == result[later].applicant.joined {

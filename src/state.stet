@@ -225,13 +225,21 @@ pub State is saved_state.Stored {
       proved require every id: Text {
         after.revision(id) > before.revision(id)
           or (after.revision(id) == before.revision(id)
-            and promises.is_unchanged(before, after, id))
+            and (promises.is_unchanged(before, after, id)
+              or (before.is_published(id) and after.is_published(id))))
       }
 
       proved require every id: Text {
-        if after.published(id) is some(saved) {
-          promises.is_fair(after, id, saved.class_ids) or promises.is_unchanged(before, after, id)
+        if after.published(id) is some(saved) and not before.is_published(id) {
+          promises.is_fair(after, id, saved.class_ids)
+            and promises.is_settled(after, id, saved.class_ids, tx.now)
         }
+      }
+
+      proved require every id: Text {
+        promises.stays_settled(before, after, id, tx.now)
+          or (promises.is_unchanged(before, after, id)
+            and identical(before.closures.row(id), after.closures.row(id)))
       }
     }
   }
@@ -243,5 +251,10 @@ pub State is saved_state.Stored {
       rules.rankings_are_of_the_listed(before, after),
     )
     proved require kept_listed
+    proved require every id: Text {
+      if promises.has_no_stray_ranking(before, id) and checks.have_passed() {
+        promises.has_no_stray_ranking(after, id)
+      }
+    }
   }
 }
