@@ -11,7 +11,9 @@ import ./mine
 import ./publishing { withdrawing }
 import ./region { Region }
 import ./regulars
-import ./waiting { Published, in_the_last_week, mailed, published, remove_class, resize }
+import ./waiting {
+  Published, in_the_last_week, mailed, options_of, published, remove_class, resize,
+}
 
 pub fn taking(region: Region, class_id: Text, holding: Text?) -> ExportCall<()> {
   Server.places.take_class(region.closure, class_id, Seen.of(holding))
@@ -39,6 +41,7 @@ test "a member who gives up their place drops their lower choices, and can take 
     expect only_mail("bo", since)
       .contains("Its next date is 2027-03-06, and its last is 2027-03-27.")
 
+    expect options_of(ann).0.is_empty()
     expect ann.send(taking(region, yoga, none)) fails e and e.message == "That class is full."
     ann.send(taking(region, aqua, none))
     expect only_mail("ann", since).contains("You have a place in Aqua")
@@ -82,6 +85,7 @@ test "a class that's taken goes just above the one that was held, and a withdraw
     expect outcome(region) == ["ann: Yoga", "bo: Aqua", "cy: Spin", "di: Box"]
     ann.send(Server.mine.leave(region.closure))
     expect outcome(region) == ["bo: Yoga", "cy: Spin", "di: Box"]
+    expect options_of(bo).1 == ["Aqua"]
     expect ranking_once_withdrawn(region, bo) == [yoga, aqua, spin]
     expect outcome(region) == ["bo: Yoga", "cy: Spin", "di: Box"]
   })
@@ -206,7 +210,7 @@ test "a latecomer displaces nobody, and only one of two who ask for the last pla
     (eds, dis) = if replies[0].status() == 200 { ("Aqua", "-") } else { ("-", "Aqua") }
     expect outcome(region) == ["ed: {eds}", "ann: Yoga", "bo: Spin", "cy: Box", "di: {dis}"]
 
-    // Di is still waiting, and Ed isn't.
+    expect options_of(di).0 == ["Yoga", "Box"] and options_of(ed).0.is_empty()
     ann.send(Server.mine.leave(region.closure))
     expect outcome(region) == ["ed: {eds}", "bo: Yoga", "cy: Spin", "di: Box"]
   })

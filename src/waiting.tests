@@ -1,7 +1,7 @@
 // Cases that the owner worked out by hand, for places that change hands.
 import calls { CallError, Edit }
 import test_tabs { css }
-import server/scenarios { Checkpoint, TestClient, wait }
+import server/scenarios { Checkpoint, TestClient, checkpoint, wait }
 import ./account { joined, signed_in }
 import ./branches
 import ./classes { seen_class }
@@ -9,7 +9,7 @@ import ./closures { day, reschedule_to }
 import ./central { dates, list_class, plan }
 import ./main { play }
 import ./matching { outcome }
-import ./member_mail { from_now_on, only_mail }
+import ./member_mail { from_now_on, newest_mail, only_mail }
 import ./mine { Promotion }
 import ./people { id_of, set_disabled_for }
 import ./publishing { publishing, withdrawing }
@@ -44,6 +44,12 @@ pub fn published() -> Published {
   Published { region, ann, bo, cy, di, yoga, spin, box, aqua }
 }
 
+// The names of the classes that a member is waiting for, and of those that they can take.
+pub fn options_of(member: TestClient) -> (List<Text>, List<Text>) {
+  :decided(told) = copy member.send(Server.mine.list())[0].standing else panic("it's published")
+  (told.missed.map(it => Text(it.slot.name)), told.with_room.map(it => Text(it.slot.name)))
+}
+
 // A name for each mail that has been sent, in the alphabet's order.
 pub fn mailed(since: Checkpoint) -> List<Text> {
   wait(1m)
@@ -72,7 +78,7 @@ test "a member who leaves passes their place on, and so does each who moves up" 
 test "a disabled member keeps their place and their turn, until they're taken off the list"
     with scenarios {
   play(() => {
-    Published { region, ann, .. } = published()
+    Published { region, ann, cy, .. } = published()
     var since = from_now_on()
     set_disabled_for(region, "bo", true)
     expect outcome(region) == ["ann: Yoga", "bo: Spin", "cy: Box", "di: -"]
@@ -84,6 +90,7 @@ test "a disabled member keeps their place and their turn, until they're taken of
     since = from_now_on()
     region.regional.send(removal(region, "bo"))
     expect outcome(region) == ["cy: Spin", "di: Yoga"] and mailed(since) == ["di"]
+    expect options_of(cy).1 == ["Box", "Aqua"]
   })
 }
 
@@ -168,9 +175,14 @@ test "more places are filled at once, and a class keeps those that are taken"
   })
 }
 
-test "a newly listed class is mailed to the unplaced" with scenarios {
+test "the unplaced are mailed what they can do, and then any newly listed class" with scenarios {
   play(() => {
+    at_first = checkpoint()
     Published { region, .. } = published()
+    to_di = newest_mail("di", at_first)
+    expect to_di.contains("Your choices were all full. You're waiting for them")
+    expect to_di.contains("You can take any class that has room.")
+
     since = from_now_on()
     _ = list_class(region, "Barre", :sunday)
     expect mailed(since) == ["di"]
