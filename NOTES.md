@@ -63,6 +63,7 @@ These changes need no preview, and are allowed until the gym reopens.
 - A member's page shows what they're waiting for and which other classes they can take, with no names, no numbers of people or places, and no position in line.
 - Managers can list a class, change its instructor or note, raise its places, or lower them as far as the number taken. They can remove only an empty class.
 - The regional manager can take someone off the list, or add a latecomer, who starts with no place and no ranking.
+- Taking the class that a member already holds is refused.
 - Withdrawing isn't held up by any of these changes, and keeps the rankings as they then stand.
 - A class that no longer meets admits nobody, and those in it stay until they move up or choose otherwise. Those who are waiting for it go on waiting, and if new dates make it meet again, its room is filled at once.
 - A disabled member keeps their place and their turn, and moves up like anyone else.
@@ -78,7 +79,7 @@ These changes need no preview, and are allowed until the gym reopens.
 - A class that wouldn't meet can't be listed. If one stops meeting, it's marked for managers and members and the preview names it, and nothing can be published until it's removed or the dates change, even if nobody ranked it. That's checked when Publish is pressed, and doesn't put a preview out of date.
 - Nothing can be published while anyone on the list is disabled, even if they ranked nothing. The preview says so, and the list of members marks them. That too is checked when Publish is pressed, and doesn't put a preview out of date.
 - A step that leaves a ranking as it was doesn't put a preview out of date.
-- A class that's removed drops out of every ranking, and those members' pages say so.
+- A class that's removed drops out of every ranking, and those members' pages say so while they're ranking.
 - "Most wanted" goes by first choices, and then by how many ranked a class at all. It counts everyone on the list, with or without a join date.
 - From the day that the gym reopens, members no longer see the closure, and only its dates and message can be changed. Days are counted in UTC, and a class's time is shown as it was typed.
 - A closure's dates can be changed at any stage, even so that it's already over. It can't be canceled while its matching is published, until the gym has reopened.
