@@ -1,10 +1,9 @@
 # Notes
 
 ## Open questions
-The brief and the tickets are silent on these. Each says what the app does today.
+Each says what the app does today.
 
-- **Should a member be able to stop a move that they no longer want?** A move happens at once, and the place that they leave goes to whoever is waiting. So someone who is content has to stop waiting beforehand.
-- **Should a latecomer be able to wait for a full class?** They can't, however long they've been a member, until the matching is withdrawn.
+- **What should happen when a corrected join date would make the published matching unfair?** Say Ann (2010) holds Yoga, and Di, who is waiting for it, turns out to have joined in 2009. The ticket says that a correction moves nobody, and rule 2 says that Di can't be left preferring a class that admitted a newer member. Both hold only if that correction is refused, so it is, and the regional manager is told to withdraw the matching to make it. Until then the wrong date stands. Accepting it would mean either giving up rule 2 or taking Ann's class from her.
 
 ## Rules that must always hold
 ### The matching
@@ -15,12 +14,12 @@ Rules 1 to 4 hold when a matching is published, and after every change to it.
 3. No class is given more members than its spare places.
 4. Nobody is put in a class that they didn't rank, and nobody on the list is overlooked.
 5. A preview can't be published if any ranking has changed since it was shown, even if it was changed back. The same goes for the classes, the list of members and their join dates.
-6. While a matching is published, nobody loses their class or moves to a lower choice, unless they ask to or are taken off the list. Nobody signs themselves up, reorders a ranking or changes a join date.
+6. While a matching is published, nobody loses their class or moves to a lower choice, unless they ask to or are taken off the list. Nobody signs themselves up or reorders a ranking. Everyone on the list has a join date, and a correction changes only that one date.
 
 ### Who may see and do what
 7. Members never see each other's rankings, and can't work them out from anything that they're shown before the matching is published. Afterwards, of other members, they learn only what their own class, and which classes have room, reveal. That goes for everyone on a closure's list, even one who has since been made a manager.
 8. Only a member can change their own ranking. It's deleted if they're taken off the list.
-9. Only the regional manager records when a member joined.
+9. Only a regional manager who isn't on the list records or changes when a member joined.
 10. Only the regional manager adds branches, their managers and closures, and previews, publishes or withdraws a matching. One who is on a closure's list can't change that list, its join dates, the closure or its matching, except as any member can.
 11. Only a branch's own managers, and the regional manager, list or change its classes. While a matching is published, one who is on its list can't.
 12. A class that members may have ranked never changes its branch, name, day or time.
@@ -50,7 +49,9 @@ Rules 1 to 4 hold when a matching is published, and after every change to it.
 - No screen shows a manager a member's ranking. They get totals for each class, and whether an unplaced member had ranked anything. The regional manager also sees how many classes each member ranked and which choice they got.
 - Those figures stay live, and aren't hidden on a short list. So a manager who watches them can follow a ranking as it changes, the regional manager can tell whose it is, and with one or two rankings "Most wanted" gives much of them away.
 - A manager who is on a closure's list can list classes until its matching is published, but sees none of its totals, rosters or preview until they leave it, even as a regional manager. They can't get back on it while they're a manager. Nothing stops a manager from using a second account, so it's safest not to promote anyone while they're on a list.
-- To reopen rankings or change a join date after publishing, the regional manager withdraws the matching and publishes a new one. A latecomer who has been a member for longer can then take a newer member's place.
+- To reopen rankings after publishing, the regional manager withdraws the matching and publishes a new one. A latecomer who has been a member for longer can then take a newer member's place.
+- A move happens at once and can't be undone, so someone who is content has to stop waiting beforehand.
+- A latecomer can't wait for a full class, however long they've been a member, until the matching is withdrawn.
 - Mail that's still waiting when a finished closure is deleted is dropped.
 
 ### While a matching is published
@@ -59,10 +60,12 @@ These changes need no preview, and are allowed until the gym reopens.
 - A member can take a class that has room and meets. It goes into their ranking just above the class that they held, even if they had ranked it lower, or last if they held none. A full class can't be taken, or added to a ranking.
 - A member can stop waiting for a class, which drops it from their ranking. That's refused if they aren't waiting for it, as when they've just been moved into it.
 - A member can give up their place. That class and every lower choice drop out of their ranking, and they go on waiting for the higher ones. They can also leave the list.
-- Stopping, giving up and leaving ask for confirmation. Taking a class or giving one up is refused if the member's own class isn't the one that their page showed.
-- A member's page shows what they're waiting for and which other classes they can take, with no names, no numbers of people or places, and no position in line.
+- Stopping, giving up and leaving ask for confirmation. So does taking a class, if the member holds one: it names both, and says that they may not get the old one back. Taking a class or giving one up is refused if the member's own class isn't the one that their page showed.
+- A member's page shows their own join date, what they're waiting for and which other classes they can take, with no names, no numbers of people or places, and no position in line.
 - Managers can list a class, change its instructor or note, raise its places, or lower them as far as the number taken. They can remove only an empty class.
 - The regional manager can take someone off the list, or add a latecomer, who starts with no place and no ranking.
+- The regional manager can correct a join date, with the same checks as before publishing, but can't clear it. It then decides that member's turn. Saving it moves nobody, mails nobody and changes no ranking.
+- A correction is refused if it would leave anyone waiting for a class that's held by someone behind them in line, whether the date is moved earlier or later. That includes a tie that the one who's waiting would win, and a class that no longer meets. The refusal names no member or class, though by trying dates a regional manager could work out who is waiting for what.
 - Taking the class that a member already holds is refused.
 - Withdrawing isn't held up by any of these changes, and keeps the rankings as they then stand.
 - A class that no longer meets admits nobody, and those in it stay until they move up or choose otherwise. Those who are waiting for it go on waiting, and if new dates make it meet again, its room is filled at once.
