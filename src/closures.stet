@@ -55,11 +55,11 @@ pub fn find(db: State, id: Str) -> Closure {
     else fail calls.not_found("That closure isn't listed. It may have been canceled.")
 }
 
-// Returns why the closure's sign-ups, rankings and join dates are closed, if they are.
+// Returns why the closure's sign-ups and rankings are closed, if they are.
 pub fn change_refusal(db: State, id: Str, now: Moment) -> Text? {
   if over_refusal(db, id, now) is some(reason) { return reason }
   if db.is_published(id) {
-    return "Places have been published. Sign-ups, rankings and join dates are closed unless the regional manager withdraws them."
+    return "Places have been published. Sign-ups and rankings are closed unless the regional manager withdraws them."
   }
 
   none

@@ -150,7 +150,7 @@ test "of a ranking and a publication that race, exactly one is saved" with scena
 }
 
 fn Change.is_allowed_when_published(self) -> Bool {
-  self is :leave | :add_member | :remove_member | :add_class | :resize_class | :remove_class
+  self is not (:rank | :drop | :reorder | :sign_up)
 }
 
 test "a change that's allowed under a published matching doesn't hold up withdrawing it"
@@ -302,15 +302,14 @@ test "once the gym has reopened, the screens for classes and members offer no ch
   })
 }
 
-test "under a published matching, the list of members can change but its join dates can't"
+test "under a published matching, the list of members can change, and nothing says that it can't"
     with scenarios, test_tabs {
   play(() => {
     region = set_up()
     _ = ann_in(region)
     region.regional.send(publishing(region))
     tab = region.regional.open_tab("/closures/{region.closure}/members")
-    expect tab.has_text(css(".alert"), "Places have been published.")
-    expect tab.is_visible("Jan 20, 2009") and tab.count(css(".join-date")) == 0
+    expect tab.count(css(".alert")) == 0 and tab.texts(css(".join-date")) == ["Jan 20, 2009"]
     tab.click("Add a member")
     tab.type("Their name", "Late")
     tab.type("Their email", "late@example.com")

@@ -26,16 +26,14 @@ pub data ListedRegular {
 
 pub ListedRegular is fields.Fields
 
-// `lock` says why join dates can't be changed, if that's so. Members can still be added and taken
-// off until it's over.
-pub data Roll { regulars: List<ListedRegular>, lock: Text?, is_over: Bool }
+// `lock` says why nothing can be changed, if that's so.
+pub data Roll { regulars: List<ListedRegular>, lock: Text? }
 
 export query list(staff: Staff, now: Now, closure_id: Text) -> Roll {
   (db, accounts) = (database.state(), database.members())
   have_ranked = access.who_has_ranked(db, User.of_staff(staff), closure_id)
   Roll {
-    lock: closures.change_refusal(db, closure_id, now),
-    is_over: closures.find(db, closure_id).schedule.is_over(now),
+    lock: closures.over_refusal(db, closure_id, now),
     regulars: db.regulars.all().under(closure_id).to_list().map(((key, regular)) => ListedRegular {
       id: key.1,
       name: account.name_of(db, key.1),
@@ -88,8 +86,9 @@ Adding is backend.Change {
   }
 }
 
+// Under a published matching this moves nobody, so it refuses a date that would call for a move.
 export mutation set_joined(
-  _: Staff,
+  staff: Staff,
   edit db: State,
   edit tx: Tx,
   closure_id: Text,
@@ -97,17 +96,33 @@ export mutation set_joined(
   change: Edit<time.Date?>,
 ) -> time.Date? {
   check_may_edit(db, tx, closure_id)
-  closures.check_is_open(db, closure_id, tx.now)
   regular =
     db.regulars.get((closure_id, id)) else fail calls.not_found("They're no longer on the list.")
   joined = change.over(regular.joined)
-  if joined is some(day) { check_join_date(day, tx.now) }
+  if joined is some(day) {
+    check_join_date(day, tx.now)
+  } else if db.is_published(closure_id) {
+    fail calls.invalid("Places have been published, so everyone on the list needs a join date.")
+  }
+
   if joined != regular.joined {
     db.regulars.put((closure_id, id), Regular { ..regular, joined })
     db.note_change(closure_id)
+    check_turns(staff, db, closure_id)
   }
 
   joined
+}
+
+// The refusal names no member or class, since no screen shows a manager anyone's ranking.
+fn check_turns(staff: Staff, db: State, closure_id: Str) {
+  saved = db.published(closure_id) else return
+  line = access.applicants(db, staff, closure_id).sorted_by(it => it.joined)
+  if waiting.is_anyone_passed_over(line, saved.class_ids) {
+    fail calls.invalid(
+      "That date would leave a member waiting for a class that's held by someone whose turn comes after theirs. A correction can't move anyone, so withdraw the matching to make this one."
+    )
+  }
 }
 
 // `joined` is the date that was shown, in case another manager has just recognized them.

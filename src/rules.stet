@@ -240,11 +240,27 @@ pub fn places_are_kept(before: State, after: State, tx: Tx) -> Bool {
 }
 
 pub fn published_list_is_closed(before: State, after: State, tx: Tx) -> Bool {
-  after.regulars.all_changes(before.regulars, (key, old_regular, new_regular) => {
-    new_regular is none
-      or (old_regular is none and is_regional(tx))
-      or not before.is_published(key.0)
+  after.regulars.all_changes(before.regulars, (key, _, new_regular) => {
+    regular = new_regular else return true
+    (is_regional(tx) and regular.joined is not none) or not before.is_published(key.0)
   })
+}
+
+pub fn corrections_stand_alone(before: State, after: State) -> Bool {
+  after.regulars.all_changes(before.regulars, (key, old_regular, new_regular) => {
+    old_regular is none
+      or new_regular is none
+      or not before.is_published(key.0)
+      or is_only_change(before, after, key)
+  })
+}
+
+fn is_only_change(before: State, after: State, regular_key: (Text, Text)) -> Bool {
+  after.regulars.all_changes(before.regulars, (key, _, _) => key == regular_key)
+    and after.closures.all_changes(before.closures, (_, _, _) => false)
+    and after.classes.all_changes(before.classes, (_, _, _) => false)
+    and after.rankings.all_changes(before.rankings, (_, _, _) => false)
+    and after.publications.all_changes(before.publications, (_, _, _) => false)
 }
 
 // Withdraw goes by the revision, so a busy closure could otherwise never be withdrawn.

@@ -333,15 +333,43 @@ test "nobody loses their class or moves down, even to leave a matching that woul
   })
 }
 
-test "under a published matching, nobody signs themselves up or changes a join date" {
+test "under a published matching, nobody signs themselves up or is left with no join date" {
   expect not is_allowed_in(published_state(), "rita", db => {
-    db.regulars.put(("spring", "bo"), member_since("2019-01-01"))
+    db.regulars.put(("spring", "bo"), member_since(none))
   })
 
   user = each("rita", "cy")
   expect (user == "rita") == is_allowed_in(published_state(), user, db => {
     db.regulars.put(("spring", "cy"), member_since("2001-01-01"))
     publish(edit db, [("ann", true), ("bo", false), ("cy", false)])
+  })
+}
+
+test "only the regional manager corrects a date, and not so that a newer member keeps the place" {
+  (user, joined) = (each("rita", "max", "bo"), each("2019-01-01", "2009-01-01"))
+  is_saved = is_allowed_in(published_state(), user, db => {
+    db.regulars.put(("spring", "bo"), member_since(joined))
+  })
+
+  expect is_saved == (user == "rita" and joined == "2019-01-01")
+}
+
+test "under a published matching, a correction changes only that one date" {
+  (is_corrected, other) = (each(false, true), each("date", "class", "closure", "member"))
+  expect is_corrected != is_allowed_in(published_state(), "rita", db => {
+    if is_corrected {
+      db.regulars.put(("spring", "bo"), member_since("2019-01-01"))
+    }
+
+    match other {
+      "date" => db.regulars.put(("spring", "ann"), member_since("2011-01-01"))
+      "class" => db.classes.put(("spring", "new"), yoga_at("quay", hour: 20))
+      "closure" => db.closures.put("spring", northgate_closed("2027-03-15", "2027-05-03"))
+      else => {
+        take_off(edit db, "spring", "ann")
+        publish(edit db, [("bo", true)])
+      }
+    }
   })
 }
 

@@ -208,10 +208,16 @@ pub State is saved_state.Stored {
     proved require kept_places
 
     kept_closed = tx.keeps_rule(
-      "under a published matching, nobody signs themselves up or changes a join date",
+      "under a published matching, nobody signs themselves up or is left with no join date",
       rules.published_list_is_closed(before, after, tx),
     )
     proved require kept_closed
+
+    kept_alone = tx.keeps_rule(
+      "under a published matching, a correction changes only that one date",
+      rules.corrections_stand_alone(before, after),
+    )
+    proved require kept_alone
 
     kept_revision = tx.keeps_rule(
       "a published matching keeps its revision",

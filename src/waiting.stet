@@ -126,6 +126,18 @@ pub fn move_up(
   matching
 }
 
+// Whether anyone is waiting for a class that's held by someone behind them in the line.
+pub fn is_anyone_passed_over(line: [Applicant], matching: Matching) -> Bool {
+  var wanted = Set<Text>()
+  for member in line {
+    held = matching.get(member.id) else continue
+    if held is some(id) and wanted.has(id) { return true }
+    for id in awaited(member.choices, held) { wanted.add(id) }
+  }
+
+  false
+}
+
 // The ids of the classes that have room and still meet. There are none until it's published.
 pub fn open_classes(db: State, closure_id: Str, now: Moment) -> List<Text> {
   claim every id: Text {

@@ -46,7 +46,7 @@ view MembersScreen(id: Text) at "/closures/{id}/members" in ClosureLayout {
     empty="Nobody yet. Add members here, or send them this site's address to sign up by the day to rank by."
   >
     view buttons() {
-      if not @roll.is_over {
+      if @is_open {
         <button class="primary" on.click={@is_adding = true}>
           <Icon name={icons.user_plus}/>"Add a member"
         </button>
@@ -61,7 +61,7 @@ view MembersScreen(id: Text) at "/closures/{id}/members" in ClosureLayout {
         "joined" => "{regular.joined.map(it => locale.date(it)) else "Not recorded"}"
         "has_ranked" if regular.has_ranked => <span class="badge success">"Ranked"</span>
         "has_ranked" => <span class="badge">"Not yet"</span>
-        "actions" => if not @roll.is_over { <RemoveButton closure_id={id} regular={regular}/> }
+        "actions" => if @is_open { <RemoveButton closure_id={id} regular={regular}/> }
         else => "{@table.cell_text(regular, field)}"
       }
     }

@@ -1,0 +1,266 @@
+// Correcting a join date under a published matching. The first cases are the owner's.
+import calls { CallError, Edit }
+import tasks
+import test_tabs { BrowserTab, css }
+import server/scenarios { TestClient, kill, start, wait }
+import ./account { joined, signed_in }
+import ./central { dates, list_class, plan }
+import ./closures { day }
+import ./main { play }
+import ./matching { outcome, preview_of }
+import ./member_mail { from_now_on }
+import ./mine { promote }
+import ./places { taking }
+import ./publishing { publishing, withdrawing }
+import ./rankings { ranker }
+import ./region { Region }
+import ./regulars { listing_of, redate, regular }
+import ./waiting { in_the_last_week, mailed, options_of, resize }
+
+// The texts are the ids of North's classes.
+pub data Scene {
+  region: Region,
+  ann: TestClient,
+  bo: TestClient,
+  cy: TestClient,
+  di: TestClient,
+  yoga: Text,
+  aqua: Text,
+}
+
+// Each class has one place, and Aqua's is free. Cy is waiting for Yoga and Spin, and Di for Yoga.
+pub fn set_up() -> Scene {
+  region = plan(dates("2027-03-01", "2027-03-29"))
+  (yoga, spin) = (list_class(region, "Yoga", :saturday), list_class(region, "Spin", :monday))
+  aqua = list_class(region, "Aqua", :friday)
+  ann = ranker(region, "ann", "2010-01-01", [yoga])
+  bo = ranker(region, "bo", "2012-01-01", [spin])
+  cy = ranker(region, "cy", "2015-06-01", [yoga, spin])
+  di = ranker(region, "di", "2020-01-01", [yoga])
+  region.regional.send(publishing(region))
+  Scene { region, ann, bo, cy, di, yoga, aqua }
+}
+
+fn correct(region: Region, name: Str, since: Str) fails CallError {
+  _ = region.regional.send(redate(region, name, since))
+}
+
+fn open_screen(region: Region, screen: Str) -> BrowserTab {
+  region.regional.open_tab("/closures/{region.closure}/{screen}")
+}
+
+fn correct_in(tab: BrowserTab, name: Str, since: Str) {
+  tab.click("Change when {name} joined")
+  tab.type("When {name} joined", since)
+  tab.click("Save when {name} joined")
+}
+
+fn column(tab: BrowserTab, number: Int) -> List<Text> {
+  tab.texts(css("tbody td:nth-child({number})"))
+}
+
+test "a corrected date moves nobody, and decides who gets the next place"
+    with scenarios, test_tabs {
+  play(() => {
+    Scene { region, ann, cy, .. } = set_up()
+    (tab, since) = (open_screen(region, "members"), from_now_on())
+    correct_in(tab, "di", "2014-01-01")
+    in_order: List<Text> = ["Jan 1, 2010", "Jan 1, 2012", "Jan 1, 2014", "Jun 1, 2015"]
+    expect tab.texts(css(".join-date")) == in_order
+    tab.click("Matching")
+    expect column(tab, 2) == ["ann", "bo", "di", "cy"] and column(tab, 3) == in_order
+    expect outcome(region) == ["ann: Yoga", "bo: Spin", "di: -", "cy: -"]
+    expect mailed(since).is_empty()
+
+    kill()
+    start([])
+    ann.send(Server.mine.leave(region.closure))
+    expect outcome(region) == ["bo: Spin", "di: Yoga", "cy: -"]
+    expect options_of(cy).0 == ["Yoga", "Spin"]
+  })
+}
+
+test "a correction that makes a tie leaves whoever was listed first ahead" with scenarios {
+  play(() => {
+    Scene { region, yoga, .. } = set_up()
+    (name, since) = each(("cy", "2020-01-01"), ("di", "2015-06-01"))
+    correct(region, name, since)
+    resize(region, region.max, yoga, 2)
+    expect outcome(region) == ["ann: Yoga", "bo: Spin", "cy: Yoga", "di: -"]
+  })
+}
+
+test "a correction doesn't hold up withdrawing, and the next preview goes by it"
+    with scenarios, test_tabs {
+  play(() => {
+    region = set_up().region
+    (tab, from_earlier_page) = (open_screen(region, "matching"), withdrawing(region))
+    correct_in(open_screen(region, "members"), "bo", "2008-01-01")
+    expect withdrawing(region) == from_earlier_page
+    tab.click("Withdraw this matching")
+    tab.click("Withdraw")
+    expect tab.is_visible("Preview") and column(tab, 2) == ["bo", "ann", "cy", "di"]
+    expect outcome(region) == ["bo: Spin", "ann: Yoga", "cy: -", "di: -"]
+  })
+}
+
+test "a latecomer whose date is corrected keeps the class that they took" with scenarios {
+  play(() => {
+    Scene { region, aqua, .. } = set_up()
+    regular(region, "ed", "2021-01-01").send(taking(region, aqua, none))
+    since = from_now_on()
+    correct(region, "ed", "2001-01-01")
+    expect outcome(region) == ["ed: Aqua", "ann: Yoga", "bo: Spin", "cy: -", "di: -"]
+    expect mailed(since).is_empty()
+  })
+}
+
+test "a date can't be corrected to tomorrow, to the year 14 or to nothing" with scenarios {
+  play(() => {
+    region = set_up().region
+    for wrong in ["2027-01-10", "0014-01-01"] {
+      expect correct(region, "di", wrong) fails e and e.message.starts_with("Check that date.")
+    }
+
+    di = listing_of(region, "di")
+    clearing = Server.regulars.set_joined(region.closure, di.id, Edit.of(di.joined, none))
+    expect region.regional.send(clearing) fails e and e.message.contains("needs a join date")
+    expect listing_of(region, "di").joined == day("2020-01-01")
+    correct(region, "di", "2027-01-09")
+  })
+}
+
+test "only a regional manager who isn't on the list corrects a date, until the gym reopens"
+    with scenarios {
+  play(() => {
+    Scene { region, cy, di, .. } = set_up()
+    call = redate(region, "di", "2014-01-01")
+    expect region.max.send(call) fails e and e.kind is :forbidden
+    expect di.send(call) fails e and e.kind is :forbidden
+    promote(region, "cy", :to_regional_manager)
+    expect cy.send(call) fails e and e.message.starts_with("You're on this closure's list")
+
+    wait(24h * 78)  // until March 28
+    correct(Region { ..region, regional: signed_in("admin") }, "bo", "2011-01-01")
+    wait(24h)
+    later = Region { ..region, regional: signed_in("admin") }
+    expect later.regional.send(call) fails e and e.message.starts_with("The gym has reopened")
+    expect listing_of(later, "di").joined == day("2020-01-01")
+  })
+}
+
+test "a tab that's behind can't undo a correction" with scenarios, test_tabs {
+  play(() => {
+    region = set_up().region
+    (late_tab, late_call) = (open_screen(region, "members"), redate(region, "di", "2016-01-01"))
+    late_tab.click("Change when di joined")
+    late_tab.type("When di joined", "2016-01-01")
+    correct_in(open_screen(region, "members"), "di", "2014-01-01")
+    wait(each(0s, 15s))
+    late_tab.click("Save when di joined")
+    expect late_tab.has_text(css(".join-date-form"), "changed")
+    expect region.regional.send(late_call) fails e and e.code == "changed_elsewhere"
+    expect listing_of(region, "di").joined == day("2014-01-01")
+  })
+}
+
+test "no refusal says that join dates are closed" with scenarios {
+  play(() => {
+    region = set_up().region
+    expect joined("flo").send(Server.mine.sign_up(region.closure)) fails e
+      and e.message
+        == "Places have been published. Sign-ups and rankings are closed unless the regional manager withdraws them."
+  })
+}
+
+// ## Dates that would make the matching unfair
+
+const out_of_turn = "That date would leave a member waiting for a class"
+
+test "a date is refused if it would leave someone waiting for a newer member's class"
+    with scenarios {
+  (name, joined_on, is_accepted) = each(
+    ("di", "2009-12-31", false),  // ahead of Ann, whose class she wants
+    ("di", "2010-01-01", true),   // Ann was listed first, and Di doesn't want Bo's class
+    ("cy", "2011-12-31", false),  // ahead of Bo, who has his second choice
+    ("cy", "2012-01-01", true),
+    ("ann", "2015-06-02", false),  // behind Cy, who wants her class
+    ("ann", "2015-06-01", true),
+  )
+  play(() => {
+    region = set_up().region
+    (before, since) = (preview_of(region), from_now_on())
+    if is_accepted {
+      correct(region, name, joined_on)
+      expect listing_of(region, name).joined == day(joined_on)
+      expect outcome(region).sorted() == ["ann: Yoga", "bo: Spin", "cy: -", "di: -"]
+    } else {
+      expect correct(region, name, joined_on) fails e and e.message.starts_with(out_of_turn)
+      expect preview_of(region) == before
+    }
+
+    expect mailed(since).is_empty()
+  })
+}
+
+test "so is a tie that the one who's waiting would win, even for a class that no longer meets"
+    with scenarios {
+  play(() => {
+    // Cy was listed before Bo, and is waiting for his place in Spin.
+    region = in_the_last_week().region
+    expect correct(region, "cy", "2012-01-01") fails e and e.message.starts_with(out_of_turn)
+    correct(region, "cy", "2012-01-02")
+  })
+}
+
+test "the screen says why such a date is refused, and it can be saved after withdrawing"
+    with scenarios, test_tabs {
+  play(() => {
+    region = set_up().region
+    tab = open_screen(region, "members")
+    correct_in(tab, "di", "2009-01-01")
+    expect tab.has_text(css(".join-date-form"), out_of_turn)
+    expect tab.has_text(css(".join-date-form"), "withdraw the matching")
+
+    region.regional.send(withdrawing(region))
+    tab.click("Save when di joined")
+    expect outcome(region) == ["di: Yoga", "ann: -", "bo: Spin", "cy: -"]
+  })
+}
+
+test "of two corrections that race, and are only fair apart, just one is saved" with scenarios {
+  play(() => {
+    region = set_up().region
+    racers = [redate(region, "ann", "2014-01-01"), redate(region, "di", "2013-01-01")]
+    replies =
+      simulate(only: [], () => tasks.map_index(2, i => region.regional.post_call(racers[i])))
+    expect replies.count(it => it.status() == 200) == 1
+    expect replies.count(it => it.contains(out_of_turn)) == 1
+    first_two: List<Text> = if replies[0].status() == 200 {
+      ["bo: Spin", "ann: Yoga"]
+    } else {
+      ["ann: Yoga", "bo: Spin"]
+    }
+
+    expect outcome(region)[..2] == first_two
+  })
+}
+
+test "a correction that races a place coming free either decides who gets it or is refused"
+    with scenarios {
+  play(() => {
+    Scene { region, ann, .. } = set_up()
+    (correcting, leaving) = (redate(region, "di", "2014-01-01"), Server.mine.leave(region.closure))
+    replies = simulate(only: [], () => tasks.map_index(2, i => {
+      if i == 0 { region.regional.post_call(correcting) } else { ann.post_call(leaving) }
+    }))
+
+    expect replies[1].status() == 200
+    if replies[0].status() == 200 {
+      expect outcome(region) == ["bo: Spin", "di: Yoga", "cy: -"]
+    } else {
+      expect replies[0].contains(out_of_turn)
+      expect outcome(region) == ["bo: Spin", "cy: Yoga", "di: -"]
+    }
+  })
+}
