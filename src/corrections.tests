@@ -2,7 +2,7 @@
 import calls { CallError, Edit }
 import tasks
 import test_tabs { BrowserTab, css }
-import server/scenarios { TestClient, kill, start, wait }
+import server/scenarios { TestClient, becomes_true, kill, start, wait }
 import ./account { joined, signed_in }
 import ./central { dates, list_class, plan }
 import ./closures { day }
@@ -77,6 +77,19 @@ test "a corrected date moves nobody, and decides who gets the next place"
     ann.send(Server.mine.leave(region.closure))
     expect outcome(region) == ["bo: Spin", "di: Yoga", "cy: -"]
     expect options_of(cy).0 == ["Yoga", "Spin"]
+  })
+}
+
+test "a member's page shows their own join date and no other, and follows a correction"
+    with scenarios, test_tabs {
+  play(() => {
+    Scene { region, ann, di, .. } = set_up()
+    (tab, shown) = (di.open_tab("/"), css(".membership strong"))
+    expect tab.texts(shown) == ["You've been a member since Jan 1, 2020."]
+    expect ["2010", "2012", "2015"].all(year => not tab.screen().contains(year))
+    correct(region, "di", "2014-01-01")
+    expect becomes_true(15s, () => tab.texts(shown) == ["You've been a member since Jan 1, 2014."])
+    expect ann.open_tab("/").texts(shown) == ["You've been a member since Jan 1, 2010."]
   })
 }
 

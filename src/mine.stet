@@ -181,7 +181,7 @@ fn standing_of(db: State, user: User, share: Share, now: Moment) -> Standing {
   regular = db.regulars.get((closure_id, user.id)) else return :not_listed
   choices = classes.still_offered(db, closure_id, share.saved_choices)
   if share.stage is :published(class_id, open_ids) {
-    return :decided(results.result(db, closure_id, choices, class_id, open_ids, now))
+    return :decided(results.result(db, closure_id, regular.joined, choices, class_id, open_ids, now))
   }
 
   :choosing(Ballot {

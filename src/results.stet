@@ -14,6 +14,7 @@ pub data Sessions { next: time.Date, last: time.Date, count: Int }
 pub data Place { class: ListedClass, sessions: Sessions? }
 
 pub data Result {
+  joined: time.Date?,
   place: Place?,
   missed: List<ListedClass>,     // those that they're waiting for
   with_room: List<ListedClass>,  // those that they can take
@@ -41,6 +42,7 @@ pub spec fn has_options(
 pub fn result(
   db: State,
   closure_id: Str,
+  joined: time.Date?,
   choices: [Text],
   class_id: Text?,
   open_ids: [Text],
@@ -54,6 +56,7 @@ pub fn result(
   claim if succeeds { has_options(db, closure_id, result, choices, open_ids) }
 
   Result {
+    joined,
     place: if class_id is some(id) { place_in(db, closure_id, id, now) } else { none },
     missed: waiting.awaited(choices, class_id).map(id => classes.get(db, closure_id, id)),
     with_room: classes.timetable(db, closure_id)

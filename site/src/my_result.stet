@@ -1,6 +1,7 @@
 // What a member has been given, and what they can do about it.
 import calls
 import icons { Icon }
+import locale
 import widgets/dialog
 import ../../share/wording { nth_choice }
 import ../../src/mine
@@ -46,6 +47,12 @@ pub view MyResult(closure_id: Text, result: Result) {
         }
         <button class="link" on.click={await leave()}>"Leave the list"</button>
       </div>
+      if result.joined is some(joined) {
+        <p class="muted membership">
+          <strong>"You've been a member since {locale.date(joined)}."</strong>
+          " That decides your turn, so if it's wrong, ask at any branch."
+        </p>
+      }
     </div>
     <div class="spaced">
       if not result.missed.is_empty() { <WaitingList closure_id={closure_id} result={result}/> }
