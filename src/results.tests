@@ -2,13 +2,15 @@ import test_tabs { BrowserTab, css }
 import server/scenarios { becomes_true, kill, start, wait }
 import ./account { joined }
 import ./closures { closed, day }
+import ./corrections { Scene }
 import ./main { play }
 import ./matching { five_members, outcome }
 import ./mine
+import ./places { taking }
 import ./publishing { publishing, withdrawing }
 import ./region { set_up }
 import ./regulars { regular }
-import ./waiting { Published, in_the_last_week, published }
+import ./waiting { Published, in_the_last_week, published, resize }
 
 test "sessions run from the first day closed until the day before reopening" {
   // Both of these are Mondays.
@@ -79,6 +81,7 @@ test "a member takes a class, gives it up, stops waiting and leaves" with scenar
     expect tab.count(css(".places")) == 0
 
     tab.click("Take Aqua, Fri 10:00 AM at North")
+    tab.click("Change class")
     expect tab.texts(css(".pass h2")) == ["Aqua"]
     expect waiting_for(tab) == ["Yoga"] and tab.is_visible("There are no others just now.")
 
@@ -111,15 +114,62 @@ test "a latecomer's page offers just the classes that have room" with scenarios,
   })
 }
 
+test "a member who holds a class is asked before taking another, and an unplaced one isn't"
+    with scenarios, test_tabs {
+  play(() => {
+    Scene { region, ann, di, aqua, .. } = corrections.set_up()
+    tab = ann.open_tab("/")
+    tab.click("Take Aqua, Fri 10:00 AM at North")
+    for phrase in [
+      "Give up Yoga for Aqua?",
+      "from Yoga, Sat 10:00 AM at North to Aqua, Fri 10:00 AM at North",
+      "you may not get it back",
+    ] {
+      expect tab.has_text(css("dialog"), phrase)
+    }
+
+    tab.click("Cancel")
+    expect outcome(region) == ["ann: Yoga", "bo: Spin", "cy: -", "di: -"]
+    tab.click("Take Aqua, Fri 10:00 AM at North")
+    tab.click("Change class")
+    expect outcome(region) == ["ann: Aqua", "bo: Spin", "cy: Yoga", "di: -"]
+
+    resize(region, region.max, aqua, 2)
+    di.open_tab("/").click("Take Aqua, Fri 10:00 AM at North")
+    expect outcome(region) == ["ann: Aqua", "bo: Spin", "cy: Yoga", "di: Aqua"]
+  })
+}
+
+test "a member keeps their class, and is told, if the other fills while they're confirming"
+    with scenarios, test_tabs {
+  play(() => {
+    Published { region, bo, di, aqua, .. } = published()
+    tab = bo.open_tab("/")
+    tab.click("Take Aqua, Fri 10:00 AM at North")
+    di.send(taking(region, aqua, none))
+    if each(true, false) {
+      tab.click("Change class")
+      expect tab.has_text(css("body"), "That class is full.")
+    } else {
+      notice = "This page changed before you could answer"
+      expect becomes_true(15s, () => tab.has_text(css("body"), notice))
+    }
+
+    expect outcome(region)[1] == "bo: Spin"
+  })
+}
+
 test "a member who is moved up while they're confirming doesn't give up their new class"
     with scenarios, test_tabs {
+  (button, answer) =
+    each(("Give up my place", "Give up"), ("Take Aqua, Fri 10:00 AM at North", "Change class"))
   play(() => {
     Published { region, ann, bo, .. } = published()
     tab = bo.open_tab("/")
-    tab.click("Give up my place")
+    tab.click(button)
     ann.send(Server.mine.leave(region.closure))
     wait(each(0s, 15s))
-    tab.click("Give up")
+    tab.click(answer)
     expect becomes_true(15s, () => tab.texts(css(".pass h2")) == ["Yoga"])
     expect outcome(region)[0] == "bo: Yoga"
   })

@@ -48,8 +48,7 @@ pub view WaitingList(closure_id: Text, result: Result) {
   </div>
 }
 
-// `on.choose` is sent the id of the class.
-pub view ClassesWithRoom(result: Result, on.choose: Text) {
+pub view ClassesWithRoom(result: Result, on.choose: ListedClass) {
   <div class="stack with-room">
     <hgroup>
       <h2>"Classes that have room"</h2>
@@ -72,7 +71,7 @@ pub view ClassesWithRoom(result: Result, on.choose: Text) {
         <button
           class="small"
           aria-label="Take {full_name(class)}"
-          on.click={await on.choose(class.id)}
+          on.click={await on.choose(class)}
         >
           "Take"
         </button>

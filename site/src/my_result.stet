@@ -4,15 +4,28 @@ import icons { Icon }
 import locale
 import widgets/dialog
 import ../../share/wording { nth_choice }
+import ../../src/classes { ListedClass }
 import ../../src/mine
 import ../../src/places
 import ../../src/results { Place, Result, Sessions }
 import ./dates
 import ./my_options { ClassesWithRoom, WaitingList }
-import ./timetable { EndedBadge }
+import ./timetable { EndedBadge, full_name }
 
 pub view MyResult(closure_id: Text, result: Result) {
   live decision = calls.deciding_on(result.place?.class.id)
+
+  fn take_class(class: ListedClass) {
+    if result.place?.class is some(held) {
+      title = "Give up {held.slot.name} for {class.slot.name}?"
+      detail = "You'll move from {full_name(held)} to {full_name(class)}. Someone else can then have your old place, so you may not get it back."
+      if not await dialog.confirm(title, detail, accept: "Change class", is_destructive: true) {
+        return
+      }
+    }
+
+    await Server.places.take_class(closure_id, class.id, @decision.seen)
+  }
 
   fn give_up(name: Text) {
     waiting = if result.missed.is_empty() {
@@ -58,7 +71,7 @@ pub view MyResult(closure_id: Text, result: Result) {
       if not result.missed.is_empty() { <WaitingList closure_id={closure_id} result={result}/> }
       <ClassesWithRoom
         result={result}
-        on.choose={await Server.places.take_class(closure_id, value, @decision.seen)}
+        on.choose={await take_class(value)}
       />
     </div>
   </div>
