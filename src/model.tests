@@ -18,7 +18,7 @@ import ./publishing { cancel, withdrawing }
 import ./rankings
 import ./region { Region, offer, set_up }
 import ./rosters
-import ./regulars { removal }
+import ./regulars { redate, removal }
 import ./rows { Schedule }
 
 type Who = ann | bo | cy
@@ -29,7 +29,7 @@ table Sport | title: Str {
   boxing    | "Boxing"
 }
 
-type Year = Int where 2020 <= it <= 2021
+type Year = Int where 2019 <= it <= 2022
 
 // Today is Monday, March 1. Each plan from the second to the fourth moves just one of the dates.
 table Plan   | closes_on: Str | reopens_on: Str | rank_by: Str {
@@ -62,6 +62,7 @@ type Step =
   | leave(Who)
   | take_off(Who)
   | add(Who, Year)
+  | correct(Who, Year)
   | toggle_places(Sport)
   | remove_class(Sport)
   | reschedule(Plan)
@@ -151,6 +152,18 @@ fn Model.move_someone_in(edit self) -> Bool {
   false
 }
 
+// Whether anyone is waiting for the class of a newer member, or of one who'd lose a tie with them.
+fn Model.has_complaint(self) -> Bool {
+  for i, member in @members {
+    for j, holder in @members {
+      sport = holder.held else continue
+      if member.waits_for(sport) and (member.year, i) < (holder.year, j) { return true }
+    }
+  }
+
+  false
+}
+
 fn Model.change(edit self, step: Step) -> Bool {
   if step is :rank(who, _) | :drop(who, _) | :put_last(who, _) | :leave(who) | :add(who, _)
       and @disabled.has(who) {
@@ -193,6 +206,14 @@ fn Model.change(edit self, step: Step) -> Bool {
     :add(who, year) => {
       if @members.any(it => it.who == who) { return false }
       @members.push(Member { who, year })
+    }
+    :correct(who, year) => {
+      at = @members.find_where(it => it.who == who) else return false
+      was = replace(edit @members[at].year, year)
+      if @is_published and @has_complaint() {
+        @members[at].year = was
+        return false
+      }
     }
     :toggle_places(sport) => {
       places = @places.get(sport) else return false
@@ -308,6 +329,7 @@ fn Stage.take_step(edit self, step: Step, model: Model) {
         Server.regulars.add(closure, who.name, "{who.name}@example.com", day("{year}-01-01"))
       )
     }
+    :correct(who, year) => _ = regional.send(redate(@region, who.name, "{year}-01-01"))
     :toggle_places(sport) => {
       places = model.places.get(sport) else 1
       change = Edit.of(offer(places), offer(if places == 1 { 2 } else { 1 }))
@@ -350,10 +372,12 @@ fn Stage.compare(self, model: Model) {
     match shown.first()?.standing else continue {
       :not_listed => expect member is none
       :choosing(ballot) => expect not model.is_published
+        and ballot.joined?.year == member?.year
         and member?.choices.map(it => id_of(@region, it)) == ballot.choices
       :decided(told) => {
         expect model.is_published and told.place?.class.id == id_given[who]
         listed = member else panic("{who.name} shouldn't be on the list")
+        expect told.joined?.year == listed.year
         expect told.missed.map(it => copy it.id)
           == listed.choices.filter(it => listed.waits_for(it)).map(it => id_of(@region, it))
         for sport in Sport.all {
@@ -426,7 +450,10 @@ fn check_against_model(steps: [Step]) {
     var model = Model { places: Map.of([(Sport.yoga, 1), (:spin, 2), (:boxing, 4)], it => it) }
     for step in opening + steps + [:publish, :preview, :publish] {
       if step is :remove_class(sport) and not model.places.has(sport) { continue }
-      if step is :take_off(who) and not model.members.any(it => it.who == who) { continue }
+      if step is :take_off(who) | :correct(who, _) and not model.members.any(it => it.who == who) {
+        continue
+      }
+
       (before, since) = (copy model, checkpoint())
       is_accepted = {
         stage.take_step(step, model)
@@ -474,6 +501,12 @@ test "whoever takes, gives up or stops waiting for any class, it agrees" with sc
     :publish, :take_class(who, sport), :stop_waiting(who, sport), :give_up(who),
     :toggle_places(sport), :take_class(who, sport), :leave(:ann),
   ])
+}
+
+test "whoever's date is corrected to whatever, it agrees, and on who gets the next place"
+    with scenarios {
+  (who, year) = (each(Who.all), each(2019..=2022))
+  check_against_model([:publish, :correct(who, year), :toggle_places(:yoga), :correct(:bo, 2020)])
 }
 
 test "a step that changes nothing doesn't stop a preview, even after a ranked class was removed"
