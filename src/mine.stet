@@ -27,8 +27,8 @@ pub type Standing = not_listed | choosing(Ballot) | decided(Result)
 
 pub data MyClosure { notice: Notice, standing: Standing }
 
-// A member is shown their own saved ranking. Once it's published, they're shown the class that's
-// saved for them, those that they're waiting for and the others that they can take.
+// A member is shown their own join date and ranking. Once it's published, they're shown the class
+// that's saved for them, those that they're waiting for and the others that they can take.
 spec fn is_true_of(
   db: State,
   closure_id: Text,
@@ -37,13 +37,16 @@ spec fn is_true_of(
   now: Moment,
 ) -> Bool {
   is_listed = db.regulars.row((closure_id, member_id)) is not none
+  joined = db.regulars.row((closure_id, member_id))?.joined
   match standing {
     :not_listed => not is_listed
     :choosing(ballot) => is_listed
       and not db.is_published(closure_id)
+      and ballot.joined == joined
       and ballot.choices == promises.ranking_of(db, closure_id, member_id)
     :decided(told) => is_listed
       and db.published(closure_id) is some(saved)
+      and told.joined == joined
       and told.place?.class.id == (saved.class_ids.get(member_id) else none)
       and (every id: Text {
         told.missed.any(it => it.id == id) == promises.prefers(
@@ -154,14 +157,17 @@ pub fn present(db: State, user: User, shares: [Share], now: Moment) -> List<MyCl
 spec fn follows(db: State, member_id: Text, share: Share, standing: Standing) -> Bool {
   closure_id = share.notice.id
   is_listed = db.regulars.row((closure_id, member_id)) is not none
+  joined = db.regulars.row((closure_id, member_id))?.joined
   match standing {
     :not_listed => not is_listed
     :choosing(ballot) => is_listed
       and share.stage is not :published(_, _)
+      and ballot.joined == joined
       and ballot.choices
         == share.saved_choices.filter(id => db.classes.row((closure_id, id)) is not none)
     :decided(told) => is_listed
       and share.stage is :published(class_id, open_ids)
+      and told.joined == joined
       and told.place?.class.id == class_id
       and results.has_options(
         db,
@@ -181,7 +187,9 @@ fn standing_of(db: State, user: User, share: Share, now: Moment) -> Standing {
   regular = db.regulars.get((closure_id, user.id)) else return :not_listed
   choices = classes.still_offered(db, closure_id, share.saved_choices)
   if share.stage is :published(class_id, open_ids) {
-    return :decided(results.result(db, closure_id, regular.joined, choices, class_id, open_ids, now))
+    return :decided(
+      results.result(db, closure_id, regular.joined, choices, class_id, open_ids, now)
+    )
   }
 
   :choosing(Ballot {

@@ -197,6 +197,37 @@ pub spec fn keeps_turns(db: State, closure_id: Text, matching: Matching) -> Bool
   }
 }
 
+// Had the member joined on this day, they'd wait for the class of nobody behind them, and nobody
+// ahead of them would wait for theirs.
+pub spec fn fits_in_line(
+  db: State,
+  closure_id: Text,
+  matching: Matching,
+  member_id: Text,
+  day: time.Date,
+) -> Bool {
+  every other_id: Text {
+    if other_id != member_id and db.regulars.row((closure_id, other_id))?.joined is some(theirs) {
+      if day < theirs or (day == theirs and was_listed_first(db, closure_id, member_id, other_id)) {
+        not wants_class_of(db, closure_id, matching, member_id, other_id)
+      } else {
+        not wants_class_of(db, closure_id, matching, other_id, member_id)
+      }
+    }
+  }
+}
+
+spec fn wants_class_of(
+  db: State,
+  closure_id: Text,
+  matching: Matching,
+  waiter_id: Text,
+  holder_id: Text,
+) -> Bool {
+  matching.get(holder_id) is some(some(class_id))
+    and waits_for(db, closure_id, matching, waiter_id, class_id)
+}
+
 pub spec fn waits_for(
   db: State,
   closure_id: Text,

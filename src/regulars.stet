@@ -95,6 +95,44 @@ export mutation set_joined(
   id: Text,
   change: Edit<time.Date?>,
 ) -> time.Date? {
+  spec was = (old db).regulars.row((closure_id, id))
+
+  // It saves the date that was typed, and nothing else on the list changes. Nobody moves or is
+  // mailed, and no ranking changes.
+  claim if succeeds {
+    was is some(regular)
+      and change.over(regular.joined) returns typed
+      and result == typed
+      and db.regulars.row((closure_id, id)) == Regular { ..regular, joined: typed }
+  }
+
+  claim db.regulars.differs_only_at((old db).regulars, (closure_id, id))
+  claim identical(db, State { ..old db, regulars: db.regulars, revisions: db.revisions })
+  claim member_mail.queue never called and identical(tx, old tx)
+
+  claim if succeeds { promises.stays_settled(old db, db, closure_id, tx.now) }
+
+  // Given a fair matching and someone who may correct it, these are just the dates that it accepts.
+  claim if promises.is_published_and_settled(old db, closure_id, old tx.now)
+      and access.is_unlisted_manager(old db, User.of_staff(staff), closure_id)
+      and User.of_staff(staff).id == old tx.user_id
+      and was is some(regular)
+      and change.over(regular.joined) returns typed {
+    succeeds
+      == ((old db).closures.row(closure_id) is some(closure)
+        and time.date(old tx.now) < closure.schedule.reopens_on
+        and typed is some(day)
+        and day.year >= 1900
+        and day <= time.date(old tx.now)
+        and promises.fits_in_line(
+          old db,
+          closure_id,
+          settling.places_in(old db, closure_id),
+          id,
+          day,
+        ))
+  }
+
   check_may_edit(db, tx, closure_id)
   regular =
     db.regulars.get((closure_id, id)) else fail calls.not_found("They're no longer on the list.")
@@ -108,6 +146,7 @@ export mutation set_joined(
   if joined != regular.joined {
     db.regulars.put((closure_id, id), Regular { ..regular, joined })
     db.note_change(closure_id)
+    proof settling.date_changes(old db, db, closure_id, id, tx.now)
     check_turns(staff, db, closure_id)
   }
 
@@ -116,8 +155,24 @@ export mutation set_joined(
 
 // The refusal names no member or class, since no screen shows a manager anyone's ranking.
 fn check_turns(staff: Staff, db: State, closure_id: Str) {
+  claim if db.published(closure_id) is some(saved) {
+    if promises.has_just_the_listed(db, closure_id, saved.class_ids) {
+      succeeds
+        == (access.is_unlisted_manager(db, User.of_staff(staff), closure_id)
+          and promises.keeps_turns(db, closure_id, saved.class_ids))
+    }
+  } else {
+    succeeds
+  }
+
   saved = db.published(closure_id) else return
   line = access.applicants(db, staff, closure_id).sorted_by(it => it.joined)
+  prove every later in 0..line.size {
+    every earlier in 0..later {
+      not promises.is_ahead(db, closure_id, line[later].id, line[earlier].id)
+    }
+  }
+
   if waiting.is_anyone_passed_over(line, saved.class_ids) {
     fail calls.invalid(
       "That date would leave a member waiting for a class that's held by someone whose turn comes after theirs. A correction can't move anyone, so withdraw the matching to make this one."

@@ -48,7 +48,10 @@ pub fn result(
   open_ids: [Text],
   now: Moment,
 ) -> Result {
-  claim if succeeds { result.place?.class.id == class_id }
+  claim if succeeds {
+    result.joined == joined and result.place?.class.id == class_id
+  }
+
   claim if succeeds and result.place is some(place) {
     classes.is_as_listed(db, closure_id, place.class)
   }

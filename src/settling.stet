@@ -70,6 +70,33 @@ pub proof fn member_changes(a: State, b: State, closure_id: Text, member_id: Tex
   }
 }
 
+// One member's join date has changed, so only the turns can have been upset.
+pub proof fn date_changes(a: State, b: State, closure_id: Text, member_id: Text, now: Moment) {
+  spec matching = places_in(a, closure_id)
+  spec was_settled = promises.is_published_and_settled(a, closure_id, now)
+
+  require if was_settled {
+    identical(b, State { ..a, regulars: b.regulars })
+      and a.regulars.differs_only_at(b.regulars, (closure_id, member_id))
+      and a.regulars.row((closure_id, member_id)) is some(was)
+      and b.regulars.row((closure_id, member_id)) is some(regular)
+      and regular.listed_at == was.listed_at
+      and regular.joined is not none
+  }
+
+  claim if was_settled and b.regulars.row((closure_id, member_id))?.joined is some(day) {
+    fits = promises.fits_in_line(a, closure_id, matching, member_id, day)
+    promises.has_just_the_listed(b, closure_id, matching)
+      and promises.keeps_turns(b, closure_id, matching) == fits
+      and promises.is_settled(b, closure_id, matching, now) == fits
+  }
+
+  if not was_settled { return }
+  prove every id: Text {
+    ranking_of(a, closure_id, id) == ranking_of(b, closure_id, id)
+  }
+}
+
 // One class has been listed, changed or removed, and it has places for all who are in it.
 pub proof fn class_changes(a: State, b: State, closure_id: Text, class_id: Text, now: Moment) {
   spec matching = places_in(a, closure_id)

@@ -128,14 +128,34 @@ pub fn move_up(
 
 // Whether anyone is waiting for a class that's held by someone behind them in the line.
 pub fn is_anyone_passed_over(line: [Applicant], matching: Matching) -> Bool {
+  claim result == any later in 0..line.size {
+    any earlier in 0..later {
+      matching.get(line[later].id) is some(some(id)) and wants(line[earlier], matching, id)
+    }
+  }
+
   var wanted = Set<Text>()
-  for member in line {
+  for turn, member in line {
+    invariant every id: Text {
+      wanted.has(id) == any earlier in 0..turn { wants(line[earlier], matching, id) }
+    }
+
+    invariant every later in 0..turn {
+      every earlier in 0..later {
+        if matching.get(line[later].id) is some(some(id)) { not wants(line[earlier], matching, id) }
+      }
+    }
+
     held = matching.get(member.id) else continue
     if held is some(id) and wanted.has(id) { return true }
     for id in awaited(member.choices, held) { wanted.add(id) }
   }
 
   false
+}
+
+spec fn wants(member: Applicant, matching: Matching, class_id: Text) -> Bool {
+  matching.get(member.id) is some(held) and promises.prefers(member.choices, class_id, held)
 }
 
 // The ids of the classes that have room and still meet. There are none until it's published.

@@ -69,10 +69,7 @@ pub view MyResult(closure_id: Text, result: Result) {
     </div>
     <div class="spaced">
       if not result.missed.is_empty() { <WaitingList closure_id={closure_id} result={result}/> }
-      <ClassesWithRoom
-        result={result}
-        on.choose={await take_class(value)}
-      />
+      <ClassesWithRoom result={result} on.choose={await take_class(value)}/>
     </div>
   </div>
 }
