@@ -48,7 +48,7 @@ pub fn list_class(region: Region, name: Str, weekday: Weekday) -> Text fails Cal
 }
 
 // North has listed Saturday Yoga and Monday Spin, with one place each.
-fn set_up(schedule: Schedule = dates("2027-03-01", "2027-03-29")) -> Region {
+pub fn set_up(schedule: Schedule = dates("2027-03-01", "2027-03-29")) -> Region {
   region = plan(schedule)
   (yoga, spin) = (list_class(region, "Yoga", :saturday), list_class(region, "Spin", :monday))
   Region { ..region, yoga, spin }
