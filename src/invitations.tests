@@ -1,13 +1,14 @@
 // Getting in, for someone who was added by their address and had no account.
 import test_tabs { BrowserTab, css }
-import server/scenarios { Checkpoint, Reply, anonymous, checkpoint, wait }
+import server/scenarios { Checkpoint, Reply, anonymous, checkpoint, kill, start, wait }
 import ./account { signed_in }
-import ./central { set_up }
-import ./closures { day }
+import ./branches
+import ./central { dates, set_up }
+import ./closures { day, reschedule_to }
 import ./main { play }
 import ./matching { outcome }
 import ./member_mail { from_now_on, mail_to }
-import ./people
+import ./people { id_of, set_disabled_for }
 import ./rankings { ranker }
 import ./region { Region }
 import ./regulars { removal }
@@ -78,4 +79,116 @@ test "an expired invitation stays so for a manager or someone who's off the list
 
     expect links_to("ed", since).size == 1 and since.outgoing_calls("MAIL").size == 1
   })
+}
+
+// ## Whatever has happened to an invitation
+
+type Event =
+  | added
+  | taken_off
+  | made_regional
+  | demoted
+  | appointed
+  | dismissed
+  | disabled
+  | enabled
+  | closure_ends
+  | closure_resumes
+
+type Events = List<Event> where it.size <= 6
+
+// What's so of Ed, who has been invited and hasn't accepted.
+data Invitee {
+  is_listed: Bool = false,
+  is_regional: Bool = false,
+  runs_branch: Bool = false,
+  is_disabled: Bool = false,
+  is_over: Bool = false,
+}
+
+fn Invitee.is_owed_a_way_in(self) -> Bool {
+  @is_listed and not (@is_over or @is_regional or @runs_branch or @is_disabled)
+}
+
+// This skips an event that the server would refuse.
+fn Invitee.undergo(edit self, event: Event, region: Region) {
+  Region { regional, quay, .. } = region
+  id = id_of(regional, "ed")
+  match event {
+    :added => if not (@is_listed or @is_over or @is_regional or @runs_branch or @is_disabled) {
+      since = from_now_on()
+      add(region, "ed")
+      expect mail_to("ed", since).count(it => it.contains("Please rank")) == 1
+      @is_listed = true
+    }
+    :taken_off => if @is_listed and not @is_over {
+      region.regional.send(removal(region, "ed"))
+      @is_listed = false
+    }
+    :made_regional | :demoted => {
+      @is_regional = event is :made_regional
+      regional.send(
+        Server.people.set_role(id, if @is_regional { :regional_manager } else { :member })
+      )
+    }
+    :appointed => if not (@is_disabled or @is_regional) {
+      regional.send(Server.branches.appoint(quay, "ed", "ed@example.com"))
+      @runs_branch = true
+    }
+    :dismissed => {
+      regional.send(Server.branches.dismiss(quay, id))
+      @runs_branch = false
+    }
+    :disabled | :enabled => {
+      @is_disabled = event is :disabled
+      set_disabled_for(region, "ed", @is_disabled)
+    }
+    :closure_ends => {
+      reschedule_to(region, closures.closed("2027-01-04", "2027-01-08", rank_by: "2027-01-01"))
+      @is_over = true
+    }
+    :closure_resumes => {
+      reschedule_to(region, dates("2027-03-01", "2027-03-29"))
+      @is_over = false
+    }
+  }
+}
+
+// Ed asks for a link once any invitation has expired, again after nine minutes and a restart, and
+// again after eleven.
+fn check_way_in(events: [Event], typed: Str) {
+  play(() => {
+    region = set_up()
+    region.regional.send(Server.people.invite("ed", "ed@example.com", :member))
+    var ed = Invitee {}
+    for event in events { ed.undergo(event, region) }
+
+    wait(24h * 8)
+    (since, to_stranger) = (checkpoint(), forget("nobody"))
+    for (pause, links) in [(0m, 1), (8m, 1), (1m, 2)] {
+      wait(pause)
+      kill()
+      start([])
+      reply = anonymous().post_call(Server.reset.send_link(typed))
+      expect reply.status() == 200 and reply.body == to_stranger.body
+      expect links_to("ed", since).size == if ed.is_owed_a_way_in() { links } else { 0 }
+    }
+
+    expect since.outgoing_calls("MAIL").size == links_to("ed", since).size
+    if links_to("ed", since).last() is some(code) {
+      anonymous().send(Server.reset.set_password(code, "a-password"))
+      signed_in("ed").send(Server.rankings.add(region.closure, region.yoga))
+    }
+  })
+}
+
+test "just those who are owed a way in get a link, at their own address and once in ten minutes" (
+  events: Events,
+) with scenarios {
+  set_time_limit(5m)
+  check_way_in([Event.added] + events, "ed@example.com")
+}
+
+test "each single event decides that as it should, however the address is typed" with scenarios {
+  check_way_in([:added, each(Event.all)], each("ed@example.com", " ED@Example.com "))
 }

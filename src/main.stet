@@ -10,6 +10,8 @@ import server/compression
 import server/config
 import server/earlier_pages
 import server/http
+import server/members
+import server/password_reset
 import server/private_rows
 import server/saved_state
 import ./access
@@ -31,6 +33,12 @@ claim never uses private_rows.read_as except [
   access.why_unplaced,
   state.State.rules,
 ]
+
+// A link to choose a password is only ever mailed, by the library, to its account's own address.
+// These would hand a code to this program, or move an account to another address.
+claim never uses password_reset.send_codes
+claim never uses password_reset.invite_by_hand
+claim never uses members.set_name
 
 fn main() {
   system.private_file_modes()  // so that this machine's other users can't read what it saves
