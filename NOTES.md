@@ -40,6 +40,7 @@ Rules 1 to 4 hold when a matching is published, and after every change to it.
 
 ### What's mailed
 16. No mail shows anyone another member's ranking.
+17. A link to choose a password goes only to that account's own address.
 
 ## Other rules that a user would notice
 ### Decided by the owner
@@ -88,7 +89,7 @@ These changes need no preview, and are allowed until the gym reopens.
 - A closure's dates can be changed at any stage, even so that it's already over. It can't be canceled while its matching is published, until the gym has reopened.
 
 ### Mail
-- Everyone on the list is emailed when a matching is published or withdrawn, and so is someone with an account when the regional manager adds them. The mail for no place says why, and what they can do.
+- Everyone on the list is emailed when a matching is published or withdrawn, and so is anyone whom the regional manager adds, with or without an account. The mail for no place says why, and what they can do.
 - Whoever gets a new class after publishing is sent one mail for that change, with its dates, saying that any earlier place is gone. If new dates moved them, that mail has those too. Giving up, leaving and ceasing to wait send that member nothing.
 - While a matching is published, a newly listed class is mailed to the unplaced. A latecomer is mailed that they can take a class that has room, as well as any invitation to create an account.
 - When the closing day, the reopening day or the day to rank by changes, everyone on the list is emailed all three, unless the closure is over both before and after. Someone with a published place is also told their class, or that it no longer meets. Changing only the message mails nobody.
@@ -96,3 +97,5 @@ These changes need no preview, and are allowed until the gym reopens.
 - Each of those mails names the gym, and any that gives a member their class gives its next and last dates. A refused change sends nothing, and an account that's disabled when a mail is due doesn't get it.
 - A mail that's delayed says what's true when it's sent. One about being taken off the list is dropped if they're back on it, and any other but a cancellation is dropped if they're no longer on it. One about a new class is dropped if they no longer have a place, and one about a newly listed class if they now have one or it can't be taken. A cancellation takes the place of any mail that's still waiting for those on the list.
 - An invitation lasts a week, and can be sent again from People. Putting someone who hasn't accepted on a list or a branch sends a new one too, under the name that was typed, and ends their old link. It can't be withdrawn while that person is on a list, even a finished closure's.
+- Someone who hasn't accepted, and is on the list of a closure that isn't over, gets a new invitation from "Forgot your password?", at most once in ten minutes. It lasts a week and ends their old link, and each mail about a closure tells them how to get one. The reply is the same for any address. Anyone else's expired invitation, and any manager's, stays expired.
+- The list of members marks those who haven't accepted. They don't hold up publishing.

@@ -1,7 +1,9 @@
 // Who may see and do what. Queries and mutations ask these functions, and don't test the user
 // themselves. An export that takes `Staff` is only for the regional manager.
 import calls
+import time
 import server/backend { Staff, Tx, User }
+import server/members { Member }
 import server/private_rows
 import ./classes { ListedClass }
 import ./closures
@@ -94,9 +96,38 @@ pub fn class_refusal(db: State, user: User, closure_id: Str, now: Moment) -> Tex
 pub fn check_may_be_listed(db: State, user_id: Str, rank: Int) {
   claim fails == holds_office(db, user_id, rank)
 
-  if roles.with_rank(rank) is :regional_manager or db.managers.count_under(user_id) > 0 {
+  if has_office(db, user_id, rank) {
     fail calls.forbidden("A manager's account can't be on the list of members.")
   }
+}
+
+// Someone who hasn't accepted their invitation, isn't a manager, and is on the list of a closure
+// that isn't over.
+pub spec fn is_owed_a_way_in(db: State, member: Member, now: Moment) -> Bool {
+  member.invited
+    and not member.disabled
+    and not holds_office(db, member.id, member.role)
+    and any id: Text {
+      db.regulars.row((id, member.id)) is not none
+        and db.closures.row(id) is some(closure)
+        and time.date(now) < closure.schedule.reopens_on
+    }
+}
+
+// An old invitation mustn't come back with a manager's powers.
+pub fn may_renew_invitation(db: State, member: Member, now: Moment) -> Bool {
+  claim result == is_owed_a_way_in(db, member, now)
+
+  member.invited
+    and not member.disabled
+    and not has_office(db, member.id, member.role)
+    and db.closures.all().to_list().any(((id, closure)) => {
+      db.regulars.has((id, member.id)) and not closure.schedule.is_over(now)
+    })
+}
+
+fn has_office(db: State, user_id: Str, rank: Int) -> Bool {
+  roles.with_rank(rank) is :regional_manager or db.managers.count_under(user_id) > 0
 }
 
 // ## Rankings

@@ -1,6 +1,9 @@
 // Getting in, for someone who was added by their address and had no account.
+import tasks
 import test_tabs { BrowserTab, css }
-import server/scenarios { Checkpoint, Reply, anonymous, checkpoint, kill, start, wait }
+import server/scenarios {
+  Checkpoint, Reply, anonymous, checkpoint, kill, set_disk_fault, start, wait,
+}
 import ./account { signed_in }
 import ./branches
 import ./central { dates, set_up }
@@ -46,8 +49,9 @@ test "a member with no account is asked to rank, and can get in once the invitat
     expect request.starts_with("Central closes on 2027-03-01.")
       and request.contains("by 2027-01-25")
     expect request.contains("https://app.example/forgot-password")
-    tab = region.regional.open_tab("/closures/{region.closure}/members")
+    var tab = region.regional.open_tab("/closures/{region.closure}/members")
     expect marked(tab) == ["ed@example.com"] and tab.is_visible("Hasn't accepted yet")
+    tab.close()
 
     wait(24h * 8)
     since = checkpoint()
@@ -56,7 +60,7 @@ test "a member with no account is asked to rank, and can get in once the invitat
     _ = forget("ed")
     [code] = links_to("ed", since) else panic("he should have one link")
     anonymous().send(Server.reset.set_password(code, "a-password"))
-    tab.reload()
+    tab = region.regional.open_tab("/closures/{region.closure}/members")
     expect marked(tab).is_empty() and tab.is_visible("ed@example.com")
     signed_in("ed").send(Server.rankings.add(region.closure, region.yoga))
     expect outcome(region) == ["ed: Yoga", "di: -"]
@@ -191,4 +195,45 @@ test "just those who are owed a way in get a link, at their own address and once
 
 test "each single event decides that as it should, however the address is typed" with scenarios {
   check_way_in([:added, each(Event.all)], each("ed@example.com", " ED@Example.com "))
+}
+
+test "a link that's asked for just before the invitation expires still works afterwards"
+    with scenarios {
+  play(() => {
+    add(set_up(), "ed")
+    wait(24h * 7 - 5m)
+    since = checkpoint()
+    _ = forget("ed")
+    wait(30m)
+    [code] = links_to("ed", since) else panic("he should have one link")
+    anonymous().send(Server.reset.set_password(code, "a-password"))
+  })
+}
+
+test "of several requests at once, one is mailed a link" with scenarios {
+  play(() => {
+    add(set_up(), "ed")
+    wait(24h * each(1, 8))
+    since = checkpoint()
+    replies = simulate(only: [], () => tasks.map_index(3, _ => forget("ed")))
+    expect replies.all(it => it.status() == 200) and links_to("ed", since).size == 1
+  })
+}
+
+test "the reply is the same for someone who's listed, even from a full disk or past the limit"
+    with scenarios {
+  play(() => {
+    add(set_up(), "ed")
+    wait(24h * 8)
+    (since, is_full) = (checkpoint(), each(false, true))
+    if is_full {
+      set_disk_fault(:full)
+    } else {
+      for _ in 0..60 { _ = forget("nobody") }
+    }
+
+    (to_ed, to_stranger) = (forget("ed"), forget("nobody"))
+    expect to_ed.status() == (if is_full { 507 } else { 400 }) and to_ed.body == to_stranger.body
+    expect links_to("ed", since).is_empty()
+  })
 }

@@ -74,8 +74,10 @@ fn send(mailer: mail_settings.Mailer, site_url: Href, update: Update) {
 
   address =
     smtp.Address.parse_international(member.name) else fail jobs.give_up(error.other("bad address"))
-  composed = compose(database.state(), update, Clock.now()) catch e { fail error.other("{e}") }
-  letter = composed else return
+  (db, now) = (database.state(), Clock.now())
+  composed = compose(db, update, now) catch e { fail error.other("{e}") }
+  var letter = composed else return
+  if access.may_renew_invitation(db, member, now) { letter.paragraphs.push(way_in(site_url)) }
   message = smtp.Mail {
     sender: smtp.Mailbox { name: "Spare Places", address: mailer.sender },
     to: [smtp.Mailbox { name: "", address }],
@@ -84,6 +86,11 @@ fn send(mailer: mail_settings.Mailer, site_url: Href, update: Update) {
   }
 
   with mail.Transport = mailer.relay { jobs.require_sent(mail.try_send("", message)) }
+}
+
+fn way_in(site_url: Href) -> Text {
+  page: Href = "{site_url}/forgot-password"
+  "To sign in, first choose a password by the link in your invitation, which is a separate email. If that's lost or has expired, get a new link at {page}"
 }
 
 pub data Letter { subject: Text, paragraphs: List<Text> }

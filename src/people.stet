@@ -109,6 +109,7 @@ export mutation withdraw(staff: Staff, edit db: State, edit tx: Tx, id: Text) {
 
   members.withdraw_invitation(edit tx, id, members.as_staff(staff), database)
   db.names.remove(id)
+  db.renewals.remove(id)
   for key in db.managers.all().under(id).keys() { db.managers.remove(key) }
 }
 

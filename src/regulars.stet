@@ -21,6 +21,7 @@ pub data ListedRegular {
   email: Text,
   joined: time.Date?,
   has_ranked: Bool,
+  is_invited: Bool,  // and hasn't accepted yet
   is_disabled: Bool,
 }
 
@@ -40,6 +41,7 @@ export query list(staff: Staff, now: Now, closure_id: Text) -> Roll {
       email: accounts.get(key.1)?.name else "",
       joined: regular.joined,
       has_ranked: have_ranked.has(key.1),
+      is_invited: accounts.get(key.1)?.invited == true,
       is_disabled: accounts.get(key.1)?.disabled == true,
     }),
   }
@@ -75,12 +77,11 @@ Adding is backend.Change {
     db.regulars.insert((@closure_id, id), Regular { joined: @joined, listed_at: tx.now })
     db.note_change(@closure_id)
 
-    // An invitation is mail enough, except that it doesn't tell a latecomer to take a class.
     if db.is_published(@closure_id) {
       _ = db.publications.update(@closure_id, saved => { saved.class_ids[id] = none })
       proof settling.member_changes(old db, db, @closure_id, id, tx.now)
       member_mail.queue(edit tx, @closure_id, id, :added_late)
-    } else if tx.members.get(id)?.invited == false {
+    } else {
       member_mail.queue(edit tx, @closure_id, id, :standing)
     }
   }

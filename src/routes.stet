@@ -7,6 +7,7 @@ import ./branches
 import ./classes
 import ./closures
 import ./demand
+import ./invitations
 import ./matching
 import ./member_mail
 import ./mine
@@ -47,6 +48,7 @@ pub fn add(edit router: backend.Router) {
   backend.add_sign_out(edit router, database)
   router.background(() => account_mail.send_codes(database))
   router.background(() => account_mail.send_links(database))
+  router.background(() => invitations.renew_requested())
   router.background(() => member_mail.send_queued())
 }
 

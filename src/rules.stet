@@ -103,6 +103,14 @@ pub fn sign_ups_are_in_time(before: State, after: State, tx: Tx) -> Bool {
   })
 }
 
+// Anyone can ask for a renewal, so a stranger could otherwise fill a member's inbox.
+pub fn renewals_are_spaced(before: State, after: State, tx: Tx) -> Bool {
+  after.renewals.all_changes(before.renewals, (_, earlier, latest) => {
+    at = latest else return is_regional(tx)
+    at == tx.now and not (earlier is some(last) and at < last + 10m)
+  })
+}
+
 // ## Rankings
 
 // One that was left behind would count in "Most wanted", and come back if its member signed up

@@ -154,6 +154,15 @@ test "after the day to rank by, only the regional manager puts anyone on the lis
   expect is_allowed_in(sample, "bo", db => take_off(edit db, "spring", "bo"))
 }
 
+test "an invitation is renewed at most once in ten minutes" {
+  var sample = sample_state()
+  minutes = each(9, 10)
+  sample.renewals.put("bo", Moment.epoch() - 1m * minutes)
+  expect is_allowed_in(sample, "", db => db.renewals.put("bo", Moment.epoch())) == (minutes == 10)
+  expect not is_allowed("", db => db.renewals.put("bo", Moment.epoch() - 1h))
+  expect not is_allowed_in(sample, "", db => db.renewals.remove("bo"))
+}
+
 test "nobody runs a closure whose list they're on" {
   var sample = sample_state()
   is_listed = each(false, true)

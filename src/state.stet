@@ -22,6 +22,9 @@ pub type State {
   // By closure. It goes up when a matching is published or withdrawn, and while none is published,
   // whenever anything that one is made from changes.
   pub revisions: store.Table<Text, Int> = store.Table(),
+
+  // By user. When they last had their own invitation renewed.
+  pub renewals: store.Table<Text, Moment> = store.Table(),
 }
 
 pub State is store.Tables
@@ -108,6 +111,7 @@ pub State is saved_state.Stored {
       rankings: _,
       publications: _,
       revisions: _,
+      renewals: _,
     } = after
 
     tx.guard_rule(
@@ -119,6 +123,12 @@ pub State is saved_state.Stored {
     tx.guard_rule("a published matching stays fair", rules.published_stays_fair(before, after, tx))
 
     // The rest are also proved of every mutation, including any that's added later.
+    kept_spaced = tx.keeps_rule(
+      "an invitation is renewed at most once in ten minutes",
+      rules.renewals_are_spaced(before, after, tx),
+    )
+    proved require kept_spaced
+
     kept_apart =
       tx.keeps_rule("only one gym is closed at a time", rules.closures_are_apart(before, after))
     proved require kept_apart

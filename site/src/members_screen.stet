@@ -54,8 +54,12 @@ view MembersScreen(id: Text) at "/closures/{id}/members" in ClosureLayout {
     }
     view cell(regular, field) {
       match field {
-        "name" if regular.is_disabled => <span class="row">
-          {regular.name}<span class="badge danger">"Disabled"</span>
+        "name" if regular.is_invited or regular.is_disabled => <span class="row">
+          {regular.name}
+          if regular.is_invited {
+            <span class="badge warning invited">"Hasn't accepted yet"</span>
+          }
+          if regular.is_disabled { <span class="badge danger">"Disabled"</span> }
         </span>
         "joined" if @is_open => <JoinDate closure_id={id} regular={regular}/>
         "joined" => "{regular.joined.map(it => locale.date(it)) else "Not recorded"}"
