@@ -1,0 +1,121 @@
+// When a class's sessions begin, and which day it is, in the region's time zone.
+import test_tabs { css }
+import time
+import server/scenarios { TestClient, checkpoint, move_clock, start }
+import ./account { joined, signed_in }
+import ./central { dates, plan, set_up }
+import ./classes
+import ./main { play }
+import ./matching { outcome }
+import ./member_mail { from_now_on, mail_to }
+import ./mine
+import ./places { giving_up, taking }
+import ./publishing { publishing }
+import ./rankings { ranker }
+import ./region { Region, offer, slot }
+import ./waiting { options_of }
+
+// Bo gets Spin and Cy gets Yoga. Cy and Flo are waiting for Spin, and Di for Yoga.
+pub fn publish_four(region: Region) {
+  _ = ranker(region, "bo", "2012-01-01", [region.spin])
+  _ = ranker(region, "cy", "2015-01-01", [region.spin, region.yoga])
+  _ = ranker(region, "di", "2020-01-01", [region.yoga])
+  _ = ranker(region, "flo", "2021-01-01", [region.spin])
+  region.regional.send(publishing(region))
+}
+
+fn at(text: Str) -> Moment { time.parse(text) else panic("that isn't a time") }
+
+// Sets the clock, and signs the managers in again.
+fn go_to(moment: Moment, region: Region) -> Region {
+  _ = from_now_on()
+  move_clock(Duration.from_ms(moment.ms() - checkpoint().at))
+  Region { ..region, regional: signed_in("admin"), max: signed_in("max") }
+}
+
+// What their page says of the dates of their class.
+fn dates_for(name: Str) -> List<Text> {
+  tab = signed_in(name).open_tab("/")
+  shown = tab.texts(css(".pass li:nth-child(2) strong, .pass li:nth-child(2) small, .pass .ended"))
+  tab.close()
+  shown
+}
+
+test "a place is passed on until its class's last session begins, and not after"
+    with scenarios, test_tabs {
+  play(() => {
+    (early, has_begun) = (set_up(), each(false, true))
+    publish_four(early)
+    region =
+      go_to(at(if has_begun { "2027-03-22T10:00:00Z" } else { "2027-03-22T09:59:00Z" }), early)
+    since = checkpoint()
+    signed_in("bo").send(giving_up(region, region.spin))
+    if not has_begun {
+      expect outcome(region) == ["bo: -", "cy: Spin", "di: Yoga", "flo: -"]
+      return
+    }
+
+    expect outcome(region) == ["bo: -", "cy: Yoga", "di: -", "flo: -"]
+    expect mail_to("cy", since).is_empty() and since.outgoing_calls("MAIL").is_empty()
+    flo = signed_in("flo")
+    expect options_of(flo).1.is_empty()
+    expect flo.send(taking(region, region.spin, none)) fails e
+      and e.message.contains("no longer meets")
+  })
+}
+
+test "no screen says that a choice was full if it has room and has only stopped meeting"
+    with scenarios, test_tabs {
+  play(() => {
+    early = set_up()
+    publish_four(early)
+    region = go_to(at("2027-03-23T10:00:00Z"), early)
+    signed_in("bo").send(giving_up(region, region.spin))
+    tab = region.regional.open_tab("/closures/{region.closure}/rosters")
+    expect not tab.has_text(css("main"), "Every choice")
+    expect tab.texts(css("[aria-label='Choices full or no longer meeting'] li")) == ["di", "flo"]
+    tab.click("Matching")
+    expect not tab.has_text(css("main"), "Every choice")
+    expect tab.texts(css("tbody .danger"))
+      == ["Full or no longer meeting", "Full or no longer meeting"]
+  })
+}
+
+test "a session that has begun isn't anyone's next date" with scenarios, test_tabs {
+  play(() => {
+    region = set_up()
+    publish_four(region)
+    _ = go_to(at("2027-03-15T09:59:00Z"), region)
+    expect dates_for("bo") == ["Next on Monday, Mar 15", "2 sessions to go, ending Monday, Mar 22"]
+    _ = go_to(at("2027-03-15T10:00:00Z"), region)
+    expect dates_for("bo") == ["Next on Monday, Mar 22", "1 session to go, ending Monday, Mar 22"]
+  })
+}
+
+test "in Los Angeles, an evening class meets until it begins there" with scenarios, test_tabs {
+  play(() => {
+    start(["TIME_ZONE=America/Los_Angeles"])
+    planned = plan(dates("2027-03-01", "2027-03-29"))
+    [yoga, spin] = [slot("Yoga", :saturday, 10), slot("Spin", :monday, 19)].map(it => {
+      planned.max.send(Server.classes.add(planned.closure, planned.quay, it, offer(1)))
+    }) else never
+
+    region = Region { ..planned, yoga, spin }
+    publish_four(region)
+    _ = go_to(at("2027-03-23T00:30:00Z"), region)
+    expect dates_for("bo") == ["Next on Monday, Mar 22", "1 session to go, ending Monday, Mar 22"]
+    _ = go_to(at("2027-03-23T02:00:00Z"), region)
+    expect dates_for("bo") == ["No longer meets"]
+  })
+}
+
+test "in Los Angeles, sign-ups close at midnight there" with scenarios {
+  play(() => {
+    start(["TIME_ZONE=America/Los_Angeles"])
+    region = go_to(at("2027-01-26T07:59:00Z"), set_up())
+    joined("ann").send(Server.mine.sign_up(region.closure))
+    _ = go_to(at("2027-01-26T08:00:00Z"), region)
+    expect joined("bo").send(Server.mine.sign_up(region.closure)) fails e
+      and e.message.starts_with("Sign-ups have closed")
+  })
+}
