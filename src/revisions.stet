@@ -36,6 +36,24 @@ pub proof fn outlasts_time(
   claim promises.is_settled(db, closure_id, saved, now)
 }
 
+// `State.rules` proves that nobody is given a class unless it meets. This is the harm that rules
+// out.
+pub proof fn one_that_meets_has_a_session_to_come(
+  db: State,
+  closure_id: Text,
+  class_id: Text,
+  now: Moment,
+) {
+  require promises.meets(db, closure_id, class_id, now)
+  claim db.closures.row(closure_id) is some(closure)
+    and db.classes.row((closure_id, class_id)) is some(class)
+    and any day: time.Date {
+      closure.schedule.closes_on <= day < closure.schedule.reopens_on
+        and day.weekday() == Int(class.slot.weekday) + 1
+        and now < day.at(class.slot.starts)
+    }
+}
+
 // These are the harms that being settled rules out, in the words of `is_fair`.
 pub proof fn settled_is_fair(db: State, closure_id: Text, saved: Matching, now: Moment) {
   require promises.is_settled(db, closure_id, saved, now)

@@ -5,6 +5,7 @@ import server/scenarios { TestClient, checkpoint, move_clock, start }
 import ./account { joined, signed_in }
 import ./central { dates, plan, set_up }
 import ./classes
+import ./closures { closed, day }
 import ./main { play }
 import ./matching { outcome }
 import ./member_mail { from_now_on, mail_to }
@@ -13,6 +14,7 @@ import ./places { giving_up, taking }
 import ./publishing { publishing }
 import ./rankings { ranker }
 import ./region { Region, offer, slot }
+import ./regulars { redate }
 import ./waiting { options_of }
 
 // Bo gets Spin and Cy gets Yoga. Cy and Flo are waiting for Spin, and Di for Yoga.
@@ -117,5 +119,55 @@ test "in Los Angeles, sign-ups close at midnight there" with scenarios {
     _ = go_to(at("2027-01-26T08:00:00Z"), region)
     expect joined("bo").send(Server.mine.sign_up(region.closure)) fails e
       and e.message.starts_with("Sign-ups have closed")
+  })
+}
+
+// ## Every edge, in zones on both sides of UTC
+
+// Each keeps this many minutes ahead of UTC from March 15 to 29.
+table Place  | setting: Str          | ahead: Int {
+  unset      | ""                    | 0
+  california | "America/Los_Angeles" | -420
+  india      | "Asia/Kolkata"        | 330
+  kiribati   | "Pacific/Kiritimati"  | 840
+}
+
+// Central is closed for the Sundays of March 21 and 28. Bo holds the class, and Cy is waiting. The
+// right answers come from `wall`, which is what the region's clocks show, written as if in UTC.
+test "what has begun, and which day it is, go by the region's clocks" with scenarios {
+  (place, hour) = (each(Place.all), each(0, 10, 23))
+  starts: List<Moment> =
+    [day("2027-03-21"), day("2027-03-28")].map(it => it.start_of_day() + 1h * hour)
+  midnights: List<Moment> = [at("2027-03-24T00:00:00Z"), at("2027-03-29T00:00:00Z")]
+  wall = each(starts + midnights) - each(0m, 1m)
+  (today, left) = (time.date(wall), starts.filter(it => wall < it).map(time.date))
+  play(() => {
+    start(["TIME_ZONE={place.setting}"])
+    planned = plan(closed("2027-03-15", "2027-03-29", rank_by: "2027-03-23"))
+    Region { closure, quay, .. } = planned
+    class =
+      planned.max.send(Server.classes.add(closure, quay, slot("Spin", :sunday, hour), offer(1)))
+    _ = ranker(planned, "bo", "2012-01-01", [class])
+    _ = ranker(planned, "cy", "2015-01-01", [class])
+    planned.regional.send(publishing(planned))
+
+    region = go_to(wall - 1m * place.ahead, planned)
+    (notice, bo) = (region.max.send(Server.closures.managed(closure)), signed_in("bo"))
+    expect notice.is_before_deadline == (today <= day("2027-03-23"))
+    expect notice.is_over == (today == day("2027-03-29"))
+    if notice.is_over { return }
+
+    :decided(told) = copy bo.send(Server.mine.list())[0].standing else panic("it's published")
+    expect told.place?.sessions?.next == left.first() and told.place?.sessions?.last == left.last()
+    expect (told.place?.sessions?.count else 0) == left.size
+
+    tomorrow = today.plus_days(1) else never
+    expect region.regional.send(redate(region, "cy", "{tomorrow}")) fails e and e.kind is :invalid
+    _ = region.regional.send(redate(region, "cy", "{today}"))
+
+    listing = Server.classes.add(closure, quay, slot("Barre", :sunday, hour), offer(1))
+    expect region.max.post_call(listing).status() == if left.is_empty() { 400 } else { 200 }
+    bo.send(giving_up(region, class))
+    expect outcome(region) == ["bo: -", if left.is_empty() { "cy: -" } else { "cy: Spin" }]
   })
 }
