@@ -32,7 +32,7 @@ Rules 1 to 4 hold when a matching is published, and after every change to it.
 | The regional manager | All that a branch manager does, with members' addresses and join dates, the preview, and how many disabled members hold places | All of rules 9 to 11. Invites people, disables them, and appoints other regional managers |
 
 ### Wasted places
-13. Nobody is given a place in a class that doesn't meet, when a matching is published or afterwards. A class meets if its weekday falls on a day from the closing day, or today if that's later, to the day before reopening.
+13. Nobody is given a place in a class that doesn't meet, when a matching is published or afterwards. A class has a session on each of its weekdays from the closing day to the day before reopening, and meets until the last of those begins.
 14. At the moment that it's published, no matching gives a place to a disabled member.
 
 ### Sign-ups
@@ -69,8 +69,9 @@ These changes need no preview, and are allowed until the gym reopens.
 - A correction is refused if it would leave anyone waiting for a class that's held by someone behind them in line, whether the date is moved earlier or later. That includes a tie that the one who's waiting would win, and a class that no longer meets. The refusal names no member or class, though by trying dates a regional manager could work out who is waiting for what.
 - Taking the class that a member already holds is refused.
 - Withdrawing isn't held up by any of these changes, and keeps the rankings as they then stand.
-- A class that no longer meets admits nobody, and those in it stay until they move up or choose otherwise. Those who are waiting for it go on waiting, and if new dates make it meet again, its room is filled at once.
+- A class that no longer meets admits nobody, and those in it stay until they move up or choose otherwise. Those who are waiting for it go on waiting, and if new dates or a new time zone make it meet again, its room is filled at once.
 - A disabled member keeps their place and their turn, and moves up like anyone else.
+- Once any class has stopped meeting, the rosters and the matching say that the unplaced members' choices are full or no longer meeting. They don't say which for each member, since that would show who had ranked that class.
 - The managers' screens go by rankings as they now stand. So an unplaced latecomer, or someone who has dropped every choice, counts as having ranked nothing.
 
 ### Lists, classes and closures
@@ -85,7 +86,9 @@ These changes need no preview, and are allowed until the gym reopens.
 - A step that leaves a ranking as it was doesn't put a preview out of date.
 - A class that's removed drops out of every ranking, and those members' pages say so while they're ranking.
 - "Most wanted" goes by first choices, and then by how many ranked a class at all. It counts everyone on the list, with or without a join date.
-- From the day that the gym reopens, members no longer see the closure, and only its dates and message can be changed. Days are counted in UTC, and a class's time is shown as it was typed.
+- From the day that the gym reopens, members no longer see the closure, and only its dates and message can be changed.
+- The region has one time zone, UTC unless it's set, which decides when a class begins and every "today". A class's time is shown as it was typed.
+- A session that has begun is never anyone's next date, and isn't counted among those to go. When the clocks go back, it begins the first time that they show its time. If they skip its time, it begins that much later.
 - A closure's dates can be changed at any stage, even so that it's already over. It can't be canceled while its matching is published, until the gym has reopened.
 
 ### Mail

@@ -1,7 +1,6 @@
 // Who may see and do what. Queries and mutations ask these functions, and don't test the user
 // themselves. An export that takes `Staff` is only for the regional manager.
 import calls
-import time
 import server/backend { Staff, Tx, User }
 import server/members { Member }
 import server/private_rows
@@ -110,7 +109,7 @@ pub spec fn is_owed_a_way_in(db: State, member: Member, now: Moment) -> Bool {
     and any id: Text {
       db.regulars.row((id, member.id)) is not none
         and db.closures.row(id) is some(closure)
-        and time.date(now) < closure.schedule.reopens_on
+        and promises.today(db, now) < closure.schedule.reopens_on
     }
 }
 
@@ -122,7 +121,7 @@ pub fn may_renew_invitation(db: State, member: Member, now: Moment) -> Bool {
     and not member.disabled
     and not has_office(db, member.id, member.role)
     and db.closures.all().to_list().any(((id, closure)) => {
-      db.regulars.has((id, member.id)) and not closure.schedule.is_over(now)
+      db.regulars.has((id, member.id)) and not closure.schedule.is_over(db.today(now))
     })
 }
 

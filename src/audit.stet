@@ -5,6 +5,7 @@ import server/private_rows
 import ./fairness { Applicant, Placement, Places }
 import ./gathering
 import ./promises { Matching }
+import ./region_time { RegionTime }
 import ./rows { Publication }
 import ./state { State }
 
@@ -23,7 +24,7 @@ pub fn is_fair(db: State, closure_id: Str, publication: Publication) -> Bool {
 
 // Whether it's still fair, once places have changed hands and classes may have stopped meeting.
 // This runs on every such change, so it goes down the line once, and doesn't compare each pair.
-pub fn is_settled(db: State, closure_id: Str, publication: Publication, now: Moment) -> Bool {
+pub fn is_settled(db: State, closure_id: Str, publication: Publication, clock: RegionTime) -> Bool {
   closure = db.closures.get(closure_id) else return false
   placements = placements_in(db, closure_id, publication.class_ids) else return false
   if placements.size != db.regulars.count_under(closure_id) { return false }
@@ -42,7 +43,7 @@ pub fn is_settled(db: State, closure_id: Str, publication: Publication, now: Mom
 
   state.rows_of(db.classes, closure_id).all(((key, class)) => {
     free = class.offer.places - (taken.get(key.1) else 0)
-    is_wasted = wanted.has(key.1) and closure.schedule.meets(class.slot.weekday, now)
+    is_wasted = wanted.has(key.1) and closure.schedule.meets(class.slot, clock)
     free == 0 or (free > 0 and not is_wasted)
   })
 }

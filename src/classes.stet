@@ -7,7 +7,8 @@ import ./branches
 import ./closures
 import ./member_mail
 import ./promises
-import ./rows { Class, Offer, Slot }
+import ./region_time { RegionTime }
+import ./rows { Class, Offer, Schedule, Slot }
 import ./settling
 import ./state { State }
 import ./waiting
@@ -72,9 +73,9 @@ pub fn still_offered(db: State, closure_id: Str, ids: [Text]) -> List<Text> {
 
 // The ids of the classes that have no session left while the gym is closed.
 pub fn ended(db: State, closure_id: Str, now: Moment) -> List<Text> {
-  schedule = closures.find(db, closure_id).schedule
+  (schedule, clock) = (closures.find(db, closure_id).schedule, db.clock(now))
   state.rows_of(db.classes, closure_id)
-    .filter(((_, class)) => not schedule.meets(class.slot.weekday, now))
+    .filter(((_, class)) => not schedule.meets(class.slot, clock))
     .map(((key, _)) => copy key.1)
 }
 
@@ -91,7 +92,7 @@ export query list(user: User, db: State, now: Now, closure_id: Text) -> Listing 
 }
 
 fn listing(db: State, user: User, closure_id: Str, now: Moment, lock: Text?) -> Listing {
-  closure = closures.find(db, closure_id)
+  (closure, clock) = (closures.find(db, closure_id), db.clock(now))
   own_ids = db.branches.all()
     .keys()
     .filter(id => lock is none and id != closure.branch_id and access.runs(db, user, id))
@@ -100,7 +101,7 @@ fn listing(db: State, user: User, closure_id: Str, now: Moment, lock: Text?) -> 
     classes: timetable(db, closure_id).map(class => ManagedClass {
       class,
       may_change: own_ids.has(find(db, closure_id, class.id).branch_id),
-      meets: closure.schedule.meets(class.slot.weekday, now),
+      meets: closure.schedule.meets(class.slot, clock),
     }),
     hosts: own_ids
       .map(id => Host { id, name: branches.find(db, id).name })
@@ -127,13 +128,7 @@ export mutation add(
     fail calls.invalid("That's the gym that's closing.", field: "branch_id")
   }
 
-  if not closure.schedule.meets(slot.weekday, tx.now) {
-    fail calls.invalid(
-      "It wouldn't meet, as there's no {slot.weekday.title} left while the gym is closed.",
-      field: "weekday",
-    )
-  }
-
+  check_meets(closure.schedule, slot, db.clock(tx.now))
   check_is_new(db, closure_id, branch_id, slot)
   id = tx.new_id()
   db.classes.insert((closure_id, id), Class { branch_id, slot, offer })
@@ -213,6 +208,17 @@ fn check_may_change(db: State, user: User, now: Moment, closure_id: Str) {
 }
 
 fn taken(db: State, closure_id: Str, id: Text) -> Int { db.published(closure_id)?.taken(id) else 0 }
+
+fn check_meets(schedule: Schedule, slot: Slot, clock: RegionTime) {
+  if schedule.meets(slot, clock) { return }
+  reason: Text = if schedule.last_session(slot.weekday) == clock.today() {
+    "its last session while the gym is closed has begun"
+  } else {
+    "there's no {slot.weekday.title} left while the gym is closed"
+  }
+
+  fail calls.invalid("It wouldn't meet, as {reason}.", field: "weekday")
+}
 
 // If two managers both listed a class, its places would be given out twice.
 fn check_is_new(db: State, closure_id: Str, branch_id: Str, slot: Slot) {

@@ -7,6 +7,7 @@ import ./branches
 import ./member_mail
 import ./promises
 import ./rows { Closure, Schedule }
+import ./settling
 import ./state { State }
 import ./waiting
 
@@ -20,11 +21,13 @@ pub data Notice {
   is_over: Bool,
 }
 
-pub fn notice(db: State, id: Str, now: Moment) -> Notice {
+pub fn notice(db: State, id: Str, now: Moment) -> Notice { notice_on(db, id, db.today(now)) }
+
+fn notice_on(db: State, id: Str, today: time.Date) -> Notice {
   claim if succeeds {
     result.id == id
       and db.closures.row(id) is some(closure)
-      and result.is_over == (closure.schedule.reopens_on <= time.date(now))
+      and result.is_over == (closure.schedule.reopens_on <= today)
   }
 
   closure = find(db, id)
@@ -32,14 +35,15 @@ pub fn notice(db: State, id: Str, now: Moment) -> Notice {
     id,
     gym: branches.find(db, closure.branch_id).name,
     schedule: closure.schedule,
-    is_before_deadline: closure.schedule.is_before_deadline(now),
+    is_before_deadline: closure.schedule.is_before_deadline(today),
     is_published: db.is_published(id),
-    is_over: closure.schedule.is_over(now),
+    is_over: closure.schedule.is_over(today),
   }
 }
 
 pub fn notices(db: State, now: Moment) -> List<Notice> {
-  in_order(db.closures.all().keys().map(id => notice(db, id, now)))
+  today = db.today(now)
+  in_order(db.closures.all().keys().map(id => notice_on(db, id, today)))
 }
 
 // Those that aren't over come first, with the soonest at the top, and then the most recent.
@@ -66,7 +70,7 @@ pub fn change_refusal(db: State, id: Str, now: Moment) -> Text? {
 }
 
 pub fn over_refusal(db: State, id: Str, now: Moment) -> Text? {
-  if not find(db, id).schedule.is_over(now) { return none }
+  if not find(db, id).schedule.is_over(db.today(now)) { return none }
   "The gym has reopened, so this closure can't be changed."
 }
 
@@ -97,7 +101,7 @@ export mutation add(
   schedule: Schedule,
 ) -> Text {
   if not db.branches.has(branch_id) { fail calls.invalid("Choose a gym.", field: "branch_id") }
-  if schedule.is_over(tx.now) {
+  if schedule.is_over(db.today(tx.now)) {
     fail calls.invalid("Choose a day after today.", field: "reopens_on")
   }
 
@@ -129,14 +133,15 @@ export mutation reschedule(
   schedule = change.over(closure.schedule)
   check_dates(db, id, schedule)
   db.closures.put(id, Closure { ..closure, schedule })
+  proof settling.schedule_changes(old db, db, id, tx.now)
 
   // For the store's rule that closures don't overlap.
   prove every (other_id, other) in db.closures.entries() {
     other_id == id or not other.schedule.overlaps(schedule)
   }
 
-  was = closure.schedule
-  if schedule.dates() != was.dates() and not (was.is_over(tx.now) and schedule.is_over(tx.now)) {
+  (was, today) = (closure.schedule, db.today(tx.now))
+  if schedule.dates() != was.dates() and not (was.is_over(today) and schedule.is_over(today)) {
     moved = Set.of(waiting.fill_room(edit db, id, tx.now))
     for key in db.regulars.all().under(id).keys() {
       news: member_mail.News = if moved.has(key.1) { :new_dates_and_class } else { :new_dates }

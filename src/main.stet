@@ -1,5 +1,5 @@
 // Starts the server, which embeds the built page. Its settings are HOST, PORT, HOSTS, DATA,
-// STET_BEHIND_PROXY, ADMIN_EMAIL, ADMIN_PASSWORD and those in mail_settings.stet.
+// STET_BEHIND_PROXY, ADMIN_EMAIL, ADMIN_PASSWORD, TIME_ZONE and those in mail_settings.stet.
 
 import cores
 import settings
@@ -20,6 +20,7 @@ import ./privacy
 import ./revisions
 import ./routes
 import ./state { database }
+import ./zone_setting
 
 // Only these can look inside a saved ranking.
 claim never uses private_rows.read_as except [
@@ -44,11 +45,13 @@ fn main() {
   system.private_file_modes()  // so that this machine's other users can't read what it saves
   host = settings.host("HOST") else "127.0.0.1"
   port = settings.port("PORT") else 8080
+  time_zone = zone_setting.read()
   routes.config().validate(host)  // so that a bad setting stops it before it upgrades the data
   var page = built_page.load()
   with saved_state.Store = database.open(state.store_options) {
     // After a deploy, a returning visitor then downloads only what has changed in the scripts.
     earlier_pages.remember(edit page, database.upload_folder().path)
+    zone_setting.save(time_zone)
     people.add_first_admin()
 
     // Up to four cores serve requests. They share what's provided above, and each has its own

@@ -15,3 +15,10 @@ pub fn play(scene: fn()) {
 
   scenarios.run(main, settings: settings, scene)
 }
+
+test "the server doesn't start in a zone that it doesn't know" with scenarios {
+  scenarios.run(main, autostart: false, settings: ["TIME_ZONE=Los Angeles"], () => {
+    ended = scenarios.run_command("")
+    expect ended.exit_code == 2 and ended.stderr.contains("TIME_ZONE has to be a time zone's name")
+  })
+}

@@ -210,9 +210,9 @@ fn members_in_the_way(db: State, accounts: Members, closure_id: Str) -> List<Tex
 fn classes_in_the_way(db: State, closure_id: Str, now: Moment) -> List<Text> {
   claim (succeeds and result.is_empty()) == promises.do_all_meet(db, closure_id, now)
 
-  schedule = closures.find(db, closure_id).schedule
+  (schedule, clock) = (closures.find(db, closure_id).schedule, db.clock(now))
   state.rows_of(db.classes, closure_id)
-    .filter(((_, class)) => not schedule.meets(class.slot.weekday, now))
+    .filter(((_, class)) => not schedule.meets(class.slot, clock))
     .map(
       ((
         key,

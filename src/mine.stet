@@ -83,7 +83,7 @@ pub proof fn list_is_true(user: User, db: State, now: Now) {
     if list(user, db, now) returns shown
         and db.regulars.row((id, user.id)) is not none
         and db.closures.row(id) is some(closure)
-        and time.date(now) < closure.schedule.reopens_on {
+        and promises.today(db, now) < closure.schedule.reopens_on {
       any mine in shown { mine.notice.id == id }
     }
   }
@@ -91,7 +91,7 @@ pub proof fn list_is_true(user: User, db: State, now: Now) {
   prove every id: Text {
     if closures.notices(db, now) returns all and db.closures.row(id) is some(closure) {
       any it in all {
-        it.id == id and it.is_over == (closure.schedule.reopens_on <= time.date(now))
+        it.id == id and it.is_over == (closure.schedule.reopens_on <= promises.today(db, now))
       }
     }
   }
@@ -207,14 +207,14 @@ export mutation sign_up(user: User, edit db: State, now: Now, closure_id: Text) 
   claim if not access.holds_office(old db, user.id, user.role)
       and promises.is_open(old db, closure_id, now)
       and (old db).closures.row(closure_id) is some(closure)
-      and time.date(now) <= closure.schedule.rank_by {
+      and promises.today(old db, now) <= closure.schedule.rank_by {
     succeeds and db.regulars.row((closure_id, user.id)) is not none
   }
 
   access.check_may_be_listed(db, user.id, user.role)
   if db.regulars.has((closure_id, user.id)) { return }
   closures.check_is_open(db, closure_id, now)
-  if not closures.find(db, closure_id).schedule.is_before_deadline(now) {
+  if not closures.find(db, closure_id).schedule.is_before_deadline(db.today(now)) {
     fail calls.invalid("Sign-ups have closed, but the regional manager can still add you.")
   }
 

@@ -23,33 +23,24 @@ import ./rows { Schedule }
 
 type Who = ann | bo | cy
 
-table Sport | title: Str {
-  yoga      | "Yoga"
-  spin      | "Spin"
-  boxing    | "Boxing"
+table Sport | title: Str | weekday: Int | hour: Int {
+  yoga      | "Yoga"     | 2            | 18
+  spin      | "Spin"     | 2            | 7
+  boxing    | "Boxing"   | 6            | 10
 }
 
 type Year = Int where 2019 <= it <= 2022
 
-// Today is Monday, March 1. Each plan from the second to the fourth moves just one of the dates.
+// Each plan from the second to the fourth moves just one of the dates.
 table Plan   | closes_on: Str | reopens_on: Str | rank_by: Str {
   six_weeks  | "2027-03-15"   | "2027-04-26"    | "2027-03-10"
   five_weeks | "2027-03-22"   | "2027-04-26"    | "2027-03-10"
   three_days | "2027-03-15"   | "2027-03-18"    | "2027-03-10"
   more_time  | "2027-03-15"   | "2027-04-26"    | "2027-03-12"
+  two_days   | "2027-02-01"   | "2027-03-03"    | "2027-01-25"
   ending     | "2027-02-01"   | "2027-03-02"    | "2027-01-25"
   over       | "2027-02-01"   | "2027-03-01"    | "2027-01-25"
   long_over  | "2027-02-01"   | "2027-02-15"    | "2027-01-25"
-}
-
-fn Plan.is_over(self) -> Bool { self is :over | :long_over }
-
-// Yoga and spin are on Tuesdays, and boxing is on Saturdays.
-fn Plan.meetings(self, sport: Sport) -> List<time.Date> {
-  day(@closes_on).through(day(@reopens_on)).filter(it => {
-    day("2027-03-01") <= it < day(@reopens_on)
-      and it.weekday() == if sport is :boxing { 6 } else { 2 }
-  })
 }
 
 type Step =
@@ -73,6 +64,7 @@ type Step =
   | publish
   | withdraw
   | crash
+  | sleep_till_tuesday
 
 type Steps = List<Step> where it.size <= 12
 
@@ -87,27 +79,38 @@ data Model {
   members: List<Member> = [],  // in the order that they were listed
   places: Map<Sport, Int>,
   plan: Plan = :six_weeks,
+  today: time.Date = day("2027-03-01"),  // a Monday, at a little past 09:00
   disabled: List<Who> = [],
   is_published: Bool = false,
   is_preview_current: Bool = false,
+}
+
+fn Model.is_over(self) -> Bool { day(@plan.reopens_on) <= @today }
+
+// The sessions that haven't begun.
+fn Model.meetings(self, sport: Sport) -> List<time.Date> {
+  day(@plan.closes_on).through(day(@plan.reopens_on)).filter(it => {
+    it < day(@plan.reopens_on) and it.weekday() == sport.weekday and (@today, 9) < (it, sport.hour)
+  })
 }
 
 // Returns whether the step is accepted.
 fn Model.take_step(edit self, step: Step) -> Bool {
   match step {
     :crash | :reword => {}
+    :sleep_till_tuesday => @today = day("2027-03-02")
     :reschedule(plan) => @plan = plan
     :disable(who) => @disabled.push(who)
     :enable(who) => @disabled.retain(it => it != who)
     :preview => @is_preview_current = true
     :withdraw => {
-      if @plan.is_over() { return false }
+      if @is_over() { return false }
       if @is_published { (@is_published, @is_preview_current) = (false, false) }
     }
     :publish => {
       if @is_published or not @is_preview_current { return false }
       if @members.is_empty() or @places.is_empty() { return false }
-      if @places.any((sport, _) => @plan.meetings(sport).is_empty()) { return false }
+      if @places.any((sport, _) => @meetings(sport).is_empty()) { return false }
       if @members.any(it => @disabled.has(it.who)) { return false }
       given = @given()
       for edit member in @members { member.held = given.get(member.who) }
@@ -115,7 +118,7 @@ fn Model.take_step(edit self, step: Step) -> Bool {
     }
     else => {
       before = copy self
-      if @plan.is_over() or not @is_in_season(step) or not @change(step) { return false }
+      if @is_over() or not @is_in_season(step) or not @change(step) { return false }
       if self != before { @is_preview_current = false }
     }
   }
@@ -137,7 +140,7 @@ fn Model.taken(self, sport: Sport) -> Int {
 }
 
 fn Model.has_room(self, sport: Sport) -> Bool {
-  @taken(sport) < (@places.get(sport) else 0) and not @plan.meetings(sport).is_empty()
+  @taken(sport) < (@places.get(sport) else 0) and not @meetings(sport).is_empty()
 }
 
 // This goes class by class, as the rule is worded, where the server goes member by member.
@@ -275,7 +278,7 @@ fn Model.mail(self, before: Model, step: Step, who: Who) -> List<Text>? {
       "take any class",
     ]
     :withdraw if before.is_published => ["withdrawn"]
-    :reschedule(plan) if plan != before.plan and not (plan.is_over() and before.plan.is_over()) => {
+    :reschedule(plan) if plan != before.plan and not (@is_over() and before.is_over()) => {
       dates: List<Text> = [
         "closes on {plan.closes_on}",
         "reopens on {plan.reopens_on}",
@@ -291,7 +294,7 @@ fn Model.mail(self, before: Model, step: Step, who: Who) -> List<Text>? {
 fn Model.about_class(self, who: Who) -> List<Text>? {
   if not @is_published { return none }
   sport = try @given().get(who)
-  meetings = @plan.meetings(sport)
+  meetings = @meetings(sport)
   (some(next), some(last)) =
     (meetings.first(), meetings.last()) else return [sport.title, "no longer meets"]
   ["You have a place in {sport.title}", "is {next}", "is {last}."]
@@ -351,6 +354,7 @@ fn Stage.take_step(edit self, step: Step, model: Model) {
     :preview => @previewed = preview_of(@region).revision
     :publish => regional.send(Server.publishing.publish(closure, @previewed))
     :withdraw => regional.send(withdrawing(@region))
+    :sleep_till_tuesday => if model.today == day("2027-03-01") { wait(24h) }
     :crash => {
       kill()
       start([])
@@ -368,7 +372,7 @@ fn Stage.compare(self, model: Model) {
   for who in Who.all.filter(it => not model.disabled.has(it)) {
     member = model.members.first_where(it => it.who == who)
     shown = @clients[Int(who)].send(Server.mine.list())
-    expect shown.is_empty() == model.plan.is_over()
+    expect shown.is_empty() == model.is_over()
     match shown.first()?.standing else continue {
       :not_listed => expect member is none
       :choosing(ballot) => expect not model.is_published
@@ -385,7 +389,7 @@ fn Stage.compare(self, model: Model) {
           expect told.with_room.any(it => it.id == id)
             == (model.has_room(sport) and listed.held != sport)
           expect told.ended.has(id)
-            == (model.places.has(sport) and model.plan.meetings(sport).is_empty())
+            == (model.places.has(sport) and model.meetings(sport).is_empty())
         }
       }
     }
@@ -467,7 +471,7 @@ fn check_against_model(steps: [Step]) {
       compare_mail(since, who => if is_accepted { model.mail(before, step, who) } else { none })
     }
 
-    if not model.plan.is_over() {
+    if not model.is_over() {
       stage.region.regional.send(withdrawing(stage.region))
       _ = model.take_step(:withdraw)
       stage.compare(model)
@@ -478,7 +482,7 @@ fn check_against_model(steps: [Step]) {
     compare_mail(since, who => {
       is_told = model.members.any(it => it.who == who)
         and not model.disabled.has(who)
-        and not model.plan.is_over()
+        and not model.is_over()
       if is_told { ["canceled"] } else { none }
     })
   })
@@ -507,6 +511,14 @@ test "whoever's date is corrected to whatever, it agrees, and on who gets the ne
     with scenarios {
   (who, year) = (each(Who.all), each(2019..=2022))
   check_against_model([:publish, :correct(who, year), :toggle_places(:yoga), :correct(:bo, 2020)])
+}
+
+test "on a closure's last day, it agrees on a class that has begun and on one that hasn't"
+    with scenarios {
+  check_against_model([
+    :publish, :reschedule(:two_days), :sleep_till_tuesday, :give_up(each(Who.all)),
+    :toggle_places(each(Sport.all)), :take_class(:ann, :spin), :reschedule(:six_weeks),
+  ])
 }
 
 test "a step that changes nothing doesn't stop a preview, even after a ranked class was removed"

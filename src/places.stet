@@ -1,7 +1,6 @@
 // A member's changes to their own place, under a published matching. `shown` is the class that
 // their page showed, since they may have been moved up after it was drawn.
 import calls { Seen }
-import time
 import server/backend { Now, Tx, User }
 import ./access
 import ./classes
@@ -60,7 +59,7 @@ export mutation take_class(
     fail calls.invalid("You already have a place in that class.")
   }
 
-  if not closures.find(db, closure_id).schedule.meets(class.slot.weekday, tx.now) {
+  if not closures.find(db, closure_id).schedule.meets(class.slot, db.clock(tx.now)) {
     fail calls.invalid("That class no longer meets while your gym is closed.")
   }
 
@@ -163,7 +162,7 @@ const has_changed = "Your class has changed since this page showed it, so nothin
 
 spec fn may_change(db: State, user: User, now: Moment, closure_id: Text) -> Bool {
   db.closures.row(closure_id) is some(closure)
-    and time.date(now) < closure.schedule.reopens_on
+    and promises.today(db, now) < closure.schedule.reopens_on
     and db.regulars.row((closure_id, user.id)) is not none
     and db.is_published(closure_id)
 }

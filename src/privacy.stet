@@ -27,7 +27,8 @@ spec fn are_alike(a: State, b: State, member_id: Text) -> Bool {
 }
 
 spec fn are_alike_but_for_class(a: State, b: State, member_id: Text) -> Bool {
-  identical(a.names, b.names)
+  a.time_zone == b.time_zone
+    and identical(a.names, b.names)
     and identical(a.branches, b.branches)
     and identical(a.managers, b.managers)
     and identical(a.closures, b.closures)
@@ -49,6 +50,7 @@ spec fn have_same_room(a: State, b: State, now: Moment) -> Bool {
 }
 
 spec fn has_room(db: State, closure_id: Text, class_id: Text, now: Moment) -> Bool {
+  opaque
   db.published(closure_id) is some(saved)
     and promises.can_admit(db, closure_id, saved.class_ids, class_id, now)
 }
@@ -60,6 +62,12 @@ proof fn same_open_classes(a: State, b: State, closure_id: Text, now: Moment) {
   prove every id: Text {
     has_room(a, closure_id, id, now) == has_room(b, closure_id, id, now)
   }
+
+  ids = state.rows_of(a.classes, closure_id).map(it => it.0.1)
+  prove waiting.open_classes(a, closure_id, now)
+    == ids.filter(id => has_room(a, closure_id, id, now))
+  prove waiting.open_classes(b, closure_id, now)
+    == ids.filter(id => has_room(b, closure_id, id, now))
 }
 
 spec fn own_result(db: State, closure_id: Text, member_id: Text) -> Text? {
@@ -71,6 +79,7 @@ pub fn own_closures(a: State, b: State, user: User, now: Now) -> ProofOnly<Bool>
   proved require are_alike(a, b, user.id) and have_same_room(a, b, now)
   claim result
 
+  prove promises.today(a, now) == promises.today(b, now)
   notices = outcome(() => closures.notices(a, now))
   other_notices = outcome(() => closures.notices(b, now))
   prove identical(notices, other_notices)
@@ -105,6 +114,7 @@ pub fn all_notices(a: State, b: State, user: User, now: Now) -> ProofOnly<Bool> 
   claim result
 
   prove access.holds_office(a, user.id, user.role) == access.holds_office(b, user.id, user.role)
+  prove promises.today(a, now) == promises.today(b, now)
   is_same(a, b, db => closures.list(user, db, now))
 }
 
@@ -153,6 +163,7 @@ pub fn mail(a: State, b: State, update: member_mail.Update, now: Moment) -> Proo
   proved require are_alike(a, b, update.member_id) and have_same_room(a, b, now)
   claim result
 
+  proof same_open_classes(a, b, update.closure_id, now)
   is_same(a, b, db => member_mail.compose(db, update, now))
 }
 

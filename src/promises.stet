@@ -1,12 +1,22 @@
 // Rules 1 to 6, 13 and 14 of NOTES.md, in terms of the saved rows. Only proofs use this. Keep it
 // apart from the code that it judges, so that one slip can't change both.
 import time
+import tzdata
+import zone { Zone }
 import server/members { Members }
 import server/private_rows
+import ./region_time { RegionTime }
 import ./state { State }
 
 // Each member's class, or none if they're unplaced.
 pub type Matching = Map<Text, Text?>
+
+// The time in the region's zone, which is UTC unless it's set.
+pub spec fn clock(db: State, now: Moment) -> RegionTime {
+  RegionTime { zone: tzdata.load(db.time_zone) else Zone.new_utc(), now }
+}
+
+pub spec fn today(db: State, now: Moment) -> time.Date { clock(db, now).zone.to_local(now).date }
 
 pub spec fn is_fair(db: State, closure_id: Text, matching: Matching) -> Bool {
   has_just_the_listed(db, closure_id, matching)
@@ -32,7 +42,7 @@ pub spec fn has_just_the_listed(db: State, closure_id: Text, matching: Matching)
 // Whether its classes, members and rankings can still be changed.
 pub spec fn is_open(db: State, closure_id: Text, now: Moment) -> Bool {
   db.closures.row(closure_id) is some(closure)
-    and time.date(now) < closure.schedule.reopens_on
+    and today(db, now) < closure.schedule.reopens_on
     and not db.is_published(closure_id)
 }
 
@@ -55,7 +65,7 @@ pub spec fn are_all_enabled(db: State, accounts: Members, closure_id: Text) -> B
 pub spec fn do_all_meet(db: State, closure_id: Text, now: Moment) -> Bool {
   db.closures.row(closure_id) is some(closure) and every id: Text {
     if db.classes.row((closure_id, id)) is some(class) {
-      closure.schedule.meets(class.slot.weekday, now)
+      closure.schedule.meets(class.slot, clock(db, now))
     }
   }
 }
@@ -144,6 +154,16 @@ pub spec fn stays_settled(before: State, after: State, closure_id: Text, now: Mo
   if is_published_and_settled(before, closure_id, now)
       and after.published(closure_id) is some(saved) {
     is_settled(after, closure_id, saved.class_ids, now)
+  }
+}
+
+// The same for a change of time zone, which asks less of the matching beforehand.
+pub spec fn is_settled_anew(before: State, after: State, closure_id: Text, now: Moment) -> Bool {
+  if before.published(closure_id) is some(was)
+      and before.closures.row(closure_id) is not none
+      and is_in_order(before, closure_id, was.class_ids) {
+    after.published(closure_id) is some(saved)
+      and is_settled(after, closure_id, saved.class_ids, now)
   }
 }
 
@@ -270,7 +290,7 @@ pub spec fn can_admit(
 pub spec fn meets(db: State, closure_id: Text, class_id: Text, now: Moment) -> Bool {
   db.closures.row(closure_id) is some(closure)
     and db.classes.row((closure_id, class_id)) is some(class)
-    and closure.schedule.meets(class.slot.weekday, now)
+    and closure.schedule.meets(class.slot, clock(db, now))
 }
 
 // Everyone has the class that they had, or else one that they were waiting for and that meets.

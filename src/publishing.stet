@@ -1,6 +1,5 @@
 // Making a matching final, and taking it back.
 import calls
-import time
 import server/backend { Staff, Tx, User }
 import ./access
 import ./closures
@@ -74,7 +73,7 @@ export mutation withdraw(
   // Nothing that happens under a published matching changes its revision, as `State.rules` proves.
   claim if access.is_unlisted_manager(old db, User.of_staff(staff), closure_id)
       and (old db).closures.row(closure_id) is some(closure)
-      and time.date(old tx.now) < closure.schedule.reopens_on
+      and promises.today(old db, old tx.now) < closure.schedule.reopens_on
       and revision == (old db).revision(closure_id) {
     succeeds
   }

@@ -218,19 +218,19 @@ test "a matching isn't published with a date missing, by a branch manager, or af
   })
 }
 
-test "a preview can be published on the day that a class last meets, but not the day after"
+test "a preview can be published until a class's last session begins, and not after"
     with scenarios {
   play(() => {
-    (region, days) = (set_up(), each(15, 16))
+    (region, has_begun) = (set_up(), each(false, true))
     _ = ann_in(region)
     reschedule_to(region, closed("2027-03-15", "2027-03-22"))
     from_preview = publishing(region)
-    wait(24h * days)  // Yoga meets only on March 16.
+    wait(24h * 15 - if has_begun { 2h } else { 2h + 1m })  // Spin meets only at 07:00 on March 16.
     reply = signed_in("admin").post_call(from_preview)
-    if days == 15 {
+    if not has_begun {
       expect reply.status() == 200
     } else {
-      expect reply.status() == 400 and reply.contains("Yoga at Quay")
+      expect reply.status() == 400 and reply.contains("Spin at Quay") and not reply.contains("Yoga")
     }
   })
 }

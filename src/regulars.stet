@@ -67,7 +67,7 @@ Adding is backend.Change {
     claim if succeeds { promises.stays_settled(old db, db, @closure_id, tx.now) }
 
     check_may_edit(db, tx, @closure_id)
-    check_join_date(@joined, tx.now)
+    check_join_date(@joined, db.today(tx.now))
     id = people.find_or_invite(staff, edit db, edit tx, @name, @email)
     if db.regulars.has((@closure_id, id)) {
       fail calls.invalid("They're already on the list.", field: "email")
@@ -121,10 +121,10 @@ export mutation set_joined(
       and change.over(regular.joined) returns typed {
     succeeds
       == ((old db).closures.row(closure_id) is some(closure)
-        and time.date(old tx.now) < closure.schedule.reopens_on
+        and promises.today(old db, old tx.now) < closure.schedule.reopens_on
         and typed is some(day)
         and day.year >= 1900
-        and day <= time.date(old tx.now)
+        and day <= promises.today(old db, old tx.now)
         and promises.fits_in_line(
           old db,
           closure_id,
@@ -139,7 +139,7 @@ export mutation set_joined(
     db.regulars.get((closure_id, id)) else fail calls.not_found("They're no longer on the list.")
   joined = change.over(regular.joined)
   if joined is some(day) {
-    check_join_date(day, tx.now)
+    check_join_date(day, db.today(tx.now))
   } else if db.is_published(closure_id) {
     fail calls.invalid("Places have been published, so everyone on the list needs a join date.")
   }
@@ -221,8 +221,8 @@ fn check_may_edit(db: State, tx: Tx, closure_id: Str) {
 }
 
 // A year that's typed as 21 for 2021 would otherwise put someone first in line.
-fn check_join_date(joined: time.Date, now: Moment) {
-  if joined.year < 1900 or joined > time.date(now) {
+fn check_join_date(joined: time.Date, today: time.Date) {
+  if joined.year < 1900 or joined > today {
     fail calls.invalid(
       "Check that date. It can't be in the future, and its year needs all four digits."
     )

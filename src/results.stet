@@ -1,10 +1,10 @@
 // One member's part of a published matching.
 import time
-import ../share/week { Weekday }
 import ./classes { ListedClass }
 import ./closures
 import ./promises
-import ./rows { Schedule }
+import ./region_time { RegionTime }
+import ./rows { Schedule, Slot }
 import ./state { State }
 import ./waiting
 
@@ -75,38 +75,45 @@ pub fn place_in(db: State, closure_id: Str, class_id: Str, now: Moment) -> Place
 
   claim if succeeds {
     db.closures.row(closure_id) is some(closure)
-      and are_left(result.sessions, closure.schedule, result.class.slot.weekday, time.date(now))
+      and are_left(result.sessions, closure.schedule, result.class.slot, promises.clock(db, now))
   }
 
   class = classes.get(db, closure_id, class_id)
-  sessions =
-    sessions_from(time.date(now), closures.find(db, closure_id).schedule, class.slot.weekday)
+  sessions = sessions_from(db.clock(now), closures.find(db, closure_id).schedule, class.slot)
   Place { class, sessions }
 }
 
-// The class meets on the next and last dates, and on no day outside them. With none, it doesn't
-// meet.
-spec fn are_left(
-  sessions: Sessions?,
-  schedule: Schedule,
-  weekday: Weekday,
-  today: time.Date,
-) -> Bool {
-  (if sessions is some(left) {
-    schedule.is_session(weekday, today, left.next)
-      and schedule.is_session(weekday, today, left.last)
-  })
+// The next session hasn't begun, and any that's earlier has. None is later than the last. There
+// are none just if the class doesn't meet.
+spec fn are_left(sessions: Sessions?, schedule: Schedule, slot: Slot, clock: RegionTime) -> Bool {
+  left = sessions else return not schedule.meets(slot, clock)
+  schedule.meets(slot, clock)
+    and schedule.is_session(slot.weekday, left.next)
+    and schedule.is_session(slot.weekday, left.last)
+    and not clock.has_reached(left.next, slot.starts)
     and every day: time.Date {
-      if schedule.is_session(weekday, today, day) {
-        sessions is some(left) and left.next <= day <= left.last
+      if schedule.is_session(slot.weekday, day) {
+        day <= left.last and (left.next <= day or clock.has_reached(day, slot.starts))
       }
     }
 }
 
-fn sessions_from(today: time.Date, schedule: Schedule, weekday: Weekday) -> Sessions? {
-  claim are_left(result, schedule, weekday, today)
+fn sessions_from(clock: RegionTime, schedule: Schedule, slot: Slot) -> Sessions? {
+  claim are_left(result, schedule, slot, clock)
 
-  next = try schedule.next_session(weekday, today)
-  count = (schedule.reopens_on.day_number() - next.day_number()).ceil_div(7)
-  Sessions { next, last: try next.plus_days((count - 1) * 7), count }
+  if not schedule.meets(slot, clock) { return none }
+  last = try schedule.last_session(slot.weekday)
+  start = max(clock.today(), schedule.closes_on)
+  for weeks in reverse 1..=time.days_between(start, last) / 7 {
+    invariant every day: time.Date {
+      if schedule.is_session(slot.weekday, day) and time.days_between(day, last) > 7 * weeks {
+        clock.has_reached(day, slot.starts)
+      }
+    }
+
+    next = try last.plus_days(-7 * weeks)
+    if not clock.has_reached(next, slot.starts) { return Sessions { next, last, count: weeks + 1 } }
+  }
+
+  Sessions { next: last, last, count: 1 }
 }

@@ -1,5 +1,6 @@
 import test_tabs { BrowserTab, css }
 import server/scenarios { becomes_true, kill, start, wait }
+import ../share/week { Weekday }
 import ./account { joined }
 import ./closures { closed, day }
 import ./corrections { Scene }
@@ -8,21 +9,26 @@ import ./matching { five_members, outcome }
 import ./mine
 import ./places { taking }
 import ./publishing { publishing, withdrawing }
-import ./region { set_up }
+import ./region { set_up, slot }
 import ./regulars { regular }
 import ./waiting { Published, in_the_last_week, published, resize }
+
+// Those of a class at 10:00, as they stand at the start of this day.
+fn sessions_on(today: Str, schedule: Schedule, weekday: Weekday) -> Sessions? {
+  sessions_from(RegionTime("UTC", day(today).start_of_day()), schedule, slot("Yoga", weekday, 10))
+}
 
 test "sessions run from the first day closed until the day before reopening" {
   // Both of these are Mondays.
   six_weeks = closed("2027-03-15", "2027-04-26")
-  expect sessions_from(day("2027-03-01"), six_weeks, :monday)
+  expect sessions_on("2027-03-01", six_weeks, :monday)
     == Sessions { next: day("2027-03-15"), last: day("2027-04-19"), count: 6 }
-  expect sessions_from(day("2027-03-01"), six_weeks, :sunday)
+  expect sessions_on("2027-03-01", six_weeks, :sunday)
     == Sessions { next: day("2027-03-21"), last: day("2027-04-25"), count: 6 }
-  expect sessions_from(day("2027-04-14"), six_weeks, :tuesday)
+  expect sessions_on("2027-04-14", six_weeks, :tuesday)
     == Sessions { next: day("2027-04-20"), last: day("2027-04-20"), count: 1 }
-  expect sessions_from(day("2027-04-20"), six_weeks, :monday) is none
-  expect sessions_from(day("9999-12-30"), closed("2027-03-15", "9999-12-31"), :monday) is none
+  expect sessions_on("2027-04-20", six_weeks, :monday) is none
+  expect sessions_on("9999-12-30", closed("2027-03-15", "9999-12-31"), :monday) is none
 }
 
 test "a member's open page shows their class as soon as it's published" with scenarios, test_tabs {

@@ -2,6 +2,7 @@
 // published, and that each change leaves a published matching settled. These prove what
 // follows from that. Nothing calls this code.
 import time
+import zone { LocalTime }
 import server/backend { Staff }
 import server/store
 import ./access
@@ -13,6 +14,7 @@ import ./state { State }
 pub proof fn stays_settled(a: State, b: State, closure_id: Text, now: Moment) {
   require promises.is_unchanged(a, b, closure_id)
   require identical(a.closures.row(closure_id), b.closures.row(closure_id))
+  require a.time_zone == b.time_zone
   claim promises.stays_settled(a, b, closure_id, now)
 
   prove every id: Text {
@@ -24,7 +26,7 @@ pub proof fn stays_settled(a: State, b: State, closure_id: Text, now: Moment) {
   }
 }
 
-// It stays so as the days go by, since a class can then only stop meeting.
+// It stays so as time goes by, since a class can then only stop meeting.
 pub proof fn outlasts_time(
   db: State,
   closure_id: Text,
@@ -32,7 +34,8 @@ pub proof fn outlasts_time(
   then: Moment,
   now: Moment,
 ) {
-  require time.date(then) <= time.date(now) and promises.is_settled(db, closure_id, saved, then)
+  require then <= now and promises.today(db, then) <= promises.today(db, now)
+  require promises.is_settled(db, closure_id, saved, then)
   claim promises.is_settled(db, closure_id, saved, now)
 }
 
@@ -50,7 +53,12 @@ pub proof fn one_that_meets_has_a_session_to_come(
     and any day: time.Date {
       closure.schedule.closes_on <= day < closure.schedule.reopens_on
         and day.weekday() == Int(class.slot.weekday) + 1
-        and now < day.at(class.slot.starts)
+        and every then: Moment {
+          if 0 < day.year < 9999 and promises.clock(db, now).zone
+              .shows(then, LocalTime { date: day, time: class.slot.starts }) {
+            now < then
+          }
+        }
     }
 }
 

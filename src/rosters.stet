@@ -59,7 +59,7 @@ export query all(user: User, db: State, now: Now, closure_id: Text) -> Rosters? 
   }
 
   access.check_oversees(db, user, closure_id)
-  schedule = closures.find(db, closure_id).schedule
+  (schedule, clock) = (closures.find(db, closure_id).schedule, db.clock(now))
   publication = try db.published(closure_id)
   unplaced = given(db, publication, none)
   have_ranked = access.who_has_ranked(db, user, closure_id)
@@ -77,7 +77,7 @@ export query all(user: User, db: State, now: Now, closure_id: Text) -> Rosters? 
       class,
       attendees: given(db, publication, class.id),
       waiting: waiting.get(class.id) else 0,
-      meets: schedule.meets(class.slot.weekday, now),
+      meets: schedule.meets(class.slot, clock),
       is_own,
     })
   }

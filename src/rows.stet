@@ -1,6 +1,7 @@
 // The rows that the server saves. A form shows the message that follows each `where`.
 import time
 import ../share/week { Weekday }
+import ./region_time { RegionTime }
 
 pub type UserName = Text
   where not it.is_blank() and it.char_count() <= 100, "Enter a name of up to 100 characters."
@@ -28,9 +29,9 @@ pub data Schedule {
 
 pub fn Schedule.dates(self) -> List<time.Date> { [@closes_on, @reopens_on, @rank_by] }
 
-pub fn Schedule.is_over(self, now: Moment) -> Bool { @reopens_on <= time.date(now) }
+pub fn Schedule.is_over(self, today: time.Date) -> Bool { @reopens_on <= today }
 
-pub fn Schedule.is_before_deadline(self, now: Moment) -> Bool { time.date(now) <= @rank_by }
+pub fn Schedule.is_before_deadline(self, today: time.Date) -> Bool { today <= @rank_by }
 
 pub fn Schedule.overlaps(self, other: Schedule) -> Bool {
   claim every day: time.Date {
@@ -40,26 +41,24 @@ pub fn Schedule.overlaps(self, other: Schedule) -> Bool {
   @closes_on < other.reopens_on and other.closes_on < @reopens_on
 }
 
-// Whether a weekly class is held on this day, which is still to come while the gym is closed.
-pub spec fn Schedule.is_session(self, weekday: Weekday, today: time.Date, day: time.Date) -> Bool {
-  day.weekday() == Int(weekday) + 1 and @closes_on <= day < @reopens_on and today <= day
+// Whether a weekly class is held on this day, while the gym is closed.
+pub spec fn Schedule.is_session(self, weekday: Weekday, day: time.Date) -> Bool {
+  day.weekday() == Int(weekday) + 1 and @closes_on <= day < @reopens_on
 }
 
-pub fn Schedule.next_session(self, weekday: Weekday, today: time.Date) -> time.Date? {
-  claim if result is some(next) { @is_session(weekday, today, next) }
+pub fn Schedule.last_session(self, weekday: Weekday) -> time.Date? {
+  claim if result is some(last) { @is_session(weekday, last) }
   claim every day: time.Date {
-    if @is_session(weekday, today, day) { result is some(next) and next <= day }
+    if @is_session(weekday, day) { result is some(last) and day <= last }
   }
 
-  start = if today < @closes_on { @closes_on } else { today }
-  next = try start.plus_days((Int(weekday) + 1 - start.weekday()).floor_mod(7))
-  if next < @reopens_on { next } else { none }
+  last = try @reopens_on.plus_days((Int(weekday) + 1 - @reopens_on.weekday()).floor_mod(7) - 7)
+  if @closes_on <= last { last } else { none }
 }
 
-pub fn Schedule.meets(self, weekday: Weekday, now: Moment) -> Bool {
-  claim result == any day: time.Date { @is_session(weekday, time.date(now), day) }
-
-  @next_session(weekday, time.date(now)) is not none
+// A class stops meeting when its last session begins.
+pub fn Schedule.meets(self, slot: Slot, clock: RegionTime) -> Bool {
+  @last_session(slot.weekday) is some(last) and not clock.has_reached(last, slot.starts)
 }
 
 pub data Closure { branch_id: Text, schedule: Schedule }

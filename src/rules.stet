@@ -3,6 +3,7 @@
 import time
 import server/saved_state { Tx }
 import ./audit
+import ./region_time { RegionTime }
 import ./roles { Role }
 import ./rows { Class, Publication }
 import ./state { State }
@@ -95,11 +96,10 @@ pub fn places_in_line_are_kept(before: State, after: State, tx: Tx) -> Bool {
 }
 
 // Each new name puts the preview out of date, so a stranger could otherwise hold it up for ever.
-pub fn sign_ups_are_in_time(before: State, after: State, tx: Tx) -> Bool {
+pub fn sign_ups_are_in_time(before: State, after: State, tx: Tx, today: time.Date) -> Bool {
   is_regional(tx) or after.regulars.all_changes(before.regulars, (key, old_regular, _) => {
     old_regular is not none
-      or (before.closures.get(key.0) is some(closure)
-        and time.date(tx.now) <= closure.schedule.rank_by)
+      or (before.closures.get(key.0) is some(closure) and today <= closure.schedule.rank_by)
   })
 }
 
@@ -190,16 +190,17 @@ pub fn publications_are_fair(before: State, after: State) -> Bool {
 }
 
 // This goes by closure and not by row, so that one change is audited just once.
-pub fn published_stays_fair(before: State, after: State, tx: Tx) -> Bool {
+pub fn published_stays_fair(before: State, after: State, clock: RegionTime) -> Bool {
   after.publications.all().keys().all(id => {
     if is_untouched(before, after, id) { return true }
     publication = after.published(id) else return true
-    audit.is_settled(after, id, publication, tx.now)
+    audit.is_settled(after, id, publication, clock)
   })
 }
 
 fn is_untouched(before: State, after: State, closure_id: Str) -> Bool {
-  after.closures.all_changes(before.closures, (id, _, _) => id != closure_id)
+  before.time_zone == after.time_zone
+    and after.closures.all_changes(before.closures, (id, _, _) => id != closure_id)
     and after.publications.all_changes(before.publications, (id, _, _) => id != closure_id)
     and after.classes.all_changes(before.classes, (key, _, _) => key.0 != closure_id)
     and after.regulars.all_changes(before.regulars, (key, _, _) => key.0 != closure_id)
@@ -207,7 +208,7 @@ fn is_untouched(before: State, after: State, closure_id: Str) -> Bool {
 }
 
 // The dates may change afterwards, so this is only asked of a place as it's given.
-pub fn given_classes_meet(before: State, after: State, tx: Tx) -> Bool {
+pub fn given_classes_meet(before: State, after: State, clock: RegionTime) -> Bool {
   after.publications.all_changes(before.publications, (id, _, changed) => {
     publication = changed else return true
     earlier = before.published(id)
@@ -216,7 +217,7 @@ pub fn given_classes_meet(before: State, after: State, tx: Tx) -> Bool {
       if earlier is some(saved) and saved.class_of(member_id) == class_id { return true }
       after.closures.get(id) is some(closure)
         and after.classes.get((id, class_id)) is some(class)
-        and closure.schedule.meets(class.slot.weekday, tx.now)
+        and closure.schedule.meets(class.slot, clock)
     })
   })
 }

@@ -79,6 +79,11 @@ test "only the regional manager organizes the region" {
   expect is_allowed(user, db => db.closures.put("spring", extended)) == is_rita
 }
 
+test "no user's change sets the time zone" {
+  user = each("rita", "ann", "")
+  expect is_allowed(user, db => db.time_zone = "Asia/Kolkata") == (user == "")
+}
+
 test "only one gym is closed at a time" {
   expect is_allowed(
     "rita",
@@ -301,6 +306,19 @@ test "new dates can't leave room in a class that someone is waiting for" {
   is_filled = each(false, true)
   expect is_filled == is_allowed_in(sample, "rita", db => {
     db.closures.put("spring", northgate_closed("2027-03-15", "2027-03-17"))
+    publish(edit db, [("ann", true), ("bo", is_filled)])
+  })
+}
+
+test "nor can a new time zone" {
+  // The rules are run at midnight UTC, which is 16:00 on Wednesday in Los Angeles.
+  var sample = published_state()
+  sample.closures.put("spring", northgate_closed("1969-12-31", "1970-01-01"))
+  late_yoga = Class { branch_id: "quay", slot: slot("Yoga", :wednesday, 18), offer: offer(2) }
+  sample.classes.put(("spring", "yoga"), late_yoga)
+  is_filled = each(false, true)
+  expect is_filled == is_allowed_in(sample, "", db => {
+    db.time_zone = "America/Los_Angeles"
     publish(edit db, [("ann", true), ("bo", is_filled)])
   })
 }

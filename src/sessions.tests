@@ -8,7 +8,7 @@ import ./classes
 import ./closures { closed, day }
 import ./main { play }
 import ./matching { outcome }
-import ./member_mail { from_now_on, mail_to }
+import ./member_mail { from_now_on, mail_to, only_mail }
 import ./mine
 import ./places { giving_up, taking }
 import ./publishing { publishing }
@@ -119,6 +119,33 @@ test "in Los Angeles, sign-ups close at midnight there" with scenarios {
     _ = go_to(at("2027-01-26T08:00:00Z"), region)
     expect joined("bo").send(Server.mine.sign_up(region.closure)) fails e
       and e.message.starts_with("Sign-ups have closed")
+  })
+}
+
+test "a new zone that makes a class meet again fills its room, and unsetting it goes back to UTC"
+    with scenarios {
+  play(() => {
+    early = set_up()
+    publish_four(early)
+    region = go_to(at("2027-03-22T12:00:00Z"), early)
+    signed_in("bo").send(giving_up(region, region.spin))
+    since = from_now_on()
+    start(["TIME_ZONE=America/Los_Angeles"])
+    expect outcome(region) == ["bo: -", "cy: Spin", "di: Yoga", "flo: -"]
+    expect only_mail("cy", since).contains("Its only date is 2027-03-22.")
+
+    start(["TIME_ZONE="])
+    expect region.max.send(Server.classes.list(region.closure)).classes.map(it => it.meets)
+      == [false, true]
+  })
+}
+
+test "a class can't be listed once its last session has begun, and the refusal says so"
+    with scenarios {
+  play(() => {
+    region = go_to(at("2027-03-22T10:00:00Z"), set_up())
+    expect central.list_class(region, "Barre", :monday) fails e
+      and e.message == "It wouldn't meet, as its last session while the gym is closed has begun."
   })
 }
 

@@ -6,12 +6,15 @@ import ./state { State }
 
 // One member's row, ranking or class has changed, and nothing else in the closure.
 spec fn differ_in_member(a: State, b: State, closure_id: Text, member_id: Text) -> Bool {
-  identical(a.closures, b.closures) and identical(a.classes, b.classes) and every id: Text {
-    id == member_id
-      or (identical(a.regulars.row((closure_id, id)), b.regulars.row((closure_id, id)))
-        and identical(a.rankings.row((closure_id, id)), b.rankings.row((closure_id, id)))
-        and places_in(a, closure_id).get(id) == places_in(b, closure_id).get(id))
-  }
+  a.time_zone == b.time_zone
+    and identical(a.closures, b.closures)
+    and identical(a.classes, b.classes)
+    and every id: Text {
+      id == member_id
+        or (identical(a.regulars.row((closure_id, id)), b.regulars.row((closure_id, id)))
+          and identical(a.rankings.row((closure_id, id)), b.rankings.row((closure_id, id)))
+          and places_in(a, closure_id).get(id) == places_in(b, closure_id).get(id))
+    }
 }
 
 pub spec fn places_in(db: State, closure_id: Text) -> Matching {
@@ -92,6 +95,29 @@ pub proof fn date_changes(a: State, b: State, closure_id: Text, member_id: Text,
   }
 
   if not was_settled { return }
+  prove every id: Text {
+    ranking_of(a, closure_id, id) == ranking_of(b, closure_id, id)
+  }
+}
+
+// The closure's dates or message have changed, so a class may have come to meet again.
+pub proof fn schedule_changes(a: State, b: State, closure_id: Text, now: Moment) {
+  spec matching = places_in(a, closure_id)
+  spec was_settled = promises.is_published_and_settled(a, closure_id, now)
+
+  require identical(b, State { ..a, closures: b.closures })
+
+  claim if was_settled { promises.is_in_order(b, closure_id, matching) }
+  claim if was_settled
+      and a.closures.row(closure_id)?.schedule is some(was)
+      and b.closures.row(closure_id)?.schedule is some(schedule)
+      and ((schedule.closes_on, schedule.reopens_on) == (was.closes_on, was.reopens_on)
+        or schedule.reopens_on <= promises.today(b, now)) {
+    promises.is_settled(b, closure_id, matching, now)
+  }
+
+  if not was_settled { return }
+  prove identical(promises.clock(a, now), promises.clock(b, now))
   prove every id: Text {
     ranking_of(a, closure_id, id) == ranking_of(b, closure_id, id)
   }

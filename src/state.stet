@@ -1,10 +1,12 @@
 // What the server saves, and the rules that it follows. Rows are held in memory, and each change is
 // synced to a log on disk before the reply is sent.
+import time
 import server/members
 import server/private_rows { Private }
 import server/saved_state
 import server/store
 import ./promises
+import ./region_time { RegionTime }
 import ./roles { Role }
 import ./rows { Appointment, Branch, Class, Closure, Publication, Ranking, Regular, UserName }
 import ./rules
@@ -25,9 +27,23 @@ pub type State {
 
   // By user. When they last had their own invitation renewed.
   pub renewals: store.Table<Text, Moment> = store.Table(),
+
+  pub time_zone: Text = "",  // the setting TIME_ZONE
 }
 
 pub State is store.Tables
+
+pub fn State.clock(self, now: Moment) -> RegionTime {
+  claim identical(result, promises.clock(self, now))
+
+  RegionTime(@time_zone, now)
+}
+
+pub fn State.today(self, now: Moment) -> time.Date {
+  claim result == promises.today(self, now)
+
+  @clock(now).today()
+}
 
 pub fn State.revision(self, closure_id: Str) -> Int {
   // The rules and the code both call this, so only this claim would notice a mistake in it.
@@ -112,7 +128,11 @@ pub State is saved_state.Stored {
       publications: _,
       revisions: _,
       renewals: _,
+      time_zone: _,
     } = after
+
+    // The proofs at the end need this too, to know that loading the zone comes to an end.
+    clock = after.clock(tx.now)
 
     tx.guard_rule(
       "only the regional manager names someone else",
@@ -120,7 +140,10 @@ pub State is saved_state.Stored {
     )
 
     // The end of this function proves that no change makes a fair matching unfair.
-    tx.guard_rule("a published matching stays fair", rules.published_stays_fair(before, after, tx))
+    tx.guard_rule(
+      "a published matching stays fair",
+      rules.published_stays_fair(before, after, clock),
+    )
 
     // The rest are also proved of every mutation, including any that's added later.
     kept_spaced = tx.keeps_rule(
@@ -128,6 +151,12 @@ pub State is saved_state.Stored {
       rules.renewals_are_spaced(before, after, tx),
     )
     proved require kept_spaced
+
+    kept_zone = tx.keeps_rule(
+      "no user's change sets the time zone",
+      before.time_zone == after.time_zone or tx.user_id == "",
+    )
+    proved require kept_zone
 
     kept_apart =
       tx.keeps_rule("only one gym is closed at a time", rules.closures_are_apart(before, after))
@@ -171,7 +200,7 @@ pub State is saved_state.Stored {
 
     kept_in_time = tx.keeps_rule(
       "after the day to rank by, only the regional manager puts anyone on the list",
-      rules.sign_ups_are_in_time(before, after, tx),
+      rules.sign_ups_are_in_time(before, after, tx, clock.today()),
     )
     proved require kept_in_time
 
@@ -201,7 +230,7 @@ pub State is saved_state.Stored {
 
     kept_meeting = tx.keeps_rule(
       "nobody is given a class that doesn't meet",
-      rules.given_classes_meet(before, after, tx),
+      rules.given_classes_meet(before, after, clock),
     )
     proved require kept_meeting
 
@@ -253,9 +282,13 @@ pub State is saved_state.Stored {
       }
 
       proved require every id: Text {
-        promises.stays_settled(before, after, id, tx.now)
-          or (promises.is_unchanged(before, after, id)
-            and identical(before.closures.row(id), after.closures.row(id)))
+        if before.time_zone == after.time_zone {
+          promises.stays_settled(before, after, id, tx.now)
+            or (promises.is_unchanged(before, after, id)
+              and identical(before.closures.row(id), after.closures.row(id)))
+        } else {
+          promises.is_settled_anew(before, after, id, tx.now)
+        }
       }
     }
   }

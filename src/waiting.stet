@@ -184,8 +184,9 @@ fn vacancies(db: State, closure_id: Str, matching: Matching, now: Moment) -> Map
   claim are_vacancies(db, closure_id, matching, now, result)
 
   schedule = db.closures.get(closure_id)?.schedule else return Map()
-  meeting = state.rows_of(db.classes, closure_id)
-    .filter(((_, class)) => schedule.meets(class.slot.weekday, now))
+  clock = db.clock(now)
+  meeting =
+    state.rows_of(db.classes, closure_id).filter(((_, class)) => schedule.meets(class.slot, clock))
   var free = Map.of(meeting, ((key, class)) => (copy key.1, Int(class.offer.places)))
   given_out = matching.values()
   for at, given in given_out {

@@ -3,6 +3,7 @@ import icons { Icon }
 import locale
 import widgets/dialog
 import widgets/toasts
+import ../../src/classes
 import ../../src/closures { Notice }
 import ../../src/matching { Preview, Turn }
 import ../../src/publishing
@@ -14,9 +15,16 @@ view MatchingScreen(id: Text) at "/closures/{id}/matching" in ClosureLayout {
   live notice = await Server.closures.managed(id)
   live latest = await Server.matching.preview(id)
   live obstacle = await Server.matching.current_obstacle(id)
+  live listing = await Server.classes.list(id)
 
   if @latest.published_at is some(at) {
-    <PublishedPanel closure_id={id} matching={@latest} at={at} is_over={@notice.is_over}/>
+    <PublishedPanel
+      closure_id={id}
+      matching={@latest}
+      at={at}
+      is_over={@notice.is_over}
+      has_ended_class={@listing.classes.any(it => not it.meets)}
+    />
   } else {
     <PreviewPanel notice={@notice} latest={@latest} obstacle={@obstacle}/>
   }
@@ -87,7 +95,13 @@ view Moves(turns: List<Turn>) {
   }
 }
 
-view PublishedPanel(closure_id: Text, matching: Preview, at: Moment, is_over: Bool) {
+view PublishedPanel(
+  closure_id: Text,
+  matching: Preview,
+  at: Moment,
+  is_over: Bool,
+  has_ended_class: Bool,
+) {
   fn withdraw() {
     revision = matching.revision
     detail = "Members will lose their places until you publish again, and some may then get different ones. They'll be told by email. Rankings are kept as they now stand, and can be changed meanwhile."
@@ -114,5 +128,5 @@ view PublishedPanel(closure_id: Text, matching: Preview, at: Moment, is_over: Bo
       </button>
     }
   </div>
-  <Outcome preview={matching}/>
+  <Outcome preview={matching} has_ended_class={has_ended_class}/>
 }

@@ -7,7 +7,10 @@ import ../../share/wording { nth_choice }
 import ../../src/matching { Preview, Turn }
 import ./dates
 
-pub view Outcome(preview: Preview) {
+// Under a published matching, a class that no longer meets may have room for someone who's
+// unplaced.
+pub view Outcome(preview: Preview, has_ended_class: Bool = false) {
+  live reason = if has_ended_class { "Full or no longer meeting" } else { "Every choice full" }
   live turns = preview.turns
   live placed = @turns.count(it => it.class is not none)
   live silent = @turns.count(it => it.ranked_count == 0)
@@ -15,11 +18,11 @@ pub view Outcome(preview: Preview) {
   <dl class="stats">
     <div><dt>"Placed"</dt><dd>"{@placed} of {@turns.size}"</dd></div>
     <div><dt>"Got their first choice"</dt><dd>"{@turns.count(it => it.choice == 1)}"</dd></div>
-    <div><dt>"Every choice full"</dt><dd>"{@turns.size - @placed - @silent}"</dd></div>
+    <div><dt>{@reason}</dt><dd>"{@turns.size - @placed - @silent}"</dd></div>
     <div><dt>"Ranked nothing"</dt><dd>"{@silent}"</dd></div>
     <div><dt>"Places left over"</dt><dd>"{preview.spare_places - @placed}"</dd></div>
   </dl>
-  <TurnTable turns={@turns}/>
+  <TurnTable turns={@turns} reason={@reason}/>
 }
 
 data Row {
@@ -37,12 +40,12 @@ type Tone = success | plain | warning | danger
 
 Row is fields.Fields
 
-fn row_of(number: Int, turn: Turn) -> Row {
+fn row_of(number: Int, turn: Turn, reason: Str) -> Row {
   (result, tone): (Text, Tone) = match turn.choice {
     some(1) => (nth_choice(1), :success)
     some(choice) => (nth_choice(choice), :plain)
     none if turn.ranked_count == 0 => ("Ranked nothing", :warning)
-    none => ("Every choice full", :danger)
+    none => (reason, :danger)
   }
 
   Row {
@@ -57,8 +60,8 @@ fn row_of(number: Int, turn: Turn) -> Row {
   }
 }
 
-view TurnTable(turns: List<Turn>) {
-  live rows = List.filled_by(turns.size, i => row_of(i + 1, turns[i]))
+view TurnTable(turns: List<Turn>, reason: Str) {
+  live rows = List.filled_by(turns.size, i => row_of(i + 1, turns[i], reason))
   live columns = [
     data_table.column("turn", "Turn", width: 88),
     data_table.column("name", "Member", cell_class: "card-top"),
