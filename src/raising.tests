@@ -1,0 +1,52 @@
+// Raising a class's places under a published matching moves people for good, so the page asks
+// first.
+import test_tabs { BrowserTab, css }
+import server/scenarios
+import ./central { set_up }
+import ./classes { seen_class }
+import ./main { play }
+import ./matching { outcome }
+import ./member_mail { from_now_on, mail_to }
+import ./publishing { withdrawing }
+import ./region { Region }
+import ./sessions { publish_four }
+
+const edit_yoga = "Edit Yoga, Sat 10:00 AM at North"
+
+fn yoga_places(region: Region) -> Int { seen_class(region, region.yoga).value.offer.places }
+
+fn is_asking(tab: BrowserTab) -> Bool { tab.is_visible("Raise places") }
+
+test "a manager is asked before raising a class's places, and canceling changes nothing"
+    with scenarios, test_tabs {
+  play(() => {
+    region = set_up()
+    publish_four(region)
+    (since, tab) = (from_now_on(), region.max.open_tab("/closures/{region.closure}/classes"))
+    tab.click(edit_yoga)
+    tab.type("Spare places", "22")
+    tab.click("Save")
+    expect tab.is_visible("Raise Yoga from 1 place to 22?")
+    expect tab.is_visible("Anyone who's waiting for it moves in at once, and can't be moved back.")
+    tab.click(css("dialog:not(.form-dialog) button", text: "Cancel"))
+    expect mail_to("di", since).is_empty() and since.outgoing_calls("MAIL").is_empty()
+    expect yoga_places(region) == 1
+
+    tab.type("Spare places", "2")
+    tab.click("Save")
+    tab.click("Raise places")
+    expect outcome(region) == ["bo: Spin", "cy: Yoga", "di: Yoga", "flo: -"]
+
+    tab.click(edit_yoga)
+    tab.type("Instructor", "Ines")
+    tab.click("Save")
+    expect not is_asking(tab) and tab.is_visible("North · with Ines")
+
+    region.regional.send(withdrawing(region))
+    tab.reload()
+    tab.click(edit_yoga)
+    tab.type("Spare places", "5")
+    tab.click("Save")
+    expect not is_asking(tab) and yoga_places(region) == 5
+  })
+}
