@@ -1,15 +1,17 @@
 // Raising a class's places under a published matching moves people for good, so the page asks
 // first.
 import test_tabs { BrowserTab, css }
-import server/scenarios
+import server/scenarios { wait }
 import ./central { set_up }
 import ./classes { seen_class }
 import ./main { play }
 import ./matching { outcome }
 import ./member_mail { from_now_on, mail_to }
-import ./publishing { withdrawing }
+import ./publishing { publishing, withdrawing }
+import ./rankings { ranker }
 import ./region { Region }
 import ./sessions { publish_four }
+import ./waiting { resize }
 
 const edit_yoga = "Edit Yoga, Sat 10:00 AM at North"
 
@@ -48,5 +50,43 @@ test "a manager is asked before raising a class's places, and canceling changes 
     tab.type("Spare places", "5")
     tab.click("Save")
     expect not is_asking(tab) and yoga_places(region) == 5
+  })
+}
+
+type Stage = open | published | withdrawn | published_unseen
+
+// Yoga has two places. For `published_unseen`, the page has yet to hear that it's published.
+test "places never rise under a published matching without a yes, and no other edit asks"
+    with scenarios, test_tabs {
+  (stage, places, instructor) = (each(Stage.all), each(1, 2, 3), each("", "Ines"))
+  play(() => {
+    region = set_up()
+    resize(region, region.max, region.yoga, 2)
+    _ = ranker(region, "bo", "2012-01-01", [region.yoga])
+    if stage is :published | :withdrawn { region.regional.send(publishing(region)) }
+    if stage is :withdrawn { region.regional.send(withdrawing(region)) }
+
+    tab = region.max.open_tab("/closures/{region.closure}/classes")
+    tab.click(edit_yoga)
+    tab.type("Spare places", "{places}")
+    tab.type("Instructor", instructor)
+    if stage is :published_unseen {
+      tab.set_network(:late_request(5s))
+      tab.click("Save")
+      region.regional.send(publishing(region))
+      tab.set_network(:ok)
+      wait(20s)
+    } else {
+      tab.click("Save")
+    }
+
+    if places > 2 and stage is :published | :published_unseen {
+      expect yoga_places(region) == 2
+      if stage is :published_unseen { tab.click("Save") }
+      tab.click("Raise places")
+    }
+
+    expect not is_asking(tab) and yoga_places(region) == places
+    expect seen_class(region, region.yoga).value.offer.instructor == instructor
   })
 }
