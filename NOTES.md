@@ -64,6 +64,7 @@ These changes need no preview, and are allowed until the gym reopens.
 - Stopping, giving up and leaving ask for confirmation. So does taking a class, if the member holds one: it names both, and says that they may not get the old one back. Taking a class or giving one up is refused if the member's own class isn't the one that their page showed.
 - A member's page shows their own join date, what they're waiting for and which other classes they can take, with no names, no numbers of people or places, and no position in line.
 - Managers can list a class, change its instructor or note, raise its places, or lower them as far as the number taken. They can remove only an empty class.
+- Raising a class's places asks first. The question gives both numbers, and says that anyone who's waiting moves in at once and can't be moved back. If the page hadn't heard that the matching was published, the save is refused, and saving again asks. No other edit of a class asks.
 - The regional manager can take someone off the list, or add a latecomer, who starts with no place and no ranking.
 - The regional manager can correct a join date, with the same checks as before publishing, but can't clear it. It then decides that member's turn. Saving it moves nobody, mails nobody and changes no ranking.
 - A correction is refused if it would leave anyone waiting for a class that's held by someone behind them in line, whether the date is moved earlier or later. That includes a tie that the one who's waiting would win, and a class that no longer meets. The refusal names no member or class, though by trying dates a regional manager could work out who is waiting for what.

@@ -141,6 +141,8 @@ export mutation add(
   id
 }
 
+// Those who move in can't be moved back, so under a published matching, more places need
+// `is_confirmed`. The page asks, but it may not have heard that the matching is published.
 export mutation update(
   user: User,
   edit db: State,
@@ -148,7 +150,12 @@ export mutation update(
   closure_id: Text,
   id: Text,
   change: Edit<Offer>,
+  is_confirmed: Bool = false,
 ) -> Offer {
+  claim if succeeds and (old db).is_published(closure_id) and not is_confirmed {
+    promises.spare(db, closure_id, id) <= promises.spare(old db, closure_id, id)
+  }
+
   claim if succeeds { promises.stays_settled(old db, db, closure_id, tx.now) }
 
   class = to_change(db, user, tx.now, closure_id, id)
@@ -156,6 +163,12 @@ export mutation update(
   held = taken(db, closure_id, id)
   if offer.places < held {
     fail calls.invalid("{held} of its places are taken, so it can't have fewer.")
+  }
+
+  if offer.places > class.offer.places and db.is_published(closure_id) and not is_confirmed {
+    fail calls.invalid(
+      "Places have just been published, so this could move members in. Save again to confirm it."
+    )
   }
 
   if offer != class.offer {

@@ -336,7 +336,9 @@ fn Stage.take_step(edit self, step: Step, model: Model) {
     :toggle_places(sport) => {
       places = model.places.get(sport) else 1
       change = Edit.of(offer(places), offer(if places == 1 { 2 } else { 1 }))
-      _ = regional.send(Server.classes.update(closure, id_of(@region, sport), change))
+      _ = regional.send(
+        Server.classes.update(closure, id_of(@region, sport), change, is_confirmed: true)
+      )
     }
     :remove_class(sport) =>
       regional.send(Server.classes.remove(closure, seen_class(@region, id_of(@region, sport))))

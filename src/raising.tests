@@ -90,3 +90,20 @@ test "places never rise under a published matching without a yes, and no other e
     expect seen_class(region, region.yoga).value.offer.instructor == instructor
   })
 }
+
+test "a yes doesn't count if someone else has changed the places since the question"
+    with scenarios, test_tabs {
+  play(() => {
+    region = set_up()
+    publish_four(region)
+    resize(region, region.regional, region.yoga, 5)
+    tab = region.max.open_tab("/closures/{region.closure}/classes")
+    tab.click(edit_yoga)
+    tab.type("Spare places", "6")
+    tab.click("Save")
+    resize(region, region.regional, region.yoga, 2)
+    wait(each(0s, 15s))
+    tab.click("Raise places")
+    expect yoga_places(region) == 2
+  })
+}

@@ -149,7 +149,7 @@ test "a class that no longer meets admits nobody, until new dates make it meet a
 
 pub fn resize(region: Region, manager: TestClient, class_id: Text, places: Int) fails CallError {
   change = Edit.of(seen_class(region, class_id).value.offer, offer(places))
-  _ = manager.send(Server.classes.update(region.closure, class_id, change))
+  _ = manager.send(Server.classes.update(region.closure, class_id, change, is_confirmed: true))
 }
 
 pub fn remove_class(region: Region, class_id: Text) fails CallError {
@@ -162,10 +162,13 @@ test "more places are filled at once, and a class keeps those that are taken"
     Published { region, .. } = published()
     since = from_now_on()
     tab = region.max.open_tab("/closures/{region.closure}/classes")
-    for (places, is_accepted) in [(3, true), (2, false), (4, true), (3, true)] {
+    for (places, is_raised, is_accepted) in [
+      (3, true, true), (2, false, false), (4, true, true), (3, false, true),
+    ] {
       tab.click("Edit Yoga, Sat 10:00 AM at North")
       tab.type("Spare places", "{places}")
       tab.click("Save")
+      if is_raised { tab.click("Raise places") }
       expect is_accepted != tab.is_visible("3 of its places are taken, so it can't have fewer.")
       if not is_accepted { tab.click("Cancel") }
     }

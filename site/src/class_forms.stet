@@ -1,7 +1,11 @@
 // A manager's forms for listing a class and changing it.
+import calls { Edit }
 import editing { Draft }
+import form_state
+import widgets/dialog
 import ../../share/week { Weekday }
 import ../../src/classes { Host, ListedClass }
+import ../../src/rows { Offer }
 import ./dates
 import ./layout { Field, FormButtons, FormDialog }
 
@@ -46,21 +50,29 @@ pub view NewClass(closure_id: Str, hosts: List<Host>, on.close) {
   </FormDialog>
 }
 
-pub view ClassEditor(closure_id: Str, class: ListedClass, on.close) {
+pub view ClassEditor(closure_id: Str, class: ListedClass, is_published: Bool, on.close) {
   var draft = Draft.of(class.offer)
+
+  fn save(change: Edit<Offer>) {
+    (was, places) = (class.offer.places, form_state.typed(change).places)
+    needs_asking = is_published and places > was
+    if needs_asking {
+      title = "Raise {class.slot.name} from {was.with_noun("place", "places")} to {places}?"
+      detail = "Anyone who's waiting for it moves in at once, and can't be moved back."
+      if not await dialog.confirm(title, detail, accept: "Raise places", is_destructive: true) {
+        return
+      }
+    }
+
+    await Server.classes.update(closure_id, class.id, change, is_confirmed: needs_asking)
+    await on.close()
+  }
 
   <FormDialog title="{class.slot.name} at {class.branch}" on.close={on.close()}>
     <p class="muted">
       "{dates.weekly(class.slot)}. To rename or move it, remove it and list it again, so that nobody is placed in a class that they didn't choose."
     </p>
-    <form
-      edits={edit @draft}
-      key={class.id}
-      on.submit={
-        await Server.classes.update(closure_id, class.id, form)
-        on.close()
-      }
-    >
+    <form edits={edit @draft} key={class.id} on.submit={await save(form)}>
       <div class="field-pair">
         <Field
           label="Spare places"

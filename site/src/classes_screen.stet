@@ -3,12 +3,14 @@ import calls
 import icons { Icon }
 import widgets/dialog
 import ../../src/classes { ListedClass }
+import ../../src/closures
 import ./class_forms { ClassEditor, NewClass }
 import ./closure_layout { ClosureLayout }
 import ./layout { Empty }
 import ./timetable { Timetable, full_name }
 
 view ClassesScreen(id: Text) at "/closures/{id}/classes" in ClosureLayout {
+  live notice = await Server.closures.managed(id)
   live listing = await Server.classes.list(id)
   live all = @listing.classes.map(it => copy it.class)
   live places = @all.sum(it => Int(it.offer.places))
@@ -36,7 +38,7 @@ view ClassesScreen(id: Text) at "/closures/{id}/classes" in ClosureLayout {
   >
     view buttons(class) {
       if @listing.classes.any(it => it.class.id == class.id and it.may_change) {
-        <ClassButtons closure_id={id} class={class}/>
+        <ClassButtons closure_id={id} class={class} is_published={@notice.is_published}/>
       }
     }
   </Timetable>
@@ -45,7 +47,7 @@ view ClassesScreen(id: Text) at "/closures/{id}/classes" in ClosureLayout {
   }
 }
 
-view ClassButtons(closure_id: Str, class: ListedClass) {
+view ClassButtons(closure_id: Str, class: ListedClass, is_published: Bool) {
   live name = full_name(class)
   live decision = calls.deciding_on(class)
   var is_editing = false
@@ -66,6 +68,11 @@ view ClassButtons(closure_id: Str, class: ListedClass) {
     <Icon name={icons.trash_2}/>
   </button>
   if @is_editing {
-    <ClassEditor closure_id={closure_id} class={class} on.close={@is_editing = false}/>
+    <ClassEditor
+      closure_id={closure_id}
+      class={class}
+      is_published={is_published}
+      on.close={@is_editing = false}
+    />
   }
 }
