@@ -13,7 +13,7 @@ Rules 1 to 4 hold when a matching is published, and after every change to it.
 2. Nobody is left preferring a class that admitted a newer member.
 3. No class is given more members than its spare places.
 4. Nobody is put in a class that they didn't rank, and nobody on the list is overlooked.
-5. A preview can't be published if any ranking has changed since it was shown, even if it was changed back. The same goes for the classes, the list of members and their join dates.
+5. A preview can't be published if any ranking has changed since it was shown, even if it was changed back. The same goes for the classes, the list of members and their join dates, and for a change that's lost when the data is restored from a copy. So what's published is what the preview showed.
 6. While a matching is published, nobody loses their class or moves to a lower choice, unless they ask to or are taken off the list. Nobody signs themselves up or reorders a ranking. Everyone on the list has a join date, and a correction changes only that one date.
 
 ### Who may see and do what
@@ -69,7 +69,7 @@ These changes need no preview, and are allowed until the gym reopens.
 - The regional manager can correct a join date, with the same checks as before publishing, but can't clear it. It then decides that member's turn. Saving it moves nobody, mails nobody and changes no ranking.
 - A correction is refused if it would leave anyone waiting for a class that's held by someone behind them in line, whether the date is moved earlier or later. That includes a tie that the one who's waiting would win, and a class that no longer meets. The refusal names no member or class, though by trying dates a regional manager could work out who is waiting for what.
 - Taking the class that a member already holds is refused.
-- Withdrawing isn't held up by any of these changes, and keeps the rankings as they then stand.
+- Withdrawing isn't held up by any of these changes, and keeps the rankings as they then stand. It's refused from a page that showed another matching, including one that a restore has lost.
 - A class that no longer meets admits nobody, and those in it stay until they move up or choose otherwise. Those who are waiting for it go on waiting, and if new dates or a new time zone make it meet again, its room is filled at once.
 - A disabled member keeps their place and their turn, and moves up like anyone else.
 - Once any class has stopped meeting, the rosters and the matching say that the unplaced members' choices are full or no longer meeting. They don't say which for each member, since that would show who had ranked that class.
@@ -84,7 +84,7 @@ These changes need no preview, and are allowed until the gym reopens.
 - The closing gym can't host a class, and a branch can't list the same class at the same time twice. Two branches can't share a name, and a branch is never deleted.
 - A class that wouldn't meet can't be listed. If one stops meeting, it's marked for managers and members and the preview names it, and nothing can be published until it's removed or the dates change, even if nobody ranked it. That's checked when Publish is pressed, and doesn't put a preview out of date.
 - Nothing can be published while anyone on the list is disabled, even if they ranked nothing. The preview says so, and the list of members marks them. That too is checked when Publish is pressed, and doesn't put a preview out of date.
-- A step that leaves a ranking as it was doesn't put a preview out of date.
+- A step that leaves a ranking as it was doesn't put a preview out of date. Nor does a restart, or restoring a copy that was made since the closure's last change.
 - A class that's removed drops out of every ranking, and those members' pages say so while they're ranking.
 - "Most wanted" goes by first choices, and then by how many ranked a class at all. It counts everyone on the list, with or without a join date.
 - From the day that the gym reopens, members no longer see the closure, and only its dates and message can be changed.

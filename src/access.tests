@@ -33,6 +33,7 @@ test "each route keeps users apart" with scenarios {
     :shared_input("/_calls/rankings/*", "closure_id"),
     :shared_input("/_calls/rankings/*", "class_id"),
     :shared_table("revisions"),
+    :shared_table("stamps"),
     // This has the shared timetable. The tests of secrets below cover the rest of it.
     :shared_reply("/_calls/mine/list"),
     // Every manager gets the whole region's closures, and it's proved that a member gets none.
@@ -101,13 +102,13 @@ fn set_up_users(name: Str) -> Customer {
 
   // The user and the manager first try each request that only works once, so those come last.
   admin.send(
-    Server.publishing.publish(closure, admin.send(Server.matching.preview(closure)).revision)
+    Server.publishing.publish(closure, admin.send(Server.matching.preview(closure)).version)
   )
   user.send(Server.places.take_class(closure, spare, Seen<Text?>.of(none)))
   user.send(Server.places.give_up(closure, Seen.of(some(spare))))
   user.send(Server.places.stop_waiting(closure, class))
   admin.send(
-    Server.publishing.withdraw(closure, admin.send(Server.matching.preview(closure)).revision)
+    Server.publishing.withdraw(closure, admin.send(Server.matching.preview(closure)).version)
   )
   redating = Edit.of(some(day("2020-01-01")), some(day("2019-01-01")))
   _ = admin.send(Server.regulars.set_joined(closure, id, redating))

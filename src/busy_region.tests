@@ -94,8 +94,8 @@ fn first_name(name: Str) -> Text { name.cut(' ').0.lower_ascii().replace("é", "
 fn person(name: Str) -> TestClient { joined(first_name(name), full_name: name) }
 
 pub fn BusyRegion.publish(self) {
-  revision = @regional.send(Server.matching.preview(@closure)).revision
-  @regional.send(Server.publishing.publish(@closure, revision))
+  version = @regional.send(Server.matching.preview(@closure)).version
+  @regional.send(Server.publishing.publish(@closure, version))
 }
 
 test "the preview, the rosters and every member's own screen agree" with scenarios {

@@ -10,7 +10,7 @@ import ./fairness { Placement, Places }
 import ./gathering
 import ./promises { Matching }
 import ./seniority
-import ./state { State, database }
+import ./state { State, Version, database }
 
 // What one member gets. `choice` counts from 1, among the classes that are still on offer.
 pub data Turn {
@@ -24,7 +24,7 @@ pub data Turn {
 }
 
 pub data Preview {
-  revision: Int,
+  version: Version,
   published_at: Moment?,
   turns: List<Turn>,  // from the longest membership to the newest
   spare_places: Int,
@@ -45,7 +45,7 @@ export query preview(staff: Staff, db: State, closure_id: Text) -> Preview {
     access.is_unlisted_manager(db, User.of_staff(staff), closure_id)
   }
 
-  claim if succeeds { result.revision == db.revision(closure_id) }
+  claim if succeeds { result.version == db.version(closure_id) }
   claim if succeeds and not db.is_published(closure_id) {
     work_out(staff, db, closure_id) returns placements
       and result.turns.size == placements.size
@@ -68,7 +68,7 @@ export query preview(staff: Staff, db: State, closure_id: Text) -> Preview {
   }
 
   Preview {
-    revision: db.revision(closure_id),
+    version: db.version(closure_id),
     published_at: published?.at,
     turns: placements.map(it => describe(db, closure_id, it)),
     spare_places: places(db, closure_id).values().sum(),

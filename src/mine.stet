@@ -11,6 +11,7 @@ import ./promises
 import ./regulars
 import ./results { Result }
 import ./rows { Regular }
+import ./settling
 import ./state { State }
 import ./waiting
 
@@ -228,5 +229,6 @@ export mutation leave(user: User, edit db: State, edit tx: Tx, closure_id: Text)
   closures.check_is_not_over(db, closure_id, tx.now)
   if not db.regulars.has((closure_id, user.id)) { return }
   regulars.take_off(edit db, closure_id, user.id)
+  proof settling.member_changes(old db, db, closure_id, user.id, tx.now)
   waiting.pass_on(edit db, edit tx, closure_id)
 }

@@ -20,6 +20,7 @@ import ./region { Region, offer, set_up }
 import ./rosters
 import ./regulars { redate, removal }
 import ./rows { Schedule }
+import ./state { Version }
 
 type Who = ann | bo | cy
 
@@ -308,7 +309,11 @@ fn id_of(region: Region, sport: Sport) -> Text {
   }
 }
 
-data Stage { region: Region, clients: List<TestClient>, previewed: Int = -1 }
+data Stage {
+  region: Region,
+  clients: List<TestClient>,
+  previewed: Version = Version { revision: -1, stamp: none },
+}
 
 fn Stage.take_step(edit self, step: Step, model: Model) {
   Region { regional, closure, .. } = @region
@@ -353,7 +358,7 @@ fn Stage.take_step(edit self, step: Step, model: Model) {
       set_disabled_for(@region, who.name, false)
       @clients[Int(who)] = signed_in(who.name)
     }
-    :preview => @previewed = preview_of(@region).revision
+    :preview => @previewed = preview_of(@region).version
     :publish => regional.send(Server.publishing.publish(closure, @previewed))
     :withdraw => regional.send(withdrawing(@region))
     :sleep_till_tuesday => if model.today == day("2027-03-01") { wait(24h) }

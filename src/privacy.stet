@@ -19,8 +19,8 @@ import ./rosters
 import ./state { State }
 import ./waiting
 
-// The two may differ in every revision, in everyone else's rankings and results, and in all that a
-// withdrawn matching gave out.
+// The two may differ in every revision and stamp, in everyone else's rankings and results, and in
+// all that a withdrawn matching gave out.
 spec fn are_alike(a: State, b: State, member_id: Text) -> Bool {
   are_alike_but_for_class(a, b, member_id)
     and every id: Text { own_result(a, id, member_id) == own_result(b, id, member_id) }
@@ -184,6 +184,7 @@ pub fn changes(
   claim result
 
   prove access.holds_office(a, user.id, user.role) == access.holds_office(b, user.id, user.role)
+  prove promises.today(a, tx_a.now) == promises.today(b, tx_b.now)
   first = outcome(() => make(change, user, edit a, edit tx_a, closure_id))
   second = outcome(() => make(change, user, edit b, edit tx_b, closure_id))
   prove identical(first, second)

@@ -7,20 +7,20 @@ import ./matching
 import ./member_mail
 import ./promises
 import ./rows { Publication }
-import ./state { State }
+import ./state { State, Version }
 
-// `revision` is that of the preview that was shown. The matching is worked out again from the same
+// `version` is that of the preview that was shown. The matching is worked out again from the same
 // rows, so it's the one in that preview, and a caller can't supply another.
 export mutation publish(
   staff: Staff,
   edit db: State,
   edit tx: Tx,
   closure_id: Text,
-  revision: Int,
+  version: Version,
 ) {
   // It's accepted just when the preview is current and nothing stands in the way.
   claim succeeds
-    == (revision == (old db).revision(closure_id)
+    == (version == (old db).version(closure_id)
       and promises.is_ready(old db, (old tx).members, closure_id, old tx.now)
       and access.is_unlisted_manager(old db, User.of_staff(staff), closure_id))
   claim if succeeds {
@@ -34,7 +34,7 @@ export mutation publish(
   // What's saved is what the preview shows.
   claim if succeeds {
     if matching.preview(staff, old db, closure_id) returns shown {
-      shown.revision == revision
+      shown.version == version
         and db.published(closure_id) is some(saved)
         and shown.shows(saved.class_ids)
     }
@@ -42,7 +42,7 @@ export mutation publish(
 
   access.check_oversees(db, User.of_staff(staff), closure_id)
   closures.check_is_open(db, closure_id, tx.now)
-  if revision != db.revision(closure_id) {
+  if version != db.version(closure_id) {
     fail calls.invalid(
       "A ranking, a class or the list of members has changed since this preview, so it wasn't published. Preview it again."
     )
@@ -58,36 +58,36 @@ export mutation publish(
   member_mail.queue_for_list(db, edit tx, closure_id, :standing)
 }
 
-// `revision` keeps a late click from withdrawing a newer matching than the one that was shown.
+// `version` keeps a late click from withdrawing a newer matching than the one that was shown.
 export mutation withdraw(
   staff: Staff,
   edit db: State,
   edit tx: Tx,
   closure_id: Text,
-  revision: Int,
+  version: Version,
 ) {
   claim if succeeds {
     access.is_unlisted_manager(old db, User.of_staff(staff), closure_id)
   }
 
-  // Nothing that happens under a published matching changes its revision, as `State.rules` proves.
+  // Nothing that happens under a published matching changes its version, as `State.rules` proves.
   claim if access.is_unlisted_manager(old db, User.of_staff(staff), closure_id)
       and (old db).closures.row(closure_id) is some(closure)
       and promises.today(old db, old tx.now) < closure.schedule.reopens_on
-      and revision == (old db).revision(closure_id) {
+      and version == (old db).version(closure_id) {
     succeeds
   }
 
   claim identical(db.rankings, (old db).rankings)
   claim if succeeds { not db.is_published(closure_id) }
   claim if succeeds and (old db).is_published(closure_id) {
-    revision == (old db).revision(closure_id)
+    version == (old db).version(closure_id)
   }
 
   access.check_oversees(db, User.of_staff(staff), closure_id)
   closures.check_is_not_over(db, closure_id, tx.now)
   if not db.is_published(closure_id) { return }
-  if revision != db.revision(closure_id) {
+  if version != db.version(closure_id) {
     fail calls.invalid("Another matching has been published since you saw this one.")
   }
 

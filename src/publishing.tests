@@ -14,11 +14,11 @@ import ./regulars { redate, removal }
 
 // The call that would publish the matching as it is now.
 pub fn publishing(region: Region) -> ExportCall<()> {
-  Server.publishing.publish(region.closure, preview_of(region).revision)
+  Server.publishing.publish(region.closure, preview_of(region).version)
 }
 
 pub fn withdrawing(region: Region) -> ExportCall<()> {
-  Server.publishing.withdraw(region.closure, preview_of(region).revision)
+  Server.publishing.withdraw(region.closure, preview_of(region).version)
 }
 
 fn is_published(region: Region) -> Bool { preview_of(region).published_at is not none }

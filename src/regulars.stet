@@ -108,7 +108,13 @@ export mutation set_joined(
   }
 
   claim db.regulars.differs_only_at((old db).regulars, (closure_id, id))
-  claim identical(db, State { ..old db, regulars: db.regulars, revisions: db.revisions })
+  claim identical(db, State {
+    ..old db,
+    regulars: db.regulars,
+    revisions: db.revisions,
+    stamps: db.stamps,
+  })
+
   claim member_mail.queue never called and identical(tx, old tx)
 
   claim if succeeds { promises.stays_settled(old db, db, closure_id, tx.now) }
@@ -196,6 +202,7 @@ export mutation remove(
   regular = db.regulars.get((closure_id, id)) else return
   joined.check_unchanged(regular.joined)
   take_off(edit db, closure_id, id)
+  proof settling.member_changes(old db, db, closure_id, id, tx.now)
   waiting.pass_on(edit db, edit tx, closure_id)
   member_mail.queue(
     edit tx,

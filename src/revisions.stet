@@ -78,7 +78,7 @@ pub proof fn settled_is_fair(db: State, closure_id: Text, saved: Matching, now: 
   claim if promises.do_all_meet(db, closure_id, now) { promises.is_fair(db, closure_id, saved) }
 }
 
-// Whatever matching a preview would show now, one with the same revision showed too. `publish`
+// Whatever matching a preview would show now, one with the same version showed too. `publish`
 // claims that it saves the former.
 pub proof fn earlier_preview_holds(
   earlier: State,

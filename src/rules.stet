@@ -155,11 +155,21 @@ pub fn classes_stay_put(before: State, after: State) -> Bool {
 }
 
 // ## Previews
-// A preview is only published at the revision that it was made from. These two make that mean that
-// nothing has changed.
+// A preview is only published at the revision that it was made from. These make that mean that
+// nothing has changed, even across a restore.
 
 pub fn revisions_rise(before: State, after: State) -> Bool {
   after.revisions.all_changes(before.revisions, (id, _, _) => is_revised(before, after, id))
+}
+
+pub fn revisions_are_stamped(before: State, after: State) -> Bool {
+  after.revisions.all_changes(before.revisions, (id, _, _) => {
+    after.stamps.has(id) and after.stamps.get(id) != before.stamps.get(id)
+  })
+}
+
+pub fn stamps_last(before: State, after: State) -> Bool {
+  after.stamps.all_changes(before.stamps, (id, _, _) => is_revised(before, after, id))
 }
 
 pub fn changes_are_noted(before: State, after: State) -> Bool {

@@ -210,8 +210,20 @@ test "a ranking is only kept while its member is on the list" {
 }
 
 test "a closure's revision never goes back" {
-  expect not is_allowed("rita", db => db.revisions.put("spring", 4))
+  expect not is_allowed("rita", db => {
+    db.note_change("spring")
+    db.revisions.put("spring", 4)
+  })
+
   expect not is_allowed("rita", db => db.revisions.remove("spring"))
+}
+
+test "a stamp changes just when its revision does" {
+  (is_revised, is_stamped) = (each(false, true), each(false, true))
+  expect (is_revised == is_stamped) == is_allowed("rita", db => {
+    if is_revised { db.revisions.put("spring", 6) }
+    if is_stamped { db.stamps.put("spring", "new") }
+  })
 }
 
 test "every change puts earlier previews out of date" {
@@ -401,7 +413,11 @@ test "under a published matching, a correction changes only that one date" {
 }
 
 test "a published matching keeps its revision, and only the regional manager withdraws it" {
-  expect not is_allowed_in(published_state(), "rita", db => db.revisions.put("spring", 6))
+  expect not is_allowed_in(published_state(), "rita", db => {
+    db.revisions.put("spring", 6)
+    db.stamps.put("spring", "new")
+  })
+
   user = each("rita", "max", "ann")
   expect (user == "rita") == is_allowed_in(published_state(), user, db => {
     _ = db.publications.update("spring", saved => { saved.is_withdrawn = true })

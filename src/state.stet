@@ -1,6 +1,7 @@
 // What the server saves, and the rules that it follows. Rows are held in memory, and each change is
 // synced to a log on disk before the reply is sent.
 import time
+import uuid
 import server/members
 import server/private_rows { Private }
 import server/saved_state
@@ -24,6 +25,10 @@ pub type State {
   // By closure. It goes up when a matching is published or withdrawn, and while none is published,
   // whenever anything that one is made from changes.
   pub revisions: store.Table<Text, Int> = store.Table(),
+
+  // By closure. It's drawn at random for each revision, since restoring the data from a copy takes
+  // the revision back, and its numbers then come round again.
+  pub stamps: store.Table<Text, Text> = store.Table(),
 
   // By user. When they last had their own invitation renewed.
   pub renewals: store.Table<Text, Moment> = store.Table(),
@@ -52,6 +57,16 @@ pub fn State.revision(self, closure_id: Str) -> Int {
   @revisions.get(closure_id) else 0
 }
 
+// What a page sends back, to say which preview or matching it showed. The stamp is none until a
+// release that has stamps makes a change.
+pub data Version { revision: Int, stamp: Text? }
+
+pub fn State.version(self, closure_id: Str) -> Version {
+  claim result.revision == @revision(closure_id) and result.stamp == @stamps.row(closure_id)
+
+  Version { revision: @revision(closure_id), stamp: @stamps.get(closure_id) }
+}
+
 // The closure's matching, unless it has none or that has been withdrawn.
 pub fn State.published(self, closure_id: Str) -> Publication? {
   claim if @publications.row(closure_id) is some(latest) and not latest.is_withdrawn {
@@ -75,6 +90,7 @@ pub fn State.is_published(self, closure_id: Str) -> Bool {
 pub fn State.note_change(edit self, closure_id: Str) {
   if @is_published(closure_id) { return }
   @revisions.put(closure_id, @revision(closure_id) + 1)
+  @stamps.put(closure_id, uuid.v4(Random.bytes(16)).text())
 }
 
 // A closure's classes or members, in the order of their ids.
@@ -127,6 +143,7 @@ pub State is saved_state.Stored {
       rankings: _,
       publications: _,
       revisions: _,
+      stamps: _,
       renewals: _,
       time_zone: _,
     } = after
@@ -138,6 +155,9 @@ pub State is saved_state.Stored {
       "only the regional manager names someone else",
       rules.may_set_names(before, after, tx),
     )
+
+    // No proof can say that two random draws differ.
+    tx.guard_rule("each revision has a new stamp", rules.revisions_are_stamped(before, after))
 
     // The end of this function proves that no change makes a fair matching unfair.
     tx.guard_rule(
@@ -217,6 +237,10 @@ pub State is saved_state.Stored {
     kept_rising =
       tx.keeps_rule("a closure's revision never goes back", rules.revisions_rise(before, after))
     proved require kept_rising
+
+    kept_stamps =
+      tx.keeps_rule("a stamp lasts as long as its revision", rules.stamps_last(before, after))
+    proved require kept_stamps
 
     kept_noted = tx.keeps_rule(
       "every change puts earlier previews out of date",

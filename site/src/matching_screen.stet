@@ -34,14 +34,14 @@ view MatchingScreen(id: Text) at "/closures/{id}/matching" in ClosureLayout {
 // what was read.
 view PreviewPanel(notice: Notice, latest: Preview, obstacle: Text?) {
   var shown = latest
-  live is_stale = @shown.revision != latest.revision
+  live is_stale = @shown.version != latest.version
 
   fn publish() {
-    revision = @shown.revision
+    version = @shown.version
     placed = @shown.turns.count(it => it.class is not none)
     detail = "It places {placed} of {@shown.turns.size.with_noun("member", "members")}. Everyone will be emailed their result, and rankings will close."
     if await dialog.confirm("Publish this matching?", detail, accept: "Publish") {
-      await Server.publishing.publish(notice.id, revision)
+      await Server.publishing.publish(notice.id, version)
       toasts.show("The matching is published.", kind: :success)
     }
   }
@@ -103,7 +103,7 @@ view PublishedPanel(
   has_ended_class: Bool,
 ) {
   fn withdraw() {
-    revision = matching.revision
+    version = matching.version
     detail = "Members will lose their places until you publish again, and some may then get different ones. They'll be told by email. Rankings are kept as they now stand, and can be changed meanwhile."
     if await dialog.confirm(
       "Withdraw this matching?",
@@ -111,7 +111,7 @@ view PublishedPanel(
       accept: "Withdraw",
       is_destructive: true,
     ) {
-      await Server.publishing.withdraw(closure_id, revision)
+      await Server.publishing.withdraw(closure_id, version)
     }
   }
 
