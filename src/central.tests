@@ -1,6 +1,7 @@
 // Cases that the owner worked out by hand. Each starts on Saturday 2027-01-09, when Central is due
 // to close.
-import calls { CallError }
+import calls { CallError, Edit }
+import test_tabs { css }
 import server/scenarios { checkpoint, kill, move_clock, set_peer, start, wait }
 import ./account { joined, signed_in }
 import ./branches { add_branch, manager_of }
@@ -238,5 +239,63 @@ test "deleting a closure that's over mails nobody" with scenarios {
     since = checkpoint()
     cancel(region)
     expect mail_to("ann", since).is_empty()
+  })
+}
+
+test "a date that's far from today is refused at its field, and nobody is mailed" with scenarios {
+  (typed, field) = each(
+    (dates("0027-03-01", "2027-03-29"), "closes_on"),
+    (dates("2026-07-12", "2027-03-29"), "closes_on"),
+    (closed("2027-03-01", "2027-03-29", rank_by: "2026-01-25"), "rank_by"),
+    (dates("2027-03-01", "2029-10-06"), "reopens_on"),
+  )
+  play(() => {
+    region = set_up()
+    _ = ranker(region, "ann", "2010-01-01", [region.yoga])
+    since = from_now_on()
+    change = Edit.of(dates("2027-03-01", "2027-03-29"), typed)
+    expect region.regional.send(Server.closures.reschedule(region.closure, change)) fails e
+      and e.field == field
+    expect mail_to("ann", since).is_empty()
+
+    cancel(region)
+    expect region.regional.send(Server.closures.add(region.northgate, typed)) fails e
+      and e.field == field
+  })
+}
+
+test "the furthest dates are accepted, and aren't checked again while they're left as they were"
+    with scenarios {
+  play(() => {
+    longest = dates("2026-07-13", "2029-10-05")
+    region = if each(true, false) { plan(longest) } else { set_up() }
+    reschedule_to(region, longest)
+    wait(24h * 7)
+    reschedule_to(region, Schedule { ..longest, message: "Sorry for the dust." })
+    reschedule_to(region, Schedule { ..longest, rank_by: day("2027-02-01") })
+  })
+}
+
+test "both forms show a mistyped year's message beside its field" with scenarios, test_tabs {
+  (label, is_new) = (each("First day closed", "Reopens on", "Rank by"), each(false, true))
+  play(() => {
+    region = set_up()
+    tab = region.regional.open_tab(if is_new { "/" } else { "/closures/{region.closure}" })
+    if is_new {
+      tab.click("Plan a closure")
+      tab.type("Gym", region.quay)
+      tab.type("First day closed", "2027-06-01")
+      tab.type("Reopens on", "2027-07-01")
+      tab.type("Rank by", "2027-05-01")
+    } else {
+      tab.click("Change this closure")
+      tab.click("Edit dates and message")
+    }
+
+    tab.type(label, each("2026-03-01", "2072-03-01"))
+    tab.click(if is_new { "Add closure" } else { "Save" })
+    expect tab.texts(css("div:has(> .field-error) > label")) == [label]
+    expect tab.texts(css(".field-error"))
+      == ["Check the year. This has to be from 180 days before today to 1,000 days after."]
   })
 }
