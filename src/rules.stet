@@ -138,6 +138,29 @@ pub fn closures_are_apart(before: State, after: State) -> Bool {
   })
 }
 
+// Members would otherwise be told of sessions in the wrong year.
+pub fn new_dates_are_near(before: State, after: State, today: time.Date) -> Bool {
+  after.closures.all_new_values(
+    before.closures,
+    it => it.schedule.closes_on,
+    day => is_near(day, today),
+  )
+    and after.closures.all_new_values(
+      before.closures,
+      it => it.schedule.reopens_on,
+      day => is_near(day, today),
+    )
+    and after.closures.all_new_values(
+      before.closures,
+      it => it.schedule.rank_by,
+      day => is_near(day, today),
+    )
+}
+
+fn is_near(day: time.Date, today: time.Date) -> Bool {
+  -180 <= time.days_between(today, day) <= 1000
+}
+
 pub fn nothing_is_left_behind(before: State, after: State) -> Bool {
   after.closures.all_changes(before.closures, (id, _, closure) => {
     rows = after.classes.count_under(id)

@@ -6,9 +6,12 @@ import server/saved_state
 import ./closures { closed, day }
 import ./region { offer, slot }
 import ./regulars { take_off }
-import ./rows { Appointment, Branch, Closure, Publication, Ranking, Regular }
+import ./rows { Appointment, Branch, Closure, Publication, Ranking, Regular, Schedule }
 
-const appointment = Appointment { made_at: Moment.epoch() }
+// When the rules are run.
+const now = day("2027-03-01").start_of_day()
+
+const appointment = Appointment { made_at: now }
 
 // Max manages Quay, which has one place for yoga. Ann has been a member for longer than Bo, and
 // both have ranked it.
@@ -28,9 +31,7 @@ fn sample_state() -> State {
   sample
 }
 
-fn member_since(joined: Str?) -> Regular {
-  Regular { joined: joined.map(day), listed_at: Moment.epoch() }
-}
+fn member_since(joined: Str?) -> Regular { Regular { joined: joined.map(day), listed_at: now } }
 
 fn nothing_for(owner: Str) -> Private<Ranking> { Private(owner, Ranking { choices: [] }) }
 
@@ -49,7 +50,7 @@ fn is_allowed(user_id: Str, make_edit: fn(edit State)) -> Bool {
 // Rita is the regional manager.
 fn is_allowed_in(before: State, user_id: Str, make_edit: fn(edit State)) -> Bool {
   role = if user_id == "rita" { Role.regional_manager } else { Role.member }
-  var after = copy before, tx = saved_state.fake_tx(user_id, Moment.epoch(), role.rank())
+  var after = copy before, tx = saved_state.fake_tx(user_id, now, role.rank())
   make_edit(edit after)
   saved_state.run_rules(before, after, edit tx)
   tx.broken_rule is none
@@ -95,6 +96,16 @@ test "only one gym is closed at a time" {
   )
 }
 
+test "a closure's dates are set within 180 days before today and 1,000 after" {
+  (which, days) = (each(0..3), each(-181, -180, 1000, 1001))
+  var dates = closed("2027-03-15", "2027-04-26").dates()
+  dates[which] = day("2027-03-01").plus_days(days) else never
+  schedule = Schedule { closes_on: dates[0], reopens_on: dates[1], rank_by: dates[2], message: "" }
+  expect (days is -180 | 1000) == is_allowed("rita", db => {
+    db.closures.put("spring", Closure { branch_id: "northgate", schedule })
+  })
+}
+
 test "a canceled closure leaves nothing behind" {
   forgotten = each("nothing", "classes", "rankings")
   is_saved = may_revise("rita", db => {
@@ -134,7 +145,7 @@ test "only the regional manager records when a member joined" {
 }
 
 test "nobody's time of listing is backdated or reset" {
-  off = each(Moment.epoch() - 1h, Moment.epoch() + 1h)
+  off = each(now - 1h, now + 1h)
   expect not may_revise(each("rita", "cy"), db => {
     db.regulars.put(("spring", "cy"), Regular { joined: none, listed_at: off })
   })
@@ -145,8 +156,7 @@ test "nobody's time of listing is backdated or reset" {
 }
 
 test "after the day to rank by, only the regional manager puts anyone on the list" {
-  // The rules are run on the first day of 1970.
-  (user, rank_by) = (each("rita", "cy"), each("1969-12-31", "1970-01-01"))
+  (user, rank_by) = (each("rita", "cy"), each("2027-02-28", "2027-03-01"))
   var sample = sample_state()
   schedule = closed("2027-03-15", "2027-04-26", rank_by)
   sample.closures.put("spring", Closure { branch_id: "northgate", schedule })
@@ -155,16 +165,16 @@ test "after the day to rank by, only the regional manager puts anyone on the lis
     db.note_change("spring")
   })
 
-  expect is_saved == (user == "rita" or rank_by == "1970-01-01")
+  expect is_saved == (user == "rita" or rank_by == "2027-03-01")
   expect is_allowed_in(sample, "bo", db => take_off(edit db, "spring", "bo"))
 }
 
 test "an invitation is renewed at most once in ten minutes" {
   var sample = sample_state()
   minutes = each(9, 10)
-  sample.renewals.put("bo", Moment.epoch() - 1m * minutes)
-  expect is_allowed_in(sample, "", db => db.renewals.put("bo", Moment.epoch())) == (minutes == 10)
-  expect not is_allowed("", db => db.renewals.put("bo", Moment.epoch() - 1h))
+  sample.renewals.put("bo", now - 1m * minutes)
+  expect is_allowed_in(sample, "", db => db.renewals.put("bo", now)) == (minutes == 10)
+  expect not is_allowed("", db => db.renewals.put("bo", now - 1h))
   expect not is_allowed_in(sample, "", db => db.renewals.remove("bo"))
 }
 
@@ -237,7 +247,7 @@ test "every change puts earlier previews out of date" {
 fn publish(edit db: State, members: [(Text, Bool)]) {
   class_ids =
     Map.of(members, ((id, is_in)) => (copy id, if is_in { some(Text("yoga")) } else { none }))
-  db.publications.put("spring", Publication { at: Moment.epoch(), class_ids })
+  db.publications.put("spring", Publication { at: now, class_ids })
 }
 
 test "only a fair matching is published, and only by the regional manager" {
@@ -269,7 +279,7 @@ test "nobody is given a class that doesn't meet" {
 }
 
 test "no place is given to a disabled member" {
-  var tx = saved_state.fake_tx("rita", Moment.epoch(), Role.regional_manager.rank())
+  var tx = saved_state.fake_tx("rita", now, Role.regional_manager.rank())
   cy = members.add_account(edit tx, "cy@example.com", members.no_password(), state.database).id
   is_disabled = each(false, true)
   if is_disabled {
@@ -323,10 +333,10 @@ test "new dates can't leave room in a class that someone is waiting for" {
 }
 
 test "nor can a new time zone" {
-  // The rules are run at midnight UTC, which is 16:00 on Wednesday in Los Angeles.
+  // The rules are run at midnight UTC, which is 16:00 on Sunday in Los Angeles.
   var sample = published_state()
-  sample.closures.put("spring", northgate_closed("1969-12-31", "1970-01-01"))
-  late_yoga = Class { branch_id: "quay", slot: slot("Yoga", :wednesday, 18), offer: offer(2) }
+  sample.closures.put("spring", northgate_closed("2027-02-28", "2027-03-01"))
+  late_yoga = Class { branch_id: "quay", slot: slot("Yoga", :sunday, 18), offer: offer(2) }
   sample.classes.put(("spring", "yoga"), late_yoga)
   is_filled = each(false, true)
   expect is_filled == is_allowed_in(sample, "", db => {

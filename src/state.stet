@@ -182,6 +182,12 @@ pub State is saved_state.Stored {
       tx.keeps_rule("only one gym is closed at a time", rules.closures_are_apart(before, after))
     proved require kept_apart
 
+    kept_near = tx.keeps_rule(
+      "a closure's dates are set within 180 days before today and 1,000 after",
+      rules.new_dates_are_near(before, after, clock.today()),
+    )
+    proved require kept_near
+
     kept_tidy = tx.keeps_rule(
       "a canceled closure leaves nothing behind",
       rules.nothing_is_left_behind(before, after),
