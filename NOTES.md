@@ -90,6 +90,7 @@ These changes need no preview, and are allowed until the gym reopens.
 - From the day that the gym reopens, members no longer see the closure, and only its dates and message can be changed.
 - The region has one time zone, UTC unless it's set, which decides when a class begins and every "today". A class's time is shown as it was typed.
 - A session that has begun is never anyone's next date, and isn't counted among those to go. When the clocks go back, it begins the first time that they show its time. If they skip its time, it begins that much later.
+- Each of a closure's three dates is refused, with a message at its field, if it's more than 180 days before today or more than 1,000 days after. One that's left as it was isn't checked.
 - A closure's dates can be changed at any stage, even so that it's already over. It can't be canceled while its matching is published, until the gym has reopened.
 
 ### Mail

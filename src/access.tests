@@ -112,8 +112,8 @@ fn set_up_users(name: Str) -> Customer {
   )
   redating = Edit.of(some(day("2020-01-01")), some(day("2019-01-01")))
   _ = admin.send(Server.regulars.set_joined(closure, id, redating))
-  year = if name == access_test.names[0] { 2030 } else { 2031 }
-  _ = admin.send(Server.closures.add(branch, closed("{year}-01-01", "{year}-02-01")))
+  month = if name == access_test.names[0] { "2027-06" } else { "2027-07" }
+  _ = admin.send(Server.closures.add(branch, closed("{month}-01", "{month}-28")))
   customer
 }
 

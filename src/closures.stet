@@ -101,7 +101,9 @@ export mutation add(
   schedule: Schedule,
 ) -> Text {
   if not db.branches.has(branch_id) { fail calls.invalid("Choose a gym.", field: "branch_id") }
-  if schedule.is_over(db.today(tx.now)) {
+  today = db.today(tx.now)
+  check_years(none, schedule, today)
+  if schedule.is_over(today) {
     fail calls.invalid("Choose a day after today.", field: "reopens_on")
   }
 
@@ -129,8 +131,9 @@ export mutation reschedule(
   claim if succeeds { promises.stays_settled(old db, db, id, tx.now) }
 
   access.check_is_unlisted(db, tx, id)
-  closure = find(db, id)
+  (closure, today) = (find(db, id), db.today(tx.now))
   schedule = change.over(closure.schedule)
+  check_years(closure.schedule, schedule, today)
   check_dates(db, id, schedule)
   db.closures.put(id, Closure { ..closure, schedule })
   proof settling.schedule_changes(old db, db, id, tx.now)
@@ -140,7 +143,7 @@ export mutation reschedule(
     other_id == id or not other.schedule.overlaps(schedule)
   }
 
-  (was, today) = (closure.schedule, db.today(tx.now))
+  was = closure.schedule
   if schedule.dates() != was.dates() and not (was.is_over(today) and schedule.is_over(today)) {
     moved = Set.of(waiting.fill_room(edit db, id, tx.now))
     for key in db.regulars.all().under(id).keys() {
@@ -172,6 +175,22 @@ export mutation cancel(_: Staff, edit db: State, edit tx: Tx, seen: Seen<Notice>
   db.publications.remove(id)
   db.closures.remove(id)
   db.note_change(id)
+}
+
+// A date that's left as it was isn't checked, so that a long closure can still be edited.
+fn check_years(was: Schedule?, schedule: Schedule, today: time.Date) {
+  check_year("closes_on", was?.closes_on, schedule.closes_on, today)
+  check_year("reopens_on", was?.reopens_on, schedule.reopens_on, today)
+  check_year("rank_by", was?.rank_by, schedule.rank_by, today)
+}
+
+fn check_year(field: Str, was: time.Date?, day: time.Date, today: time.Date) {
+  if was != day and not (-180 <= time.days_between(today, day) <= 1000) {
+    fail calls.invalid(
+      "Check the year. This has to be from 180 days before today to 1,000 days after.",
+      field: field,
+    )
+  }
 }
 
 fn check_dates(db: State, id: Str, schedule: Schedule) {
