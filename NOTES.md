@@ -1,9 +1,7 @@
 # Notes
 
 ## Open questions
-Each says what the app does today.
-
-- **What should happen when a corrected join date would make the published matching unfair?** Say Ann (2010) holds Yoga, and Di, who is waiting for it, turns out to have joined in 2009. The ticket says that a correction moves nobody, and rule 2 says that Di can't be left preferring a class that admitted a newer member. Both hold only if that correction is refused, so it is, and the regional manager is told to withdraw the matching to make it. Until then the wrong date stands. Accepting it would mean either giving up rule 2 or taking Ann's class from her.
+None.
 
 ## Rules that must always hold
 ### The matching
@@ -53,6 +51,9 @@ Rules 1 to 4 hold when a matching is published, and after every change to it.
 - To reopen rankings after publishing, the regional manager withdraws the matching and publishes a new one. A latecomer who has been a member for longer can then take a newer member's place.
 - A move happens at once and can't be undone, so someone who is content has to stop waiting beforehand.
 - A latecomer can't wait for a full class, however long they've been a member, until the matching is withdrawn.
+- A correction of a join date that would make the published matching unfair is refused, and needs a withdrawal. Until then the wrong date stands.
+- A branch manager who is on the list can get ahead of longer-standing members by removing a class and listing it again before the matching is published, since it then drops out of everyone else's ranking.
+- Mail is dropped if the relay refuses it, or if it can't be sent for three days. No screen says so.
 - Mail that's still waiting when a finished closure is deleted is dropped.
 
 ### While a matching is published
