@@ -1,4 +1,4 @@
-// Rules 1 to 6, 13 and 14 of NOTES.md, in terms of the saved rows. Only proofs use this. Keep it
+// Rules 1 to 8 of NOTES.md, in terms of the saved rows. Only proofs use this. Keep it
 // apart from the code that it judges, so that one slip can't change both.
 import time
 import tzdata
