@@ -9,16 +9,15 @@ import ./branches { add_branch, manager_of }
 import ./classes { seen_class }
 import ./closures { closed, day }
 import ./main { play }
-import ./mine { Promotion, promote }
-import ./reset
-import ./people { id_of, invited }
+import ./matching
+import ./mine
+import ./people { Promotion, id_of, invited, promote }
 import ./places { giving_up, taking }
 import ./publishing { publishing, withdrawing }
 import ./rankings { ranker }
 import ./region { Region, offer, set_up, slot }
 import ./regulars { regular }
-import ./matching
-import ./places
+import ./reset
 
 // This fails if a user can see or change what's another's, or use what's only for managers.
 test "each route keeps users apart" with scenarios {

@@ -9,7 +9,7 @@ import ./classes
 import ./closures { closed, day }
 import ./main { play }
 import ./matching
-import ./mine
+import ./mine { result_of }
 import ./publishing
 import ./rankings
 import ./regulars
@@ -106,8 +106,7 @@ test "the preview, the rosters and every member's own screen agree" with scenari
     all = busy.manager.send(Server.rosters.all(busy.closure)) else panic("it was published")
     for member in busy.members {
       name = member.send(Server.account.me()).name
-      :decided(told) =
-        copy member.send(Server.mine.list())[0].standing else panic("it was published")
+      told = result_of(member)
       previewed = turns.first_where(it => it.name == name) else panic("everyone has a turn")
       rostered = all.classes.filter(it => it.attendees.any(attendee => attendee.name == name))
       expect told.place?.class == previewed.class

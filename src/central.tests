@@ -1,24 +1,23 @@
 // Cases that the owner worked out by hand. Each starts on Saturday 2027-01-09, when Central is due
 // to close.
-import calls { CallError, Edit }
+import calls { Edit }
 import test_tabs { css }
 import server/scenarios { checkpoint, kill, move_clock, set_peer, start, wait }
 import ./account { joined, signed_in }
 import ./branches { add_branch, manager_of }
-import ./classes { seen_class }
-import ./closures { closed, day, reschedule_to }
+import ./classes { list_class, remove_class }
+import ./closures { cancel_closure, closed, day, reschedule_to }
 import ./main { play }
 import ./matching { obstacle_in, outcome, preview_of }
 import ./member_mail { from_now_on, mail_to, newest_mail, only_mail }
 import ./mine
 import ./people { set_disabled_for }
-import ./publishing { cancel, publishing, withdrawing }
+import ./publishing { publishing, withdrawing }
 import ./rankings { ranker }
-import ./region { Region, offer, slot }
-import ./regulars { listing_of, removal }
+import ./region { Region }
+import ./regulars { add_to_list, listing_of, removal }
 import ./rosters
 import ./rows { Schedule }
-import ../share/week { Weekday }
 
 pub fn dates(closes_on: Str, reopens_on: Str) -> Schedule {
   closed(closes_on, reopens_on, "2027-01-25")
@@ -40,12 +39,6 @@ pub fn plan(schedule: Schedule) -> Region {
     spin: "",
     boxing: "",
   }
-}
-
-pub fn list_class(region: Region, name: Str, weekday: Weekday) -> Text fails CallError {
-  region.max.send(
-    Server.classes.add(region.closure, region.quay, slot(name, weekday, 10), offer(1))
-  )
 }
 
 // North has listed Saturday Yoga and Monday Spin, with one place each.
@@ -83,7 +76,7 @@ test "a class that stops meeting holds up publishing until it's removed" with sc
     expect region.regional.send(from_preview) fails e and e.message.contains("Yoga")
     expect obstacle_in(region) is some(why) and why.contains("Yoga") and not why.contains("Spin")
 
-    region.max.send(Server.classes.remove(region.closure, seen_class(region, region.yoga)))
+    remove_class(region, region.yoga)
     expect newest_mail("ann", since)
       .starts_with("Yoga at North, on Saturdays at 10:00, is no longer on offer")
     expect outcome(region) == ["ann: Spin"]
@@ -128,9 +121,7 @@ test "sign-ups close after the day to rank by, and reopen if that's moved" with 
     expect ed.send(signing_up) fails e and e.message.starts_with("Sign-ups have closed")
     expect preview_of(region) == previewed
     di.send(Server.rankings.add(region.closure, region.yoga))
-    region.regional.send(
-      Server.regulars.add(region.closure, "ed", "ed@example.com", day("2020-01-01"))
-    )
+    add_to_list(region, "ed", "2020-01-01")
 
     di.send(Server.mine.leave(region.closure))
     expect di.send(signing_up) fails e and e.message.starts_with("Sign-ups have closed")
@@ -189,7 +180,7 @@ test "a removed class is told to those who ranked it, and a removed member is to
     ranker(region, "cy", "2020-01-01", [region.yoga])
       .send(Server.rankings.remove(region.closure, region.yoga))
     var since = from_now_on()
-    region.max.send(Server.classes.remove(region.closure, seen_class(region, region.yoga)))
+    remove_class(region, region.yoga)
     mailed = only_mail("ann", since)
     expect mailed.contains("Yoga") and mailed.contains("Central")
     expect mailed.contains("Please look at your choices again.")
@@ -210,13 +201,13 @@ test "the last mail about a canceled closure says so, even after a restart" with
     _ = ranker(region, "bo", "2020-01-01", [region.yoga])
     region.regional.send(publishing(region))
     since = from_now_on()
-    expect cancel(region) fails e and e.message.starts_with("Withdraw the matching first")
+    expect cancel_closure(region) fails e and e.message.starts_with("Withdraw the matching first")
     expect mail_to("ann", since).is_empty() and mail_to("bo", since).is_empty()
 
     is_interrupted = each(false, true)
     if is_interrupted { set_peer("smtp", :down) }
     region.regional.send(withdrawing(region))
-    cancel(region)
+    cancel_closure(region)
     if is_interrupted {
       kill()
       set_peer("smtp", :ok)
@@ -237,7 +228,7 @@ test "deleting a closure that's over mails nobody" with scenarios {
     if each(false, true) { region.regional.send(publishing(region)) }
     wait(24h * 3)
     since = checkpoint()
-    cancel(region)
+    cancel_closure(region)
     expect mail_to("ann", since).is_empty()
   })
 }
@@ -258,7 +249,7 @@ test "a date that's far from today is refused at its field, and nobody is mailed
       and e.field == field
     expect mail_to("ann", since).is_empty()
 
-    cancel(region)
+    cancel_closure(region)
     expect region.regional.send(Server.closures.add(region.northgate, typed)) fails e
       and e.field == field
   })

@@ -1,5 +1,7 @@
+import calls { CallError }
 import test_tabs { css }
 import server/scenarios { TestClient, wait }
+import ../share/week { Weekday }
 import ./account { joined, signed_in }
 import ./closures { closed, reschedule_to }
 import ./main { play }
@@ -8,6 +10,22 @@ import ./region { Region, offer, set_up, slot }
 pub fn seen_class(region: Region, id: Str) -> Seen<ListedClass> {
   all = region.regional.send(Server.classes.list(region.closure)).classes
   Seen.of((all.first_where(it => it.class.id == id) else panic("it isn't listed")).class)
+}
+
+// At 10:00 at Max's branch, with one place.
+pub fn list_class(region: Region, name: Str, weekday: Weekday) -> Text fails CallError {
+  region.max.send(
+    Server.classes.add(region.closure, region.quay, slot(name, weekday, 10), offer(1))
+  )
+}
+
+pub fn resize(region: Region, manager: TestClient, class_id: Text, places: Int) fails CallError {
+  change = Edit.of(seen_class(region, class_id).value.offer, offer(places))
+  _ = manager.send(Server.classes.update(region.closure, class_id, change, is_confirmed: true))
+}
+
+pub fn remove_class(region: Region, class_id: Text) fails CallError {
+  region.max.send(Server.classes.remove(region.closure, seen_class(region, class_id)))
 }
 
 test "a branch manager lists a class, changes its places and removes it" with scenarios, test_tabs {

@@ -21,6 +21,11 @@ pub fn reschedule_to(region: Region, schedule: Schedule) {
   _ = region.regional.send(Server.closures.reschedule(region.closure, Edit.of(saved, schedule)))
 }
 
+pub fn cancel_closure(region: Region) {
+  seen = Seen.of(region.regional.send(Server.closures.managed(region.closure)))
+  region.regional.send(Server.closures.cancel(seen))
+}
+
 test "the regional manager plans a closure, extends it and cancels it" with scenarios, test_tabs {
   play(() => {
     regional = signed_in("admin")

@@ -4,18 +4,20 @@ import tasks
 import test_tabs { BrowserTab, css }
 import server/scenarios { TestClient, becomes_true, kill, start, wait }
 import ./account { joined, signed_in }
-import ./central { dates, list_class, plan }
+import ./central { dates, plan }
+import ./classes { list_class, resize }
 import ./closures { day }
 import ./main { play }
-import ./matching { outcome, preview_of }
-import ./member_mail { from_now_on }
-import ./mine { promote }
+import ./matching { column, outcome, preview_of }
+import ./member_mail { from_now_on, recipients }
+import ./mine { awaited_by }
+import ./people { promote }
 import ./places { taking }
 import ./publishing { publishing, withdrawing }
 import ./rankings { ranker }
 import ./region { Region }
 import ./regulars { listing_of, redate, regular }
-import ./waiting { in_the_last_week, mailed, options_of, resize }
+import ./waiting { in_the_last_week }
 
 // The texts are the ids of North's classes.
 pub data Scene {
@@ -55,10 +57,6 @@ fn correct_in(tab: BrowserTab, name: Str, since: Str) {
   tab.click("Save when {name} joined")
 }
 
-fn column(tab: BrowserTab, number: Int) -> List<Text> {
-  tab.texts(css("tbody td:nth-child({number})"))
-}
-
 test "a corrected date moves nobody, and decides who gets the next place"
     with scenarios, test_tabs {
   play(() => {
@@ -70,13 +68,13 @@ test "a corrected date moves nobody, and decides who gets the next place"
     tab.click("Matching")
     expect column(tab, 2) == ["ann", "bo", "di", "cy"] and column(tab, 3) == in_order
     expect outcome(region) == ["ann: Yoga", "bo: Spin", "di: -", "cy: -"]
-    expect mailed(since).is_empty()
+    expect recipients(since).is_empty()
 
     kill()
     start([])
     ann.send(Server.mine.leave(region.closure))
     expect outcome(region) == ["bo: Spin", "di: Yoga", "cy: -"]
-    expect options_of(cy).0 == ["Yoga", "Spin"]
+    expect awaited_by(cy) == ["Yoga", "Spin"]
   })
 }
 
@@ -124,7 +122,7 @@ test "a latecomer whose date is corrected keeps the class that they took" with s
     since = from_now_on()
     correct(region, "ed", "2001-01-01")
     expect outcome(region) == ["ed: Aqua", "ann: Yoga", "bo: Spin", "cy: -", "di: -"]
-    expect mailed(since).is_empty()
+    expect recipients(since).is_empty()
   })
 }
 
@@ -212,7 +210,7 @@ test "a date is refused if it would leave someone waiting for a newer member's c
       expect preview_of(region) == before
     }
 
-    expect mailed(since).is_empty()
+    expect recipients(since).is_empty()
   })
 }
 

@@ -1,10 +1,10 @@
 import test_tabs { css }
 import server/scenarios
-import ./classes { seen_class }
+import ./classes { remove_class }
 import ./main { play }
-import ./matching { five_members }
-import ./rankings { ranker }
+import ./matching { column, five_members }
 import ./mine
+import ./rankings { ranker }
 import ./region { set_up }
 import ./regulars { removal }
 
@@ -18,9 +18,9 @@ test "classes are ordered by first choices, and each bar fits its figures"
     tab = region.max.open_tab("/closures/{region.closure}")
     tab.click("Most wanted")
     expect tab.texts(css("tbody strong")) == ["Yoga", "Spin", "Boxing"]
-    expect tab.texts(css("tbody td:nth-child(3)")) == ["3", "2", "1"]
-    expect tab.texts(css("tbody td:nth-child(4)")) == ["4", "5", "3"]
-    expect tab.texts(css("tbody td:nth-child(5)")) == ["1", "2", "4"]
+    expect column(tab, 3) == ["3", "2", "1"]
+    expect column(tab, 4) == ["4", "5", "3"]
+    expect column(tab, 5) == ["1", "2", "4"]
 
     // A full bar is spin's five, so yoga's 3, 4 and 1 are each that many fifths.
     for (part, style) in [
@@ -35,7 +35,7 @@ test "a second choice counts as a first once the first is removed" with scenario
   play(() => {
     region = set_up()
     _ = ranker(region, "ann", "2020-01-01", [region.yoga, region.boxing])
-    region.max.send(Server.classes.remove(region.closure, seen_class(region, region.yoga)))
+    remove_class(region, region.yoga)
     top = copy region.max.send(Server.demand.most_wanted(region.closure))[0]
     expect top.class.id == region.boxing and top.first_choice_of == 1
   })

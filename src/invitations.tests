@@ -7,21 +7,15 @@ import server/scenarios {
 import ./account { signed_in }
 import ./branches
 import ./central { dates, set_up }
-import ./closures { day, reschedule_to }
+import ./closures { reschedule_to }
 import ./main { play }
 import ./matching { outcome }
 import ./member_mail { from_now_on, mail_to }
 import ./people { id_of, set_disabled_for }
 import ./rankings { ranker }
 import ./region { Region }
-import ./regulars { removal }
+import ./regulars { add_to_list, removal }
 import ./reset
-
-fn add(region: Region, name: Str) {
-  region.regional.send(
-    Server.regulars.add(region.closure, name, "{name}@example.com", day("2001-01-01"))
-  )
-}
 
 fn forget(name: Str) -> Reply {
   anonymous().post_call(Server.reset.send_link("{name}@example.com"))
@@ -42,7 +36,7 @@ test "a member with no account is asked to rank, and can get in once the invitat
     region = set_up()
     _ = ranker(region, "di", "2020-01-01", [region.yoga])
     var since = from_now_on()
-    add(region, "ed")
+    add_to_list(region, "ed", "2001-01-01")
     mailed = mail_to("ed", since)
     expect mailed.size == 2 and links_to("ed", since).size == 1
     request = mailed.first_where(it => it.contains("Please rank")) else panic("he wasn't asked")
@@ -71,7 +65,7 @@ test "an expired invitation stays so for a manager or someone who's off the list
     with scenarios {
   play(() => {
     region = set_up()
-    for name in ["ed", "fay"] { add(region, name) }
+    for name in ["ed", "fay"] { add_to_list(region, name, "2001-01-01") }
     region.regional.send(removal(region, "fay"))
     region.regional.send(Server.people.invite("gus", "gus@example.com", :regional_manager))
     wait(24h * 8)
@@ -121,7 +115,7 @@ fn Invitee.undergo(edit self, event: Event, region: Region) {
   match event {
     :added => if not (@is_listed or @is_over or @is_regional or @runs_branch or @is_disabled) {
       since = from_now_on()
-      add(region, "ed")
+      add_to_list(region, "ed", "2001-01-01")
       expect mail_to("ed", since).count(it => it.contains("Please rank")) == 1
       @is_listed = true
     }
@@ -200,7 +194,7 @@ test "each single event decides that as it should, however the address is typed"
 test "a link that's asked for just before the invitation expires still works afterwards"
     with scenarios {
   play(() => {
-    add(set_up(), "ed")
+    add_to_list(set_up(), "ed", "2001-01-01")
     wait(24h * 7 - 5m)
     since = checkpoint()
     _ = forget("ed")
@@ -212,7 +206,7 @@ test "a link that's asked for just before the invitation expires still works aft
 
 test "of several requests at once, one is mailed a link" with scenarios {
   play(() => {
-    add(set_up(), "ed")
+    add_to_list(set_up(), "ed", "2001-01-01")
     wait(24h * each(1, 8))
     since = checkpoint()
     replies = simulate(only: [], () => tasks.map_index(3, _ => forget("ed")))
@@ -223,7 +217,7 @@ test "of several requests at once, one is mailed a link" with scenarios {
 test "the reply is the same for someone who's listed, even from a full disk or past the limit"
     with scenarios {
   play(() => {
-    add(set_up(), "ed")
+    add_to_list(set_up(), "ed", "2001-01-01")
     wait(24h * 8)
     (since, is_full) = (checkpoint(), each(false, true))
     if is_full {

@@ -1,14 +1,14 @@
 import test_tabs { BrowserTab, css }
 import server/scenarios { TestClient, becomes_true, wait }
 import ./account { joined, signed_in }
-import ./classes { seen_class }
-import ./closures { closed, day, reschedule_to }
+import ./classes { remove_class }
+import ./closures { closed, reschedule_to }
 import ./main { play }
 import ./mine
 import ./people { set_disabled_for }
 import ./rankings { ranker }
 import ./region { Region, set_up }
-import ./regulars { redate }
+import ./regulars { add_to_list, redate }
 
 pub data Cast { ann: TestClient, bo: TestClient, cy: TestClient, di: TestClient, ed: TestClient }
 
@@ -37,7 +37,8 @@ pub fn outcome(region: Region) -> List<Text> {
   preview_of(region).turns.map(it => "{it.name}: {it.class?.slot.name else "-"}")
 }
 
-fn column(tab: BrowserTab, number: Int) -> List<Text> {
+// The cells of a table's column, counting from 1.
+pub fn column(tab: BrowserTab, number: Int) -> List<Text> {
   tab.texts(css("tbody td:nth-child({number})"))
 }
 
@@ -80,9 +81,7 @@ test "a corrected join date changes the turns, and a tie goes to whoever was lis
     _ = joined("amy")  // Her account is the older one, which mustn't count.
     _ = ranker(region, "zed", "2020-01-01", [region.yoga])
     wait(1m)
-    region.regional.send(
-      Server.regulars.add(region.closure, "amy", "amy@example.com", day("2020-01-01"))
-    )
+    add_to_list(region, "amy", "2020-01-01")
     signed_in("amy").send(Server.rankings.add(region.closure, region.yoga))
     expect outcome(region) == ["zed: Yoga", "amy: -"]
     _ = region.regional.send(redate(region, "amy", "2019-12-31"))
@@ -94,7 +93,7 @@ test "a class that's removed counts as nobody's choice" with scenarios {
   play(() => {
     region = set_up()
     _ = five_members(region)
-    region.max.send(Server.classes.remove(region.closure, seen_class(region, region.yoga)))
+    remove_class(region, region.yoga)
     expect outcome(region) == ["ann: Boxing", "bo: Spin", "cy: Spin", "di: -", "ed: -"]
     expect preview_of(region).turns[0].choice == 1
   })

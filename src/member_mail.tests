@@ -2,17 +2,17 @@ import calls { Seen }
 import tasks
 import server/scenarios { Checkpoint, TestClient, checkpoint, last_as_reply, set_peer, wait }
 import ./account { joined }
-import ./classes { seen_class }
-import ./closures { closed, day, reschedule_to }
+import ./classes { remove_class, seen_class }
+import ./closures { cancel_closure, closed, reschedule_to }
 import ./main { play }
 import ./matching { five_members }
 import ./mine
+import ./people
 import ./places { giving_up, taking }
-import ./publishing { cancel, publishing, withdrawing }
+import ./publishing { publishing, withdrawing }
 import ./rankings { ranker }
 import ./region { Region, offer, set_up, slot }
-import ./regulars { listing_of, regular, removal }
-import ./people
+import ./regulars { add_to_list, listing_of, regular, removal }
 
 pub fn newest_mail(name: Str, since: Checkpoint) -> Text {
   wait(1m)
@@ -29,6 +29,12 @@ pub fn only_mail(name: Str, since: Checkpoint) -> Text {
   all = mail_to(name, since)
   expect all.size == 1
   copy all[0]
+}
+
+// The name of whoever got each mail, in the alphabet's order.
+pub fn recipients(since: Checkpoint) -> List<Text> {
+  wait(1m)
+  since.outgoing_calls("MAIL").map(it => Text(it.text.cut('@').0.cut(' ').1 else never)).sorted()
 }
 
 // Lets any earlier mail go first.
@@ -152,7 +158,7 @@ test "a slow mail about a withdrawal isn't overtaken by the cancellation" with s
     region.regional.send(withdrawing(region))
     wait(1s)
     set_peer("smtp", :ok)
-    cancel(region)
+    cancel_closure(region)
     wait(1m)
 
     // This relay lists a mail at once, but a real one may not have it until it answers.
@@ -170,13 +176,10 @@ fn make(change: Change, region: Region) {
       region.regional.send(withdrawing(region))
     }
     :new_dates => reschedule_to(region, closed("2027-03-22", "2027-04-26"))
-    :remove_class =>
-      region.max.send(Server.classes.remove(region.closure, seen_class(region, region.yoga)))
+    :remove_class => remove_class(region, region.yoga)
     :take_off_and_add_back => {
       region.regional.send(removal(region, "ann"))
-      region.regional.send(
-        Server.regulars.add(region.closure, "ann", "ann@example.com", day("2020-01-01"))
-      )
+      add_to_list(region, "ann", "2020-01-01")
     }
   }
 }
@@ -197,7 +200,7 @@ test "a cancellation takes the place of any news that's still waiting" with scen
   play(() => {
     mailed = delayed_mail((region, _) => {
       make(each(Change.all), region)
-      cancel(region)
+      cancel_closure(region)
     })
 
     expect mailed.size == 1 and mailed[0].contains("canceled")
@@ -221,7 +224,7 @@ test "someone who is taken off is told so even if the closure has gone, but not 
     is_back = each(false, true)
     mailed = delayed_mail((region, ann) => {
       region.regional.send(removal(region, "ann"))
-      if is_back { ann.send(Server.mine.sign_up(region.closure)) } else { cancel(region) }
+      if is_back { ann.send(Server.mine.sign_up(region.closure)) } else { cancel_closure(region) }
     })
 
     expect mailed.size == if is_back { 0 } else { 1 }
@@ -260,19 +263,12 @@ test "a delayed mail about a new class is dropped if the member no longer has on
   })
 }
 
-// He has to have joined before the relay goes down.
-fn add_bo(region: Region) {
-  region.regional.send(
-    Server.regulars.add(region.closure, "bo", "bo@example.com", day("2001-01-01"))
-  )
-}
-
 test "a delayed mail about a newly listed class is only sent while it's of use" with scenarios {
   play(() => {
     ending = each("none", "placed", "filled", "removed")
-    bo = joined("bo")
+    bo = joined("bo")  // He has to join before the relay goes down.
     mailed = delayed_mail((region, ann) => {
-      add_bo(region)
+      add_to_list(region, "bo", "2001-01-01")
       region.regional.send(publishing(region))
       ann.send(giving_up(region, region.yoga))
       barre = region.max.send(
@@ -280,9 +276,7 @@ test "a delayed mail about a newly listed class is only sent while it's of use" 
       )
       if ending == "placed" { ann.send(taking(region, region.spin, none)) }
       if ending == "filled" { bo.send(taking(region, barre, none)) }
-      if ending == "removed" {
-        region.max.send(Server.classes.remove(region.closure, seen_class(region, barre)))
-      }
+      if ending == "removed" { remove_class(region, barre) }
     })
 
     expect mailed.count(it => it.contains("Barre")) == if ending == "none" { 1 } else { 0 }
@@ -291,9 +285,9 @@ test "a delayed mail about a newly listed class is only sent while it's of use" 
 
 test "a delayed mail for no place says so if a choice has stopped meeting" with scenarios {
   play(() => {
-    bo = joined("bo")
+    bo = joined("bo")  // He has to join before the relay goes down.
     mailed = delayed_mail((region, _) => {
-      add_bo(region)
+      add_to_list(region, "bo", "2001-01-01")
       bo.send(Server.rankings.add(region.closure, region.yoga))
       region.regional.send(publishing(region))
       reschedule_to(region, closed("2027-03-20", "2027-03-22"))

@@ -1,19 +1,41 @@
 import calls { Edit, Seen }
 import test_tabs { css }
-import server/scenarios { becomes_true, wait }
+import server/scenarios { TestClient, becomes_true, wait }
 import ./account { joined, signed_in }
 import ./closures { closed, day, reschedule_to }
-import ./main { play }
-import ./people { id_of }
-import ./publishing { publishing, withdrawing }
-import ./region { Region, set_up }
-import ./regulars { redate, regular, removal }
-import ./rankings { ranker }
-import ./branches
 import ./demand
-import ./rosters
+import ./main { play }
 import ./matching { preview_of }
+import ./people { Promotion, promote }
 import ./progress
+import ./publishing { publishing, withdrawing }
+import ./rankings { ranker }
+import ./region { set_up }
+import ./regulars { redate, regular, removal }
+import ./rosters
+
+// What a member is shown of their closure while they're ranking.
+pub fn ballot_of(member: TestClient) -> Ballot {
+  :choosing(ballot) = copy member.send(Server.mine.list())[0].standing else panic("they can't rank")
+  ballot
+}
+
+// The same, once it's published.
+pub fn result_of(member: TestClient) -> Result {
+  :decided(told) =
+    copy member.send(Server.mine.list())[0].standing else panic("they have no result")
+  told
+}
+
+// The names of the classes that a member is waiting for.
+pub fn awaited_by(member: TestClient) -> List<Text> {
+  result_of(member).missed.map(it => Text(it.slot.name))
+}
+
+// The names of the classes that they can take.
+pub fn open_to(member: TestClient) -> List<Text> {
+  result_of(member).with_room.map(it => Text(it.slot.name))
+}
 
 test "a member signs up, and sees their date once it's recorded" with scenarios, test_tabs {
   play(() => {
@@ -63,8 +85,7 @@ test "signing up again keeps the date that was recorded" with scenarios {
     region = set_up()
     ann = regular(region, "ann", "2018-01-01")
     ann.send(Server.mine.sign_up(region.closure))
-    expect ann.send(Server.mine.list())[0].standing is :choosing(ballot)
-      and ballot.joined?.year == 2018
+    expect ballot_of(ann).joined?.year == 2018
   })
 }
 
@@ -99,15 +120,6 @@ test "a member's own closure comes first, and its ranking is kept apart from ano
 }
 
 // ## A member who is made a manager
-
-pub type Promotion = to_branch_manager | to_regional_manager
-
-pub fn promote(region: Region, name: Str, promotion: Promotion) {
-  region.regional.send(match promotion {
-    :to_branch_manager => Server.branches.appoint(region.hilltop, name, "{name}@example.com")
-    :to_regional_manager => Server.people.set_role(id_of(region.regional, name), :regional_manager)
-  })
-}
 
 test "a member who is made a manager can't read what's made from their own list's rankings"
     with scenarios {

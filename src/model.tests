@@ -4,8 +4,8 @@ import calls { Edit }
 import time
 import server/scenarios { Checkpoint, TestClient, checkpoint, kill, start, wait }
 import ./account { joined, signed_in }
-import ./classes { seen_class }
-import ./closures { closed, day, reschedule_to }
+import ./classes { remove_class, seen_class }
+import ./closures { cancel_closure, closed, day, reschedule_to }
 import ./demand
 import ./main { play }
 import ./matching { preview_of }
@@ -14,11 +14,11 @@ import ./mine
 import ./people { set_disabled_for }
 import ./places { giving_up, taking }
 import ./progress
-import ./publishing { cancel, withdrawing }
+import ./publishing { withdrawing }
 import ./rankings
 import ./region { Region, offer, set_up }
-import ./rosters
 import ./regulars { redate, removal }
+import ./rosters
 import ./rows { Schedule }
 import ./state { Version }
 
@@ -485,7 +485,7 @@ fn check_against_model(steps: [Step]) {
     }
 
     since = from_now_on()
-    cancel(stage.region)
+    cancel_closure(stage.region)
     compare_mail(since, who => {
       is_told = model.members.any(it => it.who == who)
         and not model.disabled.has(who)

@@ -1,4 +1,4 @@
-import test_tabs { open_tab }
+import test_tabs
 import server/scenarios { TestClient, anonymous, checkpoint, wait }
 import ./account { joined, mailed_code, signed_in }
 import ./branches
@@ -26,6 +26,15 @@ pub fn id_of(staff: TestClient, name: Str) -> Text {
 
 pub fn set_disabled_for(region: Region, name: Str, is_disabled: Bool) {
   region.regional.send(Server.people.set_disabled(id_of(region.regional, name), is_disabled))
+}
+
+pub type Promotion = to_branch_manager | to_regional_manager
+
+pub fn promote(region: Region, name: Str, promotion: Promotion) {
+  region.regional.send(match promotion {
+    :to_branch_manager => Server.branches.appoint(region.hilltop, name, "{name}@example.com")
+    :to_regional_manager => Server.people.set_role(id_of(region.regional, name), :regional_manager)
+  })
 }
 
 test "a regional manager invites another, demotes them, and disables them"

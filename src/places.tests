@@ -3,17 +3,15 @@ import calls { ExportCall }
 import tasks
 import server/scenarios { TestClient, kill, set_peer, start, wait }
 import ./account { joined, signed_in }
-import ./closures { day }
+import ./classes { remove_class, resize }
 import ./main { play }
 import ./matching { outcome }
-import ./member_mail { from_now_on, mail_to, only_mail }
-import ./mine
+import ./member_mail { from_now_on, mail_to, only_mail, recipients }
+import ./mine { awaited_by, ballot_of, open_to }
 import ./publishing { withdrawing }
 import ./region { Region }
-import ./regulars
-import ./waiting {
-  Published, in_the_last_week, mailed, options_of, published, remove_class, resize,
-}
+import ./regulars { add_to_list }
+import ./waiting { Published, in_the_last_week, published }
 
 pub fn taking(region: Region, class_id: Text, holding: Text?) -> ExportCall<()> {
   Server.places.take_class(region.closure, class_id, Seen.of(holding))
@@ -26,8 +24,7 @@ pub fn giving_up(region: Region, class_id: Text?) -> ExportCall<()> {
 // A member is only shown their whole ranking while nothing is published.
 fn ranking_once_withdrawn(region: Region, member: TestClient) -> List<Text> {
   region.regional.send(withdrawing(region))
-  :choosing(ballot) = copy member.send(Server.mine.list())[0].standing else panic("it's withdrawn")
-  ballot.choices
+  ballot_of(member).choices
 }
 
 test "a member who gives up their place drops their lower choices, and can take one with room"
@@ -37,11 +34,11 @@ test "a member who gives up their place drops their lower choices, and can take 
     since = from_now_on()
     ann.send(giving_up(region, yoga))
     expect outcome(region) == ["ann: -", "bo: Yoga", "cy: Spin", "di: Box"]
-    expect mailed(since) == ["bo", "cy", "di"]
+    expect recipients(since) == ["bo", "cy", "di"]
     expect only_mail("bo", since)
       .contains("Its next date is 2027-03-06, and its last is 2027-03-27.")
 
-    expect options_of(ann).0.is_empty()
+    expect awaited_by(ann).is_empty()
     expect ann.send(taking(region, yoga, none)) fails e and e.message == "That class is full."
     ann.send(taking(region, aqua, none))
     expect only_mail("ann", since).contains("You have a place in Aqua")
@@ -73,7 +70,7 @@ test "a member who has stopped waiting is passed over" with scenarios {
     expect remove_class(region, box) fails e and e.message.starts_with("Members hold places")
     remove_class(region, aqua)
     expect outcome(region) == ["ann: Yoga", "bo: Spin", "cy: Box", "di: Yoga"]
-    expect mailed(since) == ["di"]
+    expect recipients(since) == ["di"]
   })
 }
 
@@ -85,7 +82,7 @@ test "a class that's taken goes just above the one that was held, and a withdraw
     expect outcome(region) == ["ann: Yoga", "bo: Aqua", "cy: Spin", "di: Box"]
     ann.send(Server.mine.leave(region.closure))
     expect outcome(region) == ["bo: Yoga", "cy: Spin", "di: Box"]
-    expect options_of(bo).1 == ["Aqua"]
+    expect open_to(bo) == ["Aqua"]
     expect ranking_once_withdrawn(region, bo) == [yoga, aqua, spin]
     expect outcome(region) == ["bo: Yoga", "cy: Spin", "di: Box"]
   })
@@ -118,7 +115,7 @@ test "a page that's behind can't cost a member their new class, and a restart lo
       and e.message.starts_with("You've just been given a place")
     expect outcome(region) == ["bo: Yoga", "cy: Spin", "di: Box"]
     wait(20m)
-    expect mailed(since) == ["bo", "cy", "di"]
+    expect recipients(since) == ["bo", "cy", "di"]
   })
 }
 
@@ -132,7 +129,7 @@ test "giving up a place passes it on just once, even if the server crashes meanw
     same_click.send(call)
     wait(20m)
     expect outcome(region) == ["ann: -", "bo: Yoga", "cy: Spin", "di: Box"]
-    expect Set.of(mailed(since)) == Set.of(["bo", "cy", "di"].map(it => Text(it)))
+    expect Set.of(recipients(since)) == Set.of(["bo", "cy", "di"].map(it => Text(it)))
   })
 }
 
@@ -193,11 +190,9 @@ test "a latecomer displaces nobody, and only one of two who ask for the last pla
     expect joined("flo").send(Server.mine.sign_up(region.closure)) fails e
       and e.message.starts_with("Places have been published")
     (ed, since) = (joined("ed"), from_now_on())
-    region.regional.send(
-      Server.regulars.add(region.closure, "ed", "ed@example.com", day("2001-01-01"))
-    )
+    add_to_list(region, "ed", "2001-01-01")
     expect outcome(region) == ["ed: -", "ann: Yoga", "bo: Spin", "cy: Box", "di: -"]
-    expect mailed(since) == ["ed"]
+    expect recipients(since) == ["ed"]
     expect only_mail("ed", since).contains("You can take any class that has room.")
     expect ed.send(taking(region, yoga, none)) fails e and e.message == "That class is full."
     expect ed.send(Server.rankings.add(region.closure, yoga)) fails e and e.kind is :invalid
@@ -210,7 +205,7 @@ test "a latecomer displaces nobody, and only one of two who ask for the last pla
     (eds, dis) = if replies[0].status() == 200 { ("Aqua", "-") } else { ("-", "Aqua") }
     expect outcome(region) == ["ed: {eds}", "ann: Yoga", "bo: Spin", "cy: Box", "di: {dis}"]
 
-    expect options_of(di).0 == ["Yoga", "Box"] and options_of(ed).0.is_empty()
+    expect awaited_by(di) == ["Yoga", "Box"] and awaited_by(ed).is_empty()
     ann.send(Server.mine.leave(region.closure))
     expect outcome(region) == ["ed: {eds}", "bo: Yoga", "cy: Spin", "di: Box"]
   })
@@ -220,9 +215,7 @@ test "a latecomer who has no account is told to take a class, as well as being i
     with scenarios {
   play(() => {
     (region, since) = (published().region, from_now_on())
-    region.regional.send(
-      Server.regulars.add(region.closure, "ed", "ed@example.com", day("2001-01-01"))
-    )
+    add_to_list(region, "ed", "2001-01-01")
     to_ed = mail_to("ed", since)
     expect to_ed.size == 2 and to_ed.count(it => it.contains("take any class that has room")) == 1
   })

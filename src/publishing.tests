@@ -1,10 +1,10 @@
-import calls { Edit, ExportCall, Seen }
+import calls { Edit, ExportCall }
 import tasks
 import test_tabs { css }
-import server/scenarios { TestClient, becomes_true, wait }
+import server/scenarios { TestClient, wait }
 import ./account { joined, signed_in }
-import ./classes { seen_class }
-import ./closures { closed, day, reschedule_to }
+import ./classes { remove_class }
+import ./closures { cancel_closure, closed, day, reschedule_to }
 import ./main { play }
 import ./matching { five_members, outcome, preview_of }
 import ./mine
@@ -54,7 +54,7 @@ fn make(change: Change, region: Region, member: TestClient) {
       manager.send(Server.classes.add(closure, region.quay, slot("Barre", :monday, 9), offer(1)))
     :resize_class =>
       _ = manager.send(Server.classes.update(closure, spin, Edit.of(offer(2), offer(1))))
-    :remove_class => manager.send(Server.classes.remove(closure, seen_class(region, spin)))
+    :remove_class => remove_class(region, spin)
   }
 }
 
@@ -240,15 +240,10 @@ test "a closure can't be canceled while members hold places" with scenarios {
     region = set_up()
     _ = ann_in(region)
     region.regional.send(publishing(region))
-    expect cancel(region) fails e and e.message.starts_with("Withdraw the matching first")
+    expect cancel_closure(region) fails e and e.message.starts_with("Withdraw the matching first")
     region.regional.send(withdrawing(region))
-    cancel(region)
+    cancel_closure(region)
   })
-}
-
-pub fn cancel(region: Region) {
-  seen = Seen.of(region.regional.send(Server.closures.managed(region.closure)))
-  region.regional.send(Server.closures.cancel(seen))
 }
 
 test "a second preview names whoever a latecomer would displace" with scenarios, test_tabs {

@@ -3,15 +3,14 @@
 import test_tabs { BrowserTab, css }
 import server/scenarios { wait }
 import ./central { set_up }
-import ./classes { seen_class }
+import ./classes { resize, seen_class }
 import ./main { play }
 import ./matching { outcome }
-import ./member_mail { from_now_on, mail_to }
+import ./member_mail { from_now_on, recipients }
 import ./publishing { publishing, withdrawing }
 import ./rankings { ranker }
 import ./region { Region }
 import ./sessions { publish_four }
-import ./waiting { resize }
 
 const edit_yoga = "Edit Yoga, Sat 10:00 AM at North"
 
@@ -31,7 +30,7 @@ test "a manager is asked before raising a class's places, and canceling changes 
     expect tab.is_visible("Raise Yoga from 1 place to 22?")
     expect tab.is_visible("Anyone who's waiting for it moves in at once, and can't be moved back.")
     tab.click(css("dialog:not(.form-dialog) button", text: "Cancel"))
-    expect mail_to("di", since).is_empty() and since.outgoing_calls("MAIL").is_empty()
+    expect recipients(since).is_empty()
     expect yoga_places(region) == 1
 
     tab.type("Spare places", "2")

@@ -1,26 +1,20 @@
 import tasks
 import test_tabs { BrowserTab, css }
 import server/scenarios { TestClient, anonymous, becomes_true, kill, start, wait }
-import ./account { joined, signed_in }
-import ./classes { seen_class }
+import ./account { joined }
+import ./classes { remove_class }
 import ./closures { closed, reschedule_to }
+import ./demand
 import ./main { play }
+import ./mine { ballot_of }
 import ./region { Region, set_up }
 import ./regulars { regular, removal }
-import ./mine
-import ./demand
 
 // Puts someone on the list, and has them rank these classes.
 pub fn ranker(region: Region, name: Str, since: Str, choices: [Text]) -> TestClient {
   member = regular(region, name, since)
   for id in choices { member.send(Server.rankings.add(region.closure, id)) }
   member
-}
-
-fn saved_choices(member: TestClient) -> List<Text> {
-  :choosing(ballot) =
-    copy member.send(Server.mine.list())[0].standing else panic("they aren't choosing")
-  ballot.choices
 }
 
 fn shown_choices(tab: BrowserTab) -> List<Text> { tab.texts(css(".choice strong")) }
@@ -43,7 +37,7 @@ test "a member ranks classes, reorders them and drops one" with scenarios, test_
     expect shown_choices(tab) == ["Boxing", "Yoga", "Spin"]
     tab.click("Drop {boxing_label}")
     expect shown_choices(tab) == ["Yoga", "Spin"]
-    expect saved_choices(ann) == [region.yoga, region.spin]
+    expect ballot_of(ann).choices == [region.yoga, region.spin]
   })
 }
 
@@ -54,7 +48,7 @@ test "a ranking can be reordered by its handles" with scenarios, test_tabs {
     tab = ann.open_tab("/")
     tab.focus(css(".ranking li:first-child button[aria-pressed]"))
     for key in ["space", "down", "down", "space"] { tab.press(key) }
-    expect saved_choices(ann) == [region.spin, region.boxing, region.yoga]
+    expect ballot_of(ann).choices == [region.spin, region.boxing, region.yoga]
   })
 }
 
@@ -81,7 +75,7 @@ test "a class is ranked once whatever the network does, and outlasts a restart"
     wait(45s)
     kill()
     start([])
-    expect saved_choices(ann) == [region.yoga]
+    expect ballot_of(ann).choices == [region.yoga]
   })
 }
 
@@ -94,7 +88,7 @@ test "changes from several devices at once are all kept" with scenarios {
       wanted.size,
       i => ann.post_call(Server.rankings.add(region.closure, wanted[i])),
     )
-    expect saved_choices(ann).sorted() == wanted[..3].sorted()
+    expect ballot_of(ann).choices.sorted() == wanted[..3].sorted()
   })
 }
 
@@ -117,7 +111,7 @@ test "a member is told when a class that they ranked is removed" with scenarios,
     region = set_up()
     ann = ranker(region, "ann", "2020-01-01", [region.yoga, region.spin])
     tab = ann.open_tab("/")
-    region.max.send(Server.classes.remove(region.closure, seen_class(region, region.yoga)))
+    remove_class(region, region.yoga)
     expect becomes_true(15s, () => tab.is_visible("1 class that you ranked is no longer on offer."))
     expect shown_choices(tab) == ["Spin"]
       and tab.texts(css(".timetable .buttons"))[0] == "1st choice"
@@ -137,7 +131,7 @@ test "only someone on the list can rank, and leaving it deletes their ranking" w
     region.regional.send(removal(region, "ann"))
     expect ann.send(adding) fails e and e.kind is :forbidden
     ann.send(Server.mine.sign_up(region.closure))
-    expect saved_choices(ann).is_empty()
+    expect ballot_of(ann).choices.is_empty()
   })
 }
 

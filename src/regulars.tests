@@ -9,10 +9,15 @@ import ./mine
 import ./people
 import ./rankings
 
+// Puts someone on the list, whether or not they have an account.
+pub fn add_to_list(region: Region, name: Str, since: Str) {
+  region.regional.send(Server.regulars.add(region.closure, name, "{name}@example.com", day(since)))
+}
+
 // Has someone create an account, and puts them on the list.
 pub fn regular(region: Region, name: Str, since: Str) -> TestClient {
   member = joined(name)
-  region.regional.send(Server.regulars.add(region.closure, name, "{name}@example.com", day(since)))
+  add_to_list(region, name, since)
   member
 }
 

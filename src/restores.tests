@@ -3,9 +3,9 @@ import test_tabs { css }
 import server/scenarios { TestClient, main_host, send_sigterm, start }
 import ./central { set_up }
 import ./main { play }
-import ./matching { outcome, preview_of }
-import ./member_mail { from_now_on, mail_to }
-import ./mine
+import ./matching { column, outcome, preview_of }
+import ./member_mail { from_now_on, recipients }
+import ./mine { ballot_of }
 import ./publishing { publishing, withdrawing }
 import ./rankings { ranker }
 import ./region { Region }
@@ -44,10 +44,10 @@ test "a preview from before a restore is out of date, and a new one outlasts a r
     expect tab.has_text(css(".alert"), "has changed since this preview")
     expect tab.is_disabled("Publish this matching")
     expect region.regional.send(from_preview) fails e and e.message.contains("since this preview")
-    expect mail_to("bo", since).is_empty() and since.outgoing_calls("MAIL").is_empty()
+    expect recipients(since).is_empty()
 
     tab.click("Preview again")
-    expect tab.texts(css("tbody td:nth-child(4)")) == ["", "Yoga at North"]
+    expect column(tab, 4) == ["", "Yoga at North"]
     start([])
     _ = from_now_on()
     tab.click("Publish this matching")
@@ -78,8 +78,7 @@ fn Scene.take_steps(self, steps: [Step]) {
       _ = @region.regional.send(redate(@region, "bo", "{year}-01-01"))
     } else {
       member = if step is :ann_reranks { @ann } else { @bo }
-      :choosing(ballot) = copy member.send(Server.mine.list())[0].standing else panic("it's open")
-      member.send(Server.rankings.move(@region.closure, ballot.choices[0], none))
+      member.send(Server.rankings.move(@region.closure, ballot_of(member).choices[0], none))
     }
   }
 }

@@ -2,6 +2,7 @@ import test_tabs { BrowserTab, css }
 import server/scenarios { becomes_true, kill, start, wait }
 import ../share/week { Weekday }
 import ./account { joined }
+import ./classes { resize }
 import ./closures { closed, day }
 import ./corrections { Scene }
 import ./main { play }
@@ -11,7 +12,7 @@ import ./places { taking }
 import ./publishing { publishing, withdrawing }
 import ./region { set_up, slot }
 import ./regulars { regular }
-import ./waiting { Published, in_the_last_week, published, resize }
+import ./waiting { Published, in_the_last_week, published }
 
 // Those of a class at 10:00, as they stand at the start of this day.
 fn sessions_on(today: Str, schedule: Schedule, weekday: Weekday) -> Sessions? {

@@ -1,21 +1,20 @@
 // When a class's sessions begin, and which day it is, in the region's time zone.
 import test_tabs { css }
 import time
-import server/scenarios { TestClient, checkpoint, move_clock, start }
+import server/scenarios { checkpoint, move_clock, start }
 import ./account { joined, signed_in }
 import ./central { dates, plan, set_up }
-import ./classes
+import ./classes { list_class }
 import ./closures { closed, day }
 import ./main { play }
 import ./matching { outcome }
-import ./member_mail { from_now_on, mail_to, only_mail }
-import ./mine
+import ./member_mail { from_now_on, only_mail, recipients }
+import ./mine { open_to, result_of }
 import ./places { giving_up, taking }
 import ./publishing { publishing }
 import ./rankings { ranker }
 import ./region { Region, offer, slot }
 import ./regulars { redate }
-import ./waiting { options_of }
 
 // Bo gets Spin and Cy gets Yoga. Cy and Flo are waiting for Spin, and Di for Yoga.
 pub fn publish_four(region: Region) {
@@ -58,9 +57,9 @@ test "a place is passed on until its class's last session begins, and not after"
     }
 
     expect outcome(region) == ["bo: -", "cy: Yoga", "di: -", "flo: -"]
-    expect mail_to("cy", since).is_empty() and since.outgoing_calls("MAIL").is_empty()
+    expect recipients(since).is_empty()
     flo = signed_in("flo")
-    expect options_of(flo).1.is_empty()
+    expect open_to(flo).is_empty()
     expect flo.send(taking(region, region.spin, none)) fails e
       and e.message.contains("no longer meets")
   })
@@ -144,7 +143,7 @@ test "a class can't be listed once its last session has begun, and the refusal s
     with scenarios {
   play(() => {
     region = go_to(at("2027-03-22T10:00:00Z"), set_up())
-    expect central.list_class(region, "Barre", :monday) fails e
+    expect list_class(region, "Barre", :monday) fails e
       and e.message == "It wouldn't meet, as its last session while the gym is closed has begun."
   })
 }
@@ -184,7 +183,7 @@ test "what has begun, and which day it is, go by the region's clocks" with scena
     expect notice.is_over == (today == day("2027-03-29"))
     if notice.is_over { return }
 
-    :decided(told) = copy bo.send(Server.mine.list())[0].standing else panic("it's published")
+    told = result_of(bo)
     expect told.place?.sessions?.next == left.first() and told.place?.sessions?.last == left.last()
     expect (told.place?.sessions?.count else 0) == left.size
 

@@ -1,21 +1,20 @@
 // Cases that the owner worked out by hand, for places that change hands.
-import calls { CallError, Edit }
 import test_tabs { css }
-import server/scenarios { Checkpoint, TestClient, checkpoint, wait }
+import server/scenarios { TestClient, checkpoint, wait }
 import ./account { joined, signed_in }
 import ./branches
-import ./classes { seen_class }
-import ./closures { day, reschedule_to }
-import ./central { dates, list_class, plan }
+import ./central { dates, plan }
+import ./classes { list_class, remove_class, resize }
+import ./closures { reschedule_to }
 import ./main { play }
 import ./matching { outcome }
-import ./member_mail { from_now_on, newest_mail, only_mail }
-import ./mine { Promotion }
-import ./people { id_of, set_disabled_for }
+import ./member_mail { from_now_on, newest_mail, only_mail, recipients }
+import ./mine { open_to }
+import ./people { Promotion, id_of, set_disabled_for }
 import ./publishing { publishing, withdrawing }
 import ./rankings { ranker }
-import ./region { Region, offer }
-import ./regulars { removal }
+import ./region { Region }
+import ./regulars { add_to_list, removal }
 
 // The texts are the ids of North's classes.
 pub data Published {
@@ -44,28 +43,13 @@ pub fn published() -> Published {
   Published { region, ann, bo, cy, di, yoga, spin, box, aqua }
 }
 
-// The names of the classes that a member is waiting for, and of those that they can take.
-pub fn options_of(member: TestClient) -> (List<Text>, List<Text>) {
-  :decided(told) = copy member.send(Server.mine.list())[0].standing else panic("it's published")
-  (told.missed.map(it => Text(it.slot.name)), told.with_room.map(it => Text(it.slot.name)))
-}
-
-// A name for each mail that has been sent, in the alphabet's order.
-pub fn mailed(since: Checkpoint) -> List<Text> {
-  wait(1m)
-  names: List<Text> = ["ann", "bo", "cy", "di", "ed"]
-  sent = names.flat_map(name => since.outgoing_calls("MAIL {name}@example.com").map(_ => copy name))
-  expect since.outgoing_calls("MAIL").size == sent.size
-  sent
-}
-
 test "a member who leaves passes their place on, and so does each who moves up" with scenarios {
   play(() => {
     Published { region, ann, .. } = published()
     (late_withdraw, since) = (withdrawing(region), from_now_on())
     ann.send(Server.mine.leave(region.closure))
     expect outcome(region) == ["bo: Yoga", "cy: Spin", "di: Box"]
-    expect mailed(since) == ["bo", "cy", "di"]
+    expect recipients(since) == ["bo", "cy", "di"]
     to_bo = only_mail("bo", since)
     expect to_bo.contains("any earlier place is gone") and to_bo.contains("a place in Yoga")
     expect to_bo.contains("Its next date is 2027-03-06, and its last is 2027-03-27.")
@@ -85,12 +69,12 @@ test "a disabled member keeps their place and their turn, until they're taken of
 
     ann.send(Server.mine.leave(region.closure))
     expect outcome(region) == ["bo: Yoga", "cy: Spin", "di: Box"]
-    expect mailed(since) == ["cy", "di"]
+    expect recipients(since) == ["cy", "di"]
 
     since = from_now_on()
     region.regional.send(removal(region, "bo"))
-    expect outcome(region) == ["cy: Spin", "di: Yoga"] and mailed(since) == ["di"]
-    expect options_of(cy).1 == ["Box", "Aqua"]
+    expect outcome(region) == ["cy: Spin", "di: Yoga"] and recipients(since) == ["di"]
+    expect open_to(cy) == ["Box", "Aqua"]
   })
 }
 
@@ -102,9 +86,7 @@ test "of two who joined on the same day, whoever was listed first moves in" with
     amy = joined("amy")  // Her account is the older one, which mustn't count.
     _ = ranker(region, "zed", "2020-01-01", [yoga])
     wait(1m)
-    region.regional.send(
-      Server.regulars.add(region.closure, "amy", "amy@example.com", day("2020-01-01"))
-    )
+    add_to_list(region, "amy", "2020-01-01")
     amy.send(Server.rankings.add(region.closure, yoga))
     region.regional.send(publishing(region))
     ann.send(Server.mine.leave(region.closure))
@@ -127,11 +109,11 @@ test "a class that no longer meets admits nobody, until new dates make it meet a
     Published { region, bo, .. } = in_the_last_week()
     since = from_now_on()
     bo.send(Server.mine.leave(region.closure))
-    expect outcome(region) == ["ann: Yoga", "cy: Box", "di: -"] and mailed(since).is_empty()
+    expect outcome(region) == ["ann: Yoga", "cy: Box", "di: -"] and recipients(since).is_empty()
 
     reschedule_to(region, dates("2027-03-01", "2027-04-05"))
     expect outcome(region) == ["ann: Yoga", "cy: Spin", "di: Box"]
-    expect mailed(since) == ["ann", "cy", "di"]
+    expect recipients(since) == ["ann", "cy", "di"]
     for (name, class, sessions) in [
       ("ann", "Yoga", "Its next date is 2027-03-27, and its last is 2027-04-03."),
       ("cy", "Spin", "Its only date is 2027-03-29."),
@@ -146,15 +128,6 @@ test "a class that no longer meets admits nobody, until new dates make it meet a
 }
 
 // ## Managers
-
-pub fn resize(region: Region, manager: TestClient, class_id: Text, places: Int) fails CallError {
-  change = Edit.of(seen_class(region, class_id).value.offer, offer(places))
-  _ = manager.send(Server.classes.update(region.closure, class_id, change, is_confirmed: true))
-}
-
-pub fn remove_class(region: Region, class_id: Text) fails CallError {
-  region.max.send(Server.classes.remove(region.closure, seen_class(region, class_id)))
-}
 
 test "more places are filled at once, and a class keeps those that are taken"
     with scenarios, test_tabs {
@@ -174,7 +147,7 @@ test "more places are filled at once, and a class keeps those that are taken"
     }
 
     expect outcome(region) == ["ann: Yoga", "bo: Yoga", "cy: Spin", "di: Yoga"]
-    expect mailed(since) == ["bo", "cy", "di"]
+    expect recipients(since) == ["bo", "cy", "di"]
   })
 }
 
@@ -188,7 +161,7 @@ test "the unplaced are mailed what they can do, and then any newly listed class"
 
     since = from_now_on()
     _ = list_class(region, "Barre", :sunday)
-    expect mailed(since) == ["di"]
+    expect recipients(since) == ["di"]
     expect only_mail("di", since)
       .starts_with("Barre at North, on Sundays at 10:00, has been listed.")
   })
