@@ -1,11 +1,11 @@
 import calls { CallError }
 import test_tabs { css }
-import server/scenarios { TestClient, wait }
+import server/scenarios { TestClient }
 import ../share/week { Weekday }
-import ./account { joined, signed_in }
+import ./account { joined }
 import ./closures { closed, reschedule_to }
 import ./main { play }
-import ./region { Region, offer, set_up, slot }
+import ./region { Region, at, go_to, offer, set_up, slot }
 
 pub fn seen_class(region: Region, id: Str) -> Seen<ListedClass> {
   all = region.regional.send(Server.classes.list(region.closure)).classes
@@ -104,9 +104,7 @@ test "an edit or a removal from a screen that's behind is refused" with scenario
 
 test "no class can be listed once the gym has reopened" with scenarios {
   play(() => {
-    Region { closure, quay, .. } = set_up()
-    wait(24h * 56)
-    manager = signed_in("max")
+    Region { max: manager, closure, quay, .. } = go_to(at("2027-04-26T09:00:00Z"), set_up())
     expect manager.send(Server.classes.list(closure)).hosts.is_empty()
     expect manager.send(
       Server.classes.add(closure, quay, slot("Barre", :monday, 9), offer(1))

@@ -3,7 +3,7 @@ import calls { CallError, Edit }
 import tasks
 import test_tabs { BrowserTab, css }
 import server/scenarios { TestClient, becomes_true, kill, start, wait }
-import ./account { joined, signed_in }
+import ./account { joined }
 import ./central { dates, plan }
 import ./classes { list_class, resize }
 import ./closures { day }
@@ -15,7 +15,7 @@ import ./people { promote }
 import ./places { taking }
 import ./publishing { publishing, withdrawing }
 import ./rankings { ranker }
-import ./region { Region }
+import ./region { Region, at, go_to }
 import ./regulars { listing_of, redate, regular }
 import ./waiting { in_the_last_week }
 
@@ -151,10 +151,8 @@ test "only a regional manager who isn't on the list corrects a date, until the g
     promote(region, "cy", :to_regional_manager)
     expect cy.send(call) fails e and e.message.starts_with("You're on this closure's list")
 
-    wait(24h * 78)  // until March 28
-    correct(Region { ..region, regional: signed_in("admin") }, "bo", "2011-01-01")
-    wait(24h)
-    later = Region { ..region, regional: signed_in("admin") }
+    correct(go_to(at("2027-03-28T09:00:00Z"), region), "bo", "2011-01-01")
+    later = go_to(at("2027-03-29T09:00:00Z"), region)
     expect later.regional.send(call) fails e and e.message.starts_with("The gym has reopened")
     expect listing_of(later, "di").joined == day("2020-01-01")
   })

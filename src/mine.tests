@@ -1,6 +1,6 @@
 import calls { Edit, Seen }
 import test_tabs { css }
-import server/scenarios { TestClient, becomes_true, wait }
+import server/scenarios { TestClient, becomes_true }
 import ./account { joined, signed_in }
 import ./closures { closed, day, reschedule_to }
 import ./demand
@@ -10,7 +10,7 @@ import ./people { Promotion, promote }
 import ./progress
 import ./publishing { publishing, withdrawing }
 import ./rankings { ranker }
-import ./region { set_up }
+import ./region { at, go_to, set_up }
 import ./regulars { redate, regular, removal }
 import ./rosters
 
@@ -95,7 +95,7 @@ test "a manager can't sign up, and nobody can once the gym has reopened" with sc
     expect region.max.send(Server.mine.list()).is_empty()
     expect region.max.send(Server.mine.sign_up(region.closure)) fails e and e.kind is :forbidden
 
-    wait(24h * 56)
+    _ = go_to(at("2027-04-26T09:00:00Z"), region)
     ann = signed_in("ann")
     expect ann.open_tab("/").is_visible("Every gym is open")
     expect ann.send(Server.mine.sign_up(region.closure)) fails e
@@ -132,7 +132,7 @@ test "a member who is made a manager can't read what's made from their own list'
     stage = each("ranking", "published", "over")
     if stage != "ranking" { region.regional.send(publishing(region)) }
     (publish, withdraw) = (publishing(region), withdrawing(region))
-    if stage == "over" { wait(24h * 56) }
+    if stage == "over" { _ = go_to(at("2027-04-26T09:00:00Z"), region) }
 
     promoted = if stage == "over" { signed_in("ann") } else { ann }
     expect promoted.send(Server.demand.most_wanted(closure)) fails e and e.kind is :forbidden

@@ -9,7 +9,7 @@ import ./matching { outcome }
 import ./member_mail { from_now_on, mail_to, only_mail, recipients }
 import ./mine { awaited_by, ballot_of, open_to }
 import ./publishing { withdrawing }
-import ./region { Region }
+import ./region { Region, at, go_to }
 import ./regulars { add_to_list }
 import ./waiting { Published, in_the_last_week, published }
 
@@ -164,9 +164,8 @@ test "no place changes hands off the list, after a withdrawal or once the gym ha
     why = each("You aren't on the list", "No places are published", "The gym has reopened")
     if why == "No places are published" { region.regional.send(withdrawing(region)) }
     if why == "The gym has reopened" {
-      wait(24h * 79)  // until March 29
-      later = Region { ..region, regional: signed_in("admin") }
-      expect resize(later, signed_in("max"), yoga, 2) fails e and e.message.starts_with(why)
+      later = go_to(at("2027-03-29T09:00:00Z"), region)
+      expect resize(later, later.max, yoga, 2) fails e and e.message.starts_with(why)
       expect signed_in("di").send(taking(region, aqua, none)) fails e and e.message.starts_with(why)
       expect signed_in("di").send(Server.mine.leave(region.closure)) fails e
         and e.message.starts_with(why)

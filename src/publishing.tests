@@ -9,7 +9,7 @@ import ./main { play }
 import ./matching { five_members, outcome, preview_of }
 import ./mine
 import ./rankings { ranker }
-import ./region { Region, offer, set_up, slot }
+import ./region { Region, at, go_to, offer, set_up, slot }
 import ./regulars { redate, removal }
 
 // The call that would publish the matching as it is now.
@@ -212,9 +212,8 @@ test "a matching isn't published with a date missing, by a branch manager, or af
       and e.message.starts_with("1 member has no join date.")
     region.regional.send(removal(region, "new"))
     too_late = publishing(region)
-    wait(24h * 56)
-    expect signed_in("admin").send(too_late) fails e
-      and e.message.starts_with("The gym has reopened")
+    later = go_to(at("2027-04-26T09:00:00Z"), region)
+    expect later.regional.send(too_late) fails e and e.message.starts_with("The gym has reopened")
   })
 }
 
@@ -225,8 +224,9 @@ test "a preview can be published until a class's last session begins, and not af
     _ = ann_in(region)
     reschedule_to(region, closed("2027-03-15", "2027-03-22"))
     from_preview = publishing(region)
-    wait(24h * 15 - if has_begun { 2h } else { 2h + 1m })  // Spin meets only at 07:00 on March 16.
-    reply = signed_in("admin").post_call(from_preview)
+    only_spin = at("2027-03-16T07:00:00Z")
+    later = go_to(if has_begun { only_spin } else { only_spin - 1m }, region)
+    reply = later.regional.post_call(from_preview)
     if not has_begun {
       expect reply.status() == 200
     } else {
@@ -266,18 +266,17 @@ test "the day to rank by is advice, to the manager before it and to members afte
     region = set_up()
     _ = ann_in(region)
     address: Text = "/closures/{region.closure}/matching"
-    wait(24h * 9)
+    on_the_day = go_to(at("2027-03-10T09:00:00Z"), region)
     expect signed_in("ann").open_tab("/").is_visible("Please rank by Wednesday, Mar 10.")
-    expect signed_in("admin").open_tab(address).has_text(css("main"), "closes rankings early")
+    expect on_the_day.regional.open_tab(address).has_text(css("main"), "closes rankings early")
 
-    wait(24h)
+    day_after = go_to(at("2027-03-11T09:00:00Z"), region)
     ann = signed_in("ann")
     expect ann.open_tab("/", browser: "phone")
       .has_text(css("main"), "Rankings were due on Wednesday, Mar 10")
-    expect not signed_in("admin")
-      .open_tab(address, browser: "office")
+    expect not day_after.regional.open_tab(address, browser: "office")
       .has_text(css("main"), "closes rankings early")
-    make(:rank, region, ann)
+    make(:rank, day_after, ann)
   })
 }
 
@@ -287,8 +286,8 @@ test "once the gym has reopened, the screens for classes and members offer no ch
     region = set_up()
     _ = ann_in(region)
     region.regional.send(publishing(region))
-    wait(24h * 56)
-    tab = signed_in("admin").open_tab("/closures/{region.closure}/classes")
+    later = go_to(at("2027-04-26T09:00:00Z"), region)
+    tab = later.regional.open_tab("/closures/{region.closure}/classes")
     expect tab.has_text(css(".alert"), "The gym has reopened")
     expect tab.count(css(".timetable button")) == 0 and not tab.is_visible("List a class")
     tab.click("Members")

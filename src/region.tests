@@ -1,6 +1,6 @@
 // The small region that most scenes are set in.
 import time
-import server/scenarios { TestClient }
+import server/scenarios { TestClient, checkpoint, wait }
 import ../share/week { Weekday }
 import ./account { signed_in }
 import ./branches { add_branch, manager_of }
@@ -39,3 +39,12 @@ pub fn slot(name: Str, weekday: Weekday, hour: Int) -> Slot {
 }
 
 pub fn offer(places: Int) -> Offer { Offer { places, instructor: "", note: "" } }
+
+pub fn at(text: Str) -> Moment { time.parse(text) else panic("that isn't a time") }
+
+// Waits until that moment, and signs the managers in again, since their sessions may have ended.
+// Members have to sign in again too.
+pub fn go_to(moment: Moment, region: Region) -> Region {
+  wait(Duration.from_ms(moment.ms() - checkpoint().at))
+  Region { ..region, regional: signed_in("admin"), max: signed_in("max") }
+}

@@ -1,7 +1,7 @@
 // When a class's sessions begin, and which day it is, in the region's time zone.
 import test_tabs { css }
 import time
-import server/scenarios { checkpoint, move_clock, start }
+import server/scenarios { checkpoint, start }
 import ./account { joined, signed_in }
 import ./central { dates, plan, set_up }
 import ./classes { list_class }
@@ -13,7 +13,7 @@ import ./mine { open_to, result_of }
 import ./places { giving_up, taking }
 import ./publishing { publishing }
 import ./rankings { ranker }
-import ./region { Region, offer, slot }
+import ./region { Region, at, go_to, offer, slot }
 import ./regulars { redate }
 
 // Bo gets Spin and Cy gets Yoga. Cy and Flo are waiting for Spin, and Di for Yoga.
@@ -23,15 +23,6 @@ pub fn publish_four(region: Region) {
   _ = ranker(region, "di", "2020-01-01", [region.yoga])
   _ = ranker(region, "flo", "2021-01-01", [region.spin])
   region.regional.send(publishing(region))
-}
-
-fn at(text: Str) -> Moment { time.parse(text) else panic("that isn't a time") }
-
-// Sets the clock, and signs the managers in again.
-fn go_to(moment: Moment, region: Region) -> Region {
-  _ = from_now_on()
-  move_clock(Duration.from_ms(moment.ms() - checkpoint().at))
-  Region { ..region, regional: signed_in("admin"), max: signed_in("max") }
 }
 
 // What their page says of the dates of their class.

@@ -13,7 +13,7 @@ import ./mine { open_to }
 import ./people { Promotion, id_of, set_disabled_for }
 import ./publishing { publishing, withdrawing }
 import ./rankings { ranker }
-import ./region { Region }
+import ./region { Region, at, go_to }
 import ./regulars { add_to_list, removal }
 
 // The texts are the ids of North's classes.
@@ -97,8 +97,7 @@ test "of two who joined on the same day, whoever was listed first moves in" with
 // It's Tuesday, March 23, so Spin has had its last session. Everyone has had to sign in again.
 pub fn in_the_last_week() -> Published {
   early = published()
-  wait(24h * 73)
-  region = Region { ..early.region, regional: signed_in("admin"), max: signed_in("max") }
+  region = go_to(at("2027-03-23T09:00:00Z"), early.region)
   (ann, bo, cy, di) = (signed_in("ann"), signed_in("bo"), signed_in("cy"), signed_in("di"))
   Published { ..early, region, ann, bo, cy, di }
 }
