@@ -11,11 +11,12 @@ import ./closures { closed, day }
 import ./main { play }
 import ./matching
 import ./mine
+import ./northgate
 import ./people { Promotion, id_of, invited, promote }
 import ./places { giving_up, taking }
 import ./publishing { publishing, withdrawing }
-import ./rankings { ranker }
-import ./region { Region, offer, set_up, slot }
+import ./rankings { choosing, ranker }
+import ./region { Region, offer, slot }
 import ./regulars { regular }
 import ./reset
 
@@ -145,11 +146,11 @@ test "a member can't tell what another has ranked, or whether they've ranked at 
     with scenarios {
   set_time_limit(10m)
   two_worlds.run(play, worlds => {
-    region = set_up()
+    region = northgate.set_up()
     ann = regular(region, "ann", "2010-01-01")
-    bo = ranker(region, "bo", "2020-01-01", [region.yoga, region.spin])
+    bo = ranker(region, "bo", "2020-01-01", ["Yoga", "Spin"])
     _ = worlds.secretly(owner: ann, outsiders: [bo, joined("mal"), anonymous()], () => {
-      ann.post_call(Server.rankings.add(region.closure, region.yoga))
+      ann.post_call(choosing(region, "Yoga"))
     })
 
     use_a_link(bo, region)
@@ -167,14 +168,14 @@ test "once it's published, a member can't tell what another got" with scenarios 
   set_time_limit(10m)
   stage = each(Stage.published, Stage.withdrawn)
   two_worlds.run(play, worlds => {
-    region = set_up()
+    region = northgate.set_up()
     ann = regular(region, "ann", "2010-01-01")
-    bo = ranker(region, "bo", "2020-01-01", [region.yoga])
+    bo = ranker(region, "bo", "2020-01-01", ["Yoga"])
     _ = worlds.secretly_either(
       owner: ann,
       outsiders: [bo],
-      () => ann.post_call(Server.rankings.add(region.closure, region.spin)),
-      () => ann.post_call(Server.rankings.add(region.closure, region.boxing)),
+      () => ann.post_call(choosing(region, "Spin")),
+      () => ann.post_call(choosing(region, "Boxing")),
     )
 
     go_on_to(stage, region)
@@ -187,9 +188,10 @@ type Step = reorder | drop_first | drop_last
 // Ann has ranked spin, boxing and yoga. No step changes what Bo gets, which is yoga.
 fn take_step(step: Step, region: Region) -> ExportCall<()> {
   match step {
-    :reorder => Server.rankings.move(region.closure, region.boxing, region.spin)
-    :drop_first => Server.rankings.remove(region.closure, region.spin)
-    :drop_last => Server.rankings.remove(region.closure, region.yoga)
+    :reorder =>
+      Server.rankings.move(region.closure, region.class_id("Boxing"), region.class_id("Spin"))
+    :drop_first => Server.rankings.remove(region.closure, region.class_id("Spin"))
+    :drop_last => Server.rankings.remove(region.closure, region.class_id("Yoga"))
   }
 }
 
@@ -203,9 +205,9 @@ test "a member can't tell that another has reordered or dropped a choice" with s
     (Step.drop_first, Stage.withdrawn),
   )
   two_worlds.run(play, worlds => {
-    region = set_up()
-    ann = ranker(region, "ann", "2010-01-01", [region.spin, region.boxing, region.yoga])
-    bo = ranker(region, "bo", "2020-01-01", [region.yoga, region.spin])
+    region = northgate.set_up()
+    ann = ranker(region, "ann", "2010-01-01", ["Spin", "Boxing", "Yoga"])
+    bo = ranker(region, "bo", "2020-01-01", ["Yoga", "Spin"])
     _ = worlds.secretly(owner: ann, outsiders: [bo], () => ann.post_call(take_step(step, region)))
     go_on_to(stage, region)
     use_a_link(bo, region)
@@ -220,19 +222,19 @@ test "a member can't tell that another has stopped waiting, or has moved between
   set_time_limit(10m)
   move = each(Move.all)
   two_worlds.run(play, worlds => {
-    region = set_up()
-    _ = ranker(region, "old", "2001-01-01", [region.yoga])
-    ann = ranker(region, "ann", "2010-01-01", [region.yoga, region.boxing])
-    bo = ranker(region, "bo", "2020-01-01", [region.yoga])
+    region = northgate.set_up()
+    _ = ranker(region, "old", "2001-01-01", ["Yoga"])
+    ann = ranker(region, "ann", "2010-01-01", ["Yoga", "Boxing"])
+    bo = ranker(region, "bo", "2020-01-01", ["Yoga"])
     go_on_to(:published, region)
     _ = worlds.secretly(owner: ann, outsiders: [bo], () => ann.post_call(match move {
-      :stop_waiting => Server.places.stop_waiting(region.closure, region.yoga)
-      :take_class => taking(region, region.spin, region.boxing)
-      :give_up => giving_up(region, region.boxing)
+      :stop_waiting => Server.places.stop_waiting(region.closure, region.class_id("Yoga"))
+      :take_class => taking(region, "Spin", "Boxing")
+      :give_up => giving_up(region, "Boxing")
     }))
 
-    _ = bo.post_call(taking(region, region.yoga, none))
-    bo.send(taking(region, region.boxing, none))
+    _ = bo.post_call(taking(region, "Yoga", none))
+    bo.send(taking(region, "Boxing", none))
     use_a_link(bo, region)
   })
 }
@@ -242,11 +244,11 @@ test "once it's withdrawn, nothing that a member is sent depends on the old matc
     with scenarios {
   set_time_limit(10m)
   two_worlds.run(play, worlds => {
-    region = set_up()
+    region = northgate.set_up()
     ann = regular(region, "ann", "2010-01-01")
-    bo = ranker(region, "bo", "2020-01-01", [region.yoga])
+    bo = ranker(region, "bo", "2020-01-01", ["Yoga"])
     _ = worlds.secretly(owner: ann, outsiders: [bo], () => {
-      ann.post_call(Server.rankings.add(region.closure, region.yoga))
+      ann.post_call(choosing(region, "Yoga"))
     })
 
     go_on_to(:withdrawn, region)
@@ -271,12 +273,12 @@ test "a member who is made a manager can't tell what another on their list has r
   }
 
   two_worlds.run(play, except: after_leaving, worlds => {
-    region = set_up()
+    region = northgate.set_up()
     ann = regular(region, "ann", "2010-01-01")
-    bo = ranker(region, "bo", "2020-01-01", [region.yoga])
+    bo = ranker(region, "bo", "2020-01-01", ["Yoga"])
     promote(region, "bo", promotion)
     _ = worlds.secretly(owner: ann, outsiders: [bo], () => {
-      ann.post_call(Server.rankings.add(region.closure, region.spin))
+      ann.post_call(choosing(region, "Spin"))
     })
 
     use_new_powers(bo, region, promotion)
@@ -288,18 +290,20 @@ test "a member who is made a manager can't tell what another on their list has r
 
 // Only one world has someone in spin, so the replies would differ if they went by who is in it.
 fn try_to_change_classes(manager: TestClient, region: Region) {
-  Region { closure, hilltop, spin, .. } = region
+  (closure, hilltop) = (region.closure, region.branch_id("Hilltop"))
   _ = manager.post_call(Server.classes.add(closure, hilltop, slot("Zumba", :monday, 9), offer(1)))
-  _ = manager.post_call(Server.classes.update(closure, spin, Edit.of(offer(2), offer(1))))
-  _ = manager.post_call(Server.classes.remove(closure, seen_class(region, spin)))
+  _ = manager.post_call(
+    Server.classes.update(closure, region.class_id("Spin"), Edit.of(offer(2), offer(1)))
+  )
+  _ = manager.post_call(Server.classes.remove(closure, seen_class(region, "Spin")))
 }
 
 // two_worlds finds no arguments for these by itself.
 fn use_new_powers(manager: TestClient, region: Region, promotion: Promotion) {
   _ = manager.send(
-    Server.classes.update(region.closure, region.boxing, Edit.of(offer(4), offer(5)))
+    Server.classes.update(region.closure, region.class_id("Boxing"), Edit.of(offer(4), offer(5)))
   )
-  manager.send(Server.classes.remove(region.closure, seen_class(region, region.boxing)))
+  manager.send(Server.classes.remove(region.closure, seen_class(region, "Boxing")))
   if promotion is :to_regional_manager {
     manager.send(Server.people.invite("new", "new@example.com", :member))
     manager.send(Server.people.withdraw(id_of(manager, "new")))
@@ -311,9 +315,9 @@ fn use_new_powers(manager: TestClient, region: Region, promotion: Promotion) {
 // two_worlds would have him leave its list, and he's then like any manager.
 fn plan_another_closure(manager: TestClient, region: Region) {
   (planned, extended) = (closed("2027-06-01", "2027-07-01"), closed("2027-06-01", "2027-08-01"))
-  id = manager.send(Server.closures.add(region.hilltop, planned))
+  id = manager.send(Server.closures.add(region.branch_id("Hilltop"), planned))
   _ = manager.send(Server.closures.reschedule(id, Edit.of(planned, extended)))
-  _ = manager.send(Server.classes.add(id, region.quay, slot("Barre", :monday, 9), offer(1)))
+  _ = manager.send(Server.classes.add(id, region.open_gym, slot("Barre", :monday, 9), offer(1)))
   since = day("2010-01-01")
   for name in ["cy", "di"] {
     manager.send(Server.regulars.add(id, name, "{name}@example.com", since))
@@ -332,7 +336,7 @@ fn use_a_link(outsider: TestClient, region: Region) {
 test "a branch manager can't tell whose ranking is whose" with scenarios {
   set_time_limit(10m)
   two_worlds.run(play, worlds => {
-    region = set_up()
+    region = northgate.set_up()
     (ann, bo) = (regular(region, "ann", "2010-01-01"), regular(region, "bo", "2020-01-01"))
     _ = worlds.secretly_either(
       owner: ann,
@@ -346,14 +350,14 @@ test "a branch manager can't tell whose ranking is whose" with scenarios {
 }
 
 fn rank_one_each(region: Region, yoga_fan: TestClient, spin_fan: TestClient) -> scenarios.Reply {
-  yoga_fan.send(Server.rankings.add(region.closure, region.yoga))
-  spin_fan.post_call(Server.rankings.add(region.closure, region.spin))
+  yoga_fan.send(choosing(region, "Yoga"))
+  spin_fan.post_call(choosing(region, "Spin"))
 }
 
 test "only the regional manager can tell what a member's email address is" with scenarios {
   set_time_limit(10m)
   two_worlds.run(play, worlds => {
-    Region { regional, max: manager, closure, .. } = set_up()
+    Region { regional, max: manager, closure, .. } = northgate.set_up()
     _ = worlds.secretly_either(
       owner: regional,
       outsiders: [invited("bo").0, manager, anonymous()],

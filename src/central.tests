@@ -13,7 +13,7 @@ import ./member_mail { from_now_on, mail_to, newest_mail, only_mail }
 import ./mine
 import ./people { set_disabled_for }
 import ./publishing { publishing, withdrawing }
-import ./rankings { ranker }
+import ./rankings { choosing, ranker }
 import ./region { Region }
 import ./regulars { add_to_list, listing_of, removal }
 import ./rosters
@@ -23,7 +23,7 @@ pub fn dates(closes_on: Str, reopens_on: Str) -> Schedule {
   closed(closes_on, reopens_on, "2027-01-25")
 }
 
-// Central takes Northgate's part in the Region, and North takes Quay's. It has no classes yet.
+// Max manages North, which has listed no classes yet.
 pub fn plan(schedule: Schedule) -> Region {
   move_clock(day("2027-01-09").start_of_day() - day("2027-03-01").start_of_day())
   regional = signed_in("admin")
@@ -32,20 +32,17 @@ pub fn plan(schedule: Schedule) -> Region {
     regional,
     max: manager_of(regional, north, "max"),
     closure: regional.send(Server.closures.add(central, schedule)),
-    northgate: central,
-    quay: north,
-    hilltop: "",
-    yoga: "",
-    spin: "",
-    boxing: "",
+    closing_gym: central,
+    open_gym: north,
   }
 }
 
 // North has listed Saturday Yoga and Monday Spin, with one place each.
 pub fn set_up(schedule: Schedule = dates("2027-03-01", "2027-03-29")) -> Region {
   region = plan(schedule)
-  (yoga, spin) = (list_class(region, "Yoga", :saturday), list_class(region, "Spin", :monday))
-  Region { ..region, yoga, spin }
+  list_class(region, "Yoga", :saturday)
+  list_class(region, "Spin", :monday)
+  region
 }
 
 test "in a closure of three days, only a class that meets on one of them can be listed"
@@ -55,7 +52,8 @@ test "in a closure of three days, only a class that meets on one of them can be 
     expect list_class(region, "Yoga", :saturday) fails e
       and e.message == "It wouldn't meet, as there's no Saturday left while the gym is closed."
     expect list_class(region, "Barre", :thursday) fails e and e.message.contains("no Thursday")
-    _ = ranker(region, "ann", "2020-01-01", [list_class(region, "Spin", :monday)])
+    list_class(region, "Spin", :monday)
+    _ = ranker(region, "ann", "2020-01-01", ["Spin"])
     since = checkpoint()
     region.regional.send(publishing(region))
     mailed = newest_mail("ann", since)
@@ -67,7 +65,7 @@ test "in a closure of three days, only a class that meets on one of them can be 
 test "a class that stops meeting holds up publishing until it's removed" with scenarios {
   play(() => {
     region = set_up(dates("2027-02-01", "2027-03-01"))
-    _ = ranker(region, "ann", "2020-01-01", [region.yoga, region.spin])
+    _ = ranker(region, "ann", "2020-01-01", ["Yoga", "Spin"])
     expect outcome(region) == ["ann: Yoga"]
     (from_preview, since) = (publishing(region), from_now_on())
 
@@ -76,7 +74,7 @@ test "a class that stops meeting holds up publishing until it's removed" with sc
     expect region.regional.send(from_preview) fails e and e.message.contains("Yoga")
     expect obstacle_in(region) is some(why) and why.contains("Yoga") and not why.contains("Spin")
 
-    remove_class(region, region.yoga)
+    remove_class(region, "Yoga")
     expect newest_mail("ann", since)
       .starts_with("Yoga at North, on Saturdays at 10:00, is no longer on offer")
     expect outcome(region) == ["ann: Spin"]
@@ -88,8 +86,8 @@ test "a disabled member holds up publishing until they're enabled or taken off t
     with scenarios {
   play(() => {
     region = set_up()
-    _ = ranker(region, "bo", "2010-01-01", [region.yoga])
-    _ = ranker(region, "cy", "2020-01-01", [region.yoga])
+    _ = ranker(region, "bo", "2010-01-01", ["Yoga"])
+    _ = ranker(region, "cy", "2020-01-01", ["Yoga"])
     from_preview = publishing(region)
     set_disabled_for(region, "bo", true)
     expect region.regional.send(from_preview) fails e and e.message.contains("disabled")
@@ -120,7 +118,7 @@ test "sign-ups close after the day to rank by, and reopen if that's moved" with 
     (previewed, since) = (preview_of(region), checkpoint())
     expect ed.send(signing_up) fails e and e.message.starts_with("Sign-ups have closed")
     expect preview_of(region) == previewed
-    di.send(Server.rankings.add(region.closure, region.yoga))
+    di.send(choosing(region, "Yoga"))
     add_to_list(region, "ed", "2020-01-01")
 
     di.send(Server.mine.leave(region.closure))
@@ -137,8 +135,8 @@ test "sign-ups close after the day to rank by, and reopen if that's moved" with 
 test "everyone is told of new dates, with what's left of their class" with scenarios {
   play(() => {
     region = set_up()
-    _ = ranker(region, "ann", "2010-01-01", [region.yoga])
-    _ = ranker(region, "bo", "2020-01-01", [region.yoga])
+    _ = ranker(region, "ann", "2010-01-01", ["Yoga"])
+    _ = ranker(region, "bo", "2020-01-01", ["Yoga"])
     var since = from_now_on()
     region.regional.send(publishing(region))
     expect only_mail("ann", since)
@@ -162,7 +160,7 @@ test "everyone is told of new dates, with what's left of their class" with scena
     reschedule_to(region, dates("2027-03-15", "2027-03-18"))
     all = region.max.send(Server.rosters.all(region.closure)) else panic("it's still published")
     expect all.classes
-        .first_where(it => it.class.id == region.yoga)?.attendees
+        .first_where(it => it.class.id == region.class_id("Yoga"))?.attendees
         .map(it => copy it.name)
       == ["ann"]
     shortened = only_mail("ann", since)
@@ -175,12 +173,12 @@ test "a removed class is told to those who ranked it, and a removed member is to
     with scenarios {
   play(() => {
     region = set_up()
-    _ = ranker(region, "ann", "2010-01-01", [region.yoga, region.spin])
-    _ = ranker(region, "bo", "2015-01-01", [region.spin])
-    ranker(region, "cy", "2020-01-01", [region.yoga])
-      .send(Server.rankings.remove(region.closure, region.yoga))
+    _ = ranker(region, "ann", "2010-01-01", ["Yoga", "Spin"])
+    _ = ranker(region, "bo", "2015-01-01", ["Spin"])
+    ranker(region, "cy", "2020-01-01", ["Yoga"])
+      .send(Server.rankings.remove(region.closure, region.class_id("Yoga")))
     var since = from_now_on()
-    remove_class(region, region.yoga)
+    remove_class(region, "Yoga")
     mailed = only_mail("ann", since)
     expect mailed.contains("Yoga") and mailed.contains("Central")
     expect mailed.contains("Please look at your choices again.")
@@ -197,8 +195,8 @@ test "a removed class is told to those who ranked it, and a removed member is to
 test "the last mail about a canceled closure says so, even after a restart" with scenarios {
   play(() => {
     region = set_up()
-    _ = ranker(region, "ann", "2010-01-01", [region.yoga])
-    _ = ranker(region, "bo", "2020-01-01", [region.yoga])
+    _ = ranker(region, "ann", "2010-01-01", ["Yoga"])
+    _ = ranker(region, "bo", "2020-01-01", ["Yoga"])
     region.regional.send(publishing(region))
     since = from_now_on()
     expect cancel_closure(region) fails e and e.message.starts_with("Withdraw the matching first")
@@ -224,7 +222,7 @@ test "the last mail about a canceled closure says so, even after a restart" with
 test "deleting a closure that's over mails nobody" with scenarios {
   play(() => {
     region = set_up(closed("2027-01-04", "2027-01-12", rank_by: "2027-01-09"))
-    _ = ranker(region, "ann", "2010-01-01", [region.spin])
+    _ = ranker(region, "ann", "2010-01-01", ["Spin"])
     if each(false, true) { region.regional.send(publishing(region)) }
     wait(24h * 3)
     since = checkpoint()
@@ -242,7 +240,7 @@ test "a date that's far from today is refused at its field, and nobody is mailed
   )
   play(() => {
     region = set_up()
-    _ = ranker(region, "ann", "2010-01-01", [region.yoga])
+    _ = ranker(region, "ann", "2010-01-01", ["Yoga"])
     since = from_now_on()
     change = Edit.of(dates("2027-03-01", "2027-03-29"), typed)
     expect region.regional.send(Server.closures.reschedule(region.closure, change)) fails e
@@ -250,7 +248,7 @@ test "a date that's far from today is refused at its field, and nobody is mailed
     expect mail_to("ann", since).is_empty()
 
     cancel_closure(region)
-    expect region.regional.send(Server.closures.add(region.northgate, typed)) fails e
+    expect region.regional.send(Server.closures.add(region.closing_gym, typed)) fails e
       and e.field == field
   })
 }
@@ -274,7 +272,7 @@ test "both forms show a mistyped year's message beside its field" with scenarios
     tab = region.regional.open_tab(if is_new { "/" } else { "/closures/{region.closure}" })
     if is_new {
       tab.click("Plan a closure")
-      tab.type("Gym", region.quay)
+      tab.type("Gym", region.open_gym)
       tab.type("First day closed", "2027-06-01")
       tab.type("Reopens on", "2027-07-01")
       tab.type("Rank by", "2027-05-01")

@@ -5,32 +5,34 @@ import ../share/week { Weekday }
 import ./account { joined }
 import ./closures { closed, reschedule_to }
 import ./main { play }
-import ./region { Region, at, go_to, offer, set_up, slot }
+import ./northgate
+import ./region { Region, at, go_to, offer, slot }
 
-pub fn seen_class(region: Region, id: Str) -> Seen<ListedClass> {
+pub fn seen_class(region: Region, name: Str) -> Seen<ListedClass> {
   all = region.regional.send(Server.classes.list(region.closure)).classes
-  Seen.of((all.first_where(it => it.class.id == id) else panic("it isn't listed")).class)
+  Seen.of((all.first_where(it => it.class.slot.name == name) else panic("there's no {name}")).class)
 }
 
-// At 10:00 at Max's branch, with one place.
-pub fn list_class(region: Region, name: Str, weekday: Weekday) -> Text fails CallError {
-  region.max.send(
-    Server.classes.add(region.closure, region.quay, slot(name, weekday, 10), offer(1))
+// Max lists it at his branch, with one place.
+pub fn list_class(region: Region, name: Str, weekday: Weekday, hour: Int = 10) fails CallError {
+  _ = region.max.send(
+    Server.classes.add(region.closure, region.open_gym, slot(name, weekday, hour), offer(1))
   )
 }
 
-pub fn resize(region: Region, manager: TestClient, class_id: Text, places: Int) fails CallError {
-  change = Edit.of(seen_class(region, class_id).value.offer, offer(places))
-  _ = manager.send(Server.classes.update(region.closure, class_id, change, is_confirmed: true))
+pub fn resize(region: Region, manager: TestClient, name: Str, places: Int) fails CallError {
+  class = seen_class(region, name).value
+  change = Edit.of(class.offer, offer(places))
+  _ = manager.send(Server.classes.update(region.closure, class.id, change, is_confirmed: true))
 }
 
-pub fn remove_class(region: Region, class_id: Text) fails CallError {
-  region.max.send(Server.classes.remove(region.closure, seen_class(region, class_id)))
+pub fn remove_class(region: Region, name: Str) fails CallError {
+  region.max.send(Server.classes.remove(region.closure, seen_class(region, name)))
 }
 
 test "a branch manager lists a class, changes its places and removes it" with scenarios, test_tabs {
   play(() => {
-    region = set_up()
+    region = northgate.set_up()
     tab = region.max.open_tab("/closures/{region.closure}")
     tab.click("Classes")
     expect tab.is_visible("7 spare places in 3 classes")
@@ -58,20 +60,23 @@ test "a branch manager lists a class, changes its places and removes it" with sc
     tab.click("Remove Pilates, Thu 12:30 PM at Quay")
     tab.click("Remove")
     expect tab.is_visible("7 spare places in 3 classes")
-    expect tab.count(css(".timetable button")) == 4  // Hilltop's boxing has none.
+
+    // Hilltop's region.class_id("Boxing") has none.
+    expect tab.count(css(".timetable button")) == 4
   })
 }
 
 test "nobody else can list or change a branch's classes" with scenarios {
   play(() => {
-    region = set_up()
-    Region { closure, hilltop, boxing, .. } = region
+    region = northgate.set_up()
+    (closure, hilltop, boxing) =
+      (region.closure, region.branch_id("Hilltop"), region.class_id("Boxing"))
     for user in [copy region.max, joined("ann")] {
       adding = Server.classes.add(closure, hilltop, slot("Barre", :monday, 9), offer(1))
       expect user.send(adding) fails e and e.kind is :forbidden
       expect user.send(Server.classes.update(closure, boxing, Edit.of(offer(4), offer(9)))) fails e
         and e.kind is :forbidden
-      expect user.send(Server.classes.remove(closure, seen_class(region, boxing))) fails e
+      expect user.send(Server.classes.remove(closure, seen_class(region, "Boxing"))) fails e
         and e.kind is :forbidden
     }
   })
@@ -79,21 +84,22 @@ test "nobody else can list or change a branch's classes" with scenarios {
 
 test "a class can't be listed twice, or at the gym that's closing" with scenarios {
   play(() => {
-    Region { regional, closure, northgate, quay, hilltop, .. } = set_up()
+    region = northgate.set_up()
+    Region { regional, closure, closing_gym, open_gym, .. } = region
     same_yoga = slot(" yoga", :tuesday, 18)
-    expect regional.send(Server.classes.add(closure, quay, same_yoga, offer(1))) fails e
+    expect regional.send(Server.classes.add(closure, open_gym, same_yoga, offer(1))) fails e
       and e.message.starts_with("That class is already listed.")
-    expect regional.send(Server.classes.add(closure, northgate, same_yoga, offer(1))) fails e
+    expect regional.send(Server.classes.add(closure, closing_gym, same_yoga, offer(1))) fails e
       and e.message == "That's the gym that's closing."
-    _ = regional.send(Server.classes.add(closure, hilltop, same_yoga, offer(1)))
+    _ = regional.send(Server.classes.add(closure, region.branch_id("Hilltop"), same_yoga, offer(1)))
   })
 }
 
 test "an edit or a removal from a screen that's behind is refused" with scenarios {
   play(() => {
-    region = set_up()
-    Region { regional, closure, yoga, .. } = region
-    as_it_was = seen_class(region, yoga)
+    region = northgate.set_up()
+    Region { regional, closure, .. } = region
+    (yoga, as_it_was) = (region.class_id("Yoga"), seen_class(region, "Yoga"))
     _ = region.max.send(Server.classes.update(closure, yoga, Edit.of(offer(1), offer(6))))
     expect regional.send(Server.classes.update(closure, yoga, Edit.of(offer(1), offer(2)))) fails e
       and e.code == "changed_elsewhere"
@@ -104,10 +110,11 @@ test "an edit or a removal from a screen that's behind is refused" with scenario
 
 test "no class can be listed once the gym has reopened" with scenarios {
   play(() => {
-    Region { max: manager, closure, quay, .. } = go_to(at("2027-04-26T09:00:00Z"), set_up())
+    Region { max: manager, closure, open_gym, .. } =
+      go_to(at("2027-04-26T09:00:00Z"), northgate.set_up())
     expect manager.send(Server.classes.list(closure)).hosts.is_empty()
     expect manager.send(
-      Server.classes.add(closure, quay, slot("Barre", :monday, 9), offer(1))
+      Server.classes.add(closure, open_gym, slot("Barre", :monday, 9), offer(1))
     ) fails e and e.message == "The gym has reopened, so this closure can't be changed."
   })
 }
@@ -115,7 +122,7 @@ test "no class can be listed once the gym has reopened" with scenarios {
 test "the form says why a class wouldn't meet, and the timetable marks one that has stopped"
     with scenarios, test_tabs {
   play(() => {
-    region = set_up()
+    region = northgate.set_up()
     tab = region.max.open_tab("/closures/{region.closure}/classes")
     expect tab.count(css(".ended")) == 0
 

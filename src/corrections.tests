@@ -4,7 +4,7 @@ import tasks
 import test_tabs { BrowserTab, css }
 import server/scenarios { TestClient, becomes_true, kill, start, wait }
 import ./account { joined }
-import ./central { dates, plan }
+import ./central
 import ./classes { list_class, resize }
 import ./closures { day }
 import ./main { play }
@@ -19,28 +19,18 @@ import ./region { Region, at, go_to }
 import ./regulars { listing_of, redate, regular }
 import ./waiting { in_the_last_week }
 
-// The texts are the ids of North's classes.
-pub data Scene {
-  region: Region,
-  ann: TestClient,
-  bo: TestClient,
-  cy: TestClient,
-  di: TestClient,
-  yoga: Text,
-  aqua: Text,
-}
+pub data Scene { region: Region, ann: TestClient, bo: TestClient, cy: TestClient, di: TestClient }
 
 // Each class has one place, and Aqua's is free. Cy is waiting for Yoga and Spin, and Di for Yoga.
 pub fn set_up() -> Scene {
-  region = plan(dates("2027-03-01", "2027-03-29"))
-  (yoga, spin) = (list_class(region, "Yoga", :saturday), list_class(region, "Spin", :monday))
-  aqua = list_class(region, "Aqua", :friday)
-  ann = ranker(region, "ann", "2010-01-01", [yoga])
-  bo = ranker(region, "bo", "2012-01-01", [spin])
-  cy = ranker(region, "cy", "2015-06-01", [yoga, spin])
-  di = ranker(region, "di", "2020-01-01", [yoga])
+  region = central.set_up()
+  list_class(region, "Aqua", :friday)
+  ann = ranker(region, "ann", "2010-01-01", ["Yoga"])
+  bo = ranker(region, "bo", "2012-01-01", ["Spin"])
+  cy = ranker(region, "cy", "2015-06-01", ["Yoga", "Spin"])
+  di = ranker(region, "di", "2020-01-01", ["Yoga"])
   region.regional.send(publishing(region))
-  Scene { region, ann, bo, cy, di, yoga, aqua }
+  Scene { region, ann, bo, cy, di }
 }
 
 fn correct(region: Region, name: Str, since: Str) fails CallError {
@@ -93,10 +83,10 @@ test "a member's page shows their own join date and no other, and follows a corr
 
 test "a correction that makes a tie leaves whoever was listed first ahead" with scenarios {
   play(() => {
-    Scene { region, yoga, .. } = set_up()
+    Scene { region, .. } = set_up()
     (name, since) = each(("cy", "2020-01-01"), ("di", "2015-06-01"))
     correct(region, name, since)
-    resize(region, region.max, yoga, 2)
+    resize(region, region.max, "Yoga", 2)
     expect outcome(region) == ["ann: Yoga", "bo: Spin", "cy: Yoga", "di: -"]
   })
 }
@@ -117,8 +107,8 @@ test "a correction doesn't hold up withdrawing, and the next preview goes by it"
 
 test "a latecomer whose date is corrected keeps the class that they took" with scenarios {
   play(() => {
-    Scene { region, aqua, .. } = set_up()
-    regular(region, "ed", "2021-01-01").send(taking(region, aqua, none))
+    Scene { region, .. } = set_up()
+    regular(region, "ed", "2021-01-01").send(taking(region, "Aqua", none))
     since = from_now_on()
     correct(region, "ed", "2001-01-01")
     expect outcome(region) == ["ed: Aqua", "ann: Yoga", "bo: Spin", "cy: -", "di: -"]

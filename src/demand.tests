@@ -2,19 +2,19 @@ import test_tabs { css }
 import server/scenarios
 import ./classes { remove_class }
 import ./main { play }
-import ./matching { column, five_members }
+import ./matching { column }
 import ./mine
+import ./northgate { five_members }
 import ./rankings { ranker }
-import ./region { set_up }
 import ./regulars { removal }
 
 test "classes are ordered by first choices, and each bar fits its figures"
     with scenarios, test_tabs {
   play(() => {
-    region = set_up()
+    region = northgate.set_up()
     _ = five_members(region)
-    _ = ranker(region, "flo", "2025-01-01", [region.boxing, region.spin])
-    _ = ranker(region, "gus", "2025-01-01", [region.yoga, region.spin])
+    _ = ranker(region, "flo", "2025-01-01", ["Boxing", "Spin"])
+    _ = ranker(region, "gus", "2025-01-01", ["Yoga", "Spin"])
     tab = region.max.open_tab("/closures/{region.closure}")
     tab.click("Most wanted")
     expect tab.texts(css("tbody strong")) == ["Yoga", "Spin", "Boxing"]
@@ -33,19 +33,19 @@ test "classes are ordered by first choices, and each bar fits its figures"
 
 test "a second choice counts as a first once the first is removed" with scenarios {
   play(() => {
-    region = set_up()
-    _ = ranker(region, "ann", "2020-01-01", [region.yoga, region.boxing])
-    remove_class(region, region.yoga)
+    region = northgate.set_up()
+    _ = ranker(region, "ann", "2020-01-01", ["Yoga", "Boxing"])
+    remove_class(region, "Yoga")
     top = copy region.max.send(Server.demand.most_wanted(region.closure))[0]
-    expect top.class.id == region.boxing and top.first_choice_of == 1
+    expect top.class.id == region.class_id("Boxing") and top.first_choice_of == 1
   })
 }
 
 test "a member who leaves the list, or is taken off it, no longer counts" with scenarios {
   play(() => {
-    region = set_up()
-    ann = ranker(region, "ann", "2020-01-01", [region.yoga, region.spin])
-    _ = ranker(region, "bo", "2021-01-01", [region.spin])
+    region = northgate.set_up()
+    ann = ranker(region, "ann", "2020-01-01", ["Yoga", "Spin"])
+    _ = ranker(region, "bo", "2021-01-01", ["Spin"])
     if each(true, false) {
       ann.send(Server.mine.leave(region.closure))
     } else {
@@ -59,16 +59,16 @@ test "a member who leaves the list, or is taken off it, no longer counts" with s
 
 test "a member can't see what's most wanted" with scenarios {
   play(() => {
-    region = set_up()
-    ann = ranker(region, "ann", "2020-01-01", [region.yoga])
+    region = northgate.set_up()
+    ann = ranker(region, "ann", "2020-01-01", ["Yoga"])
     expect ann.send(Server.demand.most_wanted(region.closure)) fails e and e.kind is :forbidden
   })
 }
 
 test "classes that tie for first choices are ordered by how many ranked them" with scenarios {
   play(() => {
-    region = set_up()
-    _ = ranker(region, "ann", "2020-01-01", [region.yoga, region.boxing])
+    region = northgate.set_up()
+    _ = ranker(region, "ann", "2020-01-01", ["Yoga", "Boxing"])
     demands = region.max.send(Server.demand.most_wanted(region.closure))
     expect demands.map(it => Text(it.class.slot.name)) == ["Yoga", "Boxing", "Spin"]
   })

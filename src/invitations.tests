@@ -6,13 +6,13 @@ import server/scenarios {
 }
 import ./account { signed_in }
 import ./branches
-import ./central { dates, set_up }
+import ./central { dates }
 import ./closures { reschedule_to }
 import ./main { play }
 import ./matching { outcome }
 import ./member_mail { from_now_on, mail_to }
 import ./people { id_of, set_disabled_for }
-import ./rankings { ranker }
+import ./rankings { choosing, ranker }
 import ./region { Region }
 import ./regulars { add_to_list, removal }
 import ./reset
@@ -33,8 +33,8 @@ fn marked(tab: BrowserTab) -> List<Text> {
 test "a member with no account is asked to rank, and can get in once the invitation has expired"
     with scenarios, test_tabs {
   play(() => {
-    region = set_up()
-    _ = ranker(region, "di", "2020-01-01", [region.yoga])
+    region = central.set_up()
+    _ = ranker(region, "di", "2020-01-01", ["Yoga"])
     var since = from_now_on()
     add_to_list(region, "ed", "2001-01-01")
     mailed = mail_to("ed", since)
@@ -56,7 +56,7 @@ test "a member with no account is asked to rank, and can get in once the invitat
     anonymous().send(Server.reset.set_password(code, "a-password"))
     tab = region.regional.open_tab("/closures/{region.closure}/members")
     expect marked(tab).is_empty() and tab.is_visible("ed@example.com")
-    signed_in("ed").send(Server.rankings.add(region.closure, region.yoga))
+    signed_in("ed").send(choosing(region, "Yoga"))
     expect outcome(region) == ["ed: Yoga", "di: -"]
   })
 }
@@ -64,7 +64,7 @@ test "a member with no account is asked to rank, and can get in once the invitat
 test "an expired invitation stays so for a manager or someone who's off the list, with the same reply"
     with scenarios {
   play(() => {
-    region = set_up()
+    region = central.set_up()
     for name in ["ed", "fay"] { add_to_list(region, name, "2001-01-01") }
     region.regional.send(removal(region, "fay"))
     region.regional.send(Server.people.invite("gus", "gus@example.com", :regional_manager))
@@ -110,7 +110,7 @@ fn Invitee.is_owed_a_way_in(self) -> Bool {
 
 // This skips an event that the server would refuse.
 fn Invitee.undergo(edit self, event: Event, region: Region) {
-  Region { regional, quay, .. } = region
+  Region { regional, open_gym, .. } = region
   id = id_of(regional, "ed")
   match event {
     :added => if not (@is_listed or @is_over or @is_regional or @runs_branch or @is_disabled) {
@@ -130,11 +130,11 @@ fn Invitee.undergo(edit self, event: Event, region: Region) {
       )
     }
     :appointed => if not (@is_disabled or @is_regional) {
-      regional.send(Server.branches.appoint(quay, "ed", "ed@example.com"))
+      regional.send(Server.branches.appoint(open_gym, "ed", "ed@example.com"))
       @runs_branch = true
     }
     :dismissed => {
-      regional.send(Server.branches.dismiss(quay, id))
+      regional.send(Server.branches.dismiss(open_gym, id))
       @runs_branch = false
     }
     :disabled | :enabled => {
@@ -156,7 +156,7 @@ fn Invitee.undergo(edit self, event: Event, region: Region) {
 // again after eleven.
 fn check_way_in(events: [Event], typed: Str) {
   play(() => {
-    region = set_up()
+    region = central.set_up()
     region.regional.send(Server.people.invite("ed", "ed@example.com", :member))
     var ed = Invitee {}
     for event in events { ed.undergo(event, region) }
@@ -175,7 +175,7 @@ fn check_way_in(events: [Event], typed: Str) {
     expect since.outgoing_calls("MAIL").size == links_to("ed", since).size
     if links_to("ed", since).last() is some(code) {
       anonymous().send(Server.reset.set_password(code, "a-password"))
-      signed_in("ed").send(Server.rankings.add(region.closure, region.yoga))
+      signed_in("ed").send(choosing(region, "Yoga"))
     }
   })
 }
@@ -194,7 +194,7 @@ test "each single event decides that as it should, however the address is typed"
 test "a link that's asked for just before the invitation expires still works afterwards"
     with scenarios {
   play(() => {
-    add_to_list(set_up(), "ed", "2001-01-01")
+    add_to_list(central.set_up(), "ed", "2001-01-01")
     wait(24h * 7 - 5m)
     since = checkpoint()
     _ = forget("ed")
@@ -206,7 +206,7 @@ test "a link that's asked for just before the invitation expires still works aft
 
 test "of several requests at once, one is mailed a link" with scenarios {
   play(() => {
-    add_to_list(set_up(), "ed", "2001-01-01")
+    add_to_list(central.set_up(), "ed", "2001-01-01")
     wait(24h * each(1, 8))
     since = checkpoint()
     replies = simulate(only: [], () => tasks.map_index(3, _ => forget("ed")))
@@ -217,7 +217,7 @@ test "of several requests at once, one is mailed a link" with scenarios {
 test "the reply is the same for someone who's listed, even from a full disk or past the limit"
     with scenarios {
   play(() => {
-    add_to_list(set_up(), "ed", "2001-01-01")
+    add_to_list(central.set_up(), "ed", "2001-01-01")
     wait(24h * 8)
     (since, is_full) = (checkpoint(), each(false, true))
     if is_full {

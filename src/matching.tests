@@ -1,29 +1,15 @@
 import test_tabs { BrowserTab, css }
-import server/scenarios { TestClient, becomes_true, wait }
+import server/scenarios { becomes_true, wait }
 import ./account { joined, signed_in }
 import ./classes { remove_class }
 import ./closures { closed, reschedule_to }
 import ./main { play }
 import ./mine
+import ./northgate { five_members }
 import ./people { set_disabled_for }
-import ./rankings { ranker }
-import ./region { Region, set_up }
+import ./rankings { choosing, ranker }
+import ./region { Region }
 import ./regulars { add_to_list, redate }
-
-pub data Cast { ann: TestClient, bo: TestClient, cy: TestClient, di: TestClient, ed: TestClient }
-
-// Worked out by hand: Ann takes the one place in yoga, and Bo and Cy fill spin. So Di gets neither,
-// and Ed has ranked nothing. They're listed newest first, so that the order can't pass for
-// seniority.
-pub fn five_members(region: Region) -> Cast {
-  Region { yoga, spin, boxing, .. } = region
-  ed = ranker(region, "ed", "2026-05-01", [])
-  di = ranker(region, "di", "2024-02-29", [spin, yoga])
-  cy = ranker(region, "cy", "2021-11-15", [spin])
-  bo = ranker(region, "bo", "2016-07-04", [yoga, spin, boxing])
-  ann = ranker(region, "ann", "2009-01-20", [yoga, boxing])
-  Cast { ann, bo, cy, di, ed }
-}
 
 pub fn preview_of(region: Region) -> Preview {
   region.regional.send(Server.matching.preview(region.closure))
@@ -44,7 +30,7 @@ pub fn column(tab: BrowserTab, number: Int) -> List<Text> {
 
 test "the preview shows each member's turn and result, and adds them up" with scenarios, test_tabs {
   play(() => {
-    region = set_up()
+    region = northgate.set_up()
     _ = five_members(region)
     tab = region.regional.open_tab("/closures/{region.closure}")
     tab.click("Matching")
@@ -62,10 +48,10 @@ test "the preview shows each member's turn and result, and adds them up" with sc
 test "a preview holds still when a ranking changes, and says that it's behind"
     with scenarios, test_tabs {
   play(() => {
-    region = set_up()
+    region = northgate.set_up()
     cast = five_members(region)
     tab = region.regional.open_tab("/closures/{region.closure}/matching")
-    cast.di.send(Server.rankings.add(region.closure, region.boxing))
+    cast.di.send(choosing(region, "Boxing"))
     expect becomes_true(15s, () => tab.is_visible("Preview again"))
     expect column(tab, 6)[3] == "Every choice full"
     tab.click("Preview again")
@@ -77,12 +63,12 @@ test "a preview holds still when a ranking changes, and says that it's behind"
 test "a corrected join date changes the turns, and a tie goes to whoever was listed first"
     with scenarios {
   play(() => {
-    region = set_up()
+    region = northgate.set_up()
     _ = joined("amy")  // Her account is the older one, which mustn't count.
-    _ = ranker(region, "zed", "2020-01-01", [region.yoga])
+    _ = ranker(region, "zed", "2020-01-01", ["Yoga"])
     wait(1m)
     add_to_list(region, "amy", "2020-01-01")
-    signed_in("amy").send(Server.rankings.add(region.closure, region.yoga))
+    signed_in("amy").send(choosing(region, "Yoga"))
     expect outcome(region) == ["zed: Yoga", "amy: -"]
     _ = region.regional.send(redate(region, "amy", "2019-12-31"))
     expect outcome(region) == ["amy: Yoga", "zed: -"]
@@ -91,9 +77,9 @@ test "a corrected join date changes the turns, and a tie goes to whoever was lis
 
 test "a class that's removed counts as nobody's choice" with scenarios {
   play(() => {
-    region = set_up()
+    region = northgate.set_up()
     _ = five_members(region)
-    remove_class(region, region.yoga)
+    remove_class(region, "Yoga")
     expect outcome(region) == ["ann: Boxing", "bo: Spin", "cy: Spin", "di: -", "ed: -"]
     expect preview_of(region).turns[0].choice == 1
   })
@@ -102,9 +88,9 @@ test "a class that's removed counts as nobody's choice" with scenarios {
 test "someone with no join date is left out of the preview, which says so"
     with scenarios, test_tabs {
   play(() => {
-    region = set_up()
+    region = northgate.set_up()
     expect obstacle_in(region) == "There's nobody on the list of members yet."
-    _ = ranker(region, "ann", "2020-01-01", [region.yoga])
+    _ = ranker(region, "ann", "2020-01-01", ["Yoga"])
     joined("new").send(Server.mine.sign_up(region.closure))
     tab = region.regional.open_tab("/closures/{region.closure}/matching")
     expect column(tab, 2) == ["ann"] and tab.has_text(css(".alert"), "1 member has no join date.")
@@ -114,7 +100,7 @@ test "someone with no join date is left out of the preview, which says so"
 test "the preview names each class that no longer meets, whatever else is in the way"
     with scenarios, test_tabs {
   play(() => {
-    region = set_up()
+    region = northgate.set_up()
     joined("new").send(Server.mine.sign_up(region.closure))
     reschedule_to(region, closed("2027-03-20", "2027-03-22"))
     tab = region.regional.open_tab("/closures/{region.closure}/matching")
@@ -133,7 +119,7 @@ test "the preview names each class that no longer meets, whatever else is in the
 test "an open preview waits while a member is disabled, and the list of members marks them"
     with scenarios, test_tabs {
   play(() => {
-    region = set_up()
+    region = northgate.set_up()
     _ = five_members(region)
     tab = region.regional.open_tab("/closures/{region.closure}/matching")
     set_disabled_for(region, "ed", true)  // He has ranked nothing.
@@ -152,7 +138,7 @@ test "an open preview waits while a member is disabled, and the list of members 
 
 test "neither a member nor a branch manager can see the preview" with scenarios {
   play(() => {
-    region = set_up()
+    region = northgate.set_up()
     for user in [ranker(region, "ann", "2020-01-01", []), copy region.max] {
       expect user.send(Server.matching.preview(region.closure)) fails e and e.kind is :forbidden
       expect user.send(Server.matching.current_obstacle(region.closure)) fails e

@@ -2,16 +2,16 @@ import calls { Seen }
 import tasks
 import server/scenarios { Checkpoint, TestClient, checkpoint, last_as_reply, set_peer, wait }
 import ./account { joined }
-import ./classes { remove_class, seen_class }
+import ./classes { list_class, remove_class, seen_class }
 import ./closures { cancel_closure, closed, reschedule_to }
 import ./main { play }
-import ./matching { five_members }
 import ./mine
+import ./northgate { five_members }
 import ./people
 import ./places { giving_up, taking }
 import ./publishing { publishing, withdrawing }
-import ./rankings { ranker }
-import ./region { Region, offer, set_up, slot }
+import ./rankings { choosing, ranker }
+import ./region { Region }
 import ./regulars { add_to_list, listing_of, regular, removal }
 
 pub fn newest_mail(name: Str, since: Checkpoint) -> Text {
@@ -45,7 +45,7 @@ pub fn from_now_on() -> Checkpoint {
 
 test "a member who has an account is asked to rank when they're added" with scenarios {
   play(() => {
-    (region, since) = (set_up(), checkpoint())
+    (region, since) = (northgate.set_up(), checkpoint())
     _ = regular(region, "ann", "2020-01-01")
     expect newest_mail("ann", since).starts_with("Northgate closes on 2027-03-15. Please rank")
   })
@@ -53,7 +53,7 @@ test "a member who has an account is asked to rank when they're added" with scen
 
 test "a latecomer who is added after a withdrawal is asked to rank" with scenarios {
   play(() => {
-    region = set_up()
+    region = northgate.set_up()
     _ = five_members(region)
     region.regional.send(publishing(region))
     region.regional.send(withdrawing(region))
@@ -66,7 +66,7 @@ test "a latecomer who is added after a withdrawal is asked to rank" with scenari
 test "whenever a member is added, they're asked to rank and told that they still can"
     with scenarios {
   play(() => {
-    region = set_up()
+    region = northgate.set_up()
     (is_past_deadline, withdrawals) = (each(false, true), each(0, 1, 2))
     _ = regular(region, "ann", "2020-01-01")
     for _ in 0..withdrawals {
@@ -84,7 +84,7 @@ test "whenever a member is added, they're asked to rank and told that they still
 
 test "each member is mailed their own result, and told if it's withdrawn" with scenarios {
   play(() => {
-    region = set_up()
+    region = northgate.set_up()
     _ = five_members(region)
     wait(1m)
     since = checkpoint()
@@ -110,7 +110,7 @@ test "each member is mailed their own result, and told if it's withdrawn" with s
 
 test "the mail about a withdrawal is the same whatever a member ranked or got" with scenarios {
   play(() => {
-    region = set_up()
+    region = northgate.set_up()
     _ = five_members(region)
     region.regional.send(publishing(region))
     wait(1m)
@@ -122,8 +122,8 @@ test "the mail about a withdrawal is the same whatever a member ranked or got" w
 
 test "a matching is published and mailed even if the server crashes meanwhile" with scenarios {
   play(() => {
-    region = set_up()
-    _ = ranker(region, "ann", "2020-01-01", [region.yoga])
+    region = northgate.set_up()
+    _ = ranker(region, "ann", "2020-01-01", ["Yoga"])
     wait(1m)
     (since, call) = (checkpoint(), publishing(region))
     same_click = region.regional.with_header("idempotency-key", "publish")
@@ -136,7 +136,7 @@ test "a matching is published and mailed even if the server crashes meanwhile" w
 
 test "someone whose account is disabled gets no mail" with scenarios {
   play(() => {
-    region = set_up()
+    region = northgate.set_up()
     _ = regular(region, "ann", "2020-01-01")
     region.regional.send(publishing(region))
     wait(1m)
@@ -150,7 +150,7 @@ test "someone whose account is disabled gets no mail" with scenarios {
 
 test "a slow mail about a withdrawal isn't overtaken by the cancellation" with scenarios {
   play(() => {
-    region = set_up()
+    region = northgate.set_up()
     _ = regular(region, "ann", "2020-01-01")
     region.regional.send(publishing(region))
     since = from_now_on()
@@ -176,7 +176,7 @@ fn make(change: Change, region: Region) {
       region.regional.send(withdrawing(region))
     }
     :new_dates => reschedule_to(region, closed("2027-03-22", "2027-04-26"))
-    :remove_class => remove_class(region, region.yoga)
+    :remove_class => remove_class(region, "Yoga")
     :take_off_and_add_back => {
       region.regional.send(removal(region, "ann"))
       add_to_list(region, "ann", "2020-01-01")
@@ -186,8 +186,8 @@ fn make(change: Change, region: Region) {
 
 // Makes changes while the relay is down, and returns the mail that Ann has had once it's back.
 fn delayed_mail(changes: fn(Region, TestClient)) -> List<Text> {
-  region = set_up()
-  ann = ranker(region, "ann", "2020-01-01", [region.yoga])
+  region = northgate.set_up()
+  ann = ranker(region, "ann", "2020-01-01", ["Yoga"])
   since = from_now_on()
   set_peer("smtp", :down)
   changes(region, ann)
@@ -253,8 +253,8 @@ test "a delayed mail about a new class is dropped if the member no longer has on
     ending = each("keep", "give up", "withdraw")
     mailed = delayed_mail((region, ann) => {
       region.regional.send(publishing(region))
-      ann.send(taking(region, region.spin, region.yoga))
-      if ending == "give up" { ann.send(giving_up(region, region.spin)) }
+      ann.send(taking(region, "Spin", "Yoga"))
+      if ending == "give up" { ann.send(giving_up(region, "Spin")) }
       if ending == "withdraw" { region.regional.send(withdrawing(region)) }
     })
 
@@ -270,13 +270,11 @@ test "a delayed mail about a newly listed class is only sent while it's of use" 
     mailed = delayed_mail((region, ann) => {
       add_to_list(region, "bo", "2001-01-01")
       region.regional.send(publishing(region))
-      ann.send(giving_up(region, region.yoga))
-      barre = region.max.send(
-        Server.classes.add(region.closure, region.quay, slot("Barre", :monday, 9), offer(1))
-      )
-      if ending == "placed" { ann.send(taking(region, region.spin, none)) }
-      if ending == "filled" { bo.send(taking(region, barre, none)) }
-      if ending == "removed" { remove_class(region, barre) }
+      ann.send(giving_up(region, "Yoga"))
+      list_class(region, "Barre", :monday)
+      if ending == "placed" { ann.send(taking(region, "Spin", none)) }
+      if ending == "filled" { bo.send(taking(region, "Barre", none)) }
+      if ending == "removed" { remove_class(region, "Barre") }
     })
 
     expect mailed.count(it => it.contains("Barre")) == if ending == "none" { 1 } else { 0 }
@@ -288,7 +286,7 @@ test "a delayed mail for no place says so if a choice has stopped meeting" with 
     bo = joined("bo")  // He has to join before the relay goes down.
     mailed = delayed_mail((region, _) => {
       add_to_list(region, "bo", "2001-01-01")
-      bo.send(Server.rankings.add(region.closure, region.yoga))
+      bo.send(choosing(region, "Yoga"))
       region.regional.send(publishing(region))
       reschedule_to(region, closed("2027-03-20", "2027-03-22"))
     })
@@ -299,7 +297,7 @@ test "a delayed mail for no place says so if a choice has stopped meeting" with 
 
 test "a cancellation is mailed even if the server crashes meanwhile" with scenarios {
   play(() => {
-    region = set_up()
+    region = northgate.set_up()
     _ = regular(region, "ann", "2020-01-01")
     seen = Seen.of(region.regional.send(Server.closures.managed(region.closure)))
     (since, call) = (from_now_on(), Server.closures.cancel(seen))
@@ -312,10 +310,10 @@ test "a cancellation is mailed even if the server crashes meanwhile" with scenar
 
 test "a member who ranks a class as it's being removed is either refused or mailed" with scenarios {
   play(() => {
-    region = set_up()
+    region = northgate.set_up()
     racers = [
-      (regular(region, "ann", "2020-01-01"), Server.rankings.add(region.closure, region.yoga)),
-      (copy region.max, Server.classes.remove(region.closure, seen_class(region, region.yoga))),
+      (regular(region, "ann", "2020-01-01"), choosing(region, "Yoga")),
+      (copy region.max, Server.classes.remove(region.closure, seen_class(region, "Yoga"))),
     ]
     since = from_now_on()
     replies = simulate(only: [], () => tasks.map_index(2, i => racers[i].0.post_call(racers[i].1)))

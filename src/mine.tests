@@ -6,11 +6,12 @@ import ./closures { closed, day, reschedule_to }
 import ./demand
 import ./main { play }
 import ./matching { preview_of }
+import ./northgate
 import ./people { Promotion, promote }
 import ./progress
 import ./publishing { publishing, withdrawing }
-import ./rankings { ranker }
-import ./region { at, go_to, set_up }
+import ./rankings { choosing, ranker }
+import ./region { at, go_to }
 import ./regulars { redate, regular, removal }
 import ./rosters
 
@@ -39,7 +40,7 @@ pub fn open_to(member: TestClient) -> List<Text> {
 
 test "a member signs up, and sees their date once it's recorded" with scenarios, test_tabs {
   play(() => {
-    region = set_up()
+    region = northgate.set_up()
     _ = regular(region, "bo", "2018-01-01")
     tab = joined("ann").open_tab("/")
     expect not tab.is_visible("Yoga")
@@ -66,7 +67,7 @@ test "a member signs up, and sees their date once it's recorded" with scenarios,
 test "after the day to rank by, a member is warned before leaving, and told who can add them"
     with scenarios, test_tabs {
   play(() => {
-    region = set_up()
+    region = northgate.set_up()
     ann = regular(region, "ann", "2018-01-01")
     reschedule_to(region, closed("2027-03-15", "2027-04-26", rank_by: "2027-02-28"))
     ann.send(Server.mine.sign_up(region.closure))  // A repeat changes nothing, so it's accepted.
@@ -82,7 +83,7 @@ test "after the day to rank by, a member is warned before leaving, and told who 
 
 test "signing up again keeps the date that was recorded" with scenarios {
   play(() => {
-    region = set_up()
+    region = northgate.set_up()
     ann = regular(region, "ann", "2018-01-01")
     ann.send(Server.mine.sign_up(region.closure))
     expect ballot_of(ann).joined?.year == 2018
@@ -91,7 +92,7 @@ test "signing up again keeps the date that was recorded" with scenarios {
 
 test "a manager can't sign up, and nobody can once the gym has reopened" with scenarios, test_tabs {
   play(() => {
-    (region, _) = (set_up(), joined("ann"))
+    (region, _) = (northgate.set_up(), joined("ann"))
     expect region.max.send(Server.mine.list()).is_empty()
     expect region.max.send(Server.mine.sign_up(region.closure)) fails e and e.kind is :forbidden
 
@@ -106,15 +107,17 @@ test "a manager can't sign up, and nobody can once the gym has reopened" with sc
 test "a member's own closure comes first, and its ranking is kept apart from another's"
     with scenarios, test_tabs {
   play(() => {
-    region = set_up()
-    later =
-      region.regional.send(Server.closures.add(region.hilltop, closed("2027-06-01", "2027-07-01")))
+    region = northgate.set_up()
+    later = region.regional.send(
+      Server.closures.add(region.branch_id("Hilltop"), closed("2027-06-01", "2027-07-01"))
+    )
     ann = joined("ann")
     ann.send(Server.mine.sign_up(later))
     tab = ann.open_tab("/")
     expect tab.texts(css("h1")) == ["While Hilltop is closed", "While Northgate is closed"]
     expect tab.is_visible("No classes yet")
-    expect ann.send(Server.rankings.add(later, region.yoga)) fails e and e.kind is :not_found
+    expect ann.send(Server.rankings.add(later, region.class_id("Yoga"))) fails e
+      and e.kind is :not_found
     expect region.regional.send(Server.regulars.list(region.closure)).regulars.is_empty()
   })
 }
@@ -124,10 +127,10 @@ test "a member's own closure comes first, and its ranking is kept apart from ano
 test "a member who is made a manager can't read what's made from their own list's rankings"
     with scenarios {
   play(() => {
-    region = set_up()
+    region = northgate.set_up()
     closure = region.closure
-    ann = ranker(region, "ann", "2020-01-01", [region.yoga])
-    _ = ranker(region, "bo", "2010-01-01", [region.spin, region.boxing])
+    ann = ranker(region, "ann", "2020-01-01", ["Yoga"])
+    _ = ranker(region, "bo", "2010-01-01", ["Spin", "Boxing"])
     promote(region, "ann", each(Promotion.all))
     stage = each("ranking", "published", "over")
     if stage != "ranking" { region.regional.send(publishing(region)) }
@@ -152,10 +155,10 @@ type Meddling = backdate_self | redate_rival | remove_rival | add_friend | resch
 test "a member who is made a regional manager can't change their own list or its closure"
     with scenarios {
   play(() => {
-    region = set_up()
+    region = northgate.set_up()
     closure = region.closure
-    ann = ranker(region, "ann", "2020-01-01", [region.yoga])
-    _ = ranker(region, "bo", "2010-01-01", [region.yoga])
+    ann = ranker(region, "ann", "2020-01-01", ["Yoga"])
+    _ = ranker(region, "bo", "2010-01-01", ["Yoga"])
     promote(region, "ann", :to_regional_manager)
     (notice, before) = (ann.send(Server.closures.managed(closure)), preview_of(region))
     shortening = Edit.of(notice.schedule, closed("2027-03-15", "2027-03-16"))
@@ -177,13 +180,13 @@ test "a member who is made a regional manager can't change their own list or its
 test "a member who is made a manager still ranks, lists classes and oversees other closures"
     with scenarios, test_tabs {
   play(() => {
-    region = set_up()
+    region = northgate.set_up()
     ann = regular(region, "ann", "2020-01-01")
     promote(region, "ann", each(Promotion.all))
     later =
-      region.regional.send(Server.closures.add(region.quay, closed("2027-06-01", "2027-07-01")))
+      region.regional.send(Server.closures.add(region.open_gym, closed("2027-06-01", "2027-07-01")))
     expect ann.send(Server.demand.most_wanted(later)).is_empty()
-    ann.send(Server.rankings.add(region.closure, region.yoga))
+    ann.send(choosing(region, "Yoga"))
 
     tab = ann.open_tab("/")
     expect tab.texts(css(".choice strong")) == ["Yoga"]

@@ -1,6 +1,6 @@
 // Runs generated steps on the server and on a plain model, and compares what everyone is shown and
 // mailed. The model is written from SPEC.md and NOTES.md, and calls none of the server's code.
-import calls { Edit }
+import calls { Edit, Seen }
 import time
 import server/scenarios { Checkpoint, TestClient, checkpoint, kill, start, wait }
 import ./account { joined, signed_in }
@@ -11,12 +11,13 @@ import ./main { play }
 import ./matching { preview_of }
 import ./member_mail { from_now_on }
 import ./mine
+import ./northgate
 import ./people { set_disabled_for }
-import ./places { giving_up, taking }
+import ./places
 import ./progress
 import ./publishing { withdrawing }
 import ./rankings
-import ./region { Region, offer, set_up }
+import ./region { Region, offer }
 import ./regulars { redate, removal }
 import ./rosters
 import ./rows { Schedule }
@@ -301,35 +302,26 @@ fn Model.about_class(self, who: Who) -> List<Text>? {
   ["You have a place in {sport.title}", "is {next}", "is {last}."]
 }
 
-fn id_of(region: Region, sport: Sport) -> Text {
-  match sport {
-    :yoga => region.yoga
-    :spin => region.spin
-    :boxing => region.boxing
-  }
-}
-
 data Stage {
   region: Region,
   clients: List<TestClient>,
+  ids: Map<Sport, Text>,  // including those of classes that have been removed
   previewed: Version = Version { revision: -1, stamp: none },
 }
 
 fn Stage.take_step(edit self, step: Step, model: Model) {
   Region { regional, closure, .. } = @region
-  shown = Map.of(Who.all, who => (who, model.given().get(who).map(it => id_of(@region, it))))
+  shown = Map.of(Who.all, who => (who, model.given().get(who).map(it => copy @ids[it])))
   match step {
     :take_class(who, sport) =>
-      @clients[Int(who)].send(taking(@region, id_of(@region, sport), shown[who]))
+      @clients[Int(who)].send(Server.places.take_class(closure, @ids[sport], Seen.of(shown[who])))
     :stop_waiting(who, sport) =>
-      @clients[Int(who)].send(Server.places.stop_waiting(closure, id_of(@region, sport)))
-    :give_up(who) => @clients[Int(who)].send(giving_up(@region, shown[who]))
-    :rank(who, sport) =>
-      @clients[Int(who)].send(Server.rankings.add(closure, id_of(@region, sport)))
-    :drop(who, sport) =>
-      @clients[Int(who)].send(Server.rankings.remove(closure, id_of(@region, sport)))
+      @clients[Int(who)].send(Server.places.stop_waiting(closure, @ids[sport]))
+    :give_up(who) => @clients[Int(who)].send(Server.places.give_up(closure, Seen.of(shown[who])))
+    :rank(who, sport) => @clients[Int(who)].send(Server.rankings.add(closure, @ids[sport]))
+    :drop(who, sport) => @clients[Int(who)].send(Server.rankings.remove(closure, @ids[sport]))
     :put_last(who, sport) =>
-      @clients[Int(who)].send(Server.rankings.move(closure, id_of(@region, sport), none))
+      @clients[Int(who)].send(Server.rankings.move(closure, @ids[sport], none))
     :leave(who) => @clients[Int(who)].send(Server.mine.leave(closure))
     :take_off(who) => regional.send(removal(@region, who.name))
     :add(who, year) => {
@@ -341,12 +333,10 @@ fn Stage.take_step(edit self, step: Step, model: Model) {
     :toggle_places(sport) => {
       places = model.places.get(sport) else 1
       change = Edit.of(offer(places), offer(if places == 1 { 2 } else { 1 }))
-      _ = regional.send(
-        Server.classes.update(closure, id_of(@region, sport), change, is_confirmed: true)
-      )
+      _ = regional.send(Server.classes.update(closure, @ids[sport], change, is_confirmed: true))
     }
     :remove_class(sport) =>
-      regional.send(Server.classes.remove(closure, seen_class(@region, id_of(@region, sport))))
+      regional.send(Server.classes.remove(closure, seen_class(@region, sport.title)))
     :reschedule(plan) =>
       reschedule_to(@region, closed(plan.closes_on, plan.reopens_on, rank_by: plan.rank_by))
     :reword => {
@@ -372,7 +362,7 @@ fn Stage.take_step(edit self, step: Step, model: Model) {
 fn Stage.compare(self, model: Model) {
   Region { max: manager, closure, .. } = @region
   given = model.given()
-  id_given = Map.of(Who.all, who => (who, given.get(who).map(it => id_of(@region, it))))
+  id_given = Map.of(Who.all, who => (who, given.get(who).map(it => copy @ids[it])))
   expect preview_of(@region).turns.map(it => (copy it.name, it.class?.id))
     == model.members.sorted_by(it => it.year).map(it => (Text(it.who.name), copy id_given[it.who]))
 
@@ -384,15 +374,15 @@ fn Stage.compare(self, model: Model) {
       :not_listed => expect member is none
       :choosing(ballot) => expect not model.is_published
         and ballot.joined?.year == member?.year
-        and member?.choices.map(it => id_of(@region, it)) == ballot.choices
+        and member?.choices.map(it => copy @ids[it]) == ballot.choices
       :decided(told) => {
         expect model.is_published and told.place?.class.id == id_given[who]
         listed = member else panic("{who.name} shouldn't be on the list")
         expect told.joined?.year == listed.year
         expect told.missed.map(it => copy it.id)
-          == listed.choices.filter(it => listed.waits_for(it)).map(it => id_of(@region, it))
+          == listed.choices.filter(it => listed.waits_for(it)).map(it => copy @ids[it])
         for sport in Sport.all {
-          id = id_of(@region, sport)
+          id = @ids[sport]
           expect told.with_room.any(it => it.id == id)
             == (model.has_room(sport) and listed.held != sport)
           expect told.ended.has(id)
@@ -405,7 +395,7 @@ fn Stage.compare(self, model: Model) {
   demands = manager.send(Server.demand.most_wanted(closure))
   expect demands.size == model.places.size
   for sport, _ in model.places {
-    shown = demands.first_where(it => it.class.id == id_of(@region, sport))
+    shown = demands.first_where(it => it.class.id == @ids[sport])
     expect shown?.first_choice_of == model.members.count(it => it.choices.first() == sport)
     expect shown?.ranked_by == model.members.count(it => it.choices.has(sport))
   }
@@ -418,7 +408,7 @@ fn Stage.compare(self, model: Model) {
   expect (published is not none) == model.is_published
   if published is some(all) {
     for sport, _ in model.places {
-      expect all.classes.first_where(it => it.class.id == id_of(@region, sport))?.waiting
+      expect all.classes.first_where(it => it.class.id == @ids[sport])?.waiting
         == model.members.count(it => it.waits_for(sport))
     }
 
@@ -457,7 +447,9 @@ const opening: List<Step> = [
 
 fn check_against_model(steps: [Step]) {
   play(() => {
-    var stage = Stage { region: set_up(), clients: Who.all.map(it => joined(it.name)) }
+    region = northgate.set_up()
+    ids = Map.of(Sport.all, sport => (sport, region.class_id(sport.title)))
+    var stage = Stage { region, clients: Who.all.map(it => joined(it.name)), ids }
     var model = Model { places: Map.of([(Sport.yoga, 1), (:spin, 2), (:boxing, 4)], it => it) }
     for step in opening + steps + [:publish, :preview, :publish] {
       if step is :remove_class(sport) and not model.places.has(sport) { continue }

@@ -4,9 +4,10 @@ import ./account { joined, mailed_code, signed_in }
 import ./branches
 import ./closures { day }
 import ./main { play }
+import ./northgate
 import ./people
-import ./rankings
-import ./region { Region, set_up }
+import ./rankings { choosing }
+import ./region { Region }
 import ./regulars
 import ./reset
 import ./roles { Role }
@@ -32,7 +33,8 @@ pub type Promotion = to_branch_manager | to_regional_manager
 
 pub fn promote(region: Region, name: Str, promotion: Promotion) {
   region.regional.send(match promotion {
-    :to_branch_manager => Server.branches.appoint(region.hilltop, name, "{name}@example.com")
+    :to_branch_manager =>
+      Server.branches.appoint(region.branch_id("Hilltop"), name, "{name}@example.com")
     :to_regional_manager => Server.people.set_role(id_of(region.regional, name), :regional_manager)
   })
 }
@@ -98,7 +100,7 @@ type Duty = member | branch_manager
 test "whoever is added by their address can get in, whatever state their account was in"
     with scenarios {
   play(() => {
-    (region, was) = (set_up(), each(Account.all))
+    (region, was) = (northgate.set_up(), each(Account.all))
     if was is :working { _ = joined("ann") }
     if was is :invited | :invitation_expired | :invitation_withdrawn {
       region.regional.send(Server.people.invite("ann", "ann@example.com", :member))
@@ -112,7 +114,7 @@ test "whoever is added by their address can get in, whatever state their account
     (regional, since, duty) = (signed_in("admin"), checkpoint(), each(Duty.all))
     regional.send(match duty {
       :member => Server.regulars.add(region.closure, "ann", "ann@example.com", day("2020-01-01"))
-      :branch_manager => Server.branches.appoint(region.quay, "ann", "ann@example.com")
+      :branch_manager => Server.branches.appoint(region.open_gym, "ann", "ann@example.com")
     })
 
     // They have a week from being added, however old an earlier invitation was.
@@ -123,7 +125,7 @@ test "whoever is added by their address can get in, whatever state their account
 
     ann = signed_in("ann")
     match duty {
-      :member => ann.send(Server.rankings.add(region.closure, region.yoga))
+      :member => ann.send(choosing(region, "Yoga"))
       :branch_manager => expect ann.send(Server.account.me()).is_manager
     }
   })

@@ -7,49 +7,55 @@ import ./classes { remove_class, resize }
 import ./main { play }
 import ./matching { outcome }
 import ./member_mail { from_now_on, mail_to, only_mail, recipients }
-import ./mine { awaited_by, ballot_of, open_to }
+import ./mine { awaited_by, open_to }
 import ./publishing { withdrawing }
+import ./rankings { choosing, ranking_of }
 import ./region { Region, at, go_to }
 import ./regulars { add_to_list }
 import ./waiting { Published, in_the_last_week, published }
 
-pub fn taking(region: Region, class_id: Text, holding: Text?) -> ExportCall<()> {
-  Server.places.take_class(region.closure, class_id, Seen.of(holding))
+// `holding` is the member's own class, as their page showed it.
+pub fn taking(region: Region, class: Str, holding: Str?) -> ExportCall<()> {
+  Server.places.take_class(region.closure, region.class_id(class), seen_place(region, holding))
 }
 
-pub fn giving_up(region: Region, class_id: Text?) -> ExportCall<()> {
-  Server.places.give_up(region.closure, Seen.of(class_id))
+pub fn giving_up(region: Region, holding: Str?) -> ExportCall<()> {
+  Server.places.give_up(region.closure, seen_place(region, holding))
+}
+
+fn seen_place(region: Region, holding: Str?) -> Seen<Text?> {
+  Seen.of(holding.map(name => region.class_id(name)))
 }
 
 // A member is only shown their whole ranking while nothing is published.
 fn ranking_once_withdrawn(region: Region, member: TestClient) -> List<Text> {
   region.regional.send(withdrawing(region))
-  ballot_of(member).choices
+  ranking_of(member)
 }
 
 test "a member who gives up their place drops their lower choices, and can take one with room"
     with scenarios {
   play(() => {
-    Published { region, ann, yoga, aqua, .. } = published()
+    Published { region, ann, .. } = published()
     since = from_now_on()
-    ann.send(giving_up(region, yoga))
+    ann.send(giving_up(region, "Yoga"))
     expect outcome(region) == ["ann: -", "bo: Yoga", "cy: Spin", "di: Box"]
     expect recipients(since) == ["bo", "cy", "di"]
     expect only_mail("bo", since)
       .contains("Its next date is 2027-03-06, and its last is 2027-03-27.")
 
     expect awaited_by(ann).is_empty()
-    expect ann.send(taking(region, yoga, none)) fails e and e.message == "That class is full."
-    ann.send(taking(region, aqua, none))
+    expect ann.send(taking(region, "Yoga", none)) fails e and e.message == "That class is full."
+    ann.send(taking(region, "Aqua", none))
     expect only_mail("ann", since).contains("You have a place in Aqua")
-    expect ranking_once_withdrawn(region, ann) == [aqua]
+    expect ranking_once_withdrawn(region, ann) == ["Aqua"]
   })
 }
 
 test "a member who gives up their place goes on waiting for their higher choices" with scenarios {
   play(() => {
-    Published { region, ann, bo, spin, .. } = published()
-    bo.send(giving_up(region, spin))
+    Published { region, ann, bo, .. } = published()
+    bo.send(giving_up(region, "Spin"))
     expect bo.send(giving_up(region, none)) fails e and e.message == "You have no place to give up."
     ann.send(Server.mine.leave(region.closure))
     expect outcome(region) == ["bo: Yoga", "cy: Spin", "di: Box"]
@@ -58,17 +64,18 @@ test "a member who gives up their place goes on waiting for their higher choices
 
 test "a member who has stopped waiting is passed over" with scenarios {
   play(() => {
-    Published { region, bo, yoga, box, aqua, .. } = published()
+    Published { region, bo, .. } = published()
     since = from_now_on()
-    bo.send(Server.places.stop_waiting(region.closure, yoga))
-    resize(region, region.max, yoga, 2)
+    bo.send(Server.places.stop_waiting(region.closure, region.class_id("Yoga")))
+    resize(region, region.max, "Yoga", 2)
     expect outcome(region) == ["ann: Yoga", "bo: Spin", "cy: Box", "di: Yoga"]
 
-    resize(region, region.max, yoga, 3)
-    expect resize(region, region.max, yoga, 1) fails e and e.message.starts_with("2 of its places")
-    resize(region, region.max, yoga, 2)
-    expect remove_class(region, box) fails e and e.message.starts_with("Members hold places")
-    remove_class(region, aqua)
+    resize(region, region.max, "Yoga", 3)
+    expect resize(region, region.max, "Yoga", 1) fails e
+      and e.message.starts_with("2 of its places")
+    resize(region, region.max, "Yoga", 2)
+    expect remove_class(region, "Box") fails e and e.message.starts_with("Members hold places")
+    remove_class(region, "Aqua")
     expect outcome(region) == ["ann: Yoga", "bo: Spin", "cy: Box", "di: Yoga"]
     expect recipients(since) == ["di"]
   })
@@ -77,31 +84,31 @@ test "a member who has stopped waiting is passed over" with scenarios {
 test "a class that's taken goes just above the one that was held, and a withdrawal keeps that"
     with scenarios {
   play(() => {
-    Published { region, ann, bo, yoga, spin, aqua, .. } = published()
-    bo.send(taking(region, aqua, spin))
+    Published { region, ann, bo, .. } = published()
+    bo.send(taking(region, "Aqua", "Spin"))
     expect outcome(region) == ["ann: Yoga", "bo: Aqua", "cy: Spin", "di: Box"]
     ann.send(Server.mine.leave(region.closure))
     expect outcome(region) == ["bo: Yoga", "cy: Spin", "di: Box"]
     expect open_to(bo) == ["Aqua"]
-    expect ranking_once_withdrawn(region, bo) == [yoga, aqua, spin]
+    expect ranking_once_withdrawn(region, bo) == ["Yoga", "Aqua", "Spin"]
     expect outcome(region) == ["bo: Yoga", "cy: Spin", "di: Box"]
   })
 }
 
 test "a lower choice that's taken moves up the ranking, and isn't in it twice" with scenarios {
   play(() => {
-    Published { region, ann, yoga, box, .. } = published()
-    resize(region, region.max, box, 3)
-    ann.send(taking(region, box, yoga))
+    Published { region, ann, .. } = published()
+    resize(region, region.max, "Box", 3)
+    ann.send(taking(region, "Box", "Yoga"))
     expect outcome(region) == ["ann: Box", "bo: Yoga", "cy: Spin", "di: Box"]
-    expect ranking_once_withdrawn(region, ann) == [box, yoga]
+    expect ranking_once_withdrawn(region, ann) == ["Box", "Yoga"]
   })
 }
 
 test "a page that's behind can't cost a member their new class, and a restart loses no mail"
     with scenarios {
   play(() => {
-    Published { region, ann, bo, yoga, spin, aqua, .. } = published()
+    Published { region, ann, bo, .. } = published()
     since = from_now_on()
     set_peer("smtp", :down)
     ann.send(Server.mine.leave(region.closure))
@@ -109,9 +116,9 @@ test "a page that's behind can't cost a member their new class, and a restart lo
     set_peer("smtp", :ok)
     start([])
 
-    expect bo.send(giving_up(region, spin)) fails e and e.message == has_changed
-    expect bo.send(taking(region, aqua, spin)) fails e and e.message == has_changed
-    expect bo.send(Server.places.stop_waiting(region.closure, yoga)) fails e
+    expect bo.send(giving_up(region, "Spin")) fails e and e.message == has_changed
+    expect bo.send(taking(region, "Aqua", "Spin")) fails e and e.message == has_changed
+    expect bo.send(Server.places.stop_waiting(region.closure, region.class_id("Yoga"))) fails e
       and e.message.starts_with("You've just been given a place")
     expect outcome(region) == ["bo: Yoga", "cy: Spin", "di: Box"]
     wait(20m)
@@ -122,8 +129,8 @@ test "a page that's behind can't cost a member their new class, and a restart lo
 test "giving up a place passes it on just once, even if the server crashes meanwhile"
     with scenarios {
   play(() => {
-    Published { region, ann, yoga, .. } = published()
-    (since, call) = (from_now_on(), giving_up(region, yoga))
+    Published { region, ann, .. } = published()
+    (since, call) = (from_now_on(), giving_up(region, "Yoga"))
     same_click = ann.with_header("idempotency-key", "give-up")
     _ = simulate(() => same_click.post_call(call))
     same_click.send(call)
@@ -136,11 +143,11 @@ test "giving up a place passes it on just once, even if the server crashes meanw
 test "a member who gives up as they're being moved either does so first or is refused"
     with scenarios {
   play(() => {
-    Published { region, ann, bo, cy, yoga, spin, aqua, box, .. } = published()
+    Published { region, ann, bo, cy, .. } = published()
     racers = [
-      (ann, giving_up(region, yoga)),
-      (bo, giving_up(region, spin)),
-      (cy, taking(region, aqua, box)),
+      (ann, giving_up(region, "Yoga")),
+      (bo, giving_up(region, "Spin")),
+      (cy, taking(region, "Aqua", "Box")),
     ]
     replies = simulate(only: [], () => tasks.map_index(3, i => racers[i].0.post_call(racers[i].1)))
     expect replies[0].status() == 200
@@ -151,31 +158,32 @@ test "a member who gives up as they're being moved either does so first or is re
 
 test "a class that no longer meets can't be taken" with scenarios {
   play(() => {
-    Published { region, bo, di, spin, .. } = in_the_last_week()
+    Published { region, bo, di, .. } = in_the_last_week()
     bo.send(Server.mine.leave(region.closure))
-    expect di.send(taking(region, spin, none)) fails e and e.message.contains("no longer meets")
+    expect di.send(taking(region, "Spin", none)) fails e and e.message.contains("no longer meets")
   })
 }
 
 test "no place changes hands off the list, after a withdrawal or once the gym has reopened"
     with scenarios {
   play(() => {
-    Published { region, yoga, spin, aqua, .. } = published()
+    var region = published().region
     why = each("You aren't on the list", "No places are published", "The gym has reopened")
     if why == "No places are published" { region.regional.send(withdrawing(region)) }
     if why == "The gym has reopened" {
-      later = go_to(at("2027-03-29T09:00:00Z"), region)
-      expect resize(later, later.max, yoga, 2) fails e and e.message.starts_with(why)
-      expect signed_in("di").send(taking(region, aqua, none)) fails e and e.message.starts_with(why)
+      region = go_to(at("2027-03-29T09:00:00Z"), region)
+      expect resize(region, region.max, "Yoga", 2) fails e and e.message.starts_with(why)
+      expect signed_in("di").send(taking(region, "Aqua", none)) fails e
+        and e.message.starts_with(why)
       expect signed_in("di").send(Server.mine.leave(region.closure)) fails e
         and e.message.starts_with(why)
     }
 
     caller = if why == "You aren't on the list" { joined("flo") } else { signed_in("bo") }
     for call in [
-      taking(region, aqua, spin),
-      giving_up(region, spin),
-      Server.places.stop_waiting(region.closure, yoga),
+      taking(region, "Aqua", "Spin"),
+      giving_up(region, "Spin"),
+      Server.places.stop_waiting(region.closure, region.class_id("Yoga")),
     ] {
       expect caller.send(call) fails e and e.message.starts_with(why)
     }
@@ -185,7 +193,7 @@ test "no place changes hands off the list, after a withdrawal or once the gym ha
 test "a latecomer displaces nobody, and only one of two who ask for the last place gets it"
     with scenarios {
   play(() => {
-    Published { region, ann, di, yoga, aqua, .. } = published()
+    Published { region, ann, di, .. } = published()
     expect joined("flo").send(Server.mine.sign_up(region.closure)) fails e
       and e.message.starts_with("Places have been published")
     (ed, since) = (joined("ed"), from_now_on())
@@ -193,11 +201,11 @@ test "a latecomer displaces nobody, and only one of two who ask for the last pla
     expect outcome(region) == ["ed: -", "ann: Yoga", "bo: Spin", "cy: Box", "di: -"]
     expect recipients(since) == ["ed"]
     expect only_mail("ed", since).contains("You can take any class that has room.")
-    expect ed.send(taking(region, yoga, none)) fails e and e.message == "That class is full."
-    expect ed.send(Server.rankings.add(region.closure, yoga)) fails e and e.kind is :invalid
+    expect ed.send(taking(region, "Yoga", none)) fails e and e.message == "That class is full."
+    expect ed.send(choosing(region, "Yoga")) fails e and e.kind is :invalid
 
     racers = [ed, di]
-    call = taking(region, aqua, none)
+    call = taking(region, "Aqua", none)
     replies = simulate(only: [], () => tasks.map_index(2, i => racers[i].post_call(call)))
     expect replies.count(it => it.status() == 200) == 1
     expect replies.count(it => it.contains("That class is full.")) == 1

@@ -2,19 +2,18 @@ import test_tabs { css }
 import server/scenarios { becomes_true }
 import ./account { joined }
 import ./main { play }
-import ./matching { five_members }
 import ./mine
+import ./northgate { five_members }
 import ./people { set_disabled_for }
 import ./publishing { publishing }
-import ./region { set_up }
-import ./regulars { removal }
 import ./rankings
+import ./regulars { removal }
 import ./waiting { published }
 
 test "the overview counts places, dates, rankings and those who are placed"
     with scenarios, test_tabs {
   play(() => {
-    region = set_up()
+    region = northgate.set_up()
     _ = five_members(region)
     joined("new").send(Server.mine.sign_up(region.closure))
     tab = region.max.open_tab("/closures/{region.closure}")
@@ -37,9 +36,9 @@ test "the overview counts places, dates, rankings and those who are placed"
 
 test "the list of members shows who has yet to rank" with scenarios, test_tabs {
   play(() => {
-    region = set_up()
+    region = northgate.set_up()
     cast = five_members(region)
-    cast.cy.send(Server.rankings.remove(region.closure, region.spin))
+    cast.cy.send(Server.rankings.remove(region.closure, region.class_id("Spin")))
     tab = region.regional.open_tab("/closures/{region.closure}/members")
     expect tab.texts(css("tbody .badge")) == ["Ranked", "Ranked", "Not yet", "Ranked", "Not yet"]
     expect cast.ann.send(Server.progress.of(region.closure)) fails e and e.kind is :forbidden

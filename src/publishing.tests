@@ -1,15 +1,16 @@
-import calls { Edit, ExportCall }
+import calls { ExportCall }
 import tasks
 import test_tabs { css }
 import server/scenarios { TestClient, wait }
 import ./account { joined, signed_in }
-import ./classes { remove_class }
+import ./classes { list_class, remove_class, resize }
 import ./closures { cancel_closure, closed, day, reschedule_to }
 import ./main { play }
-import ./matching { five_members, outcome, preview_of }
+import ./matching { outcome, preview_of }
 import ./mine
-import ./rankings { ranker }
-import ./region { Region, at, go_to, offer, set_up, slot }
+import ./northgate { five_members }
+import ./rankings { choosing, ranker }
+import ./region { Region, at, go_to }
 import ./regulars { redate, removal }
 
 // The call that would publish the matching as it is now.
@@ -39,32 +40,28 @@ type Change =
 
 // `member` is Ann, who has ranked yoga and boxing.
 fn make(change: Change, region: Region, member: TestClient) {
-  Region { regional, max: manager, closure, yoga, spin, boxing, .. } = region
+  Region { regional, closure, .. } = region
   match change {
-    :rank => member.send(Server.rankings.add(closure, spin))
-    :drop => member.send(Server.rankings.remove(closure, boxing))
-    :reorder => member.send(Server.rankings.move(closure, yoga, none))
+    :rank => member.send(choosing(region, "Spin"))
+    :drop => member.send(Server.rankings.remove(closure, region.class_id("Boxing")))
+    :reorder => member.send(Server.rankings.move(closure, region.class_id("Yoga"), none))
     :sign_up => joined("new").send(Server.mine.sign_up(closure))
     :leave => member.send(Server.mine.leave(closure))
     :add_member =>
       regional.send(Server.regulars.add(closure, "New", "new@example.com", day("2001-01-01")))
     :redate => _ = regional.send(redate(region, "ann", "2026-01-01"))
     :remove_member => regional.send(removal(region, "ann"))
-    :add_class => _ =
-      manager.send(Server.classes.add(closure, region.quay, slot("Barre", :monday, 9), offer(1)))
-    :resize_class =>
-      _ = manager.send(Server.classes.update(closure, spin, Edit.of(offer(2), offer(1))))
-    :remove_class => remove_class(region, spin)
+    :add_class => list_class(region, "Barre", :monday)
+    :resize_class => resize(region, region.max, "Spin", 1)
+    :remove_class => remove_class(region, "Spin")
   }
 }
 
-fn ann_in(region: Region) -> TestClient {
-  ranker(region, "ann", "2009-01-20", [region.yoga, region.boxing])
-}
+fn ann_in(region: Region) -> TestClient { ranker(region, "ann", "2009-01-20", ["Yoga", "Boxing"]) }
 
 test "the regional manager publishes a matching, and withdraws it" with scenarios, test_tabs {
   play(() => {
-    region = set_up()
+    region = northgate.set_up()
     _ = five_members(region)
     tab = region.regional.open_tab("/closures/{region.closure}/matching")
     tab.click("Publish this matching")
@@ -81,7 +78,7 @@ test "the regional manager publishes a matching, and withdraws it" with scenario
 
 test "no change of any kind lets an earlier preview be published" with scenarios {
   play(() => {
-    region = set_up()
+    region = northgate.set_up()
     ann = ann_in(region)
     from_preview = publishing(region)
     make(each(Change.all), region, ann)
@@ -93,21 +90,21 @@ test "no change of any kind lets an earlier preview be published" with scenarios
 
 test "a ranking that's changed and changed back still stops a preview" with scenarios {
   play(() => {
-    region = set_up()
+    region = northgate.set_up()
     ann = ann_in(region)
     from_preview = publishing(region)
-    ann.send(Server.rankings.add(region.closure, region.spin))
-    ann.send(Server.rankings.remove(region.closure, region.spin))
+    ann.send(choosing(region, "Spin"))
+    ann.send(Server.rankings.remove(region.closure, region.class_id("Spin")))
     expect region.regional.send(from_preview) fails e and e.kind is :invalid
   })
 }
 
 test "a step that changes nothing doesn't stop a preview" with scenarios {
   play(() => {
-    region = set_up()
+    region = northgate.set_up()
     ann = ann_in(region)
     from_preview = publishing(region)
-    ann.send(Server.rankings.add(region.closure, region.yoga))
+    ann.send(choosing(region, "Yoga"))
     ann.send(Server.mine.sign_up(region.closure))
     _ = region.regional.send(redate(region, "ann", "2009-01-20"))
     region.regional.send(from_preview)
@@ -117,7 +114,7 @@ test "a step that changes nothing doesn't stop a preview" with scenarios {
 test "a ranking that changes while the manager is confirming stops the preview"
     with scenarios, test_tabs {
   play(() => {
-    region = set_up()
+    region = northgate.set_up()
     ann = ann_in(region)
     tab = region.regional.open_tab("/closures/{region.closure}/matching")
     tab.click("Publish this matching")
@@ -136,11 +133,11 @@ test "a ranking that changes while the manager is confirming stops the preview"
 
 test "of a ranking and a publication that race, exactly one is saved" with scenarios {
   play(() => {
-    region = set_up()
+    region = northgate.set_up()
     ann = ann_in(region)
     racers = [
       (copy region.regional, publishing(region)),
-      (ann, Server.rankings.move(region.closure, region.yoga, none)),
+      (ann, Server.rankings.move(region.closure, region.class_id("Yoga"), none)),
     ]
     replies = simulate(only: [], () => tasks.map_index(2, i => racers[i].0.post_call(racers[i].1)))
     expect replies.count(it => it.status() < 300) == 1
@@ -156,7 +153,7 @@ fn Change.is_allowed_when_published(self) -> Bool {
 test "a change that's allowed under a published matching doesn't hold up withdrawing it"
     with scenarios {
   play(() => {
-    region = set_up()
+    region = northgate.set_up()
     ann = ann_in(region)
     region.regional.send(publishing(region))
     from_earlier_page = withdrawing(region)
@@ -169,7 +166,7 @@ test "a change that's allowed under a published matching doesn't hold up withdra
 test "any other change is refused while a matching is published, and accepted once it's withdrawn"
     with scenarios {
   play(() => {
-    region = set_up()
+    region = northgate.set_up()
     change =
       each(Change.all.filter(it => it is not :sign_up and not it.is_allowed_when_published()))
     ann = ann_in(region)
@@ -185,7 +182,7 @@ test "any other change is refused while a matching is published, and accepted on
 test "a late click can't publish a matching that was withdrawn, or withdraw a newer one"
     with scenarios {
   play(() => {
-    region = set_up()
+    region = northgate.set_up()
     (_, late_publish) = (ann_in(region), publishing(region))
     region.regional.send(late_publish)
     late_withdraw = withdrawing(region)
@@ -200,7 +197,7 @@ test "a late click can't publish a matching that was withdrawn, or withdraw a ne
 test "a matching isn't published with a date missing, by a branch manager, or after reopening"
     with scenarios {
   play(() => {
-    region = set_up()
+    region = northgate.set_up()
     ann = ann_in(region)
     for user in [copy region.max, copy ann] {
       expect user.send(publishing(region)) fails e and e.kind is :forbidden
@@ -220,7 +217,7 @@ test "a matching isn't published with a date missing, by a branch manager, or af
 test "a preview can be published until a class's last session begins, and not after"
     with scenarios {
   play(() => {
-    (region, has_begun) = (set_up(), each(false, true))
+    (region, has_begun) = (northgate.set_up(), each(false, true))
     _ = ann_in(region)
     reschedule_to(region, closed("2027-03-15", "2027-03-22"))
     from_preview = publishing(region)
@@ -237,7 +234,7 @@ test "a preview can be published until a class's last session begins, and not af
 
 test "a closure can't be canceled while members hold places" with scenarios {
   play(() => {
-    region = set_up()
+    region = northgate.set_up()
     _ = ann_in(region)
     region.regional.send(publishing(region))
     expect cancel_closure(region) fails e and e.message.starts_with("Withdraw the matching first")
@@ -248,13 +245,13 @@ test "a closure can't be canceled while members hold places" with scenarios {
 
 test "a second preview names whoever a latecomer would displace" with scenarios, test_tabs {
   play(() => {
-    region = set_up()
+    region = northgate.set_up()
     _ = five_members(region)
     region.regional.send(publishing(region))
     region.regional.send(withdrawing(region))
     expect region.regional.open_tab("/closures/{region.closure}/matching").count(css(".moves")) == 0
 
-    _ = ranker(region, "old", "1999-01-01", [region.spin])
+    _ = ranker(region, "old", "1999-01-01", ["Spin"])
     tab = region.regional.open_tab("/closures/{region.closure}/matching")
     expect tab.texts(css(".moves li")) == ["cy: Spin → unplaced"]
   })
@@ -263,7 +260,7 @@ test "a second preview names whoever a latecomer would displace" with scenarios,
 test "the day to rank by is advice, to the manager before it and to members after it"
     with scenarios, test_tabs {
   play(() => {
-    region = set_up()
+    region = northgate.set_up()
     _ = ann_in(region)
     address: Text = "/closures/{region.closure}/matching"
     on_the_day = go_to(at("2027-03-10T09:00:00Z"), region)
@@ -276,14 +273,14 @@ test "the day to rank by is advice, to the manager before it and to members afte
       .has_text(css("main"), "Rankings were due on Wednesday, Mar 10")
     expect not day_after.regional.open_tab(address, browser: "office")
       .has_text(css("main"), "closes rankings early")
-    make(:rank, day_after, ann)
+    ann.send(choosing(day_after, "Spin"))
   })
 }
 
 test "once the gym has reopened, the screens for classes and members offer no changes"
     with scenarios, test_tabs {
   play(() => {
-    region = set_up()
+    region = northgate.set_up()
     _ = ann_in(region)
     region.regional.send(publishing(region))
     later = go_to(at("2027-04-26T09:00:00Z"), region)
@@ -299,7 +296,7 @@ test "once the gym has reopened, the screens for classes and members offer no ch
 test "under a published matching, the list of members can change, and nothing says that it can't"
     with scenarios, test_tabs {
   play(() => {
-    region = set_up()
+    region = northgate.set_up()
     _ = ann_in(region)
     region.regional.send(publishing(region))
     tab = region.regional.open_tab("/closures/{region.closure}/members")

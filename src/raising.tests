@@ -2,7 +2,7 @@
 // first.
 import test_tabs { BrowserTab, css }
 import server/scenarios { wait }
-import ./central { set_up }
+import ./central
 import ./classes { resize, seen_class }
 import ./main { play }
 import ./matching { outcome }
@@ -14,14 +14,14 @@ import ./sessions { publish_four }
 
 const edit_yoga = "Edit Yoga, Sat 10:00 AM at North"
 
-fn yoga_places(region: Region) -> Int { seen_class(region, region.yoga).value.offer.places }
+fn yoga_places(region: Region) -> Int { seen_class(region, "Yoga").value.offer.places }
 
 fn is_asking(tab: BrowserTab) -> Bool { tab.is_visible("Raise places") }
 
 test "a manager is asked before raising a class's places, and canceling changes nothing"
     with scenarios, test_tabs {
   play(() => {
-    region = set_up()
+    region = central.set_up()
     publish_four(region)
     (since, tab) = (from_now_on(), region.max.open_tab("/closures/{region.closure}/classes"))
     tab.click(edit_yoga)
@@ -59,9 +59,9 @@ test "places never rise under a published matching without a yes, and no other e
     with scenarios, test_tabs {
   (stage, places, instructor) = (each(Stage.all), each(1, 2, 3), each("", "Ines"))
   play(() => {
-    region = set_up()
-    resize(region, region.max, region.yoga, 2)
-    _ = ranker(region, "bo", "2012-01-01", [region.yoga])
+    region = central.set_up()
+    resize(region, region.max, "Yoga", 2)
+    _ = ranker(region, "bo", "2012-01-01", ["Yoga"])
     if stage is :published | :withdrawn { region.regional.send(publishing(region)) }
     if stage is :withdrawn { region.regional.send(withdrawing(region)) }
 
@@ -86,21 +86,21 @@ test "places never rise under a published matching without a yes, and no other e
     }
 
     expect not is_asking(tab) and yoga_places(region) == places
-    expect seen_class(region, region.yoga).value.offer.instructor == instructor
+    expect seen_class(region, "Yoga").value.offer.instructor == instructor
   })
 }
 
 test "a yes doesn't count if someone else has changed the places since the question"
     with scenarios, test_tabs {
   play(() => {
-    region = set_up()
+    region = central.set_up()
     publish_four(region)
-    resize(region, region.regional, region.yoga, 5)
+    resize(region, region.regional, "Yoga", 5)
     tab = region.max.open_tab("/closures/{region.closure}/classes")
     tab.click(edit_yoga)
     tab.type("Spare places", "6")
     tab.click("Save")
-    resize(region, region.regional, region.yoga, 2)
+    resize(region, region.regional, "Yoga", 2)
     wait(each(0s, 15s))
     tab.click("Raise places")
     expect yoga_places(region) == 2

@@ -1,38 +1,27 @@
-// The small region that most scenes are set in.
+// What every scene of a closure starts from. northgate.tests and central.tests each set one up.
 import time
 import server/scenarios { TestClient, checkpoint, wait }
 import ../share/week { Weekday }
 import ./account { signed_in }
-import ./branches { add_branch, manager_of }
-import ./classes
-import ./closures { add_closure }
+import ./branches
+import ./classes { seen_class }
 import ./rows { Offer, Slot }
 
-// Northgate is closing. Max manages Quay, which has yoga and spin, and Hilltop has boxing. The
-// texts are ids.
+// Max manages a branch that stays open. The texts are ids.
 pub data Region {
   regional: TestClient,
   max: TestClient,
   closure: Text,
-  northgate: Text,
-  quay: Text,
-  hilltop: Text,
-  yoga: Text,    // 1 place
-  spin: Text,    // 2 places
-  boxing: Text,  // 4 places
+  closing_gym: Text,
+  open_gym: Text,  // Max's
 }
 
-pub fn set_up() -> Region {
-  regional = signed_in("admin")
-  northgate = add_branch(regional, "Northgate")
-  (quay, hilltop) = (add_branch(regional, "Quay"), add_branch(regional, "Hilltop"))
-  (closure, manager) = (add_closure(regional, northgate), manager_of(regional, quay, "max"))
-  boxing =
-    regional.send(Server.classes.add(closure, hilltop, slot("Boxing", :saturday, 10), offer(4)))
-  yoga = manager.send(Server.classes.add(closure, quay, slot("Yoga", :tuesday, 18), offer(1)))
-  spin = manager.send(Server.classes.add(closure, quay, slot("Spin", :tuesday, 7), offer(2)))
-  Region { regional, max: manager, closure, northgate, quay, hilltop, yoga, spin, boxing }
+pub fn Region.branch_id(self, name: Str) -> Text {
+  all = @regional.send(Server.branches.list())
+  copy (all.first_where(it => it.details.name == name) else panic("there's no {name}")).id
 }
+
+pub fn Region.class_id(self, name: Str) -> Text { copy seen_class(self, name).value.id }
 
 pub fn slot(name: Str, weekday: Weekday, hour: Int) -> Slot {
   Slot { name, weekday, starts: time.TimeOfDay.of(hour, 0, 0) else never, minutes: 45 }

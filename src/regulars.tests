@@ -3,11 +3,12 @@ import server/scenarios { TestClient, anonymous, checkpoint, wait }
 import ./account { joined, mailed_code, signed_in }
 import ./closures { day }
 import ./main { play }
-import ./region { Region, set_up }
-import ./reset
 import ./mine
+import ./northgate
 import ./people
-import ./rankings
+import ./rankings { choosing }
+import ./region { Region }
+import ./reset
 
 // Puts someone on the list, whether or not they have an account.
 pub fn add_to_list(region: Region, name: Str, since: Str) {
@@ -39,7 +40,7 @@ pub fn removal(region: Region, name: Str) -> calls.ExportCall<()> {
 test "the regional manager adds a member, corrects their date and removes them"
     with scenarios, test_tabs {
   play(() => {
-    (region, since) = (set_up(), checkpoint())
+    (region, since) = (northgate.set_up(), checkpoint())
     _ = regular(region, "bo", "2018-01-01")
     tab = region.regional.open_tab("/closures/{region.closure}")
     tab.click("Members")
@@ -64,7 +65,7 @@ test "the regional manager adds a member, corrects their date and removes them"
 
 test "a join date can be today, but not tomorrow or in the year 21" with scenarios {
   play(() => {
-    region = set_up()
+    region = northgate.set_up()
     _ = regular(region, "ann", "2027-03-01")
     for wrong in ["2027-03-02", "0021-05-01"] {
       expect region.regional.send(redate(region, "ann", wrong)) fails e
@@ -77,7 +78,7 @@ test "a join date can be today, but not tomorrow or in the year 21" with scenari
 
 test "nobody is listed twice, and a manager isn't listed at all" with scenarios {
   play(() => {
-    region = set_up()
+    region = northgate.set_up()
     _ = regular(region, "ann", "2020-01-01")
     for (name, reason) in [
       ("ann", "They're already"), ("max", "A manager's"), ("admin", "A manager's"),
@@ -91,7 +92,7 @@ test "nobody is listed twice, and a manager isn't listed at all" with scenarios 
 test "neither a member nor a branch manager can see or record join dates"
     with scenarios, test_tabs {
   play(() => {
-    region = set_up()
+    region = northgate.set_up()
     for user in [regular(region, "ann", "2020-01-01"), copy region.max] {
       expect user.send(Server.regulars.list(region.closure)) fails e and e.kind is :forbidden
       expect user.send(redate(region, "ann", "1999-01-01")) fails e and e.kind is :forbidden
@@ -105,20 +106,20 @@ test "neither a member nor a branch manager can see or record join dates"
 
 test "someone whose invitation has expired gets a new one when they're added" with scenarios {
   play(() => {
-    region = set_up()
+    region = northgate.set_up()
     region.regional.send(Server.people.invite("Ann", "ann@example.com", :member))
     wait(24h * 8)
     since = checkpoint()
     signed_in("admin")
       .send(Server.regulars.add(region.closure, "Ann", "ann@example.com", day("2020-01-01")))
     anonymous().send(Server.reset.set_password(mailed_code("ann", since), "a-password"))
-    signed_in("ann").send(Server.rankings.add(region.closure, region.yoga))
+    signed_in("ann").send(choosing(region, "Yoga"))
   })
 }
 
 test "an invitation can't be withdrawn while its member is on a list" with scenarios {
   play(() => {
-    region = set_up()
+    region = northgate.set_up()
     region.regional.send(
       Server.regulars.add(region.closure, "Ann", "ann@example.com", day("2020-01-01"))
     )
@@ -133,7 +134,7 @@ test "an invitation can't be withdrawn while its member is on a list" with scena
 test "a manager whose screen is behind can't undo another's date, or remove that member"
     with scenarios {
   play(() => {
-    region = set_up()
+    region = northgate.set_up()
     joined("ann").send(Server.mine.sign_up(region.closure))
     (late_date, late_removal) = (redate(region, "ann", "2001-01-01"), removal(region, "ann"))
     _ = region.regional.send(redate(region, "ann", "2020-01-01"))

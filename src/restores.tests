@@ -1,13 +1,13 @@
 // A page can stay open while the server's data is put back from a copy.
 import test_tabs { css }
 import server/scenarios { TestClient, main_host, send_sigterm, start }
-import ./central { set_up }
+import ./central
 import ./main { play }
 import ./matching { column, outcome, preview_of }
 import ./member_mail { from_now_on, recipients }
 import ./mine { ballot_of }
 import ./publishing { publishing, withdrawing }
-import ./rankings { ranker }
+import ./rankings { choosing, ranker }
 import ./region { Region }
 import ./regulars { listing_of, redate, regular }
 
@@ -29,17 +29,17 @@ fn put_back(files: Files) {
 test "a preview from before a restore is out of date, and a new one outlasts a restart"
     with scenarios, test_tabs {
   play(() => {
-    region = set_up()
+    region = central.set_up()
     (ann, bo) = (regular(region, "ann", "2010-01-01"), regular(region, "bo", "2012-01-01"))
     _ = from_now_on()
     backup = copy_data()
-    ann.send(Server.rankings.add(region.closure, region.yoga))
+    ann.send(choosing(region, "Yoga"))
     tab = region.regional.open_tab("/closures/{region.closure}/matching")
     from_preview = publishing(region)
     expect outcome(region) == ["ann: Yoga", "bo: -"]
 
     put_back(backup)
-    bo.send(Server.rankings.add(region.closure, region.yoga))
+    bo.send(choosing(region, "Yoga"))
     since = from_now_on()
     expect tab.has_text(css(".alert"), "has changed since this preview")
     expect tab.is_disabled("Publish this matching")
@@ -66,9 +66,9 @@ type Steps = List<Step> where it.size <= 3
 data Scene { region: Region, ann: TestClient, bo: TestClient }
 
 fn Scene.new() -> Scene {
-  region = set_up()
-  ann = ranker(region, "ann", "2010-01-01", [region.spin, region.yoga])
-  Scene { region, ann, bo: ranker(region, "bo", "2012-01-01", [region.spin, region.yoga]) }
+  region = central.set_up()
+  ann = ranker(region, "ann", "2010-01-01", ["Spin", "Yoga"])
+  Scene { region, ann, bo: ranker(region, "bo", "2012-01-01", ["Spin", "Yoga"]) }
 }
 
 fn Scene.take_steps(self, steps: [Step]) {

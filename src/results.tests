@@ -6,11 +6,12 @@ import ./classes { resize }
 import ./closures { closed, day }
 import ./corrections { Scene }
 import ./main { play }
-import ./matching { five_members, outcome }
+import ./matching { outcome }
 import ./mine
+import ./northgate { five_members }
 import ./places { taking }
 import ./publishing { publishing, withdrawing }
-import ./region { set_up, slot }
+import ./region { slot }
 import ./regulars { regular }
 import ./waiting { Published, in_the_last_week, published }
 
@@ -34,7 +35,7 @@ test "sessions run from the first day closed until the day before reopening" {
 
 test "a member's open page shows their class as soon as it's published" with scenarios, test_tabs {
   play(() => {
-    region = set_up()
+    region = northgate.set_up()
     tab = five_members(region).bo.open_tab("/")
     region.regional.send(publishing(region))
     expect becomes_true(15s, () => tab.is_visible("Your temporary class · 2nd choice"))
@@ -54,7 +55,7 @@ test "a member's open page shows their class as soon as it's published" with sce
 
 test "whoever has no place is told why, even after a restart" with scenarios, test_tabs {
   play(() => {
-    region = set_up()
+    region = northgate.set_up()
     cast = five_members(region)
     region.regional.send(publishing(region))
     kill()
@@ -124,7 +125,7 @@ test "a latecomer's page offers just the classes that have room" with scenarios,
 test "a member who holds a class is asked before taking another, and an unplaced one isn't"
     with scenarios, test_tabs {
   play(() => {
-    Scene { region, ann, di, aqua, .. } = corrections.set_up()
+    Scene { region, ann, di, .. } = corrections.set_up()
     tab = ann.open_tab("/")
     tab.click("Take Aqua, Fri 10:00 AM at North")
     for phrase in [
@@ -141,7 +142,7 @@ test "a member who holds a class is asked before taking another, and an unplaced
     tab.click("Change class")
     expect outcome(region) == ["ann: Aqua", "bo: Spin", "cy: Yoga", "di: -"]
 
-    resize(region, region.max, aqua, 2)
+    resize(region, region.max, "Aqua", 2)
     di.open_tab("/").click("Take Aqua, Fri 10:00 AM at North")
     expect outcome(region) == ["ann: Aqua", "bo: Spin", "cy: Yoga", "di: Aqua"]
   })
@@ -150,10 +151,10 @@ test "a member who holds a class is asked before taking another, and an unplaced
 test "a member keeps their class, and is told, if the other fills while they're confirming"
     with scenarios, test_tabs {
   play(() => {
-    Published { region, bo, di, aqua, .. } = published()
+    Published { region, bo, di, .. } = published()
     tab = bo.open_tab("/")
     tab.click("Take Aqua, Fri 10:00 AM at North")
-    di.send(taking(region, aqua, none))
+    di.send(taking(region, "Aqua", none))
     if each(true, false) {
       tab.click("Change class")
       expect tab.has_text(css("body"), "That class is full.")

@@ -2,18 +2,17 @@ import test_tabs { css }
 import server/scenarios { becomes_true }
 import ./closures { day }
 import ./main { play }
-import ./matching { five_members }
 import ./mine
+import ./northgate { five_members }
 import ./publishing { publishing, withdrawing }
 import ./rankings { ranker }
-import ./region { set_up }
 import ./regulars
 import ./waiting { Published, in_the_last_week, published }
 
 test "a branch manager sees their own rosters first, and who is unplaced"
     with scenarios, test_tabs {
   play(() => {
-    region = set_up()
+    region = northgate.set_up()
     _ = five_members(region)
     tab = region.max.open_tab("/closures/{region.closure}")
     tab.click("Rosters")
@@ -35,8 +34,8 @@ test "a branch manager sees their own rosters first, and who is unplaced"
 test "rosters are only for managers, and go when the matching is withdrawn"
     with scenarios, test_tabs {
   play(() => {
-    region = set_up()
-    ann = ranker(region, "ann", "2020-01-01", [region.yoga])
+    region = northgate.set_up()
+    ann = ranker(region, "ann", "2020-01-01", ["Yoga"])
     region.regional.send(publishing(region))
     expect region.regional.open_tab("/closures/{region.closure}/rosters")
       .is_visible("Everyone has a place.")
@@ -49,7 +48,7 @@ test "rosters are only for managers, and go when the matching is withdrawn"
 test "the rosters download as a spreadsheet, in which a name can't run as a formula"
     with scenarios, test_tabs {
   play(() => {
-    region = set_up()
+    region = northgate.set_up()
     _ = five_members(region)
     region.regional.send(
       Server.regulars.add(region.closure, "=1+1", "x@example.com", day("2020-01-01"))
@@ -81,9 +80,9 @@ test "the rosters download as a spreadsheet, in which a name can't run as a form
 
 test "a roster is in order of name, which says nothing of who joined first" with scenarios {
   play(() => {
-    region = set_up()
+    region = northgate.set_up()
     for (name, since) in [("Zed", "2001-01-01"), ("amy", "2020-01-01")] {
-      _ = ranker(region, name, since, [region.spin])
+      _ = ranker(region, name, since, ["Spin"])
     }
 
     region.regional.send(publishing(region))

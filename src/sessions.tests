@@ -3,7 +3,7 @@ import test_tabs { css }
 import time
 import server/scenarios { checkpoint, start }
 import ./account { joined, signed_in }
-import ./central { dates, plan, set_up }
+import ./central { dates }
 import ./classes { list_class }
 import ./closures { closed, day }
 import ./main { play }
@@ -18,10 +18,10 @@ import ./regulars { redate }
 
 // Bo gets Spin and Cy gets Yoga. Cy and Flo are waiting for Spin, and Di for Yoga.
 pub fn publish_four(region: Region) {
-  _ = ranker(region, "bo", "2012-01-01", [region.spin])
-  _ = ranker(region, "cy", "2015-01-01", [region.spin, region.yoga])
-  _ = ranker(region, "di", "2020-01-01", [region.yoga])
-  _ = ranker(region, "flo", "2021-01-01", [region.spin])
+  _ = ranker(region, "bo", "2012-01-01", ["Spin"])
+  _ = ranker(region, "cy", "2015-01-01", ["Spin", "Yoga"])
+  _ = ranker(region, "di", "2020-01-01", ["Yoga"])
+  _ = ranker(region, "flo", "2021-01-01", ["Spin"])
   region.regional.send(publishing(region))
 }
 
@@ -36,12 +36,12 @@ fn dates_for(name: Str) -> List<Text> {
 test "a place is passed on until its class's last session begins, and not after"
     with scenarios, test_tabs {
   play(() => {
-    (early, has_begun) = (set_up(), each(false, true))
+    (early, has_begun) = (central.set_up(), each(false, true))
     publish_four(early)
     region =
       go_to(at(if has_begun { "2027-03-22T10:00:00Z" } else { "2027-03-22T09:59:00Z" }), early)
     since = checkpoint()
-    signed_in("bo").send(giving_up(region, region.spin))
+    signed_in("bo").send(giving_up(region, "Spin"))
     if not has_begun {
       expect outcome(region) == ["bo: -", "cy: Spin", "di: Yoga", "flo: -"]
       return
@@ -51,18 +51,17 @@ test "a place is passed on until its class's last session begins, and not after"
     expect recipients(since).is_empty()
     flo = signed_in("flo")
     expect open_to(flo).is_empty()
-    expect flo.send(taking(region, region.spin, none)) fails e
-      and e.message.contains("no longer meets")
+    expect flo.send(taking(region, "Spin", none)) fails e and e.message.contains("no longer meets")
   })
 }
 
 test "no screen says that a choice was full if it has room and has only stopped meeting"
     with scenarios, test_tabs {
   play(() => {
-    early = set_up()
+    early = central.set_up()
     publish_four(early)
     region = go_to(at("2027-03-23T10:00:00Z"), early)
-    signed_in("bo").send(giving_up(region, region.spin))
+    signed_in("bo").send(giving_up(region, "Spin"))
     tab = region.regional.open_tab("/closures/{region.closure}/rosters")
     expect not tab.has_text(css("main"), "Every choice")
     expect tab.texts(css("[aria-label='Choices full or no longer meeting'] li")) == ["di", "flo"]
@@ -75,7 +74,7 @@ test "no screen says that a choice was full if it has room and has only stopped 
 
 test "a session that has begun isn't anyone's next date" with scenarios, test_tabs {
   play(() => {
-    region = set_up()
+    region = central.set_up()
     publish_four(region)
     _ = go_to(at("2027-03-15T09:59:00Z"), region)
     expect dates_for("bo") == ["Next on Monday, Mar 15", "2 sessions to go, ending Monday, Mar 22"]
@@ -87,12 +86,9 @@ test "a session that has begun isn't anyone's next date" with scenarios, test_ta
 test "in Los Angeles, an evening class meets until it begins there" with scenarios, test_tabs {
   play(() => {
     start(["TIME_ZONE=America/Los_Angeles"])
-    planned = plan(dates("2027-03-01", "2027-03-29"))
-    [yoga, spin] = [slot("Yoga", :saturday, 10), slot("Spin", :monday, 19)].map(it => {
-      planned.max.send(Server.classes.add(planned.closure, planned.quay, it, offer(1)))
-    }) else never
-
-    region = Region { ..planned, yoga, spin }
+    region = central.plan(dates("2027-03-01", "2027-03-29"))
+    list_class(region, "Yoga", :saturday)
+    list_class(region, "Spin", :monday, hour: 19)
     publish_four(region)
     _ = go_to(at("2027-03-23T00:30:00Z"), region)
     expect dates_for("bo") == ["Next on Monday, Mar 22", "1 session to go, ending Monday, Mar 22"]
@@ -104,7 +100,7 @@ test "in Los Angeles, an evening class meets until it begins there" with scenari
 test "in Los Angeles, sign-ups close at midnight there" with scenarios {
   play(() => {
     start(["TIME_ZONE=America/Los_Angeles"])
-    region = go_to(at("2027-01-26T07:59:00Z"), set_up())
+    region = go_to(at("2027-01-26T07:59:00Z"), central.set_up())
     joined("ann").send(Server.mine.sign_up(region.closure))
     _ = go_to(at("2027-01-26T08:00:00Z"), region)
     expect joined("bo").send(Server.mine.sign_up(region.closure)) fails e
@@ -115,10 +111,10 @@ test "in Los Angeles, sign-ups close at midnight there" with scenarios {
 test "a new zone that makes a class meet again fills its room, and unsetting it goes back to UTC"
     with scenarios {
   play(() => {
-    early = set_up()
+    early = central.set_up()
     publish_four(early)
     region = go_to(at("2027-03-22T12:00:00Z"), early)
-    signed_in("bo").send(giving_up(region, region.spin))
+    signed_in("bo").send(giving_up(region, "Spin"))
     since = from_now_on()
     start(["TIME_ZONE=America/Los_Angeles"])
     expect outcome(region) == ["bo: -", "cy: Spin", "di: Yoga", "flo: -"]
@@ -133,7 +129,7 @@ test "a new zone that makes a class meet again fills its room, and unsetting it 
 test "a class can't be listed once its last session has begun, and the refusal says so"
     with scenarios {
   play(() => {
-    region = go_to(at("2027-03-22T10:00:00Z"), set_up())
+    region = go_to(at("2027-03-22T10:00:00Z"), central.set_up())
     expect list_class(region, "Barre", :monday) fails e
       and e.message == "It wouldn't meet, as its last session while the gym is closed has begun."
   })
@@ -160,12 +156,11 @@ test "what has begun, and which day it is, go by the region's clocks" with scena
   (today, left) = (time.date(wall), starts.filter(it => wall < it).map(time.date))
   play(() => {
     start(["TIME_ZONE={place.setting}"])
-    planned = plan(closed("2027-03-15", "2027-03-29", rank_by: "2027-03-23"))
-    Region { closure, quay, .. } = planned
-    class =
-      planned.max.send(Server.classes.add(closure, quay, slot("Spin", :sunday, hour), offer(1)))
-    _ = ranker(planned, "bo", "2012-01-01", [class])
-    _ = ranker(planned, "cy", "2015-01-01", [class])
+    planned = central.plan(closed("2027-03-15", "2027-03-29", rank_by: "2027-03-23"))
+    Region { closure, open_gym, .. } = planned
+    list_class(planned, "Spin", :sunday, hour)
+    _ = ranker(planned, "bo", "2012-01-01", ["Spin"])
+    _ = ranker(planned, "cy", "2015-01-01", ["Spin"])
     planned.regional.send(publishing(planned))
 
     region = go_to(wall - 1m * place.ahead, planned)
@@ -182,9 +177,9 @@ test "what has begun, and which day it is, go by the region's clocks" with scena
     expect region.regional.send(redate(region, "cy", "{tomorrow}")) fails e and e.kind is :invalid
     _ = region.regional.send(redate(region, "cy", "{today}"))
 
-    listing = Server.classes.add(closure, quay, slot("Barre", :sunday, hour), offer(1))
+    listing = Server.classes.add(closure, open_gym, slot("Barre", :sunday, hour), offer(1))
     expect region.max.post_call(listing).status() == if left.is_empty() { 400 } else { 200 }
-    bo.send(giving_up(region, class))
+    bo.send(giving_up(region, "Spin"))
     expect outcome(region) == ["bo: -", if left.is_empty() { "cy: -" } else { "cy: Spin" }]
   })
 }

@@ -3,7 +3,7 @@ import test_tabs { css }
 import server/scenarios { TestClient, checkpoint, wait }
 import ./account { joined, signed_in }
 import ./branches
-import ./central { dates, plan }
+import ./central { dates }
 import ./classes { list_class, remove_class, resize }
 import ./closures { reschedule_to }
 import ./main { play }
@@ -12,35 +12,30 @@ import ./member_mail { from_now_on, newest_mail, only_mail, recipients }
 import ./mine { open_to }
 import ./people { Promotion, id_of, set_disabled_for }
 import ./publishing { publishing, withdrawing }
-import ./rankings { ranker }
+import ./rankings { choosing, ranker }
 import ./region { Region, at, go_to }
 import ./regulars { add_to_list, removal }
 
-// The texts are the ids of North's classes.
 pub data Published {
   region: Region,
   ann: TestClient,
   bo: TestClient,
   cy: TestClient,
   di: TestClient,
-  yoga: Text,
-  spin: Text,
-  box: Text,
-  aqua: Text,
 }
 
 // Each class has one place. Ann gets Yoga, Bo gets Spin, Cy gets Box and Di gets none. They're
 // listed newest first, so that the order can't pass for seniority.
 pub fn published() -> Published {
-  region = plan(dates("2027-03-01", "2027-03-29"))
-  (yoga, spin) = (list_class(region, "Yoga", :saturday), list_class(region, "Spin", :monday))
-  (box, aqua) = (list_class(region, "Box", :thursday), list_class(region, "Aqua", :friday))
-  di = ranker(region, "di", "2020-01-01", [yoga, box])
-  cy = ranker(region, "cy", "2015-01-01", [spin, box])
-  bo = ranker(region, "bo", "2012-01-01", [yoga, spin])
-  ann = ranker(region, "ann", "2010-01-01", [yoga, box])
+  region = central.set_up()
+  list_class(region, "Box", :thursday)
+  list_class(region, "Aqua", :friday)
+  di = ranker(region, "di", "2020-01-01", ["Yoga", "Box"])
+  cy = ranker(region, "cy", "2015-01-01", ["Spin", "Box"])
+  bo = ranker(region, "bo", "2012-01-01", ["Yoga", "Spin"])
+  ann = ranker(region, "ann", "2010-01-01", ["Yoga", "Box"])
   region.regional.send(publishing(region))
-  Published { region, ann, bo, cy, di, yoga, spin, box, aqua }
+  Published { region, ann, bo, cy, di }
 }
 
 test "a member who leaves passes their place on, and so does each who moves up" with scenarios {
@@ -80,14 +75,14 @@ test "a disabled member keeps their place and their turn, until they're taken of
 
 test "of two who joined on the same day, whoever was listed first moves in" with scenarios {
   play(() => {
-    region = plan(dates("2027-03-01", "2027-03-29"))
-    yoga = list_class(region, "Yoga", :saturday)
-    ann = ranker(region, "ann", "2010-01-01", [yoga])
+    region = central.plan(dates("2027-03-01", "2027-03-29"))
+    list_class(region, "Yoga", :saturday)
+    ann = ranker(region, "ann", "2010-01-01", ["Yoga"])
     amy = joined("amy")  // Her account is the older one, which mustn't count.
-    _ = ranker(region, "zed", "2020-01-01", [yoga])
+    _ = ranker(region, "zed", "2020-01-01", ["Yoga"])
     wait(1m)
     add_to_list(region, "amy", "2020-01-01")
-    amy.send(Server.rankings.add(region.closure, yoga))
+    amy.send(choosing(region, "Yoga"))
     region.regional.send(publishing(region))
     ann.send(Server.mine.leave(region.closure))
     expect outcome(region) == ["zed: Yoga", "amy: -"]
@@ -159,7 +154,7 @@ test "the unplaced are mailed what they can do, and then any newly listed class"
     expect to_di.contains("You can take any class that has room.")
 
     since = from_now_on()
-    _ = list_class(region, "Barre", :sunday)
+    list_class(region, "Barre", :sunday)
     expect recipients(since) == ["di"]
     expect only_mail("di", since)
       .starts_with("Barre at North, on Sundays at 10:00, has been listed.")
@@ -169,18 +164,18 @@ test "the unplaced are mailed what they can do, and then any newly listed class"
 test "a manager who is on the list can't change a class once places are published"
     with scenarios, test_tabs {
   play(() => {
-    Published { region, cy, spin, aqua, .. } = published()
+    Published { region, cy, .. } = published()
     region.regional.send(match each(Promotion.all) {
-      :to_branch_manager => Server.branches.appoint(region.quay, "cy", "cy@example.com")
+      :to_branch_manager => Server.branches.appoint(region.open_gym, "cy", "cy@example.com")
       :to_regional_manager =>
         Server.people.set_role(id_of(region.regional, "cy"), :regional_manager)
     })
 
     as_cy = Region { ..region, max: cy }
-    expect resize(region, cy, spin, 2) fails e and e.message.contains("on this closure's list")
+    expect resize(region, cy, "Spin", 2) fails e and e.message.contains("on this closure's list")
     expect list_class(as_cy, "Barre", :sunday) fails e
       and e.message.contains("on this closure's list")
-    expect remove_class(as_cy, aqua) fails e and e.message.contains("on this closure's list")
+    expect remove_class(as_cy, "Aqua") fails e and e.message.contains("on this closure's list")
 
     tab = cy.open_tab("/closures/{region.closure}/classes")
     expect tab.has_text(css(".alert"), "only its other managers can change its classes")
