@@ -2,10 +2,10 @@
 import calls { CallError, Edit }
 import tasks
 import test_tabs { BrowserTab, css }
-import server/scenarios { TestClient, becomes_true, kill, start, wait }
-import ./account { joined }
-import ./central
-import ./classes { list_class, resize }
+import server/scenarios { becomes_true, kill, start, wait }
+import ./account { joined, signed_in }
+import ./central { chain, queue_for_yoga }
+import ./classes { resize }
 import ./closures { day }
 import ./main { play }
 import ./matching { column, outcome, preview_of }
@@ -13,25 +13,9 @@ import ./member_mail { from_now_on, recipients }
 import ./mine { awaited_by }
 import ./people { promote }
 import ./places { taking }
-import ./publishing { publishing, withdrawing }
-import ./rankings { ranker }
+import ./publishing { withdrawing }
 import ./region { Region, at, go_to }
 import ./regulars { listing_of, redate, regular }
-import ./waiting { in_the_last_week }
-
-pub data Scene { region: Region, ann: TestClient, bo: TestClient, cy: TestClient, di: TestClient }
-
-// Each class has one place, and Aqua's is free. Cy is waiting for Yoga and Spin, and Di for Yoga.
-pub fn set_up() -> Scene {
-  region = central.set_up()
-  list_class(region, "Aqua", :friday)
-  ann = ranker(region, "ann", "2010-01-01", ["Yoga"])
-  bo = ranker(region, "bo", "2012-01-01", ["Spin"])
-  cy = ranker(region, "cy", "2015-06-01", ["Yoga", "Spin"])
-  di = ranker(region, "di", "2020-01-01", ["Yoga"])
-  region.regional.send(publishing(region))
-  Scene { region, ann, bo, cy, di }
-}
 
 fn correct(region: Region, name: Str, since: Str) fails CallError {
   _ = region.regional.send(redate(region, name, since))
@@ -50,7 +34,8 @@ fn correct_in(tab: BrowserTab, name: Str, since: Str) {
 test "a corrected date moves nobody, and decides who gets the next place"
     with scenarios, test_tabs {
   play(() => {
-    Scene { region, ann, cy, .. } = set_up()
+    region = central.published(queue_for_yoga)
+    (ann, cy) = (signed_in("ann"), signed_in("cy"))
     (tab, since) = (open_screen(region, "members"), from_now_on())
     correct_in(tab, "di", "2014-01-01")
     in_order: List<Text> = ["Jan 1, 2010", "Jan 1, 2012", "Jan 1, 2014", "Jun 1, 2015"]
@@ -71,7 +56,8 @@ test "a corrected date moves nobody, and decides who gets the next place"
 test "a member's page shows their own join date and no other, and follows a correction"
     with scenarios, test_tabs {
   play(() => {
-    Scene { region, ann, di, .. } = set_up()
+    region = central.published(queue_for_yoga)
+    (ann, di) = (signed_in("ann"), signed_in("di"))
     (tab, shown) = (di.open_tab("/"), css(".membership strong"))
     expect tab.texts(shown) == ["You've been a member since Jan 1, 2020."]
     expect ["2010", "2012", "2015"].all(year => not tab.screen().contains(year))
@@ -83,7 +69,7 @@ test "a member's page shows their own join date and no other, and follows a corr
 
 test "a correction that makes a tie leaves whoever was listed first ahead" with scenarios {
   play(() => {
-    Scene { region, .. } = set_up()
+    region = central.published(queue_for_yoga)
     (name, since) = each(("cy", "2020-01-01"), ("di", "2015-06-01"))
     correct(region, name, since)
     resize(region, region.max, "Yoga", 2)
@@ -94,7 +80,7 @@ test "a correction that makes a tie leaves whoever was listed first ahead" with 
 test "a correction doesn't hold up withdrawing, and the next preview goes by it"
     with scenarios, test_tabs {
   play(() => {
-    region = set_up().region
+    region = central.published(queue_for_yoga)
     (tab, from_earlier_page) = (open_screen(region, "matching"), withdrawing(region))
     correct_in(open_screen(region, "members"), "bo", "2008-01-01")
     expect withdrawing(region) == from_earlier_page
@@ -107,7 +93,7 @@ test "a correction doesn't hold up withdrawing, and the next preview goes by it"
 
 test "a latecomer whose date is corrected keeps the class that they took" with scenarios {
   play(() => {
-    Scene { region, .. } = set_up()
+    region = central.published(queue_for_yoga)
     regular(region, "ed", "2021-01-01").send(taking(region, "Aqua", none))
     since = from_now_on()
     correct(region, "ed", "2001-01-01")
@@ -118,7 +104,7 @@ test "a latecomer whose date is corrected keeps the class that they took" with s
 
 test "a date can't be corrected to tomorrow, to the year 14 or to nothing" with scenarios {
   play(() => {
-    region = set_up().region
+    region = central.published(queue_for_yoga)
     for wrong in ["2027-01-10", "0014-01-01"] {
       expect correct(region, "di", wrong) fails e and e.message.starts_with("Check that date.")
     }
@@ -134,7 +120,8 @@ test "a date can't be corrected to tomorrow, to the year 14 or to nothing" with 
 test "only a regional manager who isn't on the list corrects a date, until the gym reopens"
     with scenarios {
   play(() => {
-    Scene { region, cy, di, .. } = set_up()
+    region = central.published(queue_for_yoga)
+    (cy, di) = (signed_in("cy"), signed_in("di"))
     call = redate(region, "di", "2014-01-01")
     expect region.max.send(call) fails e and e.kind is :forbidden
     expect di.send(call) fails e and e.kind is :forbidden
@@ -150,7 +137,7 @@ test "only a regional manager who isn't on the list corrects a date, until the g
 
 test "a tab that's behind can't undo a correction" with scenarios, test_tabs {
   play(() => {
-    region = set_up().region
+    region = central.published(queue_for_yoga)
     (late_tab, late_call) = (open_screen(region, "members"), redate(region, "di", "2016-01-01"))
     late_tab.click("Change when di joined")
     late_tab.type("When di joined", "2016-01-01")
@@ -165,7 +152,7 @@ test "a tab that's behind can't undo a correction" with scenarios, test_tabs {
 
 test "no refusal says that join dates are closed" with scenarios {
   play(() => {
-    region = set_up().region
+    region = central.published(queue_for_yoga)
     expect joined("flo").send(Server.mine.sign_up(region.closure)) fails e
       and e.message
         == "Places have been published. Sign-ups and rankings are closed unless the regional manager withdraws them."
@@ -187,7 +174,7 @@ test "a date is refused if it would leave someone waiting for a newer member's c
     ("ann", "2015-06-01", true),
   )
   play(() => {
-    region = set_up().region
+    region = central.published(queue_for_yoga)
     (before, since) = (preview_of(region), from_now_on())
     if is_accepted {
       correct(region, name, joined_on)
@@ -206,7 +193,7 @@ test "so is a tie that the one who's waiting would win, even for a class that no
     with scenarios {
   play(() => {
     // Cy was listed before Bo, and is waiting for his place in Spin.
-    region = in_the_last_week().region
+    region = central.in_the_last_week(chain)
     expect correct(region, "cy", "2012-01-01") fails e and e.message.starts_with(out_of_turn)
     correct(region, "cy", "2012-01-02")
   })
@@ -215,7 +202,7 @@ test "so is a tie that the one who's waiting would win, even for a class that no
 test "the screen says why such a date is refused, and it can be saved after withdrawing"
     with scenarios, test_tabs {
   play(() => {
-    region = set_up().region
+    region = central.published(queue_for_yoga)
     tab = open_screen(region, "members")
     correct_in(tab, "di", "2009-01-01")
     expect tab.has_text(css(".join-date-form"), out_of_turn)
@@ -229,7 +216,7 @@ test "the screen says why such a date is refused, and it can be saved after with
 
 test "of two corrections that race, and are only fair apart, just one is saved" with scenarios {
   play(() => {
-    region = set_up().region
+    region = central.published(queue_for_yoga)
     racers = [redate(region, "ann", "2014-01-01"), redate(region, "di", "2013-01-01")]
     replies =
       simulate(only: [], () => tasks.map_index(2, i => region.regional.post_call(racers[i])))
@@ -248,7 +235,8 @@ test "of two corrections that race, and are only fair apart, just one is saved" 
 test "a correction that races a place coming free either decides who gets it or is refused"
     with scenarios {
   play(() => {
-    Scene { region, ann, .. } = set_up()
+    region = central.published(queue_for_yoga)
+    ann = signed_in("ann")
     (correcting, leaving) = (redate(region, "di", "2014-01-01"), Server.mine.leave(region.closure))
     replies = simulate(only: [], () => tasks.map_index(2, i => {
       if i == 0 { region.regional.post_call(correcting) } else { ann.post_call(leaving) }

@@ -6,7 +6,7 @@ import server/scenarios {
 }
 import ./account { signed_in }
 import ./branches
-import ./central { dates }
+import ./central { four_weeks }
 import ./closures { reschedule_to }
 import ./main { play }
 import ./matching { outcome }
@@ -146,7 +146,7 @@ fn Invitee.undergo(edit self, event: Event, region: Region) {
       @is_over = true
     }
     :closure_resumes => {
-      reschedule_to(region, dates("2027-03-01", "2027-03-29"))
+      reschedule_to(region, four_weeks)
       @is_over = false
     }
   }

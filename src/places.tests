@@ -3,6 +3,7 @@ import calls { ExportCall }
 import tasks
 import server/scenarios { TestClient, kill, set_peer, start, wait }
 import ./account { joined, signed_in }
+import ./central { chain }
 import ./classes { remove_class, resize }
 import ./main { play }
 import ./matching { outcome }
@@ -12,7 +13,6 @@ import ./publishing { withdrawing }
 import ./rankings { choosing, ranking_of }
 import ./region { Region, at, go_to }
 import ./regulars { add_to_list }
-import ./waiting { Published, in_the_last_week, published }
 
 // `holding` is the member's own class, as their page showed it.
 pub fn taking(region: Region, class: Str, holding: Str?) -> ExportCall<()> {
@@ -36,7 +36,8 @@ fn ranking_once_withdrawn(region: Region, member: TestClient) -> List<Text> {
 test "a member who gives up their place drops their lower choices, and can take one with room"
     with scenarios {
   play(() => {
-    Published { region, ann, .. } = published()
+    region = central.published(chain)
+    ann = signed_in("ann")
     since = from_now_on()
     ann.send(giving_up(region, "Yoga"))
     expect outcome(region) == ["ann: -", "bo: Yoga", "cy: Spin", "di: Box"]
@@ -54,7 +55,8 @@ test "a member who gives up their place drops their lower choices, and can take 
 
 test "a member who gives up their place goes on waiting for their higher choices" with scenarios {
   play(() => {
-    Published { region, ann, bo, .. } = published()
+    region = central.published(chain)
+    (ann, bo) = (signed_in("ann"), signed_in("bo"))
     bo.send(giving_up(region, "Spin"))
     expect bo.send(giving_up(region, none)) fails e and e.message == "You have no place to give up."
     ann.send(Server.mine.leave(region.closure))
@@ -64,7 +66,8 @@ test "a member who gives up their place goes on waiting for their higher choices
 
 test "a member who has stopped waiting is passed over" with scenarios {
   play(() => {
-    Published { region, bo, .. } = published()
+    region = central.published(chain)
+    bo = signed_in("bo")
     since = from_now_on()
     bo.send(Server.places.stop_waiting(region.closure, region.class_id("Yoga")))
     resize(region, region.max, "Yoga", 2)
@@ -84,7 +87,8 @@ test "a member who has stopped waiting is passed over" with scenarios {
 test "a class that's taken goes just above the one that was held, and a withdrawal keeps that"
     with scenarios {
   play(() => {
-    Published { region, ann, bo, .. } = published()
+    region = central.published(chain)
+    (ann, bo) = (signed_in("ann"), signed_in("bo"))
     bo.send(taking(region, "Aqua", "Spin"))
     expect outcome(region) == ["ann: Yoga", "bo: Aqua", "cy: Spin", "di: Box"]
     ann.send(Server.mine.leave(region.closure))
@@ -97,7 +101,8 @@ test "a class that's taken goes just above the one that was held, and a withdraw
 
 test "a lower choice that's taken moves up the ranking, and isn't in it twice" with scenarios {
   play(() => {
-    Published { region, ann, .. } = published()
+    region = central.published(chain)
+    ann = signed_in("ann")
     resize(region, region.max, "Box", 3)
     ann.send(taking(region, "Box", "Yoga"))
     expect outcome(region) == ["ann: Box", "bo: Yoga", "cy: Spin", "di: Box"]
@@ -108,7 +113,8 @@ test "a lower choice that's taken moves up the ranking, and isn't in it twice" w
 test "a page that's behind can't cost a member their new class, and a restart loses no mail"
     with scenarios {
   play(() => {
-    Published { region, ann, bo, .. } = published()
+    region = central.published(chain)
+    (ann, bo) = (signed_in("ann"), signed_in("bo"))
     since = from_now_on()
     set_peer("smtp", :down)
     ann.send(Server.mine.leave(region.closure))
@@ -129,7 +135,8 @@ test "a page that's behind can't cost a member their new class, and a restart lo
 test "giving up a place passes it on just once, even if the server crashes meanwhile"
     with scenarios {
   play(() => {
-    Published { region, ann, .. } = published()
+    region = central.published(chain)
+    ann = signed_in("ann")
     (since, call) = (from_now_on(), giving_up(region, "Yoga"))
     same_click = ann.with_header("idempotency-key", "give-up")
     _ = simulate(() => same_click.post_call(call))
@@ -143,7 +150,8 @@ test "giving up a place passes it on just once, even if the server crashes meanw
 test "a member who gives up as they're being moved either does so first or is refused"
     with scenarios {
   play(() => {
-    Published { region, ann, bo, cy, .. } = published()
+    region = central.published(chain)
+    (ann, bo, cy) = (signed_in("ann"), signed_in("bo"), signed_in("cy"))
     racers = [
       (ann, giving_up(region, "Yoga")),
       (bo, giving_up(region, "Spin")),
@@ -158,7 +166,8 @@ test "a member who gives up as they're being moved either does so first or is re
 
 test "a class that no longer meets can't be taken" with scenarios {
   play(() => {
-    Published { region, bo, di, .. } = in_the_last_week()
+    region = central.in_the_last_week(chain)
+    (bo, di) = (signed_in("bo"), signed_in("di"))
     bo.send(Server.mine.leave(region.closure))
     expect di.send(taking(region, "Spin", none)) fails e and e.message.contains("no longer meets")
   })
@@ -167,7 +176,7 @@ test "a class that no longer meets can't be taken" with scenarios {
 test "no place changes hands off the list, after a withdrawal or once the gym has reopened"
     with scenarios {
   play(() => {
-    var region = published().region
+    var region = central.published(chain)
     why = each("You aren't on the list", "No places are published", "The gym has reopened")
     if why == "No places are published" { region.regional.send(withdrawing(region)) }
     if why == "The gym has reopened" {
@@ -193,7 +202,8 @@ test "no place changes hands off the list, after a withdrawal or once the gym ha
 test "a latecomer displaces nobody, and only one of two who ask for the last place gets it"
     with scenarios {
   play(() => {
-    Published { region, ann, di, .. } = published()
+    region = central.published(chain)
+    (ann, di) = (signed_in("ann"), signed_in("di"))
     expect joined("flo").send(Server.mine.sign_up(region.closure)) fails e
       and e.message.starts_with("Places have been published")
     (ed, since) = (joined("ed"), from_now_on())
@@ -221,7 +231,7 @@ test "a latecomer displaces nobody, and only one of two who ask for the last pla
 test "a latecomer who has no account is told to take a class, as well as being invited"
     with scenarios {
   play(() => {
-    (region, since) = (published().region, from_now_on())
+    (region, since) = (central.published(chain), from_now_on())
     add_to_list(region, "ed", "2001-01-01")
     to_ed = mail_to("ed", since)
     expect to_ed.size == 2 and to_ed.count(it => it.contains("take any class that has room")) == 1

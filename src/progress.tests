@@ -1,6 +1,7 @@
 import test_tabs { css }
 import server/scenarios { becomes_true }
 import ./account { joined }
+import ./central { chain }
 import ./main { play }
 import ./mine
 import ./northgate { five_members }
@@ -8,7 +9,6 @@ import ./people { set_disabled_for }
 import ./publishing { publishing }
 import ./rankings
 import ./regulars { removal }
-import ./waiting { published }
 
 test "the overview counts places, dates, rankings and those who are placed"
     with scenarios, test_tabs {
@@ -48,7 +48,7 @@ test "the list of members shows who has yet to rank" with scenarios, test_tabs {
 test "the overview tells just the regional manager how many disabled members hold places"
     with scenarios, test_tabs {
   play(() => {
-    region = published().region
+    region = central.published(chain)
     set_disabled_for(region, "di", true)  // She has no place.
     tab = region.regional.open_tab("/closures/{region.closure}")
     expect tab.count(css(".alert")) == 0

@@ -2,7 +2,7 @@
 // first.
 import test_tabs { BrowserTab, css }
 import server/scenarios { wait }
-import ./central
+import ./central { queue_for_spin }
 import ./classes { resize, seen_class }
 import ./main { play }
 import ./matching { outcome }
@@ -10,7 +10,6 @@ import ./member_mail { from_now_on, recipients }
 import ./publishing { publishing, withdrawing }
 import ./rankings { ranker }
 import ./region { Region }
-import ./sessions { publish_four }
 
 const edit_yoga = "Edit Yoga, Sat 10:00 AM at North"
 
@@ -21,8 +20,7 @@ fn is_asking(tab: BrowserTab) -> Bool { tab.is_visible("Raise places") }
 test "a manager is asked before raising a class's places, and canceling changes nothing"
     with scenarios, test_tabs {
   play(() => {
-    region = central.set_up()
-    publish_four(region)
+    region = central.published(queue_for_spin)
     (since, tab) = (from_now_on(), region.max.open_tab("/closures/{region.closure}/classes"))
     tab.click(edit_yoga)
     tab.type("Spare places", "22")
@@ -93,8 +91,7 @@ test "places never rise under a published matching without a yes, and no other e
 test "a yes doesn't count if someone else has changed the places since the question"
     with scenarios, test_tabs {
   play(() => {
-    region = central.set_up()
-    publish_four(region)
+    region = central.published(queue_for_spin)
     resize(region, region.regional, "Yoga", 5)
     tab = region.max.open_tab("/closures/{region.closure}/classes")
     tab.click(edit_yoga)

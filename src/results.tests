@@ -1,10 +1,10 @@
 import test_tabs { BrowserTab, css }
 import server/scenarios { becomes_true, kill, start, wait }
 import ../share/week { Weekday }
-import ./account { joined }
+import ./account { joined, signed_in }
+import ./central { chain, queue_for_yoga }
 import ./classes { resize }
 import ./closures { closed, day }
-import ./corrections { Scene }
 import ./main { play }
 import ./matching { outcome }
 import ./mine
@@ -13,7 +13,6 @@ import ./places { taking }
 import ./publishing { publishing, withdrawing }
 import ./region { slot }
 import ./regulars { regular }
-import ./waiting { Published, in_the_last_week, published }
 
 // Those of a class at 10:00, as they stand at the start of this day.
 fn sessions_on(today: Str, schedule: Schedule, weekday: Weekday) -> Sessions? {
@@ -83,7 +82,8 @@ fn on_offer(tab: BrowserTab) -> List<Text> { tab.texts(css(".with-room .about st
 
 test "a member takes a class, gives it up, stops waiting and leaves" with scenarios, test_tabs {
   play(() => {
-    Published { region, bo, .. } = published()
+    region = central.published(chain)
+    bo = signed_in("bo")
     tab = bo.open_tab("/")
     expect waiting_for(tab) == ["Yoga"] and on_offer(tab) == ["Aqua"]
     expect tab.count(css(".places")) == 0
@@ -115,7 +115,7 @@ test "a member takes a class, gives it up, stops waiting and leaves" with scenar
 
 test "a latecomer's page offers just the classes that have room" with scenarios, test_tabs {
   play(() => {
-    tab = regular(published().region, "ed", "2001-01-01").open_tab("/")
+    tab = regular(central.published(chain), "ed", "2001-01-01").open_tab("/")
     expect on_offer(tab) == ["Aqua"] and waiting_for(tab).is_empty()
     tab.click("Take Aqua, Fri 10:00 AM at North")
     expect tab.is_visible("Your temporary class · 1st choice")
@@ -125,7 +125,8 @@ test "a latecomer's page offers just the classes that have room" with scenarios,
 test "a member who holds a class is asked before taking another, and an unplaced one isn't"
     with scenarios, test_tabs {
   play(() => {
-    Scene { region, ann, di, .. } = corrections.set_up()
+    region = central.published(queue_for_yoga)
+    (ann, di) = (signed_in("ann"), signed_in("di"))
     tab = ann.open_tab("/")
     tab.click("Take Aqua, Fri 10:00 AM at North")
     for phrase in [
@@ -151,7 +152,8 @@ test "a member who holds a class is asked before taking another, and an unplaced
 test "a member keeps their class, and is told, if the other fills while they're confirming"
     with scenarios, test_tabs {
   play(() => {
-    Published { region, bo, di, .. } = published()
+    region = central.published(chain)
+    (bo, di) = (signed_in("bo"), signed_in("di"))
     tab = bo.open_tab("/")
     tab.click("Take Aqua, Fri 10:00 AM at North")
     di.send(taking(region, "Aqua", none))
@@ -172,7 +174,8 @@ test "a member who is moved up while they're confirming doesn't give up their ne
   (button, answer) =
     each(("Give up my place", "Give up"), ("Take Aqua, Fri 10:00 AM at North", "Change class"))
   play(() => {
-    Published { region, ann, bo, .. } = published()
+    region = central.published(chain)
+    (ann, bo) = (signed_in("ann"), signed_in("bo"))
     tab = bo.open_tab("/")
     tab.click(button)
     ann.send(Server.mine.leave(region.closure))
@@ -185,7 +188,8 @@ test "a member who is moved up while they're confirming doesn't give up their ne
 
 test "a class that no longer meets is marked, and isn't offered" with scenarios, test_tabs {
   play(() => {
-    Published { region, bo, cy, .. } = in_the_last_week()
+    region = central.in_the_last_week(chain)
+    (bo, cy) = (signed_in("bo"), signed_in("cy"))
     expect bo.open_tab("/").texts(css(".pass .ended")) == ["No longer meets"]
     bo.send(Server.mine.leave(region.closure))
     tab = cy.open_tab("/")

@@ -1,5 +1,7 @@
 import test_tabs { css }
 import server/scenarios { becomes_true }
+import ./account { signed_in }
+import ./central { chain }
 import ./closures { day }
 import ./main { play }
 import ./mine
@@ -7,7 +9,6 @@ import ./northgate { five_members }
 import ./publishing { publishing, withdrawing }
 import ./rankings { ranker }
 import ./regulars
-import ./waiting { Published, in_the_last_week, published }
 
 test "a branch manager sees their own rosters first, and who is unplaced"
     with scenarios, test_tabs {
@@ -94,7 +95,8 @@ test "a roster is in order of name, which says nothing of who joined first" with
 test "an open roster follows the moves, with each class's free places and how many are waiting"
     with scenarios, test_tabs {
   play(() => {
-    Published { region, ann, .. } = published()
+    region = central.published(chain)
+    ann = signed_in("ann")
     tab = region.max.open_tab("/closures/{region.closure}/rosters")
     expect tab.texts(css(".roster h3")) == ["Spin", "Box", "Aqua", "Yoga"]
     expect tab.texts(css(".room")) == [
@@ -117,7 +119,8 @@ test "an open roster follows the moves, with each class's free places and how ma
 
 test "a roster says why someone is waiting for a free place" with scenarios, test_tabs {
   play(() => {
-    Published { region, bo, .. } = in_the_last_week()
+    region = central.in_the_last_week(chain)
+    bo = signed_in("bo")
     bo.send(Server.mine.leave(region.closure))
     tab = region.max.open_tab("/closures/{region.closure}/rosters")
     expect tab.texts(css(".roster:has(.ended) h3")) == ["Spin"]

@@ -3,7 +3,7 @@ import test_tabs { css }
 import time
 import server/scenarios { checkpoint, start }
 import ./account { joined, signed_in }
-import ./central { dates }
+import ./central { Lineup, queue_for_spin }
 import ./classes { list_class }
 import ./closures { closed, day }
 import ./main { play }
@@ -16,15 +16,6 @@ import ./rankings { ranker }
 import ./region { Region, at, go_to, offer, slot }
 import ./regulars { redate }
 
-// Bo gets Spin and Cy gets Yoga. Cy and Flo are waiting for Spin, and Di for Yoga.
-pub fn publish_four(region: Region) {
-  _ = ranker(region, "bo", "2012-01-01", ["Spin"])
-  _ = ranker(region, "cy", "2015-01-01", ["Spin", "Yoga"])
-  _ = ranker(region, "di", "2020-01-01", ["Yoga"])
-  _ = ranker(region, "flo", "2021-01-01", ["Spin"])
-  region.regional.send(publishing(region))
-}
-
 // What their page says of the dates of their class.
 fn dates_for(name: Str) -> List<Text> {
   tab = signed_in(name).open_tab("/")
@@ -36,8 +27,7 @@ fn dates_for(name: Str) -> List<Text> {
 test "a place is passed on until its class's last session begins, and not after"
     with scenarios, test_tabs {
   play(() => {
-    (early, has_begun) = (central.set_up(), each(false, true))
-    publish_four(early)
+    (early, has_begun) = (central.published(queue_for_spin), each(false, true))
     region =
       go_to(at(if has_begun { "2027-03-22T10:00:00Z" } else { "2027-03-22T09:59:00Z" }), early)
     since = checkpoint()
@@ -58,9 +48,7 @@ test "a place is passed on until its class's last session begins, and not after"
 test "no screen says that a choice was full if it has room and has only stopped meeting"
     with scenarios, test_tabs {
   play(() => {
-    early = central.set_up()
-    publish_four(early)
-    region = go_to(at("2027-03-23T10:00:00Z"), early)
+    region = central.in_the_last_week(queue_for_spin)
     signed_in("bo").send(giving_up(region, "Spin"))
     tab = region.regional.open_tab("/closures/{region.closure}/rosters")
     expect not tab.has_text(css("main"), "Every choice")
@@ -74,8 +62,7 @@ test "no screen says that a choice was full if it has room and has only stopped 
 
 test "a session that has begun isn't anyone's next date" with scenarios, test_tabs {
   play(() => {
-    region = central.set_up()
-    publish_four(region)
+    region = central.published(queue_for_spin)
     _ = go_to(at("2027-03-15T09:59:00Z"), region)
     expect dates_for("bo") == ["Next on Monday, Mar 15", "2 sessions to go, ending Monday, Mar 22"]
     _ = go_to(at("2027-03-15T10:00:00Z"), region)
@@ -86,10 +73,11 @@ test "a session that has begun isn't anyone's next date" with scenarios, test_ta
 test "in Los Angeles, an evening class meets until it begins there" with scenarios, test_tabs {
   play(() => {
     start(["TIME_ZONE=America/Los_Angeles"])
-    region = central.plan(dates("2027-03-01", "2027-03-29"))
-    list_class(region, "Yoga", :saturday)
-    list_class(region, "Spin", :monday, hour: 19)
-    publish_four(region)
+    region = central.published(Lineup {
+      ..queue_for_spin,
+      classes: [("Yoga", :saturday, 10), ("Spin", :monday, 19)],
+    })
+
     _ = go_to(at("2027-03-23T00:30:00Z"), region)
     expect dates_for("bo") == ["Next on Monday, Mar 22", "1 session to go, ending Monday, Mar 22"]
     _ = go_to(at("2027-03-23T02:00:00Z"), region)
@@ -111,9 +99,7 @@ test "in Los Angeles, sign-ups close at midnight there" with scenarios {
 test "a new zone that makes a class meet again fills its room, and unsetting it goes back to UTC"
     with scenarios {
   play(() => {
-    early = central.set_up()
-    publish_four(early)
-    region = go_to(at("2027-03-22T12:00:00Z"), early)
+    region = go_to(at("2027-03-22T12:00:00Z"), central.published(queue_for_spin))
     signed_in("bo").send(giving_up(region, "Spin"))
     since = from_now_on()
     start(["TIME_ZONE=America/Los_Angeles"])

@@ -1,9 +1,9 @@
 // Cases that the owner worked out by hand, for places that change hands.
 import test_tabs { css }
-import server/scenarios { TestClient, checkpoint, wait }
+import server/scenarios { checkpoint, wait }
 import ./account { joined, signed_in }
 import ./branches
-import ./central { dates }
+import ./central { chain, dates }
 import ./classes { list_class, remove_class, resize }
 import ./closures { reschedule_to }
 import ./main { play }
@@ -13,34 +13,13 @@ import ./mine { open_to }
 import ./people { Promotion, id_of, set_disabled_for }
 import ./publishing { publishing, withdrawing }
 import ./rankings { choosing, ranker }
-import ./region { Region, at, go_to }
+import ./region { Region }
 import ./regulars { add_to_list, removal }
-
-pub data Published {
-  region: Region,
-  ann: TestClient,
-  bo: TestClient,
-  cy: TestClient,
-  di: TestClient,
-}
-
-// Each class has one place. Ann gets Yoga, Bo gets Spin, Cy gets Box and Di gets none. They're
-// listed newest first, so that the order can't pass for seniority.
-pub fn published() -> Published {
-  region = central.set_up()
-  list_class(region, "Box", :thursday)
-  list_class(region, "Aqua", :friday)
-  di = ranker(region, "di", "2020-01-01", ["Yoga", "Box"])
-  cy = ranker(region, "cy", "2015-01-01", ["Spin", "Box"])
-  bo = ranker(region, "bo", "2012-01-01", ["Yoga", "Spin"])
-  ann = ranker(region, "ann", "2010-01-01", ["Yoga", "Box"])
-  region.regional.send(publishing(region))
-  Published { region, ann, bo, cy, di }
-}
 
 test "a member who leaves passes their place on, and so does each who moves up" with scenarios {
   play(() => {
-    Published { region, ann, .. } = published()
+    region = central.published(chain)
+    ann = signed_in("ann")
     (late_withdraw, since) = (withdrawing(region), from_now_on())
     ann.send(Server.mine.leave(region.closure))
     expect outcome(region) == ["bo: Yoga", "cy: Spin", "di: Box"]
@@ -57,7 +36,8 @@ test "a member who leaves passes their place on, and so does each who moves up" 
 test "a disabled member keeps their place and their turn, until they're taken off the list"
     with scenarios {
   play(() => {
-    Published { region, ann, cy, .. } = published()
+    region = central.published(chain)
+    (ann, cy) = (signed_in("ann"), signed_in("cy"))
     var since = from_now_on()
     set_disabled_for(region, "bo", true)
     expect outcome(region) == ["ann: Yoga", "bo: Spin", "cy: Box", "di: -"]
@@ -75,7 +55,7 @@ test "a disabled member keeps their place and their turn, until they're taken of
 
 test "of two who joined on the same day, whoever was listed first moves in" with scenarios {
   play(() => {
-    region = central.plan(dates("2027-03-01", "2027-03-29"))
+    region = central.plan()
     list_class(region, "Yoga", :saturday)
     ann = ranker(region, "ann", "2010-01-01", ["Yoga"])
     amy = joined("amy")  // Her account is the older one, which mustn't count.
@@ -89,18 +69,11 @@ test "of two who joined on the same day, whoever was listed first moves in" with
   })
 }
 
-// It's Tuesday, March 23, so Spin has had its last session. Everyone has had to sign in again.
-pub fn in_the_last_week() -> Published {
-  early = published()
-  region = go_to(at("2027-03-23T09:00:00Z"), early.region)
-  (ann, bo, cy, di) = (signed_in("ann"), signed_in("bo"), signed_in("cy"), signed_in("di"))
-  Published { ..early, region, ann, bo, cy, di }
-}
-
 test "a class that no longer meets admits nobody, until new dates make it meet again"
     with scenarios {
   play(() => {
-    Published { region, bo, .. } = in_the_last_week()
+    region = central.in_the_last_week(chain)
+    bo = signed_in("bo")
     since = from_now_on()
     bo.send(Server.mine.leave(region.closure))
     expect outcome(region) == ["ann: Yoga", "cy: Box", "di: -"] and recipients(since).is_empty()
@@ -126,7 +99,7 @@ test "a class that no longer meets admits nobody, until new dates make it meet a
 test "more places are filled at once, and a class keeps those that are taken"
     with scenarios, test_tabs {
   play(() => {
-    Published { region, .. } = published()
+    region = central.published(chain)
     since = from_now_on()
     tab = region.max.open_tab("/closures/{region.closure}/classes")
     for (places, is_raised, is_accepted) in [
@@ -148,7 +121,7 @@ test "more places are filled at once, and a class keeps those that are taken"
 test "the unplaced are mailed what they can do, and then any newly listed class" with scenarios {
   play(() => {
     at_first = checkpoint()
-    Published { region, .. } = published()
+    region = central.published(chain)
     to_di = newest_mail("di", at_first)
     expect to_di.contains("Your choices were all full. You're waiting for them")
     expect to_di.contains("You can take any class that has room.")
@@ -164,7 +137,8 @@ test "the unplaced are mailed what they can do, and then any newly listed class"
 test "a manager who is on the list can't change a class once places are published"
     with scenarios, test_tabs {
   play(() => {
-    Published { region, cy, .. } = published()
+    region = central.published(chain)
+    cy = signed_in("cy")
     region.regional.send(match each(Promotion.all) {
       :to_branch_manager => Server.branches.appoint(region.open_gym, "cy", "cy@example.com")
       :to_regional_manager =>
