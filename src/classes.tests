@@ -1,11 +1,15 @@
 import calls { CallError }
 import test_tabs { css }
-import server/scenarios { TestClient }
+import server/scenarios { TestClient, checkpoint }
 import ../share/week { Weekday }
 import ./account { joined }
+import ./central { dates }
 import ./closures { closed, reschedule_to }
 import ./main { play }
+import ./member_mail { newest_mail }
 import ./northgate
+import ./publishing { publishing }
+import ./rankings { ranker }
 import ./region { Region, at, go_to, offer, slot }
 
 pub fn seen_class(region: Region, name: Str) -> Seen<ListedClass> {
@@ -116,6 +120,23 @@ test "no class can be listed once the gym has reopened" with scenarios {
     expect manager.send(
       Server.classes.add(closure, open_gym, slot("Barre", :monday, 9), offer(1))
     ) fails e and e.message == "The gym has reopened, so this closure can't be changed."
+  })
+}
+
+test "in a closure of three days, only a class that meets on one of them can be listed"
+    with scenarios {
+  play(() => {
+    region = central.plan(dates("2027-02-01", "2027-02-04"))
+    expect list_class(region, "Yoga", :saturday) fails e
+      and e.message == "It wouldn't meet, as there's no Saturday left while the gym is closed."
+    expect list_class(region, "Barre", :thursday) fails e and e.message.contains("no Thursday")
+    list_class(region, "Spin", :monday)
+    _ = ranker(region, "ann", "2020-01-01", ["Spin"])
+    since = checkpoint()
+    region.regional.send(publishing(region))
+    mailed = newest_mail("ann", since)
+    expect mailed.starts_with("You have a place in Spin")
+      and mailed.contains("Its only date is 2027-02-01.")
   })
 }
 

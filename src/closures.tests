@@ -2,7 +2,12 @@ import test_tabs { css }
 import server/scenarios { TestClient, wait }
 import ./account { joined, signed_in }
 import ./branches { add_branch, manager_of }
+import ./central { dates, four_weeks }
 import ./main { play }
+import ./member_mail { from_now_on, mail_to }
+import ./northgate
+import ./publishing { publishing, withdrawing }
+import ./rankings { ranker }
 import ./region { Region }
 
 pub fn day(text: Str) -> time.Date { time.Date.parse(text) else panic("that isn't a date") }
@@ -102,6 +107,17 @@ fn listed(user: TestClient) -> List<Text> {
     .map(it => if it.is_over { "{it.gym}, over" } else { copy it.gym })
 }
 
+test "a closure can't be canceled while members hold places" with scenarios {
+  play(() => {
+    region = northgate.set_up()
+    _ = ranker(region, "ann", "2009-01-20", ["Yoga", "Boxing"])
+    region.regional.send(publishing(region))
+    expect cancel_closure(region) fails e and e.message.starts_with("Withdraw the matching first")
+    region.regional.send(withdrawing(region))
+    cancel_closure(region)
+  })
+}
+
 test "a branch manager can open a closure but not change it, and a member can't open it"
     with scenarios, test_tabs {
   play(() => {
@@ -121,5 +137,65 @@ test "a branch manager can open a closure but not change it, and a member can't 
     expect manager.send(Server.closures.cancel(Seen.of(seen))) fails e and e.kind is :forbidden
     expect add_closure(manager, quay) fails e and e.kind is :forbidden
     expect joined("ann").open_tab("/closures/{id}").is_visible("That's only for managers.")
+  })
+}
+
+// ## Mistyped years
+
+test "a date that's far from today is refused at its field, and nobody is mailed" with scenarios {
+  (typed, field) = each(
+    (dates("0027-03-01", "2027-03-29"), "closes_on"),
+    (dates("2026-07-12", "2027-03-29"), "closes_on"),
+    (closed("2027-03-01", "2027-03-29", rank_by: "2026-01-25"), "rank_by"),
+    (dates("2027-03-01", "2029-10-06"), "reopens_on"),
+  )
+  play(() => {
+    region = central.set_up()
+    _ = ranker(region, "ann", "2010-01-01", ["Yoga"])
+    since = from_now_on()
+    change = Edit.of(four_weeks, typed)
+    expect region.regional.send(Server.closures.reschedule(region.closure, change)) fails e
+      and e.field == field
+    expect mail_to("ann", since).is_empty()
+
+    cancel_closure(region)
+    expect region.regional.send(Server.closures.add(region.closing_gym, typed)) fails e
+      and e.field == field
+  })
+}
+
+test "the furthest dates are accepted, and aren't checked again while they're left as they were"
+    with scenarios {
+  play(() => {
+    longest = dates("2026-07-13", "2029-10-05")
+    region = if each(true, false) { central.plan(longest) } else { central.set_up() }
+    reschedule_to(region, longest)
+    wait(24h * 7)
+    reschedule_to(region, Schedule { ..longest, message: "Sorry for the dust." })
+    reschedule_to(region, Schedule { ..longest, rank_by: day("2027-02-01") })
+  })
+}
+
+test "both forms show a mistyped year's message beside its field" with scenarios, test_tabs {
+  (label, is_new) = (each("First day closed", "Reopens on", "Rank by"), each(false, true))
+  play(() => {
+    region = central.set_up()
+    tab = region.regional.open_tab(if is_new { "/" } else { "/closures/{region.closure}" })
+    if is_new {
+      tab.click("Plan a closure")
+      tab.type("Gym", region.open_gym)
+      tab.type("First day closed", "2027-06-01")
+      tab.type("Reopens on", "2027-07-01")
+      tab.type("Rank by", "2027-05-01")
+    } else {
+      tab.click("Change this closure")
+      tab.click("Edit dates and message")
+    }
+
+    tab.type(label, each("2026-03-01", "2072-03-01"))
+    tab.click(if is_new { "Add closure" } else { "Save" })
+    expect tab.texts(css("div:has(> .field-error) > label")) == [label]
+    expect tab.texts(css(".field-error"))
+      == ["Check the year. This has to be from 180 days before today to 1,000 days after."]
   })
 }

@@ -1,9 +1,9 @@
-// Correcting a join date under a published matching. The first cases are the owner's.
+// Correcting a join date under a published matching.
 import calls { CallError, Edit }
 import tasks
 import test_tabs { BrowserTab, css }
 import server/scenarios { becomes_true, kill, start, wait }
-import ./account { joined, signed_in }
+import ./account { signed_in }
 import ./central { chain, queue_for_yoga }
 import ./classes { resize }
 import ./closures { day }
@@ -147,15 +147,6 @@ test "a tab that's behind can't undo a correction" with scenarios, test_tabs {
     expect late_tab.has_text(css(".join-date-form"), "changed")
     expect region.regional.send(late_call) fails e and e.code == "changed_elsewhere"
     expect listing_of(region, "di").joined == day("2014-01-01")
-  })
-}
-
-test "no refusal says that join dates are closed" with scenarios {
-  play(() => {
-    region = central.published(queue_for_yoga)
-    expect joined("flo").send(Server.mine.sign_up(region.closure)) fails e
-      and e.message
-        == "Places have been published. Sign-ups and rankings are closed unless the regional manager withdraws them."
   })
 }
 

@@ -6,7 +6,7 @@ import server/scenarios {
 }
 import ./account { signed_in }
 import ./branches
-import ./central { four_weeks }
+import ./central { chain, four_weeks }
 import ./closures { reschedule_to }
 import ./main { play }
 import ./matching { outcome }
@@ -58,6 +58,16 @@ test "a member with no account is asked to rank, and can get in once the invitat
     expect marked(tab).is_empty() and tab.is_visible("ed@example.com")
     signed_in("ed").send(choosing(region, "Yoga"))
     expect outcome(region) == ["ed: Yoga", "di: -"]
+  })
+}
+
+test "a latecomer who has no account is told to take a class, as well as being invited"
+    with scenarios {
+  play(() => {
+    (region, since) = (central.published(chain), from_now_on())
+    add_to_list(region, "ed", "2001-01-01")
+    to_ed = mail_to("ed", since)
+    expect to_ed.size == 2 and to_ed.count(it => it.contains("take any class that has room")) == 1
   })
 }
 

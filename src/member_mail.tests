@@ -1,7 +1,10 @@
 import calls { Seen }
 import tasks
-import server/scenarios { Checkpoint, TestClient, checkpoint, last_as_reply, set_peer, wait }
+import server/scenarios {
+  Checkpoint, TestClient, checkpoint, kill, last_as_reply, set_peer, start, wait,
+}
 import ./account { joined }
+import ./central { chain, dates }
 import ./classes { list_class, remove_class, seen_class }
 import ./closures { cancel_closure, closed, reschedule_to }
 import ./main { play }
@@ -13,6 +16,7 @@ import ./publishing { publishing, withdrawing }
 import ./rankings { choosing, ranker }
 import ./region { Region }
 import ./regulars { add_to_list, listing_of, regular, removal }
+import ./rosters
 
 pub fn newest_mail(name: Str, since: Checkpoint) -> Text {
   wait(1m)
@@ -42,6 +46,8 @@ pub fn from_now_on() -> Checkpoint {
   wait(1m)
   checkpoint()
 }
+
+// ## Being listed, and getting a result
 
 test "a member who has an account is asked to rank when they're added" with scenarios {
   play(() => {
@@ -108,6 +114,22 @@ test "each member is mailed their own result, and told if it's withdrawn" with s
   })
 }
 
+test "the unplaced are mailed what they can do, and then any newly listed class" with scenarios {
+  play(() => {
+    at_first = checkpoint()
+    region = central.published(chain)
+    to_di = newest_mail("di", at_first)
+    expect to_di.contains("Your choices were all full. You're waiting for them")
+    expect to_di.contains("You can take any class that has room.")
+
+    since = from_now_on()
+    list_class(region, "Barre", :sunday)
+    expect recipients(since) == ["di"]
+    expect only_mail("di", since)
+      .starts_with("Barre at North, on Sundays at 10:00, has been listed.")
+  })
+}
+
 test "the mail about a withdrawal is the same whatever a member ranked or got" with scenarios {
   play(() => {
     region = northgate.set_up()
@@ -148,6 +170,122 @@ test "someone whose account is disabled gets no mail" with scenarios {
   })
 }
 
+// ## Changes of plan
+
+test "everyone is told of new dates, with what's left of their class" with scenarios {
+  play(() => {
+    region = central.set_up()
+    _ = ranker(region, "ann", "2010-01-01", ["Yoga"])
+    _ = ranker(region, "bo", "2020-01-01", ["Yoga"])
+    var since = from_now_on()
+    region.regional.send(publishing(region))
+    expect only_mail("ann", since)
+      .contains("Its next date is 2027-03-06, and its last is 2027-03-27.")
+
+    since = from_now_on()
+    moved = dates("2027-03-15", "2027-04-12")
+    reschedule_to(region, moved)
+    (to_ann, to_bo) = (only_mail("ann", since), only_mail("bo", since))
+    for mailed in [to_ann, to_bo] {
+      expect mailed.contains("Central closes on 2027-03-15 and reopens on 2027-04-12")
+    }
+
+    expect to_ann.contains("You have a place in Yoga") and not to_bo.contains("Yoga")
+    expect to_ann.contains("Its next date is 2027-03-20, and its last is 2027-04-10.")
+
+    since = from_now_on()
+    reschedule_to(region, Schedule { ..moved, message: "Sorry for the dust." })
+    expect mail_to("ann", since).is_empty() and mail_to("bo", since).is_empty()
+
+    reschedule_to(region, dates("2027-03-15", "2027-03-18"))
+    all = region.max.send(Server.rosters.all(region.closure)) else panic("it's still published")
+    expect all.classes
+        .first_where(it => it.class.id == region.class_id("Yoga"))?.attendees
+        .map(it => copy it.name)
+      == ["ann"]
+    shortened = only_mail("ann", since)
+    expect shortened.contains("Yoga at North, on Saturdays at 10:00, no longer meets")
+    expect not shortened.contains("a place")
+  })
+}
+
+test "a removed class is told to those who ranked it, and a removed member is told too"
+    with scenarios {
+  play(() => {
+    region = central.set_up()
+    _ = ranker(region, "ann", "2010-01-01", ["Yoga", "Spin"])
+    _ = ranker(region, "bo", "2015-01-01", ["Spin"])
+    ranker(region, "cy", "2020-01-01", ["Yoga"])
+      .send(Server.rankings.remove(region.closure, region.class_id("Yoga")))
+    var since = from_now_on()
+    remove_class(region, "Yoga")
+    mailed = only_mail("ann", since)
+    expect mailed.contains("Yoga") and mailed.contains("Central")
+    expect mailed.contains("Please look at your choices again.")
+    expect since.outgoing_calls("MAIL").size == 1
+
+    since = from_now_on()
+    region.regional.send(removal(region, "bo"))
+    expect only_mail("bo", since)
+      .contains("taken you off the list for a class while Central is closed")
+    expect since.outgoing_calls("MAIL").size == 1
+  })
+}
+
+test "a member who ranks a class as it's being removed is either refused or mailed" with scenarios {
+  play(() => {
+    region = northgate.set_up()
+    racers = [
+      (regular(region, "ann", "2020-01-01"), choosing(region, "Yoga")),
+      (copy region.max, Server.classes.remove(region.closure, seen_class(region, "Yoga"))),
+    ]
+    since = from_now_on()
+    replies = simulate(only: [], () => tasks.map_index(2, i => racers[i].0.post_call(racers[i].1)))
+    expect replies[0].status() is 200 | 404 and replies[1].status() == 200
+    expect mail_to("ann", since).size == if replies[0].status() == 200 { 1 } else { 0 }
+  })
+}
+
+test "the last mail about a canceled closure says so, even after a restart" with scenarios {
+  play(() => {
+    region = central.set_up()
+    _ = ranker(region, "ann", "2010-01-01", ["Yoga"])
+    _ = ranker(region, "bo", "2020-01-01", ["Yoga"])
+    region.regional.send(publishing(region))
+    since = from_now_on()
+    expect cancel_closure(region) fails e and e.message.starts_with("Withdraw the matching first")
+    expect mail_to("ann", since).is_empty() and mail_to("bo", since).is_empty()
+
+    is_interrupted = each(false, true)
+    if is_interrupted { set_peer("smtp", :down) }
+    region.regional.send(withdrawing(region))
+    cancel_closure(region)
+    if is_interrupted {
+      kill()
+      set_peer("smtp", :ok)
+      start([])
+    }
+
+    wait(20m)
+    for name in ["ann", "bo"] {
+      expect newest_mail(name, since).starts_with("Central's closure is canceled")
+    }
+  })
+}
+
+test "a cancellation is mailed even if the server crashes meanwhile" with scenarios {
+  play(() => {
+    region = northgate.set_up()
+    _ = regular(region, "ann", "2020-01-01")
+    seen = Seen.of(region.regional.send(Server.closures.managed(region.closure)))
+    (since, call) = (from_now_on(), Server.closures.cancel(seen))
+    _ = simulate(() => region.regional.post_call(call))
+    region.regional.send(call)
+    wait(20m)
+    expect newest_mail("ann", since).starts_with("Northgate's closure is canceled")
+  })
+}
+
 test "a slow mail about a withdrawal isn't overtaken by the cancellation" with scenarios {
   play(() => {
     region = northgate.set_up()
@@ -166,6 +304,20 @@ test "a slow mail about a withdrawal isn't overtaken by the cancellation" with s
     expect last.contains("canceled") and last.at - first.at >= 5000
   })
 }
+
+test "deleting a closure that's over mails nobody" with scenarios {
+  play(() => {
+    region = central.set_up(closed("2027-01-04", "2027-01-12", rank_by: "2027-01-09"))
+    _ = ranker(region, "ann", "2010-01-01", ["Spin"])
+    if each(false, true) { region.regional.send(publishing(region)) }
+    wait(24h * 3)
+    since = checkpoint()
+    cancel_closure(region)
+    expect mail_to("ann", since).is_empty()
+  })
+}
+
+// ## Mail that's delayed
 
 type Change = publish | new_dates | remove_class | take_off_and_add_back
 
@@ -292,33 +444,6 @@ test "a delayed mail for no place says so if a choice has stopped meeting" with 
     })
 
     expect mailed.count(it => it.contains("Your choices were full, or no longer meet.")) == 1
-  })
-}
-
-test "a cancellation is mailed even if the server crashes meanwhile" with scenarios {
-  play(() => {
-    region = northgate.set_up()
-    _ = regular(region, "ann", "2020-01-01")
-    seen = Seen.of(region.regional.send(Server.closures.managed(region.closure)))
-    (since, call) = (from_now_on(), Server.closures.cancel(seen))
-    _ = simulate(() => region.regional.post_call(call))
-    region.regional.send(call)
-    wait(20m)
-    expect newest_mail("ann", since).starts_with("Northgate's closure is canceled")
-  })
-}
-
-test "a member who ranks a class as it's being removed is either refused or mailed" with scenarios {
-  play(() => {
-    region = northgate.set_up()
-    racers = [
-      (regular(region, "ann", "2020-01-01"), choosing(region, "Yoga")),
-      (copy region.max, Server.classes.remove(region.closure, seen_class(region, "Yoga"))),
-    ]
-    since = from_now_on()
-    replies = simulate(only: [], () => tasks.map_index(2, i => racers[i].0.post_call(racers[i].1)))
-    expect replies[0].status() is 200 | 404 and replies[1].status() == 200
-    expect mail_to("ann", since).size == if replies[0].status() == 200 { 1 } else { 0 }
   })
 }
 

@@ -1,18 +1,21 @@
 import calls { Edit, Seen }
 import test_tabs { css }
-import server/scenarios { TestClient, becomes_true }
+import server/scenarios { TestClient, becomes_true, checkpoint, wait }
 import ./account { joined, signed_in }
+import ./branches
+import ./central { chain, queue_for_yoga }
+import ./classes { list_class, remove_class, resize }
 import ./closures { closed, day, reschedule_to }
 import ./demand
 import ./main { play }
 import ./matching { preview_of }
 import ./northgate
-import ./people { Promotion, promote }
+import ./people { Promotion, id_of, promote }
 import ./progress
 import ./publishing { publishing, withdrawing }
 import ./rankings { choosing, ranker }
-import ./region { at, go_to }
-import ./regulars { redate, regular, removal }
+import ./region { Region, at, go_to }
+import ./regulars { add_to_list, listing_of, redate, regular, removal }
 import ./rosters
 
 // What a member is shown of their closure while they're ranking.
@@ -78,6 +81,39 @@ test "after the day to rank by, a member is warned before leaving, and told who 
     expect tab.is_visible("Sign-ups have closed")
       and not tab.is_visible("I'm a regular at Northgate")
     expect tab.has_text(css("main"), "The regional manager can still add you.")
+  })
+}
+
+test "sign-ups close after the day to rank by, and reopen if that's moved" with scenarios {
+  play(() => {
+    region = central.set_up(closed("2027-03-01", "2027-03-29", rank_by: "2027-01-09"))
+    (di, ed, signing_up) = (joined("di"), joined("ed"), Server.mine.sign_up(region.closure))
+    di.send(signing_up)
+
+    wait(24h)
+    (previewed, since) = (preview_of(region), checkpoint())
+    expect ed.send(signing_up) fails e and e.message.starts_with("Sign-ups have closed")
+    expect preview_of(region) == previewed
+    di.send(choosing(region, "Yoga"))
+    add_to_list(region, "ed", "2020-01-01")
+
+    di.send(Server.mine.leave(region.closure))
+    expect di.send(signing_up) fails e and e.message.starts_with("Sign-ups have closed")
+    wait(1m)
+    expect since.outgoing_calls("MAIL di@example.com").is_empty()
+
+    reschedule_to(region, closed("2027-03-01", "2027-03-29", rank_by: "2027-01-12"))
+    di.send(signing_up)
+    expect listing_of(region, "di").joined is none
+  })
+}
+
+test "no refusal says that join dates are closed" with scenarios {
+  play(() => {
+    region = central.published(queue_for_yoga)
+    expect joined("flo").send(Server.mine.sign_up(region.closure)) fails e
+      and e.message
+        == "Places have been published. Sign-ups and rankings are closed unless the regional manager withdraws them."
   })
 }
 
@@ -201,5 +237,28 @@ test "a member who is made a manager still ranks, lists classes and oversees oth
     ann.send(Server.mine.leave(region.closure))
     expect becomes_true(15s, () => tab.is_visible("Most wanted"))
     expect ann.send(Server.mine.sign_up(region.closure)) fails e and e.kind is :forbidden
+  })
+}
+
+test "a manager who is on the list can't change a class once places are published"
+    with scenarios, test_tabs {
+  play(() => {
+    region = central.published(chain)
+    cy = signed_in("cy")
+    region.regional.send(match each(Promotion.all) {
+      :to_branch_manager => Server.branches.appoint(region.open_gym, "cy", "cy@example.com")
+      :to_regional_manager =>
+        Server.people.set_role(id_of(region.regional, "cy"), :regional_manager)
+    })
+
+    as_cy = Region { ..region, max: cy }
+    expect resize(region, cy, "Spin", 2) fails e and e.message.contains("on this closure's list")
+    expect list_class(as_cy, "Barre", :sunday) fails e
+      and e.message.contains("on this closure's list")
+    expect remove_class(as_cy, "Aqua") fails e and e.message.contains("on this closure's list")
+
+    tab = cy.open_tab("/closures/{region.closure}/classes")
+    expect tab.has_text(css(".alert"), "only its other managers can change its classes")
+    expect tab.count(css(".timetable button")) == 0 and not tab.is_visible("List a class")
   })
 }

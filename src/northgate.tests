@@ -22,9 +22,8 @@ pub fn set_up() -> Region {
 
 pub data Cast { ann: TestClient, bo: TestClient, cy: TestClient, di: TestClient, ed: TestClient }
 
-// Worked out by hand: Ann takes the one place in yoga, and Bo and Cy fill spin. So Di gets neither,
-// and Ed has ranked nothing. They're listed newest first, so that the order can't pass for
-// seniority.
+// Ann takes the one place in yoga, and Bo and Cy fill spin. So Di gets neither, and Ed has ranked
+// nothing. They're listed newest first, so that the order can't pass for seniority.
 pub fn five_members(region: Region) -> Cast {
   ed = ranker(region, "ed", "2026-05-01", [])
   di = ranker(region, "di", "2024-02-29", ["Spin", "Yoga"])

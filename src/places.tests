@@ -1,4 +1,4 @@
-// More of the owner's cases. waiting.tests has the matching that each starts from.
+// A member takes a class, stops waiting for one or gives up their place.
 import calls { ExportCall }
 import tasks
 import server/scenarios { TestClient, kill, set_peer, start, wait }
@@ -7,7 +7,7 @@ import ./central { chain }
 import ./classes { remove_class, resize }
 import ./main { play }
 import ./matching { outcome }
-import ./member_mail { from_now_on, mail_to, only_mail, recipients }
+import ./member_mail { from_now_on, only_mail, recipients }
 import ./mine { awaited_by, open_to }
 import ./publishing { withdrawing }
 import ./rankings { choosing, ranking_of }
@@ -225,15 +225,5 @@ test "a latecomer displaces nobody, and only one of two who ask for the last pla
     expect awaited_by(di) == ["Yoga", "Box"] and awaited_by(ed).is_empty()
     ann.send(Server.mine.leave(region.closure))
     expect outcome(region) == ["ed: {eds}", "bo: Yoga", "cy: Spin", "di: Box"]
-  })
-}
-
-test "a latecomer who has no account is told to take a class, as well as being invited"
-    with scenarios {
-  play(() => {
-    (region, since) = (central.published(chain), from_now_on())
-    add_to_list(region, "ed", "2001-01-01")
-    to_ed = mail_to("ed", since)
-    expect to_ed.size == 2 and to_ed.count(it => it.contains("take any class that has room")) == 1
   })
 }

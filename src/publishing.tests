@@ -1,17 +1,20 @@
 import calls { ExportCall }
 import tasks
 import test_tabs { css }
-import server/scenarios { TestClient, wait }
+import server/scenarios { TestClient, checkpoint, wait }
 import ./account { joined, signed_in }
+import ./central { dates }
 import ./classes { list_class, remove_class, resize }
-import ./closures { cancel_closure, closed, day, reschedule_to }
+import ./closures { closed, day, reschedule_to }
 import ./main { play }
-import ./matching { outcome, preview_of }
+import ./matching { obstacle_in, outcome, preview_of }
+import ./member_mail { from_now_on, newest_mail, only_mail }
 import ./mine
 import ./northgate { five_members }
+import ./people { set_disabled_for }
 import ./rankings { choosing, ranker }
 import ./region { Region, at, go_to }
-import ./regulars { redate, removal }
+import ./regulars { listing_of, redate, removal }
 
 // The call that would publish the matching as it is now.
 pub fn publishing(region: Region) -> ExportCall<()> {
@@ -232,14 +235,49 @@ test "a preview can be published until a class's last session begins, and not af
   })
 }
 
-test "a closure can't be canceled while members hold places" with scenarios {
+test "a class that stops meeting holds up publishing until it's removed" with scenarios {
   play(() => {
-    region = northgate.set_up()
-    _ = ann_in(region)
+    region = central.set_up(dates("2027-02-01", "2027-03-01"))
+    _ = ranker(region, "ann", "2020-01-01", ["Yoga", "Spin"])
+    expect outcome(region) == ["ann: Yoga"]
+    (from_preview, since) = (publishing(region), from_now_on())
+
+    reschedule_to(region, dates("2027-02-01", "2027-02-04"))
+    expect only_mail("ann", since).contains("closes on 2027-02-01 and reopens on 2027-02-04")
+    expect region.regional.send(from_preview) fails e and e.message.contains("Yoga")
+    expect obstacle_in(region) is some(why) and why.contains("Yoga") and not why.contains("Spin")
+
+    remove_class(region, "Yoga")
+    expect newest_mail("ann", since)
+      .starts_with("Yoga at North, on Saturdays at 10:00, is no longer on offer")
+    expect outcome(region) == ["ann: Spin"]
     region.regional.send(publishing(region))
-    expect cancel_closure(region) fails e and e.message.starts_with("Withdraw the matching first")
-    region.regional.send(withdrawing(region))
-    cancel_closure(region)
+  })
+}
+
+test "a disabled member holds up publishing until they're enabled or taken off the list"
+    with scenarios {
+  play(() => {
+    region = central.set_up()
+    _ = ranker(region, "bo", "2010-01-01", ["Yoga"])
+    _ = ranker(region, "cy", "2020-01-01", ["Yoga"])
+    from_preview = publishing(region)
+    set_disabled_for(region, "bo", true)
+    expect region.regional.send(from_preview) fails e and e.message.contains("disabled")
+    expect listing_of(region, "bo").is_disabled and not listing_of(region, "cy").is_disabled
+
+    if each(true, false) {
+      set_disabled_for(region, "bo", false)
+      region.regional.send(from_preview)
+      expect outcome(region) == ["bo: Yoga", "cy: -"]
+    } else {
+      since = checkpoint()
+      region.regional.send(removal(region, "bo"))
+      expect outcome(region) == ["cy: Yoga"]
+      region.regional.send(publishing(region))
+      expect newest_mail("cy", since).starts_with("You have a place in Yoga")
+      expect since.outgoing_calls("MAIL bo@example.com").is_empty()
+    }
   })
 }
 

@@ -2,7 +2,7 @@
 // first.
 import test_tabs { BrowserTab, css }
 import server/scenarios { wait }
-import ./central { queue_for_spin }
+import ./central { chain, queue_for_spin }
 import ./classes { resize, seen_class }
 import ./main { play }
 import ./matching { outcome }
@@ -47,6 +47,28 @@ test "a manager is asked before raising a class's places, and canceling changes 
     tab.type("Spare places", "5")
     tab.click("Save")
     expect not is_asking(tab) and yoga_places(region) == 5
+  })
+}
+
+test "more places are filled at once, and a class keeps those that are taken"
+    with scenarios, test_tabs {
+  play(() => {
+    region = central.published(chain)
+    since = from_now_on()
+    tab = region.max.open_tab("/closures/{region.closure}/classes")
+    for (places, is_raised, is_accepted) in [
+      (3, true, true), (2, false, false), (4, true, true), (3, false, true),
+    ] {
+      tab.click("Edit Yoga, Sat 10:00 AM at North")
+      tab.type("Spare places", "{places}")
+      tab.click("Save")
+      if is_raised { tab.click("Raise places") }
+      expect is_accepted != tab.is_visible("3 of its places are taken, so it can't have fewer.")
+      if not is_accepted { tab.click("Cancel") }
+    }
+
+    expect outcome(region) == ["ann: Yoga", "bo: Yoga", "cy: Spin", "di: Yoga"]
+    expect recipients(since) == ["bo", "cy", "di"]
   })
 }
 
