@@ -70,6 +70,35 @@ test "a branch manager lists a class, changes its places and removes it" with sc
   })
 }
 
+test "a class has 1 to 500 places and lasts 5 to 480 minutes" with scenarios, test_tabs {
+  (places, minutes, refusals): (Int, Int, List<Text>) = each(
+    (501, 45, ["Enter a number from 1 to 500."]),
+    (1, 4, ["Enter from 5 to 480 minutes."]),
+    (1, 481, ["Enter from 5 to 480 minutes."]),
+    (500, 480, []),
+    (1, 5, []),
+  )
+  play(() => {
+    region = central.set_up()
+    tab = region.max.open_tab("/closures/{region.closure}/classes")
+    tab.click("List a class")
+    tab.type("Class", "Barre")
+    tab.type("Every", "monday")
+    tab.type("Starts at", "18:00")
+    tab.type("Minutes", "{minutes}")
+    tab.type("Spare places", "{places}")
+    tab.click("List class")
+    expect tab.texts(css(".field-error")) == refusals
+    if refusals.is_empty() {
+      barre = seen_class(region, "Barre").value
+      expect barre.slot == Slot { ..slot("Barre", :monday, 18), minutes }
+      expect barre.offer.places == places
+    } else {
+      expect region.max.send(Server.classes.list(region.closure)).classes.size == 2
+    }
+  })
+}
+
 test "nobody else can list or change a branch's classes" with scenarios {
   play(() => {
     region = northgate.set_up()

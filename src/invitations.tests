@@ -1,20 +1,23 @@
 // Getting in, for someone who was added by their address and had no account.
+import calls { CallError }
 import tasks
 import test_tabs { BrowserTab, css }
 import server/scenarios {
   Checkpoint, Reply, anonymous, checkpoint, kill, set_disk_fault, start, wait,
 }
-import ./account { signed_in }
+import ./account { joined, signed_in }
 import ./branches
-import ./central { chain, four_weeks }
+import ./central { chain, dates, four_weeks }
 import ./closures { reschedule_to }
 import ./main { play }
 import ./matching { outcome }
-import ./member_mail { from_now_on, mail_to }
+import ./member_mail { from_now_on, mail_to, only_mail }
+import ./mine
 import ./people { id_of, set_disabled_for }
+import ./publishing { publishing }
 import ./rankings { choosing, ranker }
 import ./region { Region }
-import ./regulars { add_to_list, removal }
+import ./regulars { add_to_list, listing_of, removal }
 import ./reset
 
 fn forget(name: Str) -> Reply {
@@ -25,6 +28,17 @@ fn forget(name: Str) -> Reply {
 fn links_to(name: Str, since: Checkpoint) -> List<Text> {
   mail_to(name, since).filter_map(it => Text(try it.lines()[0].cut_text("/reset#").1))
 }
+
+fn only_link_to(name: Str, since: Checkpoint) -> Text {
+  [code] = links_to(name, since) else panic("{name} should have one link")
+  copy code
+}
+
+fn use_link(code: Str) fails CallError {
+  anonymous().send(Server.reset.set_password(code, "a-password"))
+}
+
+fn mentions_a_link(mail: Str) -> Bool { mail.contains("link") or mail.contains("password") }
 
 fn marked(tab: BrowserTab) -> List<Text> {
   tab.texts(css("tbody tr:has(.invited) td:nth-child(2)"))
@@ -52,8 +66,7 @@ test "a member with no account is asked to rank, and can get in once the invitat
     _ = forget("ed")
     wait(1m)
     _ = forget("ed")
-    [code] = links_to("ed", since) else panic("he should have one link")
-    anonymous().send(Server.reset.set_password(code, "a-password"))
+    use_link(only_link_to("ed", since))
     tab = region.regional.open_tab("/closures/{region.closure}/members")
     expect marked(tab).is_empty() and tab.is_visible("ed@example.com")
     signed_in("ed").send(choosing(region, "Yoga"))
@@ -68,6 +81,54 @@ test "a latecomer who has no account is told to take a class, as well as being i
     add_to_list(region, "ed", "2001-01-01")
     to_ed = mail_to("ed", since)
     expect to_ed.size == 2 and to_ed.count(it => it.contains("take any class that has room")) == 1
+  })
+}
+
+test "a member who hasn't accepted doesn't hold up publishing, and is told of a link until they do"
+    with scenarios {
+  play(() => {
+    region = central.set_up()
+    _ = ranker(region, "di", "2020-01-01", ["Yoga"])
+    at_first = checkpoint()
+    add_to_list(region, "ed", "2001-01-01")
+    var since = from_now_on()
+    region.regional.send(publishing(region))
+    expect outcome(region) == ["ed: -", "di: Yoga"]
+    (to_ed, to_di) = (only_mail("ed", since), only_mail("di", since))
+    expect to_ed.contains("You have no classes in your ranking.")
+    expect to_ed.contains("You can take any class that has room.")
+    expect to_ed.contains("get a new link at https://app.example/forgot-password")
+    expect to_di.starts_with("You have a place in Yoga") and not mentions_a_link(to_di)
+
+    use_link(only_link_to("ed", at_first))
+    since = from_now_on()
+    reschedule_to(region, dates("2027-03-01", "2027-04-05"))
+    about_dates = only_mail("ed", since)
+    expect about_dates.contains("reopens on 2027-04-05") and not mentions_a_link(about_dates)
+  })
+}
+
+test "a new link ends the first, and withdrawing the invitation ends both and frees the address"
+    with scenarios {
+  play(() => {
+    (region, since) = (central.set_up(), checkpoint())
+    add_to_list(region, "ed", "2001-01-01")
+    wait(24h)
+    _ = forget("ed")
+    [first, second] = links_to("ed", since) else panic("he should have two links")
+    expect use_link(first) fails e and e.kind is :invalid
+
+    is_withdrawn = each(false, true)
+    if is_withdrawn {
+      region.regional.send(removal(region, "ed"))
+      region.regional.send(Server.people.withdraw(id_of(region.regional, "ed")))
+      expect use_link(second) fails e and e.kind is :invalid
+      joined("ed").send(Server.mine.sign_up(region.closure))
+      expect listing_of(region, "ed").joined is none
+    } else {
+      use_link(second)
+      signed_in("ed").send(choosing(region, "Yoga"))
+    }
   })
 }
 
@@ -184,7 +245,7 @@ fn check_way_in(events: [Event], typed: Str) {
 
     expect since.outgoing_calls("MAIL").size == links_to("ed", since).size
     if links_to("ed", since).last() is some(code) {
-      anonymous().send(Server.reset.set_password(code, "a-password"))
+      use_link(code)
       signed_in("ed").send(choosing(region, "Yoga"))
     }
   })
@@ -209,8 +270,7 @@ test "a link that's asked for just before the invitation expires still works aft
     since = checkpoint()
     _ = forget("ed")
     wait(30m)
-    [code] = links_to("ed", since) else panic("he should have one link")
-    anonymous().send(Server.reset.set_password(code, "a-password"))
+    use_link(only_link_to("ed", since))
   })
 }
 

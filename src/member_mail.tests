@@ -3,11 +3,12 @@ import tasks
 import server/scenarios {
   Checkpoint, TestClient, checkpoint, kill, last_as_reply, set_peer, start, wait,
 }
-import ./account { joined }
-import ./central { chain, dates }
+import ./account { joined, signed_in }
+import ./central { chain, dates, queue_for_spin }
 import ./classes { list_class, remove_class, seen_class }
 import ./closures { cancel_closure, closed, reschedule_to }
 import ./main { play }
+import ./matching { outcome }
 import ./mine
 import ./northgate { five_members }
 import ./people
@@ -444,6 +445,25 @@ test "a delayed mail for no place says so if a choice has stopped meeting" with 
     })
 
     expect mailed.count(it => it.contains("Your choices were full, or no longer meet.")) == 1
+  })
+}
+
+test "mail outlasts a day without the relay but not four, and the moves stand either way"
+    with scenarios {
+  (days_down, mailed): (Int, List<Text>) = each((1, ["cy", "di"]), (4, []))
+  play(() => {
+    (region, since) = (central.published(queue_for_spin), from_now_on())
+    set_peer("smtp", :down)
+    signed_in("bo").send(giving_up(region, "Spin"))
+    moved: List<Text> = ["bo: -", "cy: Spin", "di: Yoga", "flo: -"]
+    expect outcome(region) == moved
+
+    wait(24h * days_down)
+    set_peer("smtp", :ok)
+    wait(24h)
+    expect recipients(since) == mailed
+    wait(24h * 7)
+    expect recipients(since) == mailed and outcome(region) == moved
   })
 }
 

@@ -112,6 +112,22 @@ test "a new zone that makes a class meet again fills its room, and unsetting it 
   })
 }
 
+test "a new zone mails nobody, and leaves a preview current and its classes' times as typed"
+    with scenarios {
+  play(() => {
+    region = central.set_up()
+    _ = ranker(region, "di", "2020-01-01", ["Yoga"])
+    (from_preview, since) = (publishing(region), from_now_on())
+    start(["TIME_ZONE=Asia/Kolkata"])
+    expect recipients(since).is_empty()
+
+    region.regional.send(from_preview)
+    expect only_mail("di", since).starts_with(
+      "You have a place in Yoga at North, on Saturdays at 10:00. Its next date is 2027-03-06,"
+    )
+  })
+}
+
 test "a class can't be listed once its last session has begun, and the refusal says so"
     with scenarios {
   play(() => {

@@ -1,8 +1,8 @@
 // Who moves up when a place comes free.
 import server/scenarios { wait }
 import ./account { joined, signed_in }
-import ./central { chain, dates }
-import ./classes { list_class }
+import ./central { chain, dates, queue_for_spin }
+import ./classes { list_class, resize }
 import ./closures { reschedule_to }
 import ./main { play }
 import ./matching { outcome }
@@ -88,5 +88,21 @@ test "a class that no longer meets admits nobody, until new dates make it meet a
       expect text.contains("a place in {class}")
       expect text.contains("any earlier place is gone") == (name != "ann")
     }
+  })
+}
+
+test "places that are added to a class that no longer meets are filled once it meets again"
+    with scenarios {
+  play(() => {
+    (region, since) = (central.in_the_last_week(queue_for_spin), from_now_on())
+    resize(region, region.max, "Spin", 3)
+    expect outcome(region) == ["bo: Spin", "cy: Yoga", "di: -", "flo: -"]
+    expect recipients(since).is_empty()
+
+    reschedule_to(region, dates("2027-03-01", "2027-03-30"))
+    expect outcome(region) == ["bo: Spin", "cy: Spin", "di: Yoga", "flo: Spin"]
+    expect recipients(since) == ["bo", "cy", "di", "flo"]
+    expect only_mail("flo", since)
+      .contains("a place in Spin at North, on Mondays at 10:00. Its only date is 2027-03-29.")
   })
 }
