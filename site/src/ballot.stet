@@ -2,7 +2,6 @@
 import icons { Icon }
 import locale
 import widgets/dialog
-import ../../share/wording { nth_choice }
 import ../../src/closures { Notice }
 import ../../src/mine { Ballot }
 import ../../src/rankings
@@ -10,6 +9,7 @@ import ./dates
 import ./layout { Empty }
 import ./ranking { RankingCard }
 import ./timetable { Timetable, full_name }
+import ./wording { nth_choice }
 
 pub view BallotView(notice: Notice, ballot: Ballot) {
   <p class="alert" class.warning={ballot.is_second_round}>

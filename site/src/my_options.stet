@@ -1,10 +1,10 @@
 // The classes that a member is waiting for, and those that they can take.
 import widgets/dialog
-import ../../share/wording { nth_choice }
 import ../../src/classes { ListedClass }
 import ../../src/places
 import ../../src/results { Result }
 import ./timetable { EndedBadge, Timetable, full_name }
+import ./wording { nth_choice }
 
 pub view WaitingList(closure_id: Text, result: Result) {
   fn stop_waiting(class: ListedClass) {

@@ -3,7 +3,6 @@ import calls
 import icons { Icon }
 import locale
 import widgets/dialog
-import ../../share/wording { nth_choice }
 import ../../src/classes { ListedClass }
 import ../../src/mine
 import ../../src/places
@@ -11,6 +10,7 @@ import ../../src/results { Place, Result, Sessions }
 import ./dates
 import ./my_options { ClassesWithRoom, WaitingList }
 import ./timetable { EndedBadge, full_name }
+import ./wording { nth_choice }
 
 pub view MyResult(closure_id: Text, result: Result) {
   live decision = calls.deciding_on(result.place?.class.id)

@@ -3,9 +3,9 @@ import fields
 import locale
 import time
 import extra/data_table { DataTable }
-import ../../share/wording { nth_choice }
 import ../../src/matching { Preview, Turn }
 import ./dates
+import ./wording { nth_choice }
 
 // Under a published matching, a class that no longer meets may have room for someone who's
 // unplaced.

@@ -1,4 +1,4 @@
-// Words that the page and the server both use.
+// Words that several screens use.
 
 pub fn nth_choice(number: Int) -> Text {
   "{number}{ordinal_suffix(number % 100, number % 10)} choice"
