@@ -210,13 +210,8 @@ fn members_in_the_way(db: State, accounts: Members, closure_id: Str) -> List<Tex
 fn classes_in_the_way(db: State, closure_id: Str, now: Moment) -> List<Text> {
   claim (succeeds and result.is_empty()) == promises.do_all_meet(db, closure_id, now)
 
-  (schedule, clock) = (closures.find(db, closure_id).schedule, db.clock(now))
-  state.rows_of(db.classes, closure_id)
-    .filter(((_, class)) => not schedule.meets(class.slot, clock))
-    .map(
-      ((
-        key,
-        _,
-      )) => "{classes.get(db, closure_id, key.1).describe()}, no longer meets while the gym is closed. Remove it, or change the dates, before you publish."
-    )
+  classes.ended(db, closure_id, now).map(id => {
+    class = classes.get(db, closure_id, id)
+    "{class.describe()}, no longer meets while the gym is closed. Remove it, or change the dates, before you publish."
+  })
 }

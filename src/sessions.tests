@@ -57,6 +57,7 @@ test "no screen says that a choice was full if it has room and has only stopped 
     expect not tab.has_text(css("main"), "Every choice")
     expect tab.texts(css("tbody .danger"))
       == ["Full or no longer meeting", "Full or no longer meeting"]
+    expect tab.texts(css(".stats dt"))[2] == "Full or no longer meeting"
   })
 }
 

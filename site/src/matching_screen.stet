@@ -9,6 +9,7 @@ import ../../src/matching { Preview, Turn }
 import ../../src/publishing
 import ./closure_layout { ClosureLayout }
 import ./dates
+import ./shortage { Shortage }
 import ./turns { Outcome }
 
 view MatchingScreen(id: Text) at "/closures/{id}/matching" in ClosureLayout {
@@ -18,13 +19,8 @@ view MatchingScreen(id: Text) at "/closures/{id}/matching" in ClosureLayout {
   live listing = await Server.classes.list(id)
 
   if @latest.published_at is some(at) {
-    <PublishedPanel
-      closure_id={id}
-      matching={@latest}
-      at={at}
-      is_over={@notice.is_over}
-      has_ended_class={@listing.classes.any(it => not it.meets)}
-    />
+    <PublishedHeader notice={@notice} matching={@latest} at={at}/>
+    <Outcome preview={@latest} shortage={Shortage.among(@listing.classes.map(it => it.meets))}/>
   } else {
     <PreviewPanel notice={@notice} latest={@latest} obstacle={@obstacle}/>
   }
@@ -74,7 +70,7 @@ view PreviewPanel(notice: Notice, latest: Preview, obstacle: Text?) {
     </p>
   }
   <Moves turns={@shown.turns.filter(it => it.former_class is not none)}/>
-  <Outcome preview={@shown}/>
+  <Outcome preview={@shown} shortage={Shortage.full}/>
 }
 
 // The members whom this preview takes out of the class that they were last told of.
@@ -95,13 +91,7 @@ view Moves(turns: List<Turn>) {
   }
 }
 
-view PublishedPanel(
-  closure_id: Text,
-  matching: Preview,
-  at: Moment,
-  is_over: Bool,
-  has_ended_class: Bool,
-) {
+view PublishedHeader(notice: Notice, matching: Preview, at: Moment) {
   fn withdraw() {
     version = matching.version
     detail = "Members will lose their places until you publish again, and some may then get different ones. They'll be told by email. Rankings are kept as they now stand, and can be changed meanwhile."
@@ -111,7 +101,7 @@ view PublishedPanel(
       accept: "Withdraw",
       is_destructive: true,
     ) {
-      await Server.publishing.withdraw(closure_id, version)
+      await Server.publishing.withdraw(notice.id, version)
     }
   }
 
@@ -122,11 +112,10 @@ view PublishedPanel(
         "Published {locale.date_time(at)}. Places can still change hands, and this shows them as they stand."
       </p>
     </hgroup>
-    if not is_over {
+    if not notice.is_over {
       <button class="end" on.click={await withdraw()}>
         <Icon name={icons.undo_2}/>"Withdraw this matching"
       </button>
     }
   </div>
-  <Outcome preview={matching} has_ended_class={has_ended_class}/>
 }

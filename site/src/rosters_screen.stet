@@ -5,6 +5,7 @@ import ./closure_layout { ClosureLayout }
 import ./dates
 import ./layout { Empty }
 import ./roster_sheet
+import ./shortage { Shortage }
 import ./timetable { EndedBadge, full_name }
 
 view RostersScreen(id: Text) at "/closures/{id}/rosters" in ClosureLayout {
@@ -30,20 +31,14 @@ view RostersScreen(id: Text) at "/closures/{id}/rosters" in ClosureLayout {
 
 view Unplaced(rosters: Rosters) {
   live count = rosters.turned_away.size + rosters.silent.size
-
-  // One heading covers them all, since splitting them would show who had ranked which class.
-  live reason = if rosters.classes.all(it => it.meets) {
-    "Every choice was full"
-  } else {
-    "Choices full or no longer meeting"
-  }
+  live shortage = Shortage.among(rosters.classes.map(it => it.meets))
 
   if @count == 0 {
     <p class="alert success">"Everyone has a place."</p>
   } else {
     <div class="card stack">
       <h2>"{@count.with_noun("member is", "members are")} still unplaced"</h2>
-      <Names title={@reason} attendees={rosters.turned_away}/>
+      <Names title={@shortage.on_rosters} attendees={rosters.turned_away}/>
       <Names title="Ranked nothing" attendees={rosters.silent}/>
     </div>
   }

@@ -5,24 +5,23 @@ import time
 import extra/data_table { DataTable }
 import ../../src/matching { Preview, Turn }
 import ./dates
+import ./shortage { Shortage }
 import ./wording { nth_choice }
 
-// Under a published matching, a class that no longer meets may have room for someone who's
-// unplaced.
-pub view Outcome(preview: Preview, has_ended_class: Bool = false) {
-  live reason = if has_ended_class { "Full or no longer meeting" } else { "Every choice full" }
+pub view Outcome(preview: Preview, shortage: Shortage) {
   live turns = preview.turns
   live placed = @turns.count(it => it.class is not none)
   live silent = @turns.count(it => it.ranked_count == 0)
+  live rows = List.filled_by(@turns.size, i => row_of(i + 1, @turns[i], shortage))
 
   <dl class="stats">
     <div><dt>"Placed"</dt><dd>"{@placed} of {@turns.size}"</dd></div>
     <div><dt>"Got their first choice"</dt><dd>"{@turns.count(it => it.choice == 1)}"</dd></div>
-    <div><dt>{@reason}</dt><dd>"{@turns.size - @placed - @silent}"</dd></div>
+    <div><dt>{shortage.on_matching}</dt><dd>"{@turns.size - @placed - @silent}"</dd></div>
     <div><dt>"Ranked nothing"</dt><dd>"{@silent}"</dd></div>
     <div><dt>"Places left over"</dt><dd>"{preview.spare_places - @placed}"</dd></div>
   </dl>
-  <TurnTable turns={@turns} reason={@reason}/>
+  <TurnTable rows={@rows}/>
 }
 
 data Row {
@@ -40,12 +39,12 @@ type Tone = success | plain | warning | danger
 
 Row is fields.Fields
 
-fn row_of(number: Int, turn: Turn, reason: Str) -> Row {
+fn row_of(number: Int, turn: Turn, shortage: Shortage) -> Row {
   (result, tone): (Text, Tone) = match turn.choice {
     some(1) => (nth_choice(1), :success)
     some(choice) => (nth_choice(choice), :plain)
     none if turn.ranked_count == 0 => ("Ranked nothing", :warning)
-    none => (reason, :danger)
+    none => (shortage.on_matching, :danger)
   }
 
   Row {
@@ -60,8 +59,7 @@ fn row_of(number: Int, turn: Turn, reason: Str) -> Row {
   }
 }
 
-view TurnTable(turns: List<Turn>, reason: Str) {
-  live rows = List.filled_by(turns.size, i => row_of(i + 1, turns[i], reason))
+view TurnTable(rows: List<Row>) {
   live columns = [
     data_table.column("turn", "Turn", width: 88),
     data_table.column("name", "Member", cell_class: "card-top"),
@@ -70,7 +68,7 @@ view TurnTable(turns: List<Turn>, reason: Str) {
     data_table.column("slot", "When", sortable: false),
     data_table.column("result", "Result", filter: true),
   ]
-  live table = data_table.table(@rows, row => row.id, @columns, default_sort: "turn")
+  live table = data_table.table(rows, row => row.id, @columns, default_sort: "turn")
 
   <DataTable
     table={@table}
