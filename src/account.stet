@@ -13,7 +13,7 @@ pub data Me { name: Text, is_manager: Bool, is_regional: Bool, overseen: List<Te
 export query me(user: User, db: State) -> Me {
   Me {
     name: name_of(db, user.id),
-    is_manager: access.is_manager(db, user),
+    is_manager: access.is_manager(db, user.id, user.role),
     is_regional: access.is_regional(user),
     overseen: db.closures.all().keys().filter(id => access.oversees(db, user, id)),
   }

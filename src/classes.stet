@@ -198,7 +198,7 @@ export mutation remove(
     fail calls.invalid("Members hold places in that class, so it can't be removed.")
   }
 
-  access.tell_of_removal(db, edit tx, closure_id, class)
+  member_mail.tell_of_removal(db, edit tx, closure_id, class)
   db.classes.remove((closure_id, id))
   db.note_change(closure_id)
   proof settling.class_changes(old db, db, closure_id, id, tx.now)

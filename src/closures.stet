@@ -85,7 +85,7 @@ pub fn check_is_open(db: State, id: Str, now: Moment) {
 export query list(user: User, db: State, now: Now) -> List<Notice> {
   claim if succeeds and not access.holds_office(db, user.id, user.role) { result.is_empty() }
 
-  if access.is_manager(db, user) { notices(db, now) } else { [] }
+  if access.is_manager(db, user.id, user.role) { notices(db, now) } else { [] }
 }
 
 export query managed(user: User, db: State, now: Now, id: Text) -> Notice {

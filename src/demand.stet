@@ -1,9 +1,9 @@
 // Which classes members want most. Managers see this from the start, so that they can find more
 // room where it's needed.
 import server/backend { User }
-import ./access
 import ./classes { ListedClass }
 import ./closures
+import ./private_rankings
 import ./state { State }
 
 // `ranked_by` counts everyone who ranked the class, including those who put it first.
@@ -11,7 +11,7 @@ pub data Demand { class: ListedClass, first_choice_of: Int, ranked_by: Int }
 
 // Sorted by first choices, and then by how many ranked each class at all.
 export query most_wanted(user: User, db: State, closure_id: Text) -> List<Demand> {
-  rankings = access.unnamed_rankings(db, user, closure_id)
+  rankings = private_rankings.unnamed_rankings(db, user, closure_id)
   _ = closures.find(db, closure_id)
   all = classes.timetable(db, closure_id).map(class => Demand {
     class,

@@ -14,24 +14,26 @@ import server/members
 import server/password_reset
 import server/private_rows
 import server/saved_state
-import ./access
+import ./member_mail
 import ./people
 import ./privacy
+import ./private_rankings
 import ./revisions
 import ./routes
 import ./state { database }
+import ./waiting
 import ./zone_setting
 
 // Only these can look inside a saved ranking.
 claim never uses private_rows.read_as except [
-  access.own_choices,
-  access.after_moves,
-  access.applicants,
-  access.tell_of_removal,
-  access.unnamed_rankings,
-  access.waiting_counts,
-  access.who_has_ranked,
-  access.why_unplaced,
+  private_rankings.own_choices,
+  private_rankings.applicants,
+  private_rankings.unnamed_rankings,
+  private_rankings.waiting_counts,
+  private_rankings.who_has_ranked,
+  member_mail.tell_of_removal,
+  member_mail.why_unplaced,
+  waiting.after_moves,
   state.State.rules,
 ]
 

@@ -8,6 +8,7 @@ import ./classes { ListedClass }
 import ./closures
 import ./fairness { Placement, Places }
 import ./gathering
+import ./private_rankings
 import ./promises { Matching }
 import ./seniority
 import ./state { State, Version, database }
@@ -121,7 +122,7 @@ pub fn work_out(staff: Staff, db: State, closure_id: Str) -> List<Placement> {
     gathering.is_in_line(db, closure_id, result.map(it => it.applicant))
   }
 
-  applicants = access.applicants(db, staff, closure_id)
+  applicants = private_rankings.applicants(db, staff, closure_id)
   placements = seniority.place_all(applicants, places(db, closure_id))
   prove placements.map(it => it.applicant).all_distinct(it => it.id)
   placements

@@ -5,11 +5,14 @@ import json { Json }
 import smtp
 import server/jobs
 import server/mail
+import server/private_rows
 import server/saved_state { Tx }
 import ./access
-import ./classes
+import ./classes { ListedClass }
 import ./closures { Notice }
 import ./mail_settings
+import ./private_rankings
+import ./promises
 import ./results { Place }
 import ./rows { Schedule }
 import ./state { State, database }
@@ -61,6 +64,21 @@ pub fn queue_for_unplaced(db: State, edit tx: Tx, closure_id: Str, news: News) {
   }
 }
 
+// Mails whoever has ranked a class that's about to be removed. It returns nothing, so the manager
+// can't be shown who they are.
+pub fn tell_of_removal(db: State, edit tx: Tx, closure_id: Str, class: ListedClass) {
+  claim before queue(_, _, member_id, _) {
+    promises.ranking_of(db, closure_id, member_id).has(class.id)
+  }
+
+  news = News.class_removed(class.describe())
+  for key in db.rankings.all().under(closure_id).keys() {
+    if private_rankings.choices_at(db, key).has(class.id) {
+      queue(edit tx, closure_id, key.1, news)
+    }
+  }
+}
+
 // Runs until the server stops. `account_mail.send_links` logs what's wrong with the settings.
 pub fn send_queued() {
   (mailer, site_url) = (mail_settings.mailer(), mail_settings.site_url()) catch _ { return }
@@ -101,6 +119,16 @@ pub table Reason | text: Str {
   full_or_ended  | "Your choices were full, or no longer meet. You're waiting for them, and will be moved in and emailed if a place comes to you."
 }
 
+// Why a member has no place, for the mail to them and nobody else.
+pub fn why_unplaced(db: State, closure_id: Str, member_id: Str, now: Moment) -> Reason {
+  claim before private_rows.read_as(owner) { owner == member_id }
+
+  choices = private_rankings.choices_at(db, (Text(closure_id), Text(member_id)))
+  if choices.is_empty() { return :no_choices }
+  ended = classes.ended(db, closure_id, now)
+  if choices.any(id => ended.has(id)) { :full_or_ended } else { :all_full }
+}
+
 const no_place = "We're sorry that we couldn't find you a place."
 const may_take = "You can take any class that has room."
 const has_moved = "You have a new class, and any earlier place is gone."
@@ -118,7 +146,7 @@ pub fn compose(db: State, update: Update, now: Moment) -> Letter? {
           and letter.paragraphs.last() == describe(place)
       } else {
         if update.news is :standing {
-          access.why_unplaced(db, update.closure_id, update.member_id, now) returns reason
+          why_unplaced(db, update.closure_id, update.member_id, now) returns reason
             and letter.paragraphs.size >= 2
             and letter.paragraphs[0] == no_place
             and letter.paragraphs[1] == reason.text
@@ -188,7 +216,7 @@ fn about_no_place(db: State, update: Update, notice: Notice, now: Moment) -> Lis
       "You're on the list for a class while {notice.gym} is closed. Places have already been given out.",
     ]
   } else {
-    [no_place, access.why_unplaced(db, update.closure_id, update.member_id, now).text]
+    [no_place, why_unplaced(db, update.closure_id, update.member_id, now).text]
   }
 
   if not notice.is_over { paragraphs.push(may_take) }

@@ -7,6 +7,7 @@ import server/backend { Now, Tx, User }
 import ./access
 import ./classes { ListedClass }
 import ./closures { Notice }
+import ./private_rankings
 import ./promises
 import ./regulars
 import ./results { Result }
@@ -112,7 +113,7 @@ pub fn share_of(db: State, user: User, notice: Notice, now: Moment) -> Share {
     :first_round
   }
 
-  Share { notice, saved_choices: access.own_choices(db, user, notice.id), stage }
+  Share { notice, saved_choices: private_rankings.own_choices(db, user, notice.id), stage }
 }
 
 // This reads neither the rankings nor the matchings.
@@ -148,7 +149,7 @@ pub fn present(db: State, user: User, shares: [Share], now: Moment) -> List<MyCl
     }
 
     standing = standing_of(db, user, share, now)
-    if standing is :not_listed and access.is_manager(db, user) { continue }
+    if standing is :not_listed and access.is_manager(db, user.id, user.role) { continue }
     shown.push(MyClosure { notice: share.notice, standing })
   }
 

@@ -2,10 +2,10 @@
 // their page showed, since they may have been moved up after it was drawn.
 import calls { Seen }
 import server/backend { Now, Tx, User }
-import ./access
 import ./classes
 import ./closures
 import ./member_mail
+import ./private_rankings
 import ./promises
 import ./rankings
 import ./settling
@@ -67,7 +67,7 @@ export mutation take_class(
     fail calls.invalid("That class is full.")
   }
 
-  choices = with_taken(ranking(db, user, closure_id), class_id, held)
+  choices = with_taken(private_rankings.own_ranking(db, user, closure_id), class_id, held)
   rankings.save(edit db, user, closure_id, choices)
   set_own_class(edit db, user, closure_id, class_id)
   proof settling.member_changes(old db, db, closure_id, user.id, tx.now)
@@ -109,7 +109,7 @@ export mutation stop_waiting(
   claim if succeeds { promises.stays_settled(old db, db, closure_id, now) }
 
   held = own_class(db, user, now, closure_id)
-  choices = ranking(db, user, closure_id)
+  choices = private_rankings.own_ranking(db, user, closure_id)
   if held == class_id {
     fail calls.invalid(
       "You've just been given a place in that class, so you're no longer waiting for it."
@@ -151,7 +151,7 @@ export mutation give_up(
   shown.check_unchanged(held, has_changed)
   if held is none { fail calls.invalid("You have no place to give up.") }
 
-  choices = ranking(db, user, closure_id)
+  choices = private_rankings.own_ranking(db, user, closure_id)
   rankings.save(edit db, user, closure_id, waiting.awaited(choices, held))
   set_own_class(edit db, user, closure_id, none)
   proof settling.member_changes(old db, db, closure_id, user.id, tx.now)
@@ -183,12 +183,6 @@ fn own_class(db: State, user: User, now: Moment, closure_id: Str) -> Text? {
 
   saved = db.published(closure_id) else fail calls.invalid("No places are published at the moment.")
   saved.class_of(user.id)
-}
-
-fn ranking(db: State, user: User, closure_id: Str) -> List<Text> {
-  claim result == promises.ranking_of(db, closure_id, user.id)
-
-  classes.still_offered(db, closure_id, access.own_choices(db, user, closure_id))
 }
 
 fn set_own_class(edit db: State, user: User, closure_id: Str, class_id: Text?) {

@@ -2,6 +2,7 @@
 import server/backend { Staff, User }
 import ./access
 import ./closures
+import ./private_rankings
 import ./state { State, database }
 
 pub data Progress {
@@ -19,7 +20,7 @@ export query of(user: User, db: State, closure_id: Text) -> Progress? {
   access.check_is_manager(db, user)
   if not access.oversees(db, user, closure_id) { return none }
 
-  have_ranked = access.who_has_ranked(db, user, closure_id)
+  have_ranked = private_rankings.who_has_ranked(db, user, closure_id)
   _ = closures.find(db, closure_id)
   classes = db.classes.all().under(closure_id).values()
   regulars = db.regulars.all().under(closure_id).values()

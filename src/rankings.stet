@@ -4,9 +4,9 @@ import calls
 import server/backend { Now, User }
 import server/private_rows { Private }
 import ../share/ordering
-import ./access
 import ./classes
 import ./closures
+import ./private_rankings
 import ./promises
 import ./rows { Ranking }
 import ./state { State }
@@ -70,7 +70,7 @@ fn choices_to_edit(db: State, user: User, now: Moment, closure_id: Str) -> List<
     fail calls.forbidden("You aren't on the list for this closure, so sign up first.")
   }
 
-  classes.still_offered(db, closure_id, access.own_choices(db, user, closure_id))
+  private_rankings.own_ranking(db, user, closure_id)
 }
 
 // The member's row holds these choices, unless it already came to that, and no other has changed.
@@ -97,8 +97,7 @@ pub fn save(edit db: State, user: User, closure_id: Str, choices: List<Text>) {
 
   claim has_saved(old db, db, closure_id, user.id, choices)
 
-  saved = access.own_choices(db, user, closure_id)
-  if choices == classes.still_offered(db, closure_id, saved) { return }
+  if choices == private_rankings.own_ranking(db, user, closure_id) { return }
   db.rankings.put((closure_id, user.id), Private(user.id, Ranking { choices }))
   db.note_change(closure_id)
 }

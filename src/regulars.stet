@@ -9,6 +9,7 @@ import ./account_mail
 import ./closures
 import ./member_mail
 import ./people
+import ./private_rankings
 import ./promises
 import ./rows { Regular, UserName }
 import ./settling
@@ -32,7 +33,7 @@ pub data Roll { regulars: List<ListedRegular>, lock: Text? }
 
 export query list(staff: Staff, now: Now, closure_id: Text) -> Roll {
   (db, accounts) = (database.state(), database.members())
-  have_ranked = access.who_has_ranked(db, User.of_staff(staff), closure_id)
+  have_ranked = private_rankings.who_has_ranked(db, User.of_staff(staff), closure_id)
   Roll {
     lock: closures.over_refusal(db, closure_id, now),
     regulars: db.regulars.all().under(closure_id).to_list().map(((key, regular)) => ListedRegular {
@@ -173,7 +174,7 @@ fn check_turns(staff: Staff, db: State, closure_id: Str) {
   }
 
   saved = db.published(closure_id) else return
-  line = access.applicants(db, staff, closure_id).sorted_by(it => it.joined)
+  line = private_rankings.applicants(db, staff, closure_id).sorted_by(it => it.joined)
   prove every later in 0..line.size {
     every earlier in 0..later {
       not promises.is_ahead(db, closure_id, line[later].id, line[earlier].id)

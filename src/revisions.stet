@@ -5,8 +5,8 @@ import time
 import zone { LocalTime }
 import server/backend { Staff }
 import server/store
-import ./access
 import ./matching
+import ./private_rankings
 import ./promises { Matching }
 import ./state { State }
 
@@ -114,8 +114,8 @@ proof fn same_turns(a: State, b: State, viewer: Staff, staff: Staff, closure_id:
     promises.ranking_of(a, closure_id, id) == promises.ranking_of(b, closure_id, id)
   }
 
-  prove if access.applicants(a, viewer, closure_id) returns first
-      and access.applicants(b, staff, closure_id) returns second {
+  prove if private_rankings.applicants(a, viewer, closure_id) returns first
+      and private_rankings.applicants(b, staff, closure_id) returns second {
     first == second
   }
 }

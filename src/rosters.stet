@@ -5,6 +5,7 @@ import ./access
 import ./account
 import ./classes { ListedClass }
 import ./closures
+import ./private_rankings
 import ./promises { Matching }
 import ./rows { Publication }
 import ./state { State }
@@ -62,8 +63,8 @@ export query all(user: User, db: State, now: Now, closure_id: Text) -> Rosters? 
   (schedule, clock) = (closures.find(db, closure_id).schedule, db.clock(now))
   publication = try db.published(closure_id)
   unplaced = given(db, publication, none)
-  have_ranked = access.who_has_ranked(db, user, closure_id)
-  waiting = access.waiting_counts(db, user, closure_id, publication.class_ids)
+  have_ranked = private_rankings.who_has_ranked(db, user, closure_id)
+  waiting = private_rankings.waiting_counts(db, user, closure_id, publication.class_ids)
   var rosters = List<Roster>()
   timetable = classes.timetable(db, closure_id)
   for at, class in timetable {

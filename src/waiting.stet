@@ -1,10 +1,10 @@
 // How places change hands under a published matching. Whenever a class has room and meets, the
 // longest-standing member who is waiting for it moves in.
 import server/backend { Tx }
-import ./access
 import ./fairness { Applicant }
 import ./gathering
 import ./member_mail
+import ./private_rankings
 import ./promises { Matching }
 import ./rows { Publication }
 import ./state { State }
@@ -39,7 +39,7 @@ pub fn fill_room(edit db: State, closure_id: Str, now: Moment) -> List<Text> {
   }
 
   saved = db.published(closure_id) else return []
-  class_ids = access.after_moves(db, closure_id, saved.class_ids, now)
+  class_ids = after_moves(db, closure_id, saved.class_ids, now)
   db.publications.put(closure_id, Publication { ..saved, class_ids })
   class_ids.keys().filter(id => class_ids.get(id) != saved.class_ids.get(id))
 }
@@ -58,9 +58,20 @@ spec fn has_filled_room(before: State, after: State, closure_id: Text, now: Mome
         }
 }
 
+// The matching once everyone who can has moved up. It returns no ranking.
+pub fn after_moves(db: State, closure_id: Str, saved: Matching, now: Moment) -> Matching {
+  claim promises.only_moves_up(db, closure_id, saved, result, now)
+  claim if promises.is_in_order(db, closure_id, saved) and db.closures.row(closure_id) is not none {
+    promises.is_settled(db, closure_id, result, now)
+  }
+
+  line = private_rankings.all_applicants(db, closure_id).sorted_by(it => it.joined)
+  move_up(db, closure_id, line, saved, now)
+}
+
 // One pass down the line is enough, since nobody is waiting for a class that's held by someone
 // behind them. So a place that's left can only pass to someone who is still to come.
-pub fn move_up(
+fn move_up(
   db: State,
   closure_id: Str,
   line: [Applicant],
