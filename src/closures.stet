@@ -101,21 +101,8 @@ export mutation add(
   schedule: Schedule,
 ) -> Text {
   if not db.branches.has(branch_id) { fail calls.invalid("Choose a gym.", field: "branch_id") }
-  today = db.today(tx.now)
-  check_years(none, schedule, today)
-  if schedule.is_over(today) {
-    fail calls.invalid("Choose a day after today.", field: "reopens_on")
-  }
-
   id = tx.new_id()
-  check_dates(db, id, schedule)
-  db.closures.insert(id, Closure { branch_id, schedule })
-
-  // For the store's rule that closures don't overlap.
-  prove every (other_id, other) in db.closures.entries() {
-    other_id == id or not other.schedule.overlaps(schedule)
-  }
-
+  save(edit db, id, none, Closure { branch_id, schedule }, db.today(tx.now))
   id
 }
 
@@ -133,26 +120,19 @@ export mutation reschedule(
   access.check_is_unlisted(db, tx, id)
   (closure, today) = (find(db, id), db.today(tx.now))
   schedule = change.over(closure.schedule)
-  check_years(closure.schedule, schedule, today)
-  check_dates(db, id, schedule)
-  db.closures.put(id, Closure { ..closure, schedule })
+  save(edit db, id, closure.schedule, Closure { ..closure, schedule }, today)
   proof settling.schedule_changes(old db, db, id, tx.now)
-
-  // For the store's rule that closures don't overlap.
-  prove every (other_id, other) in db.closures.entries() {
-    other_id == id or not other.schedule.overlaps(schedule)
-  }
-
-  was = closure.schedule
-  if schedule.dates() != was.dates() and not (was.is_over(today) and schedule.is_over(today)) {
-    moved = Set.of(waiting.fill_room(edit db, id, tx.now))
-    for key in db.regulars.all().under(id).keys() {
-      news: member_mail.News = if moved.has(key.1) { :new_dates_and_class } else { :new_dates }
-      member_mail.queue(edit tx, id, key.1, news)
-    }
+  if affects_members(closure.schedule, schedule, today) {
+    moved = waiting.fill_room(edit db, id, tx.now)
+    member_mail.tell_of_new_dates(db, edit tx, id, moved)
   }
 
   schedule
+}
+
+// Neither a new message nor new dates for a closure that stays over can move or matter to anyone.
+fn affects_members(was: Schedule, schedule: Schedule, today: time.Date) -> Bool {
+  schedule.dates() != was.dates() and not (was.is_over(today) and schedule.is_over(today))
 }
 
 export mutation cancel(_: Staff, edit db: State, edit tx: Tx, seen: Seen<Notice>) {
@@ -177,27 +157,24 @@ export mutation cancel(_: Staff, edit db: State, edit tx: Tx, seen: Seen<Notice>
   db.note_change(id)
 }
 
-// A date that's left as it was isn't checked, so that a long closure can still be edited.
-fn check_years(was: Schedule?, schedule: Schedule, today: time.Date) {
-  check_year("closes_on", was?.closes_on, schedule.closes_on, today)
-  check_year("reopens_on", was?.reopens_on, schedule.reopens_on, today)
-  check_year("rank_by", was?.rank_by, schedule.rank_by, today)
-}
+// `was` is the schedule that's being replaced, or none for a new closure.
+fn save(edit db: State, id: Str, was: Schedule?, closure: Closure, today: time.Date) {
+  check_dates(was, closure.schedule, today)
+  check_is_apart(db, id, closure.schedule)
+  if was is none { db.closures.insert(id, closure) } else { db.closures.put(id, closure) }
 
-fn check_year(field: Str, was: time.Date?, day: time.Date, today: time.Date) {
-  if was != day and not (-180 <= time.days_between(today, day) <= 1000) {
-    fail calls.invalid(
-      "Check the year. This has to be from 180 days before today to 1,000 days after.",
-      field: field,
-    )
+  // For the store's rule that closures don't overlap.
+  prove every (other_id, other) in db.closures.entries() {
+    other_id == id or not other.schedule.overlaps(closure.schedule)
   }
 }
 
-fn check_dates(db: State, id: Str, schedule: Schedule) {
-  claim every other_id: Text {
-    if succeeds and other_id != id and db.closures.row(other_id) is some(other) {
-      not other.schedule.overlaps(schedule)
-    }
+fn check_dates(was: Schedule?, schedule: Schedule, today: time.Date) {
+  check_is_near("closes_on", was?.closes_on, schedule.closes_on, today)
+  check_is_near("reopens_on", was?.reopens_on, schedule.reopens_on, today)
+  check_is_near("rank_by", was?.rank_by, schedule.rank_by, today)
+  if was is none and schedule.is_over(today) {
+    fail calls.invalid("Choose a day after today.", field: "reopens_on")
   }
 
   if schedule.reopens_on <= schedule.closes_on {
@@ -206,6 +183,24 @@ fn check_dates(db: State, id: Str, schedule: Schedule) {
 
   if schedule.rank_by >= schedule.reopens_on {
     fail calls.invalid("Members have to rank before the gym reopens.", field: "rank_by")
+  }
+}
+
+// A date that's left as it was isn't checked, so that a long closure can still be edited.
+fn check_is_near(field: Str, was: time.Date?, day: time.Date, today: time.Date) {
+  if was != day and not (-180 <= time.days_between(today, day) <= 1000) {
+    fail calls.invalid(
+      "Check the year. This has to be from 180 days before today to 1,000 days after.",
+      field: field,
+    )
+  }
+}
+
+fn check_is_apart(db: State, id: Str, schedule: Schedule) {
+  claim every other_id: Text {
+    if succeeds and other_id != id and db.closures.row(other_id) is some(other) {
+      not other.schedule.overlaps(schedule)
+    }
   }
 
   for (other_id, other) in db.closures.all().to_list() {

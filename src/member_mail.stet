@@ -64,6 +64,15 @@ pub fn queue_for_unplaced(db: State, edit tx: Tx, closure_id: Str, news: News) {
   }
 }
 
+// Everyone on the list gets one mail, so those whom the dates have moved are told of both in it.
+pub fn tell_of_new_dates(db: State, edit tx: Tx, closure_id: Str, moved_ids: [Text]) {
+  moved = Set.of(moved_ids)
+  for key in db.regulars.all().under(closure_id).keys() {
+    news: News = if moved.has(key.1) { :new_dates_and_class } else { :new_dates }
+    queue(edit tx, closure_id, key.1, news)
+  }
+}
+
 // Mails whoever has ranked a class that's about to be removed. It returns nothing, so the manager
 // can't be shown who they are.
 pub fn tell_of_removal(db: State, edit tx: Tx, closure_id: Str, class: ListedClass) {
