@@ -100,9 +100,7 @@ pub spec fn is_owed_a_way_in(db: State, member: Member, now: Moment) -> Bool {
     and not member.disabled
     and not holds_office(db, member.id, member.role)
     and any id: Text {
-      db.regulars.row((id, member.id)) is not none
-        and db.closures.row(id) is some(closure)
-        and promises.today(db, now) < closure.schedule.reopens_on
+      db.regulars.row((id, member.id)) is not none and promises.is_yet_to_reopen(db, id, now)
     }
 }
 

@@ -20,7 +20,9 @@ import ./privacy
 import ./private_rankings
 import ./revisions
 import ./routes
+import ./sessions
 import ./state { database }
+import ./staying_fair
 import ./waiting
 import ./zone_setting
 

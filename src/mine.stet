@@ -84,16 +84,15 @@ pub proof fn list_is_true(user: User, db: State, now: Now) {
   claim every id: Text {
     if list(user, db, now) returns shown
         and db.regulars.row((id, user.id)) is not none
-        and db.closures.row(id) is some(closure)
-        and promises.today(db, now) < closure.schedule.reopens_on {
+        and promises.is_yet_to_reopen(db, id, now) {
       any mine in shown { mine.notice.id == id }
     }
   }
 
   prove every id: Text {
-    if closures.notices(db, now) returns all and db.closures.row(id) is some(closure) {
+    if closures.notices(db, now) returns all and db.closures.row(id) is not none {
       any it in all {
-        it.id == id and it.is_over == (closure.schedule.reopens_on <= promises.today(db, now))
+        it.id == id and it.is_over != promises.is_yet_to_reopen(db, id, now)
       }
     }
   }

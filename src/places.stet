@@ -29,7 +29,7 @@ export mutation take_class(
       and promises.can_admit(
         old db,
         closure_id,
-        settling.places_in(old db, closure_id),
+        promises.saved_matching(old db, closure_id),
         class_id,
         old tx.now,
       ))
@@ -161,14 +161,13 @@ export mutation give_up(
 const has_changed = "Your class has changed since this page showed it, so nothing was saved."
 
 spec fn may_change(db: State, user: User, now: Moment, closure_id: Text) -> Bool {
-  db.closures.row(closure_id) is some(closure)
-    and promises.today(db, now) < closure.schedule.reopens_on
+  promises.is_yet_to_reopen(db, closure_id, now)
     and db.regulars.row((closure_id, user.id)) is not none
     and db.is_published(closure_id)
 }
 
 spec fn class_in(db: State, closure_id: Text, member_id: Text) -> Text? {
-  settling.places_in(db, closure_id).get(member_id) else none
+  promises.saved_matching(db, closure_id).get(member_id) else none
 }
 
 // Refuses unless the caller's place can change hands now.

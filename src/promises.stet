@@ -18,6 +18,11 @@ pub spec fn clock(db: State, now: Moment) -> RegionTime {
 
 pub spec fn today(db: State, now: Moment) -> time.Date { clock(db, now).zone.to_local(now).date }
 
+// There's such a closure, and its gym hasn't reopened.
+pub spec fn is_yet_to_reopen(db: State, closure_id: Text, now: Moment) -> Bool {
+  db.closures.row(closure_id) is some(closure) and today(db, now) < closure.schedule.reopens_on
+}
+
 pub spec fn is_fair(db: State, closure_id: Text, matching: Matching) -> Bool {
   has_just_the_listed(db, closure_id, matching)
     and every class_id: Text {
@@ -41,9 +46,7 @@ pub spec fn has_just_the_listed(db: State, closure_id: Text, matching: Matching)
 
 // Whether its classes, members and rankings can still be changed.
 pub spec fn is_open(db: State, closure_id: Text, now: Moment) -> Bool {
-  db.closures.row(closure_id) is some(closure)
-    and today(db, now) < closure.schedule.reopens_on
-    and not db.is_published(closure_id)
+  is_yet_to_reopen(db, closure_id, now) and not db.is_published(closure_id)
 }
 
 // Whether a matching can be published, given a current preview.
@@ -148,6 +151,12 @@ pub spec fn is_unchanged(a: State, b: State, closure_id: Text) -> Bool {
 }
 
 // ## Under a published matching
+
+// Who holds which class in the closure's latest matching. It's empty if there has been none.
+pub spec fn saved_matching(db: State, closure_id: Text) -> Matching {
+  saved = db.publications.row(closure_id) else return Map()
+  saved.class_ids
+}
 
 // A change that leaves the matching published leaves it settled, if it was.
 pub spec fn stays_settled(before: State, after: State, closure_id: Text, now: Moment) -> Bool {

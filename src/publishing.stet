@@ -72,8 +72,7 @@ export mutation withdraw(
 
   // Nothing that happens under a published matching changes its version, as `State.rules` proves.
   claim if access.is_unlisted_manager(old db, User.of_staff(staff), closure_id)
-      and (old db).closures.row(closure_id) is some(closure)
-      and promises.today(old db, old tx.now) < closure.schedule.reopens_on
+      and promises.is_yet_to_reopen(old db, closure_id, old tx.now)
       and version == (old db).version(closure_id) {
     succeeds
   }

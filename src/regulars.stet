@@ -127,15 +127,14 @@ export mutation set_joined(
       and was is some(regular)
       and change.over(regular.joined) returns typed {
     succeeds
-      == ((old db).closures.row(closure_id) is some(closure)
-        and promises.today(old db, old tx.now) < closure.schedule.reopens_on
+      == (promises.is_yet_to_reopen(old db, closure_id, old tx.now)
         and typed is some(day)
         and day.year >= 1900
         and day <= promises.today(old db, old tx.now)
         and promises.fits_in_line(
           old db,
           closure_id,
-          settling.places_in(old db, closure_id),
+          promises.saved_matching(old db, closure_id),
           id,
           day,
         ))

@@ -1,82 +1,12 @@
-// `State.rules` proves that a closure is unchanged until its revision goes up, unless it's
-// published, and that each change leaves a published matching settled. These prove what
-// follows from that. Nothing calls this code.
-import time
-import zone { LocalTime }
+// Proves that a preview that's still current shows what would be published. It goes on from
+// `State.rules`, which proves that an unpublished closure is unchanged until its revision goes up.
+// Nothing calls this code.
 import server/backend { Staff }
 import server/store
 import ./matching
 import ./private_rankings
 import ./promises { Matching }
 import ./state { State }
-
-// A published matching stays settled, whatever happens to other closures.
-pub proof fn stays_settled(a: State, b: State, closure_id: Text, now: Moment) {
-  require promises.is_unchanged(a, b, closure_id)
-  require identical(a.closures.row(closure_id), b.closures.row(closure_id))
-  require a.time_zone == b.time_zone
-  claim promises.stays_settled(a, b, closure_id, now)
-
-  prove every id: Text {
-    promises.ranking_of(a, closure_id, id) == promises.ranking_of(b, closure_id, id)
-  }
-
-  prove every id: Text {
-    promises.spare(a, closure_id, id) == promises.spare(b, closure_id, id)
-  }
-}
-
-// It stays so as time goes by, since a class can then only stop meeting.
-pub proof fn outlasts_time(
-  db: State,
-  closure_id: Text,
-  saved: Matching,
-  then: Moment,
-  now: Moment,
-) {
-  require then <= now and promises.today(db, then) <= promises.today(db, now)
-  require promises.is_settled(db, closure_id, saved, then)
-  claim promises.is_settled(db, closure_id, saved, now)
-}
-
-// `State.rules` proves that nobody is given a class unless it meets. This is the harm that rules
-// out.
-pub proof fn one_that_meets_has_a_session_to_come(
-  db: State,
-  closure_id: Text,
-  class_id: Text,
-  now: Moment,
-) {
-  require promises.meets(db, closure_id, class_id, now)
-  claim db.closures.row(closure_id) is some(closure)
-    and db.classes.row((closure_id, class_id)) is some(class)
-    and any day: time.Date {
-      closure.schedule.closes_on <= day < closure.schedule.reopens_on
-        and day.weekday() == Int(class.slot.weekday) + 1
-        and every then: Moment {
-          if 0 < day.year < 9999 and promises.clock(db, now).zone
-              .shows(then, LocalTime { date: day, time: class.slot.starts }) {
-            now < then
-          }
-        }
-    }
-}
-
-// These are the harms that being settled rules out, in the words of `is_fair`.
-pub proof fn settled_is_fair(db: State, closure_id: Text, saved: Matching, now: Moment) {
-  require promises.is_settled(db, closure_id, saved, now)
-  claim every member_id, given in saved {
-    every other_id, theirs in saved {
-      if theirs is some(wanted)
-          and promises.prefers(promises.ranking_of(db, closure_id, member_id), wanted, given) {
-        promises.joined_no_later(db, closure_id, other_id, member_id)
-      }
-    }
-  }
-
-  claim promises.settles_ties(db, closure_id, saved)
-  claim if promises.do_all_meet(db, closure_id, now) { promises.is_fair(db, closure_id, saved) }
-}
 
 // Whatever matching a preview would show now, one with the same version showed too. `publish`
 // claims that it saves the former.

@@ -61,15 +61,6 @@ pub fn Schedule.meets(self, slot: Slot, clock: RegionTime) -> Bool {
   @last_session(slot.weekday) is some(last) and not clock.has_reached(last, slot.starts)
 }
 
-// The code and the claims both call `meets`, so only this would notice a mistake in it.
-pub proof fn meets_until_last_session(schedule: Schedule, slot: Slot, clock: RegionTime) {
-  claim schedule.meets(slot, clock) == any last: time.Date {
-    schedule.is_session(slot.weekday, last)
-      and (every day: time.Date { day <= last or not schedule.is_session(slot.weekday, day) })
-      and not clock.has_reached(last, slot.starts)
-  }
-}
-
 pub data Closure { branch_id: Text, schedule: Schedule }
 
 pub type Minutes = Int where 5 <= it <= 480, "Enter from 5 to 480 minutes."

@@ -1,7 +1,7 @@
 // Shows that each kind of change under a published matching leaves it in order, so that passing
 // places on then leaves it settled. Only proofs use this.
 import server/private_rows
-import ./promises { Matching, admitted, prefers, ranking_of, spare, waits_for }
+import ./promises { Matching, admitted, prefers, ranking_of, saved_matching, spare, waits_for }
 import ./state { State }
 
 // One member's row, ranking or class has changed, and nothing else in the closure.
@@ -13,19 +13,14 @@ spec fn differ_in_member(a: State, b: State, closure_id: Text, member_id: Text) 
       id == member_id
         or (identical(a.regulars.row((closure_id, id)), b.regulars.row((closure_id, id)))
           and identical(a.rankings.row((closure_id, id)), b.rankings.row((closure_id, id)))
-          and places_in(a, closure_id).get(id) == places_in(b, closure_id).get(id))
+          and saved_matching(a, closure_id).get(id) == saved_matching(b, closure_id).get(id))
     }
-}
-
-pub spec fn places_in(db: State, closure_id: Text) -> Matching {
-  saved = db.publications.row(closure_id) else return Map()
-  saved.class_ids
 }
 
 // They keep their turn and wait for nothing new. Any new class of theirs had room, so nobody was
 // waiting for it.
 spec fn is_modest(a: State, b: State, closure_id: Text, member_id: Text, now: Moment) -> Bool {
-  (was, matching) = (places_in(a, closure_id), places_in(b, closure_id))
+  (was, matching) = (saved_matching(a, closure_id), saved_matching(b, closure_id))
   (if b.regulars.row((closure_id, member_id)) is some(regular) {
     matching.has(member_id)
       and regular.joined is not none
@@ -48,7 +43,7 @@ spec fn is_modest(a: State, b: State, closure_id: Text, member_id: Text, now: Mo
 }
 
 pub proof fn member_changes(a: State, b: State, closure_id: Text, member_id: Text, now: Moment) {
-  spec (was, matching) = (places_in(a, closure_id), places_in(b, closure_id))
+  spec (was, matching) = (saved_matching(a, closure_id), saved_matching(b, closure_id))
   spec was_settled = promises.is_published_and_settled(a, closure_id, now)
 
   require if was_settled { differ_in_member(a, b, closure_id, member_id) }
@@ -75,7 +70,7 @@ pub proof fn member_changes(a: State, b: State, closure_id: Text, member_id: Tex
 
 // One member's join date has changed, so only the turns can have been upset.
 pub proof fn date_changes(a: State, b: State, closure_id: Text, member_id: Text, now: Moment) {
-  spec matching = places_in(a, closure_id)
+  spec matching = saved_matching(a, closure_id)
   spec was_settled = promises.is_published_and_settled(a, closure_id, now)
 
   require if was_settled {
@@ -102,7 +97,7 @@ pub proof fn date_changes(a: State, b: State, closure_id: Text, member_id: Text,
 
 // The closure's dates or message have changed, so a class may have come to meet again.
 pub proof fn schedule_changes(a: State, b: State, closure_id: Text, now: Moment) {
-  spec matching = places_in(a, closure_id)
+  spec matching = saved_matching(a, closure_id)
   spec was_settled = promises.is_published_and_settled(a, closure_id, now)
 
   require identical(b, State { ..a, closures: b.closures })
@@ -112,7 +107,7 @@ pub proof fn schedule_changes(a: State, b: State, closure_id: Text, now: Moment)
       and a.closures.row(closure_id)?.schedule is some(was)
       and b.closures.row(closure_id)?.schedule is some(schedule)
       and ((schedule.closes_on, schedule.reopens_on) == (was.closes_on, was.reopens_on)
-        or schedule.reopens_on <= promises.today(b, now)) {
+        or not promises.is_yet_to_reopen(b, closure_id, now)) {
     promises.is_settled(b, closure_id, matching, now)
   }
 
@@ -125,7 +120,7 @@ pub proof fn schedule_changes(a: State, b: State, closure_id: Text, now: Moment)
 
 // One class has been listed, changed or removed, and it has places for all who are in it.
 pub proof fn class_changes(a: State, b: State, closure_id: Text, class_id: Text, now: Moment) {
-  spec matching = places_in(a, closure_id)
+  spec matching = saved_matching(a, closure_id)
   spec was_settled = promises.is_published_and_settled(a, closure_id, now)
 
   require if was_settled {

@@ -294,8 +294,8 @@ pub State is saved_state.Stored {
     )
     proved require kept_revision
 
-    // What those rules are for. revisions.stet goes on from here. The `if` only leaves out the
-    // tests that break a rule on purpose.
+    // What those rules are for. revisions.stet and staying_fair.stet go on from here. The `if` only
+    // leaves out the tests that break a rule on purpose.
     if not tx.skips_proof {
       proved require every id: Text {
         after.revision(id) > before.revision(id)
