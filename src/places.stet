@@ -156,6 +156,14 @@ export mutation give_up(
   set_own_class(edit db, user, closure_id, none)
   proof settling.member_changes(old db, db, closure_id, user.id, tx.now)
   waiting.pass_on(edit db, edit tx, closure_id)
+
+  // For the store's rule that nobody is given a class that doesn't meet.
+  prove every id, given in promises.saved_matching(db, closure_id) {
+    if given is some(class_id) {
+      class_in(old db, closure_id, id) == class_id
+        or promises.meets(db, closure_id, class_id, tx.now)
+    }
+  }
 }
 
 const has_changed = "Your class has changed since this page showed it, so nothing was saved."
